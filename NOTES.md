@@ -1,0 +1,27 @@
+# Notes
+
+## Open questions about the spec
+- **What does a year by itself mean?** A castle can change hands within a year. Here a year means
+  its last day, and a day means its end, after all of that day's events.
+- **How long may a name be?** The spec gives no limit, but several entries have to fit on a tablet.
+  Here it's 255 bytes.
+- **What does a faint leave behind?** Here each byte is either carved or still blank, in any
+  combination. That covers a killed program and a power cut too. A byte that's carved wrongly counts
+  as damage, which is reported and not repaired.
+
+## Rules that must always hold
+1. Nothing that's carved is ever carved over.
+2. An event that was acknowledged is never lost, wherever the mason faints afterward.
+3. An interrupted event is wholly present or wholly absent, and doesn't change its mind later.
+4. Every answer, for any castle and date, is the one that a plain replay of the events gives.
+5. A lookup reads only a few tablets, however long the history is.
+6. The stone that's used grows in proportion to the history.
+
+## Other rules
+- Events on the same day take effect in the order they were recorded.
+- Granting a castle that's held passes it to the new holder. Granting it to its present holder is
+  recorded too, and restarts the "since" date.
+- Forfeiting a castle that nobody holds is refused, since it's most likely a misspelling.
+- Dates are Gregorian, even before 1582, in the years 0 to 9999.
+- A name is UTF-8 and isn't empty. It has no ASCII control characters, and no space at either end.
+  Names are compared and sorted by their bytes, so "dover" isn't "Dover".
