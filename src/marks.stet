@@ -1,0 +1,56 @@
+// A mark is one carved byte. Blank stone reads as zero and no mark is zero, so a byte that the
+// mason never reached can always be told from one that was carved.
+//
+// Numbers are written in base 128, low digit first, and each digit has its top bit set.
+must not panic
+
+pub const blank: u8 = 0
+
+pub fn is_blank(bytes: [u8]) -> Bool { bytes.all(byte => byte == blank) }
+
+pub fn digit(value: Size) -> u8 {
+  claim result == 128 + value % 128
+
+  u8(128 + value % 128)
+}
+
+// The number of digits in a field.
+pub type Width = Int where 0 <= it <= 7
+
+// How many different numbers fit in a field of each width.
+pub const limits = [1, 1 << 7, 1 << 14, 1 << 21, 1 << 28, 1 << 35, 1 << 42, 1 << 49]
+
+pub fn number(value: Size, width: Width) -> List<u8> {
+  require value < limits[width]
+  claim result.size == width
+  claim not result.has(blank)
+
+  List.filled_by(width, place => digit(value >> (7 * place)))
+}
+
+// Returns none if the field runs past the end, or holds anything but digits.
+pub fn read_number(bytes: [u8], at: Size, width: Width) -> Size? {
+  field = try bytes.slice(at, at + width)
+  var value = 0
+  for mark in reverse field {
+    if mark < 128 { return none }
+    value = value * 128 + (mark - 128)
+  }
+
+  value
+}
+
+expect number(0, 2) == [128, 128]
+expect number(129, 3) == [129, 129, 128]
+expect read_number([129, 0], 0, 2) is none
+expect read_number([129], 0, 2) is none
+
+test "a number reads back" (value: u32, width: Width) {
+  fitting = Int(value) % limits[width]
+  expect read_number(number(fitting, width), 0, width) == fitting
+}
+
+test "the largest number of each width reads back" {
+  width = each(0..8)
+  expect read_number(number(limits[width] - 1, width), 0, width) == limits[width] - 1
+}
