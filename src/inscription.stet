@@ -41,6 +41,7 @@ pub fn decode(stone: [u8], position: Size) -> Reading {
   claim never panics
 
   head = stone.slice(0, head_size) else return :unfinished
+  if head.any(byte => byte != marks.blank and byte < 128) { return :damaged }
   if head.has(marks.blank) { return :unfinished }
   text_size = marks.read_number(head, 0, size_width) else return :damaged
   if head[size_width] != size_check(text_size) { return :damaged }

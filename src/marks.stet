@@ -4,6 +4,8 @@
 // Numbers are written in base 128, low digit first, and each digit has its top bit set.
 must not panic
 
+import time { Date }
+
 pub const blank: u8 = 0
 
 pub fn is_blank(bytes: [u8]) -> Bool { bytes.all(byte => byte == blank) }
@@ -39,6 +41,20 @@ pub fn read_number(bytes: [u8], at: Size, width: Width) -> Size? {
 
   value
 }
+
+// A date is written as the number of days since the first one.
+pub const first_date = Date { year: 0, month: 1, day: 1 }
+pub const date_width = 4
+
+pub fn date(day: Date) -> List<u8> {
+  number(day.day_number() - first_date.day_number(), date_width)
+}
+
+pub fn read_date(bytes: [u8], at: Size) -> Date? {
+  first_date.plus_days(try read_number(bytes, at, date_width))
+}
+
+test "a date reads back" (day: Date) { expect read_date(date(day), 0) == day }
 
 expect number(0, 2) == [128, 128]
 expect number(129, 3) == [129, 129, 128]

@@ -1,0 +1,158 @@
+// Registers are the tablets that say which carving counts, and where the root of the tree is.
+//
+// The mason works in sittings, each of which records one or more events. A sitting starts with an
+// opening seal in the register and ends with a closing one, and counts only once that's finished.
+// Every seal repeats the whole summary, so the latest is the only one that's needed.
+//
+// To find it, read the last tablet in the file, whose heading names the register. A new register is
+// cut at the end of the file, so the last tablet never names an old one.
+import time { Date }
+import ./inscription
+import ./marks
+import ./stone { Damaged, Stone, TabletNumber, tablet_size }
+import ./tablet { Heading, Space, Tablet, number_width }
+
+pub const count_width = 6
+
+pub data Summary {
+  events: Size = 0,
+  tablets: TabletNumber = 0,
+  root: TabletNumber? = none,
+  last_date: Date = marks.first_date,  // the date of the last event
+  mended_on: Date = marks.first_date,  // what `last_date` was when a faint was last mended
+}
+
+data Seal { summary: Summary, is_opening: Bool }
+
+const seal_text_size = 1 + count_width + 2 * number_width + 2 * marks.date_width
+const seal_size = seal_text_size + inscription.overhead
+
+fn Seal.encode(self) -> List<u8> {
+  concat([
+    if @is_opening { "(" } else { ")" },
+    marks.number(@summary.tablets, number_width),
+    marks.number(@summary.root else 0, number_width),  // Tablet 0 is always a register.
+    marks.number(@summary.events, count_width),
+    marks.date(@summary.last_date),
+    marks.date(@summary.mended_on),
+  ])
+}
+
+fn parse_seal(text: [u8]) -> Seal? {
+  if text.size != seal_text_size or text[0] is not '(' | ')' { return none }
+  root = try tablet.read_tablet_number(text, 1 + number_width)
+  count_at = 1 + 2 * number_width
+  dates_at = count_at + count_width
+  Seal {
+    is_opening: text[0] == '(',
+    summary: Summary {
+      tablets: try tablet.read_tablet_number(text, 1),
+      root: if root == 0 { none } else { root },
+      events: try marks.read_number(text, count_at, count_width),
+      last_date: try marks.read_date(text, dates_at),
+      mended_on: try marks.read_date(text, dates_at + marks.date_width),
+    },
+  }
+}
+
+pub type Register {
+  pub readonly summary: Summary,
+  // A sitting was opened and never closed, so the tree's tablets may have its leavings on them.
+  pub readonly is_interrupted: Bool,
+  space: Space,  // where the next sitting's seals go
+  next_tablet: TabletNumber,
+}
+
+pub fn find(edit stone: Stone) -> Register {
+  count = TabletNumber(stone.tablet_count())
+  fresh = Space { tablet: count }
+  var furthest_mark = 0
+
+  // This stops at the last tablet, unless the mason fainted before finishing its first inscription.
+  for number in reverse 0..count {
+    last = tablet.read(edit stone, number)
+    furthest_mark = max(furthest_mark, last.used + last.debris)
+    heading = last.heading else continue
+    register = if heading.register == number {
+      last
+    } else {
+      tablet.read(edit stone, heading.register)
+    }
+
+    seal = latest_seal(register, heading.register) else {
+      // No node is carved until its register has a seal.
+      if heading.register != number { fail Damaged { tablet: heading.register } }
+      continue
+    }
+
+    // The file has been cut short.
+    if seal.summary.tablets > count { fail Damaged { tablet: count } }
+
+    // An interrupted sitting may have ended in a failed sync, so don't trust its register again.
+    space = Space { tablet: heading.register, used: register.used }
+    is_tidy = number == count - 1 and register.debris == 0 and not seal.is_opening
+    var found = Register {
+      summary: seal.summary,
+      is_interrupted: seal.is_opening,
+      space,
+      next_tablet: count,
+    }
+
+    if not is_tidy or not found.has_room() { found.move_to_fresh_stone() }
+    return found
+  }
+
+  // With no seal anywhere, there can only have been attempts at the first one.
+  if furthest_mark > tablet_size - tablet.capacity + seal_size { fail Damaged { tablet: 0 } }
+  Register { summary: Summary {}, is_interrupted: false, space: fresh, next_tablet: count + 1 }
+}
+
+fn latest_seal(register: Tablet, number: TabletNumber) -> Seal? {
+  // At most a closing seal and the next opening one are ever waiting for a sync.
+  if register.heading != register_heading(number) or register.debris > 2 * seal_size {
+    fail Damaged { tablet: number }
+  }
+
+  text = try register.texts.last()
+  parse_seal(text) else fail Damaged { tablet: number }
+}
+
+fn register_heading(number: TabletNumber) -> Heading { Heading { level: 0, register: number } }
+
+fn Register.has_room(self) -> Bool { @space.room() >= 2 * seal_size }
+
+fn Register.move_to_fresh_stone(edit self) { @space = @cut_tablet() }
+
+// Sets aside a fresh tablet. Nothing is carved on it yet.
+pub fn Register.cut_tablet(edit self) -> Space {
+  @next_tablet += 1
+  Space { tablet: @next_tablet - 1 }
+}
+
+// The heading for a tablet that's cut during the next sitting.
+pub fn Register.heading(self, level: tablet.Level) -> Heading {
+  Heading { level, register: @space.tablet }
+}
+
+fn Register.carve_seal(edit self, edit stone: Stone, seal: Seal) {
+  @space.inscribe(edit stone, register_heading(@space.tablet), seal.encode())
+}
+
+// Until this returns, nothing else may be carved, or a faint could go unnoticed.
+pub fn Register.open_sitting(edit self, edit stone: Stone) {
+  @carve_seal(edit stone, Seal { summary: @summary, is_opening: true })
+  stone.settle()
+  @is_interrupted = true
+}
+
+// Makes everything that was carved in this sitting count, all at once.
+pub fn Register.close_sitting(edit self, edit stone: Stone, draft: Summary) {
+  summary = Summary { ..draft, tablets: @next_tablet }
+  stone.settle()  // Without this, a power cut could keep the seal and lose what it vouches for.
+  @carve_seal(edit stone, Seal { summary, is_opening: false })
+  stone.settle()
+
+  @summary = summary
+  @is_interrupted = false
+  if not @has_room() { @move_to_fresh_stone() }
+}

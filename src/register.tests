@@ -1,0 +1,96 @@
+import system { FakeDisk }
+import ./stone { Fainted, open_to_carve, open_to_read, tablet_size }
+
+with Fs, Disk, FileInfo, FileControl = FakeDisk.new()
+
+const sittings_per_register = tablet.capacity / (2 * seal_size)
+
+// Holds sittings that each count one event. Every tenth also cuts a tablet, and makes it the root.
+fn hold_sittings(count: Size, faint_after: Size? = none) {
+  var stone = open_to_carve("stone", faint_after)
+  var register = find(edit stone)
+  for _ in 0..count {
+    var summary = Summary { ..register.summary, events: register.summary.events + 1 }
+    register.open_sitting(edit stone)
+    if summary.events % 10 == 0 {
+      var space = register.cut_tablet()
+      space.inscribe(edit stone, register.heading(1), "leaf")
+      summary.root = space.tablet
+    }
+
+    register.close_sitting(edit stone, summary)
+  }
+}
+
+fn reopen() -> Register {
+  var stone = open_to_read("stone")
+  find(edit stone)
+}
+
+test "a seal reads back" (
+  events: u32,
+  root: TabletNumber,
+  last_date: Date,
+  mended_on: Date,
+  is_opening: Bool,
+) {
+  summary = Summary {
+    events,
+    tablets: root / 2,
+    root: if root == 0 { none } else { root },
+    last_date,
+    mended_on,
+  }
+
+  seal = Seal { summary, is_opening }
+  expect parse_seal(seal.encode()) == seal
+}
+
+test "the latest seal is found by reading two tablets, however many registers there are" {
+  for events in 1..=3 * sittings_per_register {
+    hold_sittings(1)
+    var stone = open_to_read("stone")
+    expect find(edit stone).summary.events == events and stone.tablets_read <= 2
+  }
+}
+
+test "a sitting that's interrupted at any byte doesn't count, and the next one does" {
+  // The sitting starts the file, cuts a tablet, or needs a new register.
+  before = each(0, 9, sittings_per_register)
+  hold_sittings(before)
+  start = copy Fs.files["stone"]
+  for strength in 0..tablet_size {
+    Fs.files["stone"] = start
+    var has_fainted = false
+    hold_sittings(1, faint_after: strength) catch Fainted {} { has_fainted = true }
+    if not has_fainted { break }
+
+    expect reopen().summary.events == before
+    hold_sittings(1)
+    expect reopen().summary.events == before + 1 and not reopen().is_interrupted
+  }
+}
+
+test "a sitting shows as interrupted once its opening seal is finished" {
+  hold_sittings(1)
+  strength = each(seal_size - 1, seal_size, 2 * seal_size - 1)
+  expect hold_sittings(1, faint_after: strength) fails Fainted {}
+  expect reopen().is_interrupted == (strength >= seal_size)
+}
+
+test "a file that has lost its last tablet is damaged" {
+  hold_sittings(10)
+  Fs.files["stone"].truncate(tablet_size)
+  expect reopen() fails Damaged { tablet: 1 }
+}
+
+test "a register with a gap long before its end is damaged" {
+  hold_sittings(5)
+  Fs.files["stone"][100] = marks.blank
+  expect reopen() fails Damaged { tablet: 0 }
+}
+
+test "some other file isn't taken for blank stone" {
+  Fs.files["stone"] = concat([each("a\n", "Dear diary,\n", "\0\0\0\0" + "x".repeat(100))])
+  expect reopen() fails Damaged { tablet: 0 }
+}
