@@ -1,0 +1,108 @@
+// The entries of the time-split B-tree, and the rules for reading and splitting a node's entries.
+//
+// A node never changes an entry. It adds a later one for the same castle, which supersedes it.
+import time { Date }
+import ./marks
+import ./stone { TabletNumber }
+import ./tablet { number_width }
+
+// In a leaf, an entry says who holds `castle` from `date` on. In a branch, it says which child
+// covers the castles from `castle` up to the next entry's, from `date` on.
+pub data Entry { date: Date, castle: Text, target: Target }
+
+pub type Target = holder(Text) | nobody | child(TabletNumber)
+
+// An entry is carved as: date (4 digits) | castle | tab | holder, nothing or child (5) | newline
+pub fn Entry.carved_size(self) -> Size {
+  target_size = match @target {
+    :holder(name) => name.size
+    :nobody => 0
+    :child(_) => number_width
+  }
+
+  marks.date_width + @castle.size + 1 + target_size + 1
+}
+
+pub fn Entry.encode_onto(self, edit text: List<u8>) {
+  claim text.size == old text.size + @carved_size()
+
+  text.extend(marks.date(@date))
+  text.extend(@castle)
+  text.push('\t')
+  match @target {
+    :holder(name) => text.extend(name)
+    :nobody => {}
+    :child(number) => text.extend(marks.number(number, number_width))
+  }
+
+  text.push('\n')
+}
+
+// Returns none unless `text` is a whole number of entries.
+pub fn decode_all(text: [u8], is_leaf: Bool) -> List<Entry>? {
+  claim never panics
+
+  var entries = List<Entry>()
+  for line in (try text.strip_suffix("\n")).split('\n') {
+    date = try marks.read_date(line, 0)
+    (castle, some(rest)) = (try line.slice(marks.date_width, line.size)).cut('\t') else return none
+    target: Target = if not is_leaf {
+      :child(try tablet.read_tablet_number(rest, 0))
+    } else if rest.is_empty() {
+      :nobody
+    } else {
+      :holder(try rest.utf8())
+    }
+
+    entries.push(Entry { date, castle: try castle.utf8(), target })
+  }
+
+  entries
+}
+
+pub fn total_size(entries: [Entry]) -> Int { entries.sum(entry => entry.carved_size()) }
+
+// The entries of a node that are in force: one for each castle, in order, and no forfeits.
+pub type Current { pub readonly entries: List<Entry> = [] }
+
+// `history` is a node's entries, in the order they were carved.
+pub fn current_on(date: Date, take history: List<Entry>) -> Current {
+  var current = Current {}
+  for entry in take history {
+    if entry.date <= date { current.apply(entry) }
+  }
+
+  current
+}
+
+pub fn Current.apply(edit self, take entry: Entry) {
+  at = @entries.partition_point(other => other.castle < entry.castle)
+  is_present = at < @entries.size and @entries[at].castle == entry.castle
+  if entry.target is :nobody {
+    if is_present { _ = @entries.remove(at) }
+  } else if is_present {
+    @entries[at] = entry
+  } else {
+    @entries.insert(at, entry)
+  }
+}
+
+// The entry for this castle, or else the nearest one before it.
+pub fn Current.at_or_before(self, castle: Str) -> read Entry? {
+  @entries.get(@entries.partition_point(entry => entry.castle <= castle) - 1)
+}
+
+// Divides the entries by castle, into shares of at most `limit` bytes, by halving them as often as
+// it takes. There's always at least one share, even if it's empty.
+pub fn divide(entries: [Entry], limit: Size) -> List<List<Entry>> {
+  total = total_size(entries)
+  if total <= limit or entries.size < 2 { return [copy entries] }
+
+  var middle = 1, size = entries[0].carved_size()
+  while middle < entries.size - 1 and size < total / 2 {
+    size += entries[middle].carved_size()
+    middle += 1
+  }
+
+  divide(entries[..middle], limit) + divide(entries[middle..], limit)
+}
