@@ -43,6 +43,7 @@ pub fn decode_all(text: [u8], is_leaf: Bool) -> List<Entry>? {
   claim never panics
 
   var entries = List<Entry>()
+  if text.is_empty() { return entries }
   for line in (try text.strip_suffix("\n")).split('\n') {
     date = try marks.read_date(line, 0)
     (castle, some(rest)) = (try line.slice(marks.date_width, line.size)).cut('\t') else return none
@@ -65,9 +66,11 @@ pub fn total_size(entries: [Entry]) -> Int { entries.sum(entry => entry.carved_s
 // The entries of a node that are in force: one for each castle, in order, and no forfeits.
 pub type Current { pub readonly entries: List<Entry> = [] }
 
+pub fn Current.new() -> Current { Current {} }
+
 // `history` is a node's entries, in the order they were carved.
 pub fn current_on(date: Date, take history: List<Entry>) -> Current {
-  var current = Current {}
+  var current = Current()
   for entry in take history {
     if entry.date <= date { current.apply(entry) }
   }

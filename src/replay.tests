@@ -1,0 +1,71 @@
+// The plain replay that the tree is compared with, and helpers for tests that use a file named
+// "stone".
+import random
+import time { Date }
+import ./archive { Holding }
+import ./event { Event }
+import ./scribe
+import ./stone
+
+// This shares no code with the tree.
+pub fn replay(events: [Event], date: Date) -> List<Holding> {
+  var held = Map<Text, Holding>()
+  for happened in events {
+    if happened.date > date { continue }
+    if happened.holder is some(holder) {
+      held[happened.castle] = Holding { castle: happened.castle, holder, since: happened.date }
+    } else {
+      _ = held.swap_remove(happened.castle)
+    }
+  }
+
+  held.values().sorted_by(holding => holding.castle[..])
+}
+
+pub fn day(number: Int) -> Date {
+  Date { year: 1066, month: 1, day: 1 }.plus_days(number) else panic("a test's day is out of range")
+}
+
+// Names are padded to `name_size`. With the longest, a node holds so few entries that a few hundred
+// events make a deep tree. About half of the events share their day with the one before.
+pub fn history(seed: u8, count: Size, castles: Size, name_size: Size) -> List<Event> {
+  var rng = random.new(seed), held = Set<Text>(), today = 0
+  List.filled_by(count, index => {
+    today += rng.below(2)
+    castle = "c{rng.below(castles)}".pad_end(name_size, '.')
+    if rng.below(3) == 0 and held.swap_remove(castle) {
+      return Event { date: day(today), castle, holder: none }
+    }
+
+    held.add(castle)
+    Event { date: day(today), castle, holder: "h{index}".pad_end(rng.below(name_size + 1), '.') }
+  })
+}
+
+pub fn record(events: [Event], per_sitting: Size = 1000, faint_after: Size? = none) {
+  var writer = scribe.open(stone.open_to_carve("stone", faint_after))
+  for sitting in events.chunks(per_sitting) {
+    for happened in sitting { writer.draft(happened) }
+    writer.commit()
+  }
+}
+
+pub fn reopen() -> archive.Archive { archive.open(stone.open_to_read("stone")) }
+
+// Asks about the realm, and about each event's castle, on that event's day and the day before.
+// With a `stride`, it only does so for some of the events, and for the far future.
+pub fn expect_replay_of(events: [Event], stride: Size = 1) {
+  var reader = reopen()
+  expect reader.register.summary.events == events.size
+  expect reader.realm(day(100_000)) == replay(events, day(100_000))
+
+  for back in 0..events.size by stride {
+    asked = events[events.size - 1 - back]
+    for date in [asked.date, asked.date.plus_days(-1) else asked.date] {
+      expected = replay(events, date)
+      expect reader.realm(date) == expected
+      expect reader.holding(asked.castle, date)
+        == expected.first_where(held => held.castle == asked.castle)
+    }
+  }
+}

@@ -1,0 +1,178 @@
+// Adds events to the time-split B-tree. They're drafted in memory, and carved by `commit`.
+//
+// An entry goes in its node's blank space. When there isn't room, the node is retired: its current
+// entries are copied to fresh stone, and its parent gets a dated pointer to each copy. The parent's
+// old pointer stays, and still serves earlier dates. A retired root gets a new parent, so the
+// latest root leads to the whole history, and every leaf is at the same depth.
+import time { Date }
+import ./entry { Current, Entry }
+import ./event { Event }
+import ./marks
+import ./node { Link, Node, leaf_level }
+import ./register { Register, Summary }
+import ./stone { Damaged, Stone, TabletNumber }
+import ./tablet { Level, Space }
+
+// A copy is at most this full, so it takes a good number of new entries to retire it again. That's
+// what keeps the stone in proportion to the history. It's over a half so that a node in which
+// everything is current divides in two, and not in three or four.
+const copy_limit = tablet.capacity * 5 / 8
+
+pub type Refusal = out_of_order(last_date: Date) | not_held
+
+type OpenNode {
+  level: Level,
+  space: Space,
+  current: Current = Current(),
+  draft: List<u8> = [],  // entries that are waiting to be carved
+  is_retired: Bool = false,
+}
+
+fn OpenNode.has_room_for(self, entries: [Entry]) -> Bool {
+  node.overhead + @draft.size + entry.total_size(entries) <= @space.room()
+}
+
+// Drop a Scribe after any failure other than a Refusal, and open a new one.
+pub type Scribe {
+  stone: Stone,
+  register: Register,
+  summary: Summary,  // as it will be after the next commit
+  nodes: Map<TabletNumber, OpenNode> = Map(),
+  changed: Set<TabletNumber> = Set(),
+}
+
+pub fn open(take stone: Stone) -> Scribe {
+  found = register.find(edit stone)
+  Scribe { stone, summary: found.summary, register: found }
+}
+
+// The number of events that are safely on stone.
+pub fn Scribe.events_committed(self) -> Size { @register.summary.events }
+
+// A refused event changes nothing.
+pub fn Scribe.draft(edit self, event: Event) {
+  if event.date < @summary.last_date { fail Refusal.out_of_order(@summary.last_date) }
+  if @summary.root is none and event.holder is none { fail Refusal.not_held }
+
+  root = @summary.root else @cut_node(leaf_level, [])
+  target: entry.Target = if event.holder is some(name) { :holder(name) } else { :nobody }
+  copies = @insert(
+    Link { tablet: root },
+    "",
+    Entry { date: event.date, castle: event.castle, target },
+    event.date,
+  )
+  @grow(root, copies, event.date)
+  @summary.events += 1
+  @summary.last_date = event.date
+}
+
+// Once this returns, the drafted events survive any faint. Until then, they all count or none does.
+pub fn Scribe.commit(edit self) {
+  if @summary.events == @events_committed() { return }
+
+  @register.open_sitting(edit @stone)
+
+  // Going in order means that a faint leaves no blank tablets behind the last one.
+  for number in @changed.keys().sorted() {
+    edit changed = @nodes.get(number) else panic("a changed node stays in memory")
+    if not changed.draft.is_empty() or changed.space.used == 0 {
+      text = node.text(@summary.events, changed.draft)
+      changed.space.inscribe(edit @stone, @register.heading(changed.level), text)
+      changed.draft.clear()
+    }
+
+    if changed.is_retired { _ = @nodes.swap_remove(number) }
+  }
+
+  @register.close_sitting(edit @stone, @summary)
+  @summary = @register.summary
+  @changed.clear()
+}
+
+fn Scribe.loaded(self, number: TabletNumber) -> edit OpenNode {
+  @nodes.get(number) else panic("a node is loaded before it's used")
+}
+
+fn Scribe.load(edit self, link: Link) {
+  if @nodes.has(link.tablet) { return }
+  Node { level, history, space } = node.read(edit @stone, @register, link)
+  @nodes[link.tablet] = OpenNode {
+    level,
+    space,
+    current: entry.current_on(@summary.last_date, history),
+  }
+}
+
+// Adds a leaf's entry below a node whose castles start at `low`. Like `add`, it returns the
+// pointers to the node's copies if the node was retired.
+fn Scribe.insert(edit self, link: Link, low: Str, take fresh: Entry, today: Date) -> List<Entry> {
+  @load(link)
+  here = @loaded(link.tablet)
+  nearest = here.current.at_or_before(fresh.castle)
+  if here.level == leaf_level {
+    if fresh.target is :nobody and nearest?.castle != fresh.castle { fail Refusal.not_held }
+    return @add(link.tablet, low, [fresh], today)
+  }
+
+  pointer = nearest else fail Damaged { tablet: link.tablet }
+  copies = @insert(node.child(pointer, here.level), pointer.castle, fresh, today)
+  if copies.is_empty() { [] } else { @add(link.tablet, low, copies, today) }
+}
+
+// Returns nothing if the entries fit. Otherwise it retires the node, and returns the pointers to
+// its copies, which its parent has to be given.
+fn Scribe.add(
+  edit self,
+  number: TabletNumber,
+  low: Str,
+  take entries: List<Entry>,
+  today: Date,
+) -> List<Entry> {
+  @changed.add(number)
+  edit here = @loaded(number)
+  fits = here.has_room_for(entries)
+  for added in take entries {
+    if fits { added.encode_onto(edit here.draft) }
+    here.current.apply(added)
+  }
+
+  if fits { return [] }
+
+  here.is_retired = true
+  level = here.level
+  shares = entry.divide(replace(edit here.current, Current()).entries, copy_limit)
+  var pointers = List<Entry>()
+  for share in take shares {
+    // The first copy has to cover the node's whole range, down to castles that it hasn't met yet.
+    castle: Text = if pointers.is_empty() { low } else { share[0].castle }
+    pointers.push(Entry { date: today, castle, target: :child(@cut_node(level, share)) })
+  }
+
+  pointers
+}
+
+// Puts new roots above this one, until one of them has room for the pointers that it's given.
+fn Scribe.grow(edit self, root: TabletNumber, take copies: List<Entry>, today: Date) {
+  var top = root
+  while not copies.is_empty() {
+    past = Entry { date: marks.first_date, castle: "", target: :child(top) }
+    top = @cut_node(@loaded(top).level + 1, [past])
+    copies = @add(top, "", copies, today)
+  }
+
+  @summary.root = top
+}
+
+fn Scribe.cut_node(edit self, level: Level, take entries: List<Entry>) -> TabletNumber {
+  var fresh = OpenNode { level, space: @register.cut_tablet() }
+  for copied in take entries {
+    copied.encode_onto(edit fresh.draft)
+    fresh.current.apply(copied)
+  }
+
+  number = fresh.space.tablet
+  @nodes[number] = fresh
+  @changed.add(number)
+  number
+}

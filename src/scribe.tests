@@ -1,0 +1,89 @@
+import system { FakeDisk }
+import ./replay { day, expect_replay_of, history, record, reopen }
+
+with Fs, Disk, FileInfo, FileControl = FakeDisk.new()
+
+fn grant(number: Int, castle: Str, holder: Str) -> Event {
+  Event { date: day(number), castle, holder }
+}
+
+fn forfeit(number: Int, castle: Str) -> Event { Event { date: day(number), castle, holder: none } }
+
+fn height() -> Int {
+  var stone = stone.open_to_read("stone")
+  found = register.find(edit stone)
+  node.read(edit stone, found, Link { tablet: found.summary.root else return 0 }).level
+}
+
+type Count = Int where 0 <= it <= 120
+type FewOrMany = Int where 1 <= it <= 60
+
+test "answers match a plain replay" (
+  seed: u8,
+  count: Count,
+  castles: FewOrMany,
+  per_sitting: FewOrMany,
+  name_size: u8,
+) {
+  events = history(seed, count, castles, name_size)
+  record(events[..count / 2], per_sitting)
+  record(events[count / 2..], per_sitting)
+  expect_replay_of(events, stride: 7)
+}
+
+test "answers match a plain replay in a deep tree" {
+  events = history(1, 900, castles: each(30, 200), name_size: 255)
+  record(events, per_sitting: each(1, 37))
+  expect height() >= 3
+  expect_replay_of(events, stride: 11)
+}
+
+test "a few castles with a long history outgrow a root that was only ever split by time" {
+  events = history(1, 5000, castles: 3, name_size: 255)
+  record(events, per_sitting: 20)
+  expect height() == 3
+  expect_replay_of(events, stride: 101)
+}
+
+test "castles may arrive in order or in reverse, all be forfeited, and be granted again" {
+  var names = List.filled_by(100, i => i.zero_pad(200))
+  if each(false, true) { names.reverse() }
+  events = names.map(name => grant(1, name, "first"))
+    + names.map(name => forfeit(2, name))
+    + names.map(name => grant(3, name, "second"))
+
+  record(events, per_sitting: 7)
+  expect_replay_of(events, stride: 9)
+}
+
+test "a leaf that's retired with nothing current still has a copy" {
+  name = "x".repeat(255)
+  events = List.filled_by(60, i => if i % 2 == 0 { grant(i, name, "h") } else { forfeit(i, name) })
+  record(events, per_sitting: each(1, 2, 60))
+  expect_replay_of(events)
+}
+
+test "the first and last dates can be used" {
+  events: List<Event> = [
+    Event { date: marks.first_date, castle: "Dover", holder: "first" },
+    Event { date: Date { year: 9999, month: 12, day: 31 }, castle: "Dover", holder: "last" },
+  ]
+
+  record(events)
+  expect_replay_of(events)
+}
+
+test "a refused event changes nothing" {
+  {
+    var writer = open(stone.open_to_carve("stone"))
+    expect writer.draft(forfeit(9, "Dover")) fails :not_held
+    writer.draft(grant(5, "Dover", "Odo"))
+    expect writer.draft(grant(4, "York", "Alan")) fails Refusal.out_of_order(day(5))
+    expect writer.draft(forfeit(9, each("Arundel", "York"))) fails :not_held
+    writer.draft(forfeit(5, "Dover"))
+    expect writer.draft(forfeit(9, "Dover")) fails :not_held
+    writer.commit()
+  }
+
+  expect_replay_of([grant(5, "Dover", "Odo"), forfeit(5, "Dover")])
+}
