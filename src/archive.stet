@@ -53,7 +53,7 @@ fn Archive.collect(edit self, link: Link, date: Date, edit holdings: List<Holdin
 }
 
 fn Archive.read_as_of(edit self, link: Link, date: Date) -> (Level, Current) {
-  found = node.read(edit @stone, @register, link)
+  found = node.read(edit @stone, @register, link, date)
   (found.level, entry.current_on(date, found.history))
 }
 

@@ -3,6 +3,7 @@
 //     stamp (6 digits) | entries
 //
 // The stamp is the number of events that the chronicle has once that sitting is closed.
+import time { Date }
 import ./entry { Entry }
 import ./inscription
 import ./marks
@@ -22,13 +23,15 @@ pub data Node {
   level: Level,
   history: List<Entry>,  // in the order they were carved
   space: Space,
+  is_spoiled: Bool,  // an interrupted sitting has carved on it, after `history`
 }
 
 pub fn text(stamp: Size, entries: [u8]) -> List<u8> {
   concat([marks.number(stamp, count_width), entries])
 }
 
-pub fn read(edit stone: Stone, register: Register, link: Link) -> Node {
+// Reads a node that was reached by a search for `date`.
+pub fn read(edit stone: Stone, register: Register, link: Link, date: Date) -> Node {
   damaged = Damaged { tablet: link.tablet }
   found = tablet.read(edit stone, link.tablet)
   level = found.heading?.level else fail damaged
@@ -38,16 +41,19 @@ pub fn read(edit stone: Stone, register: Register, link: Link) -> Node {
     fail damaged
   }
 
-  if found.debris > 0 { fail damaged }
-
-  var history = List<Entry>()
+  var history = List<Entry>(), is_spoiled = found.debris > 0
   for carved in found.texts {
     stamp = marks.read_number(carved, 0, count_width) else fail damaged
-    if stamp > register.summary.events { fail damaged }
+    if stamp > register.summary.events {
+      is_spoiled = true
+      break
+    }
+
     history.append(entry.decode_all(carved[count_width..], level == leaf_level) else fail damaged)
   }
 
-  Node { level, history, space: Space { tablet: link.tablet, used: found.used } }
+  if is_spoiled and not register.may_meet_spoiled_nodes(date) { fail damaged }
+  Node { level, history, space: Space { tablet: link.tablet, used: found.used }, is_spoiled }
 }
 
 // Follows an entry of a branch at this level.

@@ -119,6 +119,11 @@ fn latest_seal(register: Tablet, number: TabletNumber) -> Seal? {
 
 fn register_heading(number: TabletNumber) -> Heading { Heading { level: 0, register: number } }
 
+// Mending retires every spoiled node, so afterward only a search for an earlier date can reach one.
+pub fn Register.may_meet_spoiled_nodes(self, date: Date) -> Bool {
+  @is_interrupted or date < @summary.mended_on
+}
+
 fn Register.has_room(self) -> Bool { @space.room() >= 2 * seal_size }
 
 fn Register.move_to_fresh_stone(edit self) { @space = @cut_tablet() }

@@ -50,6 +50,12 @@ pub fn record(events: [Event], per_sitting: Size = 1000, faint_after: Size? = no
   }
 }
 
+// Returns whether the mason finished.
+pub fn try_to_record(events: [Event], faint_after: Size, per_sitting: Size = 1000) -> Bool {
+  record(events, per_sitting, faint_after) catch stone.Fainted {} { return false }
+  true
+}
+
 pub fn reopen() -> archive.Archive { archive.open(stone.open_to_read("stone")) }
 
 // Asks about the realm, and about each event's castle, on that event's day and the day before.
@@ -57,15 +63,16 @@ pub fn reopen() -> archive.Archive { archive.open(stone.open_to_read("stone")) }
 pub fn expect_replay_of(events: [Event], stride: Size = 1) {
   var reader = reopen()
   expect reader.register.summary.events == events.size
-  expect reader.realm(day(100_000)) == replay(events, day(100_000))
+  in_the_end = reader.realm(day(100_000))
+  expect in_the_end == replay(events, day(100_000))
 
   for back in 0..events.size by stride {
     asked = events[events.size - 1 - back]
     for date in [asked.date, asked.date.plus_days(-1) else asked.date] {
       expected = replay(events, date)
-      expect reader.realm(date) == expected
-      expect reader.holding(asked.castle, date)
-        == expected.first_where(held => held.castle == asked.castle)
+      (realm, holding) = (reader.realm(date), reader.holding(asked.castle, date))
+      expect realm == expected
+      expect holding == expected.first_where(held => held.castle == asked.castle)
     }
   }
 }

@@ -25,11 +25,12 @@ type OpenNode {
   space: Space,
   current: Current = Current(),
   draft: List<u8> = [],  // entries that are waiting to be carved
+  is_spoiled: Bool = false,
   is_retired: Bool = false,
 }
 
 fn OpenNode.has_room_for(self, entries: [Entry]) -> Bool {
-  node.overhead + @draft.size + entry.total_size(entries) <= @space.room()
+  not @is_spoiled and node.overhead + @draft.size + entry.total_size(entries) <= @space.room()
 }
 
 // Drop a Scribe after any failure other than a Refusal, and open a new one.
@@ -43,7 +44,9 @@ pub type Scribe {
 
 pub fn open(take stone: Stone) -> Scribe {
   found = register.find(edit stone)
-  Scribe { stone, summary: found.summary, register: found }
+  var scribe = Scribe { stone, summary: found.summary, register: found }
+  if scribe.register.is_interrupted { scribe.mend() }
+  scribe
 }
 
 // The number of events that are safely on stone.
@@ -96,12 +99,47 @@ fn Scribe.loaded(self, number: TabletNumber) -> edit OpenNode {
 
 fn Scribe.load(edit self, link: Link) {
   if @nodes.has(link.tablet) { return }
-  Node { level, history, space } = node.read(edit @stone, @register, link)
+  today = @summary.last_date
+  Node { level, history, space, is_spoiled } = node.read(edit @stone, @register, link, today)
   @nodes[link.tablet] = OpenNode {
     level,
     space,
-    current: entry.current_on(@summary.last_date, history),
+    is_spoiled,
+    current: entry.current_on(today, history),
   }
+}
+
+// An interrupted sitting may have left whole inscriptions behind. For now their stamps are too high
+// to count, but later sittings will catch up with those. They can't be erased, so this retires each
+// node that has any, as of the last event's date. That hides them for good: a search for that date
+// or a later one goes to the copies, and one for an earlier date ignores them by their own dates.
+//
+// Like any draft, this is carved by the next commit. If that's interrupted too, it's done again.
+fn Scribe.mend(edit self) {
+  var root = @summary.root else return
+  today = @summary.last_date
+
+  // Retiring the root would make the tree taller at each faint, so it's copied whole.
+  found = node.read(edit @stone, @register, Link { tablet: root }, today)
+  if found.is_spoiled { root = @cut_node(found.level, found.history) }
+
+  @grow(root, @retire_spoiled(Link { tablet: root }, "", today), today)
+  @summary.mended_on = today
+}
+
+// Like `add`, it returns the pointers to this node's copies if it was retired.
+fn Scribe.retire_spoiled(edit self, link: Link, low: Str, today: Date) -> List<Entry> {
+  @load(link)
+  here = @loaded(link.tablet)
+  (level, is_spoiled) = (here.level, here.is_spoiled)
+  var copies = List<Entry>()
+  if level > leaf_level {
+    for pointer in copy here.current.entries {
+      copies.append(@retire_spoiled(node.child(pointer, level), pointer.castle, today))
+    }
+  }
+
+  if is_spoiled or not copies.is_empty() { @add(link.tablet, low, copies, today) } else { [] }
 }
 
 // Adds a leaf's entry below a node whose castles start at `low`. Like `add`, it returns the

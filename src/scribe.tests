@@ -12,7 +12,12 @@ fn forfeit(number: Int, castle: Str) -> Event { Event { date: day(number), castl
 fn height() -> Int {
   var stone = stone.open_to_read("stone")
   found = register.find(edit stone)
-  node.read(edit stone, found, Link { tablet: found.summary.root else return 0 }).level
+  node.read(
+    edit stone,
+    found,
+    Link { tablet: found.summary.root else return 0 },
+    found.summary.last_date,
+  ).level
 }
 
 type Count = Int where 0 <= it <= 120

@@ -1,0 +1,135 @@
+// What happens when the mason faints or the power fails, at any point in a sitting.
+import io
+import random
+import system { FakeDisk }
+import ./event { Event }
+import ./replay { day, expect_replay_of, history, record, reopen, try_to_record }
+import ./stone { Damaged, tablet_size }
+
+with Fs, Disk, FileInfo, FileControl = FakeDisk.new()
+
+fn file() -> List<u8> { copy Fs.files.get("stone") else [] }
+
+fn expect_nothing_carved_over(before: [u8]) {
+  after = file()
+  expect after.size >= before.size
+  expect every at in 0..before.size { before[at] == 0 or before[at] == after[at] }
+}
+
+fn height() -> Int {
+  var reader = reopen()
+  before = reader.stone.tablets_read
+  _ = reader.holding("any", day(0))
+  reader.stone.tablets_read - before
+}
+
+// Records events one at a time, and stops just before the one that would make the tree this tall.
+// That one splits a node at every level. Returns its index.
+fn record_until_height(events: [Event], target: Int) -> Size {
+  for index, happened in events {
+    before = file()
+    record([happened])
+    if height() == target {
+      Fs.files["stone"] = before
+      return index
+    }
+  }
+
+  panic("the tree never got that tall")
+}
+
+// A different event for the same day, so that a test can tell if an interrupted one comes back.
+fn unrelated_to(happened: Event) -> Event {
+  Event { date: happened.date, castle: "zzz", holder: "other" }
+}
+
+test "the mason faints at each byte of an event that splits every level" {
+  set_time_limit(120s)
+  events = history(3, 400, castles: 300, name_size: 255)
+  index = record_until_height(events, each(1, 2, 3))
+  start = file()
+  next = unrelated_to(events[index])
+  var strength = each(0..8)  // The bytes are dealt out to several runs, to keep each one short.
+  while not try_to_record([events[index]], faint_after: strength) {
+    expect_replay_of(events[..index], stride: 1000)
+    fainted = file()
+
+    record([next])
+    expect_replay_of(events[..index] + [next], stride: 1000)
+    if strength % 51 == 0 { expect_nothing_carved_over(fainted) }
+
+    Fs.files["stone"] = start
+    strength += 8
+  }
+
+  expect_replay_of(events[..index + 1])
+}
+
+test "the mason faints again and again, even while mending" (seed: u8, is_crowded: Bool) {
+  var rng = random.new(seed), kept = List<Event>()
+  castles = if is_crowded { 150 } else { 4 }
+  for attempt in 0..40 {
+    // What's interrupted is never tried again, so it would show if it came back.
+    var today = kept.last()?.date else day(0)
+    sitting = List.filled_by(1 + rng.below(20), index => {
+      today = today.plus_days(rng.below(2)) else today
+      Event { date: today, castle: rng.below(castles).zero_pad(200), holder: "h{attempt}.{index}" }
+    })
+
+    before = file()
+    if try_to_record(sitting, faint_after: rng.below(1 << (7 + rng.below(10)))) {
+      kept.append(sitting)
+    }
+
+    expect_nothing_carved_over(before)
+    expect_replay_of(kept, stride: 1000)
+  }
+
+  expect_replay_of(kept, stride: 5)
+}
+
+test "the power fails at each write, and keeps any of the pieces that weren't synced" {
+  events = history(5, 200, castles: 100, name_size: 255)
+  record(events[..100])
+  if each(false, true) { expect not try_to_record(events[100..], faint_after: 20_000) }
+
+  Disk.power_loss_after = each(0..45)
+  var is_acknowledged = true
+  record(events[100..130]) catch io.Error { .. } { is_acknowledged = false }
+  Disk.restart(each(0..6))
+
+  count = reopen().register.summary.events
+  expect count == 130 or (count == 100 and not is_acknowledged)
+  expect_replay_of(events[..count], stride: 25)
+
+  survived = file()
+  next = unrelated_to(events[150])
+  record(List.filled(120, next))  // This takes the count past every interrupted sitting's stamp.
+  expect_nothing_carved_over(survived)
+  expect_replay_of(events[..count] + List.filled(120, next), stride: 25)
+}
+
+test "fainting over the root doesn't make the tree taller" {
+  happened = Event { date: day(0), castle: "Dover", holder: "Odo" }
+  for _ in 0..20 {
+    record([happened])
+    expect not try_to_record([happened], faint_after: 45)
+  }
+
+  expect height() == 1
+}
+
+test "a changed byte is reported, and never gives a wrong answer" (seed: u8, place: u32, mark: u8) {
+  events = history(seed, 60, castles: 20, name_size: 255)
+  record(events, per_sitting: 6)
+  at = Int(place) % file().size
+  Fs.files["stone"][at] = max(mark, 1)
+  expect_replay_of(events, stride: 4) catch Damaged { .. } {}
+}
+
+test "a blanked byte in a node isn't taken for a faint, if there hasn't been one" {
+  record(history(1, 3, castles: 3, name_size: 5))
+  Fs.files["stone"][tablet_size + 40] = 0
+  var reader = reopen()
+  expect reader.realm(day(9)) fails Damaged { tablet: 1 }
+}
