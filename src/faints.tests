@@ -109,6 +109,23 @@ test "the power fails at each write, and keeps any of the pieces that weren't sy
   expect_replay_of(events[..count] + List.filled(120, next), stride: 25)
 }
 
+// Bytes whose sync failed still read back, so later sittings see them, but a power cut takes them.
+test "later sittings don't depend on bytes whose sync failed" {
+  events = history(5, 150, castles: each(1, 100), name_size: each(5, 255))
+  before = each(0, 1, 60, 61, 62)  // A register has room for 61 sittings.
+  record(events[..before], per_sitting: 1)
+
+  Disk.syncs_before_failure = each(0..4)
+  expect record(events[before..before + each(1, 30)]) fails io.Error { .. }
+  Disk.syncs_before_failure = none
+  Disk.lose_added_bytes()
+
+  count = reopen().register.summary.events
+  record(events[count..count + 3], per_sitting: 1)
+  Disk.restart(0)
+  expect_replay_of(events[..count + 3], stride: 5)
+}
+
 test "fainting over the root doesn't make the tree taller" {
   happened = Event { date: day(0), castle: "Dover", holder: "Odo" }
   for _ in 0..20 {

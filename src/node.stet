@@ -41,19 +41,17 @@ pub fn read(edit stone: Stone, register: Register, link: Link, date: Date) -> No
     fail damaged
   }
 
-  var history = List<Entry>(), is_spoiled = found.debris > 0
-  for carved in found.texts {
+  var history = List<Entry>(), used = tablet.heading_end
+  while found.text_at(used) is some(carved) {
     stamp = marks.read_number(carved, 0, count_width) else fail damaged
-    if stamp > register.summary.events {
-      is_spoiled = true
-      break
-    }
-
+    if stamp > register.summary.events { break }
     history.append(entry.decode_all(carved[count_width..], level == leaf_level) else fail damaged)
+    used += carved.size + inscription.overhead
   }
 
+  is_spoiled = not found.is_blank_from(used)
   if is_spoiled and not register.may_meet_spoiled_nodes(date) { fail damaged }
-  Node { level, history, space: Space { tablet: link.tablet, used: found.used }, is_spoiled }
+  Node { level, history, space: Space { tablet: link.tablet, used }, is_spoiled }
 }
 
 // Follows an entry of a branch at this level.

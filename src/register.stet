@@ -9,8 +9,8 @@
 import time { Date }
 import ./inscription
 import ./marks
-import ./stone { Damaged, Stone, TabletNumber, tablet_size }
-import ./tablet { Heading, Space, Tablet, number_width }
+import ./stone { Damaged, Stone, TabletNumber }
+import ./tablet { Heading, Space, Tablet, heading_end, number_width }
 
 pub const count_width = 6
 
@@ -65,56 +65,59 @@ pub type Register {
 
 pub fn find(edit stone: Stone) -> Register {
   count = TabletNumber(stone.tablet_count())
-  fresh = Space { tablet: count }
-  var furthest_mark = 0
+  var has_more_than_a_seal = false
 
   // This stops at the last tablet, unless the mason fainted before finishing its first inscription.
   for number in reverse 0..count {
     last = tablet.read(edit stone, number)
-    furthest_mark = max(furthest_mark, last.used + last.debris)
-    heading = last.heading else continue
-    register = if heading.register == number {
-      last
-    } else {
-      tablet.read(edit stone, heading.register)
-    }
-
-    seal = latest_seal(register, heading.register) else {
+    has_more_than_a_seal = has_more_than_a_seal or not last.is_blank_from(heading_end + seal_size)
+    named = last.heading?.register else continue
+    register = if named == number { last } else { tablet.read(edit stone, named) }
+    (seal, used) = latest_seal(register) else {
       // No node is carved until its register has a seal.
-      if heading.register != number { fail Damaged { tablet: heading.register } }
+      if named != number { fail Damaged { tablet: named } }
       continue
     }
 
     // The file has been cut short.
     if seal.summary.tablets > count { fail Damaged { tablet: count } }
 
-    // An interrupted sitting may have ended in a failed sync, so don't trust its register again.
-    space = Space { tablet: heading.register, used: register.used }
-    is_tidy = number == count - 1 and register.debris == 0 and not seal.is_opening
     var found = Register {
       summary: seal.summary,
       is_interrupted: seal.is_opening,
-      space,
+      space: Space { tablet: named, used },
       next_tablet: count,
     }
 
+    // An interrupted sitting may have ended in a failed sync, so don't trust its register again.
+    is_tidy = number == count - 1 and register.is_blank_from(used) and not seal.is_opening
     if not is_tidy or not found.has_room() { found.move_to_fresh_stone() }
     return found
   }
 
   // With no seal anywhere, there can only have been attempts at the first one.
-  if furthest_mark > tablet_size - tablet.capacity + seal_size { fail Damaged { tablet: 0 } }
-  Register { summary: Summary {}, is_interrupted: false, space: fresh, next_tablet: count + 1 }
+  if has_more_than_a_seal { fail Damaged { tablet: 0 } }
+  Register {
+    summary: Summary {},
+    is_interrupted: false,
+    space: Space { tablet: count },
+    next_tablet: count + 1,
+  }
 }
 
-fn latest_seal(register: Tablet, number: TabletNumber) -> Seal? {
-  // At most a closing seal and the next opening one are ever waiting for a sync.
-  if register.heading != register_heading(number) or register.debris > 2 * seal_size {
-    fail Damaged { tablet: number }
+// Returns the last finished seal, and where it ends. It looks backward, since there may be a gap
+// before that seal, where a power cut took an earlier one whose sync had failed.
+fn latest_seal(register: Tablet) -> (Seal, Size)? {
+  damaged = Damaged { tablet: register.number }
+  if register.heading != register_heading(register.number) { fail damaged }
+
+  for slot in reverse 0..tablet.capacity / seal_size {
+    start = heading_end + slot * seal_size
+    text = register.text_at(start) else continue
+    return (parse_seal(text) else fail damaged, start + seal_size)
   }
 
-  text = try register.texts.last()
-  parse_seal(text) else fail Damaged { tablet: number }
+  none
 }
 
 fn register_heading(number: TabletNumber) -> Heading { Heading { level: 0, register: number } }

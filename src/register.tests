@@ -84,10 +84,10 @@ test "a file that has lost its last tablet is damaged" {
   expect reopen() fails Damaged { tablet: 1 }
 }
 
-test "a register with a gap long before its end is damaged" {
+test "a gap in a register doesn't hide the seals after it" {
   hold_sittings(5)
   Fs.files["stone"][100] = marks.blank
-  expect reopen() fails Damaged { tablet: 0 }
+  expect reopen().summary.events == 5
 }
 
 test "some other file isn't taken for blank stone" {

@@ -37,7 +37,6 @@ pub fn open_to_carve(path: Path, faint_after: Size? = none) -> Stone {
   Stone { file, stamina: faint_after }
 }
 
-// The file ends at its last mark, so the last tablet may be partly past the end.
 pub fn Stone.tablet_count(self) -> Size { @file.size().ceil_div(tablet_size) }
 
 pub fn Stone.read(edit self, tablet: TabletNumber) -> List<u8> {
@@ -58,6 +57,13 @@ pub fn Stone.carve(edit self, position: Size, bytes: [u8]) {
   claim before io.File.write_at(_, at, data) {
     last is_uncarved(_, looked_at, size) returned true and looked_at == at and data.size <= size
   }
+
+  claim before io.File.resize(_, size) { last io.File.size returned had and size > had }
+
+  // The file grows by whole tablets. A failed sync can ruin the space that a file has just gained,
+  // and this keeps that from including the blank part of a tablet that's in use.
+  end = (position + bytes.size).round_up(tablet_size)
+  if end > @file.size() { @file.resize(end) }
 
   if not is_uncarved(@file, position, bytes.size) { fail NotBlank { position } }
 

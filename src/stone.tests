@@ -16,12 +16,12 @@ test "a mark can't be carved over, even with the same mark" {
   var stone = open_to_carve("stone")
   stone.carve(2, "cd")
   expect stone.carve(each(0, 2, 3), "cde") fails NotBlank { .. }
-  expect Fs.files["stone"] == concat([[0, 0], "cd"])
+  expect stone.read(0) == concat([[0, 0], "cd", List.filled(tablet_size - 4, u8(0))])
 }
 
 test "the mason faints partway through an inscription" {
   var stone = open_to_carve("stone", faint_after: 5)
   stone.carve(0, "abc")
   expect stone.carve(3, "defg") fails Fainted {}
-  expect Fs.files["stone"] == "abcde".bytes
+  expect Fs.files["stone"] == concat(["abcde", List.filled(tablet_size - 5, u8(0))])
 }

@@ -11,46 +11,40 @@ const heading_size = magic.size + 1 + number_width
 // The number of digits in a tablet's number.
 pub const number_width = 5
 
-// What's left of a tablet once it has its heading.
-pub const capacity = tablet_size - heading_size - inscription.overhead
+// Where the heading ends, and how much of the tablet is left after it.
+pub const heading_end = heading_size + inscription.overhead
+pub const capacity = tablet_size - heading_end
 
 // A register is at level 0, a leaf of the tree at 1, a leaf's parent at 2, and so on.
 pub type Level = Int where 0 <= it < 128
 
 pub data Heading { level: Level, register: TabletNumber }
 
-pub data Tablet {
-  heading: Heading?,      // none if the tablet is blank, or its heading is unfinished
-  texts: List<List<u8>>,  // the finished inscriptions after the heading, up to the first that isn't
-  used: Size,             // where those end
-  debris: Size,           // how far the marks go on after that, because the mason fainted
+pub type Tablet {
+  pub readonly number: TabletNumber,
+  pub readonly heading: Heading?,  // none if the tablet is blank, or its heading is unfinished
+  bytes: List<u8>,
 }
 
-pub fn read(edit stone: Stone, number: TabletNumber) -> Tablet { parse(stone.read(number), number) }
-
-fn parse(bytes: [u8], number: TabletNumber) -> Tablet {
-  var texts = List<List<u8>>(), used = 0
-  loop {
-    match inscription.decode(bytes[used..], number * tablet_size + used) {
-      :whole(text) => {
-        texts.push(copy text)
-        used += text.size + inscription.overhead
-      }
-      :unfinished => break
-      :damaged => fail Damaged { tablet: number }
-    }
+pub fn read(edit stone: Stone, number: TabletNumber) -> Tablet {
+  var found = Tablet { number, heading: none, bytes: stone.read(number) }
+  if found.text_at(0) is some(text) {
+    found.heading = parse_heading(text) else fail Damaged { tablet: number }
   }
 
-  debris = if bytes[used..].find_last_where(byte => byte != marks.blank) is some(at) {
-    at + 1
-  } else {
-    0
-  }
-
-  if texts.is_empty() { return Tablet { heading: none, texts, used, debris } }
-  heading = parse_heading(texts.remove(0)) else fail Damaged { tablet: number }
-  Tablet { heading, texts, used, debris }
+  found
 }
+
+// The text of the inscription that starts here, or none if it isn't finished.
+pub fn Tablet.text_at(self, offset: Size) -> [u8]? {
+  match inscription.decode(@bytes[offset..], @number * tablet_size + offset) {
+    :whole(text) => text
+    :unfinished => none
+    :damaged => fail Damaged { tablet: @number }
+  }
+}
+
+pub fn Tablet.is_blank_from(self, offset: Size) -> Bool { marks.is_blank(@bytes[offset..]) }
 
 fn parse_heading(text: [u8]) -> Heading? {
   if text.size != heading_size or not text.starts_with(magic) { return none }
