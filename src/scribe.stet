@@ -20,6 +20,13 @@ const copy_limit = tablet.capacity * 5 / 8
 
 pub type Refusal = out_of_order(last_date: Date) | not_held
 
+pub fn Refusal.message(self) -> Text {
+  match self {
+    :out_of_order(last_date) => "events go in date order, and the last one was on {last_date}"
+    :not_held => "nobody holds that castle, so it can't be forfeited"
+  }
+}
+
 type OpenNode {
   level: Level,
   space: Space,
