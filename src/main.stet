@@ -11,6 +11,8 @@ import ./stone
 type Command =
   | grant(stone: cli.File, date: Text, castle: Text, holder: Text, Mason)  // record a grant
   | forfeit(stone: cli.File, date: Text, castle: Text, Mason)              // record a forfeit
+  // record a file of events, or standard input
+  | load(stone: cli.File, events: cli.FileOrDash?, Load)
   // say who held a castle on a date, or at a year's end
   | who(stone: cli.File, date: Text, castle: Text, Reader)
   | realm(stone: cli.File, date: Text, Reader)  // list every castle that was held then
@@ -20,12 +22,21 @@ data Mason {
   faint_after: Size?,  // make the mason faint after carving this many bytes
 }
 
+data Load {
+  batch: Batch = 10_000,  // carve and acknowledge this many events at a time
+  skip: Size = 0,         // leave out this many events, to resume a load that was interrupted
+  faint_after: Size?,     // make the mason faint after carving this many bytes
+}
+
+type Batch = Int where it >= 1
+
 data Reader {
   count_reads: Bool,  // say how many tablets were read
 }
 
 Command is cli.Cli
 Mason is cli.Cli { faint_after as "--faint-after BYTES" }
+Load is cli.Cli { faint_after as "--faint-after BYTES" }
 Reader is cli.Cli
 
 fn argument_name(argument: Str) -> event.Name { event.parse_name(system.raw_name_bytes(argument)) }
@@ -36,7 +47,38 @@ fn record(path: Path, happened: Event, mason: Mason) {
   commit_and_acknowledge(edit writer)
 }
 
+data BadLine { number: Int, message: Text }
+
+// The input is read before the stone is locked, so that a slow pipe doesn't keep readers waiting.
+fn load(path: Path, input: [u8], options: Load) {
+  var writer = scribe.open(stone.open_to_carve(path, options.faint_after)), to_skip = options.skip
+  for index, line in input.lines() {
+    if line.is_empty() { continue }
+    if to_skip > 0 {
+      to_skip -= 1
+      continue
+    }
+
+    if draft_line(edit writer, line) is some(message) {
+      commit_and_acknowledge(edit writer)
+      fail BadLine { number: index + 1, message }
+    }
+
+    if writer.events_drafted() == options.batch { commit_and_acknowledge(edit writer) }
+  }
+
+  commit_and_acknowledge(edit writer)
+}
+
+// Returns what's wrong with the line, if it's refused.
+fn draft_line(edit writer: Scribe, line: [u8]) -> Text? {
+  happened = event.parse_line(line) catch mistake { return mistake.message }
+  writer.draft(happened) catch scribe.Refusal(refusal) { return refusal.message() }
+  none
+}
+
 fn commit_and_acknowledge(edit writer: Scribe) {
+  if writer.events_drafted() == 0 { return }
   writer.commit()
   io.write_stdout("recorded through event {writer.events_committed()}\n")
 }
@@ -101,6 +143,10 @@ fn run(command: Command) {
       happened = Event { date: event.parse_date(date), castle: argument_name(castle), holder: none }
       record(file.path(), happened, mason)
     }
+    :load(file, events, options) => {
+      input = io.reader_or_stdin(if events is some(named) { named.path() } else { none }).read_all()
+      load(file.path(), input, options)
+    }
     :who(file, date, castle, reader) => io.write_stdout(who(file.path(), date, castle, reader))
     :realm(file, date, reader) => io.write_stdout(realm(file.path(), date, reader))
     :status(file) => io.write_stdout(status(file.path()))
@@ -124,6 +170,7 @@ fn main() -> u8 {
     return match failure {
       event.Mistake(mistake) => report(:refused, mistake.message)
       scribe.Refusal(refusal) => report(:refused, refusal.message())
+      BadLine(line) => report(:refused, "line {line.number}: {line.message}")
       io.Error(error) => report(:unusable, "{error}")
       stone.Fainted(_) => report(:fainted, "the mason fainted")
       stone.Damaged(at) =>

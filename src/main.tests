@@ -80,6 +80,53 @@ test "a faint isn't acknowledged, and the next event carries on" with scenarios 
   })
 }
 
+const three_events =
+  "1067-03-01\tgrant\tDover\tOdo\r\n\n1068-01-01\tgrant\tYork\tAlan\n1082-06-01\tforfeit\tDover"
+
+test "a load is acknowledged a batch at a time" with scenarios {
+  with_tool(() => {
+    expect_output("load stone", "")
+    expect_output("status stone", "events: 0\ntablets: 0\n")
+    expect_output(
+      "load stone --batch 2",
+      "recorded through event 2\nrecorded through event 3\n",
+      three_events,
+    )
+    expect_output("realm stone 1090", "York\tAlan\t1068-01-01\n")
+  })
+}
+
+test "a load stops at a bad line, and keeps the events before it" with scenarios {
+  (line, message) = each(
+    ("1090-01-01\tforfeit\tDover", "nobody holds that castle, so it can't be forfeited"),
+    ("1090-13-01\tforfeit\tYork", "expected a real date, such as 1066-10-14"),
+  )
+
+  with_tool(() => {
+    expect run_command("load stone -", "{three_events}\n{line}\n1091-01-01\tforfeit\tYork\n")
+      == CommandResult {
+        exit_code: 1,
+        stdout: "recorded through event 3\n",
+        stderr: "chronicle: line 5: {message}\n",
+      }
+
+    expect_output("realm stone 1100", "York\tAlan\t1068-01-01\n")
+  })
+}
+
+test "an interrupted load can be resumed" with scenarios {
+  with_tool(() => {
+    expect run_command("load stone --batch 1 --faint-after 200", three_events) == CommandResult {
+      exit_code: 3,
+      stdout: "recorded through event 1\n",
+      stderr: "chronicle: the mason fainted\n",
+    }
+
+    expect_output("load stone --skip 1", "recorded through event 3\n", three_events)
+    expect_output("realm stone 1070", "Dover\tOdo\t1067-03-01\nYork\tAlan\t1068-01-01\n")
+  })
+}
+
 table Concurrent | arguments: Str {
   grant          | "grant stone 1070-01-01 Dover Hugh"
   forfeit        | "forfeit stone 1070-01-01 Dover"
@@ -109,4 +156,9 @@ fn check_faults(command: Str, input: Str = "") {
 test "a kill, a power cut or a failing disk leaves a grant wholly present or absent"
     with scenarios {
   check_faults("grant stone 1070-01-01 York Alan")
+}
+
+test "they leave a batch that splits the root wholly present or absent too" with scenarios {
+  lines = List.filled_by(20, i => "1070-01-01\tgrant\t{i.zero_pad(250)}\tAlan\n")
+  check_faults("load stone", lines.join(""))
 }

@@ -59,6 +59,8 @@ pub fn open(take stone: Stone) -> Scribe {
 // The number of events that are safely on stone.
 pub fn Scribe.events_committed(self) -> Size { @register.summary.events }
 
+pub fn Scribe.events_drafted(self) -> Int { @summary.events - @events_committed() }
+
 // A refused event changes nothing.
 pub fn Scribe.draft(edit self, event: Event) {
   if event.date < @summary.last_date { fail Refusal.out_of_order(@summary.last_date) }
@@ -79,7 +81,7 @@ pub fn Scribe.draft(edit self, event: Event) {
 
 // Once this returns, the drafted events survive any faint. Until then, they all count or none does.
 pub fn Scribe.commit(edit self) {
-  if @summary.events == @events_committed() { return }
+  if @events_drafted() == 0 { return }
 
   @register.open_sitting(edit @stone)
 
