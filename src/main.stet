@@ -4,6 +4,7 @@ import io
 import system
 import ./archive { Archive }
 import ./event { Event }
+import ./invent
 import ./scribe { Scribe }
 import ./stone
 
@@ -17,27 +18,34 @@ type Command =
   | who(stone: cli.File, date: Text, castle: Text, Reader)
   | realm(stone: cli.File, date: Text, Reader)  // list every castle that was held then
   | status(stone: cli.File)                     // count the events and the tablets
+  | invent(count: Size, Invention)              // print made-up events, ready to load
 
 data Mason {
   faint_after: Size?,  // make the mason faint after carving this many bytes
 }
 
 data Load {
-  batch: Batch = 10_000,  // carve and acknowledge this many events at a time
-  skip: Size = 0,         // leave out this many events, to resume a load that was interrupted
-  faint_after: Size?,     // make the mason faint after carving this many bytes
+  batch: Positive = 10_000,  // carve and acknowledge this many events at a time
+  skip: Size = 0,            // leave out this many events, to resume a load that was interrupted
+  faint_after: Size?,        // make the mason faint after carving this many bytes
 }
-
-type Batch = Int where it >= 1
 
 data Reader {
   count_reads: Bool,  // say how many tablets were read
 }
 
+data Invention {
+  castles: Positive = 2000,  // how many castles there are
+  seed: u32 = 1,             // another seed gives another history
+}
+
+type Positive = Size where it >= 1, "must be at least 1"
+
 Command is cli.Cli
 Mason is cli.Cli { faint_after as "--faint-after BYTES" }
 Load is cli.Cli { faint_after as "--faint-after BYTES" }
 Reader is cli.Cli
+Invention is cli.Cli
 
 fn argument_name(argument: Str) -> event.Name { event.parse_name(system.raw_name_bytes(argument)) }
 
@@ -150,6 +158,9 @@ fn run(command: Command) {
     :who(file, date, castle, reader) => io.write_stdout(who(file.path(), date, castle, reader))
     :realm(file, date, reader) => io.write_stdout(realm(file.path(), date, reader))
     :status(file) => io.write_stdout(status(file.path()))
+    :invent(count, options) => io.with_stdout(print => {
+      invent.each_event(count, options.castles, options.seed, happened => print(happened.line()))
+    })
   }
 }
 

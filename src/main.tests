@@ -127,6 +127,17 @@ test "an interrupted load can be resumed" with scenarios {
   })
 }
 
+test "an invented history loads" with scenarios {
+  with_tool(() => {
+    expect_output(
+      "load stone",
+      "recorded through event 500\n",
+      run_command("invent 500 --castles 30").stdout,
+    )
+    expect run_command("invent 5 --castles 0").exit_code == 2
+  })
+}
+
 table Concurrent | arguments: Str {
   grant          | "grant stone 1070-01-01 Dover Hugh"
   forfeit        | "forfeit stone 1070-01-01 Dover"
