@@ -162,8 +162,11 @@ fn Scribe.insert(edit self, link: Link, low: Str, take fresh: Entry, today: Date
     return @add(link.tablet, low, [fresh], today)
   }
 
+  // Take just these, since using `here` during the call would copy the whole node.
   pointer = nearest else fail Damaged { tablet: link.tablet }
-  copies = @insert(node.child(pointer, here.level), pointer.castle, fresh, today)
+  below = node.child(pointer, here.level)
+  child_low: Text = copy pointer.castle
+  copies = @insert(below, child_low, fresh, today)
   if copies.is_empty() { [] } else { @add(link.tablet, low, copies, today) }
 }
 
