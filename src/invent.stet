@@ -1,7 +1,7 @@
 // Makes up a history to try the chronicle on. The same seed always gives the same one.
 import random
 import time { Date }
-import ./event { Event }
+import ./event { Event, Name }
 
 const first_day = Date { year: 1066, month: 10, day: 14 }.day_number()
 const last_day = Date { year: 1485, month: 8, day: 22 }.day_number()
@@ -29,6 +29,10 @@ fn place(number: Size) -> Text {
   if number < place_count { name } else { "{name} {number / place_count + 1}" }
 }
 
+fn as_name(take text: Text) -> Name {
+  Name.of(text) else panic("invented names are short and plain")
+}
+
 // The events are spread evenly from Hastings to Bosworth.
 pub fn each_event<E>(count: Size, castles: Size, seed: u32, handle: fn(Event) fails E) {
   require castles >= 1
@@ -37,13 +41,15 @@ pub fn each_event<E>(count: Size, castles: Size, seed: u32, handle: fn(Event) fa
   for index in 0..count {
     date = Date.from_day_number(first_day + Int(i128(index) * (last_day - first_day) / count))
     castle = rng.below(castles)
-    if rng.below(5) == 0 and held.swap_remove(castle) {
-      handle(Event { date, castle: place(castle), holder: none })
-    } else {
+    var holder: Name? = none
+    is_forfeit = rng.below(5) == 0 and held.swap_remove(castle)
+    if not is_forfeit {
       held.add(castle)
-      holder = "{given_names[rng.below(given_names.size)]} of {place(rng.below(place_count))}"
-      handle(Event { date, castle: place(castle), holder })
+      given_name = given_names[rng.below(given_names.size)]
+      holder = as_name("{given_name} of {place(rng.below(place_count))}")
     }
+
+    handle(Event { date, castle: as_name(place(castle)), holder })
   }
 }
 
