@@ -92,3 +92,19 @@ test "a refused event changes nothing" {
 
   expect_replay_of([grant(5, "Dover", "Odo"), forfeit(5, "Dover")])
 }
+
+test "stone grows in proportion to the history, and a lookup reads one tablet a level" {
+  events = history(2, 3000, castles: each(1, 50, 5000), name_size: each(12, 255))
+  per_sitting = each(1, 100)
+  for end in 1000..=3000 by 1000 {
+    record(events[end - 1000..end], per_sitting)
+
+    // Compare with the events as text, and two seals of 33 bytes for each sitting.
+    needed = events[..end].sum(happened => happened.line().size) + end / per_sitting * 66
+    expect Fs.files["stone"].size <= 4 * needed
+
+    var reader = reopen()
+    _ = reader.holding(events[end / 2].castle, events[end / 2].date)
+    expect reader.stone.tablets_read <= 2 + height() and height() <= 4
+  }
+}

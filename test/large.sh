@@ -1,0 +1,55 @@
+#!/bin/sh
+# Loads 300,000 events with the built program. It compares the answers with a replay by awk, and
+# checks the time taken, the tablets read and the stone used.
+set -eu
+export LC_ALL=C
+
+fail() { echo "$*"; exit 1; }
+
+# replay EVENTS DATE
+replay() {
+  awk -F '\t' -v date="$2" '
+    $1 > date { exit }
+    $2 == "grant" { held[$3] = $4 "\t" $1 }
+    $2 == "forfeit" { delete held[$3] }
+    END { for (castle in held) print castle "\t" held[castle] }' "$1" | sort
+}
+
+for castles in 1 2000 300000; do
+  "$PROGRAM" invent 300000 --castles $castles > events
+  rm -f stone
+  timeout 30 "$PROGRAM" load stone events > acknowledged
+  test "$(tail -n 1 acknowledged)" = 'recorded through event 300000'
+  test "$(wc -c < stone)" -le $((3 * $(wc -c < events))) || fail "$castles castles: too much stone"
+
+  for date in 1066-10-13 1066-10-14 1215-06-15 1348-02-29 1485-08-22; do
+    replay events $date > expected
+    "$PROGRAM" realm stone $date | cmp - expected
+
+    for castle in Alderborough 'Wolfworth 5' Camelot; do
+      wanted=$(awk -F '\t' -v castle="$castle" '$1 == castle { print $2 ", since " $3 }' expected)
+      test "$("$PROGRAM" who stone $date "$castle" --count-reads 2> reads)" = "${wanted:-nobody}"
+      test "$(cut -d ' ' -f 2 reads)" -le 5 || fail "$castles castles: $(cat reads)"
+    done
+  done
+done
+
+# Kills a real load again and again, and resumes it each time.
+"$PROGRAM" invent 100000 > events
+rm stone
+head -n 1 events | "$PROGRAM" load stone > acknowledged
+count=1
+for delay in 0.02 0.03 0.05 0.07 0.09 0.11; do
+  timeout -s KILL $delay "$PROGRAM" load stone events --skip $count --batch 200 >> acknowledged || test $? = 137
+  count=$("$PROGRAM" status stone | sed -n 's/^events: //p')
+  test "$count" -ge "$(tail -n 1 acknowledged | cut -d ' ' -f 4)" || fail 'an acknowledged event was lost'
+  head -n "$count" events > kept
+  replay kept 9999-12-31 > expected
+  "$PROGRAM" realm stone 9999 | cmp - expected
+done
+
+"$PROGRAM" load stone events --skip "$count" > acknowledged
+for date in 1067-01-01 1075-01-01 1100-01-01 1200-01-01 1485-12-31; do
+  replay events $date > expected
+  "$PROGRAM" realm stone $date | cmp - expected
+done
