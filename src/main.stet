@@ -8,6 +8,15 @@ import ./invent
 import ./scribe { Scribe }
 import ./stone
 
+// Nothing but `carve` changes the stone, so its claims cover the whole program.
+claim never uses files except [
+  files.read,
+  io.open_to_write,
+  io.File.lock,
+  io.File.sync,
+  stone.Stone.carve,
+]
+
 // Records who held each castle on write-once tablets, and answers questions about any date.
 type Command =
   | grant(stone: cli.File, date: Text, castle: Text, holder: Text, Mason)  // record a grant
@@ -86,6 +95,8 @@ fn draft_line(edit writer: Scribe, line: [u8]) -> Text? {
 }
 
 fn commit_and_acknowledge(edit writer: Scribe) {
+  claim before io.write_stdout(_) { Scribe.commit returned _ }
+
   if writer.events_drafted() == 0 { return }
   writer.commit()
   io.write_stdout("recorded through event {writer.events_committed()}\n")

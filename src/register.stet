@@ -6,6 +6,7 @@
 //
 // To find it, read the last tablet in the file, whose heading names the register. A new register is
 // cut at the end of the file, so the last tablet never names an old one.
+import io
 import time { Date }
 import ./inscription
 import ./marks
@@ -148,6 +149,11 @@ fn Register.carve_seal(edit self, edit stone: Stone, seal: Seal) {
 
 // Until this returns, nothing else may be carved, or a faint could go unnoticed.
 pub fn Register.open_sitting(edit self, edit stone: Stone) {
+  claim if succeeds { Register.carve_seal returned _ }
+  claim if succeeds {
+    after Register.carve_seal(_, _, _) returned _ { io.File.sync returned _ }
+  }
+
   @carve_seal(edit stone, Seal { summary: @summary, is_opening: true })
   stone.settle()
   @is_interrupted = true
@@ -155,6 +161,12 @@ pub fn Register.open_sitting(edit self, edit stone: Stone) {
 
 // Makes everything that was carved in this sitting count, all at once.
 pub fn Register.close_sitting(edit self, edit stone: Stone, draft: Summary) {
+  claim before Register.carve_seal(_, _, _) { io.File.sync returned _ }
+  claim if succeeds { Register.carve_seal returned _ }
+  claim if succeeds {
+    after Register.carve_seal(_, _, _) returned _ { io.File.sync returned _ }
+  }
+
   summary = Summary { ..draft, tablets: @next_tablet }
   stone.settle()  // Without this, a power cut could keep the seal and lose what it vouches for.
   @carve_seal(edit stone, Seal { summary, is_opening: false })

@@ -40,6 +40,13 @@ fn OpenNode.has_room_for(self, entries: [Entry]) -> Bool {
   not @is_spoiled and node.overhead + @draft.size + entry.total_size(entries) <= @space.room()
 }
 
+fn OpenNode.carve_draft(edit self, edit stone: Stone, register: Register, stamp: Size) {
+  // A fresh node needs its heading even if it has no entries.
+  if @draft.is_empty() and @space.used > 0 { return }
+  @space.inscribe(edit stone, register.heading(@level), node.text(stamp, @draft))
+  @draft.clear()
+}
+
 // Drop a Scribe after any failure other than a Refusal, and open a new one.
 pub type Scribe {
   stone: Stone,
@@ -81,6 +88,14 @@ pub fn Scribe.draft(edit self, event: Event) {
 
 // Once this returns, the drafted events survive any faint. Until then, they all count or none does.
 pub fn Scribe.commit(edit self) {
+  claim if succeeds { @events_committed() == old @summary.events }
+  claim if succeeds and old @events_drafted() > 0 { Register.close_sitting returned _ }
+
+  // All the carving on nodes comes between the two seals.
+  claim before OpenNode.carve_draft(_, _, _, _) {
+    Register.open_sitting returned _ and Register.close_sitting never called
+  }
+
   if @events_drafted() == 0 { return }
 
   @register.open_sitting(edit @stone)
@@ -88,12 +103,7 @@ pub fn Scribe.commit(edit self) {
   // Going in order means that a faint leaves no blank tablets behind the last one.
   for number in @changed.keys().sorted() {
     edit changed = @nodes.get(number) else panic("a changed node stays in memory")
-    if not changed.draft.is_empty() or changed.space.used == 0 {
-      text = node.text(@summary.events, changed.draft)
-      changed.space.inscribe(edit @stone, @register.heading(changed.level), text)
-      changed.draft.clear()
-    }
-
+    changed.carve_draft(edit @stone, @register, @summary.events)
     if changed.is_retired { _ = @nodes.swap_remove(number) }
   }
 
