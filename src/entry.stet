@@ -65,6 +65,10 @@ pub fn total_size(entries: [Entry]) -> Int { entries.sum(entry => entry.carved_s
 
 // The entries of a node that are in force: one for each castle, in order, and no forfeits.
 pub type Current { pub readonly entries: List<Entry> = [] }
+  claim every i in 0..@entries.size {
+    every j in i + 1..@entries.size { @entries[i].castle < @entries[j].castle }
+  }
+  claim every entry in @entries { entry.target is not :nobody }
 
 pub fn Current.new() -> Current { Current {} }
 
@@ -79,6 +83,17 @@ pub fn current_on(date: Date, take history: List<Entry>) -> Current {
 }
 
 pub fn Current.apply(edit self, take entry: Entry) {
+  // A grant or a pointer comes into force, and a forfeit leaves nothing for its castle.
+  claim if old entry.target is :nobody {
+    every kept in @entries { kept.castle != old entry.castle }
+  } else {
+    @entries.has(old entry)
+  }
+
+  // No other castle is affected.
+  claim every other in old @entries { other.castle == old entry.castle or @entries.has(other) }
+  claim every kept in @entries { kept == old entry or (old @entries).has(kept) }
+
   at = @entries.partition_point(other => other.castle < entry.castle)
   is_present = at < @entries.size and @entries[at].castle == entry.castle
   if entry.target is :nobody {
@@ -92,12 +107,25 @@ pub fn Current.apply(edit self, take entry: Entry) {
 
 // The entry for this castle, or else the nearest one before it.
 pub fn Current.at_or_before(self, castle: Str) -> read Entry? {
+  claim if result is some(found) {
+    @entries.has(found)
+      and found.castle <= castle
+      and every other in @entries { other.castle <= found.castle or other.castle > castle }
+  } else {
+    every other in @entries { other.castle > castle }
+  }
+
   @entries.get(@entries.partition_point(entry => entry.castle <= castle) - 1)
 }
 
 // Divides the entries by castle, into shares of at most `limit` bytes, by halving them as often as
 // it takes. There's always at least one share, even if it's empty.
 pub fn divide(entries: [Entry], limit: Size) -> List<List<Entry>> {
+  claim result.flat_map(share => share) == entries
+  claim result.size >= 1
+  claim every share in result { share.size < 2 or total_size(share) <= limit }
+  claim every share in result { entries.is_empty() or not share.is_empty() }
+
   total = total_size(entries)
   if total <= limit or entries.size < 2 { return [copy entries] }
 

@@ -52,3 +52,17 @@ pub fn decode(stone: [u8], position: Size) -> Reading {
   stated = marks.read_number(bytes, head_size + text_size, checksum_width)
   if stated == checksum(text, position) { :whole(text) } else { :damaged }
 }
+
+// Whichever of its bytes the mason got to, an inscription reads as exactly its text if they're all
+// there, and as unfinished if they aren't. It never reads as some other text, or as damage.
+pub proof fn is_whole_or_absent(text: [u8], position: Size, stone: [u8]) {
+  require text.size < marks.limits[size_width] and not text.has(marks.blank)
+  require stone.size >= text.size + overhead
+  require every at, mark in encode(text, position) { stone[at] == mark or stone[at] == marks.blank }
+
+  claim if stone[..text.size + overhead].has(marks.blank) {
+    decode(stone, position) is :unfinished
+  } else {
+    decode(stone, position) is :whole(found) and found == text
+  }
+}
