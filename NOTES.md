@@ -12,7 +12,7 @@
 ## Rules that must always hold
 1. Nothing that's carved is ever carved over.
 2. An event that was acknowledged is never lost, wherever the mason faints afterward.
-3. An interrupted event is wholly present or wholly absent, and doesn't change its mind later.
+3. An interrupted event is wholly present or wholly absent. One that's absent never comes back.
 4. Every answer, for any castle and date, is the one that a plain replay of the events gives.
 5. A lookup reads only a few tablets, however long the history is.
 6. The stone that's used grows in proportion to the history.
@@ -25,3 +25,12 @@
 - Dates are Gregorian, even before 1582, in the years 0 to 9999.
 - A name is UTF-8 and isn't empty. It has no ASCII control characters, and no space at either end.
   Names are compared and sorted by their bytes, so "dover" isn't "Dover".
+- A batch of a load is wholly present or wholly absent. A load stops at its first bad line, after
+  recording the events before it. Empty lines are ignored, and don't count toward `--skip`.
+- A load reads all of its input into memory before it records anything.
+- `grant`, `forfeit` and `load` create the stone's file if it's missing, even if they then record
+  nothing. They refuse a file that isn't a chronicle.
+- A command waits while another is carving the same stone.
+- Each faint wastes the tablets that its sitting had touched. The next write reads every node that's in
+  use, once, to find them. Until then, a lookup also reads any unfinished tablets at the file's end.
+- Nodes are never merged, so listing a realm that has shrunk reads as many tablets as it did before.
