@@ -24,7 +24,9 @@ const given_names: List<Text> = [
 const place_count = stems.size * endings.size
 
 // Each number has a different name. Once the names run out they're used again, as in "Ashford 2".
-fn place(number: Size) -> Text {
+fn place(number: Int) -> Text {
+  require number >= 0
+
   name = "{stems[number % stems.size]}{endings[number / stems.size % endings.size]}"
   if number < place_count { name } else { "{name} {number / place_count + 1}" }
 }
@@ -34,7 +36,7 @@ fn as_name(take text: Text) -> Name {
 }
 
 // The events are spread evenly from Hastings to Bosworth.
-pub fn each_event<E>(count: Size, castles: Size, seed: u32, handle: fn(Event) fails E) {
+pub fn each_event<E>(count: Size, castles: Int, seed: u32, handle: fn(Event) fails E) {
   require castles >= 1
 
   var rng = random.new(seed), held = Set<Int>()

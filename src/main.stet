@@ -48,7 +48,7 @@ data Invention {
   seed: u32 = 1,             // another seed gives another history
 }
 
-type Positive = Size where it >= 1, "must be at least 1"
+type Positive = Int where it >= 1
 
 Command is cli.Cli
 Mason is cli.Cli { faint_after as "--faint-after BYTES" }
