@@ -66,6 +66,7 @@ test "the mason faints at each byte of an event that splits every level" {
 }
 
 test "the mason faints again and again, even while mending" (seed: u8, is_crowded: Bool) {
+  set_time_limit(120s)
   var rng = random.new(seed), kept = List<Event>()
   castles = if is_crowded { 150 } else { 4 }
   for attempt in 0..40 {
