@@ -1,10 +1,10 @@
 // Answers questions about any date, by walking down from the latest root.
 import time { Date }
-import ./entry { Current, Entry }
+import ./day
 import ./node { Link, leaf_level }
 import ./register { Register }
+import ./sheet { Search, Sheet }
 import ./stone { Damaged, Stone }
-import ./tablet { Level }
 
 pub data Holding { castle: Text, holder: Text, since: Date }
 
@@ -17,47 +17,41 @@ pub fn open(take stone: Stone) -> Archive {
 
 // Who holds the castle at the end of that day. It reads one tablet at each level of the tree.
 pub fn Archive.holding(edit self, castle: Str, date: Date) -> Holding? {
-  var link = Link { tablet: try @register.summary.root }
+  var link = Link { tablet: try @register.summary.root }, sheet = Sheet()
   loop {
-    (level, current) = @read_as_of(link, date)
-    nearest = current.at_or_before(castle)
+    var search = Search(castle, day.of(date))
+    level = node.scan(edit @stone, @register, link, date, edit sheet, (edit open, _, entries) => {
+      open.search(entries, edit search)
+    }).level
+
     if level == leaf_level {
-      return if nearest is some(grant) and grant.castle == castle {
-        holding_from(grant)
-      } else {
-        none
-      }
+      latest = try search.best
+      if latest.target.is_empty() { return none }
+      holder = latest.target.utf8() else panic("a sheet checks its names")
+      return Holding { castle, holder, since: day.to_date(latest.day) }
     }
 
-    link = node.child(nearest else fail Damaged { tablet: link.tablet }, level)
+    nearest = search.best else fail Damaged { tablet: link.tablet }
+    link = node.below(nearest.target, level)
   }
 }
 
-// Every castle that's held at the end of that day, in order. It only reads the nodes that were in
-// use then.
-pub fn Archive.realm(edit self, date: Date) -> List<Holding> {
-  var holdings = List<Holding>()
-  if @register.summary.root is some(root) { @collect(Link { tablet: root }, date, edit holdings) }
-  holdings
-}
-
-fn Archive.collect(edit self, link: Link, date: Date, edit holdings: List<Holding>) {
-  (level, current) = @read_as_of(link, date)
-  for found in current.entries {
-    if level == leaf_level {
-      holdings.push(holding_from(found))
-    } else {
-      @collect(node.child(found, level), date, edit holdings)
-    }
+// A line for every castle that's held at the end of that day, in order, with its holder and since
+// when. It only reads the nodes that were in use then.
+pub fn Archive.realm(edit self, date: Date) -> List<u8> {
+  var listing = List<u8>(), sheet = Sheet()
+  if @register.summary.root is some(root) {
+    @list(Link { tablet: root }, date, edit sheet, edit listing)
   }
+
+  listing
 }
 
-fn Archive.read_as_of(edit self, link: Link, date: Date) -> (Level, Current) {
-  found = node.read(edit @stone, @register, link, date)
-  (found.level, entry.current_on(date, found.history))
-}
+fn Archive.list(edit self, link: Link, date: Date, edit sheet: Sheet, edit listing: List<u8>) {
+  level = node.spread(edit @stone, @register, link, date, edit sheet).level
+  if level == leaf_level { return sheet.list(edit listing) }
 
-fn holding_from(grant: Entry) -> Holding {
-  :holder(name) = grant.target else panic("only grants are current in a leaf")
-  Holding { castle: grant.castle, holder: name, since: grant.date }
+  var children = List<Link>()
+  sheet.each_current(row => children.push(node.below(sheet.bytes(row.target), level)))
+  for child in children { @list(child, date, edit sheet, edit listing) }
 }

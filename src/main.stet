@@ -104,7 +104,7 @@ fn commit_and_acknowledge(edit writer: Scribe) {
 
 // The answer is printed once the stone is closed, so that a slow pipe doesn't keep a writer
 // waiting.
-fn ask<E>(path: Path, reader: Reader, question: fn(edit Archive) -> Text fails E) -> Text {
+fn ask<T: Owned, E>(path: Path, reader: Reader, question: fn(edit Archive) -> T fails E) -> T {
   var opened = archive.open(stone.open_to_read(path))
   answer = question(edit opened)
   if reader.count_reads {
@@ -125,13 +125,9 @@ fn who(path: Path, date: Str, castle: Str, reader: Reader) -> Text {
   })
 }
 
-fn realm(path: Path, date: Str, reader: Reader) -> Text {
+fn realm(path: Path, date: Str, reader: Reader) -> List<u8> {
   day = event.parse_year_or_date(date)
-  ask(path, reader, (edit opened) => {
-    var rows = ""
-    for held in opened.realm(day) { rows.add("{held.castle}\t{held.holder}\t{held.since}\n") }
-    rows
-  })
+  ask(path, reader, (edit opened) => opened.realm(day))
 }
 
 fn status(path: Path) -> Text {

@@ -22,6 +22,10 @@ pub fn replay(events: [Event], date: Date) -> List<Holding> {
   held.values().sorted_by(holding => holding.castle[..])
 }
 
+fn listing(holdings: [Holding]) -> List<u8> {
+  holdings.map(held => "{held.castle}\t{held.holder}\t{held.since}\n").join("").into_bytes()
+}
+
 pub fn day(number: Int) -> Date {
   Date { year: 1066, month: 1, day: 1 }.plus_days(number) else panic("a test's day is out of range")
 }
@@ -64,14 +68,14 @@ pub fn expect_replay_of(events: [Event], stride: Size = 1) {
   var reader = reopen()
   expect reader.register.summary.events == events.size
   in_the_end = reader.realm(day(100_000))
-  expect in_the_end == replay(events, day(100_000))
+  expect in_the_end == listing(replay(events, day(100_000)))
 
   for back in 0..events.size by stride {
     asked = events[events.size - 1 - back]
     for date in [asked.date, asked.date.plus_days(-1) else asked.date] {
       expected = replay(events, date)
       (realm, holding) = (reader.realm(date), reader.holding(asked.castle, date))
-      expect realm == expected
+      expect realm == listing(expected)
       expect holding == expected.first_where(held => held.castle == asked.castle)
     }
   }

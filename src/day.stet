@@ -1,0 +1,61 @@
+// A Day is a date as it's carved: its four marks, read as one little-endian number. Later dates
+// have larger numbers, so days can be checked, compared and copied without being decoded.
+import time { Date }
+import ./marks
+
+pub type Day = u32
+
+const digit_bits: u32 = 0x8080_8080
+pub const last = of(Date { year: 9999, month: 12, day: 31 })
+
+pub fn of(date: Date) -> Day {
+  number = u32(date.day_number() - marks.first_date.day_number())
+  digit_bits
+    | (number & 0x7f)
+    | ((number & 0x3f80) << 1)
+    | ((number & 0x1f_c000) << 2)
+    | ((number & 0xfe0_0000) << 3)
+}
+
+pub inline fn is_day(carved: u32) -> Bool { carved & digit_bits == digit_bits and carved <= last }
+
+// How many days it is since the first one.
+inline fn number_of(day: Day) -> u32 {
+  (day & 0x7f) | ((day >> 1) & 0x3f80) | ((day >> 2) & 0x1f_c000) | ((day >> 3) & 0xfe0_0000)
+}
+
+pub fn to_date(day: Day) -> Date {
+  marks.first_date.plus_days(number_of(day)) else panic("a day is checked when it's read")
+}
+
+pub const line_size = "1066-10-14\n".size
+
+// Writes the date and a newline, and overwrites one more byte.
+pub inline fn print(day: Day, edit out: [u8]) {
+  require out.size == line_size + 1
+
+  // This counts from 1 March, so that a leap day ends its year, and starts 400 years early.
+  quarter_days = 4 * (number_of(day) + days_in_400_years - 60) + 3
+  century = quarter_days / days_in_400_years
+  in_century = (quarter_days % days_in_400_years) | 3
+  since_march = in_century % 1461 / 4
+  year = 100 * century + in_century / 1461 + u32(since_march >= 306) - 400
+
+  out.store_le16(0, digit_pairs[year / 100])
+  out.store_le16(2, digit_pairs[year % 100])
+  out.store_le64(4, months_and_days[since_march])
+}
+
+const days_in_400_years = 146_097
+
+const digit_pairs: [u16; 100] = tabulate([u16(0); 100], n => n.zero_pad(2).bytes.load_le16(0))
+
+const months_and_days: [u64; 366] = tabulate([u64(0); 366], since_march => {
+  date = Date.from_day_number(Date { year: 2003, month: 3, day: 1 }.day_number() + since_march)
+  "{date}\n".bytes[4..].load_le64_padded()
+})
+
+fn tabulate<T: Plain, n>(take items: [T; n], item: fn(Int) -> T) -> [T; n] {
+  for i in 0..n { items[i] = item(i) }
+  items
+}

@@ -1,0 +1,103 @@
+// A sheet is compared with entry.stet's plain way of reading a node.
+import time { Date }
+import ./entry { Entry }
+
+// Many of these begin alike, some for longer than a prefix.
+const castles: List<Text> = [
+  "A",
+  "Ash",
+  "Ashford",
+  "Ashford 2",
+  "Château",
+  "Sixteen letters.",
+  "Sixteen letters..",
+  "Sixteen letters.a",
+  "Sixteen letters, and then a good many more than sixteen",
+  "Z",
+]
+
+data Step { castle: u8, days: u8, target: u8, ends_inscription: Bool }
+
+fn date_after(days: u8) -> Date {
+  marks.first_date.plus_days(days % 8) else panic("it's in range")
+}
+
+fn inscriptions_of(steps: [Step], is_leaf: Bool) -> List<List<u8>> {
+  var inscriptions: List<List<u8>> = [[]]
+  for step in steps.first_items(100) {
+    target: entry.Target = if not is_leaf {
+      :child(step.target)
+    } else if step.target % 4 == 0 {
+      :nobody
+    } else {
+      :holder(castles[step.target % 10])
+    }
+
+    carved = Entry { date: date_after(step.days), castle: castles[step.castle % 10], target }
+    carved.encode_onto(edit inscriptions[inscriptions.size - 1])
+    if step.ends_inscription { inscriptions.push([]) }
+  }
+
+  inscriptions
+}
+
+fn entry_of(carved: Day, castle: [u8], target: [u8], is_leaf: Bool) -> Entry? {
+  (try entry.decode_all(concat([carved.le_bytes(), castle, "\t", target, "\n"]), is_leaf)).first()
+}
+
+// Returns none if the sheet refuses the entries.
+fn current_on(date: Date, inscriptions: [List<u8>], is_leaf: Bool) -> List<Entry>? {
+  var sheet = Sheet(), current = List<Entry>()
+  sheet.start_node(is_leaf)
+  for entries in inscriptions {
+    sheet.add(entries, day.of(date)) catch Malformed {} { return none }
+  }
+
+  sheet.each_current(row => {
+    found = entry_of(row.day, sheet.bytes(row.castle), sheet.bytes(row.target), is_leaf)
+    current.push(found else panic("a row is an entry"))
+  })
+
+  current
+}
+
+fn plain_current_on(date: Date, inscriptions: [List<u8>], is_leaf: Bool) -> entry.Current? {
+  var history = List<Entry>()
+  for entries in inscriptions { history.append(try entry.decode_all(entries, is_leaf)) }
+  entry.current_on(date, history)
+}
+
+test "the same entries are in force" (steps: List<Step>, days: u8, is_leaf: Bool) {
+  (inscriptions, date) = (inscriptions_of(steps, is_leaf), date_after(days))
+  expect current_on(date, inscriptions, is_leaf)
+    == plain_current_on(date, inscriptions, is_leaf)?.entries
+}
+
+test "a search finds the same entry" (steps: List<Step>, days: u8, is_leaf: Bool) {
+  (inscriptions, date) = (inscriptions_of(steps, is_leaf), date_after(days))
+  plain = plain_current_on(date, inscriptions, is_leaf) else panic("the entries are well formed")
+  for castle in castles {
+    var sheet = Sheet(), search = Search(castle, day.of(date)), found: Entry? = none
+    sheet.start_node(is_leaf)
+    for entries in inscriptions { sheet.search(entries, edit search) }
+    if search.best is some(best) and not best.target.is_empty() {
+      found = entry_of(best.day, best.castle, best.target, is_leaf)
+    }
+
+    nearest = plain.at_or_before(castle)
+    expect if is_leaf and nearest?.castle != castle { found is none } else { found == nearest }
+  }
+}
+
+test "the same forged entries are refused" (
+  steps: List<Step>,
+  place: u16,
+  mark: u8,
+  is_leaf: Bool,
+) {
+  var text = inscriptions_of(steps, is_leaf).flatten()
+  if text.is_empty() { return }
+  text[Int(place) % text.size] = each(max(mark, 1), '\t', '\n', 0xff)
+  expect current_on(date_after(7), [text], is_leaf)
+    == plain_current_on(date_after(7), [text], is_leaf)?.entries
+}
