@@ -1,0 +1,206 @@
+// What a writer knows about each castle that it has met: who holds it, and which leaf it's in.
+//
+// With many castles, the time goes in waiting for memory. So each has one cell, the size of a cache
+// line, which is found through a small hash table. Names that don't fit in a cell are kept aside.
+import ./day { Day }
+import ./lines { Prefix }
+import ./marks { date_width }
+
+pub type CastleId = u32
+pub type LeafId = u32
+
+// The leaf of a castle that nobody holds, once the leaf has forgotten it.
+pub const no_leaf: LeafId = u32.max_value()
+
+pub const short_name = 20
+pub const short_holder = 32
+
+pub data Cell {
+  name: [u8; short_name],  // as much as fits, and then zeros
+  since: Day = 0,
+  leaf: LeafId = no_leaf,
+  name_size: u8,
+  holder_size: u8 = 0,  // 0 if nobody holds it
+  holder: [u8; short_holder] = [0; short_holder],
+}
+
+pub inline fn Cell.is_held(self) -> Bool { @holder_size > 0 }
+
+// The size of a leaf's entry that names a castle.
+pub inline fn entry_size(name_size: Size, holder_size: Size) -> Int {
+  date_width + name_size + 1 + holder_size + 1
+}
+
+// The start of a name, followed by zeros.
+pub data Key { first: u64, second: u64, third: u64 }
+
+pub inline fn key(text: [u8], at: Size, size: Size) -> Key {
+  Key {
+    first: lines.word(text, at, size, 0),
+    second: lines.word(text, at, size, 1),
+    third: lines.word(text, at, size, 2),
+  }
+}
+
+// The hash depends on a secret, so that no choice of names can make the table slow.
+pub type Hasher { secrets: [u64; 4] }
+
+inline fn mix(one: u64, other: u64) -> u64 { (one *% other) ^ one.mul_high(other) }
+
+inline fn Hasher.absorb(self, earlier: u64, part: Key) -> u64 {
+  mix(
+    mix(part.first ^ @secrets[0], part.second ^ @secrets[1] ^ earlier) ^ @secrets[2],
+    part.third ^ @secrets[3],
+  )
+}
+
+fn Hasher.of_name(self, name: [u8]) -> u32 {
+  var hash: u64 = 0
+  for part in name.chunks(24) {
+    var block = [u8(0); 24]
+    block[..part.size].copy_from(part)
+    hash = @absorb(hash, key(block, 0, part.size))
+  }
+
+  u32.wrap(hash)
+}
+
+pub type Castles {
+  pub cells: List<Cell> = [],
+  pub readonly hasher: Hasher,
+  // Open addressing, at most half full. A slot is 0 if it's empty. Otherwise the bits that the
+  // table's size would mask hold a CastleId plus 1, and the rest are those of its name's hash.
+  slots: List<u32> = List.filled(64, 0),
+  long_names: Map<CastleId, List<u8>> = Map(),
+  long_holders: Map<CastleId, List<u8>> = Map(),
+}
+
+pub fn Castles.new() -> Castles {
+  random = Random.bytes(32)
+  var secrets = [u64(0); 4]
+  for i in 0..4 { secrets[i] = random.load_le64(8 * i) }
+  Castles { hasher: Hasher { secrets } }
+}
+
+pub inline fn Castles.name(self, id: CastleId) -> [u8] {
+  size = @cells[id].name_size
+  if size <= short_name { return @cells[id].name[..size] }
+  @long_names.get(id) else panic("a long name is kept aside")
+}
+
+pub inline fn Castles.holder(self, id: CastleId) -> [u8] {
+  size = @cells[id].holder_size
+  if size <= short_holder { return @cells[id].holder[..size] }
+  @long_holders.get(id) else panic("a long name is kept aside")
+}
+
+// An empty holder is a forfeit.
+pub fn Castles.set_holder(edit self, id: CastleId, holder: [u8], since: Day) {
+  edit cell = @cells[id]
+  (cell.since, cell.holder_size) = (since, u8(holder.size))
+  if holder.size <= short_holder {
+    cell.holder[..holder.size].copy_from(holder)
+  } else {
+    @long_holders[id] = holder
+  }
+}
+
+// The first castle with this hash that passes the test.
+inline fn Castles.probe(self, hash: u32, is_wanted: fn(CastleId) -> Bool) -> CastleId? {
+  mask = u32(@slots.size - 1)
+  var at = hash & mask
+  while @slots[at] != 0 {
+    if (@slots[at] ^ hash) & ~mask == 0 and is_wanted((@slots[at] & mask) - 1) {
+      return (@slots[at] & mask) - 1
+    }
+
+    at = (at + 1) & mask
+  }
+
+  none
+}
+
+pub fn Castles.find(self, name: [u8]) -> CastleId? {
+  @probe(@hasher.of_name(name), id => @name(id) == name)
+}
+
+// Adds a castle that isn't there yet. Nobody holds it, and it's in no leaf.
+pub fn Castles.add(edit self, name: [u8]) -> CastleId {
+  id = CastleId(@cells.size)
+  var cell = Cell { name: [0; short_name], name_size: u8(name.size) }
+  start = name.first_items(short_name)
+  cell.name[..start.size].copy_from(start)
+  @cells.push(cell)
+  if name.size > short_name { @long_names[id] = name }
+
+  if 2 * @cells.size > @slots.size {
+    size = 2 * @slots.size
+    @slots = []  // Free the old table before the new one is made.
+    @slots = List.filled(size, 0)
+    for earlier in 0..id { @index(CastleId(earlier)) }
+  }
+
+  @index(id)
+  id
+}
+
+fn Castles.index(edit self, id: CastleId) {
+  (hash, mask) = (@hasher.of_name(@name(id)), u32(@slots.size - 1))
+  var at = hash & mask
+  while @slots[at] != 0 { at = (at + 1) & mask }
+  @slots[at] = (hash & ~mask) | (id + 1)
+}
+
+pub inline fn Castles.prefix(self, id: CastleId) -> Prefix {
+  Prefix { high: @cells[id].name.load_be64(0), low: @cells[id].name.load_be64(8) }
+}
+
+// Sorts castles by name, given that the first `sorted` of them are in order already.
+pub fn Castles.sort(self, edit ids: List<CastleId>, sorted: Size) {
+  var newcomers = ids[sorted..].map(id => (@prefix(id), id))
+  newcomers.sort_with((one, other) => @is_before(one, other))
+
+  // Merge from the back, into the room that the newcomers took.
+  var old_count = sorted
+  for before, newcomer in reverse newcomers {
+    while old_count > 0
+        and @is_before(newcomer, (@prefix(ids[old_count - 1]), ids[old_count - 1])) {
+      ids[old_count + before] = ids[old_count - 1]
+      old_count -= 1
+    }
+
+    ids[old_count + before] = newcomer.1
+  }
+}
+
+inline fn Castles.is_before(self, one: (Prefix, CastleId), other: (Prefix, CastleId)) -> Bool {
+  if one.0 != other.0 { one.0.is_before(other.0) } else { @name(one.1).less(@name(other.1)) }
+}
+
+// Appends the entry that says who holds the castle, or that it was forfeited.
+pub inline fn Castles.write_entry(self, id: CastleId, edit entries: List<u8>) {
+  cell = @cells[id]
+  if cell.name_size > short_name or cell.holder_size > short_holder {
+    return @write_long_entry(id, edit entries)
+  }
+
+  start = entries.size
+  entries.grow_by(64, 0)
+  edit out = entries[start..start + 64]
+  tab = date_width + Int(cell.name_size)
+  end = tab + 1 + cell.holder_size
+  out.store_le32(0, cell.since)
+  out[date_width..date_width + short_name].copy_from(cell.name)
+  out[tab] = '\t'
+  out[tab + 1..tab + 1 + short_holder].copy_from(cell.holder)
+  out[end] = '\n'
+  entries.truncate(start + end + 1)
+}
+
+fn Castles.write_long_entry(self, id: CastleId, edit entries: List<u8>) {
+  entries.put_le32(@cells[id].since)
+  entries.extend(@name(id))
+  entries.push('\t')
+  entries.extend(@holder(id))
+  entries.push('\n')
+}
