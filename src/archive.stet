@@ -4,7 +4,7 @@ import ./day
 import ./node { Link, leaf_level }
 import ./register { Register }
 import ./sheet { Search, Sheet }
-import ./stone { Damaged, Stone }
+import ./stone { Damaged, Stone, TabletNumber }
 
 pub data Holding { castle: Text, holder: Text, since: Date }
 
@@ -20,7 +20,7 @@ pub fn Archive.holding(edit self, castle: Str, date: Date) -> Holding? {
   var link = Link { tablet: try @register.summary.root }, sheet = Sheet()
   loop {
     var search = Search(castle, day.of(date))
-    level = node.scan(edit @stone, @register, link, date, edit sheet, (edit open, _, entries) => {
+    level = node.scan(edit @stone, @register, link, date, edit sheet, (edit open, entries) => {
       open.search(entries, edit search)
     }).level
 
@@ -32,7 +32,7 @@ pub fn Archive.holding(edit self, castle: Str, date: Date) -> Holding? {
     }
 
     nearest = search.best else fail Damaged { tablet: link.tablet }
-    link = node.below(nearest.target, level)
+    link = Link { tablet: node.pointed_to(nearest.target), parent_level: level }
   }
 }
 
@@ -51,7 +51,9 @@ fn Archive.list(edit self, link: Link, date: Date, edit sheet: Sheet, edit listi
   level = node.spread(edit @stone, @register, link, date, edit sheet).level
   if level == leaf_level { return sheet.list(edit listing) }
 
-  var children = List<Link>()
-  sheet.each_current(row => children.push(node.below(sheet.bytes(row.target), level)))
-  for child in children { @list(child, date, edit sheet, edit listing) }
+  var children = List<TabletNumber>()
+  sheet.each_current(row => children.push(node.pointed_to(sheet.bytes(row.target))))
+  for child in children {
+    @list(Link { tablet: child, parent_level: level }, date, edit sheet, edit listing)
+  }
 }

@@ -12,15 +12,19 @@ pub data Entry { date: Date, castle: Text, target: Target }
 
 pub type Target = holder(Text) | nobody | child(TabletNumber)
 
-// An entry is carved as: date (4 digits) | castle | tab | holder, nothing or child (5) | newline
-pub fn Entry.carved_size(self) -> Size {
-  target_size = match @target {
-    :holder(name) => name.size
-    :nobody => 0
-    :child(_) => number_width
-  }
+pub trait Carved { carved_size(self) -> Size }
 
-  marks.date_width + @castle.size + 1 + target_size + 1
+// An entry is carved as: date (4 digits) | castle | tab | holder, nothing or child (5) | newline
+pub Entry is Carved {
+  fn carved_size(self) -> Size {
+    target_size = match @target {
+      :holder(name) => name.size
+      :nobody => 0
+      :child(_) => number_width
+    }
+
+    marks.date_width + @castle.size + 1 + target_size + 1
+  }
 }
 
 pub fn Entry.encode_onto(self, edit text: List<u8>) {
@@ -38,30 +42,7 @@ pub fn Entry.encode_onto(self, edit text: List<u8>) {
   text.push('\n')
 }
 
-// Returns none unless `text` is a whole number of entries.
-pub fn decode_all(text: [u8], is_leaf: Bool) -> List<Entry>? {
-  claim never panics
-
-  var entries = List<Entry>()
-  if text.is_empty() { return entries }
-  for line in (try text.strip_suffix("\n")).split('\n') {
-    date = try marks.read_date(line, 0)
-    (castle, some(rest)) = (try line.slice(marks.date_width, line.size)).cut('\t') else return none
-    target: Target = if not is_leaf {
-      :child(try tablet.read_tablet_number(rest, 0))
-    } else if rest.is_empty() {
-      :nobody
-    } else {
-      :holder(try rest.utf8())
-    }
-
-    entries.push(Entry { date, castle: try castle.utf8(), target })
-  }
-
-  entries
-}
-
-pub fn total_size(entries: [Entry]) -> Int { entries.sum(entry => entry.carved_size()) }
+pub fn total_size<T: Carved>(entries: [T]) -> Int { entries.sum(entry => entry.carved_size()) }
 
 // The entries of a node that are in force: one for each castle, in order, and no forfeits.
 pub type Current { pub readonly entries: List<Entry> = [] }
@@ -71,16 +52,6 @@ pub type Current { pub readonly entries: List<Entry> = [] }
   claim every entry in @entries { entry.target is not :nobody }
 
 pub fn Current.new() -> Current { Current {} }
-
-// `history` is a node's entries, in the order they were carved.
-pub fn current_on(date: Date, take history: List<Entry>) -> Current {
-  var current = Current()
-  for entry in take history {
-    if entry.date <= date { current.apply(entry) }
-  }
-
-  current
-}
 
 pub fn Current.apply(edit self, take entry: Entry) {
   // A grant or a pointer comes into force, and a forfeit leaves nothing for its castle.
@@ -120,7 +91,7 @@ pub fn Current.at_or_before(self, castle: Str) -> read Entry? {
 
 // Divides the entries by castle, into shares of at most `limit` bytes, by halving them as often as
 // it takes. There's always at least one share, even if it's empty.
-pub fn divide(entries: [Entry], limit: Size) -> List<List<Entry>> {
+pub fn divide<T: Carved + Copy + Equal>(entries: [T], limit: Size) -> List<List<T>> {
   claim result.flat_map(share => share) == entries
   claim result.size >= 1
   claim every share in result { share.size < 2 or total_size(share) <= limit }

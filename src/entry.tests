@@ -1,3 +1,5 @@
+import ./plain { current_on, decode_all }
+
 fn year(number: Int) -> Date {
   Date.of(number, 1, 1) else panic("a test's year is out of range")
 }
@@ -51,7 +53,7 @@ test "a castle falls under the nearest entry at or before it" {
 
 test "few entries stay together, and many are halved" {
   entries = List.filled_by(8, i => grant(1, "c{i}", "ab"))  // 10 bytes each
-  expect divide([], 80).map(share => share.size) == [0]
+  expect divide(entries[..0], 80).map(share => share.size) == [0]
   expect divide(entries, 80).map(share => share.size) == [8]
   expect divide(entries, 79).map(share => share.size) == [4, 4]
   expect divide(entries, 39).map(share => share.size) == [2, 2, 2, 2]

@@ -4,12 +4,12 @@
 //
 // The stamp is the number of events that the chronicle has once that sitting is closed.
 import time { Date }
-import ./day
+import ./day as days
 import ./entry { Entry }
 import ./inscription
 import ./marks
 import ./register { Register, count_width }
-import ./sheet { Malformed, Sheet }
+import ./sheet { Malformed, Row, Sheet }
 import ./stone { Damaged, Stone, TabletNumber }
 import ./tablet { Level, Space }
 
@@ -21,34 +21,19 @@ pub const overhead = inscription.overhead + count_width
 // Where to find a node. Only the root has no parent.
 pub data Link { tablet: TabletNumber, parent_level: Level? = none }
 
-pub data Node {
-  level: Level,
-  history: List<Entry>,  // in the order they were carved
-  space: Space,
-  is_spoiled: Bool,  // an interrupted sitting has carved on it, after `history`
+// Levels only go down, so not even a forged file can send a search round in a circle.
+pub fn Link.may_lead_to(self, level: Level) -> Bool {
+  level >= leaf_level and not (@parent_level is some(above) and level != above - 1)
 }
 
-pub data Outline { level: Level, space: Space, is_spoiled: Bool }
+pub data Outline {
+  level: Level,
+  space: Space,
+  is_spoiled: Bool,  // an interrupted sitting has carved on it, after the entries that count
+}
 
 pub fn text(stamp: Size, entries: [u8]) -> List<u8> {
   concat([marks.number(stamp, count_width), entries])
-}
-
-// Reads a node that was reached by a search for `date`.
-pub fn read(edit stone: Stone, register: Register, link: Link, date: Date) -> Node {
-  var history = List<Entry>(), sheet = Sheet()
-  Outline { level, space, is_spoiled } = scan(
-    edit stone,
-    register,
-    link,
-    date,
-    edit sheet,
-    (edit _, is_leaf, entries) => {
-      history.append(entry.decode_all(entries, is_leaf) else fail Malformed {})
-    },
-  )
-
-  Node { level, history, space, is_spoiled }
 }
 
 // Puts a node's entries on the sheet, up to the date that was being searched for.
@@ -59,43 +44,38 @@ pub fn spread(
   date: Date,
   edit sheet: Sheet,
 ) -> Outline {
-  until = day.of(date)
+  until = days.of(date)
   scan(
     edit stone,
     register,
     link,
     date,
     edit sheet,
-    (edit open, _, entries) => open.add(entries, until),
+    (edit open, entries) => open.add(entries, until),
   )
 }
 
-// Passes `handle` the entries of each of the node's inscriptions that counts.
+// Reads a node that was reached by a search for `date`, and passes `handle` the entries of each
+// inscription that counts.
 pub fn scan(
   edit stone: Stone,
   register: Register,
   link: Link,
   date: Date,
   edit sheet: Sheet,
-  handle: fn(edit Sheet, Bool, [u8]) fails Malformed,
+  handle: fn(edit Sheet, [u8]) fails Malformed,
 ) -> Outline {
   damaged = Damaged { tablet: link.tablet }
   found = tablet.read(edit stone, link.tablet)
   level = found.heading?.level else fail damaged
-
-  // Levels only go down, so not even a forged file can send a search round in a circle.
-  if level < leaf_level or (link.parent_level is some(above) and level != above - 1) {
-    fail damaged
-  }
+  if not link.may_lead_to(level) { fail damaged }
 
   sheet.start_node(is_leaf: level == leaf_level)
   var used = tablet.heading_end
   while found.text_at(used) is some(carved) {
     stamp = marks.read_number(carved, 0, count_width) else fail damaged
     if stamp > register.summary.events { break }
-    handle(edit sheet, level == leaf_level, carved[count_width..]) catch Malformed {} {
-      fail damaged
-    }
+    handle(edit sheet, carved[count_width..]) catch Malformed {} { fail damaged }
 
     used += carved.size + inscription.overhead
   }
@@ -105,10 +85,17 @@ pub fn scan(
   Outline { level, space: Space { tablet: link.tablet, used }, is_spoiled }
 }
 
-// Follows the target of an entry on the sheet of a branch at this level.
-pub fn below(target: [u8], level: Level) -> Link {
-  number = tablet.read_tablet_number(target, 0) else panic("a sheet checks a branch's pointers")
-  Link { tablet: number, parent_level: level }
+// The tablet that's the target of an entry on a branch's sheet.
+pub fn pointed_to(target: [u8]) -> TabletNumber {
+  tablet.read_tablet_number(target, 0) else panic("a sheet checks a branch's pointers")
+}
+
+pub fn pointer(sheet: Sheet, row: Row) -> Entry {
+  Entry {
+    date: days.to_date(row.day),
+    castle: sheet.bytes(row.castle).utf8() else panic("a sheet checks its names"),
+    target: :child(pointed_to(sheet.bytes(row.target))),
+  }
 }
 
 // Follows an entry of a branch at this level.

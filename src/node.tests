@@ -16,6 +16,8 @@ test "a forged root that points to itself is damaged" {
     forger.close_sitting(edit stone, register.Summary { events: 1, root: space.tablet })
   }
 
+  expect record(history(1, 1, castles: 1, name_size: 5)) fails Damaged { tablet: 1 }
+
   var reader = reopen()
   expect reader.holding("Dover", day(0)) fails Damaged { tablet: 1 }
   expect reader.realm(day(0)) fails Damaged { tablet: 1 }

@@ -5,18 +5,18 @@
 // old pointer stays, and still serves earlier dates. A retired root gets a new parent, so the
 // latest root leads to the whole history, and every leaf is at the same depth.
 import time { Date }
+import ./castles { LeafId }
+import ./day as days { Day }
+import ./draft { Draft, copy_limit }
 import ./entry { Current, Entry }
 import ./event { Event }
+import ./leaves { Leaves }
 import ./marks
-import ./node { Link, Node, leaf_level }
+import ./node { Link, Outline, leaf_level }
 import ./register { Register, Summary }
+import ./sheet { Malformed, Sheet }
 import ./stone { Damaged, Stone, TabletNumber }
-import ./tablet { Level, Space }
-
-// A copy is at most this full, so it takes a good number of new entries to retire it again. That's
-// what keeps the stone in proportion to the history. It's over a half so that a node in which
-// everything is current divides in two, and not in three or four.
-const copy_limit = tablet.capacity * 5 / 8
+import ./tablet { Level }
 
 pub type Refusal = out_of_order(last_date: Date) | not_held
 
@@ -27,38 +27,22 @@ pub fn Refusal.message(self) -> Text {
   }
 }
 
-type OpenNode {
-  level: Level,
-  space: Space,
-  current: Current = Current(),
-  draft: List<u8> = [],  // entries that are waiting to be carved
-  is_spoiled: Bool = false,
-  is_retired: Bool = false,
-}
-
-fn OpenNode.has_room_for(self, entries: [Entry]) -> Bool {
-  not @is_spoiled and node.overhead + @draft.size + entry.total_size(entries) <= @space.room()
-}
-
-fn OpenNode.carve_draft(edit self, edit stone: Stone, register: Register, stamp: Size) {
-  // A fresh node needs its heading even if it has no entries.
-  if @draft.is_empty() and @space.used > 0 { return }
-  @space.inscribe(edit stone, register.heading(@level), node.text(stamp, @draft))
-  @draft.clear()
-}
+type Branch { draft: Draft, current: Current = Current(), is_retired: Bool = false }
 
 // Drop a Scribe after any failure other than a Refusal, and open a new one.
 pub type Scribe {
   stone: Stone,
   register: Register,
   summary: Summary,  // as it will be after the next commit
-  nodes: Map<TabletNumber, OpenNode> = Map(),
-  changed: Set<TabletNumber> = Set(),
+  leaves: Leaves,
+  branches: Map<TabletNumber, Branch> = Map(),
+  changed_branches: Set<TabletNumber> = Set(),
+  sheet: Sheet = Sheet(),  // the node that was read last
 }
 
 pub fn open(take stone: Stone) -> Scribe {
   found = register.find(edit stone)
-  var scribe = Scribe { stone, summary: found.summary, register: found }
+  var scribe = Scribe { stone, summary: found.summary, register: found, leaves: Leaves() }
   if scribe.register.is_interrupted { scribe.mend() }
   scribe
 }
@@ -73,15 +57,15 @@ pub fn Scribe.draft(edit self, event: Event) {
   if event.date < @summary.last_date { fail Refusal.out_of_order(@summary.last_date) }
   if @summary.root is none and event.holder is none { fail Refusal.not_held }
 
-  root = @summary.root else @cut_node(leaf_level, [])
-  target: entry.Target = if event.holder is some(name) { :holder(name) } else { :nobody }
-  copies = @insert(
-    Link { tablet: root },
-    "",
-    Entry { date: event.date, castle: event.castle, target },
-    event.date,
-  )
-  @grow(root, copies, event.date)
+  root = @summary.root else @cut_first_leaf()
+  leaf = @leaf_for(root, event.castle)
+  if event.holder is none and not @leaves.is_held(event.castle) { fail Refusal.not_held }
+
+  holder: Str = if event.holder is some(name) { name } else { "" }
+  if not @leaves.record(leaf, event.castle, holder, days.of(event.date)) {
+    @grow(root, @retire_leaf_for(Link { tablet: root }, "", event.castle, event.date), event.date)
+  }
+
   @summary.events += 1
   @summary.last_date = event.date
 }
@@ -92,7 +76,7 @@ pub fn Scribe.commit(edit self) {
   claim if succeeds and old @events_drafted() > 0 { Register.close_sitting returned _ }
 
   // All the carving on nodes comes between the two seals.
-  claim before OpenNode.carve_draft(_, _, _, _) {
+  claim before Draft.carve(_, _, _, _) {
     Register.open_sitting returned _ and Register.close_sitting never called
   }
 
@@ -100,32 +84,71 @@ pub fn Scribe.commit(edit self) {
 
   @register.open_sitting(edit @stone)
 
-  // Going in order means that a faint leaves no blank tablets behind the last one.
-  for number in @changed.keys().sorted() {
-    edit changed = @nodes.get(number) else panic("a changed node stays in memory")
-    changed.carve_draft(edit @stone, @register, @summary.events)
-    if changed.is_retired { _ = @nodes.swap_remove(number) }
+  for (_, waiting) in @waiting_drafts() {
+    edit due = match waiting {
+      :branch(number) =>
+        (@branches.get(number) else panic("a changed branch stays in memory")).draft
+      :open_leaf(id) => @leaves.open[id].draft
+      :retired_leaf(at) => @leaves.retired[at]
+    }
+
+    due.carve(edit @stone, @register, @summary.events)
   }
 
   @register.close_sitting(edit @stone, @summary)
   @summary = @register.summary
-  @changed.clear()
-}
-
-fn Scribe.loaded(self, number: TabletNumber) -> edit OpenNode {
-  @nodes.get(number) else panic("a node is loaded before it's used")
-}
-
-fn Scribe.load(edit self, link: Link) {
-  if @nodes.has(link.tablet) { return }
-  today = @summary.last_date
-  Node { level, history, space, is_spoiled } = node.read(edit @stone, @register, link, today)
-  @nodes[link.tablet] = OpenNode {
-    level,
-    space,
-    is_spoiled,
-    current: entry.current_on(today, history),
+  for number in @changed_branches {
+    if @branch(number).is_retired { _ = @branches.swap_remove(number) }
   }
+
+  @changed_branches.clear()
+  @leaves.changed.clear()
+  @leaves.retired.clear()
+}
+
+type Waiting = branch(TabletNumber) | open_leaf(LeafId) | retired_leaf(Size)
+
+// Going in order of tablet means that a faint leaves no blank tablets behind the last one.
+fn Scribe.waiting_drafts(self) -> List<(TabletNumber, Waiting)> {
+  var waiting = List<(TabletNumber, Waiting)>()
+  for number in @changed_branches { waiting.push((number, :branch(number))) }
+  for id in @leaves.changed {
+    waiting.push((@leaves.open[id].draft.space.tablet, :open_leaf(id)))
+  }
+
+  for at, retired in @leaves.retired { waiting.push((retired.space.tablet, :retired_leaf(at))) }
+  waiting.sort_by_int(((number, _)) => number)
+  waiting
+}
+
+fn Scribe.branch(self, number: TabletNumber) -> edit Branch {
+  @branches.get(number) else panic("a branch is loaded before it's used")
+}
+
+// Reads a node, unless it's in memory. Returns its id if it's a leaf.
+fn Scribe.load(edit self, link: Link) -> LeafId? {
+  if @branches.get(link.tablet) is some(branch) {
+    if not link.may_lead_to(branch.draft.level) { fail Damaged { tablet: link.tablet } }
+    return none
+  }
+
+  if @leaves.on_tablet(link.tablet) is some(leaf) { return leaf }
+  _ = @read(link)
+  @leaves.on_tablet(link.tablet)
+}
+
+fn Scribe.read(edit self, link: Link) -> Outline {
+  found = node.spread(edit @stone, @register, link, @register.summary.last_date, edit @sheet)
+  blank = Draft(found.level, found.space, found.is_spoiled)
+  if found.level == leaf_level {
+    @leaves.load(blank, @sheet) catch Malformed {} { fail Damaged { tablet: link.tablet } }
+  } else {
+    var current = Current()
+    @sheet.each_current(row => current.apply(node.pointer(@sheet, row)))
+    @branches[link.tablet] = Branch { draft: blank, current }
+  }
+
+  found
 }
 
 // An interrupted sitting may have left whole inscriptions behind. For now their stamps are too high
@@ -139,49 +162,90 @@ fn Scribe.mend(edit self) {
   today = @summary.last_date
 
   // Retiring the root would make the tree taller at each faint, so it's copied whole.
-  found = node.read(edit @stone, @register, Link { tablet: root }, today)
-  if found.is_spoiled { root = @cut_node(found.level, found.history) }
+  if @read(Link { tablet: root }).is_spoiled { root = @copy_whole(root) }
 
   @grow(root, @retire_spoiled(Link { tablet: root }, "", today), today)
   @summary.mended_on = today
 }
 
+// Moves the node that was read last to fresh stone, with all of its entries.
+fn Scribe.copy_whole(edit self, number: TabletNumber) -> TabletNumber {
+  space = @register.cut_tablet()
+  var whole = Draft(@level_of(number), space)
+  whole.entries.extend(@sheet.entries())
+  if @leaves.on_tablet(number) is some(leaf) {
+    _ = @leaves.move(leaf, whole)
+  } else {
+    spoiled = @branches.swap_remove(number) else panic("the node was just read")
+    @branches[space.tablet] = Branch { draft: whole, current: spoiled.current }
+    @changed_branches.add(space.tablet)
+  }
+
+  space.tablet
+}
+
 // Like `add`, it returns the pointers to this node's copies if it was retired.
 fn Scribe.retire_spoiled(edit self, link: Link, low: Str, today: Date) -> List<Entry> {
-  @load(link)
-  here = @loaded(link.tablet)
-  (level, is_spoiled) = (here.level, here.is_spoiled)
+  if @load(link) is some(leaf) {
+    return if @leaves.open[leaf].draft.is_spoiled { @retire_leaf(leaf, low, today) } else { [] }
+  }
+
+  here = @branch(link.tablet)
+  (level, is_spoiled) = (here.draft.level, here.draft.is_spoiled)
   var copies = List<Entry>()
-  if level > leaf_level {
-    for pointer in copy here.current.entries {
-      copies.append(@retire_spoiled(node.child(pointer, level), pointer.castle, today))
-    }
+  for pointer in copy here.current.entries {
+    copies.append(@retire_spoiled(node.child(pointer, level), pointer.castle, today))
   }
 
   if is_spoiled or not copies.is_empty() { @add(link.tablet, low, copies, today) } else { [] }
 }
 
-// Adds a leaf's entry below a node whose castles start at `low`. Like `add`, it returns the
-// pointers to the node's copies if the node was retired.
-fn Scribe.insert(edit self, link: Link, low: Str, take fresh: Entry, today: Date) -> List<Entry> {
-  @load(link)
-  here = @loaded(link.tablet)
-  nearest = here.current.at_or_before(fresh.castle)
-  if here.level == leaf_level {
-    if fresh.target is :nobody and nearest?.castle != fresh.castle { fail Refusal.not_held }
-    return @add(link.tablet, low, [fresh], today)
-  }
+fn Scribe.cut_first_leaf(edit self) -> TabletNumber {
+  space = @register.cut_tablet()
+  @leaves.add(Draft(leaf_level, space))
+  @summary.root = space.tablet
+  space.tablet
+}
 
-  // Take just these, since using `here` during the call would copy the whole node.
-  pointer = nearest else fail Damaged { tablet: link.tablet }
-  below = node.child(pointer, here.level)
-  child_low: Text = copy pointer.castle
-  copies = @insert(below, child_low, fresh, today)
+// The branch's pointer to the child that covers this castle.
+fn Scribe.pointer_for(self, number: TabletNumber, castle: Str) -> read Entry {
+  @branch(number).current.at_or_before(castle) else fail Damaged { tablet: number }
+}
+
+// Walks down to the castle's leaf, and leaves every node on the way in memory.
+fn Scribe.leaf_for(edit self, root: TabletNumber, castle: Str) -> LeafId {
+  var link = Link { tablet: root }
+  loop {
+    if @load(link) is some(leaf) { return leaf }
+    link = node.child(@pointer_for(link.tablet, castle), @level_of(link.tablet))
+  }
+}
+
+// Retires the castle's leaf, below a node whose castles start at `low`. Like `add`, it returns the
+// pointers to that node's copies if it was retired.
+fn Scribe.retire_leaf_for(
+  edit self,
+  link: Link,
+  low: Str,
+  castle: Str,
+  today: Date,
+) -> List<Entry> {
+  if @load(link) is some(leaf) { return @retire_leaf(leaf, low, today) }
+
+  pointer = copy @pointer_for(link.tablet, castle)
+  below = node.child(pointer, @level_of(link.tablet))
+  copies = @retire_leaf_for(below, pointer.castle, castle, today)
   if copies.is_empty() { [] } else { @add(link.tablet, low, copies, today) }
 }
 
-// Returns nothing if the entries fit. Otherwise it retires the node, and returns the pointers to
-// its copies, which its parent has to be given.
+fn Scribe.retire_leaf(edit self, leaf: LeafId, low: Str, today: Date) -> List<Entry> {
+  @leaves.retire(leaf, edit @register).map(fresh => {
+    Entry { date: today, castle: fresh.low else low, target: :child(fresh.tablet) }
+  })
+}
+
+// Returns nothing if the pointers fit in the branch. Otherwise it retires the branch, and returns
+// the pointers to its copies, which its parent has to be given.
 fn Scribe.add(
   edit self,
   number: TabletNumber,
@@ -189,27 +253,32 @@ fn Scribe.add(
   take entries: List<Entry>,
   today: Date,
 ) -> List<Entry> {
-  @changed.add(number)
-  edit here = @loaded(number)
-  fits = here.has_room_for(entries)
+  @changed_branches.add(number)
+  edit here = @branch(number)
+  fits = here.draft.has_room_for(entry.total_size(entries))
   for added in take entries {
-    if fits { added.encode_onto(edit here.draft) }
+    if fits { added.encode_onto(edit here.draft.entries) }
     here.current.apply(added)
   }
 
   if fits { return [] }
 
   here.is_retired = true
-  level = here.level
+  level = here.draft.level
   shares = entry.divide(replace(edit here.current, Current()).entries, copy_limit)
   var pointers = List<Entry>()
   for share in take shares {
     // The first copy has to cover the node's whole range, down to castles that it hasn't met yet.
     castle: Text = if pointers.is_empty() { low } else { share[0].castle }
-    pointers.push(Entry { date: today, castle, target: :child(@cut_node(level, share)) })
+    pointers.push(Entry { date: today, castle, target: :child(@cut_branch(level, share)) })
   }
 
   pointers
+}
+
+// A node that isn't an open branch is a leaf, which may just have been retired.
+fn Scribe.level_of(self, number: TabletNumber) -> Level {
+  if @branches.get(number) is some(branch) { branch.draft.level } else { leaf_level }
 }
 
 // Puts new roots above this one, until one of them has room for the pointers that it's given.
@@ -217,22 +286,22 @@ fn Scribe.grow(edit self, root: TabletNumber, take copies: List<Entry>, today: D
   var top = root
   while not copies.is_empty() {
     past = Entry { date: marks.first_date, castle: "", target: :child(top) }
-    top = @cut_node(@loaded(top).level + 1, [past])
+    top = @cut_branch(@level_of(top) + 1, [past])
     copies = @add(top, "", copies, today)
   }
 
   @summary.root = top
 }
 
-fn Scribe.cut_node(edit self, level: Level, take entries: List<Entry>) -> TabletNumber {
-  var fresh = OpenNode { level, space: @register.cut_tablet() }
+fn Scribe.cut_branch(edit self, level: Level, take entries: List<Entry>) -> TabletNumber {
+  var fresh = Branch { draft: Draft(level, @register.cut_tablet()) }
   for copied in take entries {
-    copied.encode_onto(edit fresh.draft)
+    copied.encode_onto(edit fresh.draft.entries)
     fresh.current.apply(copied)
   }
 
-  number = fresh.space.tablet
-  @nodes[number] = fresh
-  @changed.add(number)
+  number = fresh.draft.space.tablet
+  @branches[number] = fresh
+  @changed_branches.add(number)
   number
 }

@@ -1,5 +1,7 @@
+import random
 import system { FakeDisk }
-import ./replay { day, expect_replay_of, history, record, reopen }
+import ./plain
+import ./replay { day, expect_replay_of, history, record, reopen, try_to_record }
 
 with Fs, Disk, FileInfo, FileControl = FakeDisk.new()
 
@@ -12,12 +14,9 @@ fn forfeit(number: Int, castle: Str) -> Event { Event { date: day(number), castl
 fn height() -> Int {
   var stone = stone.open_to_read("stone")
   found = register.find(edit stone)
-  node.read(
-    edit stone,
-    found,
-    Link { tablet: found.summary.root else return 0 },
-    found.summary.last_date,
-  ).level
+  var sheet = Sheet()
+  root = Link { tablet: found.summary.root else return 0 }
+  node.spread(edit stone, found, root, found.summary.last_date, edit sheet).level
 }
 
 type Count = Int where 0 <= it <= 120
@@ -34,6 +33,52 @@ test "answers match a plain replay" (
   record(events[..count / 2], per_sitting)
   record(events[count / 2..], per_sitting)
   expect_replay_of(events, stride: 7)
+}
+
+fn record_plainly(events: [Event], per_sitting: Size, faint_after: Size) {
+  var writer = plain.open(stone.open_to_carve("plain", faint_after))
+  for sitting in events.chunks(per_sitting) {
+    for happened in sitting { writer.draft(happened) }
+    writer.commit()
+  }
+}
+
+// Records the events in several runs, some of which end in a faint, both ways.
+fn expect_same_stone(events: [Event], per_sitting: Size, seed: u8) {
+  var rng = random.new(seed), count = 0
+  while count < events.size {
+    run = events[count..].first_items(1 + rng.below(events.size))
+    strength = if rng.below(2) == 0 { rng.below(100 * run.size) } else { 1 << 40 }
+    _ = try_to_record(run, strength, per_sitting)
+    record_plainly(run, per_sitting, strength) catch stone.Fainted {} {}
+    expect Fs.files["stone"] == Fs.files["plain"]
+    count = reopen().register.summary.events
+  }
+}
+
+test "the stone is byte for byte the plain writer's" (
+  seed: u8,
+  count: Count,
+  castles: FewOrMany,
+  per_sitting: FewOrMany,
+  name_size: u8,
+) {
+  expect_same_stone(history(seed, count, castles, name_size), per_sitting, seed)
+}
+
+test "it's the plain writer's in a long history too" {
+  events = history(4, 2000, castles: each(3, 300, 3000), name_size: each(0, 21, 255))
+  expect_same_stone(events, per_sitting: 150, seed: each(1, 2))
+}
+
+test "and when most castles are forfeited, and some are granted again" {
+  var events = List<Event>()
+  for i in 0..3000 {
+    events.push(grant(i, "c{i * 7 % 1000}", "h"))
+    if i % 50 != 0 { events.push(forfeit(i, "c{i * 7 % 1000}")) }
+  }
+
+  expect_same_stone(events, per_sitting: 500, seed: 1)
 }
 
 test "answers match a plain replay in a deep tree" {

@@ -32,6 +32,8 @@ pub fn Sheet.start_node(edit self, is_leaf: Bool) {
 
 pub inline fn Sheet.bytes(self, span: Span) -> [u8] { @text[span.at..Int(span.at) + span.size] }
 
+pub fn Sheet.entries(self) -> [u8] { @text[..@size] }
+
 // Appends an inscription's entries to the text, and returns where they start.
 fn Sheet.append(edit self, entries: [u8]) -> Size {
   if entries.last() is some(last) and last != '\n' { fail Malformed {} }

@@ -1,6 +1,7 @@
-// A sheet is compared with entry.stet's plain way of reading a node.
+// A sheet is compared with the plain way of reading a node.
 import time { Date }
 import ./entry { Entry }
+import ./plain
 
 // Many of these begin alike, some for longer than a prefix.
 const castles: List<Text> = [
@@ -42,7 +43,7 @@ fn inscriptions_of(steps: [Step], is_leaf: Bool) -> List<List<u8>> {
 }
 
 fn entry_of(carved: Day, castle: [u8], target: [u8], is_leaf: Bool) -> Entry? {
-  (try entry.decode_all(concat([carved.le_bytes(), castle, "\t", target, "\n"]), is_leaf)).first()
+  (try plain.decode_all(concat([carved.le_bytes(), castle, "\t", target, "\n"]), is_leaf)).first()
 }
 
 // Returns none if the sheet refuses the entries.
@@ -63,8 +64,8 @@ fn current_on(date: Date, inscriptions: [List<u8>], is_leaf: Bool) -> List<Entry
 
 fn plain_current_on(date: Date, inscriptions: [List<u8>], is_leaf: Bool) -> entry.Current? {
   var history = List<Entry>()
-  for entries in inscriptions { history.append(try entry.decode_all(entries, is_leaf)) }
-  entry.current_on(date, history)
+  for entries in inscriptions { history.append(try plain.decode_all(entries, is_leaf)) }
+  plain.current_on(date, history)
 }
 
 test "the same entries are in force" (steps: List<Step>, days: u8, is_leaf: Bool) {
@@ -75,7 +76,7 @@ test "the same entries are in force" (steps: List<Step>, days: u8, is_leaf: Bool
 
 test "a search finds the same entry" (steps: List<Step>, days: u8, is_leaf: Bool) {
   (inscriptions, date) = (inscriptions_of(steps, is_leaf), date_after(days))
-  plain = plain_current_on(date, inscriptions, is_leaf) else panic("the entries are well formed")
+  current = plain_current_on(date, inscriptions, is_leaf) else panic("the entries are well formed")
   for castle in castles {
     var sheet = Sheet(), search = Search(castle, day.of(date)), found: Entry? = none
     sheet.start_node(is_leaf)
@@ -84,7 +85,7 @@ test "a search finds the same entry" (steps: List<Step>, days: u8, is_leaf: Bool
       found = entry_of(best.day, best.castle, best.target, is_leaf)
     }
 
-    nearest = plain.at_or_before(castle)
+    nearest = current.at_or_before(castle)
     expect if is_leaf and nearest?.castle != castle { found is none } else { found == nearest }
   }
 }

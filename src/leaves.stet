@@ -1,0 +1,162 @@
+// The leaves that a writer has read or cut, and the castles in them. Nearly all of a load's work is
+// here, so entries are only ever bytes, and what's current is in the table of castles.
+import ./castles { CastleId, Castles, LeafId, no_leaf }
+import ./day { Day }
+import ./draft { Draft, copy_limit }
+import ./entry { Carved }
+import ./event
+import ./node { leaf_level }
+import ./register { Register }
+import ./sheet { Malformed, Sheet }
+import ./stone { TabletNumber }
+
+pub type Leaf {
+  pub draft: Draft,
+  members: List<CastleId> = [],  // every castle that's held, and some that have been forfeited
+  sorted: Size = 0,              // how many of the first members are in order
+}
+
+pub type Leaves {
+  castles: Castles,
+  pub open: List<Leaf> = [],
+  pub changed: List<LeafId> = [],  // the open leaves that have something to carve, maybe repeated
+  pub retired: List<Draft> = [],   // what's still to be carved on the leaves that have been retired
+  ids: Map<TabletNumber, LeafId> = Map(),
+}
+
+pub fn Leaves.new() -> Leaves { Leaves { castles: Castles() } }
+
+pub fn Leaves.on_tablet(self, number: TabletNumber) -> LeafId? { @ids.get(number) }
+
+// Opens a leaf whose entries are on the sheet.
+pub fn Leaves.load(edit self, take draft: Draft, sheet: Sheet) {
+  leaf = @add(draft)
+  var members = List<CastleId>()
+  sheet.each_current(row => {
+    if max(row.castle.size, row.target.size) > event.max_name_bytes { fail Malformed {} }
+    name = sheet.bytes(row.castle)
+    id = @castles.find(name) else @castles.add(name)
+    @castles.set_holder(id, sheet.bytes(row.target), row.day)
+    @castles.cells[id].leaf = leaf
+    members.push(id)
+  })
+
+  edit loaded = @open[leaf]
+  (loaded.sorted, loaded.members) = (members.size, members)
+}
+
+// Opens a leaf with no castles. Its draft may be empty, and is carved all the same.
+pub fn Leaves.add(edit self, take draft: Draft) -> ignorable LeafId {
+  leaf = LeafId(@open.size)
+  @ids[draft.space.tablet] = leaf
+  @open.push(Leaf { draft })
+  @changed.push(leaf)
+  leaf
+}
+
+// Moves a leaf to the draft's tablet, and returns its old draft.
+pub fn Leaves.move(edit self, leaf: LeafId, take draft: Draft) -> Draft {
+  _ = @ids.swap_remove(@open[leaf].draft.space.tablet)
+  @ids[draft.space.tablet] = leaf
+  @changed.push(leaf)
+  replace(edit @open[leaf].draft, draft)
+}
+
+// The castle's leaf has to be open.
+pub fn Leaves.is_held(self, castle: [u8]) -> Bool {
+  @castles.find(castle) is some(id) and @castles.cells[id].is_held()
+}
+
+// Records a grant, or with no holder a forfeit. Returns false if its entry doesn't fit, and then
+// the leaf has to be retired.
+pub fn Leaves.record(edit self, leaf: LeafId, castle: [u8], holder: [u8], today: Day) -> Bool {
+  id = @castles.find(castle) else @castles.add(castle)
+  @castles.set_holder(id, holder, today)
+  edit here = @open[leaf]
+  if replace(edit @castles.cells[id].leaf, leaf) == no_leaf { here.members.push(id) }
+
+  if not here.draft.has_room_for(castles.entry_size(castle.size, holder.size)) { return false }
+  if here.draft.entries.is_empty() { @changed.push(leaf) }
+  @castles.write_entry(id, edit here.draft.entries)
+  true
+}
+
+// A fresh leaf, and its first castle if it isn't the first of the copies.
+pub data Successor { tablet: TabletNumber, low: Text? }
+
+// Copies the leaf's current entries to fresh stone, and divides them if there are many.
+pub fn Leaves.retire(edit self, leaf: LeafId, edit register: Register) -> List<Successor> {
+  var members = @open[leaf].members.take()
+  @castles.sort(edit members, @open[leaf].sorted)
+
+  first = register.cut_tablet()
+  @retired.push(@move(leaf, Draft(leaf_level, first)))
+  var copies: List<Successor> = [Successor { tablet: first.tablet, low: none }]
+  @fill(leaf, members)
+  if @open[leaf].draft.entries.size <= copy_limit { return copies }
+
+  members = @open[leaf].members.take()
+  shares = entry.divide(@held_among(members), copy_limit)
+  var start = 0
+  for number, share in shares {
+    end = if shares.get(number + 1) is some(next) { next[0].place } else { members.size }
+    var copy_id = leaf
+    if number > 0 {
+      space = register.cut_tablet()
+      copy_id = @add(Draft(leaf_level, space))
+      low = @castles.name(members[share[0].place]).utf8() else panic("names are checked")
+      copies.push(Successor { tablet: space.tablet, low })
+    }
+
+    @fill(copy_id, copy members[start..end])
+    start = end
+  }
+
+  copies
+}
+
+// A castle that's held, by its place among a leaf's members.
+data Held { place: Size, size: Size }
+
+Held is Carved {
+  fn carved_size(self) -> Size { @size }
+}
+
+fn Leaves.held_among(self, members: [CastleId]) -> List<Held> {
+  var held = List<Held>()
+  for place, id in members {
+    cell = @castles.cells[id]
+    if cell.is_held() {
+      held.push(Held { place, size: castles.entry_size(cell.name_size, cell.holder_size) })
+    }
+  }
+
+  held
+}
+
+// Gives a fresh leaf these members, which are in order, and drafts an entry for each that's held.
+simd fn Leaves.fill(edit self, leaf: LeafId, take members: List<CastleId>) {
+  edit here = @open[leaf]
+  here.draft.entries.clear()
+  var held = 0
+  for place, id in members {
+    if members.get(place + 16) is some(later) { @castles.cells.prefetch(later) }
+    @castles.cells[id].leaf = leaf
+    if @castles.cells[id].is_held() {
+      @castles.write_entry(id, edit here.draft.entries)
+      held += 1
+    }
+  }
+
+  // A forfeited castle keeps its place, to save sorting it in again if it's granted. But there
+  // mustn't be so many that passing over them takes longer than copying the others.
+  if members.size > 2 * held + 16 {
+    for id in members {
+      if not @castles.cells[id].is_held() { @castles.cells[id].leaf = no_leaf }
+    }
+
+    members.retain(id => @castles.cells[id].is_held())
+  }
+
+  (here.sorted, here.members) = (members.size, members)
+}

@@ -1,0 +1,255 @@
+// The plain way to read and write nodes, in which every entry is a value and every node is alike.
+// It's what the program did before it was tuned. The tests compare the two, down to the bytes on
+// the stone.
+import time { Date }
+import ./entry { Current, Entry }
+import ./event { Event }
+import ./inscription
+import ./marks
+import ./node { Link, leaf_level }
+import ./register { Register, Summary, count_width }
+import ./scribe { Refusal }
+import ./stone { Damaged, Stone, TabletNumber }
+import ./tablet { Level, Space }
+
+// Returns none unless `text` is a whole number of entries.
+pub fn decode_all(text: [u8], is_leaf: Bool) -> List<Entry>? {
+  var entries = List<Entry>()
+  if text.is_empty() { return entries }
+  for line in (try text.strip_suffix("\n")).split('\n') {
+    date = try marks.read_date(line, 0)
+    (castle, some(rest)) = (try line.slice(marks.date_width, line.size)).cut('\t') else return none
+    target: entry.Target = if not is_leaf {
+      :child(try tablet.read_tablet_number(rest, 0))
+    } else if rest.is_empty() {
+      :nobody
+    } else {
+      :holder(try rest.utf8())
+    }
+
+    entries.push(Entry { date, castle: try castle.utf8(), target })
+  }
+
+  entries
+}
+
+// `history` is a node's entries, in the order they were carved.
+pub fn current_on(date: Date, take history: List<Entry>) -> Current {
+  var current = Current()
+  for entry in take history {
+    if entry.date <= date { current.apply(entry) }
+  }
+
+  current
+}
+
+data Node { level: Level, history: List<Entry>, space: Space, is_spoiled: Bool }
+
+fn read_node(edit stone: Stone, register: Register, link: Link) -> Node {
+  damaged = Damaged { tablet: link.tablet }
+  found = tablet.read(edit stone, link.tablet)
+  level = found.heading?.level else fail damaged
+  var history = List<Entry>(), used = tablet.heading_end
+  while found.text_at(used) is some(carved) {
+    stamp = marks.read_number(carved, 0, count_width) else fail damaged
+    if stamp > register.summary.events { break }
+    history.append(decode_all(carved[count_width..], level == leaf_level) else fail damaged)
+    used += carved.size + inscription.overhead
+  }
+
+  space = Space { tablet: link.tablet, used }
+  Node { level, history, space, is_spoiled: not found.is_blank_from(used) }
+}
+
+const copy_limit = tablet.capacity * 5 / 8
+
+type OpenNode {
+  level: Level,
+  space: Space,
+  current: Current = Current(),
+  draft: List<u8> = [],  // entries that are waiting to be carved
+  is_spoiled: Bool = false,
+  is_retired: Bool = false,
+}
+
+fn OpenNode.has_room_for(self, entries: [Entry]) -> Bool {
+  not @is_spoiled and node.overhead + @draft.size + entry.total_size(entries) <= @space.room()
+}
+
+fn OpenNode.carve_draft(edit self, edit stone: Stone, register: Register, stamp: Size) {
+  // A fresh node needs its heading even if it has no entries.
+  if @draft.is_empty() and @space.used > 0 { return }
+  @space.inscribe(edit stone, register.heading(@level), node.text(stamp, @draft))
+  @draft.clear()
+}
+
+// Drop a Scribe after any failure other than a Refusal, and open a new one.
+pub type Scribe {
+  stone: Stone,
+  register: Register,
+  summary: Summary,  // as it will be after the next commit
+  nodes: Map<TabletNumber, OpenNode> = Map(),
+  changed: Set<TabletNumber> = Set(),
+}
+
+pub fn open(take stone: Stone) -> Scribe {
+  found = register.find(edit stone)
+  var scribe = Scribe { stone, summary: found.summary, register: found }
+  if scribe.register.is_interrupted { scribe.mend() }
+  scribe
+}
+
+// The number of events that are safely on stone.
+pub fn Scribe.events_committed(self) -> Size { @register.summary.events }
+
+pub fn Scribe.events_drafted(self) -> Int { @summary.events - @events_committed() }
+
+// A refused event changes nothing.
+pub fn Scribe.draft(edit self, event: Event) {
+  if event.date < @summary.last_date { fail Refusal.out_of_order(@summary.last_date) }
+  if @summary.root is none and event.holder is none { fail Refusal.not_held }
+
+  root = @summary.root else @cut_node(leaf_level, [])
+  target: entry.Target = if event.holder is some(name) { :holder(name) } else { :nobody }
+  copies = @insert(
+    Link { tablet: root },
+    "",
+    Entry { date: event.date, castle: event.castle, target },
+    event.date,
+  )
+  @grow(root, copies, event.date)
+  @summary.events += 1
+  @summary.last_date = event.date
+}
+
+// Once this returns, the drafted events survive any faint. Until then, they all count or none does.
+pub fn Scribe.commit(edit self) {
+  if @events_drafted() == 0 { return }
+
+  @register.open_sitting(edit @stone)
+
+  // Going in order means that a faint leaves no blank tablets behind the last one.
+  for number in @changed.keys().sorted() {
+    edit changed = @nodes.get(number) else panic("a changed node stays in memory")
+    changed.carve_draft(edit @stone, @register, @summary.events)
+    if changed.is_retired { _ = @nodes.swap_remove(number) }
+  }
+
+  @register.close_sitting(edit @stone, @summary)
+  @summary = @register.summary
+  @changed.clear()
+}
+
+fn Scribe.loaded(self, number: TabletNumber) -> edit OpenNode {
+  @nodes.get(number) else panic("a node is loaded before it's used")
+}
+
+fn Scribe.load(edit self, link: Link) {
+  if @nodes.has(link.tablet) { return }
+  today = @summary.last_date
+  Node { level, history, space, is_spoiled } = read_node(edit @stone, @register, link)
+  @nodes[link.tablet] = OpenNode { level, space, is_spoiled, current: current_on(today, history) }
+}
+
+fn Scribe.mend(edit self) {
+  var root = @summary.root else return
+  today = @summary.last_date
+
+  // Retiring the root would make the tree taller at each faint, so it's copied whole.
+  found = read_node(edit @stone, @register, Link { tablet: root })
+  if found.is_spoiled { root = @cut_node(found.level, found.history) }
+
+  @grow(root, @retire_spoiled(Link { tablet: root }, "", today), today)
+  @summary.mended_on = today
+}
+
+// Like `add`, it returns the pointers to this node's copies if it was retired.
+fn Scribe.retire_spoiled(edit self, link: Link, low: Str, today: Date) -> List<Entry> {
+  @load(link)
+  here = @loaded(link.tablet)
+  (level, is_spoiled) = (here.level, here.is_spoiled)
+  var copies = List<Entry>()
+  if level > leaf_level {
+    for pointer in copy here.current.entries {
+      copies.append(@retire_spoiled(node.child(pointer, level), pointer.castle, today))
+    }
+  }
+
+  if is_spoiled or not copies.is_empty() { @add(link.tablet, low, copies, today) } else { [] }
+}
+
+// Adds a leaf's entry below a node whose castles start at `low`. Like `add`, it returns the
+// pointers to the node's copies if the node was retired.
+fn Scribe.insert(edit self, link: Link, low: Str, take fresh: Entry, today: Date) -> List<Entry> {
+  @load(link)
+  here = @loaded(link.tablet)
+  nearest = here.current.at_or_before(fresh.castle)
+  if here.level == leaf_level {
+    if fresh.target is :nobody and nearest?.castle != fresh.castle { fail Refusal.not_held }
+    return @add(link.tablet, low, [fresh], today)
+  }
+
+  // Take just these, since using `here` during the call would copy the whole node.
+  pointer = nearest else fail Damaged { tablet: link.tablet }
+  below = node.child(pointer, here.level)
+  child_low: Text = copy pointer.castle
+  copies = @insert(below, child_low, fresh, today)
+  if copies.is_empty() { [] } else { @add(link.tablet, low, copies, today) }
+}
+
+// Returns nothing if the entries fit. Otherwise it retires the node, and returns the pointers to
+// its copies, which its parent has to be given.
+fn Scribe.add(
+  edit self,
+  number: TabletNumber,
+  low: Str,
+  take entries: List<Entry>,
+  today: Date,
+) -> List<Entry> {
+  @changed.add(number)
+  edit here = @loaded(number)
+  fits = here.has_room_for(entries)
+  for added in take entries {
+    if fits { added.encode_onto(edit here.draft) }
+    here.current.apply(added)
+  }
+
+  if fits { return [] }
+
+  here.is_retired = true
+  level = here.level
+  shares = entry.divide(replace(edit here.current, Current()).entries, copy_limit)
+  var pointers = List<Entry>()
+  for share in take shares {
+    // The first copy has to cover the node's whole range, down to castles that it hasn't met yet.
+    castle: Text = if pointers.is_empty() { low } else { share[0].castle }
+    pointers.push(Entry { date: today, castle, target: :child(@cut_node(level, share)) })
+  }
+
+  pointers
+}
+
+// Puts new roots above this one, until one of them has room for the pointers that it's given.
+fn Scribe.grow(edit self, root: TabletNumber, take copies: List<Entry>, today: Date) {
+  var top = root
+  while not copies.is_empty() {
+    past = Entry { date: marks.first_date, castle: "", target: :child(top) }
+    top = @cut_node(@loaded(top).level + 1, [past])
+    copies = @add(top, "", copies, today)
+  }
+
+  @summary.root = top
+}
+
+fn Scribe.cut_node(edit self, level: Level, take entries: List<Entry>) -> TabletNumber {
+  var fresh = OpenNode { level, space: @register.cut_tablet() }
+  for copied in take entries {
+    copied.encode_onto(edit fresh.draft)
+    fresh.current.apply(copied)
+  }
+
+  number = fresh.space.tablet
+  @nodes[number] = fresh
+  @changed.add(number)
+  number
+}
