@@ -27,7 +27,8 @@
   Names are compared and sorted by their bytes, so "dover" isn't "Dover".
 - A batch of a load is wholly present or wholly absent. A load stops at its first bad line, after
   recording the events before it. Empty lines are ignored, and don't count toward `--skip`.
-- A load reads all of its input into memory before it records anything.
+- A load from a pipe reads all of it into memory before it records anything. A file is read as the
+  load goes, so if reading it fails partway, the batches that were acknowledged stay.
 - `grant`, `forfeit` and `load` create the stone's file if it's missing, even if they then record
   nothing. They refuse a file that isn't a chronicle.
 - A command waits while another is carving the same stone.

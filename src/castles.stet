@@ -9,6 +9,8 @@ import ./marks { date_width }
 pub type CastleId = u32
 pub type LeafId = u32
 
+pub const no_castle: CastleId = u32.max_value()
+
 // The leaf of a castle that nobody holds, once the leaf has forgotten it.
 pub const no_leaf: LeafId = u32.max_value()
 
@@ -43,7 +45,7 @@ pub inline fn key(text: [u8], at: Size, size: Size) -> Key {
 }
 
 // The hash depends on a secret, so that no choice of names can make the table slow.
-pub type Hasher { secrets: [u64; 4] }
+type Hasher { secrets: [u64; 4] }
 
 inline fn mix(one: u64, other: u64) -> u64 { (one *% other) ^ one.mul_high(other) }
 
@@ -67,7 +69,7 @@ fn Hasher.of_name(self, name: [u8]) -> u32 {
 
 pub type Castles {
   pub cells: List<Cell> = [],
-  pub readonly hasher: Hasher,
+  hasher: Hasher,
   // Open addressing, at most half full. A slot is 0 if it's empty. Otherwise the bits that the
   // table's size would mask hold a CastleId plus 1, and the rest are those of its name's hash.
   slots: List<u32> = List.filled(64, 0),
@@ -122,6 +124,28 @@ inline fn Castles.probe(self, hash: u32, is_wanted: fn(CastleId) -> Bool) -> Cas
 
 pub fn Castles.find(self, name: [u8]) -> CastleId? {
   @probe(@hasher.of_name(name), id => @name(id) == name)
+}
+
+// A lookup can be made in three stages, for many castles at a time, so that the waits for memory
+// overlap. These are for short names. The first stage returns the name's hash.
+pub inline fn Castles.start_lookup(self, name: Key) -> u32 {
+  hash = u32.wrap(@hasher.absorb(0, name))
+  @slots.prefetch(hash & u32(@slots.size - 1))
+  hash
+}
+
+pub inline fn Castles.guess(self, hash: u32) -> CastleId {
+  id = @probe(hash, _ => true) else return no_castle
+  @cells.prefetch(id)
+  @cells.prefetch(Int(id) + 1)  // The list needn't start on a cache line.
+  id
+}
+
+pub inline fn Cell.is_named(self, name: Key, size: u8) -> Bool {
+  (@name.load_le64(0) == name.first)
+    & (@name.load_le64(8) == name.second)
+    & (u64(@name.load_le32(16)) == name.third)
+    & (@name_size == size)
 }
 
 // Adds a castle that isn't there yet. Nobody holds it, and it's in no leaf.

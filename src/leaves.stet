@@ -1,11 +1,12 @@
 // The leaves that a writer has read or cut, and the castles in them. Nearly all of a load's work is
 // here, so entries are only ever bytes, and what's current is in the table of castles.
-import ./castles { CastleId, Castles, LeafId, no_leaf }
+import ./castles { CastleId, Castles, LeafId, no_leaf, short_holder }
 import ./day { Day }
 import ./draft { Draft, copy_limit }
 import ./entry { Carved }
 import ./event
 import ./node { leaf_level }
+import ./quick
 import ./register { Register }
 import ./sheet { Malformed, Sheet }
 import ./stone { TabletNumber }
@@ -79,6 +80,38 @@ pub fn Leaves.record(edit self, leaf: LeafId, castle: [u8], holder: [u8], today:
   if here.draft.entries.is_empty() { @changed.push(leaf) }
   @castles.write_entry(id, edit here.draft.entries)
   true
+}
+
+// Finds the castle that each line probably names, and starts to fetch its cell.
+pub fn Leaves.look_ahead(self, edit lines: [quick.Line]) {
+  for edit line in lines { line.likely_id = @castles.start_lookup(line.castle) }
+  for edit line in lines { line.likely_id = @castles.guess(line.likely_id) }
+}
+
+// Does what `record` would for each line, until one needs more: it isn't allowed, its castle isn't
+// in an open leaf, or the leaf is full. Returns how many it recorded.
+pub simd fn Leaves.record_run(edit self, text: [u8], lines: [quick.Line], last_day: Day) -> Size {
+  var today = last_day
+  for index, line in lines {
+    edit cell = @castles.cells.get(line.likely_id) else return index
+    is_allowed = (line.day >= today) & ((line.holder_size | cell.holder_size) != 0)
+    if line.castle_size == 0 or not cell.is_named(line.castle, line.castle_size) { return index }
+    if not is_allowed or cell.leaf == no_leaf { return index }
+
+    edit draft = @open[cell.leaf].draft
+    if not draft.has_room_for(castles.entry_size(line.castle_size, line.holder_size)) {
+      return index
+    }
+
+    if draft.entries.is_empty() { @changed.push(cell.leaf) }
+
+    today = line.day
+    (cell.since, cell.holder_size) = (today, line.holder_size)
+    cell.holder.copy_from(text[line.holder_at..Int(line.holder_at) + short_holder])
+    @castles.write_entry(line.likely_id, edit draft.entries)
+  }
+
+  lines.size
 }
 
 // A fresh leaf, and its first castle if it isn't the first of the copies.

@@ -5,6 +5,7 @@ import system
 import ./archive { Archive }
 import ./event { Event }
 import ./invent
+import ./load { BadLine, Loader }
 import ./scribe { Scribe }
 import ./stone
 
@@ -64,34 +65,22 @@ fn record(path: Path, happened: Event, mason: Mason) {
   commit_and_acknowledge(edit writer)
 }
 
-data BadLine { number: Int, message: Text }
-
-// The input is read before the stone is locked, so that a slow pipe doesn't keep readers waiting.
-fn load(path: Path, input: [u8], options: Load) {
-  var writer = scribe.open(stone.open_to_carve(path, options.faint_after)), to_skip = options.skip
-  for index, line in input.lines() {
-    if line.is_empty() { continue }
-    if to_skip > 0 {
-      to_skip -= 1
-      continue
-    }
-
-    if draft_line(edit writer, line) is some(message) {
-      commit_and_acknowledge(edit writer)
-      fail BadLine { number: index + 1, message }
-    }
-
-    if writer.events_drafted() == options.batch { commit_and_acknowledge(edit writer) }
+fn load_events(path: Path, events: Path?, options: Load) {
+  var input = io.reader_or_stdin(events)
+  if input.size() is none {
+    // A pipe is read before the stone is locked, so that a slow one doesn't keep readers waiting.
+    text = input.read_all()
+    var loader = start_load(path, options)
+    loader.add_last(text, commit_and_acknowledge)
+  } else {
+    _ = input.fill(1)  // If the file can't be read, no stone is made.
+    var loader = start_load(path, options)
+    loader.add_file(edit input, commit_and_acknowledge)
   }
-
-  commit_and_acknowledge(edit writer)
 }
 
-// Returns what's wrong with the line, if it's refused.
-fn draft_line(edit writer: Scribe, line: [u8]) -> Text? {
-  happened = event.parse_line(line) catch mistake { return mistake.message }
-  writer.draft(happened) catch scribe.Refusal(refusal) { return refusal.message() }
-  none
+fn start_load(path: Path, options: Load) -> Loader {
+  Loader(scribe.open(stone.open_to_carve(path, options.faint_after)), options.batch, options.skip)
 }
 
 fn commit_and_acknowledge(edit writer: Scribe) {
@@ -159,8 +148,7 @@ fn run(command: Command) {
       record(file.path(), happened, mason)
     }
     :load(file, events, options) => {
-      input = io.reader_or_stdin(if events is some(named) { named.path() } else { none }).read_all()
-      load(file.path(), input, options)
+      load_events(file.path(), if events is some(named) { named.path() } else { none }, options)
     }
     :who(file, date, castle, reader) => io.write_stdout(who(file.path(), date, castle, reader))
     :realm(file, date, reader) => io.write_stdout(realm(file.path(), date, reader))

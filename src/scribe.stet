@@ -13,6 +13,7 @@ import ./event { Event }
 import ./leaves { Leaves }
 import ./marks
 import ./node { Link, Outline, leaf_level }
+import ./quick
 import ./register { Register, Summary }
 import ./sheet { Malformed, Sheet }
 import ./stone { Damaged, Stone, TabletNumber }
@@ -68,6 +69,17 @@ pub fn Scribe.draft(edit self, event: Event) {
 
   @summary.events += 1
   @summary.last_date = event.date
+}
+
+// Readies parsed lines for `draft_run`.
+pub fn Scribe.look_ahead(self, edit lines: [quick.Line]) { @leaves.look_ahead(edit lines) }
+
+// Drafts lines of `text`, up to the first that has to be left to `draft`. Returns how many.
+pub fn Scribe.draft_run(edit self, text: [u8], lines: [quick.Line]) -> Size {
+  count = @leaves.record_run(text, lines, days.of(@summary.last_date))
+  @summary.events += count
+  if count > 0 { @summary.last_date = days.to_date(lines[count - 1].day) }
+  count
 }
 
 // Once this returns, the drafted events survive any faint. Until then, they all count or none does.

@@ -1,0 +1,113 @@
+// Drafts the lines of a load as they're read, and has them committed a batch at a time.
+import io
+import ./event
+import ./lines { Ends }
+import ./quick
+import ./scribe { Scribe }
+
+pub data BadLine { number: Int, message: Text }
+
+// How much is read at once, and how much of that is parsed at once. Both stay in the cache.
+const read_size = 32 * 1024
+const piece_size = 16 * 1024
+
+pub type Loader {
+  writer: Scribe,
+  batch: Int,
+  to_skip: Size,
+  lines_done: Size = 0,
+  ends: Ends = Ends(),
+  parsed: List<quick.Line> = [],
+} where batch >= 1
+
+pub fn Loader.new(take writer: Scribe, batch: Int, skip: Size) -> Loader {
+  require batch >= 1
+
+  Loader { writer, batch, to_skip: skip }
+}
+
+pub fn Loader.add_file<E>(edit self, edit input: io.Reader, commit: fn(edit Scribe) fails E) {
+  var wanted = read_size
+  while input.fill(wanted) >= wanted {
+    input.skip(@add_most(input.buffered(), commit))
+    wanted = max(read_size, 2 * input.buffered().size)  // It's more only for a very long line.
+  }
+
+  @add_last(input.buffered(), commit)
+}
+
+// Adds all of the input that's left.
+pub fn Loader.add_last<E>(edit self, text: [u8], commit: fn(edit Scribe) fails E) {
+  for line in text[@add_most(text, commit)..].lines() { @add_line(line, commit) }
+  commit(edit @writer)
+}
+
+// Adds whole lines, apart from the last few, which serve as padding. Returns how many bytes it
+// used.
+fn Loader.add_most<E>(edit self, text: [u8], commit: fn(edit Scribe) fails E) -> Size {
+  var used: Size = 0
+  while text.size - used > lines.padding {
+    rest = text[used..]
+    @ends.find(rest, min(rest.size - lines.padding, piece_size))
+    if @ends.all().last() is some(end) {
+      used += Int(end) + 1
+      @add_piece(rest, commit)
+    } else {
+      end = rest.find('\n') else break
+      used += end + 1
+      @add_line(without_ending(rest[..end]), commit)
+    }
+  }
+
+  used
+}
+
+// Adds the lines of `text` that end at `ends`.
+fn Loader.add_piece<E>(edit self, text: [u8], commit: fn(edit Scribe) fails E) {
+  count = @ends.all().size
+  @parsed.grow_to(count, quick.Line {})
+  quick.parse(text, @ends.all(), edit @parsed[..count])
+  @writer.look_ahead(edit @parsed[..count])
+
+  var next = 0
+  while next < count {
+    if @to_skip == 0 {
+      wanted = min(count - next, @batch - @writer.events_drafted())
+      drafted = @writer.draft_run(text, @parsed[next..next + wanted])
+      next += drafted
+      @lines_done += drafted
+      if @writer.events_drafted() == @batch { commit(edit @writer) }
+      if drafted == wanted { continue }
+    }
+
+    start = if next == 0 { 0 } else { Int(@ends.all()[next - 1]) + 1 }
+    @add_line(without_ending(text[start..@ends.all()[next]]), commit)
+    next += 1
+  }
+}
+
+fn without_ending(line: [u8]) -> [u8] { line.strip_suffix("\r") else line }
+
+// The plain way, which copes with any line.
+fn Loader.add_line<E>(edit self, line: [u8], commit: fn(edit Scribe) fails E) {
+  @lines_done += 1
+  if line.is_empty() { return }
+  if @to_skip > 0 {
+    @to_skip -= 1
+    return
+  }
+
+  if draft_line(edit @writer, line) is some(message) {
+    commit(edit @writer)
+    fail BadLine { number: @lines_done, message }
+  }
+
+  if @writer.events_drafted() == @batch { commit(edit @writer) }
+}
+
+// Returns what's wrong with the line, if it's refused.
+fn draft_line(edit writer: Scribe, line: [u8]) -> Text? {
+  happened = event.parse_line(line) catch mistake { return mistake.message }
+  writer.draft(happened) catch scribe.Refusal(refusal) { return refusal.message() }
+  none
+}

@@ -1,0 +1,85 @@
+// A load is compared with one that takes every line the plain way.
+import random
+import system { FakeDisk }
+import ./replay { history }
+import ./stone
+
+with Fs, Disk, FileInfo, FileControl = FakeDisk.new()
+
+data Outcome { acknowledged: List<Size>, stopped_at: BadLine?, stone: List<u8> }
+
+fn commit(edit writer: Scribe, edit acknowledged: List<Size>) {
+  if writer.events_drafted() == 0 { return }
+  writer.commit()
+  acknowledged.push(writer.events_committed())
+}
+
+fn outcome(text: [u8], batch: Int, skip: Size, is_plain: Bool) -> Outcome {
+  (Fs.files["stone"], Fs.files["events"]) = ([], text)
+  var loader = Loader(scribe.open(stone.open_to_carve("stone")), batch, skip)
+  var input = io.reader("events"), acknowledged = List<Size>(), stopped_at: BadLine? = none
+  {
+    if is_plain {
+      for line in text.lines() {
+        loader.add_line(line, (edit writer) => commit(edit writer, edit acknowledged))
+      }
+
+      commit(edit loader.writer, edit acknowledged)
+    } else {
+      loader.add_file(edit input, (edit writer) => commit(edit writer, edit acknowledged))
+    }
+  } catch BadLine(line) {
+    stopped_at = line
+  }
+
+  Outcome { acknowledged, stopped_at, stone: Fs.files["stone"] }
+}
+
+fn expect_same_load(text: [u8], batch: Int, skip: Size = 0) -> ignorable Outcome {
+  found = outcome(text, batch, skip, is_plain: false)
+  expect found == outcome(text, batch, skip, is_plain: true)
+  found
+}
+
+// Some lines end in CR LF, and some are empty.
+fn text_of(events: [event.Event], seed: u8) -> Text {
+  var rng = random.new(seed)
+  events
+    .map(happened => match rng.below(20) {
+      0 => happened.line().replace("\n", "\r\n")
+      1 => happened.line() + "\n"
+      else => happened.line()
+    })
+    .join("")
+}
+
+test "a short load is the same" (seed: u8, count: u8, castles: u8, batch: u8, skip: u8?) {
+  events = history(seed, count, castles: 1 + Int(castles % 30), name_size: seed % 40)
+  expect_same_load(text_of(events, seed), 1 + Int(batch), skip else 0)
+}
+
+test "a long load is the same" {
+  events = history(1, 6000, castles: each(5, 1500), name_size: each(0, 20, 36))
+  expect expect_same_load(text_of(events, 1), each(700, 10_000)).acknowledged.last() == 6000
+}
+
+test "a bad line among good ones stops it at the same place" {
+  lines = history(1, 2000, castles: 5, name_size: 0).map(happened => happened.line())
+  today = lines[1500].first_bytes(10)
+  bad = each(
+    "1066-01-01\tgrant\tc1\tearly\n",
+    "{today}\tforfeit\tc9\n",
+    "{today}\tgrant\tc1\th\n{today}\tforfeit\tc1\n{today}\tforfeit\tc1\n",
+    "{today}\tgrant\tc1\t{"h".repeat(100_000)}\n",
+    "{today}\tgrant\tc1\n",
+  )
+
+  text = lines[..1500].join("") + bad + lines[1500..].join("")
+  expect expect_same_load(text, 400).stopped_at?.number == 1500 + bad.count("\n")
+}
+
+test "a skipped line may be anything, and the last line needn't end" {
+  text = "{"x".repeat(each(1, 20_000, 100_000))}\r\n1066-01-01\tgrant\tDover\tOdo"
+  expect expect_same_load(text, 10, skip: 1).acknowledged == [1]
+  expect expect_same_load(text + "\r", 10, skip: 1).stopped_at?.number == 2
+}
