@@ -1,4 +1,5 @@
 // The entries that are waiting to be carved on a node's tablet.
+import ./entry
 import ./node
 import ./register { Register }
 import ./stone { Stone }
@@ -17,19 +18,46 @@ pub fn Draft.new(level: Level, space: Space, is_spoiled: Bool = false) -> Draft 
   Draft { level, space, is_spoiled, room: if is_spoiled { -1 } else { room_in(space) } }
 }
 
-fn room_in(space: Space) -> Int { space.room() - node.overhead }
+// A long draft takes several inscriptions, each of them whole entries.
+const most_in_one = tablet.longest_inscription - node.overhead
+const least_in_full_one = most_in_one - entry.longest_size
+
+fn room_in(space: Space) -> Int {
+  room = space.room()
+  inscriptions = if room <= tablet.longest_inscription {
+    1
+  } else {
+    room.ceil_div(least_in_full_one)
+  }
+
+  room - inscriptions * node.overhead
+}
 
 pub inline fn Draft.has_room_for(self, size: Int) -> Bool { @entries.size + size <= @room }
 
 pub fn Draft.carve(edit self, edit stone: Stone, register: Register, stamp: Size) {
   // A fresh node needs its heading even if it has no entries.
   if @entries.is_empty() and @space.used > 0 { return }
-  @space.inscribe(edit stone, register.heading(@level), node.text(stamp, @entries))
+
+  var due = List<u8>(), rest = @entries[..]
+  due.reserve(if @space.used == 0 { @space.layout.tablet_size } else { 2 * @entries.size })
+  loop {
+    size = if rest.size <= most_in_one { rest.size } else { end_of_last_entry(rest[..most_in_one]) }
+    @space.compose(edit due, register.heading(@level), node.text(stamp, rest[..size]))
+    rest = rest[size..]
+    if rest.is_empty() { break }
+  }
+
+  @space.carve(edit stone, due)
   @entries.clear()
   @room = room_in(@space)
+}
+
+fn end_of_last_entry(entries: [u8]) -> Size {
+  1 + (entries.find_last('\n') else panic("an entry is shorter than an inscription"))
 }
 
 // A copy is at most this full, so it takes a good number of new entries to retire it again. That's
 // what keeps the stone in proportion to the history. It's over a half so that a node in which
 // everything is current divides in two, and not in three or four.
-pub const copy_limit = tablet.capacity * 5 / 8
+pub fn Draft.copy_limit(self) -> Size { tablet.capacity(@space.layout) * 5 / 8 }

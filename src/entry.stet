@@ -2,6 +2,7 @@
 //
 // A node never changes an entry. It adds a later one for the same castle, which supersedes it.
 import time { Date }
+import ./event
 import ./marks
 import ./stone { TabletNumber }
 import ./tablet { number_width }
@@ -11,6 +12,8 @@ import ./tablet { number_width }
 pub data Entry { date: Date, castle: Text, target: Target }
 
 pub type Target = holder(Text) | nobody | child(TabletNumber)
+
+pub const longest_size = marks.date_width + 2 * (event.max_name_bytes + 1)
 
 pub trait Carved { carved_size(self) -> Size }
 

@@ -4,7 +4,7 @@ import random
 import system { FakeDisk }
 import ./event { Event }
 import ./replay { day, expect_replay_of, history, record, reopen, try_to_record }
-import ./stone { Damaged, tablet_size }
+import ./stone { Damaged, Layout }
 
 with Fs, Disk, FileInfo, FileControl = FakeDisk.new()
 
@@ -25,10 +25,10 @@ fn height() -> Int {
 
 // Records events one at a time, and stops just before the one that would make the tree this tall.
 // That one splits a node at every level. Returns its index.
-fn record_until_height(events: [Event], target: Int) -> Size {
+fn record_until_height(events: [Event], target: Int, layout: Layout = :small) -> Size {
   for index, happened in events {
     before = file()
-    record([happened])
+    record([happened], layout: layout)
     if height() == target {
       Fs.files["stone"] = before
       return index
@@ -65,7 +65,34 @@ test "the mason faints at each byte of an event that splits every level" {
   expect_replay_of(events[..index + 1])
 }
 
-test "the mason faints again and again, even while mending" (seed: u8, is_crowded: Bool) {
+test "the mason faints all through an event that splits a large tablet" {
+  set_time_limit(120s)
+  events = history(3, 400, castles: 300, name_size: 255)
+  index = record_until_height(events, each(1, 2), :large)
+  start = file()
+  next = unrelated_to(events[index])
+  var strength = 0
+  while not try_to_record([events[index]], faint_after: strength, layout: :large) {
+    expect_replay_of(events[..index], stride: 1000)
+    fainted = file()
+
+    record([next], layout: :large)
+    expect_replay_of(events[..index] + [next], stride: 1000)
+    expect reopen().stone.layout == :large
+    if strength % 17 == 0 { expect_nothing_carved_over(fainted) }
+
+    Fs.files["stone"] = start
+    strength += if strength < 100 { 1 } else { 251 }
+  }
+
+  expect_replay_of(events[..index + 1])
+}
+
+test "the mason faints again and again, even while mending" (
+  seed: u8,
+  is_crowded: Bool,
+  layout: Layout,
+) {
   set_time_limit(120s)
   var rng = random.new(seed), kept = List<Event>()
   castles = if is_crowded { 150 } else { 4 }
@@ -78,7 +105,7 @@ test "the mason faints again and again, even while mending" (seed: u8, is_crowde
     })
 
     before = file()
-    if try_to_record(sitting, faint_after: rng.below(1 << (7 + rng.below(10)))) {
+    if try_to_record(sitting, faint_after: rng.below(1 << (7 + rng.below(10))), layout: layout) {
       kept.append(sitting)
     }
 
@@ -91,7 +118,7 @@ test "the mason faints again and again, even while mending" (seed: u8, is_crowde
 
 test "the power fails at each write, and keeps any of the pieces that weren't synced" {
   events = history(5, 200, castles: 100, name_size: 255)
-  record(events[..100])
+  record(events[..100], layout: each(Layout.all))
   if each(false, true) { expect not try_to_record(events[100..], faint_after: 20_000) }
 
   Disk.power_loss_after = each(0..45)
@@ -113,41 +140,51 @@ test "the power fails at each write, and keeps any of the pieces that weren't sy
 // Bytes whose sync failed still read back, so later sittings see them, but a power cut takes them.
 test "later sittings don't depend on bytes whose sync failed" {
   events = history(5, 150, castles: each(1, 100), name_size: each(5, 255))
-  before = each(0, 1, 60, 61, 62)  // A register has room for 61 sittings.
-  record(events[..before], per_sitting: 1)
+  before = each(0, 1, 60, 61, 62)  // A small register has room for 61 sittings.
+  layout = each(Layout.all)
+  record(events[..before], per_sitting: 1, layout: layout)
 
   Disk.syncs_before_failure = each(0..4)
-  expect record(events[before..before + each(1, 30)]) fails io.Error { .. }
+  expect record(events[before..before + each(1, 30)], layout: layout) fails io.Error { .. }
   Disk.syncs_before_failure = none
   Disk.lose_added_bytes()
+  if each(false, true) { Disk.drop_cache() }
 
   count = reopen().register.summary.events
-  record(events[count..count + 3], per_sitting: 1)
+  later = count + each(3, 20)
+  record(events[count..later], per_sitting: 1, layout: layout)
   Disk.restart(0)
-  expect_replay_of(events[..count + 3], stride: 5)
+  expect_replay_of(events[..later], stride: 5)
 }
 
 test "fainting over the root doesn't make the tree taller" {
   happened = Event { date: day(0), castle: "Dover", holder: "Odo" }
+  layout = each(Layout.all)
   for _ in 0..20 {
-    record([happened])
+    record([happened], layout: layout)
     expect not try_to_record([happened], faint_after: 45)
   }
 
   expect height() == 1
 }
 
-test "a changed byte is reported, and never gives a wrong answer" (seed: u8, place: u32, mark: u8) {
+test "a changed byte is reported, and never gives a wrong answer" (
+  seed: u8,
+  place: u32,
+  mark: u8,
+  layout: Layout,
+) {
   events = history(seed, 60, castles: 20, name_size: 255)
-  record(events, per_sitting: 6)
+  record(events, per_sitting: 6, layout: layout)
   at = Int(place) % file().size
   Fs.files["stone"][at] = max(mark, 1)
   expect_replay_of(events, stride: 4) catch Damaged { .. } {}
 }
 
 test "a blanked byte in a node isn't taken for a faint, if there hasn't been one" {
-  record(history(1, 3, castles: 3, name_size: 5))
-  Fs.files["stone"][tablet_size + 40] = 0
+  layout = each(Layout.all)
+  record(history(1, 3, castles: 3, name_size: 5), layout: layout)
+  Fs.files["stone"][layout.tablet_size + 40] = 0
   var reader = reopen()
   expect reader.realm(day(9)) fails Damaged { tablet: 1 }
 }

@@ -8,7 +8,7 @@ import crc
 import ./marks
 
 const size_width = 2
-const head_size = size_width + 1
+pub const head_size = size_width + 1
 const checksum_width = 5
 pub const overhead = head_size + checksum_width
 

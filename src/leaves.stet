@@ -2,7 +2,7 @@
 // here, so entries are only ever bytes, and what's current is in the table of castles.
 import ./castles { CastleId, Castles, LeafId, no_leaf, short_holder }
 import ./day { Day }
-import ./draft { Draft, copy_limit }
+import ./draft { Draft }
 import ./entry { Carved }
 import ./event
 import ./node { leaf_level }
@@ -126,6 +126,7 @@ pub fn Leaves.retire(edit self, leaf: LeafId, edit register: Register) -> List<S
   @retired.push(@move(leaf, Draft(leaf_level, first)))
   var copies: List<Successor> = [Successor { tablet: first.tablet, low: none }]
   @fill(leaf, members)
+  copy_limit = @open[leaf].draft.copy_limit()
   if @open[leaf].draft.entries.size <= copy_limit { return copies }
 
   members = @open[leaf].members.take()

@@ -2,7 +2,7 @@
 import random
 import system { FakeDisk }
 import ./replay { history }
-import ./stone
+import ./stone { Layout }
 
 with Fs, Disk, FileInfo, FileControl = FakeDisk.new()
 
@@ -14,9 +14,9 @@ fn commit(edit writer: Scribe, edit acknowledged: List<Size>) {
   acknowledged.push(writer.events_committed())
 }
 
-fn outcome(text: [u8], batch: Int, skip: Size, is_plain: Bool) -> Outcome {
+fn outcome(text: [u8], batch: Int, skip: Size, layout: Layout, is_plain: Bool) -> Outcome {
   (Fs.files["stone"], Fs.files["events"]) = ([], text)
-  var loader = Loader(scribe.open(stone.open_to_carve("stone")), batch, skip)
+  var loader = Loader(scribe.open(stone.open_to_carve("stone", if_fresh: layout)), batch, skip)
   var input = io.reader("events"), acknowledged = List<Size>(), stopped_at: BadLine? = none
   {
     if is_plain {
@@ -36,8 +36,9 @@ fn outcome(text: [u8], batch: Int, skip: Size, is_plain: Bool) -> Outcome {
 }
 
 fn expect_same_load(text: [u8], batch: Int, skip: Size = 0) -> ignorable Outcome {
-  found = outcome(text, batch, skip, is_plain: false)
-  expect found == outcome(text, batch, skip, is_plain: true)
+  layout = each(Layout.all)
+  found = outcome(text, batch, skip, layout, is_plain: false)
+  expect found == outcome(text, batch, skip, layout, is_plain: true)
   found
 }
 

@@ -8,7 +8,21 @@ import time { Date }
 
 pub const blank: u8 = 0
 
-pub fn is_blank(bytes: [u8]) -> Bool { bytes.all(byte => byte == blank) }
+pub simd fn is_blank(bytes: [u8]) -> Bool {
+  claim result == bytes.all(byte => byte == blank)
+
+  var highest = blank
+  for byte in bytes { highest = max(highest, byte) }
+  highest == blank
+}
+
+// The place after the last mark, or 0 if there's none.
+pub fn end_of_marks(bytes: [u8]) -> Size {
+  var end = bytes.size
+  while end >= 8 and bytes.load_le64(end - 8) == 0 { end -= 8 }
+  while end > 0 and bytes[end - 1] == blank { end -= 1 }
+  end
+}
 
 pub fn digit(value: Size) -> u8 {
   claim result == 128 + value % 128

@@ -66,13 +66,13 @@ pub fn scan(
   handle: fn(edit Sheet, [u8]) fails Malformed,
 ) -> Outline {
   damaged = Damaged { tablet: link.tablet }
-  found = tablet.read(edit stone, link.tablet)
+  var found = tablet.read(edit stone, link.tablet)
   level = found.heading?.level else fail damaged
   if not link.may_lead_to(level) { fail damaged }
 
   sheet.start_node(is_leaf: level == leaf_level)
   var used = tablet.heading_end
-  while found.text_at(used) is some(carved) {
+  while found.text_at(stone, used) is some(carved) {
     stamp = marks.read_number(carved, 0, count_width) else fail damaged
     if stamp > register.summary.events { break }
     handle(edit sheet, carved[count_width..]) catch Malformed {} { fail damaged }
@@ -80,9 +80,9 @@ pub fn scan(
     used += carved.size + inscription.overhead
   }
 
-  is_spoiled = not found.is_blank_from(used)
+  is_spoiled = not found.is_blank_from(stone, used)
   if is_spoiled and not register.may_meet_spoiled_nodes(date) { fail damaged }
-  Outline { level, space: Space { tablet: link.tablet, used }, is_spoiled }
+  Outline { level, space: Space { layout: stone.layout, tablet: link.tablet, used }, is_spoiled }
 }
 
 // The tablet that's the target of an entry on a branch's sheet.

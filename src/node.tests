@@ -1,7 +1,7 @@
 import crc
 import system { FakeDisk }
 import ./replay { day, history, record, reopen, try_to_record }
-import ./stone { open_to_carve, tablet_size }
+import ./stone { Layout, open_to_carve }
 
 with Fs, Disk, FileInfo, FileControl = FakeDisk.new()
 
@@ -24,7 +24,9 @@ test "a forged root that points to itself is damaged" {
 }
 
 test "a tablet that has been wiped is damaged, and isn't taken for an empty one" {
-  record(history(1, 3, castles: 3, name_size: 5))
+  layout = each(Layout.all)
+  tablet_size = layout.tablet_size
+  record(history(1, 3, castles: 3, name_size: 5), layout: layout)
   expect not try_to_record(history(1, 9, castles: 3, name_size: 5)[3..], faint_after: 40)
   record(history(1, 9, castles: 3, name_size: 5)[3..])
   root = reopen().register.summary.root else panic("there are events")

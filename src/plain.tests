@@ -1,6 +1,6 @@
 // The plain way to read and write nodes, in which every entry is a value and every node is alike.
-// It's what the program did before it was tuned. The tests compare the two, down to the bytes on
-// the stone.
+// It's what the program did before it was tuned, on small tablets. The tests compare the two, down
+// to the bytes on the stone.
 import time { Date }
 import ./entry { Current, Entry }
 import ./event { Event }
@@ -47,21 +47,21 @@ data Node { level: Level, history: List<Entry>, space: Space, is_spoiled: Bool }
 
 fn read_node(edit stone: Stone, register: Register, link: Link) -> Node {
   damaged = Damaged { tablet: link.tablet }
-  found = tablet.read(edit stone, link.tablet)
+  var found = tablet.read(edit stone, link.tablet)
   level = found.heading?.level else fail damaged
   var history = List<Entry>(), used = tablet.heading_end
-  while found.text_at(used) is some(carved) {
+  while found.text_at(stone, used) is some(carved) {
     stamp = marks.read_number(carved, 0, count_width) else fail damaged
     if stamp > register.summary.events { break }
     history.append(decode_all(carved[count_width..], level == leaf_level) else fail damaged)
     used += carved.size + inscription.overhead
   }
 
-  space = Space { tablet: link.tablet, used }
-  Node { level, history, space, is_spoiled: not found.is_blank_from(used) }
+  space = Space { layout: :small, tablet: link.tablet, used }
+  Node { level, history, space, is_spoiled: not found.is_blank_from(stone, used) }
 }
 
-const copy_limit = tablet.capacity * 5 / 8
+const copy_limit = tablet.capacity(:small) * 5 / 8
 
 type OpenNode {
   level: Level,

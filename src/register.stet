@@ -65,18 +65,26 @@ pub type Register {
 }
 
 pub fn find(edit stone: Stone) -> Register {
+  stone.layout = tablet.layout_of(stone) else stone.layout
+  layout = stone.layout
   count = TabletNumber(stone.tablet_count())
   var has_more_than_a_seal = false
 
   // This stops at the last tablet, unless the mason fainted before finishing its first inscription.
   for number in reverse 0..count {
-    last = tablet.read(edit stone, number)
-    has_more_than_a_seal = has_more_than_a_seal or not last.is_blank_from(heading_end + seal_size)
-    named = last.heading?.register else continue
-    register = if named == number { last } else { tablet.read(edit stone, named) }
-    (seal, used) = latest_seal(register) else {
+    var register = tablet.read(edit stone, number)
+    heading = register.heading else {
+      has_more_than_a_seal = has_more_than_a_seal or has_marks_after_one_seal(edit register, stone)
+      continue
+    }
+
+    named = heading.register
+    if named != number { register.turn_to(edit stone, named) }
+    marks_end = register.blank_from(stone, heading_end)
+    (seal, used) = latest_seal(edit register, stone, marks_end) else {
       // No node is carved until its register has a seal.
       if named != number { fail Damaged { tablet: named } }
+      has_more_than_a_seal = has_more_than_a_seal or has_marks_after_one_seal(edit register, stone)
       continue
     }
 
@@ -86,12 +94,12 @@ pub fn find(edit stone: Stone) -> Register {
     var found = Register {
       summary: seal.summary,
       is_interrupted: seal.is_opening,
-      space: Space { tablet: named, used },
+      space: Space { layout, tablet: named, used },
       next_tablet: count,
     }
 
     // An interrupted sitting may have ended in a failed sync, so don't trust its register again.
-    is_tidy = number == count - 1 and register.is_blank_from(used) and not seal.is_opening
+    is_tidy = number == count - 1 and marks_end == used and not seal.is_opening
     if not is_tidy or not found.has_room() { found.move_to_fresh_stone() }
     return found
   }
@@ -101,20 +109,26 @@ pub fn find(edit stone: Stone) -> Register {
   Register {
     summary: Summary {},
     is_interrupted: false,
-    space: Space { tablet: count },
+    space: Space { layout, tablet: count },
     next_tablet: count + 1,
   }
 }
 
+fn has_marks_after_one_seal(edit found: Tablet, stone: Stone) -> Bool {
+  not found.is_blank_from(stone, heading_end + seal_size)
+}
+
 // Returns the last finished seal, and where it ends. It looks backward, since there may be a gap
 // before that seal, where a power cut took an earlier one whose sync had failed.
-fn latest_seal(register: Tablet) -> (Seal, Size)? {
+fn latest_seal(edit register: Tablet, stone: Stone, marks_end: Size) -> (Seal, Size)? {
   damaged = Damaged { tablet: register.number }
   if register.heading != register_heading(register.number) { fail damaged }
 
-  for slot in reverse 0..tablet.capacity / seal_size {
+  slots =
+    min((marks_end - heading_end).ceil_div(seal_size), tablet.capacity(stone.layout) / seal_size)
+  for slot in reverse 0..slots {
     start = heading_end + slot * seal_size
-    text = register.text_at(start) else continue
+    text = register.text_at(stone, start) else continue
     return (parse_seal(text) else fail damaged, start + seal_size)
   }
 
@@ -135,7 +149,7 @@ fn Register.move_to_fresh_stone(edit self) { @space = @cut_tablet() }
 // Sets aside a fresh tablet. Nothing is carved on it yet.
 pub fn Register.cut_tablet(edit self) -> Space {
   @next_tablet += 1
-  Space { tablet: @next_tablet - 1 }
+  Space { layout: @space.layout, tablet: @next_tablet - 1 }
 }
 
 // The heading for a tablet that's cut during the next sitting.

@@ -1,13 +1,13 @@
 import system { FakeDisk }
-import ./stone { Fainted, open_to_carve, open_to_read, tablet_size }
+import ./stone { Fainted, Layout, open_to_carve, open_to_read }
 
 with Fs, Disk, FileInfo, FileControl = FakeDisk.new()
 
-const sittings_per_register = tablet.capacity / (2 * seal_size)
+fn sittings_per_register(layout: Layout) -> Int { tablet.capacity(layout) / (2 * seal_size) }
 
 // Holds sittings that each count one event. Every tenth also cuts a tablet, and makes it the root.
-fn hold_sittings(count: Size, faint_after: Size? = none) {
-  var stone = open_to_carve("stone", faint_after)
+fn hold_sittings(count: Size, faint_after: Size? = none, layout: Layout = :large) {
+  var stone = open_to_carve("stone", faint_after, layout)
   var register = find(edit stone)
   for _ in 0..count {
     var summary = Summary { ..register.summary, events: register.summary.events + 1 }
@@ -47,8 +47,9 @@ test "a seal reads back" (
 }
 
 test "the latest seal is found by reading two tablets, however many registers there are" {
-  for events in 1..=3 * sittings_per_register {
-    hold_sittings(1)
+  layout = each(Layout.all)
+  for events in 1..=3 * sittings_per_register(layout) {
+    hold_sittings(1, layout: layout)
     var stone = open_to_read("stone")
     expect find(edit stone).summary.events == events and stone.tablets_read <= 2
   }
@@ -56,13 +57,14 @@ test "the latest seal is found by reading two tablets, however many registers th
 
 test "a sitting that's interrupted at any byte doesn't count, and the next one does" {
   // The sitting starts the file, cuts a tablet, or needs a new register.
-  before = each(0, 9, sittings_per_register)
-  hold_sittings(before)
+  layout = each(Layout.all)
+  before = each(0, 9, sittings_per_register(layout))
+  hold_sittings(before, layout: layout)
   start = copy Fs.files["stone"]
-  for strength in 0..tablet_size {
+  for strength in 0..layout.tablet_size {
     Fs.files["stone"] = start
     var has_fainted = false
-    hold_sittings(1, faint_after: strength) catch Fainted {} { has_fainted = true }
+    hold_sittings(1, faint_after: strength, layout: layout) catch Fainted {} { has_fainted = true }
     if not has_fainted { break }
 
     expect reopen().summary.events == before
@@ -79,8 +81,9 @@ test "a sitting shows as interrupted once its opening seal is finished" {
 }
 
 test "a file that has lost its last tablet is damaged" {
-  hold_sittings(10)
-  Fs.files["stone"].truncate(tablet_size)
+  layout = each(Layout.all)
+  hold_sittings(10, layout: layout)
+  Fs.files["stone"].truncate(layout.tablet_size)
   expect reopen() fails Damaged { tablet: 1 }
 }
 

@@ -5,7 +5,7 @@ import time { Date }
 import ./archive { Holding }
 import ./event { Event }
 import ./scribe
-import ./stone
+import ./stone { Layout }
 
 // This shares no code with the tree.
 pub fn replay(events: [Event], date: Date) -> List<Holding> {
@@ -46,8 +46,14 @@ pub fn history(seed: u8, count: Size, castles: Size, name_size: Size) -> List<Ev
   })
 }
 
-pub fn record(events: [Event], per_sitting: Size = 1000, faint_after: Size? = none) {
-  var writer = scribe.open(stone.open_to_carve("stone", faint_after))
+// Fresh stone gets small tablets unless a test asks, since few events make a deep tree on those.
+pub fn record(
+  events: [Event],
+  per_sitting: Size = 1000,
+  faint_after: Size? = none,
+  layout: Layout = :small,
+) {
+  var writer = scribe.open(stone.open_to_carve("stone", faint_after, layout))
   for sitting in events.chunks(per_sitting) {
     for happened in sitting { writer.draft(happened) }
     writer.commit()
@@ -55,8 +61,13 @@ pub fn record(events: [Event], per_sitting: Size = 1000, faint_after: Size? = no
 }
 
 // Returns whether the mason finished.
-pub fn try_to_record(events: [Event], faint_after: Size, per_sitting: Size = 1000) -> Bool {
-  record(events, per_sitting, faint_after) catch stone.Fainted {} { return false }
+pub fn try_to_record(
+  events: [Event],
+  faint_after: Size,
+  per_sitting: Size = 1000,
+  layout: Layout = :small,
+) -> Bool {
+  record(events, per_sitting, faint_after, layout) catch stone.Fainted {} { return false }
   true
 }
 

@@ -7,7 +7,7 @@
 import time { Date }
 import ./castles { LeafId }
 import ./day as days { Day }
-import ./draft { Draft, copy_limit }
+import ./draft { Draft }
 import ./entry { Current, Entry }
 import ./event { Event }
 import ./leaves { Leaves }
@@ -277,7 +277,7 @@ fn Scribe.add(
 
   here.is_retired = true
   level = here.draft.level
-  shares = entry.divide(replace(edit here.current, Current()).entries, copy_limit)
+  shares = entry.divide(replace(edit here.current, Current()).entries, here.draft.copy_limit())
   var pointers = List<Entry>()
   for share in take shares {
     // The first copy has to cover the node's whole range, down to castles that it hasn't met yet.

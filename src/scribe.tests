@@ -28,15 +28,16 @@ test "answers match a plain replay" (
   castles: FewOrMany,
   per_sitting: FewOrMany,
   name_size: u8,
+  layout: stone.Layout,
 ) {
   events = history(seed, count, castles, name_size)
-  record(events[..count / 2], per_sitting)
+  record(events[..count / 2], per_sitting, layout: layout)
   record(events[count / 2..], per_sitting)
   expect_replay_of(events, stride: 7)
 }
 
 fn record_plainly(events: [Event], per_sitting: Size, faint_after: Size) {
-  var writer = plain.open(stone.open_to_carve("plain", faint_after))
+  var writer = plain.open(stone.open_to_carve("plain", faint_after, :small))
   for sitting in events.chunks(per_sitting) {
     for happened in sitting { writer.draft(happened) }
     writer.commit()
@@ -86,6 +87,20 @@ test "answers match a plain replay in a deep tree" {
   record(events, per_sitting: each(1, 37))
   expect height() >= 3
   expect_replay_of(events, stride: 11)
+}
+
+test "answers match a plain replay on large tablets, over several runs" {
+  events = history(1, 6000, castles: each(3, 400, 5000), name_size: each(12, 255))
+  for run in events.chunks(2100) { record(run, per_sitting: 500, layout: :large) }
+  expect height() == 2 and reopen().stone.layout == :large
+  expect_replay_of(events, stride: 1201)
+}
+
+test "answers match a plain replay in a deep tree of large tablets" {
+  events = List.filled_by(16_000, i => grant(i, (i * 7919 % 15_000).zero_pad(255), i.zero_pad(255)))
+  record(events, per_sitting: 5000, layout: :large)
+  expect height() == 3
+  expect_replay_of(events, stride: 7001)
 }
 
 test "a few castles with a long history outgrow a root that was only ever split by time" {

@@ -3,7 +3,12 @@
 import io
 import ./marks
 
-pub const tablet_size = 4096
+// A chronicle keeps the layout that it was begun in. Fresh stone gets large tablets, because a
+// batch costs a write for each tablet that it adds to, and those take most of a load's time.
+pub table Layout | magic: Str | tablet_size: Size {
+  small          | "STONE1"   | 4096
+  large          | "STONE2"   | 65_536
+}
 
 // A tablet's place in the file, counting from 0.
 pub type TabletNumber = Int where 0 <= it < 1 << 35
@@ -19,7 +24,8 @@ pub data NotBlank { position: Size }
 
 pub type Stone {
   file: io.File,
-  stamina: Size? = none,  // how many more bytes the mason can carve, if a faint is planned
+  pub layout: Layout = :large,  // `register.find` corrects this, unless the stone is fresh
+  stamina: Size? = none,        // how many more bytes the mason can carve, if a faint is planned
   pub readonly tablets_read: Size = 0,
 }
 
@@ -31,28 +37,36 @@ pub fn open_to_read(path: Path) -> Stone {
 }
 
 // Waits for all other readers and writers to finish.
-pub fn open_to_carve(path: Path, faint_after: Size? = none) -> Stone {
+pub fn open_to_carve(path: Path, faint_after: Size? = none, if_fresh: Layout = :large) -> Stone {
   file = io.open_to_write(path)
   file.lock()
-  Stone { file, stamina: faint_after }
+  Stone { file, layout: if_fresh, stamina: faint_after }
 }
 
-pub fn Stone.tablet_count(self) -> Size { @file.size().ceil_div(tablet_size) }
+pub fn Stone.size(self) -> Size { @file.size() }
 
-pub fn Stone.read(edit self, tablet: TabletNumber) -> List<u8> {
-  var bytes = List.filled(tablet_size, marks.blank)
-  _ = @file.read_at(tablet * tablet_size, edit bytes)
-  @tablets_read += 1
-  bytes
+pub fn Stone.tablet_count(self) -> Size { @size().ceil_div(@layout.tablet_size) }
+
+pub fn Stone.read(self, position: Size, edit bytes: [u8]) {
+  count = @file.read_at(position, edit bytes)
+  bytes[count..].fill(marks.blank)
 }
+
+pub fn Stone.count_tablet_read(edit self) { @tablets_read += 1 }
 
 fn is_uncarved(file: io.File, position: Size, size: Size) -> Bool {
-  var bytes = List.filled(size, marks.blank)
-  _ = file.read_at(position, edit bytes)
-  marks.is_blank(bytes)
+  var bytes = [marks.blank; 8192]
+  for done in 0..size by bytes.size {
+    count = file.read_at(position + done, edit bytes[..min(size - done, bytes.size)])
+    if not marks.is_blank(bytes[..count]) { return false }
+    if count < bytes.size { break }  // That was the end of the range, or of the file.
+  }
+
+  true
 }
 
 // This is the only code that writes to the file. What it carves isn't durable until `settle`.
+// The bytes may end in blanks, which take none of the mason's strength.
 pub fn Stone.carve(edit self, position: Size, bytes: [u8]) {
   claim before io.File.write_at(_, at, data) {
     last is_uncarved(_, looked_at, size) returned true and looked_at == at and data.size <= size
@@ -60,21 +74,22 @@ pub fn Stone.carve(edit self, position: Size, bytes: [u8]) {
 
   claim before io.File.resize(_, size) { last io.File.size returned had and size > had }
 
-  // The file grows by whole tablets. A failed sync can ruin the space that a file has just gained,
-  // and this keeps that from including the blank part of a tablet that's in use.
-  end = (position + bytes.size).round_up(tablet_size)
-  if end > @file.size() { @file.resize(end) }
-
   if not is_uncarved(@file, position, bytes.size) { fail NotBlank { position } }
 
+  // The file grows by whole tablets. A failed sync can ruin the space that a file has just gained,
+  // and this keeps that from including the blank part of a tablet that's in use.
+  end = (position + bytes.size).round_up(@layout.tablet_size)
+  if end > @file.size() { @file.resize(end) }
+
   if @stamina is some(strength) {
-    if strength < bytes.size {
+    needed = marks.end_of_marks(bytes)
+    if strength < needed {
       @stamina = 0
       @file.write_at(position, bytes[..strength])
       fail Fainted {}
     }
 
-    @stamina = strength - bytes.size
+    @stamina = strength - needed
   }
 
   @file.write_at(position, bytes)

@@ -6,31 +6,58 @@ with Fs, Disk, FileInfo, FileControl = FakeDisk.new()
 const leaf = Heading { level: 1, register: 200 }
 
 test "inscriptions are added one after another, until the tablet is exactly full" {
-  var stone = open_to_carve("stone"), space = Space { tablet: 3 }
+  layout = each(Layout.all)
+  var stone = open_to_carve("stone", if_fresh: layout), space = Space { layout, tablet: 3 }
+  var texts: List<Text> = ["first"]
   space.inscribe(edit stone, leaf, "first")
-  filler = "x".repeat(space.room() - inscription.overhead)
-  space.inscribe(edit stone, leaf, filler)
+  while space.room() > 0 {
+    filler = "x".repeat(min(space.room(), longest_inscription) - inscription.overhead)
+    space.inscribe(edit stone, leaf, filler)
+    texts.push(filler)
+  }
+
   expect space.room() == 0 and stone.tablet_count() == 4
 
-  found = read(edit stone, 3)
-  expect found.heading == leaf and found.text_at(heading_end) == "first".bytes
-  expect found.text_at(heading_end + 5 + inscription.overhead) == filler.bytes
-  expect found.text_at(tablet_size) is none
+  var found = read(edit stone, 3), offset = heading_end
+  expect found.heading == leaf and stone.tablets_read == 1
+  for text in texts {
+    expect found.text_at(stone, offset) == text.bytes
+    offset += text.size + inscription.overhead
+  }
+
+  expect offset == layout.tablet_size and found.text_at(stone, offset) is none
+  expect found.text_at(stone, heading_end) == "first".bytes
 }
 
 test "a faint leaves marks after the last finished inscription" {
   carved = each(0..heading_end + 5 + inscription.overhead)
-  var stone = open_to_carve("stone", faint_after: carved), space = Space { tablet: 0 }
+  var stone = open_to_carve("stone", faint_after: carved)
+  var space = Space { layout: :large, tablet: 0 }
   expect space.inscribe(edit stone, leaf, "first") fails Fainted {}
 
-  found = read(edit stone, 0)
+  var found = read(edit stone, 0)
   expect found.heading == if carved < heading_end { none } else { leaf }
-  expect found.text_at(heading_end) is none
-  expect found.is_blank_from(carved) and (carved == 0 or not found.is_blank_from(carved - 1))
+  expect found.text_at(stone, heading_end) is none
+  expect found.is_blank_from(stone, carved)
+    and (carved == 0 or not found.is_blank_from(stone, carved - 1))
+}
+
+test "the layout is told from any finished heading" {
+  (layout, other) = each((Layout.small, Layout.large), (Layout.large, Layout.small))
+  {
+    var stone = open_to_carve("stone", if_fresh: layout)
+    expect layout_of(stone) is none
+
+    var space = Space { layout, tablet: each(0, 1, 15, 16, 17) }
+    space.inscribe(edit stone, leaf, "first")
+    stone.carve(each(31, 32, 33) * layout.tablet_size, [0x8c])  // an unfinished heading
+  }
+
+  expect layout_of(open_to_carve("stone", if_fresh: other)) == layout
 }
 
 test "a tablet with some other heading is damaged" {
   var stone = open_to_carve("stone")
-  stone.carve(0, inscription.encode("STONE2 and so on", 0))
+  stone.carve(0, inscription.encode(each("STONE3 and so on", "STONE2 and so on"), 0))
   expect read(edit stone, 0) fails Damaged { tablet: 0 }
 }
