@@ -5,6 +5,7 @@
 import ./day { Day }
 import ./lines { Prefix }
 import ./marks { date_width }
+import ./sheet { reference_width }
 
 pub type CastleId = u32
 pub type LeafId = u32
@@ -14,6 +15,9 @@ pub const no_castle: CastleId = u32.max_value()
 // The leaf of a castle that nobody holds, once the leaf has forgotten it.
 pub const no_leaf: LeafId = u32.max_value()
 
+// The number of a castle whose next entry has to name it.
+pub const unnamed: u16 = u16.max_value()
+
 pub const short_name = 20
 pub const short_holder = 32
 
@@ -21,6 +25,7 @@ pub data Cell {
   name: [u8; short_name],  // as much as fits, and then zeros
   since: Day = 0,
   leaf: LeafId = no_leaf,
+  number: u16 = unnamed,  // that of the leaf's entry that names it, for references
   name_size: u8,
   holder_size: u8 = 0,  // 0 if nobody holds it
   holder: [u8; short_holder] = [0; short_holder],
@@ -28,9 +33,17 @@ pub data Cell {
 
 pub inline fn Cell.is_held(self) -> Bool { @holder_size > 0 }
 
-// The size of a leaf's entry that names a castle.
-pub inline fn entry_size(name_size: Size, holder_size: Size) -> Int {
-  date_width + name_size + 1 + holder_size + 1
+// The size of the castle's next entry.
+pub inline fn Cell.entry_size(self, holder_size: Size) -> Int {
+  if @number == unnamed {
+    @named_size(holder_size)
+  } else {
+    date_width + 1 + reference_width + holder_size + 1
+  }
+}
+
+pub inline fn Cell.named_size(self, holder_size: Size) -> Size {
+  date_width + Int(@name_size) + 1 + holder_size + 1
 }
 
 // The start of a name, followed by zeros.
@@ -211,20 +224,33 @@ pub inline fn Castles.write_entry(self, id: CastleId, edit entries: List<u8>) {
   start = entries.size
   entries.grow_by(64, 0)
   edit out = entries[start..start + 64]
-  tab = date_width + Int(cell.name_size)
-  end = tab + 1 + cell.holder_size
   out.store_le32(0, cell.since)
-  out[date_width..date_width + short_name].copy_from(cell.name)
-  out[tab] = '\t'
-  out[tab + 1..tab + 1 + short_holder].copy_from(cell.holder)
+  var holder_at = date_width + 1 + reference_width
+  if cell.number == unnamed {
+    out[date_width..date_width + short_name].copy_from(cell.name)
+    out[date_width + Int(cell.name_size)] = '\t'
+    holder_at = date_width + Int(cell.name_size) + 1
+  } else {
+    out[date_width] = '\t'
+    out[date_width + 1] = marks.digit(cell.number)
+    out[date_width + 2] = marks.digit(cell.number >> 7)
+  }
+
+  end = holder_at + cell.holder_size
+  out[holder_at..holder_at + short_holder].copy_from(cell.holder)
   out[end] = '\n'
   entries.truncate(start + end + 1)
 }
 
 fn Castles.write_long_entry(self, id: CastleId, edit entries: List<u8>) {
+  number = @cells[id].number
   entries.put_le32(@cells[id].since)
-  entries.extend(@name(id))
+  if number == unnamed { entries.extend(@name(id)) }
   entries.push('\t')
+  if number != unnamed {
+    entries.extend([marks.digit(number), marks.digit(number >> 7)])
+  }
+
   entries.extend(@holder(id))
   entries.push('\n')
 }

@@ -118,8 +118,11 @@ test "the mason faints again and again, even while mending" (
 
 test "the power fails at each write, and keeps any of the pieces that weren't synced" {
   events = history(5, 200, castles: 100, name_size: 255)
-  record(events[..100], layout: each(Layout.all))
-  if each(false, true) { expect not try_to_record(events[100..], faint_after: 20_000) }
+  (layout, partway) = each((Layout.small, 20_000), (Layout.large, 5000))
+  record(events[..100], layout: layout)
+  if each(false, true) {
+    expect not try_to_record(events[100..], faint_after: partway)
+  }
 
   Disk.power_loss_after = each(0..45)
   var is_acknowledged = true

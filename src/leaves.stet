@@ -1,6 +1,6 @@
 // The leaves that a writer has read or cut, and the castles in them. Nearly all of a load's work is
 // here, so entries are only ever bytes, and what's current is in the table of castles.
-import ./castles { CastleId, Castles, LeafId, no_leaf, short_holder }
+import ./castles { CastleId, Castles, LeafId, no_leaf, short_holder, unnamed }
 import ./day { Day }
 import ./draft { Draft }
 import ./entry { Carved }
@@ -15,6 +15,17 @@ pub type Leaf {
   pub draft: Draft,
   members: List<CastleId> = [],  // every castle that's held, and some that have been forfeited
   sorted: Size = 0,              // how many of the first members are in order
+  named: Size = 0,               // how many of its entries name their castle
+}
+
+// Drafts the entry for what's now in the castle's cell.
+inline fn Leaf.add_entry(edit self, edit known: Castles, id: CastleId) {
+  known.write_entry(id, edit @draft.entries)
+  edit cell = known.cells[id]
+  if cell.number == unnamed and @draft.space.layout.has_references {
+    cell.number = u16(@named)
+    @named += 1
+  }
 }
 
 pub type Leaves {
@@ -31,6 +42,7 @@ pub fn Leaves.on_tablet(self, number: TabletNumber) -> LeafId? { @ids.get(number
 
 // Opens a leaf whose entries are on the sheet.
 pub fn Leaves.load(edit self, take draft: Draft, sheet: Sheet) {
+  has_references = draft.space.layout.has_references
   leaf = @add(draft)
   var members = List<CastleId>()
   sheet.each_current(row => {
@@ -39,11 +51,12 @@ pub fn Leaves.load(edit self, take draft: Draft, sheet: Sheet) {
     id = @castles.find(name) else @castles.add(name)
     @castles.set_holder(id, sheet.bytes(row.target), row.day)
     @castles.cells[id].leaf = leaf
+    if has_references { @castles.cells[id].number = row.number }
     members.push(id)
   })
 
   edit loaded = @open[leaf]
-  (loaded.sorted, loaded.members) = (members.size, members)
+  (loaded.named, loaded.sorted, loaded.members) = (sheet.named, members.size, members)
 }
 
 // Opens a leaf with no castles. Its draft may be empty, and is carved all the same.
@@ -76,9 +89,9 @@ pub fn Leaves.record(edit self, leaf: LeafId, castle: [u8], holder: [u8], today:
   edit here = @open[leaf]
   if replace(edit @castles.cells[id].leaf, leaf) == no_leaf { here.members.push(id) }
 
-  if not here.draft.has_room_for(castles.entry_size(castle.size, holder.size)) { return false }
+  if not here.draft.has_room_for(@castles.cells[id].entry_size(holder.size)) { return false }
   if here.draft.entries.is_empty() { @changed.push(leaf) }
-  @castles.write_entry(id, edit here.draft.entries)
+  here.add_entry(edit @castles, id)
   true
 }
 
@@ -98,17 +111,15 @@ pub simd fn Leaves.record_run(edit self, text: [u8], lines: [quick.Line], last_d
     if line.castle_size == 0 or not cell.is_named(line.castle, line.castle_size) { return index }
     if not is_allowed or cell.leaf == no_leaf { return index }
 
-    edit draft = @open[cell.leaf].draft
-    if not draft.has_room_for(castles.entry_size(line.castle_size, line.holder_size)) {
-      return index
-    }
+    edit here = @open[cell.leaf]
+    if not here.draft.has_room_for(cell.entry_size(line.holder_size)) { return index }
 
-    if draft.entries.is_empty() { @changed.push(cell.leaf) }
+    if here.draft.entries.is_empty() { @changed.push(cell.leaf) }
 
     today = line.day
     (cell.since, cell.holder_size) = (today, line.holder_size)
     cell.holder.copy_from(text[line.holder_at..Int(line.holder_at) + short_holder])
-    @castles.write_entry(line.likely_id, edit draft.entries)
+    here.add_entry(edit @castles, line.likely_id)
   }
 
   lines.size
@@ -161,7 +172,7 @@ fn Leaves.held_among(self, members: [CastleId]) -> List<Held> {
   for place, id in members {
     cell = @castles.cells[id]
     if cell.is_held() {
-      held.push(Held { place, size: castles.entry_size(cell.name_size, cell.holder_size) })
+      held.push(Held { place, size: cell.named_size(cell.holder_size) })
     }
   }
 
@@ -172,12 +183,14 @@ fn Leaves.held_among(self, members: [CastleId]) -> List<Held> {
 simd fn Leaves.fill(edit self, leaf: LeafId, take members: List<CastleId>) {
   edit here = @open[leaf]
   here.draft.entries.clear()
+  here.named = 0
   var held = 0
   for place, id in members {
     if members.get(place + 16) is some(later) { @castles.cells.prefetch(later) }
-    @castles.cells[id].leaf = leaf
-    if @castles.cells[id].is_held() {
-      @castles.write_entry(id, edit here.draft.entries)
+    edit cell = @castles.cells[id]
+    (cell.leaf, cell.number) = (leaf, unnamed)
+    if cell.is_held() {
+      here.add_entry(edit @castles, id)
       held += 1
     }
   }

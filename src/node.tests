@@ -47,3 +47,8 @@ test "the layout on stone doesn't change by accident" {
   record(history(1, 100, castles: 40, name_size: 100), per_sitting: 10)
   expect crc.crc32(0, Fs.files["stone"]) == 2010836876
 }
+
+test "nor does the layout with large tablets" {
+  record(history(1, 3000, castles: 700, name_size: 100), per_sitting: 300, layout: :large)
+  expect crc.crc32(0, Fs.files["stone"]) == 2251672177
+}

@@ -1,4 +1,11 @@
 // Reads a node's entries where they lie, an inscription at a time, without making a value of each.
+//
+// Most entries name their castle (see entry.stet). But if a leaf on a large tablet has named it
+// already, the entry is a reference, which is shorter and needs no sorting:
+//
+//     date (4 digits) | tab | number (2) | holder or nothing | newline
+//
+// The number is that of the latest entry that named the castle, counting only such entries, from 0.
 import ./day { Day }
 import ./lines { Ends, Prefix }
 import ./marks { date_width }
@@ -10,8 +17,18 @@ pub data Malformed {}
 // A part of a sheet's text.
 pub data Span { at: u16, size: u16 }
 
-// An entry, whose fields are in the sheet's text. A forfeit has an empty target.
-pub data Row { prefix: Prefix, day: Day, castle: Span, target: Span }
+pub const reference_width = 2
+
+// An entry that names its castle, with its fields in the sheet's text. A forfeit has an empty
+// target.
+pub data Row { prefix: Prefix, day: Day, castle: Span, target: Span, number: u16 }
+
+data Reference { day: Day, target: Span, number: u16 }
+
+type Carving = names(Row) | refers(Reference)
+
+// The day of a row that's after the one that's asked about.
+const not_yet: Day = 0
 
 // One sheet is used for node after node, to save allocating.
 pub type Sheet {
@@ -19,7 +36,8 @@ pub type Sheet {
   size: Size = 0,
   is_leaf: Bool = true,
   ends: Ends = Ends(),
-  rows: List<Row> = [],  // the entries up to the day that's asked about, as they were carved
+  pub readonly named: Size = 0,  // how many of the node's entries so far have named their castle
+  rows: List<Row> = [],          // by number, each brought up to the day that's asked about
 }
 
 pub fn Sheet.new() -> Sheet { Sheet {} }
@@ -27,6 +45,7 @@ pub fn Sheet.new() -> Sheet { Sheet {} }
 pub fn Sheet.start_node(edit self, is_leaf: Bool) {
   @is_leaf = is_leaf
   @size = 0
+  @named = 0
   @rows.clear()
 }
 
@@ -46,31 +65,55 @@ fn Sheet.append(edit self, entries: [u8]) -> Size {
   start
 }
 
-// Checks each of the entries that were just appended at `start`, and passes it on.
-inline fn each_row(text: [u8], start: Size, ends: Ends, is_leaf: Bool, handle: fn(Row)) {
-  var at = start
+// Checks each of the entries that were just appended at `start`, and passes it on. Returns how many
+// entries have then named their castle.
+inline fn each_entry(
+  text: [u8],
+  start: Size,
+  ends: Ends,
+  is_leaf: Bool,
+  named_so_far: Size,
+  handle: fn(Carving),
+) -> Size {
+  var at = start, named = named_so_far
   for place in ends.all() {
     end = start + place
-    carved = text.load_le32(at)
+    head = text.load_le64(at)
+    carved = u32.wrap(head)
     if not day.is_day(carved) { fail Malformed {} }
 
     castle_at = at + date_width
-    tab = lines.find_tab(text, castle_at, end)
-    if tab == end or (not is_leaf and not is_tablet_number(text, tab + 1)) { fail Malformed {} }
+    if is_leaf & (u8.wrap(head >> 32) == '\t') {
+      number = u16.wrap(((head >> 40) & 0x7f) | ((head >> 41) & 0x3f80))
+      if (head >> 40) & 0x8080 != 0x8080 or number >= named { fail Malformed {} }
 
-    handle(Row {
-      prefix: lines.prefix(text, castle_at, tab - castle_at),
-      day: carved,
-      castle: Span { at: u16(castle_at), size: u16(tab - castle_at) },
-      target: Span { at: u16(tab + 1), size: u16(end - tab - 1) },
-    })
+      holder_at = castle_at + 1 + reference_width
+      target = Span { at: u16(holder_at), size: u16(end - holder_at) }
+      handle(:refers(Reference { day: carved, target, number }))
+    } else {
+      tab = lines.find_tab(text, castle_at, end)
+      if tab == end or (not is_leaf and not is_tablet_number(text, tab + 1)) { fail Malformed {} }
+
+      handle(:names(Row {
+        prefix: lines.prefix(text, castle_at, tab - castle_at),
+        day: carved,
+        castle: Span { at: u16(castle_at), size: u16(tab - castle_at) },
+        target: Span { at: u16(tab + 1), size: u16(end - tab - 1) },
+        number: u16(named),
+      }))
+
+      named += 1
+    }
 
     at = end + 1
   }
 
   // Usually the digits account for every byte that isn't ASCII, so the names are surely UTF-8.
-  digits = ends.all().size * (date_width + (if is_leaf { 0 } else { number_width }))
-  if ends.high_bytes != digits { check_names(text[start..at], is_leaf) }
+  count = ends.all().size
+  references = count - (named - named_so_far)
+  numbers = if is_leaf { references * reference_width } else { count * number_width }
+  if ends.high_bytes != count * date_width + numbers { check_names(text[start..at], is_leaf) }
+  named
 }
 
 inline fn is_tablet_number(text: [u8], at: Size) -> Bool {
@@ -80,7 +123,14 @@ inline fn is_tablet_number(text: [u8], at: Size) -> Bool {
 fn check_names(entries: [u8], is_leaf: Bool) {
   for line in entries.split('\n') {
     fields = line.slice(date_width, line.size) else continue
-    names = if is_leaf { fields } else { fields.cut('\t').0 }
+    names = if not is_leaf {
+      fields.cut('\t').0
+    } else if fields[0] == '\t' {
+      fields[1 + reference_width..]
+    } else {
+      fields
+    }
+
     if names.utf8() is none { fail Malformed {} }
   }
 }
@@ -94,7 +144,7 @@ pub type Search {
   pub readonly best: Found? = none,
 }
 
-pub data Found { prefix: Prefix, day: Day, castle: List<u8>, target: List<u8> }
+pub data Found { prefix: Prefix, day: Day, castle: List<u8>, target: List<u8>, number: u16 }
 
 pub fn Search.new(castle: [u8], until: Day) -> Search {
   Search { castle: lines.padded(castle), size: castle.size, until }
@@ -110,7 +160,17 @@ pub simd fn Sheet.search(edit self, entries: [u8], edit search: Search) {
   until = search.until
   var low = if @is_leaf { wanted } else { search.best?.prefix else Prefix { high: 0, low: 0 } }
   var best: Row? = none
-  each_row(@text, start, @ends, @is_leaf, row => {
+  var latest: Reference? = none
+  var number = search.best?.number else u16.max_value()
+  @named = each_entry(@text, start, @ends, @is_leaf, @named, entry => {
+    :names(row) = entry else {
+      if entry is :refers(reference) and (reference.number == number) & (reference.day <= until) {
+        latest = reference
+      }
+
+      return
+    }
+
     if wanted.is_before(row.prefix) | row.prefix.is_before(low) | (row.day > until) { return }
 
     name = @bytes(row.castle)
@@ -122,7 +182,9 @@ pub simd fn Sheet.search(edit self, entries: [u8], edit search: Search) {
       not castle.less(name) and not (search.best is some(earlier) and name.less(earlier.castle))
     }
 
-    if is_better { (best, low) = (row, row.prefix) }
+    if is_better {
+      (best, low, number, latest) = (row, row.prefix, row.number, none)
+    }
   })
 
   if best is some(row) {
@@ -131,16 +193,28 @@ pub simd fn Sheet.search(edit self, entries: [u8], edit search: Search) {
       day: row.day,
       castle: @bytes(row.castle),
       target: @bytes(row.target),
+      number,
     }
+  }
+
+  if latest is some(reference) and edit search.best is some(found) {
+    (found.day, found.target) = (reference.day, @bytes(reference.target))
   }
 }
 
 // Adds the node's next inscription to the sheet.
 pub simd fn Sheet.add(edit self, entries: [u8], until: Day) {
   start = @append(entries)
-  each_row(@text, start, @ends, @is_leaf, row => {
-    if row.day <= until { @rows.push(row) }
+  var rows = @rows.take()
+  @named = each_entry(@text, start, @ends, @is_leaf, @named, entry => match entry {
+    :names(row) => rows.push(Row { ..row, day: if row.day <= until { row.day } else { not_yet } })
+    :refers(reference) => if reference.day <= until {
+      edit row = rows[reference.number]
+      (row.day, row.target) = (reference.day, reference.target)
+    }
   })
+
+  @rows = rows
 }
 
 inline fn Sheet.is_before(self, one: Row, other: Row) -> Bool {
@@ -152,8 +226,12 @@ inline fn Sheet.is_before(self, one: Row, other: Row) -> Bool {
 pub inline fn Sheet.each_current<E>(self, handle: fn(Row) fails E) {
   // A node begins with the entries that were copied to it, and those are in order already.
   rows = @rows[..]
-  var copied = min(rows.size, 1)
-  while copied < rows.size and @is_before(rows[copied - 1], rows[copied]) { copied += 1 }
+  var copied = 0
+  while copied < rows.size
+      and rows[copied].day != not_yet
+      and (copied == 0 or @is_before(rows[copied - 1], rows[copied])) {
+    copied += 1
+  }
 
   var next = 0
   for index in @latest_from(copied) {
@@ -175,6 +253,7 @@ pub inline fn Sheet.each_current<E>(self, handle: fn(Row) fails E) {
 // The last row for each castle, among those from `first` on, in order of castle.
 fn Sheet.latest_from(self, first: Size) -> List<u16> {
   var order = List.filled_by(@rows.size - first, i => u16(first + i)), kept = 0
+  order.retain(index => @rows[index].day != not_yet)
   order.sort_with((one, other) => @is_before(@rows[one], @rows[other]))
   for i in 0..order.size {
     order[kept] = order[i]

@@ -17,14 +17,14 @@ const castles: List<Text> = [
   "Z",
 ]
 
-data Step { castle: u8, days: u8, target: u8, ends_inscription: Bool }
+data Step { castle: u8, days: u8, target: u8, ends_inscription: Bool, refers: Bool }
 
 fn date_after(days: u8) -> Date {
   marks.first_date.plus_days(days % 8) else panic("it's in range")
 }
 
 fn inscriptions_of(steps: [Step], is_leaf: Bool) -> List<List<u8>> {
-  var inscriptions: List<List<u8>> = [[]]
+  var inscriptions: List<List<u8>> = [[]], named = List<Entry>()
   for step in steps.first_items(100) {
     target: entry.Target = if not is_leaf {
       :child(step.target)
@@ -35,7 +35,16 @@ fn inscriptions_of(steps: [Step], is_leaf: Bool) -> List<List<u8>> {
     }
 
     carved = Entry { date: date_after(step.days), castle: castles[step.castle % 10], target }
-    carved.encode_onto(edit inscriptions[inscriptions.size - 1])
+    edit text = inscriptions[inscriptions.size - 1]
+    naming = named.find_last_where(earlier => earlier.castle == carved.castle)
+    if is_leaf and step.refers and naming is some(number) and named[number].date <= carved.date {
+      holder: Str = if target is :holder(name) { name } else { "" }
+      text.extend(concat([marks.date(carved.date), "\t", marks.number(number, 2), holder, "\n"]))
+    } else {
+      carved.encode_onto(edit text)
+      named.push(carved)
+    }
+
     if step.ends_inscription { inscriptions.push([]) }
   }
 
@@ -62,9 +71,30 @@ fn current_on(date: Date, inscriptions: [List<u8>], is_leaf: Bool) -> List<Entry
   current
 }
 
+// Puts the castles' names back in place of a leaf's references.
+fn spelled_out(entries: [u8], edit named: List<List<u8>>) -> List<u8>? {
+  var text = List<u8>()
+  for line in entries.split_inclusive('\n') {
+    fields = try line.slice(date_width, line.size)
+    if fields.starts_with("\t") {
+      castle = try named.get(try marks.read_number(fields, 1, 2))
+      text.extend(concat([line[..date_width], castle, "\t", fields[3..]]))
+    } else {
+      named.push(fields.cut('\t').0)
+      text.extend(line)
+    }
+  }
+
+  text
+}
+
 fn plain_current_on(date: Date, inscriptions: [List<u8>], is_leaf: Bool) -> entry.Current? {
-  var history = List<Entry>()
-  for entries in inscriptions { history.append(try plain.decode_all(entries, is_leaf)) }
+  var history = List<Entry>(), named = List<List<u8>>()
+  for entries in inscriptions {
+    text = if is_leaf { try spelled_out(entries, edit named) } else { entries }
+    history.append(try plain.decode_all(text, is_leaf))
+  }
+
   plain.current_on(date, history)
 }
 
@@ -99,6 +129,10 @@ test "the same forged entries are refused" (
   var text = inscriptions_of(steps, is_leaf).flatten()
   if text.is_empty() { return }
   text[Int(place) % text.size] = each(max(mark, 1), '\t', '\n', 0xff)
-  expect current_on(date_after(7), [text], is_leaf)
-    == plain_current_on(date_after(7), [text], is_leaf)?.entries
+  found = current_on(date_after(7), [text], is_leaf)
+  expected = plain_current_on(date_after(7), [text], is_leaf)?.entries
+
+  // A forged reference may be to a naming that has been superseded, and then it means nothing.
+  has_references = is_leaf and steps.any(step => step.refers)
+  expect if has_references { (found is none) == (expected is none) } else { found == expected }
 }

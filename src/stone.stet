@@ -5,9 +5,9 @@ import ./marks
 
 // A chronicle keeps the layout that it was begun in. Fresh stone gets large tablets, because a
 // batch costs a write for each tablet that it adds to, and those take most of a load's time.
-pub table Layout | magic: Str | tablet_size: Size {
-  small          | "STONE1"   | 4096
-  large          | "STONE2"   | 65_536
+pub table Layout | magic: Str | tablet_size: Size | has_references: Bool {
+  small          | "STONE1"   | 4096              | false
+  large          | "STONE2"   | 65_536            | true
 }
 
 // A tablet's place in the file, counting from 0.
