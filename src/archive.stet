@@ -3,7 +3,7 @@ import time { Date }
 import ./day
 import ./node { Link, leaf_level }
 import ./register { Register }
-import ./sheet { Search, Sheet }
+import ./sheet { Listing, Search, Sheet }
 import ./stone { Damaged, Stone, TabletNumber }
 
 pub data Holding { castle: Text, holder: Text, since: Date }
@@ -39,20 +39,24 @@ pub fn Archive.holding(edit self, castle: Str, date: Date) -> Holding? {
 // A line for every castle that's held at the end of that day, in order, with its holder and since
 // when. It only reads the nodes that were in use then.
 pub fn Archive.realm(edit self, date: Date) -> List<u8> {
-  var listing = List<u8>(), sheet = Sheet()
+  var listing = Listing(), sheet = Sheet()
   if @register.summary.root is some(root) {
     @list(Link { tablet: root }, date, edit sheet, edit listing)
   }
 
-  listing
+  listing.into_bytes()
 }
 
-fn Archive.list(edit self, link: Link, date: Date, edit sheet: Sheet, edit listing: List<u8>) {
+fn Archive.list(edit self, link: Link, date: Date, edit sheet: Sheet, edit listing: Listing) {
   level = node.spread(edit @stone, @register, link, date, edit sheet).level
-  if level == leaf_level { return sheet.list(edit listing) }
+  if level == leaf_level { return listing.add(sheet) }
 
   var children = List<TabletNumber>()
   sheet.each_current(row => children.push(node.pointed_to(sheet.bytes(row.target))))
+  if level == leaf_level + 1 {
+    listing.expect_more(children.size * @stone.layout.tablet_size)
+  }
+
   for child in children {
     @list(Link { tablet: child, parent_level: level }, date, edit sheet, edit listing)
   }

@@ -46,7 +46,7 @@ pub fn Leaves.load(edit self, take draft: Draft, sheet: Sheet) {
   leaf = @add(draft)
   var members = List<CastleId>()
   sheet.each_current(row => {
-    if max(row.castle.size, row.target.size) > event.max_name_bytes { fail Malformed {} }
+    if max(row.castle.size(), row.target.size()) > event.max_name_bytes { fail Malformed {} }
     name = sheet.bytes(row.castle)
     id = @castles.find(name) else @castles.add(name)
     @castles.set_holder(id, sheet.bytes(row.target), row.day)

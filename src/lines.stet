@@ -1,7 +1,7 @@
 // Finds the lines in a text, and works on their short fields many bytes at a time.
 import masks
 
-// These functions read whole blocks, so a text has to be followed by this many bytes of padding.
+// Fields are read in whole blocks, so a text has to be followed by this many bytes of padding.
 pub const padding = 128
 
 // Where each newline is, in a text of up to 64 KB. It's kept between texts to save allocating.
@@ -15,38 +15,51 @@ pub fn Ends.new() -> Ends { Ends {} }
 
 pub inline fn Ends.all(self) -> [u16] { @places[..@count] }
 
-// Looks at the first `size` bytes of `text`.
-pub simd fn Ends.find(edit self, text: [u8], size: Size) {
-  require size < 1 << 16, size + padding <= text.size
+// The places count from `origin`, which stands for the text's first byte.
+pub simd fn Ends.find(edit self, text: [u8], origin: Size = 0) {
+  require origin + text.size <= 1 << 16
 
-  var places = @places.take(), count: Size = 0, high_bytes = 0
+  var places = @places.take(), count: Size = 0, high_bytes = 0, at: Size = 0
   @count = 0
-  for at in 0..size by 64 {
-    if places.size < count + 64 { places.grow_by(256, 0) }
-    block = text[at..at + 64]
-    inside = u64.max_value() >> (64 - min(size - at, 64))
-    high_bytes += (masks.bitmask_x64(k => block[k] >= 128) & inside).count_ones()
-    var newlines = masks.bitmask_x64(k => block[k] == '\n') & inside
-    found = newlines.count_ones()
-
-    // Storing a few places whether they're wanted or not saves a branch that can't be predicted.
-    edit next = places[count..count + 64]
-    for k in 0..4 {
-      next[k] = u16.wrap(at + masks.first_set_bit(newlines))
-      newlines = masks.clear_first_set_bit(newlines)
-    }
-
-    for k in 4..found {
-      next[k] = u16.wrap(at + masks.first_set_bit(newlines))
-      newlines = masks.clear_first_set_bit(newlines)
-    }
-
-    count += found
+  while at + 64 <= text.size {
+    high_bytes += add_ends(text[at..at + 64], origin + at, edit places, edit count)
+    at += 64
   }
+
+  var last = [u8(0); 64]
+  last[..text.size - at].copy_from(text[at..])
+  high_bytes += add_ends(last, origin + at, edit places, edit count)
 
   @places = places
   @count = count
   @high_bytes = high_bytes
+}
+
+// Returns how many of the block's bytes aren't ASCII.
+inline fn add_ends(block: [u8], at: Size, edit places: List<u16>, edit count: Size) -> Int {
+  require block.size == 64
+
+  if places.size < count + 64 { places.grow_by(256, 0) }
+  var newlines = masks.bitmask_x64(k => block[k] == '\n')
+  found = newlines.count_ones()
+
+  // Storing a few places whether they're wanted or not saves a branch that can't be predicted. It's
+  // only the unwanted ones that can wrap.
+  edit next = places[count..count + 64]
+  for k in 0..4 {
+    next[k] = u16.wrap(at + masks.first_set_bit(newlines))
+    newlines = masks.clear_first_set_bit(newlines)
+  }
+
+  if found > 4 {
+    for k in 4..found {
+      next[k] = u16(at + masks.first_set_bit(newlines))
+      newlines = masks.clear_first_set_bit(newlines)
+    }
+  }
+
+  count += found
+  masks.bitmask_x64(k => block[k] >= 128).count_ones()
 }
 
 // The place of the first tab at or after `from`, or else `end`.
@@ -87,12 +100,6 @@ pub inline fn prefix(text: [u8], at: Size, size: Size) -> Prefix {
 
 pub inline fn Prefix.is_before(self, other: Prefix) -> Bool {
   (@high < other.high) | ((@high == other.high) & (@low < other.low))
-}
-
-// Copies a field, and may overwrite up to 32 bytes after the copy.
-pub inline fn copy_field(edit to: [u8], at: Size, from: [u8], start: Size, size: Size) {
-  to[at..at + 32].copy_from(from[start..start + 32])
-  if size > 32 { to[at..at + size].copy_from(from[start..start + size]) }
 }
 
 pub fn padded(text: [u8]) -> List<u8> { concat([text, [u8(0); padding]]) }

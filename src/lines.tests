@@ -14,11 +14,12 @@ fn text_of(pieces: [Piece]) -> List<u8> {
   text
 }
 
-test "every newline and high byte is found, and none in the padding" (pieces: List<Piece>) {
+test "every newline and high byte is found" (pieces: List<Piece>) {
   text = text_of(pieces)
   var ends = Ends()
-  ends.find(text + List.filled(padding, each(u8('\n'), 200)), text.size)
-  expect ends.all().map(at => Int(at))
+  origin = each(0, (1 << 16) - text.size)
+  ends.find(text, origin)
+  expect ends.all().map(at => at - origin)
     == List.filled_by(text.size, at => at).filter(at => text[at] == '\n')
 
   expect ends.high_bytes == text.count(byte => byte >= 128)
@@ -26,7 +27,7 @@ test "every newline and high byte is found, and none in the padding" (pieces: Li
 
 test "a text may be all newlines" {
   var ends = Ends()
-  ends.find(padded(List.filled(1000, u8('\n'))), 1000)
+  ends.find(List.filled(1000, u8('\n')))
   expect ends.all() == List.filled_by(1000, at => u16(at))
 }
 

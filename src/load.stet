@@ -48,7 +48,7 @@ fn Loader.add_most<E>(edit self, text: [u8], commit: fn(edit Scribe) fails E) ->
   var used: Size = 0
   while text.size - used > lines.padding {
     rest = text[used..]
-    @ends.find(rest, min(rest.size - lines.padding, piece_size))
+    @ends.find(rest[..min(rest.size - lines.padding, piece_size)])
     if @ends.all().last() is some(end) {
       used += Int(end) + 1
       @add_piece(rest, commit)

@@ -5,7 +5,7 @@ import ./marks
 fn events_in(text: [u8]) -> List<Event?> {
   var ends = lines.Ends()
   padded = lines.padded(text)
-  ends.find(padded, text.size)
+  ends.find(text)
   var parsed = List.filled(ends.all().size, Line {})
   parse(padded, ends.all(), edit parsed)
   parsed.map(line => event_from(line, padded))

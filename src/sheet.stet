@@ -15,7 +15,9 @@ import ./tablet { number_width }
 pub data Malformed {}
 
 // A part of a sheet's text.
-pub data Span { at: u16, size: u16 }
+pub data Span { at: u16, end: u16 }
+
+pub inline fn Span.size(self) -> Int { Int(@end) - @at }
 
 pub const reference_width = 2
 
@@ -49,7 +51,7 @@ pub fn Sheet.start_node(edit self, is_leaf: Bool) {
   @rows.clear()
 }
 
-pub inline fn Sheet.bytes(self, span: Span) -> [u8] { @text[span.at..Int(span.at) + span.size] }
+pub inline fn Sheet.bytes(self, span: Span) -> [u8] { @text[span.at..span.end] }
 
 pub fn Sheet.entries(self) -> [u8] { @text[..@size] }
 
@@ -58,15 +60,28 @@ fn Sheet.append(edit self, entries: [u8]) -> Size {
   if entries.last() is some(last) and last != '\n' { fail Malformed {} }
 
   start = @size
+  @ends.find(entries, start)
   @size += entries.size
   @text.grow_to(@size + lines.padding, 0)
   @text[start..@size].copy_from(entries)
-  @ends.find(@text[start..], entries.size)
   start
 }
 
+// A reference starts with four digits, a tab and two more digits.
+const reference_mask: u64 = 0x80_80_ff_80808080
+const reference_bits: u64 = 0x80_80_09_80808080
+
 // Checks each of the entries that were just appended at `start`, and passes it on. Returns how many
 // entries have then named their castle.
+inline fn Sheet.each_entry(self, start: Size, handle: fn(Carving)) -> Size {
+  // Each of these gets a loop of its own, which doesn't have to ask.
+  if @is_leaf {
+    each_entry(@text, start, @ends, true, @named, handle)
+  } else {
+    each_entry(@text, start, @ends, false, @named, handle)
+  }
+}
+
 inline fn each_entry(
   text: [u8],
   start: Size,
@@ -77,28 +92,29 @@ inline fn each_entry(
 ) -> Size {
   var at = start, named = named_so_far
   for place in ends.all() {
-    end = start + place
+    end = Int(place)
     head = text.load_le64(at)
     carved = u32.wrap(head)
-    if not day.is_day(carved) { fail Malformed {} }
+    if carved > day.last { fail Malformed {} }
 
     castle_at = at + date_width
-    if is_leaf & (u8.wrap(head >> 32) == '\t') {
-      number = u16.wrap(((head >> 40) & 0x7f) | ((head >> 41) & 0x3f80))
-      if (head >> 40) & 0x8080 != 0x8080 or number >= named { fail Malformed {} }
+    if is_leaf and head & reference_mask == reference_bits {
+      number = u16(((head >> 40) & 0x7f) | ((head >> 41) & 0x3f80))
+      if number >= named { fail Malformed {} }
 
-      holder_at = castle_at + 1 + reference_width
-      target = Span { at: u16(holder_at), size: u16(end - holder_at) }
+      target = Span { at: u16(castle_at + 1 + reference_width), end: place }
       handle(:refers(Reference { day: carved, target, number }))
     } else {
+      if not day.is_day(carved) { fail Malformed {} }
       tab = lines.find_tab(text, castle_at, end)
-      if tab == end or (not is_leaf and not is_tablet_number(text, tab + 1)) { fail Malformed {} }
+      is_whole = if is_leaf { tab > castle_at } else { is_tablet_number(text, tab + 1) }
+      if tab == end or not is_whole { fail Malformed {} }
 
       handle(:names(Row {
         prefix: lines.prefix(text, castle_at, tab - castle_at),
         day: carved,
-        castle: Span { at: u16(castle_at), size: u16(tab - castle_at) },
-        target: Span { at: u16(tab + 1), size: u16(end - tab - 1) },
+        castle: Span { at: u16(castle_at), end: u16(tab) },
+        target: Span { at: u16(tab + 1), end: place },
         number: u16(named),
       }))
 
@@ -162,7 +178,7 @@ pub simd fn Sheet.search(edit self, entries: [u8], edit search: Search) {
   var best: Row? = none
   var latest: Reference? = none
   var number = search.best?.number else u16.max_value()
-  @named = each_entry(@text, start, @ends, @is_leaf, @named, entry => {
+  @named = @each_entry(start, entry => {
     :names(row) = entry else {
       if entry is :refers(reference) and (reference.number == number) & (reference.day <= until) {
         latest = reference
@@ -206,7 +222,7 @@ pub simd fn Sheet.search(edit self, entries: [u8], edit search: Search) {
 pub simd fn Sheet.add(edit self, entries: [u8], until: Day) {
   start = @append(entries)
   var rows = @rows.take()
-  @named = each_entry(@text, start, @ends, @is_leaf, @named, entry => match entry {
+  @named = @each_entry(start, entry => match entry {
     :names(row) => rows.push(Row { ..row, day: if row.day <= until { row.day } else { not_yet } })
     :refers(reference) => if reference.day <= until {
       edit row = rows[reference.number]
@@ -234,50 +250,79 @@ pub inline fn Sheet.each_current<E>(self, handle: fn(Row) fails E) {
   }
 
   var next = 0
-  for index in @latest_from(copied) {
-    added = rows[index]
+  for added in @latest_from(copied) {
     while next < copied and @is_before(rows[next], added) {
-      if rows[next].target.size > 0 { handle(rows[next]) }
+      if rows[next].target.size() > 0 { handle(rows[next]) }
       next += 1
     }
 
     if next < copied and not @is_before(added, rows[next]) { next += 1 }
-    if added.target.size > 0 { handle(added) }
+    if added.target.size() > 0 { handle(added) }
   }
 
   for row in rows[next..copied] {
-    if row.target.size > 0 { handle(row) }
+    if row.target.size() > 0 { handle(row) }
   }
 }
 
 // The last row for each castle, among those from `first` on, in order of castle.
-fn Sheet.latest_from(self, first: Size) -> List<u16> {
-  var order = List.filled_by(@rows.size - first, i => u16(first + i)), kept = 0
-  order.retain(index => @rows[index].day != not_yet)
-  order.sort_with((one, other) => @is_before(@rows[one], @rows[other]))
+fn Sheet.latest_from(self, first: Size) -> List<Row> {
+  var order = List<Row>(), kept = 0
+  order.reserve(@rows.size - first)
+  for row in @rows[first..] {
+    if row.day != not_yet { order.push(row) }
+  }
+
+  order.sort_with((one, other) => @is_before(one, other))
   for i in 0..order.size {
     order[kept] = order[i]
-    kept += Int(i + 1 == order.size or @is_before(@rows[order[i]], @rows[order[i + 1]]))
+    kept += Int(i + 1 == order.size or @is_before(order[i], order[i + 1]))
   }
 
   order.truncate(kept)
   order
 }
 
-// Appends a line for each castle that's held: the castle, its holder and since when.
-pub simd fn Sheet.list(self, edit listing: List<u8>) {
-  var at = listing.size
-  listing.grow_by(@size + @rows.size * day.line_size + lines.padding, 0)
-  edit out = listing[..]
-  @each_current(row => {
-    lines.copy_field(edit out, at, @text, row.castle.at, Int(row.castle.size) + 1)
-    at += Int(row.castle.size) + 1
-    lines.copy_field(edit out, at, @text, row.target.at, row.target.size)
-    at += row.target.size
-    out[at] = '\t'
-    day.print(row.day, edit out[at + 1..at + 2 + day.line_size])
-    at += 1 + day.line_size
-  })
+// A line for each castle that's held: the castle, its holder and since when.
+pub type Listing {
+  bytes: List<u8> = [],  // the lines, and then room for more
+  size: Size = 0,
+}
 
-  listing.truncate(at)
+pub fn Listing.new() -> Listing { Listing {} }
+
+// Memory that's asked for all at once comes in huge pages, which are much quicker to touch.
+pub fn Listing.expect_more(edit self, size: Size) { @bytes.reserve(size) }
+
+pub simd fn Listing.add(edit self, sheet: Sheet) {
+  var at = @size
+  @bytes.grow_to(at + sheet.size + sheet.rows.size * day.line_size + lines.padding, 0)
+  edit out = @bytes[..]
+  text = sheet.text[..]
+  sheet.each_current(row => at += print(row, text, edit out[at..]))
+  @size = at
+}
+
+// Returns the size of the line. It may overwrite some bytes after that.
+inline fn print(row: Row, text: [u8], edit out: [u8]) -> Int {
+  (castle_at, holder_at) = (Int(row.castle.at), Int(row.target.at))
+  (castle_size, holder_size) = (row.castle.size() + 1, row.target.size())  // with the tab
+  date_at = castle_size + holder_size + 1
+  if 0 <= castle_size <= 32 and 0 <= holder_size <= 32 {
+    edit line = out[..lines.padding]
+    line[..32].copy_from(text[castle_at..castle_at + 32])
+    line[castle_size..castle_size + 32].copy_from(text[holder_at..holder_at + 32])
+  } else {
+    out[..castle_size].copy_from(text[castle_at..castle_at + castle_size])
+    out[castle_size..date_at - 1].copy_from(text[holder_at..holder_at + holder_size])
+  }
+
+  out[date_at - 1] = '\t'
+  day.print(row.day, edit out[date_at..date_at + day.line_size + 1])
+  date_at + day.line_size
+}
+
+pub fn Listing.into_bytes(take self) -> List<u8> {
+  @bytes.truncate(@size)
+  @bytes
 }

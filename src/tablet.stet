@@ -31,8 +31,9 @@ pub type Tablet {
   pub readonly number: TabletNumber,
   pub readonly heading: Heading?,  // none if the tablet is blank, or its heading is unfinished
   size: Size,
-  window: List<u8>,  // the part that was read last
+  window: List<u8>,  // the part that was read last, from `window_at` to `window_end`
   window_at: Size = 0,
+  window_end: Size = 0,
 }
 
 pub fn read(edit stone: Stone, number: TabletNumber) -> Tablet {
@@ -45,23 +46,25 @@ pub fn read(edit stone: Stone, number: TabletNumber) -> Tablet {
 
 // Reads another tablet in this one's place.
 pub fn Tablet.turn_to(edit self, edit stone: Stone, number: TabletNumber) {
-  (@number, @heading) = (number, none)
+  (@number, @heading, @window_end) = (number, none, 0)
   stone.count_tablet_read()
-  @move_window(stone, 0)
   if @text_at(stone, 0) is some(text) {
     @heading = parse_heading(text, stone.layout) else fail Damaged { tablet: number }
   }
 }
 
+// It keeps whatever it has already from that offset on.
 fn Tablet.move_window(edit self, stone: Stone, offset: Size) {
-  @window_at = min(offset, @size - @window.size)
-  stone.read(@number * @size + @window_at, edit @window)
+  kept = if @window_at <= offset < @window_end { @window_end - offset } else { 0 }
+  if kept > 0 { @window.copy_items(offset - @window_at, 0, kept) }
+  (@window_at, @window_end) = (offset, min(offset + @window.size, @size))
+  stone.read(@number * @size + offset + kept, edit @window[kept..@window_end - offset])
 }
 
 // As much of the tablet from this offset on as an inscription could take.
 fn Tablet.bytes_at(edit self, stone: Stone, offset: Size) -> edit [u8] fails io.Error {
   end = min(offset + longest_inscription, @size)
-  if offset < @window_at or end > @window_at + @window.size { @move_window(stone, offset) }
+  if offset < @window_at or end > @window_end { @move_window(stone, offset) }
   @window[offset - @window_at..end - @window_at]
 }
 
