@@ -150,7 +150,6 @@ pub inline fn Castles.start_lookup(self, name: Key) -> u32 {
 pub inline fn Castles.guess(self, hash: u32) -> CastleId {
   id = @probe(hash, _ => true) else return no_castle
   @cells.prefetch(id)
-  @cells.prefetch(Int(id) + 1)  // The list needn't start on a cache line.
   id
 }
 
@@ -170,7 +169,8 @@ pub fn Castles.add(edit self, name: [u8]) -> CastleId {
   @cells.push(cell)
   if name.size > short_name { @long_names[id] = name }
 
-  if 2 * @cells.size > @slots.size {
+  // A collision costs a mispredicted branch, so while the table is small it's kept nearly empty.
+  if (if @slots.size < 1 << 16 { 8 } else { 2 }) * @cells.size > @slots.size {
     size = 2 * @slots.size
     @slots = []  // Free the old table before the new one is made.
     @slots = List.filled(size, 0)

@@ -48,8 +48,9 @@ pub fn Draft.carve(edit self, edit stone: Stone, register: Register, stamp: Size
     if rest.is_empty() { break }
   }
 
+  // A fresh node's first draft is usually far longer than its later ones, so that memory is freed.
+  if @space.used == 0 { @entries = [] } else { @entries.clear() }
   @space.carve(edit stone, due)
-  @entries.clear()
   @room = room_in(@space)
 }
 

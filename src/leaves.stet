@@ -1,6 +1,6 @@
 // The leaves that a writer has read or cut, and the castles in them. Nearly all of a load's work is
 // here, so entries are only ever bytes, and what's current is in the table of castles.
-import ./castles { CastleId, Castles, LeafId, no_leaf, short_holder, unnamed }
+import ./castles { CastleId, Castles, LeafId, no_castle, no_leaf, short_holder, unnamed }
 import ./day { Day }
 import ./draft { Draft }
 import ./entry { Carved }
@@ -95,18 +95,26 @@ pub fn Leaves.record(edit self, leaf: LeafId, castle: [u8], holder: [u8], today:
   true
 }
 
-// Finds the castle that each line probably names, and starts to fetch its cell.
+// Hashes each line's castle, and starts to look it up.
 pub fn Leaves.look_ahead(self, edit lines: [quick.Line]) {
-  for edit line in lines { line.likely_id = @castles.start_lookup(line.castle) }
-  for edit line in lines { line.likely_id = @castles.guess(line.likely_id) }
+  for edit line in lines { line.hash = @castles.start_lookup(line.castle) }
 }
+
+// How many lines ahead a castle's cell is fetched.
+const lead = 16
 
 // Does what `record` would for each line, until one needs more: it isn't allowed, its castle isn't
 // in an open leaf, or the leaf is full. Returns how many it recorded.
 pub simd fn Leaves.record_run(edit self, text: [u8], lines: [quick.Line], last_day: Day) -> Size {
-  var today = last_day
+  var today = last_day, likely_ids = [no_castle; lead]
+  for index, line in lines.first_items(lead) { likely_ids[index] = @castles.guess(line.hash) }
   for index, line in lines {
-    edit cell = @castles.cells.get(line.likely_id) else return index
+    id = likely_ids[index % lead]
+    if lines.get(index + lead) is some(later) {
+      likely_ids[index % lead] = @castles.guess(later.hash)
+    }
+
+    edit cell = @castles.cells.get(id) else return index
     is_allowed = (line.day >= today) & ((line.holder_size | cell.holder_size) != 0)
     if line.castle_size == 0 or not cell.is_named(line.castle, line.castle_size) { return index }
     if not is_allowed or cell.leaf == no_leaf { return index }
@@ -119,7 +127,7 @@ pub simd fn Leaves.record_run(edit self, text: [u8], lines: [quick.Line], last_d
     today = line.day
     (cell.since, cell.holder_size) = (today, line.holder_size)
     cell.holder.copy_from(text[line.holder_at..Int(line.holder_at) + short_holder])
-    here.add_entry(edit @castles, line.likely_id)
+    here.add_entry(edit @castles, id)
   }
 
   lines.size

@@ -4,7 +4,7 @@
 // whether it's a mistake or just has long names, is left to that.
 import masks
 import time { Date }
-import ./castles { CastleId, Key, no_castle, short_holder, short_name }
+import ./castles { Key, short_holder, short_name }
 import ./day { Day }
 import ./lines
 
@@ -12,9 +12,9 @@ pub data Line {
   castle: Key = Key { first: 0, second: 0, third: 0 },
   day: Day = 0,
   holder_at: u16 = 0,
-  castle_size: u8 = 0,              // 0 if the line wasn't accepted
-  holder_size: u8 = 0,              // 0 for a forfeit
-  likely_id: CastleId = no_castle,  // filled in later, by a look at the table of castles
+  castle_size: u8 = 0,  // 0 if the line wasn't accepted
+  holder_size: u8 = 0,  // 0 for a forfeit
+  hash: u32 = 0,        // of the castle, filled in later
 }
 
 const date_size = "1066-10-14".size

@@ -26,6 +26,7 @@ pub type Stone {
   file: io.File,
   pub layout: Layout = :large,  // `register.find` corrects this, unless the stone is fresh
   stamina: Size? = none,        // how many more bytes the mason can carve, if a faint is planned
+  known_size: Size = 0,         // the file is at least this long
   pub readonly tablets_read: Size = 0,
 }
 
@@ -79,7 +80,10 @@ pub fn Stone.carve(edit self, position: Size, bytes: [u8]) {
   // The file grows by whole tablets. A failed sync can ruin the space that a file has just gained,
   // and this keeps that from including the blank part of a tablet that's in use.
   end = (position + bytes.size).round_up(@layout.tablet_size)
-  if end > @file.size() { @file.resize(end) }
+  if end > @known_size {
+    if end > @file.size() { @file.resize(end) }
+    @known_size = end
+  }
 
   if @stamina is some(strength) {
     needed = marks.end_of_marks(bytes)
