@@ -32,8 +32,9 @@ test "answers match a plain replay" (
 ) {
   events = history(seed, count, castles, name_size)
   record(events[..count / 2], per_sitting, layout: layout)
-  record(events[count / 2..], per_sitting)
+  record(events[count / 2..], per_sitting, layout: if layout is :small { :large } else { :small })
   expect_replay_of(events, stride: 7)
+  expect count < 2 or reopen().stone.layout == layout  // It keeps the one that it was begun in.
 }
 
 fn record_plainly(events: [Event], per_sitting: Size, faint_after: Size) {

@@ -120,6 +120,30 @@ test "a search finds the same entry" (steps: List<Step>, days: u8, is_leaf: Bool
   }
 }
 
+test "no text can crash a search or a listing" (parts: List<u8>, is_leaf: Bool) {
+  first = marks.date(marks.first_date)
+  var text = List<u8>()
+  for part in parts.first_items(200) {
+    match part % 8 {
+      0 | 1 => text.extend(concat(["\n", first]))
+      2 | 3 => text.push('\t')
+      4 => text.extend(marks.number(part / 64, 2))
+      5 => text.extend(marks.number(part, 5))
+      6 => text.grow_by(part / 4, 'a')
+      else => text.push(part)
+    }
+  }
+
+  for entries in [text, concat([first, "a\t", text, "\n"])] {
+    var sheet = Sheet(), search = Search("a", day.last), listing = Listing()
+    sheet.start_node(is_leaf)
+    sheet.search(entries, edit search) catch Malformed {} {}
+    sheet.start_node(is_leaf)
+    sheet.add(entries, day.last) catch Malformed {} { continue }
+    listing.add(sheet)
+  }
+}
+
 test "the same forged entries are refused" (
   steps: List<Step>,
   place: u16,

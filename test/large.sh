@@ -34,13 +34,27 @@ for castles in 1 2000 300000; do
   done
 done
 
+# The load that the program was tuned on. It comes through a pipe the second time.
+"$PROGRAM" invent 3000000 --castles 100000 > events
+rm stone
+timeout 60 "$PROGRAM" load stone events > acknowledged
+test "$(wc -l < acknowledged)" = 300
+test "$(wc -c < stone)" -le "$(wc -c < events)" || fail 'three million events: too much stone'
+cat events | timeout 60 "$PROGRAM" load piped | cmp - acknowledged
+cmp stone piped
+rm piped
+for date in 1215-06-15 1485-08-22; do
+  replay events $date > expected
+  "$PROGRAM" realm stone $date | cmp - expected
+done
+
 # Kills a real load again and again, and resumes it each time.
 "$PROGRAM" invent 100000 > events
 rm stone
 head -n 1 events | "$PROGRAM" load stone > acknowledged
 count=1
 for delay in 0.02 0.03 0.05 0.07 0.09 0.11; do
-  timeout -s KILL $delay "$PROGRAM" load stone events --skip $count --batch 200 >> acknowledged || test $? = 137
+  timeout -s KILL $delay "$PROGRAM" load stone events --skip $count --batch 20 >> acknowledged || test $? = 137
   count=$("$PROGRAM" status stone | sed -n 's/^events: //p')
   test "$count" -ge "$(tail -n 1 acknowledged | cut -d ' ' -f 4)" || fail 'an acknowledged event was lost'
   head -n "$count" events > kept
