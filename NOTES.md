@@ -8,6 +8,8 @@
 - **What does a faint leave behind?** Here each byte is either carved or still blank, in any
   combination. That covers a killed program and a power cut too. A byte that's carved wrongly counts
   as damage, which is reported and not repaired.
+- **How large may a tablet be?** The spec leaves it to the builder. Fresh stone has tablets of 64 KB,
+  so even one event takes 128 KB, and a faint wastes at least 64 KB.
 
 ## Rules that must always hold
 1. Nothing that's carved is ever carved over.
@@ -31,6 +33,8 @@
   load goes, so if reading it fails partway, the batches that were acknowledged stay.
 - `grant`, `forfeit` and `load` create the stone's file if it's missing, even if they then record
   nothing. They refuse a file that isn't a chronicle.
+- Stone that was begun with tablets of 4 KB keeps them, and loads more slowly. Versions that only
+  knew those tablets report newer stone as damaged.
 - A command waits while another is carving the same stone.
 - Each faint wastes the tablets that its sitting had touched. The next write reads every node that's in
   use, once, to find them. Until then, a lookup also reads any unfinished tablets at the file's end.

@@ -1,6 +1,9 @@
 // The entries of the time-split B-tree, and the rules for reading and splitting a node's entries.
 //
 // A node never changes an entry. It adds a later one for the same castle, which supersedes it.
+//
+// The writer keeps its branches' entries as the values here. A leaf's entries stay bytes, for speed
+// (see leaves.stet and sheet.stet), and only the tests' plain writer makes values of them.
 import time { Date }
 import ./event
 import ./marks

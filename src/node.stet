@@ -1,4 +1,5 @@
-// A node of the tree is one tablet. Each sitting that adds to it carves one inscription:
+// A node of the tree is one tablet. Each sitting that adds to it carves one inscription, or several
+// if it has many entries:
 //
 //     stamp (6 digits) | entries
 //

@@ -4,6 +4,8 @@
 // entries are copied to fresh stone, and its parent gets a dated pointer to each copy. The parent's
 // old pointer stays, and still serves earlier dates. A retired root gets a new parent, so the
 // latest root leads to the whole history, and every leaf is at the same depth.
+//
+// This module keeps the branches, and leaves.stet keeps the leaves.
 import time { Date }
 import ./castles { LeafId }
 import ./day as days { Day }
