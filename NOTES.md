@@ -9,7 +9,9 @@
   combination. That covers a killed program and a power cut too. A byte that's carved wrongly counts
   as damage, which is reported and not repaired.
 - **How large may a tablet be?** The spec leaves it to the builder. Fresh stone has tablets of 64 KB,
-  so even one event takes 128 KB, and a faint wastes at least 64 KB.
+  so even one event takes 128 KB, and a faint wastes 64 KB for each tablet that it touched. The next
+  sitting has to copy those nodes, so a mason who always faints before finishing that gets nowhere,
+  and wastes more stone each time.
 
 ## Rules that must always hold
 1. Nothing that's carved is ever carved over.
