@@ -9,7 +9,7 @@
   combination. That covers a killed program and a power cut too. A byte that's carved wrongly counts
   as damage, which is reported and not repaired.
 - **How large may a tablet be?** The spec leaves it to the builder. Fresh stone has tablets of 64 KB,
-  so even one event takes 128 KB, and a faint wastes 64 KB for each tablet that it touched. The next
+  so even one event takes 128 KB, and a faint wastes 64 KB for each node that it touched. The next
   sitting has to copy those nodes, so a mason who always faints before finishing that gets nowhere,
   and wastes more stone each time.
 
@@ -38,6 +38,8 @@
 - Stone that was begun with tablets of 4 KB keeps them, and loads more slowly. Versions that only
   knew those tablets report newer stone as damaged.
 - A command waits while another is carving the same stone.
-- Each faint wastes the tablets that its sitting had touched. The next write reads every node that's in
-  use, once, to find them. Until then, a lookup also reads any unfinished tablets at the file's end.
+- Each faint wastes the nodes that its sitting had carved on, and the register too if the sitting had
+  cut a tablet. The next write reads every node that's in use, once, to find them.
+- Until a later sitting has carved its opening seal, a lookup also reads any unfinished tablets at the
+  file's end. A faint adds at most one, and a power cut at most those that its sitting had cut.
 - Nodes are never merged, so listing a realm that has shrunk reads as many tablets as it did before.

@@ -160,6 +160,24 @@ test "later sittings don't depend on bytes whose sync failed" {
   expect_replay_of(events[..later], stride: 5)
 }
 
+test "nor do they when a sync fails after a faint, in a register that's used again" {
+  events = history(5, 60, castles: 20, name_size: 255)
+  layout = each(Layout.all)
+  record(events[..10], layout: layout)
+  expect not try_to_record(events[10..11], faint_after: each(5, 33, 40))
+
+  Disk.syncs_before_failure = each(0..4)
+  expect record(events[10..10 + each(1, 30)]) fails io.Error { .. }
+  Disk.syncs_before_failure = none
+  Disk.lose_added_bytes()
+  if each(false, true) { Disk.drop_cache() }
+
+  count = reopen().register.summary.events
+  record(events[count..count + 1])
+  Disk.restart(0)
+  expect_replay_of(events[..count + 1], stride: 5)
+}
+
 test "fainting over the root doesn't make the tree taller" {
   happened = Event { date: day(0), castle: "Dover", holder: "Odo" }
   layout = each(Layout.all)

@@ -32,7 +32,7 @@ test "a tablet that has been wiped is damaged, and isn't taken for an empty one"
   root = reopen().register.summary.root else panic("there are events")
 
   // Wipe the root, or the register that the root names.
-  wiped = each(root, root - 1)
+  wiped = each(root, reopen().register.heading(0).register)
   Fs.files["stone"][wiped * tablet_size..(wiped + 1) * tablet_size].fill(marks.blank)
   expect ask() fails Damaged { .. }
 }

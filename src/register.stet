@@ -81,7 +81,7 @@ pub fn find(edit stone: Stone) -> Register {
     named = heading.register
     if named != number { register.turn_to(edit stone, named) }
     marks_end = register.blank_from(stone, heading_end)
-    (seal, used) = latest_seal(edit register, stone, marks_end) else {
+    seal = latest_seal(edit register, stone, marks_end) else {
       // No node is carved until its register has a seal.
       if named != number { fail Damaged { tablet: named } }
       has_more_than_a_seal = has_more_than_a_seal or has_marks_after_one_seal(edit register, stone)
@@ -91,6 +91,8 @@ pub fn find(edit stone: Stone) -> Register {
     // The file has been cut short.
     if seal.summary.tablets > count { fail Damaged { tablet: count } }
 
+    // The next seal goes after any that was left unfinished.
+    used = heading_end + (marks_end - heading_end).round_up(seal_size)
     var found = Register {
       summary: seal.summary,
       is_interrupted: seal.is_opening,
@@ -98,9 +100,10 @@ pub fn find(edit stone: Stone) -> Register {
       next_tablet: count,
     }
 
-    // An interrupted sitting may have ended in a failed sync, so don't trust its register again.
-    is_tidy = number == count - 1 and marks_end == used and not seal.is_opening
-    if not is_tidy or not found.has_room() { found.move_to_fresh_stone() }
+    // A tablet that no closed sitting vouches for may have been ruined by a failed sync. If there's
+    // one, it mustn't be the register, or stay at the end of the file.
+    is_settled = number == count - 1 and seal.summary.tablets == count
+    if not is_settled or not found.has_room() { found.move_to_fresh_stone() }
     return found
   }
 
@@ -118,9 +121,9 @@ fn has_marks_after_one_seal(edit found: Tablet, stone: Stone) -> Bool {
   not found.is_blank_from(stone, heading_end + seal_size)
 }
 
-// Returns the last finished seal, and where it ends. It looks backward, since there may be a gap
-// before that seal, where a power cut took an earlier one whose sync had failed.
-fn latest_seal(edit register: Tablet, stone: Stone, marks_end: Size) -> (Seal, Size)? {
+// Returns the last finished seal. It looks backward, since there may be gaps before that seal,
+// where the mason fainted or a power cut took an earlier one whose sync had failed.
+fn latest_seal(edit register: Tablet, stone: Stone, marks_end: Size) -> Seal? {
   damaged = Damaged { tablet: register.number }
   if register.heading != register_heading(register.number) { fail damaged }
 
@@ -129,7 +132,7 @@ fn latest_seal(edit register: Tablet, stone: Stone, marks_end: Size) -> (Seal, S
   for slot in reverse 0..slots {
     start = heading_end + slot * seal_size
     text = register.text_at(stone, start) else continue
-    return (parse_seal(text) else fail damaged, start + seal_size)
+    return parse_seal(text) else fail damaged
   }
 
   none
