@@ -55,10 +55,44 @@ pub fn Stone.read(self, position: Size, edit bytes: [u8]) {
 
 pub fn Stone.count_tablet_read(edit self) { @tablets_read += 1 }
 
+// Whether a file with these contents has no mark from `start` up to `end`.
+spec fn has_no_marks(contents: [u8], start: Int, end: Int) -> Bool {
+  every at in 0..contents.size {
+    if start <= at < end { contents[at] == marks.blank }
+  }
+}
+
 fn is_uncarved(file: io.File, position: Size, size: Size) -> Bool {
+  claim never uses files except [files.read]
+  claim every contents: List<u8> {
+    if succeeds and io.holds(file.name, contents) {
+      result == has_no_marks(contents, position, position + size)
+    }
+  }
+
   var bytes = [marks.blank; 8192]
   for done in 0..size by bytes.size {
+    invariant every contents: List<u8> {
+      if io.holds(file.name, contents) {
+        has_no_marks(contents, position, position + min(done, size))
+      }
+    }
+
     count = file.read_at(position + done, edit bytes[..min(size - done, bytes.size)])
+    prove every contents: List<u8> {
+      if io.holds(file.name, contents) {
+        count == min(size - done, bytes.size) or position + done + count >= contents.size
+      }
+    }
+
+    prove every contents: List<u8> {
+      if io.holds(file.name, contents) {
+        every at in position + done..position + done + count {
+          at < contents.size and contents[at] == bytes[at - position - done]
+        }
+      }
+    }
+
     if not marks.is_blank(bytes[..count]) { return false }
     if count < bytes.size { break }  // That was the end of the range, or of the file.
   }
@@ -69,8 +103,21 @@ fn is_uncarved(file: io.File, position: Size, size: Size) -> Bool {
 // This is the only code that writes to the file. What it carves isn't durable until `settle`.
 // The bytes may end in blanks, which take none of the mason's strength.
 pub fn Stone.carve(edit self, position: Size, bytes: [u8]) {
+  // It writes at most once, and only where the file had no marks.
+  claim io.File.write_at.calls.size <= 1
+  claim before io.File.write_at(file, at, data) {
+    every contents: List<u8> {
+      if io.holds(file.name, contents) { has_no_marks(contents, at, at + data.size) }
+    }
+  }
+
   claim before io.File.write_at(_, at, data) {
     last is_uncarved(_, looked_at, size) returned true and looked_at == at and data.size <= size
+  }
+
+  // If it succeeds, all of the bytes were written in their place.
+  claim if succeeds {
+    any io.File.write_at(_, at, data) returned _ { at == position and data == bytes }
   }
 
   claim before io.File.resize(_, size) { last io.File.size returned had and size > had }
