@@ -18,6 +18,9 @@ pub simd fn is_blank(bytes: [u8]) -> Bool {
 
 // The place after the last mark, or 0 if there's none.
 pub fn end_of_marks(bytes: [u8]) -> Size {
+  claim result <= bytes.size and (result == 0 or bytes[result - 1] != blank)
+  claim every at in result..bytes.size { bytes[at] == blank }
+
   var end = bytes.size
   while end >= 8 and bytes.load_le64(end - 8) == 0 { end -= 8 }
   while end > 0 and bytes[end - 1] == blank { end -= 1 }
@@ -36,19 +39,43 @@ pub type Width = Int where 0 <= it <= 7
 // How many different numbers fit in a field of each width.
 pub const limits = [1, 1 << 7, 1 << 14, 1 << 21, 1 << 28, 1 << 35, 1 << 42, 1 << 49]
 
+// The number that these digits stand for.
+pub spec fn value_of(digits: [u8]) -> Int {
+  if digits.size == 0 { 0 } else { digits[0] - 128 + 128 * value_of(digits[1..]) }
+}
+
+pub spec fn is_number(digits: [u8], value: Int) -> Bool {
+  (every mark in digits { mark >= 128 }) and value_of(digits) == value
+}
+
 pub fn number(value: Size, width: Width) -> List<u8> {
   require value < limits[width]
   claim result.size == width
   claim not result.has(blank)
+  claim is_number(result, value)
 
-  List.filled_by(width, place => digit(value >> (7 * place)))
+  digits = List.filled_by(width, place => digit(value >> (7 * place)))
+  prove value_of(digits) == value by {
+    cases width
+    unfold value_of(digits) 8
+  }
+
+  digits
 }
 
 // Returns none if the field runs past the end, or holds anything but digits.
 pub fn read_number(bytes: [u8], at: Size, width: Width) -> Size? {
+  claim if result is some(value) {
+    at + width <= bytes.size and is_number(bytes[at..at + width], value)
+  } else {
+    at + width > bytes.size or any mark in bytes[at..at + width] { mark < 128 }
+  }
+
   field = try bytes.slice(at, at + width)
   var value = 0
-  for mark in reverse field {
+  for place, mark in reverse field {
+    invariant is_number(field[place..], value)
+
     if mark < 128 { return none }
     value = value * 128 + (mark - 128)
   }
@@ -60,11 +87,37 @@ pub fn read_number(bytes: [u8], at: Size, width: Width) -> Size? {
 pub const first_date = Date { year: 0, month: 1, day: 1 }
 pub const date_width = 4
 
+// How many days it is since the first one.
+pub spec fn days_until(day: Date) -> Int {
+  claim 0 <= result <= 3_652_424 by { time.epoch_day_round_trip(day) }
+
+  time.epoch_day(day) - time.epoch_day(first_date)
+}
+
 pub fn date(day: Date) -> List<u8> {
+  claim result.size == date_width and is_number(result, days_until(day))
+
   number(day.day_number() - first_date.day_number(), date_width)
 }
 
 pub fn read_date(bytes: [u8], at: Size) -> Date? {
+  claim every day: Date {
+    (result == day)
+      == (at + date_width <= bytes.size and is_number(bytes[at..at + date_width], days_until(day)))
+  }
+
+  prove every day: Date {
+    time.date_of_epoch_day(time.epoch_day(day)) == day and 0 <= days_until(day) <= 3_652_424
+  } by {
+    time.epoch_day_round_trip(day)
+  }
+
+  prove if read_number(bytes, at, date_width) is some(n) and n <= 3_652_424 {
+    days_until(time.date_of_epoch_day(n - 719_528)) == n
+  } by {
+    time.date_round_trip_from_day((read_number(bytes, at, date_width) else 0) - 719_528)
+  }
+
   first_date.plus_days(try read_number(bytes, at, date_width))
 }
 

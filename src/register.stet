@@ -29,7 +29,11 @@ const seal_text_size = 1 + count_width + 2 * number_width + 2 * marks.date_width
 const seal_size = seal_text_size + inscription.overhead
 
 fn Seal.encode(self) -> List<u8> {
-  concat([
+  // It reads back as it was carved.
+  claim result.size == seal_text_size
+  claim @summary.root == 0 or parse_seal(result) == self
+
+  text = concat([
     if @is_opening { "(" } else { ")" },
     marks.number(@summary.tablets, number_width),
     marks.number(@summary.root else 0, number_width),  // Tablet 0 is always a register.
@@ -37,6 +41,18 @@ fn Seal.encode(self) -> List<u8> {
     marks.date(@summary.last_date),
     marks.date(@summary.mended_on),
   ])
+
+  prove marks.is_number(text[1..6], @summary.tablets)
+  prove marks.is_number(text[6..11], @summary.root else 0)
+  prove marks.is_number(text[11..17], @summary.events)
+  prove marks.is_number(text[17..21], marks.days_until(@summary.last_date))
+  prove marks.is_number(text[21..25], marks.days_until(@summary.mended_on))
+  prove marks.read_date(text, 17) == @summary.last_date
+    and marks.read_date(text, 21) == @summary.mended_on
+  prove tablet.read_tablet_number(text, 1) == @summary.tablets
+  prove tablet.read_tablet_number(text, 6) == (@summary.root else 0)
+  prove marks.read_number(text, 11, count_width) == @summary.events
+  text
 }
 
 fn parse_seal(text: [u8]) -> Seal? {

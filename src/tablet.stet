@@ -97,6 +97,16 @@ pub fn Tablet.blank_from(edit self, stone: Stone, offset: Size) -> Size {
   end
 }
 
+fn Heading.encode(self, layout: Layout) -> List<u8> {
+  concat([layout.magic, marks.number(@level, 1), marks.number(@register, number_width)])
+}
+
+// A heading reads back as it was carved, and only in its own layout.
+pub proof fn heading_reads_back(heading: Heading, layout: Layout, other: Layout) {
+  claim parse_heading(heading.encode(layout), layout) == heading
+  claim other == layout or parse_heading(heading.encode(layout), other) is none
+}
+
 fn parse_heading(text: [u8], layout: Layout) -> Heading? {
   if text.size != heading_size or not text.starts_with(layout.magic) { return none }
   Heading {
@@ -157,13 +167,7 @@ pub fn Space.compose(self, edit due: List<u8>, heading: Heading, text: [u8]) {
   require text.size + inscription.overhead <= longest_inscription
 
   if @used + due.size == 0 {
-    heading_text = concat([
-      @layout.magic,
-      marks.number(heading.level, 1),
-      marks.number(heading.register, number_width),
-    ])
-
-    due.extend(inscription.encode(heading_text, @position()))
+    due.extend(inscription.encode(heading.encode(@layout), @position()))
   }
 
   due.extend(inscription.encode(text, @position() + due.size))
