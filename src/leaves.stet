@@ -56,7 +56,7 @@ pub fn Leaves.load(edit self, take draft: Draft, sheet: Sheet) {
   })
 
   edit loaded = @open[leaf]
-  (loaded.named, loaded.sorted, loaded.members) = (sheet.named, members.size, members)
+  (loaded.named, loaded.sorted, loaded.members) = (sheet.named(), members.size, members)
 }
 
 // Opens a leaf with no castles. Its draft may be empty, and is carved all the same.

@@ -9,7 +9,10 @@
 import ./day { Day }
 import ./lines { Ends, Prefix }
 import ./marks { date_width }
+import ./meaning { Noted, has_names_in_utf8, is_readable, is_readable_line, is_well_formed }
 import ./tablet { number_width }
+
+part proofs/sheet
 
 // An inscription has a good checksum, but its text isn't a whole number of entries.
 pub data Malformed {}
@@ -32,22 +35,27 @@ type Carving = names(Row) | refers(Reference)
 // The day of a row that's after the one that's asked about.
 const not_yet: Day = 0
 
+// A Span can't reach any further.
+const longest_text = 1 << 16
+
 // One sheet is used for node after node, to save allocating.
 pub type Sheet {
   pub readonly text: List<u8> = [],  // the entries, and then padding
   size: Size = 0,
-  is_leaf: Bool = true,
+  pub readonly is_leaf: Bool = true,
   ends: Ends = Ends(),
-  pub readonly named: Size = 0,  // how many of the node's entries so far have named their castle
-  rows: List<Row> = [],          // by number, each brought up to the day that's asked about
+  rows: List<Row> = [],  // by number, each brought up to the day that's asked about
 }
+  claim @size <= longest_text and (@size == 0 or @size + lines.padding <= @text.size)
+  claim are_rows(@rows, @text[..@size])
 
 pub fn Sheet.new() -> Sheet { Sheet {} }
 
 pub fn Sheet.start_node(edit self, is_leaf: Bool) {
+  claim @is_leaf == is_leaf and @rows.is_empty() and @size == 0
+
   @is_leaf = is_leaf
   @size = 0
-  @named = 0
   @rows.clear()
 }
 
@@ -55,15 +63,32 @@ pub inline fn Sheet.bytes(self, span: Span) -> [u8] { @text[span.at..span.end] }
 
 pub fn Sheet.entries(self) -> [u8] { @text[..@size] }
 
+// How many of the entries that were added have named their castle.
+pub fn Sheet.named(self) -> Size { @rows.size }
+
 // Appends an inscription's entries to the text, and returns where they start.
 fn Sheet.append(edit self, entries: [u8]) -> Size {
+  claim never panics
+  claim @is_leaf == old @is_leaf and @rows == old @rows
+  claim if succeeds {
+    result == old @size
+      and @size == result + entries.size
+      and @text[..@size] == (old @text)[..result] + entries
+      and @has_appended(result, meaning.lines_of(entries))
+  }
+
   if entries.last() is some(last) and last != '\n' { fail Malformed {} }
+  if entries.size > longest_text - @size { fail Malformed {} }
 
   start = @size
+  spec before = @text[..@size]
   @ends.find(entries, start)
   @size += entries.size
   @text.grow_to(@size + lines.padding, 0)
   @text[start..@size].copy_from(entries)
+  prove @text[..@size] == before + entries
+  proof splits(before, entries, @ends.all())
+  proof rows_stay(@rows, before, entries)
   start
 }
 
@@ -71,94 +96,113 @@ fn Sheet.append(edit self, entries: [u8]) -> Size {
 const reference_mask: u64 = 0x80_80_ff_80808080
 const reference_bits: u64 = 0x80_80_09_80808080
 
-// Checks each of the entries that were just appended at `start`, and passes it on. Returns how many
-// entries have then named their castle.
-inline fn Sheet.each_entry(self, start: Size, handle: fn(Carving)) -> Size {
-  // Each of these gets a loop of its own, which doesn't have to ask.
-  if @is_leaf {
-    each_entry(@text, start, @ends, true, @named, handle)
-  } else {
-    each_entry(@text, start, @ends, false, @named, handle)
-  }
-}
+// Checks and reads the entry from `at` to a newline, given how many entries before it have named
+// their castle. Its names are left to `check_names`.
+inline fn entry_at(text: [u8], at: Size, newline: u16, is_leaf: Bool, named: Size) -> Carving {
+  proved require at <= newline and newline + lines.padding < text.size and text[newline] == '\n'
+  claim never panics
+  claim if succeeds { is_read_as(result, text[..newline], at, is_leaf, named) }
+  claim if succeeds { is_well_formed(text[at..newline], is_leaf) }
 
-inline fn each_entry(
-  text: [u8],
-  start: Size,
-  ends: Ends,
-  is_leaf: Bool,
-  named_so_far: Size,
-  handle: fn(Carving),
-) -> Size {
-  var at = start, named = named_so_far
-  for place in ends.all() {
-    end = Int(place)
-    head = text.load_le64(at)
-    carved = u32.wrap(head)
-    if carved > day.last { fail Malformed {} }
+  end = Int(newline)
+  head = text.load_le64(at)
+  carved = u32.wrap(head)
+  proof head_bytes(text, at)
+  if carved > day.last { fail Malformed {} }
 
-    castle_at = at + date_width
-    if is_leaf and head & reference_mask == reference_bits {
-      number = u16(((head >> 40) & 0x7f) | ((head >> 41) & 0x3f80))
-      if number >= named { fail Malformed {} }
+  castle_at = at + date_width
+  if is_leaf and head & reference_mask == reference_bits {
+    number = u16(((head >> 40) & 0x7f) | ((head >> 41) & 0x3f80))
+    if number >= named { fail Malformed {} }
 
-      target = Span { at: u16(castle_at + 1 + reference_width), end: place }
-      handle(:refers(Reference { day: carved, target, number }))
-    } else {
-      if not day.is_day(carved) { fail Malformed {} }
-      tab = lines.find_tab(text, castle_at, end)
-      is_whole = if is_leaf { tab > castle_at } else { is_tablet_number(text, tab + 1) }
-      if tab == end or not is_whole { fail Malformed {} }
-
-      handle(:names(Row {
-        prefix: lines.prefix(text, castle_at, tab - castle_at),
-        day: carved,
-        castle: Span { at: u16(castle_at), end: u16(tab) },
-        target: Span { at: u16(tab + 1), end: place },
-        number: u16(named),
-      }))
-
-      named += 1
-    }
-
-    at = end + 1
+    target = Span { at: u16(castle_at + 1 + reference_width), end: newline }
+    proof reads_reference(text, at, newline)
+    return :refers(Reference { day: carved, target, number })
   }
 
-  // Usually the digits account for every byte that isn't ASCII, so the names are surely UTF-8.
-  count = ends.all().size
-  references = count - (named - named_so_far)
-  numbers = if is_leaf { references * reference_width } else { count * number_width }
-  if ends.high_bytes != count * date_width + numbers { check_names(text[start..at], is_leaf) }
-  named
+  if not day.is_day(carved) { fail Malformed {} }
+  tab = lines.find_tab(text, castle_at, end)
+  is_whole = if is_leaf { tab > castle_at } else { is_tablet_number(text, tab + 1) }
+  if tab == end or not is_whole { fail Malformed {} }
+
+  proof reads_naming(text, at, tab, newline, is_leaf)
+  :names(Row {
+    prefix: lines.prefix(text, castle_at, tab - castle_at),
+    day: carved,
+    castle: Span { at: u16(castle_at), end: u16(tab) },
+    target: Span { at: u16(tab + 1), end: newline },
+    number: u16.of(named) else fail Malformed {},
+  })
 }
 
 inline fn is_tablet_number(text: [u8], at: Size) -> Bool {
+  proved require at + 8 <= text.size
+  claim never panics
+  claim result == every k in at..at + number_width { text[k] >= 128 }
+
+  proof head_bytes(text, at)
   text.load_le64(at) & 0x80_8080_8080 == 0x80_8080_8080
 }
 
-fn check_names(entries: [u8], is_leaf: Bool) {
-  for line in entries.split('\n') {
-    fields = line.slice(date_width, line.size) else continue
-    names = if not is_leaf {
-      fields.cut('\t').0
-    } else if fields[0] == '\t' {
-      fields[1 + reference_width..]
-    } else {
-      fields
+// Checks that the entries that were just appended at `start` have names in UTF-8.
+inline fn Sheet.check_names(self, start: Size, namings: Size, texts: ProofOnly<List<List<u8>>>) {
+  proved require @has_appended(start, texts)
+  proved require every line in texts { is_well_formed(line, @is_leaf) }
+  proved require namings == namings_in(texts, @is_leaf)
+  claim never panics
+  claim if succeeds {
+    every line in texts {
+      has_names_in_utf8(meaning.entry_in(line, @is_leaf), @is_leaf)
+    }
+  }
+
+  // Usually the digits account for every byte that isn't ASCII, so the names are surely UTF-8.
+  count = @ends.all().size
+  numbers = if @is_leaf { (count - namings) * reference_width } else { count * number_width }
+  proof only_digits_are_high(texts, @is_leaf)
+  if @ends.high_bytes != count * date_width + numbers { @check_each_name(start, texts) }
+}
+
+fn Sheet.check_each_name(self, start: Size, texts: ProofOnly<List<List<u8>>>) {
+  proved require @has_appended(start, texts)
+  claim never panics
+  claim if succeeds {
+    every line in texts {
+      has_names_in_utf8(meaning.entry_in(line, @is_leaf), @is_leaf)
+    }
+  }
+
+  var at = start
+  for line, newline in @ends.all() {
+    invariant at == lines.line_start(@ends.all(), line, start)
+    invariant every done in texts[..line] {
+      has_names_in_utf8(meaning.entry_in(done, @is_leaf), @is_leaf)
     }
 
-    if names.utf8() is none { fail Malformed {} }
+    prove @text[at..newline] == texts[line]
+    is_utf8 = match entry_at(@text, at, newline, @is_leaf, u16.max_value()) {
+      :names(row) => @is_text(row.castle) and (not @is_leaf or @is_text(row.target))
+      :refers(reference) => @is_text(reference.target)
+    }
+
+    if not is_utf8 { fail Malformed {} }
+    at = Int(newline) + 1
   }
 }
+
+inline fn Sheet.is_text(self, span: Span) -> Bool { @bytes(span).utf8() is not none }
 
 // The search of one node for the latest entry for a castle. In a branch it settles for the nearest
 // castle before that one.
 pub type Search {
   castle: List<u8>,  // with padding
   size: Size,
-  until: Day,
+  pub readonly until: Day,
+  named: Size = 0,  // how many of the node's entries so far have named their castle
   pub readonly best: Found? = none,
 }
+  claim @castle.size == @size + lines.padding and @named <= longest_text
+  claim if @best is some(found) { found.prefix.is_of(found.castle) }
 
 pub data Found { prefix: Prefix, day: Day, castle: List<u8>, target: List<u8>, number: u16 }
 
@@ -169,40 +213,77 @@ pub fn Search.new(castle: [u8], until: Day) -> Search {
 // Goes on with a search, through the node's next inscription. The sheet doesn't keep the entries,
 // so a lookup touches little memory.
 pub simd fn Sheet.search(edit self, entries: [u8], edit search: Search) {
-  @size = 0
-  start = @append(entries)
+  claim never panics
+  claim if succeeds { is_readable(entries, @is_leaf) }
+
+  @start_node(@is_leaf)
+  _ = @append(entries)
+
+  // Each of these gets a loop of its own, which doesn't have to ask.
+  spec texts = meaning.lines_of(entries)
+  if @is_leaf {
+    @search_lines(true, edit search, proof_only(texts))
+  } else {
+    @search_lines(false, edit search, proof_only(texts))
+  }
+}
+
+inline fn Sheet.search_lines(
+  self,
+  is_leaf: Bool,
+  edit search: Search,
+  texts: ProofOnly<List<List<u8>>>,
+) {
+  proved require is_leaf == @is_leaf and @has_appended(0, texts)
+  claim never panics
+  claim if succeeds {
+    every line in texts { is_readable_line(line, is_leaf) }
+  }
+
   castle = search.castle[..search.size]
   wanted = lines.prefix(search.castle, 0, search.size)
   until = search.until
-  var low = if @is_leaf { wanted } else { search.best?.prefix else Prefix { high: 0, low: 0 } }
+  var low = if is_leaf { wanted } else { search.best?.prefix else Prefix { high: 0, low: 0 } }
   var best: Row? = none
   var latest: Reference? = none
   var number = search.best?.number else u16.max_value()
-  @named = @each_entry(start, entry => {
-    :names(row) = entry else {
-      if entry is :refers(reference) and (reference.number == number) & (reference.day <= until) {
+  var at: Size = 0, named = search.named
+  for line, newline in @ends.all() {
+    invariant at == lines.line_start(@ends.all(), line, 0) and named <= longest_text
+    invariant named == search.named + namings_in(texts[..line], is_leaf)
+    invariant every done in texts[..line] { is_well_formed(done, is_leaf) }
+    invariant if best is some(row) { is_row(row, @text[..@size]) }
+    invariant if latest is some(reference) { reference.target.is_in(@text[..@size]) }
+
+    prove @text[at..newline] == texts[line]
+    entry = entry_at(@text, at, newline, is_leaf, named)
+    at = Int(newline) + 1
+    match entry {
+      :refers(reference) => if (reference.number == number) & (reference.day <= until) {
         latest = reference
       }
+      :names(row) => {
+        named += 1
+        if wanted.is_before(row.prefix) | row.prefix.is_before(low) | (row.day > until) { continue }
 
-      return
+        name = @bytes(row.castle)
+        is_better = if is_leaf {
+          name == castle
+        } else if best is some(so_far) {
+          not castle.less(name) and not name.less(@bytes(so_far.castle))
+        } else {
+          not castle.less(name) and not (search.best is some(earlier) and name.less(earlier.castle))
+        }
+
+        if is_better {
+          (best, low, number, latest) = (row, row.prefix, row.number, none)
+        }
+      }
     }
+  }
 
-    if wanted.is_before(row.prefix) | row.prefix.is_before(low) | (row.day > until) { return }
-
-    name = @bytes(row.castle)
-    is_better = if @is_leaf {
-      name == castle
-    } else if best is some(so_far) {
-      not castle.less(name) and not name.less(@bytes(so_far.castle))
-    } else {
-      not castle.less(name) and not (search.best is some(earlier) and name.less(earlier.castle))
-    }
-
-    if is_better {
-      (best, low, number, latest) = (row, row.prefix, row.number, none)
-    }
-  })
-
+  @check_names(0, named - search.named, texts)
+  search.named = named
   if best is some(row) {
     search.best = Found {
       prefix: row.prefix,
@@ -220,17 +301,59 @@ pub simd fn Sheet.search(edit self, entries: [u8], edit search: Search) {
 
 // Adds the node's next inscription to the sheet.
 pub simd fn Sheet.add(edit self, entries: [u8], until: Day) {
+  claim never panics
+  claim if succeeds { is_readable(entries, @is_leaf) }
+
   start = @append(entries)
   var rows = @rows.take()
-  @named = @each_entry(start, entry => match entry {
-    :names(row) => rows.push(Row { ..row, day: if row.day <= until { row.day } else { not_yet } })
-    :refers(reference) => if reference.day <= until {
-      edit row = rows[reference.number]
-      (row.day, row.target) = (reference.day, reference.target)
-    }
-  })
+  spec texts = meaning.lines_of(entries)
+  if @is_leaf {
+    @add_lines(true, start, until, edit rows, proof_only(texts))
+  } else {
+    @add_lines(false, start, until, edit rows, proof_only(texts))
+  }
 
   @rows = rows
+}
+
+inline fn Sheet.add_lines(
+  self,
+  is_leaf: Bool,
+  start: Size,
+  until: Day,
+  edit rows: List<Row>,
+  texts: ProofOnly<List<List<u8>>>,
+) {
+  proved require is_leaf == @is_leaf
+    and @has_appended(start, texts)
+    and are_rows(rows, @text[..@size])
+  claim never panics
+  claim if succeeds { are_rows(rows, @text[..@size]) }
+  claim if succeeds {
+    every line in texts { is_readable_line(line, is_leaf) }
+  }
+
+  var at = start
+  named_before = rows.size
+  for line, newline in @ends.all() {
+    invariant at == lines.line_start(@ends.all(), line, start)
+    invariant rows.size == named_before + namings_in(texts[..line], is_leaf)
+    invariant every done in texts[..line] { is_well_formed(done, is_leaf) }
+    invariant are_rows(rows, @text[..@size])
+
+    prove @text[at..newline] == texts[line]
+    match entry_at(@text, at, newline, is_leaf, rows.size) {
+      :names(row) => rows.push(Row { ..row, day: if row.day <= until { row.day } else { not_yet } })
+      :refers(reference) => if reference.day <= until {
+        edit row = rows[reference.number]
+        (row.day, row.target) = (reference.day, reference.target)
+      }
+    }
+
+    at = Int(newline) + 1
+  }
+
+  @check_names(start, rows.size - named_before, texts)
 }
 
 inline fn Sheet.is_before(self, one: Row, other: Row) -> Bool {

@@ -160,3 +160,11 @@ test "the same forged entries are refused" (
   has_references = is_leaf and steps.any(step => step.refers)
   expect if has_references { (found is none) == (expected is none) } else { found == expected }
 }
+
+test "more entries than a tablet could hold are refused" {
+  entries = concat([marks.date(marks.first_date), "a\tbc"]) + "\n".bytes
+  text = entries.repeat(longest_text / entries.size)
+  var sheet = Sheet()
+  sheet.add(text, day.last)
+  expect sheet.add(entries, day.last) fails Malformed {}
+}
