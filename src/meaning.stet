@@ -70,3 +70,131 @@ pub spec fn is_readable_line(line: [u8], is_leaf: Bool) -> Bool {
 pub spec fn is_readable(text: [u8], is_leaf: Bool) -> Bool {
   every line in lines_of(text) { is_readable_line(line, is_leaf) }
 }
+
+// The entries that name their castle, which are the ones that a reference's number counts.
+pub spec fn namings(entries: [Noted]) -> [Noted] {
+  entries.filter(entry => entry.refers_to is none)
+}
+
+pub spec fn castle_of(entry: Noted, earlier: [Noted]) -> List<u8>? {
+  number = entry.refers_to else return entry.castle
+  namings(earlier).get(number)?.castle
+}
+
+// The plain replay of one node: the last entry for the castle that isn't dated after `until`.
+pub spec fn in_force(entries: [Noted], castle: [u8], until: Int) -> Fact? {
+  claim if result is some(fact) { fact.castle == castle and fact.day <= until }
+
+  last = entries.last() else return none
+  earlier = entries[..entries.size - 1]
+  if last.day <= until and castle_of(last, earlier) == castle {
+    Fact { day: last.day, castle, target: last.target }
+  } else {
+    in_force(earlier, castle, until)
+  }
+}
+
+// What a writer promises: a reference is to its castle's latest naming, and isn't dated before it.
+pub spec fn is_sound(entries: [Noted]) -> Bool {
+  last = entries.last() else return true
+  earlier = entries[..entries.size - 1]
+  number = last.refers_to else return is_sound(earlier)
+  named = namings(earlier)
+  is_sound(earlier)
+    and 0 <= number < named.size
+    and named[number].day <= last.day
+    and every later in number + 1..named.size { named[later].castle != named[number].castle }
+}
+
+// How far a search of a node has got. `number` is that of the naming behind `best`.
+pub spec data Progress { named: Int = 0, best: Fact? = none, number: Int = 0 }
+
+pub spec fn search_step(
+  so_far: Progress,
+  entry: Noted,
+  castle: [u8],
+  until: Int,
+  is_leaf: Bool,
+) -> Progress {
+  if entry.refers_to is some(number) {
+    best = so_far.best else return so_far
+    if number != so_far.number or entry.day > until { return so_far }
+    return Progress {
+      ..so_far,
+      best: Fact { day: entry.day, castle: best.castle, target: entry.target },
+    }
+  }
+
+  is_better = if is_leaf {
+    entry.castle == castle
+  } else {
+    not castle.less(entry.castle)
+      and not (so_far.best is some(best) and entry.castle.less(best.castle))
+  }
+
+  if entry.day > until or not is_better { return Progress { ..so_far, named: so_far.named + 1 } }
+  best = Fact { day: entry.day, castle: entry.castle, target: entry.target }
+  Progress { named: so_far.named + 1, best, number: so_far.named }
+}
+
+pub spec fn searched(
+  start: Progress,
+  entries: [Noted],
+  castle: [u8],
+  until: Int,
+  is_leaf: Bool,
+) -> Progress {
+  last = entries.last() else return start
+  search_step(
+    searched(start, entries[..entries.size - 1], castle, until, is_leaf),
+    last,
+    castle,
+    until,
+    is_leaf,
+  )
+}
+
+// It makes no difference how a node's entries are divided into inscriptions.
+pub proof fn search_goes_on(
+  start: Progress,
+  one: [Noted],
+  other: [Noted],
+  castle: [u8],
+  until: Int,
+  is_leaf: Bool,
+) {
+  claim searched(searched(start, one, castle, until, is_leaf), other, castle, until, is_leaf)
+    == searched(start, one + other, castle, until, is_leaf)
+
+  if other.size > 0 {
+    search_goes_on(start, one, other[..other.size - 1], castle, until, is_leaf)
+    prove (one + other)[..one.size + other.size - 1] == one + other[..other.size - 1]
+  }
+}
+
+// The search of a leaf finds what a plain replay does.
+pub proof fn leaf_search_is_a_replay(entries: [Noted], castle: [u8], until: Int) {
+  require is_sound(entries)
+  claim searched(Progress {}, entries, castle, until, true).best == in_force(entries, castle, until)
+
+  leaf_search_keeps_up(entries, castle, until)
+}
+
+// The search of a branch finds the pointer that's in force for the nearest castle at or before the
+// one that's wanted.
+pub proof fn branch_search_is_a_replay(entries: [Noted], castle: [u8], until: Int, other: [u8]) {
+  require every entry in entries { entry.refers_to is none }
+
+  spec found = searched(Progress {}, entries, castle, until, false).best
+  claim if found is some(best) {
+    not castle.less(best.castle) and in_force(entries, best.castle, until) == best
+  }
+
+  claim if in_force(entries, other, until) is not none and not castle.less(other) {
+    found is some(best) and not best.castle.less(other)
+  }
+
+  if entries.size > 0 {
+    branch_search_is_a_replay(entries[..entries.size - 1], castle, until, other)
+  }
+}

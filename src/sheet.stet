@@ -9,7 +9,9 @@
 import ./day { Day }
 import ./lines { Ends, Prefix }
 import ./marks { date_width }
-import ./meaning { Noted, has_names_in_utf8, is_readable, is_readable_line, is_well_formed }
+import ./meaning {
+  Fact, Noted, Progress, has_names_in_utf8, is_readable, is_readable_line, is_well_formed,
+}
 import ./tablet { number_width }
 
 part proofs/sheet
@@ -203,10 +205,22 @@ pub type Search {
 }
   claim @castle.size == @size + lines.padding and @named <= longest_text
   claim if @best is some(found) { found.prefix.is_of(found.castle) }
+  // It never finds anything that's dated after the day that's asked about.
+  claim if @best is some(found) { day.is_day(found.day) and found.day <= @until }
 
 pub data Found { prefix: Prefix, day: Day, castle: List<u8>, target: List<u8>, number: u16 }
 
+pub spec fn Search.wanted(self) -> [u8] { @castle[..@size] }
+
+pub spec fn Search.progress(self) -> Progress {
+  found = @best else return Progress { named: @named }
+  best = Fact { day: found.day, castle: found.castle, target: found.target }
+  Progress { named: @named, best, number: found.number }
+}
+
 pub fn Search.new(castle: [u8], until: Day) -> Search {
+  claim result.wanted() == castle and result.until == until and result.progress() == Progress {}
+
   Search { castle: lines.padded(castle), size: castle.size, until }
 }
 
@@ -214,7 +228,19 @@ pub fn Search.new(castle: [u8], until: Day) -> Search {
 // so a lookup touches little memory.
 pub simd fn Sheet.search(edit self, entries: [u8], edit search: Search) {
   claim never panics
+  claim @is_leaf == old @is_leaf
+    and search.wanted() == old search.wanted()
+    and search.until == old search.until
   claim if succeeds { is_readable(entries, @is_leaf) }
+  claim if succeeds {
+    search.progress() == meaning.searched(
+      old search.progress(),
+      meaning.entries_in(entries, @is_leaf),
+      search.wanted(),
+      search.until,
+      @is_leaf,
+    )
+  }
 
   @start_node(@is_leaf)
   _ = @append(entries)
@@ -240,6 +266,18 @@ inline fn Sheet.search_lines(
     every line in texts { is_readable_line(line, is_leaf) }
   }
 
+  claim search.wanted() == old search.wanted() and search.until == old search.until
+  claim if succeeds {
+    search.progress() == meaning.searched(
+      old search.progress(),
+      texts.map(line => meaning.entry_in(line, is_leaf)),
+      search.wanted(),
+      search.until,
+      is_leaf,
+    )
+  }
+
+  spec all = texts.map(line => meaning.entry_in(line, is_leaf))
   castle = search.castle[..search.size]
   wanted = lines.prefix(search.castle, 0, search.size)
   until = search.until
@@ -252,11 +290,40 @@ inline fn Sheet.search_lines(
     invariant at == lines.line_start(@ends.all(), line, 0) and named <= longest_text
     invariant named == search.named + namings_in(texts[..line], is_leaf)
     invariant every done in texts[..line] { is_well_formed(done, is_leaf) }
-    invariant if best is some(row) { is_row(row, @text[..@size]) }
-    invariant if latest is some(reference) { reference.target.is_in(@text[..@size]) }
+    invariant if best is some(row) {
+      is_row(row, @text[..@size]) and day.is_day(row.day) and row.day <= until
+    }
+
+    invariant if latest is some(reference) {
+      is_leaf
+        and reference.target.is_in(@text[..@size])
+        and day.is_day(reference.day)
+        and reference.day <= until
+        and (best is not none or search.best is not none)
+    }
+
+    invariant number
+      == if best is some(row) { row.number } else { search.best?.number else u16.max_value() }
+    invariant low
+      == if is_leaf {
+        wanted
+      } else if best is some(row) {
+        row.prefix
+      } else {
+        search.best?.prefix else Prefix { high: 0, low: 0 }
+      }
+
+    invariant progress_of(search.progress(), best, latest, named, @text[..@size])
+      == meaning.searched(search.progress(), all[..line], castle, until, is_leaf)
+
+    spec before = progress_of(search.progress(), best, latest, named, @text[..@size])
+    prove all[..line + 1][..line] == all[..line]
+    prove meaning.searched(search.progress(), all[..line + 1], castle, until, is_leaf)
+      == meaning.search_step(before, all[line], castle, until, is_leaf)
 
     prove @text[at..newline] == texts[line]
     entry = entry_at(@text, at, newline, is_leaf, named)
+    prove stands_for(entry, @text[..@size], all[line])
     at = Int(newline) + 1
     match entry {
       :refers(reference) => if (reference.number == number) & (reference.day <= until) {
@@ -264,6 +331,11 @@ inline fn Sheet.search_lines(
       }
       :names(row) => {
         named += 1
+        proof lines.prefixes_sort(wanted, castle, row.prefix, all[line].castle)
+        proof if not is_leaf and before.best is some(so_far) {
+          lines.prefixes_sort(row.prefix, all[line].castle, low, so_far.castle)
+        }
+
         if wanted.is_before(row.prefix) | row.prefix.is_before(low) | (row.day > until) { continue }
 
         name = @bytes(row.castle)

@@ -9,3 +9,33 @@ pub proof fn one_more_line(text: [u8], line: [u8]) {
   prove (text + line).find_last('\n') == if text.size == 0 { none } else { some(text.size - 1) }
   prove whole[..text.size] == text and whole[text.size..whole.size - 1] == line
 }
+
+proof fn one_more_naming(entries: [Noted]) {
+  require entries.size > 0
+
+  spec (earlier, last) = (entries[..entries.size - 1], entries[entries.size - 1])
+  claim namings(entries)
+    == if last.refers_to is none { namings(earlier) + [last] } else { namings(earlier) }
+
+  prove entries == earlier + [last]
+}
+
+proof fn leaf_search_keeps_up(entries: [Noted], castle: [u8], until: Int) {
+  require is_sound(entries)
+  decreases entries.size
+
+  spec (found, named) = (searched(Progress {}, entries, castle, until, true), namings(entries))
+  claim found.best == in_force(entries, castle, until) and found.named == named.size
+  claim found.best is none
+    or (0 <= found.number < named.size and named[found.number].castle == castle)
+  claim every later in 0..named.size {
+    if named[later].castle == castle and named[later].day <= until {
+      found.best is not none and later <= found.number
+    }
+  }
+
+  if entries.size > 0 {
+    leaf_search_keeps_up(entries[..entries.size - 1], castle, until)
+    one_more_naming(entries)
+  }
+}

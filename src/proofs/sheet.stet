@@ -211,3 +211,52 @@ proof fn only_digits_are_high_in(line: [u8], is_leaf: Bool) {
   if lines.high_bytes_in(entry.castle) == 0 { utf8_ascii(entry.castle) }
   if lines.high_bytes_in(entry.target) == 0 { utf8_ascii(entry.target) }
 }
+
+spec fn stands_for(entry: Carving, text: [u8], noted: Noted) -> Bool {
+  match entry {
+    :names(row) => is_row(row, text)
+      and day.is_day(row.day)
+      and noted == Noted {
+        day: row.day,
+        castle: row.castle.of(text),
+        target: row.target.of(text),
+        refers_to: none,
+      }
+    :refers(reference) => reference.target.is_in(text)
+      and day.is_day(reference.day)
+      and noted == Noted {
+        day: reference.day,
+        castle: [],
+        target: reference.target.of(text),
+        refers_to: Int(reference.number),
+      }
+  }
+}
+
+spec fn Row.fact(self, text: [u8]) -> Fact {
+  Fact { day: @day, castle: @castle.of(text), target: @target.of(text) }
+}
+
+// What a search would have, if it stopped partway through an inscription.
+spec fn progress_of(
+  start: Progress,
+  best: Row?,
+  latest: Reference?,
+  named: Int,
+  text: [u8],
+) -> Progress {
+  so_far = if best is some(row) {
+    Progress { named, best: row.fact(text), number: row.number }
+  } else {
+    Progress { ..start, named }
+  }
+
+  if latest is some(reference) and so_far.best is some(found) {
+    Progress {
+      ..so_far,
+      best: Fact { day: reference.day, castle: found.castle, target: reference.target.of(text) },
+    }
+  } else {
+    so_far
+  }
+}
