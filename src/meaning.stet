@@ -198,3 +198,67 @@ pub proof fn branch_search_is_a_replay(entries: [Noted], castle: [u8], until: In
     branch_search_is_a_replay(entries[..entries.size - 1], castle, until, other)
   }
 }
+
+// The Day of a naming that's dated after the one that's asked about.
+pub const not_yet = 0
+
+// A fact for each naming, by number, brought up to `until` by the references to it.
+pub spec fn brought_up(start: [Fact], entries: [Noted], until: Int) -> [Fact] {
+  last = entries.last() else return start
+  bring_up(brought_up(start, entries[..entries.size - 1], until), last, until)
+}
+
+pub spec fn bring_up(facts: [Fact], entry: Noted, until: Int) -> [Fact] {
+  number = entry.refers_to else {
+    carved = if entry.day <= until { entry.day } else { not_yet }
+    return facts + [Fact { day: carved, castle: entry.castle, target: entry.target }]
+  }
+
+  if entry.day > until or not 0 <= number < facts.size { return facts }
+  facts.with_item_at(number, Fact {
+    day: entry.day,
+    castle: facts[number].castle,
+    target: entry.target,
+  })
+}
+
+// This fact has come about, and no later one supersedes it.
+pub spec fn stands(facts: [Fact], number: Int) -> Bool {
+  0 <= number < facts.size
+    and facts[number].day != not_yet
+    and every later in number + 1..facts.size {
+      facts[later].day == not_yet or facts[later].castle != facts[number].castle
+    }
+}
+
+// It makes no difference how a node's entries are divided into inscriptions.
+pub proof fn bringing_up_goes_on(start: [Fact], one: [Noted], other: [Noted], until: Int) {
+  claim brought_up(brought_up(start, one, until), other, until)
+    == brought_up(start, one + other, until)
+
+  if other.size > 0 {
+    bringing_up_goes_on(start, one, other[..other.size - 1], until)
+    prove (one + other)[..one.size + other.size - 1] == one + other[..other.size - 1]
+  }
+}
+
+// The facts that stand are just those that a plain replay has in force.
+pub proof fn standing_is_a_replay(entries: [Noted], until: Int, castle: [u8]) {
+  require is_sound(entries), every entry in entries { entry.day != not_yet }
+
+  spec facts = brought_up([], entries, until)
+  claim every number in 0..facts.size {
+    if stands(facts, number) and facts[number].castle == castle {
+      in_force(entries, castle, until) == facts[number]
+    }
+  }
+
+  claim if in_force(entries, castle, until) is some(fact) {
+    any number in 0..facts.size { stands(facts, number) and facts[number] == fact }
+  }
+
+  facts_keep_up(entries, castle, until)
+  spec found = searched(Progress {}, entries, castle, until, true)
+  leaf_search_keeps_up(entries, castle, until)
+  prove found.best is none or stands(facts, found.number)
+}

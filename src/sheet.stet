@@ -371,12 +371,20 @@ inline fn Sheet.search_lines(
   }
 }
 
+pub spec fn Sheet.facts(self) -> [Fact] { facts_of(@rows, @text[..@size]) }
+
 // Adds the node's next inscription to the sheet.
 pub simd fn Sheet.add(edit self, entries: [u8], until: Day) {
   claim never panics
+  claim @is_leaf == old @is_leaf
   claim if succeeds { is_readable(entries, @is_leaf) }
+  claim if succeeds {
+    @facts() == meaning.brought_up(old @facts(), meaning.entries_in(entries, @is_leaf), until)
+  }
 
+  spec before = @text[..@size]
   start = @append(entries)
+  proof rows_stay(@rows, before, entries)
   var rows = @rows.take()
   spec texts = meaning.lines_of(entries)
   if @is_leaf {
@@ -405,6 +413,16 @@ inline fn Sheet.add_lines(
     every line in texts { is_readable_line(line, is_leaf) }
   }
 
+  claim if succeeds {
+    facts_of(rows, @text[..@size]) == meaning.brought_up(
+      facts_of(old rows, @text[..@size]),
+      texts.map(line => meaning.entry_in(line, is_leaf)),
+      until,
+    )
+  }
+
+  spec (all, earlier) =
+    (texts.map(line => meaning.entry_in(line, is_leaf)), facts_of(rows, @text[..@size]))
   var at = start
   named_before = rows.size
   for line, newline in @ends.all() {
@@ -412,9 +430,14 @@ inline fn Sheet.add_lines(
     invariant rows.size == named_before + namings_in(texts[..line], is_leaf)
     invariant every done in texts[..line] { is_well_formed(done, is_leaf) }
     invariant are_rows(rows, @text[..@size])
+    invariant facts_of(rows, @text[..@size]) == meaning.brought_up(earlier, all[..line], until)
 
+    spec before = facts_of(rows, @text[..@size])
+    prove all[..line + 1][..line] == all[..line]
     prove @text[at..newline] == texts[line]
-    match entry_at(@text, at, newline, is_leaf, rows.size) {
+    entry = entry_at(@text, at, newline, is_leaf, rows.size)
+    prove stands_for(entry, @text[..@size], all[line])
+    match entry {
       :names(row) => rows.push(Row { ..row, day: if row.day <= until { row.day } else { not_yet } })
       :refers(reference) => if reference.day <= until {
         edit row = rows[reference.number]
@@ -422,6 +445,7 @@ inline fn Sheet.add_lines(
       }
     }
 
+    prove facts_of(rows, @text[..@size]) == meaning.bring_up(before, all[line], until)
     at = Int(newline) + 1
   }
 

@@ -39,3 +39,24 @@ proof fn leaf_search_keeps_up(entries: [Noted], castle: [u8], until: Int) {
     one_more_naming(entries)
   }
 }
+
+proof fn facts_keep_up(entries: [Noted], castle: [u8], until: Int) {
+  require is_sound(entries), every entry in entries { entry.day != not_yet }
+  decreases entries.size
+
+  spec (facts, named) = (brought_up([], entries, until), namings(entries))
+  spec found = searched(Progress {}, entries, castle, until, true)
+  claim facts.size == named.size
+  claim every number in 0..facts.size {
+    facts[number].castle == named[number].castle
+      and (facts[number].day != not_yet) == (named[number].day <= until)
+  }
+
+  claim if found.best is some(best) { facts.get(found.number) == best and best.day != not_yet }
+
+  if entries.size > 0 {
+    facts_keep_up(entries[..entries.size - 1], castle, until)
+    leaf_search_keeps_up(entries[..entries.size - 1], castle, until)
+    one_more_naming(entries)
+  }
+}

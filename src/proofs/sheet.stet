@@ -7,7 +7,11 @@ spec fn Span.of(self, text: [u8]) -> [u8] {
 }
 
 spec fn is_row(row: Row, text: [u8]) -> Bool {
-  row.castle.is_in(text) and row.target.is_in(text) and row.prefix.is_of(row.castle.of(text))
+  row.castle.is_in(text)
+    and row.target.is_in(text)
+    and row.prefix.is_of(row.castle.of(text))
+    and text.get(row.castle.end) == '\t'
+    and (row.day == not_yet or day.is_day(row.day))
 }
 
 spec fn are_rows(rows: [Row], text: [u8]) -> Bool {
@@ -16,9 +20,9 @@ spec fn are_rows(rows: [Row], text: [u8]) -> Bool {
 
 proof fn rows_stay(rows: [Row], text: [u8], more: [u8]) {
   require are_rows(rows, text)
-  claim are_rows(rows, text + more)
+  claim are_rows(rows, text + more) and facts_of(rows, text + more) == facts_of(rows, text)
 
-  prove every row in rows { row.castle.of(text + more) == row.castle.of(text) }
+  prove every row in rows { row.fact(text + more) == row.fact(text) }
 }
 
 // From `start` on, the text has these lines, which end at `ends`.
@@ -260,3 +264,5 @@ spec fn progress_of(
     so_far
   }
 }
+
+spec fn facts_of(rows: [Row], text: [u8]) -> [Fact] { rows.map(row => row.fact(text)) }
