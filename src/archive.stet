@@ -4,7 +4,7 @@ import ./day
 import ./node { Link, leaf_level }
 import ./register { Register }
 import ./sheet { Listing, Search, Sheet }
-import ./stone { Damaged, Stone, TabletNumber }
+import ./stone { Damaged, Stone }
 
 pub data Holding { castle: Text, holder: Text, since: Date }
 
@@ -51,8 +51,7 @@ fn Archive.list(edit self, link: Link, date: Date, edit sheet: Sheet, edit listi
   level = node.spread(edit @stone, @register, link, date, edit sheet).level
   if level == leaf_level { return listing.add(sheet) }
 
-  var children = List<TabletNumber>()
-  sheet.each_current(row => children.push(node.pointed_to(sheet.bytes(row.target))))
+  children = sheet.current().map(row => node.pointed_to(sheet.bytes(row.target)))
   if level == leaf_level + 1 {
     listing.expect_more(children.size * @stone.layout.tablet_size)
   }

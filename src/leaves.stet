@@ -45,7 +45,7 @@ pub fn Leaves.load(edit self, take draft: Draft, sheet: Sheet) {
   has_references = draft.space.layout.has_references
   leaf = @add(draft)
   var members = List<CastleId>()
-  sheet.each_current(row => {
+  for row in sheet.current() {
     if max(row.castle.size(), row.target.size()) > event.max_name_bytes { fail Malformed {} }
     name = sheet.bytes(row.castle)
     id = @castles.find(name) else @castles.add(name)
@@ -53,7 +53,7 @@ pub fn Leaves.load(edit self, take draft: Draft, sheet: Sheet) {
     @castles.cells[id].leaf = leaf
     if has_references { @castles.cells[id].number = row.number }
     members.push(id)
-  })
+  }
 
   edit loaded = @open[leaf]
   (loaded.named, loaded.sorted, loaded.members) = (sheet.named(), members.size, members)

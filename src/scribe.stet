@@ -158,7 +158,7 @@ fn Scribe.read(edit self, link: Link) -> Outline {
     @leaves.load(blank, @sheet) catch Malformed {} { fail Damaged { tablet: link.tablet } }
   } else {
     var current = Current()
-    @sheet.each_current(row => current.apply(node.pointer(@sheet, row)))
+    for row in @sheet.current() { current.apply(node.pointer(@sheet, row)) }
     @branches[link.tablet] = Branch { draft: blank, current }
   }
 

@@ -14,7 +14,7 @@ import ./meaning {
 }
 import ./tablet { number_width }
 
-part proofs/sheet
+part proofs/sheet, proofs/current
 
 // An inscription has a good checksum, but its text isn't a whole number of entries.
 pub data Malformed {}
@@ -452,53 +452,144 @@ inline fn Sheet.add_lines(
   @check_names(start, rows.size - named_before, texts)
 }
 
+// A sort's proof needs this to answer for any two rows, even ones that aren't on the sheet.
 inline fn Sheet.is_before(self, one: Row, other: Row) -> Bool {
-  if one.prefix != other.prefix { return one.prefix.is_before(other.prefix) }
-  @bytes(one.castle).less(@bytes(other.castle))
-}
-
-// Passes on the entries that are in force: one for each castle, in order, and no forfeits.
-pub inline fn Sheet.each_current<E>(self, handle: fn(Row) fails E) {
-  // A node begins with the entries that were copied to it, and those are in order already.
-  rows = @rows[..]
-  var copied = 0
-  while copied < rows.size
-      and rows[copied].day != not_yet
-      and (copied == 0 or @is_before(rows[copied - 1], rows[copied])) {
-    copied += 1
+  claim never panics
+  claim if is_row(one, @text[..@size]) and is_row(other, @text[..@size]) {
+    result == @name(one).less(@name(other))
   }
 
-  var next = 0
-  for added in @latest_from(copied) {
+  proof if is_row(one, @text[..@size]) and is_row(other, @text[..@size]) {
+    lines.prefixes_sort(one.prefix, @name(one), other.prefix, @name(other))
+  }
+
+  if one.prefix != other.prefix { return one.prefix.is_before(other.prefix) }
+  @text.slice(one.castle.at, one.castle.end) is some(name)
+    and @text.slice(other.castle.at, other.castle.end) is some(other_name)
+    and name.less(other_name)
+}
+
+pub spec fn Sheet.name(self, row: Row) -> [u8] { row.castle.of(@text[..@size]) }
+
+pub spec fn Sheet.has_row(self, row: Row) -> Bool { @rows.get(row.number) == row }
+
+pub spec fn Sheet.is_held(self, number: Int) -> Bool {
+  meaning.stands(@facts(), number) and @facts()[number].target.size > 0
+}
+
+pub spec fn Sheet.is_in_order(self, rows: [Row]) -> Bool {
+  every j in 0..rows.size {
+    every i in 0..j { @name(rows[i]).less(@name(rows[j])) }
+  }
+}
+
+// The entries that are in force: one for each castle, in order, and no forfeits.
+pub fn Sheet.current(self) -> List<Row> {
+  claim never panics
+  claim @is_in_order(result)
+  claim every row in result { @has_row(row) and @is_held(row.number) }
+  claim every number in 0..@rows.size {
+    if @is_held(number) { result.has(@rows[number]) }
+  }
+
+  // A node begins with the entries that were copied to it, and those are in order already.
+  rows = @rows[..]
+  copied = @count_in_order()
+  later = @latest_from(copied)
+  var current = List<Row>(), next: Size = 0
+  current.reserve(copied + later.size)
+  for place, added in later {
+    invariant @is_merged(current, copied, next, later, place)
+
     while next < copied and @is_before(rows[next], added) {
-      if rows[next].target.size() > 0 { handle(rows[next]) }
+      invariant @is_merged(current, copied, next, later, place)
+
+      proof @merges_copy(current, copied, next, later, place)
+      if rows[next].target.size() > 0 { current.push(rows[next]) }
       next += 1
     }
 
+    proof @merges_added(current, copied, next, later, place)
     if next < copied and not @is_before(added, rows[next]) { next += 1 }
-    if added.target.size() > 0 { handle(added) }
+    if added.target.size() > 0 { current.push(added) }
   }
 
-  for row in rows[next..copied] {
-    if row.target.size() > 0 { handle(row) }
+  for number in next..copied {
+    invariant @is_merged(current, copied, number, later, later.size)
+
+    proof @merges_copy(current, copied, number, later, later.size)
+    if rows[number].target.size() > 0 { current.push(rows[number]) }
   }
+
+  proof @merge_ends(current, copied, later)
+  current
+}
+
+// How many of the first rows have come about, and are in order of castle.
+inline fn Sheet.count_in_order(self) -> Size {
+  claim never panics
+  claim @starts_in_order(result)
+
+  rows = @rows[..]
+  var count = 0
+  while count < rows.size
+      and rows[count].day != not_yet
+      and (count == 0 or @is_before(rows[count - 1], rows[count])) {
+    invariant @starts_in_order(count)
+
+    count += 1
+  }
+
+  count
 }
 
 // The last row for each castle, among those from `first` on, in order of castle.
 fn Sheet.latest_from(self, first: Size) -> List<Row> {
+  proved require first <= @rows.size
+  claim never panics
+  claim @are_latest(result, first)
+
   var order = List<Row>(), kept = 0
   order.reserve(@rows.size - first)
-  for row in @rows[first..] {
+  for done, row in @rows[first..] {
+    invariant order.size <= done and @are_all_from(order, first, first + done)
+    invariant every j in 0..order.size {
+      every i in 0..j { order[i].number < order[j].number }
+    }
+
     if row.day != not_yet { order.push(row) }
   }
 
+  prove every row in order { is_row(row, @text[..@size]) }
+  spec unsorted = order
+  prove every a in order {
+    every b in order { @is_before(a, b) == @name(a).less(@name(b)) }
+  }
+
+  prove is_strict_weak_order(unsorted, (one, other) => @is_before(one, other))
   order.sort_with((one, other) => @is_before(one, other))
+  spec sorted = order
+  prove every row in sorted { is_row(row, @text[..@size]) }
+  prove every j in 0..sorted.size {
+    every i in 0..j { not @is_before(sorted[j], sorted[i]) }
+  }
+
+  prove @are_all_from(sorted, first, @rows.size)
+  prove @is_stably_sorted(sorted)
   for i in 0..order.size {
+    invariant order.size == sorted.size and 0 <= kept <= i
+    invariant every j in i..order.size { order[j] == sorted[j] }
+    invariant @are_last_of_runs(order[..kept], sorted, i)
+
+    spec before = order[..kept]
+    proof @keeps_last(before, sorted, i)
     order[kept] = order[i]
+    prove order[..kept] == before and order[..kept + 1] == before + [sorted[i]]
     kept += Int(i + 1 == order.size or @is_before(order[i], order[i + 1]))
   }
 
   order.truncate(kept)
+  proof @last_of_runs_are_latest(order, sorted, first)
   order
 }
 
@@ -518,7 +609,7 @@ pub simd fn Listing.add(edit self, sheet: Sheet) {
   @bytes.grow_to(at + sheet.size + sheet.rows.size * day.line_size + lines.padding, 0)
   edit out = @bytes[..]
   text = sheet.text[..]
-  sheet.each_current(row => at += print(row, text, edit out[at..]))
+  for row in sheet.current() { at += print(row, text, edit out[at..]) }
   @size = at
 }
 

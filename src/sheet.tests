@@ -63,10 +63,10 @@ fn current_on(date: Date, inscriptions: [List<u8>], is_leaf: Bool) -> List<Entry
     sheet.add(entries, day.of(date)) catch Malformed {} { return none }
   }
 
-  sheet.each_current(row => {
+  for row in sheet.current() {
     found = entry_of(row.day, sheet.bytes(row.castle), sheet.bytes(row.target), is_leaf)
     current.push(found else panic("a row is an entry"))
-  })
+  }
 
   current
 }
