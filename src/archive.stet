@@ -17,10 +17,15 @@ pub fn open(take stone: Stone) -> Archive {
 
 // Who holds the castle at the end of that day. It reads one tablet at each level of the tree.
 pub fn Archive.holding(edit self, castle: Str, date: Date) -> Holding? {
+  // Nothing that happened after that day is in the answer.
+  claim if succeeds and result is some(held) { held.castle == castle and held.since <= date }
+
   var link = Link { tablet: try @register.summary.root }, sheet = Sheet()
   loop {
     var search = Search(castle, day.of(date))
     level = node.scan(edit @stone, @register, link, date, edit sheet, (edit open, entries) => {
+      invariant search.until == day.of(date)
+
       open.search(entries, edit search)
     }).level
 
@@ -28,6 +33,7 @@ pub fn Archive.holding(edit self, castle: Str, date: Date) -> Holding? {
       latest = try search.best
       if latest.target.is_empty() { return none }
       holder = latest.target.utf8() else panic("a sheet checks its names")
+      proof day.keeps_dates(date, day.to_date(latest.day))
       return Holding { castle, holder, since: day.to_date(latest.day) }
     }
 

@@ -41,6 +41,16 @@ pub proof fn keeps_dates(one: Date, other: Date) {
   numbers_keep_order(of(one), of(other))
 }
 
+pub spec fn date_of(day: Int) -> Date {
+  claim if 0 <= day <= last and is_day(u32(day)) { of(result) == day } by { has_a_date(u32(day)) }
+
+  if 0 <= day <= last {
+    time.date_of_epoch_day(number_of(u32(day)) - 719_528)
+  } else {
+    marks.first_date
+  }
+}
+
 pub fn to_date(day: Day) -> Date {
   claim if is_day(day) {
     of(result) == day and marks.days_until(result) == number_of(day)
@@ -55,10 +65,13 @@ pub const line_size = "1066-10-14\n".size
 // Writes the date and a newline, and overwrites one more byte.
 pub inline fn print(day: Day, edit out: [u8]) {
   require out.size == line_size + 1
+  proved require is_day(day)
+  claim never panics
   claim every date: Date {
     if day == of(date) { out[..line_size] == time.date_text(date) + "\n" }
   }
 
+  proof has_a_date(day)
   (year, since_march) = year_and_day(number_of(day))
   out.store_le16(0, digit_pairs[year / 100])
   out.store_le16(2, digit_pairs[year % 100])
@@ -73,6 +86,9 @@ pub inline fn print(day: Day, edit out: [u8]) {
 
 // The year of the day with this number, and how many days it is since the 1 March before.
 inline fn year_and_day(number: u32) -> (u32, u32) {
+  proved require number <= 3_652_424
+  claim never panics
+  claim result.0 <= 9999 and result.1 < 366
   claim every date: Date {
     if number == marks.days_until(date) {
       result.0 == date.year and result.1 == days_since_march(date.month, date.day)

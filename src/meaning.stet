@@ -1,5 +1,6 @@
 // What a node's entries mean, said slowly and plainly. Nothing here runs. The fast code that writes
 // and reads entries has claims in these terms, and shares no code with them.
+import time
 import ./day
 import ./marks { date_width }
 import ./tablet { number_width }
@@ -261,4 +262,13 @@ pub proof fn standing_is_a_replay(entries: [Noted], until: Int, castle: [u8]) {
   spec found = searched(Progress {}, entries, castle, until, true)
   leaf_search_keeps_up(entries, castle, until)
   prove found.best is none or stands(facts, found.number)
+}
+
+// A castle's line in a listing of the realm.
+pub spec fn listed(fact: Fact) -> [u8] {
+  claim result.size == fact.castle.size + fact.target.size + 13 by {
+    time.date_text_round_trip(day.date_of(fact.day), [])
+  }
+
+  fact.castle + "\t" + fact.target + "\t" + time.date_text(day.date_of(fact.day)) + "\n"
 }

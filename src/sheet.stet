@@ -6,6 +6,7 @@
 //     date (4 digits) | tab | number (2) | holder or nothing | newline
 //
 // The number is that of the latest entry that named the castle, counting only such entries, from 0.
+import time
 import ./day { Day }
 import ./lines { Ends, Prefix }
 import ./marks { date_width }
@@ -486,7 +487,7 @@ pub spec fn Sheet.is_in_order(self, rows: [Row]) -> Bool {
 // The entries that are in force: one for each castle, in order, and no forfeits.
 pub fn Sheet.current(self) -> List<Row> {
   claim never panics
-  claim @is_in_order(result)
+  claim @is_in_order(result) and result.size <= 2 * @rows.size
   claim every row in result { @has_row(row) and @is_held(row.number) }
   claim every number in 0..@rows.size {
     if @is_held(number) { result.has(@rows[number]) }
@@ -547,7 +548,7 @@ inline fn Sheet.count_in_order(self) -> Size {
 fn Sheet.latest_from(self, first: Size) -> List<Row> {
   proved require first <= @rows.size
   claim never panics
-  claim @are_latest(result, first)
+  claim @are_latest(result, first) and result.size <= @rows.size
 
   var order = List<Row>(), kept = 0
   order.reserve(@rows.size - first)
@@ -598,23 +599,62 @@ pub type Listing {
   bytes: List<u8> = [],  // the lines, and then room for more
   size: Size = 0,
 }
+  claim @size <= @bytes.size
 
 pub fn Listing.new() -> Listing { Listing {} }
 
+pub spec fn Listing.lines(self) -> [u8] { @bytes[..@size] }
+
 // Memory that's asked for all at once comes in huge pages, which are much quicker to touch.
-pub fn Listing.expect_more(edit self, size: Size) { @bytes.reserve(size) }
+pub fn Listing.expect_more(edit self, size: Size) {
+  claim @lines() == old @lines()
+
+  @bytes.reserve(size)
+}
+
+pub spec fn Sheet.listed(self, rows: [Row]) -> [u8] {
+  rows.flat_map(row => meaning.listed(row.fact(@text[..@size])))
+}
 
 pub simd fn Listing.add(edit self, sheet: Sheet) {
+  claim never panics
+  claim @lines() == old @lines() + sheet.listed(sheet.current())
+
+  current = sheet.current()
+  proof sheet.facts_match()
+  prove every row in current {
+    is_row(row, sheet.text[..sheet.size]) and day.is_day(row.day)
+  }
+
+  prove every row in current { 0 <= row.line_size() <= 1 << 18 }
   var at = @size
-  @bytes.grow_to(at + sheet.size + sheet.rows.size * day.line_size + lines.padding, 0)
+  @bytes.grow_to(at + current.sum(row => row.line_size()) + lines.padding, 0)
   edit out = @bytes[..]
-  text = sheet.text[..]
-  for row in sheet.current() { at += print(row, text, edit out[at..]) }
+  for place, row in current {
+    invariant at == @size + current[..place].sum(done => done.line_size())
+    invariant at + current[place..].sum(left => left.line_size()) + lines.padding <= out.size
+    invariant out[..at] == old @lines() + sheet.listed(current[..place])
+
+    spec before = out[..at]
+    prove current[place..] == [row] + current[place + 1..]
+    prove current[place + 1..].sum(left => left.line_size()) >= 0
+    print(row, sheet.text, edit out[at..], proof_only(sheet.size))
+    prove out[..at + row.line_size()] == before + meaning.listed(row.fact(sheet.text[..sheet.size]))
+    at += row.line_size()
+  }
+
   @size = at
 }
 
-// Returns the size of the line. It may overwrite some bytes after that.
-inline fn print(row: Row, text: [u8], edit out: [u8]) -> Int {
+inline fn Row.line_size(self) -> Int { @castle.size() + 1 + @target.size() + 1 + day.line_size }
+
+// It may overwrite some bytes after the line.
+inline fn print(row: Row, text: [u8], edit out: [u8], size: ProofOnly<Size>) {
+  proved require size + lines.padding <= text.size and row.line_size() + lines.padding <= out.size
+  proved require is_row(row, text[..size]) and day.is_day(row.day)
+  claim never panics
+  claim out[..row.line_size()] == meaning.listed(row.fact(text[..size]))
+
   (castle_at, holder_at) = (Int(row.castle.at), Int(row.target.at))
   (castle_size, holder_size) = (row.castle.size() + 1, row.target.size())  // with the tab
   date_at = castle_size + holder_size + 1
@@ -627,12 +667,19 @@ inline fn print(row: Row, text: [u8], edit out: [u8]) -> Int {
     out[castle_size..date_at - 1].copy_from(text[holder_at..holder_at + holder_size])
   }
 
+  prove out[..castle_size] == row.castle.of(text[..size]) + "\t"
+  prove out[castle_size..date_at - 1] == row.target.of(text[..size])
   out[date_at - 1] = '\t'
+  spec names = out[..date_at]
+  prove names == row.castle.of(text[..size]) + "\t" + row.target.of(text[..size]) + "\t"
   day.print(row.day, edit out[date_at..date_at + day.line_size + 1])
-  date_at + day.line_size
+  prove out[date_at..date_at + day.line_size] == time.date_text(day.date_of(row.day)) + "\n"
+  prove out[..row.line_size()] == names + out[date_at..date_at + day.line_size]
 }
 
 pub fn Listing.into_bytes(take self) -> List<u8> {
+  claim result == old @lines()
+
   @bytes.truncate(@size)
   @bytes
 }
