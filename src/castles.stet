@@ -5,7 +5,10 @@
 import ./day { Day }
 import ./lines { Prefix }
 import ./marks { date_width }
+import ./meaning { Fact }
 import ./sheet { reference_width }
+
+part proofs/castles
 
 pub type CastleId = u32
 pub type LeafId = u32
@@ -49,7 +52,24 @@ pub inline fn Cell.named_size(self, holder_size: Size) -> Size {
 // The start of a name, followed by zeros.
 pub data Key { first: u64, second: u64, third: u64 }
 
+pub spec fn Key.bytes(self) -> [u8] {
+  claim result.size == 24
+
+  @first.le_bytes() + @second.le_bytes() + @third.le_bytes()
+}
+
 pub inline fn key(text: [u8], at: Size, size: Size) -> Key {
+  require at + 24 <= text.size
+  claim if size <= 24 and at + size <= text.size { result.bytes()[..size] == text[at..at + size] }
+
+  proof if at + size <= text.size {
+    key_of_words(text[at..at + size], Key {
+      first: lines.word(text, at, size, 0),
+      second: lines.word(text, at, size, 1),
+      third: lines.word(text, at, size, 2),
+    })
+  }
+
   Key {
     first: lines.word(text, at, size, 0),
     second: lines.word(text, at, size, 1),
@@ -70,6 +90,9 @@ inline fn Hasher.absorb(self, earlier: u64, part: Key) -> u64 {
 }
 
 fn Hasher.of_name(self, name: [u8]) -> u32 {
+  claim never panics
+  claim terminates
+
   var hash: u64 = 0
   for part in name.chunks(24) {
     var block = [u8(0); 24]
@@ -81,16 +104,28 @@ fn Hasher.of_name(self, name: [u8]) -> u32 {
 }
 
 pub type Castles {
-  pub cells: List<Cell> = [],
+  pub readonly cells: List<Cell> = [],
   hasher: Hasher,
   // Open addressing, at most half full. A slot is 0 if it's empty. Otherwise the bits that the
   // table's size would mask hold a CastleId plus 1, and the rest are those of its name's hash.
   slots: List<u32> = List.filled(64, 0),
   long_names: Map<CastleId, List<u8>> = Map(),
   long_holders: Map<CastleId, List<u8>> = Map(),
+  pub readonly facts: ProofOnly<List<Fact>> = proof_only([]),  // what the cells say, by id
+  places: ProofOnly<List<Place>> = proof_only([]),             // where the slots have each id
 }
+  claim @facts.size == @cells.size and @places.size == @cells.size and @cells.size < 1 << 32
+  claim every id, fact in @facts {
+    has_name(@cells[id], @long_names.get(CastleId(id)), fact.castle)
+      and has_holder(@cells[id], @long_holders.get(CastleId(id)), fact)
+  }
+  claim meaning.is_one_each(@facts)
+  claim every id, fact in @facts { @places[id].hash == @hasher.of_name(fact.castle) }
+  claim is_table(@slots, @places) and 2 * @cells.size <= @slots.size
 
 pub fn Castles.new() -> Castles {
+  claim result.facts.is_empty()
+
   random = Random.bytes(32)
   var secrets = [u64(0); 4]
   for i in 0..4 { secrets[i] = random.load_le64(8 * i) }
@@ -98,12 +133,20 @@ pub fn Castles.new() -> Castles {
 }
 
 pub inline fn Castles.name(self, id: CastleId) -> [u8] {
-  size = @cells[id].name_size
-  if size <= short_name { return @cells[id].name[..size] }
-  @long_names.get(id) else panic("a long name is kept aside")
+  claim id < @facts.size and result == @facts[id].castle
+
+  name_in(@cells, @long_names, id)
+}
+
+inline fn name_in(cells: [Cell], long_names: Map<CastleId, List<u8>>, id: CastleId) -> [u8] {
+  size = cells[id].name_size
+  if size <= short_name { return cells[id].name[..size] }
+  long_names.get(id) else panic("a long name is kept aside")
 }
 
 pub inline fn Castles.holder(self, id: CastleId) -> [u8] {
+  claim id < @facts.size and result == @facts[id].target
+
   size = @cells[id].holder_size
   if size <= short_holder { return @cells[id].holder[..size] }
   @long_holders.get(id) else panic("a long name is kept aside")
@@ -111,6 +154,9 @@ pub inline fn Castles.holder(self, id: CastleId) -> [u8] {
 
 // An empty holder is a forfeit.
 pub fn Castles.set_holder(edit self, id: CastleId, holder: [u8], since: Day) {
+  claim @has_changed_hands(old self, id, holder, since)
+
+  @facts = proof_only(with_holder(@facts, id, holder, since))
   edit cell = @cells[id]
   (cell.since, cell.holder_size) = (since, u8(holder.size))
   if holder.size <= short_holder {
@@ -120,11 +166,70 @@ pub fn Castles.set_holder(edit self, id: CastleId, holder: [u8], since: Day) {
   }
 }
 
+// The same, for a holder whose name is the first `size` bytes of a block.
+pub inline fn Castles.set_short_holder(edit self, id: CastleId, block: [u8], size: u8, since: Day) {
+  require block.size == short_holder
+  proved require size <= short_holder
+  claim @has_changed_hands(old self, id, block[..size], since)
+
+  @facts = proof_only(with_holder(@facts, id, block[..size], since))
+  edit cell = @cells[id]
+  (cell.since, cell.holder_size) = (since, size)
+  cell.holder.copy_from(block)
+}
+
+// Nothing has changed since `before`, apart from this castle's holder.
+pub spec fn Castles.has_changed_hands(
+  self,
+  before: Castles,
+  id: Int,
+  holder: [u8],
+  since: Int,
+) -> Bool {
+  0 <= id < before.facts.size
+    and @facts == before.facts.with_item_at(id, Fact {
+      day: since,
+      castle: before.facts[id].castle,
+      target: holder,
+    })
+    and every other, cell in before.cells {
+      @cells.get(other) is some(now) and now.leaf == cell.leaf and now.number == cell.number
+    }
+}
+
+pub inline fn Castles.set_leaf(edit self, id: CastleId, leaf: LeafId) { @cells[id].leaf = leaf }
+
+pub inline fn Castles.set_number(edit self, id: CastleId, number: u16) {
+  @cells[id].number = number
+}
+
 // The first castle with this hash that passes the test.
 inline fn Castles.probe(self, hash: u32, is_wanted: fn(CastleId) -> Bool) -> CastleId? {
+  claim if result is some(id) {
+    is_wanted(id)
+  } else {
+    every id in 0..@places.size { @places[id].hash != hash or not is_wanted(CastleId(id)) }
+  }
+
   mask = u32(@slots.size - 1)
   var at = hash & mask
   while @slots[at] != 0 {
+    invariant at <= mask
+    invariant every id in 0..@places.size {
+      if @places[id].hash == hash and is_wanted(CastleId(id)) {
+        at == @places[id].slot or is_passed(hash & mask, @places[id].slot, at)
+      }
+    }
+
+    proof next_slot(at, mask)
+    prove every id in 0..@places.size {
+      if @places[id].hash == hash and at == @places[id].slot {
+        @slots[at] != 0 and (@slots[at] ^ hash) & ~mask == 0 and @slots[at] & mask == id + 1
+      }
+    } by {
+      slot_reads_back(hash, mask, u32(id + 1))
+    }
+
     if (@slots[at] ^ hash) & ~mask == 0 and is_wanted((@slots[at] & mask) - 1) {
       return (@slots[at] & mask) - 1
     }
@@ -136,6 +241,12 @@ inline fn Castles.probe(self, hash: u32, is_wanted: fn(CastleId) -> Bool) -> Cas
 }
 
 pub fn Castles.find(self, name: [u8]) -> CastleId? {
+  claim if result is some(id) {
+    id < @facts.size and @facts[id].castle == name
+  } else {
+    every fact in @facts { fact.castle != name }
+  }
+
   @probe(@hasher.of_name(name), id => @name(id) == name)
 }
 
@@ -154,6 +265,9 @@ pub inline fn Castles.guess(self, hash: u32) -> CastleId {
 }
 
 pub inline fn Cell.is_named(self, name: Key, size: u8) -> Bool {
+  claim if result { @name_size == size and @name == name.bytes()[..short_name] }
+
+  proof key_matches(@name, name)
   (@name.load_le64(0) == name.first)
     & (@name.load_le64(8) == name.second)
     & (u64(@name.load_le32(16)) == name.third)
@@ -162,30 +276,73 @@ pub inline fn Cell.is_named(self, name: Key, size: u8) -> Bool {
 
 // Adds a castle that isn't there yet. Nobody holds it, and it's in no leaf.
 pub fn Castles.add(edit self, name: [u8]) -> CastleId {
+  proved require every fact in @facts { fact.castle != name }
+  claim result == old @facts.size
+    and @facts == old @facts + [Fact { day: 0, castle: name, target: [] }]
+  claim @cells[..result] == old @cells
+    and @cells[result].leaf == no_leaf
+    and @cells[result].number == unnamed
+
   id = CastleId(@cells.size)
   var cell = Cell { name: [0; short_name], name_size: u8(name.size) }
   start = name.first_items(short_name)
   cell.name[..start.size].copy_from(start)
-  @cells.push(cell)
-  if name.size > short_name { @long_names[id] = name }
 
   // A collision costs a mispredicted branch, so while the table is small it's kept nearly empty.
-  if (if @slots.size < 1 << 16 { 8 } else { 2 }) * @cells.size > @slots.size {
-    size = 2 * @slots.size
-    @slots = []  // Free the old table before the new one is made.
-    @slots = List.filled(size, 0)
-    for earlier in 0..id { @index(CastleId(earlier)) }
-  }
+  if (if @slots.size < 1 << 16 { 8 } else { 2 }) * (@cells.size + 1) > @slots.size { @grow() }
 
-  @index(id)
+  hash = @hasher.of_name(name)
+  slot = index(edit @slots, hash, id, @places)
+  @cells.push(cell)
+  if name.size > short_name { @long_names[id] = name }
+  @facts = proof_only(@facts + [Fact { day: 0, castle: name, target: [] }])
+  @places = proof_only(@places + [Place { hash, slot }])
   id
 }
 
-fn Castles.index(edit self, id: CastleId) {
-  (hash, mask) = (@hasher.of_name(@name(id)), u32(@slots.size - 1))
+// Doubles the table.
+fn Castles.grow(edit self) {
+  require @slots.size <= 1 << 31
+  claim @slots.size == 2 * old @slots.size and @facts == old @facts and @cells == old @cells
+
+  size = 2 * @slots.size
+  proof doubles(u32(@slots.size - 1))
+  @slots = []  // Free the old table before the new one is made.
+  var slots = List.filled(size, u32(0)), places: ProofOnly<List<Place>> = proof_only([])
+  for id in 0..@cells.size {
+    invariant slots.size == size and places.size == id and is_table(slots, places)
+    invariant every done in 0..id { places[done].hash == @places[done].hash }
+
+    hash = @hasher.of_name(name_in(@cells, @long_names, CastleId(id)))
+    slot = index(edit slots, hash, CastleId(id), places)
+    places = proof_only(places + [Place { hash, slot }])
+  }
+
+  (@slots, @places) = (slots, places)
+}
+
+// Puts the next id in the table, and returns its slot.
+fn index(edit slots: [u32], hash: u32, id: CastleId, places: ProofOnly<List<Place>>) -> u32 {
+  proved require is_table(slots, places) and id == places.size and id + 1 < slots.size
+  claim is_table(slots, places + [Place { hash, slot: result }])
+
+  mask = u32(slots.size - 1)
   var at = hash & mask
-  while @slots[at] != 0 { at = (at + 1) & mask }
-  @slots[at] = (hash & ~mask) | (id + 1)
+  spec var has_gone_round = false
+  while slots[at] != 0 {
+    invariant at <= mask
+    invariant every slot in 0..slots.size {
+      if has_gone_round or is_passed(hash & mask, at, slot) { slots[slot] != 0 }
+    }
+
+    proof next_slot(at, mask)
+    at = (at + 1) & mask
+    spec has_gone_round = has_gone_round or at == hash & mask
+  }
+
+  proof slot_reads_back(hash, mask, id + 1)
+  slots[at] = (hash & ~mask) | (id + 1)
+  at
 }
 
 pub inline fn Castles.prefix(self, id: CastleId) -> Prefix {

@@ -34,14 +34,14 @@ test "an entry is written as the plain code writes it, whatever its names' sizes
     holder = "h".repeat(size)
     castles.set_holder(id, holder, day.of(marks.first_date))
 
-    castles.cells[id].number = unnamed
+    castles.set_number(id, unnamed)
     var written = List<u8>(), expected = List<u8>()
     castles.write_entry(id, edit written)
     target: entry.Target = if size == 0 { :nobody } else { :holder(holder) }
     Entry { date: marks.first_date, castle, target }.encode_onto(edit expected)
     expect written == expected and written.size == castles.cells[id].entry_size(size)
 
-    castles.cells[id].number = 300
+    castles.set_number(id, 300)
     written.clear()
     castles.write_entry(id, edit written)
     expect written

@@ -21,9 +21,8 @@ pub type Leaf {
 // Drafts the entry for what's now in the castle's cell.
 inline fn Leaf.add_entry(edit self, edit known: Castles, id: CastleId) {
   known.write_entry(id, edit @draft.entries)
-  edit cell = known.cells[id]
-  if cell.number == unnamed and @draft.space.layout.has_references {
-    cell.number = u16(@named)
+  if known.cells[id].number == unnamed and @draft.space.layout.has_references {
+    known.set_number(id, u16(@named))
     @named += 1
   }
 }
@@ -50,8 +49,8 @@ pub fn Leaves.load(edit self, take draft: Draft, sheet: Sheet) {
     name = sheet.bytes(row.castle)
     id = @castles.find(name) else @castles.add(name)
     @castles.set_holder(id, sheet.bytes(row.target), row.day)
-    @castles.cells[id].leaf = leaf
-    if has_references { @castles.cells[id].number = row.number }
+    @castles.set_leaf(id, leaf)
+    if has_references { @castles.set_number(id, row.number) }
     members.push(id)
   }
 
@@ -87,7 +86,8 @@ pub fn Leaves.record(edit self, leaf: LeafId, castle: [u8], holder: [u8], today:
   id = @castles.find(castle) else @castles.add(castle)
   @castles.set_holder(id, holder, today)
   edit here = @open[leaf]
-  if replace(edit @castles.cells[id].leaf, leaf) == no_leaf { here.members.push(id) }
+  if @castles.cells[id].leaf == no_leaf { here.members.push(id) }
+  @castles.set_leaf(id, leaf)
 
   if not here.draft.has_room_for(@castles.cells[id].entry_size(holder.size)) { return false }
   if here.draft.entries.is_empty() { @changed.push(leaf) }
@@ -114,7 +114,7 @@ pub simd fn Leaves.record_run(edit self, text: [u8], lines: [quick.Line], last_d
       likely_ids[index % lead] = @castles.guess(later.hash)
     }
 
-    edit cell = @castles.cells.get(id) else return index
+    cell = @castles.cells.get(id) else return index
     is_allowed = (line.day >= today) & ((line.holder_size | cell.holder_size) != 0)
     if line.castle_size == 0 or not cell.is_named(line.castle, line.castle_size) { return index }
     if not is_allowed or cell.leaf == no_leaf { return index }
@@ -125,8 +125,8 @@ pub simd fn Leaves.record_run(edit self, text: [u8], lines: [quick.Line], last_d
     if here.draft.entries.is_empty() { @changed.push(cell.leaf) }
 
     today = line.day
-    (cell.since, cell.holder_size) = (today, line.holder_size)
-    cell.holder.copy_from(text[line.holder_at..Int(line.holder_at) + short_holder])
+    holder = text[line.holder_at..Int(line.holder_at) + short_holder]
+    @castles.set_short_holder(id, holder, line.holder_size, today)
     here.add_entry(edit @castles, id)
   }
 
@@ -195,9 +195,9 @@ simd fn Leaves.fill(edit self, leaf: LeafId, take members: List<CastleId>) {
   var held = 0
   for place, id in members {
     if members.get(place + 16) is some(later) { @castles.cells.prefetch(later) }
-    edit cell = @castles.cells[id]
-    (cell.leaf, cell.number) = (leaf, unnamed)
-    if cell.is_held() {
+    @castles.set_leaf(id, leaf)
+    @castles.set_number(id, unnamed)
+    if @castles.cells[id].is_held() {
       here.add_entry(edit @castles, id)
       held += 1
     }
@@ -207,7 +207,7 @@ simd fn Leaves.fill(edit self, leaf: LeafId, take members: List<CastleId>) {
   // mustn't be so many that passing over them takes longer than copying the others.
   if members.size > 2 * held + 16 {
     for id in members {
-      if not @castles.cells[id].is_held() { @castles.cells[id].leaf = no_leaf }
+      if not @castles.cells[id].is_held() { @castles.set_leaf(id, no_leaf) }
     }
 
     members.retain(id => @castles.cells[id].is_held())

@@ -272,3 +272,9 @@ pub spec fn listed(fact: Fact) -> [u8] {
 
   fact.castle + "\t" + fact.target + "\t" + time.date_text(day.date_of(fact.day)) + "\n"
 }
+
+pub spec fn is_one_each(facts: [Fact]) -> Bool {
+  every j in 0..facts.size {
+    every i in 0..j { facts[i].castle != facts[j].castle }
+  }
+}

@@ -8,13 +8,16 @@ import ./castles { Key, short_holder, short_name }
 import ./day { Day }
 import ./lines
 
+pub type CastleSize = u8 where it <= short_name
+pub type HolderSize = u8 where it <= short_holder
+
 pub data Line {
   castle: Key = Key { first: 0, second: 0, third: 0 },
   day: Day = 0,
   holder_at: u16 = 0,
-  castle_size: u8 = 0,  // 0 if the line wasn't accepted
-  holder_size: u8 = 0,  // 0 for a forfeit
-  hash: u32 = 0,        // of the castle, filled in later
+  castle_size: CastleSize = 0,  // 0 if the line wasn't accepted
+  holder_size: HolderSize = 0,  // 0 for a forfeit
+  hash: u32 = 0,                // of the castle, filled in later
 }
 
 const date_size = "1066-10-14".size

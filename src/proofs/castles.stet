@@ -1,0 +1,94 @@
+part of castles
+
+spec fn has_name(cell: Cell, aside: List<u8>?, name: [u8]) -> Bool {
+  cell.name_size == name.size
+    and (every at in 0..short_name { cell.name[at] == lines.byte_or_zero(name, at) })
+    and (name.size <= short_name or aside == name)
+}
+
+spec fn has_holder(cell: Cell, aside: List<u8>?, fact: Fact) -> Bool {
+  cell.since == fact.day
+    and cell.holder_size == fact.target.size
+    and if cell.holder_size <= short_holder {
+      cell.holder[..cell.holder_size] == fact.target
+    } else {
+      aside == fact.target
+    }
+}
+
+spec fn with_holder(facts: [Fact], id: Int, holder: [u8], since: Int) -> [Fact] {
+  if not 0 <= id < facts.size { return facts }
+  facts.with_item_at(id, Fact { day: since, castle: facts[id].castle, target: holder })
+}
+
+data Place { hash: u32, slot: u32 }
+
+// A probe that starts at `home` passes this slot before it comes to `end`.
+spec fn is_passed(home: Int, end: Int, slot: Int) -> Bool {
+  if home <= end { home <= slot < end } else { slot >= home or slot < end }
+}
+
+// Each id is in its slot, and there's no empty one on the way there.
+spec fn is_table(slots: [u32], places: [Place]) -> Bool {
+  if not 1 <= slots.size <= 1 << 32 or places.size >= slots.size { return false }
+  mask = u32(slots.size - 1)
+  mask & (mask +% 1) == 0 and every id, place in places {
+    place.slot < slots.size
+      and slots[place.slot] != 0
+      and slots[place.slot] == (place.hash & ~mask) | u32(id + 1)
+      and every slot in 0..slots.size {
+        if is_passed(place.hash & mask, place.slot, slot) { slots[slot] != 0 }
+      }
+  }
+}
+
+proof fn next_slot(at: u32, mask: u32) {
+  require mask & (mask +% 1) == 0, at <= mask
+  claim (at +% 1) & mask == if at == mask { 0 } else { at + 1 } by bits
+}
+
+proof fn doubles(mask: u32) {
+  require mask & (mask +% 1) == 0, mask < 1 << 31
+  claim u32(2 * mask + 1) & (u32(2 * mask + 1) +% 1) == 0 by bits
+}
+
+proof fn slot_reads_back(hash: u32, mask: u32, entry: u32) {
+  require mask & (mask +% 1) == 0, 1 <= entry <= mask
+
+  spec slot = (hash & ~mask) | entry
+  claim slot != 0 and (slot ^ hash) & ~mask == 0 and slot & mask == entry by bits
+}
+
+proof fn key_matches(name: [u8; short_name], key: Key) {
+  claim if name.load_le64(0) == key.first
+      and name.load_le64(8) == key.second
+      and u64(name.load_le32(16)) == key.third {
+    name == key.bytes()[..short_name]
+  }
+
+  if name.load_le64(0) == key.first
+      and name.load_le64(8) == key.second
+      and u64(name.load_le32(16)) == key.third {
+    word_bytes(name, 0)
+    word_bytes(name, 8)
+    prove key.third.le_bytes()[..4] == name[16..]
+  }
+}
+
+proof fn word_bytes(text: [u8], at: Size) {
+  require at + 8 <= text.size
+  claim text.load_le64(at).le_bytes() == text[at..at + 8]
+}
+
+proof fn key_of_words(name: [u8], key: Key) {
+  require key.first == lines.eight_of(name, 0).load_le64(0),
+    key.second == lines.eight_of(name, 8).load_le64(0)
+  require key.third == lines.eight_of(name, 16).load_le64(0)
+  claim name.size > 24 or key.bytes()[..name.size] == name
+
+  word_bytes(lines.eight_of(name, 0), 0)
+  word_bytes(lines.eight_of(name, 8), 0)
+  word_bytes(lines.eight_of(name, 16), 0)
+  prove key.bytes() == lines.eight_of(name, 0) + lines.eight_of(name, 8) + lines.eight_of(name, 16)
+  prove every at in 0..24 { key.bytes()[at] == lines.byte_or_zero(name, at) } by { cases at }
+}
