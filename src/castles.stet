@@ -371,8 +371,17 @@ inline fn Castles.is_before(self, one: (Prefix, CastleId), other: (Prefix, Castl
   if one.0 != other.0 { one.0.is_before(other.0) } else { @name(one.1).less(@name(other.1)) }
 }
 
+pub spec fn Castles.entry(self, id: Int) -> [u8] {
+  if not 0 <= id < @facts.size { return [] }
+  number = @cells[id].number
+  if number == unnamed { meaning.naming(@facts[id]) } else { meaning.reference(@facts[id], number) }
+}
+
 // Appends the entry that says who holds the castle, or that it was forfeited.
 pub inline fn Castles.write_entry(self, id: CastleId, edit entries: List<u8>) {
+  claim id < @facts.size and entries == old entries + @entry(id)
+  claim entries.size == old entries.size + @cells[id].entry_size(@cells[id].holder_size)
+
   cell = @cells[id]
   if cell.name_size > short_name or cell.holder_size > short_holder {
     return @write_long_entry(id, edit entries)
@@ -393,13 +402,20 @@ pub inline fn Castles.write_entry(self, id: CastleId, edit entries: List<u8>) {
     out[date_width + 2] = marks.digit(cell.number >> 7)
   }
 
+  prove out[..date_width] == meaning.day_marks(cell.since)
+  prove if cell.number == unnamed { out[date_width..holder_at - 1] == @facts[id].castle }
+  spec head = out[..holder_at]
+  prove head + @facts[id].target + "\n" == @entry(id)
   end = holder_at + cell.holder_size
   out[holder_at..holder_at + short_holder].copy_from(cell.holder)
   out[end] = '\n'
+  prove out[..end + 1] == head + @facts[id].target + "\n"
   entries.truncate(start + end + 1)
 }
 
 fn Castles.write_long_entry(self, id: CastleId, edit entries: List<u8>) {
+  claim id < @facts.size and entries == old entries + @entry(id)
+
   number = @cells[id].number
   entries.put_le32(@cells[id].since)
   if number == unnamed { entries.extend(@name(id)) }

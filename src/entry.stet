@@ -5,8 +5,10 @@
 // The writer keeps its branches' entries as the values here. A leaf's entries stay bytes, for speed
 // (see leaves.stet and sheet.stet), and only the tests' plain writer makes values of them.
 import time { Date }
+import ./day
 import ./event
 import ./marks
+import ./meaning
 import ./stone { TabletNumber }
 import ./tablet { number_width }
 
@@ -33,9 +35,23 @@ pub Entry is Carved {
   }
 }
 
+pub spec fn Entry.fact(self) -> meaning.Fact {
+  target = match @target {
+    :holder(name) => name.bytes
+    :nobody => []
+    :child(number) => marks.digits_of(number, number_width)
+  }
+
+  meaning.Fact { day: day.of(@date), castle: @castle.bytes, target }
+}
+
 pub fn Entry.encode_onto(self, edit text: List<u8>) {
   claim text.size == old text.size + @carved_size()
+  claim text == old text + meaning.naming(@fact())
 
+  proof day.keeps_dates(@date, @date)
+  proof marks.is_written_one_way(marks.date(@date), marks.days_until(@date))
+  proof marks.is_written_one_way(day.of(@date).le_bytes(), marks.days_until(@date))
   text.extend(marks.date(@date))
   text.extend(@castle)
   text.push('\t')

@@ -48,11 +48,28 @@ pub spec fn is_number(digits: [u8], value: Int) -> Bool {
   (every mark in digits { mark >= 128 }) and value_of(digits) == value
 }
 
+pub spec fn digits_of(value: Int, width: Int) -> [u8] {
+  decreases width
+
+  if width <= 0 or value < 0 {
+    []
+  } else {
+    [u8(128 + value % 128)] + digits_of(value / 128, width - 1)
+  }
+}
+
+pub proof fn is_written_one_way(digits: [u8], value: Int) {
+  require is_number(digits, value)
+  claim value >= 0 and digits == digits_of(value, digits.size)
+
+  if digits.size > 0 { is_written_one_way(digits[1..], value_of(digits[1..])) }
+}
+
 pub fn number(value: Size, width: Width) -> List<u8> {
   require value < limits[width]
   claim result.size == width
   claim not result.has(blank)
-  claim is_number(result, value)
+  claim is_number(result, value) and result == digits_of(value, width)
 
   digits = List.filled_by(width, place => digit(value >> (7 * place)))
   prove value_of(digits) == value by {
@@ -60,6 +77,7 @@ pub fn number(value: Size, width: Width) -> List<u8> {
     unfold value_of(digits) 8
   }
 
+  proof is_written_one_way(digits, value)
   digits
 }
 

@@ -278,3 +278,64 @@ pub spec fn is_one_each(facts: [Fact]) -> Bool {
     every i in 0..j { facts[i].castle != facts[j].castle }
   }
 }
+
+// The text of an entry that names its castle.
+pub spec fn naming(fact: Fact) -> [u8] {
+  day_marks(fact.day) + fact.castle + "\t" + fact.target + "\n"
+}
+
+// The text of one that refers to its castle by number.
+pub spec fn reference(fact: Fact, number: u16) -> [u8] {
+  day_marks(fact.day)
+    + "\t"
+    + [u8(128 + number % 128), u8(128 + number / 128 % 128)]
+    + fact.target
+    + "\n"
+}
+
+pub spec fn day_marks(carved: Int) -> [u8] {
+  claim result.size == date_width
+
+  if 0 <= carved < 1 << 32 { u32(carved).le_bytes() } else { [0, 0, 0, 0] }
+}
+
+// Only a branch has an entry with no castle.
+pub spec fn can_be_carved(fact: Fact, is_leaf: Bool) -> Bool {
+  0 <= fact.day < 1 << 32
+    and day.is_day(u32(fact.day))
+    and not (fact.castle.has('\t') or fact.castle.has('\n') or fact.target.has('\n'))
+    and not (is_leaf and fact.castle.is_empty())
+}
+
+// An entry reads back as it was carved, and doesn't disturb those before it.
+pub proof fn naming_reads_back(earlier: [u8], fact: Fact, is_leaf: Bool) {
+  require earlier.size == 0 or earlier[earlier.size - 1] == '\n', can_be_carved(fact, is_leaf)
+
+  spec found = Noted { day: fact.day, castle: fact.castle, target: fact.target, refers_to: none }
+  claim entries_in(earlier + naming(fact), is_leaf) == entries_in(earlier, is_leaf) + [found]
+
+  spec line = day_marks(fact.day) + fact.castle + "\t" + fact.target
+  day_reads_back(u32(fact.day), fact.castle + "\t" + fact.target)
+  one_more_line(earlier, line)
+  prove earlier + naming(fact) == earlier + line + "\n"
+  prove line[date_width..].find_or_end('\t') == fact.castle.size
+  prove entry_in(line, is_leaf) == found
+}
+
+pub proof fn reference_reads_back(earlier: [u8], fact: Fact, number: u16) {
+  require earlier.size == 0 or earlier[earlier.size - 1] == '\n',
+    can_be_carved(fact, true),
+    number < 1 << 14
+
+  spec found = Noted { day: fact.day, castle: [], target: fact.target, refers_to: Int(number) }
+  claim entries_in(earlier + reference(fact, number), true) == entries_in(earlier, true) + [found]
+
+  spec digits = [u8(128 + number % 128), u8(128 + number / 128 % 128)]
+  spec line = day_marks(fact.day) + "\t" + digits + fact.target
+  day_reads_back(u32(fact.day), "\t" + digits + fact.target)
+  one_more_line(earlier, line)
+  prove earlier + reference(fact, number) == earlier + line + "\n"
+  prove marks.value_of(digits) == number by { unfold marks.value_of(digits) 3 }
+  prove line[date_width..][1..3] == digits
+  prove entry_in(line, true) == found
+}

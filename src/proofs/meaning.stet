@@ -60,3 +60,10 @@ proof fn facts_keep_up(entries: [Noted], castle: [u8], until: Int) {
     one_more_naming(entries)
   }
 }
+
+proof fn day_reads_back(carved: u32, rest: [u8]) {
+  require day.is_day(carved)
+  claim (day_marks(carved) + rest).load_le32(0) == carved and not day_marks(carved).has('\n')
+
+  prove every at in 0..4 { day_marks(carved)[at] >= 128 } by { cases at }
+}
