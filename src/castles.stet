@@ -346,28 +346,72 @@ fn index(edit slots: [u32], hash: u32, id: CastleId, places: ProofOnly<List<Plac
 }
 
 pub inline fn Castles.prefix(self, id: CastleId) -> Prefix {
+  claim id < @facts.size and result.is_of(@facts[id].castle)
+
+  proof if id < @facts.size { prefix_of_cell(@cells[id].name, @facts[id].castle) }
   Prefix { high: @cells[id].name.load_be64(0), low: @cells[id].name.load_be64(8) }
+}
+
+pub spec fn Castles.name_of(self, id: CastleId) -> [u8] {
+  if id < @facts.size { @facts[id].castle } else { [] }
+}
+
+pub spec fn Castles.is_in_order(self, ids: [CastleId]) -> Bool {
+  every j in 0..ids.size {
+    every i in 0..j { not @name_of(ids[j]).less(@name_of(ids[i])) }
+  }
 }
 
 // Sorts castles by name, given that the first `sorted` of them are in order already.
 pub fn Castles.sort(self, edit ids: List<CastleId>, sorted: Size) {
+  claim is_permutation(ids, old ids)
+  claim if @is_in_order((old ids)[..sorted]) { @is_in_order(ids) }
+
+  spec given = ids
   var newcomers = ids[sorted..].map(id => (@prefix(id), id))
+  spec unsorted = newcomers
+  prove every pair in unsorted { @is_pair(pair) }
+  prove every a in unsorted {
+    every b in unsorted { @is_before(a, b) == @name_of(a.1).less(@name_of(b.1)) }
+  }
+
+  prove is_strict_weak_order(unsorted, (one, other) => @is_before(one, other))
   newcomers.sort_with((one, other) => @is_before(one, other))
+  spec added = newcomers.map(pair => pair.1)
+  prove every pair in newcomers { @is_pair(pair) }
+  prove @is_in_order(added)
+  prove unsorted.map(pair => pair.1) == given[sorted..]
+  prove is_permutation(added, given[sorted..])
+  prove is_permutation(given[..sorted] + added, given)
 
   // Merge from the back, into the room that the newcomers took.
   var old_count = sorted
   for before, newcomer in reverse newcomers {
+    invariant @is_merging(ids, given, sorted, old_count, added, before)
+
     while old_count > 0
         and @is_before(newcomer, (@prefix(ids[old_count - 1]), ids[old_count - 1])) {
+      invariant @is_merging(ids, given, sorted, old_count, added, before + 1)
+
+      proof @moves_old(ids, given, sorted, old_count, added, before + 1)
       ids[old_count + before] = ids[old_count - 1]
       old_count -= 1
     }
 
+    proof @moves_new(ids, given, sorted, old_count, added, before + 1)
     ids[old_count + before] = newcomer.1
   }
+
+  proof @merge_ends(ids, given, sorted, old_count, added)
 }
 
 inline fn Castles.is_before(self, one: (Prefix, CastleId), other: (Prefix, CastleId)) -> Bool {
+  claim if @is_pair(one) and @is_pair(other) { result == @name_of(one.1).less(@name_of(other.1)) }
+
+  proof if @is_pair(one) and @is_pair(other) {
+    lines.prefixes_sort(one.0, @name_of(one.1), other.0, @name_of(other.1))
+  }
+
   if one.0 != other.0 { one.0.is_before(other.0) } else { @name(one.1).less(@name(other.1)) }
 }
 

@@ -92,3 +92,110 @@ proof fn key_of_words(name: [u8], key: Key) {
   prove key.bytes() == lines.eight_of(name, 0) + lines.eight_of(name, 8) + lines.eight_of(name, 16)
   prove every at in 0..24 { key.bytes()[at] == lines.byte_or_zero(name, at) } by { cases at }
 }
+
+proof fn prefix_of_cell(start: [u8; short_name], name: [u8]) {
+  require every at in 0..short_name { start[at] == lines.byte_or_zero(name, at) }
+  claim Prefix { high: start.load_be64(0), low: start.load_be64(8) }.is_of(name)
+
+  prove start[..8] == lines.eight_of(name, 0) and start[8..16] == lines.eight_of(name, 8)
+
+  loads_64(start, 0)
+  loads_64(start, 8)
+}
+
+spec fn Castles.is_pair(self, pair: (Prefix, CastleId)) -> Bool {
+  pair.1 < @facts.size and pair.0.is_of(@name_of(pair.1))
+}
+
+// The first `kept` of the ids that were in order, and the first `left` of the added ones, are still
+// to be merged. All the others are at the back, in order, and come after those.
+spec fn Castles.is_merging(
+  self,
+  ids: [CastleId],
+  given: [CastleId],
+  sorted: Int,
+  kept: Int,
+  added: [CastleId],
+  left: Int,
+) -> Bool {
+  0 <= kept <= sorted
+    and 0 <= left <= added.size
+    and ids.size == given.size == sorted + added.size
+    and ids[..kept] == given[..kept]
+    and is_permutation(given[..kept] + added[..left] + ids[kept + left..], given)
+    and (not @is_in_order(given[..sorted])
+      or (@is_in_order(ids[kept + left..]) and every id in ids[kept + left..] {
+        (kept == 0 or not @name_of(id).less(@name_of(given[kept - 1])))
+          and (left == 0 or not @name_of(id).less(@name_of(added[left - 1])))
+      }))
+}
+
+proof fn Castles.moves_old(
+  self,
+  ids: [CastleId],
+  given: [CastleId],
+  sorted: Int,
+  kept: Int,
+  added: [CastleId],
+  left: Int,
+) {
+  require @is_merging(ids, given, sorted, kept, added, left), kept > 0, left > 0
+  require @name_of(added[left - 1]).less(@name_of(ids[kept - 1]))
+
+  spec next = ids.with_item_at(kept + left - 1, ids[kept - 1])
+  claim @is_merging(next, given, sorted, kept - 1, added, left)
+
+  prove ids[kept - 1] == given[kept - 1]
+  prove next[kept + left - 1..] == [given[kept - 1]] + ids[kept + left..]
+  prove given[..kept] == given[..kept - 1] + [given[kept - 1]]
+  prove is_permutation(
+    given[..kept - 1] + added[..left] + next[kept + left - 1..],
+    given[..kept] + added[..left] + ids[kept + left..],
+  )
+  prove kept == 1
+    or not @is_in_order(given[..sorted])
+    or not @name_of(given[kept - 1]).less(@name_of(given[kept - 2]))
+}
+
+proof fn Castles.moves_new(
+  self,
+  ids: [CastleId],
+  given: [CastleId],
+  sorted: Int,
+  kept: Int,
+  added: [CastleId],
+  left: Int,
+) {
+  require @is_merging(ids, given, sorted, kept, added, left), @is_in_order(added), left > 0
+  require kept == 0 or not @name_of(added[left - 1]).less(@name_of(ids[kept - 1]))
+
+  spec next = ids.with_item_at(kept + left - 1, added[left - 1])
+  claim @is_merging(next, given, sorted, kept, added, left - 1)
+
+  prove kept == 0 or ids[kept - 1] == given[kept - 1]
+  prove next[kept + left - 1..] == [added[left - 1]] + ids[kept + left..]
+  prove given[..kept] + added[..left - 1] + next[kept + left - 1..]
+    == given[..kept] + added[..left] + ids[kept + left..]
+  prove left == 1 or not @name_of(added[left - 1]).less(@name_of(added[left - 2]))
+}
+
+proof fn Castles.merge_ends(
+  self,
+  ids: [CastleId],
+  given: [CastleId],
+  sorted: Int,
+  kept: Int,
+  added: [CastleId],
+) {
+  require @is_merging(ids, given, sorted, kept, added, 0)
+  claim is_permutation(ids, given)
+  claim if @is_in_order(given[..sorted]) { @is_in_order(ids) }
+
+  prove ids == given[..kept] + added[..0] + ids[kept..]
+
+  if @is_in_order(given[..sorted]) {
+    prove every i in 0..kept {
+      ids[i] == given[i] and not @name_of(given[kept - 1]).less(@name_of(given[i]))
+    }
+  }
+}
