@@ -5,6 +5,7 @@ import ./day { Day }
 import ./draft { Draft }
 import ./entry { Carved }
 import ./event
+import ./meaning { Fact }
 import ./node { leaf_level }
 import ./quick
 import ./register { Register }
@@ -20,6 +21,9 @@ pub type Leaf {
 
 // Drafts the entry for what's now in the castle's cell.
 inline fn Leaf.add_entry(edit self, edit known: Castles, id: CastleId) {
+  claim known.facts == old known.facts
+    and @draft.entries == old @draft.entries + (old known).entry(id)
+
   known.write_entry(id, edit @draft.entries)
   if known.cells[id].number == unnamed and @draft.space.layout.has_references {
     known.set_number(id, u16(@named))
@@ -35,20 +39,40 @@ pub type Leaves {
   ids: Map<TabletNumber, LeafId> = Map(),
 }
 
+// Who holds each castle that the writer has met.
+pub spec fn Leaves.facts(self) -> [Fact] { @castles.facts }
+
 pub fn Leaves.new() -> Leaves { Leaves { castles: Castles() } }
+
+// Notes who holds the castle, and adds it to the table if it's new.
+fn note(edit known: Castles, castle: [u8], holder: [u8], since: Day) -> CastleId {
+  spec fact = Fact { day: since, castle, target: holder }
+  claim known.facts == meaning.with_fact(old known.facts, fact) and known.facts.get(result) == fact
+
+  id = known.find(castle) else known.add(castle)
+  proof meaning.replaces_its_castle(known.facts, id, fact)
+  known.set_holder(id, holder, since)
+  id
+}
 
 pub fn Leaves.on_tablet(self, number: TabletNumber) -> LeafId? { @ids.get(number) }
 
 // Opens a leaf whose entries are on the sheet.
 pub fn Leaves.load(edit self, take draft: Draft, sheet: Sheet) {
+  claim if succeeds {
+    @facts() == meaning.with_facts(old @facts(), sheet.facts_in(sheet.current()))
+  }
+
   has_references = draft.space.layout.has_references
   leaf = @add(draft)
   var members = List<CastleId>()
-  for row in sheet.current() {
+  current = sheet.current()
+  for place, row in current {
+    invariant @facts() == meaning.with_facts(old @facts(), sheet.facts_in(current)[..place])
+
+    prove sheet.facts_in(current)[..place + 1][..place] == sheet.facts_in(current)[..place]
     if max(row.castle.size(), row.target.size()) > event.max_name_bytes { fail Malformed {} }
-    name = sheet.bytes(row.castle)
-    id = @castles.find(name) else @castles.add(name)
-    @castles.set_holder(id, sheet.bytes(row.target), row.day)
+    id = note(edit @castles, sheet.bytes(row.castle), sheet.bytes(row.target), row.day)
     @castles.set_leaf(id, leaf)
     if has_references { @castles.set_number(id, row.number) }
     members.push(id)
@@ -77,14 +101,37 @@ pub fn Leaves.move(edit self, leaf: LeafId, take draft: Draft) -> Draft {
 
 // The castle's leaf has to be open.
 pub fn Leaves.is_held(self, castle: [u8]) -> Bool {
+  claim result == meaning.is_held(@facts(), castle)
+
   @castles.find(castle) is some(id) and @castles.cells[id].is_held()
+}
+
+pub spec fn Leaves.drafts(self) -> [List<u8>] { @open.map(leaf => leaf.draft.entries[..]) }
+
+pub spec fn is_entry_for(text: [u8], fact: Fact) -> Bool {
+  text == meaning.naming(fact) or any number: u16 { text == meaning.reference(fact, number) }
+}
+
+// One leaf has gained an entry for this fact, and the others have gained nothing.
+pub spec fn has_drafted(before: [List<u8>], after: [List<u8>], leaf: Int, fact: Fact) -> Bool {
+  0 <= leaf < before.size == after.size
+    and after == before.with_item_at(leaf, after[leaf])
+    and before[leaf].is_prefix_of(after[leaf])
+    and is_entry_for(after[leaf][before[leaf].size..], fact)
 }
 
 // Records a grant, or with no holder a forfeit. Returns false if its entry doesn't fit, and then
 // the leaf has to be retired.
 pub fn Leaves.record(edit self, leaf: LeafId, castle: [u8], holder: [u8], today: Day) -> Bool {
-  id = @castles.find(castle) else @castles.add(castle)
-  @castles.set_holder(id, holder, today)
+  spec fact = Fact { day: today, castle, target: holder }
+  claim @facts() == meaning.with_fact(old @facts(), fact)
+  claim if result {
+    has_drafted(old @drafts(), @drafts(), leaf, fact)
+  } else {
+    @drafts() == old @drafts()
+  }
+
+  id = note(edit @castles, castle, holder, today)
   edit here = @open[leaf]
   if @castles.cells[id].leaf == no_leaf { here.members.push(id) }
   @castles.set_leaf(id, leaf)
@@ -106,31 +153,80 @@ const lead = 16
 // Does what `record` would for each line, until one needs more: it isn't allowed, its castle isn't
 // in an open leaf, or the leaf is full. Returns how many it recorded.
 pub simd fn Leaves.record_run(edit self, text: [u8], lines: [quick.Line], last_day: Day) -> Size {
+  spec events = lines.map(line => line.fact(text))
+  claim result <= lines.size and @facts() == meaning.with_facts(old @facts(), events[..result])
+
+  // It never takes a line that wasn't parsed, an event out of order, or a forfeit of what isn't
+  // held.
+  claim every index in 0..result {
+    lines[index].castle_size > 0 and is_allowed(old @facts(), last_day, events, index)
+  }
+
   var today = last_day, likely_ids = [no_castle; lead]
   for index, line in lines.first_items(lead) { likely_ids[index] = @castles.guess(line.hash) }
   for index, line in lines {
+    invariant today == if index == 0 { last_day } else { lines[index - 1].day }
+    invariant @facts() == meaning.with_facts(old @facts(), events[..index])
+    invariant every done in 0..index {
+      lines[done].castle_size > 0 and is_allowed(old @facts(), last_day, events, done)
+    }
+
     id = likely_ids[index % lead]
     if lines.get(index + lead) is some(later) {
       likely_ids[index % lead] = @castles.guess(later.hash)
     }
 
-    cell = @castles.cells.get(id) else return index
-    is_allowed = (line.day >= today) & ((line.holder_size | cell.holder_size) != 0)
-    if line.castle_size == 0 or not cell.is_named(line.castle, line.castle_size) { return index }
-    if not is_allowed or cell.leaf == no_leaf { return index }
-
-    edit here = @open[cell.leaf]
-    if not here.draft.has_room_for(cell.entry_size(line.holder_size)) { return index }
-
-    if here.draft.entries.is_empty() { @changed.push(cell.leaf) }
-
+    prove events[..index + 1][..index] == events[..index] and events[index] == line.fact(text)
+    if not @record_line(text, line, id, today) { return index }
     today = line.day
-    holder = text[line.holder_at..Int(line.holder_at) + short_holder]
-    @castles.set_short_holder(id, holder, line.holder_size, today)
-    here.add_entry(edit @castles, id)
   }
 
   lines.size
+}
+
+pub spec fn is_allowed(facts: [Fact], last_day: Int, events: [Fact], index: Int) -> Bool {
+  0 <= index < events.size
+    and events[index].day >= (if index == 0 { last_day } else { events[index - 1].day })
+    and (events[index].target.size > 0
+      or meaning.is_held(meaning.with_facts(facts, events[..index]), events[index].castle))
+}
+
+// `id` is only a guess. Returns false if it has changed nothing.
+inline fn Leaves.record_line(
+  edit self,
+  text: [u8],
+  line: quick.Line,
+  id: CastleId,
+  today: Day,
+) -> Bool {
+  spec fact = line.fact(text)
+  claim if result {
+    @facts() == meaning.with_fact(old @facts(), fact)
+      and has_drafted(old @drafts(), @drafts(), @castles.cells[id].leaf, fact)
+      and line.castle_size > 0
+      and fact.day >= today
+      and (fact.target.size > 0 or meaning.is_held(old @facts(), fact.castle))
+  } else {
+    identical(self, old self)
+  }
+
+  cell = @castles.cells.get(id) else return false
+  may_happen = (line.day >= today) & ((line.holder_size | cell.holder_size) != 0)
+  if line.castle_size == 0 or not cell.is_named(line.castle, line.castle_size) { return false }
+  if not may_happen or cell.leaf == no_leaf { return false }
+
+  edit here = @open[cell.leaf]
+  if not here.draft.has_room_for(cell.entry_size(line.holder_size)) { return false }
+
+  if here.draft.entries.is_empty() { @changed.push(cell.leaf) }
+
+  prove @castles.facts[id].castle == fact.castle
+  proof meaning.replaces_its_castle(@castles.facts, id, fact)
+  holder = text[line.holder_at..Int(line.holder_at) + short_holder]
+  @castles.set_short_holder(id, holder, line.holder_size, line.day)
+  prove @castles.facts[id] == fact
+  here.add_entry(edit @castles, id)
+  true
 }
 
 // A fresh leaf, and its first castle if it isn't the first of the copies.

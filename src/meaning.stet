@@ -339,3 +339,31 @@ pub proof fn reference_reads_back(earlier: [u8], fact: Fact, number: u16) {
   prove line[date_width..][1..3] == digits
   prove entry_in(line, true) == found
 }
+
+// The plain replay of one event, on a list that has a fact for each castle.
+pub spec fn with_fact(facts: [Fact], fact: Fact) -> [Fact] {
+  if facts.find_where(known => known.castle == fact.castle) is some(at) {
+    facts.with_item_at(at, fact)
+  } else {
+    facts + [fact]
+  }
+}
+
+pub spec fn with_facts(facts: [Fact], events: [Fact]) -> [Fact] {
+  last = events.last() else return facts
+  with_fact(with_facts(facts, events[..events.size - 1]), last)
+}
+
+pub spec fn is_held(facts: [Fact], castle: [u8]) -> Bool {
+  any fact in facts { fact.castle == castle and fact.target.size > 0 }
+}
+
+// An event comes into force, and no other castle is affected.
+pub proof fn affects_one_castle(facts: [Fact], event: Fact) {
+  require is_one_each(facts)
+
+  spec after = with_fact(facts, event)
+  claim is_one_each(after) and after.has(event)
+  claim every fact in facts { fact.castle == event.castle or after.has(fact) }
+  claim every fact in after { fact == event or facts.has(fact) }
+}

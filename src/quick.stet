@@ -7,6 +7,7 @@ import time { Date }
 import ./castles { Key, short_holder, short_name }
 import ./day { Day }
 import ./lines
+import ./meaning { Fact }
 
 pub type CastleSize = u8 where it <= short_name
 pub type HolderSize = u8 where it <= short_holder
@@ -18,6 +19,12 @@ pub data Line {
   castle_size: CastleSize = 0,  // 0 if the line wasn't accepted
   holder_size: HolderSize = 0,  // 0 for a forfeit
   hash: u32 = 0,                // of the castle, filled in later
+}
+
+// The event that a line of this text stands for.
+pub spec fn Line.fact(self, text: [u8]) -> Fact {
+  holder = text.slice(@holder_at, Int(@holder_at) + @holder_size) else []
+  Fact { day: @day, castle: @castle.bytes()[..@castle_size], target: holder }
 }
 
 const date_size = "1066-10-14".size

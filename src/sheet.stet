@@ -453,7 +453,7 @@ inline fn Sheet.add_lines(
   @check_names(start, rows.size - named_before, texts)
 }
 
-// A sort's proof needs this to answer for any two rows, even ones that aren't on the sheet.
+// To prove that the sort can't panic, this has to answer even for rows that aren't on the sheet.
 inline fn Sheet.is_before(self, one: Row, other: Row) -> Bool {
   claim never panics
   claim if is_row(one, @text[..@size]) and is_row(other, @text[..@size]) {
@@ -471,6 +471,8 @@ inline fn Sheet.is_before(self, one: Row, other: Row) -> Bool {
 }
 
 pub spec fn Sheet.name(self, row: Row) -> [u8] { row.castle.of(@text[..@size]) }
+
+pub spec fn Sheet.facts_in(self, rows: [Row]) -> [Fact] { facts_of(rows, @text[..@size]) }
 
 pub spec fn Sheet.has_row(self, row: Row) -> Bool { @rows.get(row.number) == row }
 

@@ -67,3 +67,8 @@ proof fn day_reads_back(carved: u32, rest: [u8]) {
 
   prove every at in 0..4 { day_marks(carved)[at] >= 128 } by { cases at }
 }
+
+pub proof fn replaces_its_castle(facts: [Fact], at: Int, fact: Fact) {
+  require is_one_each(facts), 0 <= at < facts.size, facts[at].castle == fact.castle
+  claim with_fact(facts, fact) == facts.with_item_at(at, fact)
+}
