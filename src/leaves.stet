@@ -12,6 +12,8 @@ import ./register { Register }
 import ./sheet { Malformed, Sheet }
 import ./stone { TabletNumber }
 
+part proofs/leaves
+
 pub type Leaf {
   pub draft: Draft,
   members: List<CastleId> = [],  // every castle that's held, and some that have been forfeited
@@ -23,6 +25,12 @@ pub type Leaf {
 inline fn Leaf.add_entry(edit self, edit known: Castles, id: CastleId) {
   claim known.facts == old known.facts
     and @draft.entries == old @draft.entries + (old known).entry(id)
+  claim @members == old @members
+    and @draft.space == old @draft.space
+    and known.cells.size == old known.cells.size
+  claim every other, cell in old known.cells {
+    known.cells[other].leaf == cell.leaf and known.cells[other].is_held() == cell.is_held()
+  }
 
   known.write_entry(id, edit @draft.entries)
   if known.cells[id].number == unnamed and @draft.space.layout.has_references {
@@ -42,12 +50,37 @@ pub type Leaves {
 // Who holds each castle that the writer has met.
 pub spec fn Leaves.facts(self) -> [Fact] { @castles.facts }
 
-pub fn Leaves.new() -> Leaves { Leaves { castles: Castles() } }
+// A castle that's held is in a leaf, and a castle that's in a leaf is one of its members.
+pub spec fn Leaves.is_placed(self, id: CastleId) -> Bool {
+  cell = @castles.cells.get(id) else return true
+  if cell.leaf == no_leaf {
+    not cell.is_held()
+  } else {
+    @open.get(cell.leaf) is some(leaf) and leaf.members.has(id)
+  }
+}
+
+// Each method keeps this true. It isn't the type's claim, since `retire` breaks it along the way.
+pub spec fn Leaves.are_all_placed(self) -> Bool {
+  @open.size < no_leaf and every id in 0..@castles.cells.size { @is_placed(CastleId(id)) }
+}
+
+pub fn Leaves.new() -> Leaves {
+  claim result.are_all_placed() and result.facts().is_empty()
+
+  Leaves { castles: Castles() }
+}
 
 // Notes who holds the castle, and adds it to the table if it's new.
 fn note(edit known: Castles, castle: [u8], holder: [u8], since: Day) -> CastleId {
   spec fact = Fact { day: since, castle, target: holder }
   claim known.facts == meaning.with_fact(old known.facts, fact) and known.facts.get(result) == fact
+  claim known.cells.size == max(old known.cells.size, result + 1) and result <= old known.cells.size
+  claim known.cells[result].leaf == ((old known.cells).get(result)?.leaf else no_leaf)
+  claim every id, cell in old known.cells {
+    id == result
+      or (known.cells[id].leaf == cell.leaf and known.cells[id].is_held() == cell.is_held())
+  }
 
   id = known.find(castle) else known.add(castle)
   proof meaning.replaces_its_castle(known.facts, id, fact)
@@ -63,12 +96,20 @@ pub fn Leaves.load(edit self, take draft: Draft, sheet: Sheet) {
     @facts() == meaning.with_facts(old @facts(), sheet.facts_in(sheet.current()))
   }
 
+  claim if succeeds and old @are_all_placed() { @are_all_placed() }
+
   has_references = draft.space.layout.has_references
   leaf = @add(draft)
   var members = List<CastleId>()
   current = sheet.current()
   for place, row in current {
     invariant @facts() == meaning.with_facts(old @facts(), sheet.facts_in(current)[..place])
+
+    invariant if old @are_all_placed() {
+      every id in 0..@castles.cells.size {
+        @is_placed(CastleId(id)) or (@castles.cells[id].leaf == leaf and members.has(CastleId(id)))
+      }
+    }
 
     prove sheet.facts_in(current)[..place + 1][..place] == sheet.facts_in(current)[..place]
     if max(row.castle.size(), row.target.size()) > event.max_name_bytes { fail Malformed {} }
@@ -84,6 +125,12 @@ pub fn Leaves.load(edit self, take draft: Draft, sheet: Sheet) {
 
 // Opens a leaf with no castles. Its draft may be empty, and is carved all the same.
 pub fn Leaves.add(edit self, take draft: Draft) -> ignorable LeafId {
+  require @open.size + 1 < no_leaf
+  claim identical(@castles, old @castles)
+    and result == old @open.size
+    and @open == old @open + [Leaf { draft: old draft }]
+  claim if old @are_all_placed() { @are_all_placed() }
+
   leaf = LeafId(@open.size)
   @ids[draft.space.tablet] = leaf
   @open.push(Leaf { draft })
@@ -93,6 +140,10 @@ pub fn Leaves.add(edit self, take draft: Draft) -> ignorable LeafId {
 
 // Moves a leaf to the draft's tablet, and returns its old draft.
 pub fn Leaves.move(edit self, leaf: LeafId, take draft: Draft) -> Draft {
+  claim identical(@castles, old @castles) and leaf < @open.size == old @open.size
+  claim every id, was in old @open { @open[id].members == was.members }
+  claim if old @are_all_placed() { @are_all_placed() }
+
   _ = @ids.swap_remove(@open[leaf].draft.space.tablet)
   @ids[draft.space.tablet] = leaf
   @changed.push(leaf)
@@ -131,9 +182,11 @@ pub fn Leaves.record(edit self, leaf: LeafId, castle: [u8], holder: [u8], today:
     @drafts() == old @drafts()
   }
 
+  claim if old @are_all_placed() { @are_all_placed() }
+
   id = note(edit @castles, castle, holder, today)
   edit here = @open[leaf]
-  if @castles.cells[id].leaf == no_leaf { here.members.push(id) }
+  if @castles.cells[id].leaf != leaf { here.members.push(id) }
   @castles.set_leaf(id, leaf)
 
   if not here.draft.has_room_for(@castles.cells[id].entry_size(holder.size)) { return false }
@@ -162,6 +215,8 @@ pub simd fn Leaves.record_run(edit self, text: [u8], lines: [quick.Line], last_d
     lines[index].castle_size > 0 and is_allowed(old @facts(), last_day, events, index)
   }
 
+  claim if old @are_all_placed() { @are_all_placed() }
+
   var today = last_day, likely_ids = [no_castle; lead]
   for index, line in lines.first_items(lead) { likely_ids[index] = @castles.guess(line.hash) }
   for index, line in lines {
@@ -170,6 +225,8 @@ pub simd fn Leaves.record_run(edit self, text: [u8], lines: [quick.Line], last_d
     invariant every done in 0..index {
       lines[done].castle_size > 0 and is_allowed(old @facts(), last_day, events, done)
     }
+
+    invariant if old @are_all_placed() { @are_all_placed() }
 
     id = likely_ids[index % lead]
     if lines.get(index + lead) is some(later) {
@@ -210,6 +267,8 @@ inline fn Leaves.record_line(
     identical(self, old self)
   }
 
+  claim if old @are_all_placed() { @are_all_placed() }
+
   cell = @castles.cells.get(id) else return false
   may_happen = (line.day >= today) & ((line.holder_size | cell.holder_size) != 0)
   if line.castle_size == 0 or not cell.is_named(line.castle, line.castle_size) { return false }
@@ -232,8 +291,38 @@ inline fn Leaves.record_line(
 // A fresh leaf, and its first castle if it isn't the first of the copies.
 pub data Successor { tablet: TabletNumber, low: Text? }
 
+// An entry for each of these castles that's held.
+pub spec fn copy_of(facts: [Fact], members: [CastleId]) -> [u8] {
+  members.flat_map(id => if facts.get(id) is some(fact) and fact.target.size > 0 {
+    meaning.naming(fact)
+  } else {
+    []
+  })
+}
+
+// The castle is in the leaf that was retired, or in one from `first_new` on, and that leaf's draft
+// has the holders of all its members and nothing else.
+pub spec fn Leaves.is_in_a_copy(self, id: CastleId, retired: Int, first_new: Int) -> Bool {
+  cell = @castles.cells.get(id) else return false
+  leaf = @open.get(cell.leaf) else return false
+  cell.is_held()
+    and (cell.leaf == retired or cell.leaf >= first_new)
+    and leaf.members.has(id)
+    and leaf.draft.entries == copy_of(@facts(), leaf.members)
+}
+
 // Copies the leaf's current entries to fresh stone, and divides them if there are many.
 pub fn Leaves.retire(edit self, leaf: LeafId, edit register: Register) -> List<Successor> {
+  claim @facts() == old @facts()
+  claim if old @are_all_placed() { @are_all_placed() }
+
+  // Each castle that was in the leaf and is held is in one of the copies.
+  claim if old @are_all_placed() {
+    every id, was in old @castles.cells {
+      if was.leaf == leaf and was.is_held() { @is_in_a_copy(CastleId(id), leaf, old @open.size) }
+    }
+  }
+
   var members = @open[leaf].members.take()
   @castles.sort(edit members, @open[leaf].sorted)
 
@@ -244,10 +333,31 @@ pub fn Leaves.retire(edit self, leaf: LeafId, edit register: Register) -> List<S
   copy_limit = @open[leaf].draft.copy_limit()
   if @open[leaf].draft.entries.size <= copy_limit { return copies }
 
+  spec filled = self
   members = @open[leaf].members.take()
   shares = entry.divide(@held_among(members), copy_limit)
   var start = 0
   for number, share in shares {
+    invariant @facts() == old @facts()
+      and 0 <= start <= members.size
+      and @open.size >= old @open.size
+    invariant number < shares.size or start == members.size
+    invariant number > 0 or @open[leaf].members.is_empty()
+    invariant if old @are_all_placed() {
+      @open.size < no_leaf and every id in 0..@castles.cells.size {
+        @is_placed(CastleId(id)) or members[start..].has(CastleId(id))
+      }
+    }
+
+    invariant if old @are_all_placed() {
+      every id, was in old @castles.cells {
+        if was.leaf == leaf and was.is_held() {
+          members[start..].has(CastleId(id))
+            or (number > 0 and @is_in_a_copy(CastleId(id), leaf, old @open.size))
+        }
+      }
+    }
+
     end = if shares.get(number + 1) is some(next) { next[0].place } else { members.size }
     var copy_id = leaf
     if number > 0 {
@@ -257,7 +367,15 @@ pub fn Leaves.retire(edit self, leaf: LeafId, edit register: Register) -> List<S
       copies.push(Successor { tablet: space.tablet, low })
     }
 
+    spec before = self
     @fill(copy_id, copy members[start..end])
+    prove members[start..] == members[start..end] + members[end..]
+    prove every id in 0..@castles.cells.size {
+      if number > 0 and before.is_in_a_copy(CastleId(id), leaf, old @open.size) {
+        @is_in_a_copy(CastleId(id), leaf, old @open.size)
+      }
+    }
+
     start = end
   }
 
@@ -285,11 +403,34 @@ fn Leaves.held_among(self, members: [CastleId]) -> List<Held> {
 
 // Gives a fresh leaf these members, which are in order, and drafts an entry for each that's held.
 simd fn Leaves.fill(edit self, leaf: LeafId, take members: List<CastleId>) {
+  claim @facts() == old @facts() and leaf < @open.size == old @open.size
+  claim every other, was in old @open { other == leaf or @open[other] == was }
+  claim @open[leaf].draft.entries == copy_of(@facts(), @open[leaf].members)
+  claim every id, was in old @castles.cells {
+    cell = @castles.cells[id]
+    cell.is_held() == was.is_held()
+      and if (old members).has(CastleId(id)) {
+        (cell.leaf == leaf and @open[leaf].members.has(CastleId(id)))
+          or (cell.leaf == no_leaf and not cell.is_held())
+      } else {
+        cell.leaf == was.leaf
+      }
+  }
+
+  spec (facts, cells) = (@facts(), @castles.cells)
   edit here = @open[leaf]
   here.draft.entries.clear()
   here.named = 0
   var held = 0
   for place, id in members {
+    invariant @castles.facts == facts and here.draft.entries == copy_of(facts, members[..place])
+    invariant every done in members[..place] { done < cells.size }
+    invariant every other, was in cells {
+      @castles.cells[other].leaf
+        == if members[..place].has(CastleId(other)) { leaf } else { was.leaf }
+    }
+
+    prove members[..place + 1] == members[..place] + [id]
     if members.get(place + 16) is some(later) { @castles.cells.prefetch(later) }
     @castles.set_leaf(id, leaf)
     @castles.set_number(id, unnamed)
@@ -302,11 +443,27 @@ simd fn Leaves.fill(edit self, leaf: LeafId, take members: List<CastleId>) {
   // A forfeited castle keeps its place, to save sorting it in again if it's granted. But there
   // mustn't be so many that passing over them takes longer than copying the others.
   if members.size > 2 * held + 16 {
-    for id in members {
+    for place, id in members {
+      invariant @castles.facts == facts
+      invariant every other, was in cells {
+        @castles.cells[other].leaf
+          == if members[..place].has(CastleId(other)) and not was.is_held() {
+            no_leaf
+          } else if members.has(CastleId(other)) {
+            leaf
+          } else {
+            was.leaf
+          }
+      }
+
+      prove members[..place + 1] == members[..place] + [id]
       if not @castles.cells[id].is_held() { @castles.set_leaf(id, no_leaf) }
     }
 
+    spec all = members
     members.retain(id => @castles.cells[id].is_held())
+    prove members == all.filter(id => facts.get(id) is some(fact) and fact.target.size > 0)
+    proof only_held_are_copied(facts, all)
   }
 
   (here.sorted, here.members) = (members.size, members)
