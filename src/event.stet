@@ -35,6 +35,11 @@ pub fn parse_date(bytes: [u8]) -> Date { Date.parse(bytes) else fail Mistake.bad
 
 // A year stands for its last day.
 pub fn parse_year_or_date(bytes: [u8]) -> Date {
+  claim if succeeds {
+    bytes == time.date_text(result)
+      or (bytes.parse_digits(10) == result.year and result.month == 12 and result.day == 31)
+  }
+
   date = if bytes.parse_digits(10) is some(year) {
     Date.of(year, 12, 31)
   } else {
@@ -44,7 +49,60 @@ pub fn parse_year_or_date(bytes: [u8]) -> Date {
   date else fail Mistake.bad_year_or_date
 }
 
+pub spec fn is_a_name(bytes: [u8]) -> Bool {
+  is_utf8(bytes)
+    and 1 <= bytes.size <= 255
+    and bytes[0] != ' '
+    and bytes[bytes.size - 1] != ' '
+    and every byte in bytes { byte >= ' ' and byte != 0x7f }
+}
+
+// The line of a load for this event, without its ending. With no holder, it's a forfeit.
+pub spec fn says(line: [u8], date: Date, castle: [u8], holder: [u8]) -> Bool {
+  is_a_name(castle)
+    and if holder.is_empty() {
+      line == time.date_text(date) + "\tforfeit\t" + castle
+    } else {
+      is_a_name(holder) and line == time.date_text(date) + "\tgrant\t" + castle + "\t" + holder
+    }
+}
+
+pub spec fn Event.holder_bytes(self) -> [u8] {
+  if @holder is some(name) { name.bytes } else { [] }
+}
+
+// `parse_line` accepts any line that says an event, and gives that event.
+pub proof fn is_parsed(line: [u8], date: Date, castle: [u8], holder: [u8]) {
+  require says(line, date, castle, holder)
+  claim parse_line(line) returns found
+    and found.date == date
+    and found.castle == castle
+    and found.holder_bytes() == holder
+
+  time.date_text_round_trip(date, [])
+  spec day = time.date_text(date)
+  prove not day.has('\t') by {
+    number_reads_back(date.year, 4)
+    number_reads_back(date.month, 2)
+    number_reads_back(date.day, 2)
+  }
+
+  if holder.is_empty() {
+    prove line == day + "\t" + ("forfeit" + "\t" + castle)
+    prove line.cut('\t') == (day, some("forfeit" + "\t" + castle))
+    prove line.split_n('\t', 5) == [day, "forfeit", castle]
+  } else {
+    prove line == day + "\t" + ("grant" + "\t" + (castle + "\t" + holder))
+    prove line.cut('\t') == (day, some("grant" + "\t" + (castle + "\t" + holder)))
+    prove line.split_n('\t', 5) == [day, "grant", castle, holder]
+  }
+}
+
 pub fn parse_line(line: [u8]) -> Event {
+  claim if succeeds {
+    says(line, result.date, result.castle, result.holder_bytes())
+  }
+
   match line.split_n('\t', 5) {
     [date, verb, castle, holder] if verb == "grant".bytes => Event {
       date: parse_date(date),

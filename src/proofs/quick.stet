@@ -1,0 +1,139 @@
+part of quick
+
+spec fn is_dated(text: [u8], today: Day) -> Bool {
+  text.size == date_size and day.is_day(today) and text == time.date_text(day.date_of(today))
+}
+
+proof fn is_its_date(date: Date) {
+  claim day.date_of(day.of(date)) == date
+
+  time.epoch_day_round_trip(date)
+}
+
+proof fn same_date(line: [u8], date: [u8]) {
+  require line.size >= date_size, date.size == date_size
+  require line.load_le64(0) == date.load_le64(0), line.load_le16(8) == date.load_le16(8)
+  claim line[..date_size] == date
+
+  loads_same(line, 0, date, 0)
+  prove line[8] == date[8] and line[9] == date[9]
+}
+
+// `line` is at `start` in its text.
+spec fn is_parsed_from(parsed: Line, line: [u8], size: Int, start: Int) -> Bool {
+  parsed.holder_size < size <= line.size
+    and parsed.holder_at == start + size - parsed.holder_size
+    and day.is_day(parsed.day)
+    and event.says(
+      line[..size],
+      day.date_of(parsed.day),
+      parsed.castle.bytes()[..parsed.castle_size],
+      line[size - parsed.holder_size..size],
+    )
+}
+
+proof fn moves_into_text(parsed: Line, text: [u8], ends: [u16], index: Int, size: Int) {
+  require 0 <= index < ends.size
+
+  spec (start, newline) = (lines.line_start(ends, index, 0), Int(ends[index]))
+
+  require start + lines.padding <= text.size, newline <= start or newline <= text.size
+  require size == newline - start - Int(newline > start and text[newline - 1] == '\r')
+  require parsed.castle_size == 0
+    or is_parsed_from(parsed, text[start..start + lines.padding], size, start)
+
+  claim parsed.castle_size == 0
+    or newline > text.size
+    or parsed.is_right_for(line_at(text, ends, index), text)
+
+  if parsed.castle_size > 0 {
+    prove line_at(text, ends, index) == text[start..start + lines.padding][..size]
+    prove parsed.fact(text).target
+      == text[start..start + lines.padding][size - parsed.holder_size..size]
+  }
+}
+
+proof fn verbs(line: [u8]) {
+  require line.size == lines.padding
+  claim if line.load_le64(date_size) <<% 8 == grant <<% 8 { line[10..17] == "\tgrant\t" }
+  claim if line[date_size] == '\t' and line.load_le64(date_size + 1) == forfeit {
+    line[10..19] == "\tforfeit\t"
+  }
+
+  prove if line.load_le64(date_size) <<% 8 == grant <<% 8 {
+    line[10] == '\t'
+      and line[11] == 'g'
+      and line[12] == 'r'
+      and line[13] == 'a'
+      and line[14] == 'n'
+      and line[15] == 't'
+      and line[16] == '\t'
+  }
+
+  prove if line.load_le64(date_size + 1) == forfeit {
+    line[11] == 'f'
+      and line[12] == 'o'
+      and line[13] == 'r'
+      and line[14] == 'f'
+      and line[15] == 'e'
+      and line[16] == 'i'
+      and line[17] == 't'
+      and line[18] == '\t'
+  }
+}
+
+spec fn inside_of(size: Int) -> u64 {
+  if 1 <= size < 64 { (u64(1) << (size - 1)) | ((u64(1) << (size - 1)) - 1) } else { 0 }
+}
+
+proof fn checks_names(
+  names: [u8],
+  size: Int,
+  tabs: u64,
+  spaces: u64,
+  controls: u64,
+  high: u64,
+  is_grant: Bool,
+) {
+  require names.size == 64, 1 <= size < 64
+  require every k in 0..64 { has_bit(tabs, k) == (k < size and names[k] == '\t') }
+  require every k in 0..64 { has_bit(spaces, k) == (k < size and names[k] == ' ') }
+  require every k in 0..64 { has_bit(controls, k) == (names[k] < ' ' or names[k] == 0x7f) }
+  require every k in 0..64 { has_bit(high, k) == (names[k] >= 128) }
+  require controls & inside_of(size) == tabs, tabs.count_ones() == Int(is_grant)
+  require (spaces | tabs) & (1 | (u64(1) << (size - 1)) | (tabs <<% 1) | (tabs >> 1)) == 0
+  require high & inside_of(size) == 0 or is_utf8(names[..size])
+
+  spec tab = min(tabs.trailing_zeros(), size)
+  claim event.is_a_name(names[..tab])
+  claim if is_grant {
+    tab + 1 < size
+      and event.is_a_name(names[tab + 1..size])
+      and names[..size] == names[..tab] + "\t" + names[tab + 1..size]
+  } else {
+    tab == size
+  }
+
+  prove every k in 0..64 { has_bit(inside_of(size), k) == (k < size) }
+  prove every k in 0..64 {
+    has_bit(tabs, k) == (is_grant and k == tabs.trailing_zeros())
+  }
+
+  prove is_grant == (tabs.trailing_zeros() < 64)
+  prove is_grant == (tab < size)
+  prove every k in 0..size { has_bit(controls, k) == has_bit(tabs, k) }
+  prove not has_bit(spaces, 0)
+    and not has_bit(tabs, 0)
+    and not has_bit(spaces, size - 1)
+    and not has_bit(tabs, size - 1)
+  prove not is_grant or (not has_bit(spaces, tab - 1) and not has_bit(spaces, tab + 1))
+  if high & inside_of(size) == 0 {
+    prove every k in 0..size { not has_bit(high, k) }
+    utf8_ascii(names[..size])
+  }
+
+  if is_grant {
+    prove names[tab] == '\t'
+    prove is_utf8(names[..size][..tab]) and is_utf8(names[..size][tab + 1..])
+  }
+}
