@@ -39,6 +39,9 @@ pub fn encode(text: [u8], position: Size) -> List<u8> {
 // Reads the inscription at the start of `stone`. One that was never begun counts as unfinished.
 pub fn decode(stone: [u8], position: Size) -> Reading {
   claim never panics
+  claim if result is :whole(text) {
+    text.size + overhead <= stone.size and text == stone[head_size..head_size + text.size]
+  }
 
   head = stone.slice(0, head_size) else return :unfinished
   if head.any(byte => byte != marks.blank and byte < 128) { return :damaged }

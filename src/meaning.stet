@@ -205,6 +205,10 @@ pub const not_yet = 0
 
 // A fact for each naming, by number, brought up to `until` by the references to it.
 pub spec fn brought_up(start: [Fact], entries: [Noted], until: Int) -> [Fact] {
+  claim if until >= not_yet and (every fact in start { fact.day <= until }) {
+    every fact in result { fact.day <= until }
+  }
+
   last = entries.last() else return start
   bring_up(brought_up(start, entries[..entries.size - 1], until), last, until)
 }

@@ -34,7 +34,11 @@ pub data Outline {
 }
 
 pub fn text(stamp: Size, entries: [u8]) -> List<u8> {
-  concat([marks.number(stamp, count_width), entries])
+  claim marks.read_number(result, 0, count_width) == stamp and result[count_width..] == entries
+
+  digits = marks.number(stamp, count_width)
+  prove (digits + entries)[..count_width] == digits
+  concat([digits, entries])
 }
 
 // Puts a node's entries on the sheet, up to the date that was being searched for.
@@ -45,15 +49,18 @@ pub fn spread(
   date: Date,
   edit sheet: Sheet,
 ) -> Outline {
+  // Whatever the tablet holds, only the count of tablets that were read could overflow.
+  claim never panics except [Stone.count_tablet_read]
+
+  // Nothing that happened after that day is on the sheet.
+  claim if succeeds {
+    every fact in sheet.facts() { fact.day <= days.of(date) }
+  }
+
   until = days.of(date)
-  scan(
-    edit stone,
-    register,
-    link,
-    date,
-    edit sheet,
-    (edit open, entries) => open.add(entries, until),
-  )
+  scan(edit stone, register, link, date, edit sheet, (edit open, entries) => {
+    open.add(entries, until)
+  })
 }
 
 // Reads a node that was reached by a search for `date`, and passes `handle` the entries of each
@@ -74,6 +81,8 @@ pub fn scan(
   sheet.start_node(is_leaf: level == leaf_level)
   var used = tablet.heading_end
   while found.text_at(stone, used) is some(carved) {
+    invariant used <= stone.layout.tablet_size == found.size
+
     stamp = marks.read_number(carved, 0, count_width) else fail damaged
     if stamp > register.summary.events { break }
     handle(edit sheet, carved[count_width..]) catch Malformed {} { fail damaged }

@@ -30,11 +30,14 @@ pub data Heading { level: Level, register: TabletNumber }
 pub type Tablet {
   pub readonly number: TabletNumber,
   pub readonly heading: Heading?,  // none if the tablet is blank, or its heading is unfinished
-  size: Size,
+  pub readonly size: Size,
   window: List<u8>,  // the part that was read last, from `window_at` to `window_end`
   window_at: Size = 0,
   window_end: Size = 0,
 }
+  claim longest_inscription <= @size <= Layout.large.tablet_size
+    and @window.size == min(@size, window_size)
+  claim @window_at <= @size and @window_end <= min(@window_at + @window.size, @size)
 
 pub fn read(edit stone: Stone, number: TabletNumber) -> Tablet {
   size = stone.layout.tablet_size
