@@ -3,6 +3,7 @@ import io
 import random
 import system { FakeDisk }
 import ./event { Event }
+import ./marks
 import ./replay { day, expect_replay_of, history, record, reopen, try_to_record }
 import ./stone { Damaged, Layout }
 
@@ -140,6 +141,50 @@ test "the power fails at each write, and keeps any of the pieces that weren't sy
   expect_replay_of(events[..count] + List.filled(120, next), stride: 25)
 }
 
+// A power cut can keep any of a sitting's writes without the others, even high up in the tree.
+test "the leavings on just one node of a tall tree never come to count" {
+  set_time_limit(120s)
+  events = history(7, 1500, castles: 1200, name_size: 255)
+  record(events[..1100])
+  expect height() >= 4
+  before = file()
+  record(events[1100..])
+  finished = file()
+
+  size = Layout.small.tablet_size
+  later = List.filled(401, unrelated_to(events[1499]))  // This passes the leavings' stamp.
+  var branches = 0
+  for at in size..before.size by size {
+    is_branch = before[at + 9] > 129  // That's the level in its heading.
+    if not is_branch or before[at..at + size] == finished[at..at + size] { continue }
+    branches += 1
+
+    Fs.files["stone"] = before
+    expect not try_to_record(events[1100..], faint_after: 33)  // just the opening seal
+    Fs.files["stone"][at..at + size].copy_from(finished[at..at + size])
+    record(later)
+    expect_replay_of(events[..1100] + later, stride: 750)
+  }
+
+  expect branches >= 10
+}
+
+test "leavings that come after a long gap on a large tablet are mended too" {
+  events = history(1, 400, castles: 20, name_size: 200)
+  record(events[..3], layout: :large)
+  expect not try_to_record(events[3..], faint_after: 20_000)
+  start = Layout.large.tablet_size
+    + marks.end_of_marks(file()[Layout.large.tablet_size..])
+    - (20_000 - 33)
+  gap = each(4096, 8192, 19_000)
+  Fs.files["stone"][start..start + gap].fill(marks.blank)
+
+  survived = file()
+  record(events[3..], per_sitting: 50)
+  expect_nothing_carved_over(survived)
+  expect_replay_of(events, stride: 20)
+}
+
 // Bytes whose sync failed still read back, so later sittings see them, but a power cut takes them.
 test "later sittings don't depend on bytes whose sync failed" {
   events = history(5, 150, castles: each(1, 100), name_size: each(5, 255))
@@ -208,4 +253,15 @@ test "a blanked byte in a node isn't taken for a faint, if there hasn't been one
   Fs.files["stone"][layout.tablet_size + 40] = 0
   var reader = reopen()
   expect reader.realm(day(9)) fails Damaged { tablet: 1 }
+}
+
+test "nor is one on the day that a faint was mended" {
+  happened = Event { date: day(0), castle: "Dover", holder: "Odo" }
+  record([happened])
+  expect not try_to_record([happened], faint_after: 40)
+  record([happened])
+  root = reopen().register.summary.root else panic("there are events")
+  Fs.files["stone"][root * Layout.small.tablet_size + 40] = 0
+  var reader = reopen()
+  expect reader.holding("Dover", day(0)) fails Damaged { tablet: root }
 }

@@ -1,5 +1,6 @@
 import crc
 import system { FakeDisk }
+import ./event
 import ./replay { day, history, record, reopen, try_to_record }
 import ./stone { Layout, open_to_carve }
 
@@ -51,4 +52,53 @@ test "the layout on stone doesn't change by accident" {
 test "nor does the layout with large tablets" {
   record(history(1, 3000, castles: 700, name_size: 100), per_sitting: 300, layout: :large)
   expect crc.crc32(0, Fs.files["stone"]) == 2251672177
+}
+
+// The entries that were carved on a tablet, whether they count or not, if it's a leaf.
+fn leaf_entries(number: TabletNumber) -> List<List<u8>> {
+  var stone = stone.open_to_read("stone"), entries = List<List<u8>>(), used = tablet.heading_end
+  var found = tablet.read(edit stone, number)
+  if found.heading?.level != leaf_level { return [] }
+  while found.text_at(stone, used) is some(carved) {
+    for line in carved[count_width..].lines() { entries.push(line) }
+    used += carved.size + inscription.overhead
+  }
+
+  entries
+}
+
+// This is `meaning.is_sound`, which the proofs about reading a leaf take as given.
+test "a reference is to its castle's latest naming, and isn't dated before it" (seed: u8) {
+  events = history(seed, 3000, castles: 1 + 3 * Int(seed), name_size: 120)
+  for number, run in events.chunks(300).list() {
+    if number % 3 == 1 { expect not try_to_record(run, faint_after: 5000) }
+    record(run, per_sitting: 70, layout: :large)
+  }
+
+  var references = 0
+  for number in 0..reopen().stone.tablet_count() {
+    var namings = List<(List<u8>, Date?)>(), latest = Map<List<u8>, Int>()
+    for line in leaf_entries(number) {
+      (date, castle) = (marks.read_date(line, 0), line[marks.date_width..].cut('\t').0)
+      if castle.is_empty() {
+        naming = marks.read_number(line, marks.date_width + 1, 2) else panic("it has a number")
+        expect latest[namings[naming].0] == naming
+        expect date is some(today) and namings[naming].1 is some(named_on) and named_on <= today
+        references += 1
+      } else {
+        latest[castle] = namings.size
+        namings.push((castle, date))
+      }
+    }
+  }
+
+  expect references > 0
+}
+
+test "a castle that's held is only named once on its leaf, even by a later run" {
+  for number in 0..3 {
+    record([event.Event { date: day(number), castle: "Dover", holder: "Odo" }], layout: :large)
+  }
+
+  expect leaf_entries(1).map(line => line.contains("Dover")) == [true, false, false]
 }

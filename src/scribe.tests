@@ -90,6 +90,22 @@ test "answers match a plain replay in a deep tree" {
   expect_replay_of(events, stride: 11)
 }
 
+test "answers match a plain replay if names are of any size, and some begin with others" (
+  seed: u8,
+  layout: stone.Layout,
+) {
+  var rng = random.new(seed)
+  events = List.filled_by(600, i => {
+    letter = ["!", "A", "B", "a", "z", "~", "é", "城"][rng.below(8)]
+    size = [1, 1, 2, 8, 16, 17, 20, 21, 85][rng.below(9)]
+    grant(i / 3, letter.repeat(size), "{i}".pad_end(255, 'h'))
+  })
+
+  record(events, per_sitting: 45, layout: layout)
+  expect height() >= 2
+  expect_replay_of(events, stride: 7)
+}
+
 test "answers match a plain replay on large tablets, over several runs" {
   events = history(1, 6000, castles: each(3, 400, 5000), name_size: each(12, 255))
   for run in events.chunks(2100) { record(run, per_sitting: 500, layout: :large) }

@@ -61,3 +61,11 @@ test "a tablet with some other heading is damaged" {
   stone.carve(0, inscription.encode(each("STONE3 and so on", "STONE2 and so on"), 0))
   expect read(edit stone, 0) fails Damaged { tablet: 0 }
 }
+
+test "the last mark is found, however much blank stone comes before it" {
+  var stone = open_to_carve("stone")
+  at = each(heading_end, 4095, 4096, 4096 + heading_end, window_size, 40_000, 65_535)
+  stone.carve(at, "m")
+  var found = read(edit stone, 0)
+  expect found.blank_from(stone, heading_end) == at + 1 and found.is_blank_from(stone, at + 1)
+}

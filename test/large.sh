@@ -67,3 +67,16 @@ for date in 1067-01-01 1075-01-01 1100-01-01 1200-01-01 1485-12-31; do
   replay events $date > expected
   "$PROGRAM" realm stone $date | cmp - expected
 done
+
+# A hundred grants that each faint on their leaf and then succeed waste one tablet each.
+rm stone
+"$PROGRAM" grant stone 1066-10-14 Dover Odo > acknowledged
+for castle in $(seq 100); do
+  code=0
+  "$PROGRAM" grant stone 1067-01-01 "$castle" Hugh --faint-after 40 2> fainted || code=$?
+  test "$code" = 3
+  "$PROGRAM" who stone 1067 Dover --count-reads 2> reads > answer
+  test "$(cat reads)" = 'read 3 tablets' || fail "after a faint: $(cat reads)"
+  "$PROGRAM" grant stone 1067-01-01 "$castle" Hugh > acknowledged
+done
+test "$(wc -c < stone)" = $((102 * 65536)) || fail 'a hundred faints: too much stone'
