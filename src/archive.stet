@@ -24,8 +24,6 @@ pub fn Archive.holding(edit self, castle: Str, date: Date) -> Holding? {
   loop {
     var search = Search(castle, day.of(date))
     level = node.scan(edit @stone, @register, link, date, edit sheet, (edit open, entries) => {
-      invariant search.until == day.of(date)
-
       open.search(entries, edit search)
     }).level
 

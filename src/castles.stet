@@ -62,14 +62,6 @@ pub inline fn key(text: [u8], at: Size, size: Size) -> Key {
   require at + 24 <= text.size
   claim if size <= 24 and at + size <= text.size { result.bytes()[..size] == text[at..at + size] }
 
-  proof if at + size <= text.size {
-    key_of_words(text[at..at + size], Key {
-      first: lines.word(text, at, size, 0),
-      second: lines.word(text, at, size, 1),
-      third: lines.word(text, at, size, 2),
-    })
-  }
-
   Key {
     first: lines.word(text, at, size, 0),
     second: lines.word(text, at, size, 1),
@@ -267,7 +259,6 @@ pub inline fn Castles.guess(self, hash: u32) -> CastleId {
 pub inline fn Cell.is_named(self, name: Key, size: u8) -> Bool {
   claim if result { @name_size == size and @name == name.bytes()[..short_name] }
 
-  proof key_matches(@name, name)
   (@name.load_le64(0) == name.first)
     & (@name.load_le64(8) == name.second)
     & (u64(@name.load_le32(16)) == name.third)
@@ -330,7 +321,6 @@ fn index(edit slots: [u32], hash: u32, id: CastleId, places: ProofOnly<List<Plac
   var at = hash & mask
   spec var has_gone_round = false
   while slots[at] != 0 {
-    invariant at <= mask
     invariant every slot in 0..slots.size {
       if has_gone_round or is_passed(hash & mask, at, slot) { slots[slot] != 0 }
     }
@@ -340,7 +330,6 @@ fn index(edit slots: [u32], hash: u32, id: CastleId, places: ProofOnly<List<Plac
     spec has_gone_round = has_gone_round or at == hash & mask
   }
 
-  proof slot_reads_back(hash, mask, id + 1)
   slots[at] = (hash & ~mask) | (id + 1)
   at
 }
@@ -348,7 +337,6 @@ fn index(edit slots: [u32], hash: u32, id: CastleId, places: ProofOnly<List<Plac
 pub inline fn Castles.prefix(self, id: CastleId) -> Prefix {
   claim id < @facts.size and result.is_of(@facts[id].castle)
 
-  proof if id < @facts.size { prefix_of_cell(@cells[id].name, @facts[id].castle) }
   Prefix { high: @cells[id].name.load_be64(0), low: @cells[id].name.load_be64(8) }
 }
 
@@ -446,14 +434,9 @@ pub inline fn Castles.write_entry(self, id: CastleId, edit entries: List<u8>) {
     out[date_width + 2] = marks.digit(cell.number >> 7)
   }
 
-  prove out[..date_width] == meaning.day_marks(cell.since)
-  prove if cell.number == unnamed { out[date_width..holder_at - 1] == @facts[id].castle }
-  spec head = out[..holder_at]
-  prove head + @facts[id].target + "\n" == @entry(id)
   end = holder_at + cell.holder_size
   out[holder_at..holder_at + short_holder].copy_from(cell.holder)
   out[end] = '\n'
-  prove out[..end + 1] == head + @facts[id].target + "\n"
   entries.truncate(start + end + 1)
 }
 

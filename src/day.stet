@@ -37,7 +37,6 @@ pub proof fn keeps_dates(one: Date, other: Date) {
   claim marks.is_number(of(one).le_bytes(), marks.days_until(one))  // It's the date's own marks.
 
   time.epoch_day_round_trip(one)
-  time.epoch_day_is_monotonic(one, other)
   numbers_keep_order(of(one), of(other))
 }
 

@@ -49,7 +49,6 @@ pub fn Entry.encode_onto(self, edit text: List<u8>) {
   claim text.size == old text.size + @carved_size()
   claim text == old text + meaning.naming(@fact())
 
-  proof day.keeps_dates(@date, @date)
   proof marks.is_written_one_way(marks.date(@date), marks.days_until(@date))
   proof marks.is_written_one_way(day.of(@date).le_bytes(), marks.days_until(@date))
   text.extend(marks.date(@date))

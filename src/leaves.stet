@@ -83,7 +83,6 @@ fn note(edit known: Castles, castle: [u8], holder: [u8], since: Day) -> CastleId
   }
 
   id = known.find(castle) else known.add(castle)
-  proof meaning.replaces_its_castle(known.facts, id, fact)
   known.set_holder(id, holder, since)
   id
 }
@@ -333,14 +332,10 @@ pub fn Leaves.retire(edit self, leaf: LeafId, edit register: Register) -> List<S
   copy_limit = @open[leaf].draft.copy_limit()
   if @open[leaf].draft.entries.size <= copy_limit { return copies }
 
-  spec filled = self
   members = @open[leaf].members.take()
   shares = entry.divide(@held_among(members), copy_limit)
   var start = 0
   for number, share in shares {
-    invariant @facts() == old @facts()
-      and 0 <= start <= members.size
-      and @open.size >= old @open.size
     invariant number < shares.size or start == members.size
     invariant number > 0 or @open[leaf].members.is_empty()
     invariant if old @are_all_placed() {
@@ -367,15 +362,7 @@ pub fn Leaves.retire(edit self, leaf: LeafId, edit register: Register) -> List<S
       copies.push(Successor { tablet: space.tablet, low })
     }
 
-    spec before = self
     @fill(copy_id, copy members[start..end])
-    prove members[start..] == members[start..end] + members[end..]
-    prove every id in 0..@castles.cells.size {
-      if number > 0 and before.is_in_a_copy(CastleId(id), leaf, old @open.size) {
-        @is_in_a_copy(CastleId(id), leaf, old @open.size)
-      }
-    }
-
     start = end
   }
 

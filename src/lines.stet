@@ -51,25 +51,16 @@ pub simd fn Ends.find(edit self, text: [u8], origin: Size = 0) {
   var places = @places.take(), count: Size = 0, high_bytes = 0, at: Size = 0
   @count = 0
   while at + 64 <= text.size {
-    invariant at <= text.size and at % 64 == 0 and count <= places.size and count <= at
     invariant are_ends(places[..count], text, origin, at)
     invariant high_bytes == high_bytes_in(text[..at])
 
-    spec earlier = places[..count]
     high_bytes += add_ends(text[at..at + 64], origin + at, edit places, edit count)
-    proof ends_join(earlier, places[earlier.size..count], text, text[at..at + 64], origin, at, 64)
-    prove places[..count] == earlier + places[earlier.size..count]
     at += 64
   }
 
   var last = [u8(0); 64]
   last[..text.size - at].copy_from(text[at..])
-  spec earlier = places[..count]
-  prove every k in text.size - at..64 { last[k] == 0 }
   high_bytes += add_ends(last, origin + at, edit places, edit count)
-  proof ends_join(earlier, places[earlier.size..count], text, last, origin, at, text.size - at)
-  prove places[..count] == earlier + places[earlier.size..count]
-  prove high_bytes_in(last[text.size - at..]) == 0
   prove last[..text.size - at] == text[at..]
   prove high_bytes_in(last) == high_bytes_in(text[at..])
 
@@ -206,15 +197,7 @@ pub proof fn prefixes_sort(one: Prefix, one_name: [u8], other: Prefix, other_nam
 
   big_endian_order(eight_of(one_name, 0), eight_of(other_name, 0))
   big_endian_order(eight_of(one_name, 8), eight_of(other_name, 8))
-  if one.high != other.high {
-    eights_sort(one_name, other_name, 0)
-  } else if one.low != other.low {
-    prove every k in 0..8 { byte_or_zero(one_name, k) == byte_or_zero(other_name, k) } by {
-      cases k
-    }
-
-    eights_sort(one_name, other_name, 8)
-  }
+  if one.high != other.high { eights_sort(one_name, other_name, 0) }
 }
 
 pub inline fn prefix(text: [u8], at: Size, size: Size) -> Prefix {

@@ -72,12 +72,7 @@ pub fn number(value: Size, width: Width) -> List<u8> {
   claim is_number(result, value) and result == digits_of(value, width)
 
   digits = List.filled_by(width, place => digit(value >> (7 * place)))
-  prove value_of(digits) == value by {
-    cases width
-    unfold value_of(digits) 8
-  }
 
-  proof is_written_one_way(digits, value)
   digits
 }
 
@@ -91,9 +86,7 @@ pub fn read_number(bytes: [u8], at: Size, width: Width) -> Size? {
 
   field = try bytes.slice(at, at + width)
   var value = 0
-  for place, mark in reverse field {
-    invariant is_number(field[place..], value)
-
+  for mark in reverse field {
     if mark < 128 { return none }
     value = value * 128 + (mark - 128)
   }
@@ -122,18 +115,6 @@ pub fn read_date(bytes: [u8], at: Size) -> Date? {
   claim every day: Date {
     (result == day)
       == (at + date_width <= bytes.size and is_number(bytes[at..at + date_width], days_until(day)))
-  }
-
-  prove every day: Date {
-    time.date_of_epoch_day(time.epoch_day(day)) == day and 0 <= days_until(day) <= 3_652_424
-  } by {
-    time.epoch_day_round_trip(day)
-  }
-
-  prove if read_number(bytes, at, date_width) is some(n) and n <= 3_652_424 {
-    days_until(time.date_of_epoch_day(n - 719_528)) == n
-  } by {
-    time.date_round_trip_from_day((read_number(bytes, at, date_width) else 0) - 719_528)
   }
 
   first_date.plus_days(try read_number(bytes, at, date_width))

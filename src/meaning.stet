@@ -1,5 +1,6 @@
 // What a node's entries mean, said slowly and plainly. Nothing here runs. The fast code that writes
-// and reads entries has claims in these terms, and shares no code with them.
+// and reads entries has claims in these terms. All that they share with it is Day, which has its
+// own.
 import time
 import ./day
 import ./marks { date_width }
@@ -169,7 +170,6 @@ pub proof fn search_goes_on(
 
   if other.size > 0 {
     search_goes_on(start, one, other[..other.size - 1], castle, until, is_leaf)
-    prove (one + other)[..one.size + other.size - 1] == one + other[..other.size - 1]
   }
 }
 
@@ -243,7 +243,6 @@ pub proof fn bringing_up_goes_on(start: [Fact], one: [Noted], other: [Noted], un
 
   if other.size > 0 {
     bringing_up_goes_on(start, one, other[..other.size - 1], until)
-    prove (one + other)[..one.size + other.size - 1] == one + other[..other.size - 1]
   }
 }
 
@@ -263,9 +262,7 @@ pub proof fn standing_is_a_replay(entries: [Noted], until: Int, castle: [u8]) {
   }
 
   facts_keep_up(entries, castle, until)
-  spec found = searched(Progress {}, entries, castle, until, true)
   leaf_search_keeps_up(entries, castle, until)
-  prove found.best is none or stands(facts, found.number)
 }
 
 // A castle's line in a listing of the realm.
@@ -321,9 +318,7 @@ pub proof fn naming_reads_back(earlier: [u8], fact: Fact, is_leaf: Bool) {
   spec line = day_marks(fact.day) + fact.castle + "\t" + fact.target
   day_reads_back(u32(fact.day), fact.castle + "\t" + fact.target)
   one_more_line(earlier, line)
-  prove earlier + naming(fact) == earlier + line + "\n"
   prove line[date_width..].find_or_end('\t') == fact.castle.size
-  prove entry_in(line, is_leaf) == found
 }
 
 pub proof fn reference_reads_back(earlier: [u8], fact: Fact, number: u16) {
@@ -338,10 +333,7 @@ pub proof fn reference_reads_back(earlier: [u8], fact: Fact, number: u16) {
   spec line = day_marks(fact.day) + "\t" + digits + fact.target
   day_reads_back(u32(fact.day), "\t" + digits + fact.target)
   one_more_line(earlier, line)
-  prove earlier + reference(fact, number) == earlier + line + "\n"
-  prove marks.value_of(digits) == number by { unfold marks.value_of(digits) 3 }
-  prove line[date_width..][1..3] == digits
-  prove entry_in(line, true) == found
+  prove marks.value_of(digits) == number
 }
 
 // The plain replay of one event, on a list that has a fact for each castle.

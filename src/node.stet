@@ -37,7 +37,6 @@ pub fn text(stamp: Size, entries: [u8]) -> List<u8> {
   claim marks.read_number(result, 0, count_width) == stamp and result[count_width..] == entries
 
   digits = marks.number(stamp, count_width)
-  prove (digits + entries)[..count_width] == digits
   concat([digits, entries])
 }
 

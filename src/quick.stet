@@ -70,7 +70,6 @@ pub simd fn parse(text: [u8], ends: [u16], edit parsed: [Line]) {
       (year_and_month, day_of_month) = (line.load_le64(0), line.load_le16(8))
       today = if Date.parse(line[..date_size]) is some(date) { day.of(date) } else { 0 }
       spec day_text = line[..date_size]
-      proof if Date.parse(line[..date_size]) is some(date) { is_its_date(date) }
     }
 
     proof if today != 0 { same_date(line, day_text) }
@@ -112,16 +111,8 @@ inline fn parse_fields(line: [u8], size: Int, start: Size, today: Day) -> Line {
   high = masks.bitmask_x64(k => names[k] >= 128)
   if high & inside != 0 and names[..names_size].utf8() is none { return Line {} }
 
-  proof verbs(line)
   proof checks_names(names, names_size, tabs, spaces, controls, high, is_grant)
-  prove names[..castle_size] == line[names_at..names_at + castle_size]
-  prove if is_grant {
-    names[castle_size + 1..names_size] == line[size - holder_size..size] and holder_size > 0
-  } else {
-    holder_size == 0
-  }
 
-  prove line[..size] == line[..date_size] + line[date_size..names_at] + names[..names_size]
   prove event.says(
     line[..size],
     day.date_of(today),

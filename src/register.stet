@@ -45,8 +45,6 @@ fn Seal.encode(self) -> List<u8> {
   prove marks.is_number(text[1..6], @summary.tablets)
   prove marks.is_number(text[6..11], @summary.root else 0)
   prove marks.is_number(text[11..17], @summary.events)
-  prove marks.is_number(text[17..21], marks.days_until(@summary.last_date))
-  prove marks.is_number(text[21..25], marks.days_until(@summary.mended_on))
   prove marks.read_date(text, 17) == @summary.last_date
     and marks.read_date(text, 21) == @summary.mended_on
   prove tablet.read_tablet_number(text, 1) == @summary.tablets

@@ -89,9 +89,7 @@ fn Sheet.append(edit self, entries: [u8]) -> Size {
   @size += entries.size
   @text.grow_to(@size + lines.padding, 0)
   @text[start..@size].copy_from(entries)
-  prove @text[..@size] == before + entries
   proof splits(before, entries, @ends.all())
-  proof rows_stay(@rows, before, entries)
   start
 }
 
@@ -110,7 +108,6 @@ inline fn entry_at(text: [u8], at: Size, newline: u16, is_leaf: Bool, named: Siz
   end = Int(newline)
   head = text.load_le64(at)
   carved = u32.wrap(head)
-  proof head_bytes(text, at)
   if carved > day.last { fail Malformed {} }
 
   castle_at = at + date_width
@@ -119,7 +116,6 @@ inline fn entry_at(text: [u8], at: Size, newline: u16, is_leaf: Bool, named: Siz
     if number >= named { fail Malformed {} }
 
     target = Span { at: u16(castle_at + 1 + reference_width), end: newline }
-    proof reads_reference(text, at, newline)
     return :refers(Reference { day: carved, target, number })
   }
 
@@ -128,7 +124,6 @@ inline fn entry_at(text: [u8], at: Size, newline: u16, is_leaf: Bool, named: Siz
   is_whole = if is_leaf { tab > castle_at } else { is_tablet_number(text, tab + 1) }
   if tab == end or not is_whole { fail Malformed {} }
 
-  proof reads_naming(text, at, tab, newline, is_leaf)
   :names(Row {
     prefix: lines.prefix(text, castle_at, tab - castle_at),
     day: carved,
@@ -143,7 +138,6 @@ inline fn is_tablet_number(text: [u8], at: Size) -> Bool {
   claim never panics
   claim result == every k in at..at + number_width { text[k] >= 128 }
 
-  proof head_bytes(text, at)
   text.load_le64(at) & 0x80_8080_8080 == 0x80_8080_8080
 }
 
@@ -182,7 +176,6 @@ fn Sheet.check_each_name(self, start: Size, texts: ProofOnly<List<List<u8>>>) {
       has_names_in_utf8(meaning.entry_in(done, @is_leaf), @is_leaf)
     }
 
-    prove @text[at..newline] == texts[line]
     is_utf8 = match entry_at(@text, at, newline, @is_leaf, u16.max_value()) {
       :names(row) => @is_text(row.castle) and (not @is_leaf or @is_text(row.target))
       :refers(reference) => @is_text(reference.target)
@@ -502,8 +495,6 @@ pub fn Sheet.current(self) -> List<Row> {
   var current = List<Row>(), next: Size = 0
   current.reserve(copied + later.size)
   for place, added in later {
-    invariant @is_merged(current, copied, next, later, place)
-
     while next < copied and @is_before(rows[next], added) {
       invariant @is_merged(current, copied, next, later, place)
 
@@ -524,7 +515,6 @@ pub fn Sheet.current(self) -> List<Row> {
     if rows[number].target.size() > 0 { current.push(rows[number]) }
   }
 
-  proof @merge_ends(current, copied, later)
   current
 }
 
@@ -538,8 +528,6 @@ inline fn Sheet.count_in_order(self) -> Size {
   while count < rows.size
       and rows[count].day != not_yet
       and (count == 0 or @is_before(rows[count - 1], rows[count])) {
-    invariant @starts_in_order(count)
-
     count += 1
   }
 
@@ -564,12 +552,10 @@ fn Sheet.latest_from(self, first: Size) -> List<Row> {
   }
 
   prove every row in order { is_row(row, @text[..@size]) }
-  spec unsorted = order
   prove every a in order {
     every b in order { @is_before(a, b) == @name(a).less(@name(b)) }
   }
 
-  prove is_strict_weak_order(unsorted, (one, other) => @is_before(one, other))
   order.sort_with((one, other) => @is_before(one, other))
   spec sorted = order
   prove every row in sorted { is_row(row, @text[..@size]) }
@@ -580,14 +566,9 @@ fn Sheet.latest_from(self, first: Size) -> List<Row> {
   prove @are_all_from(sorted, first, @rows.size)
   prove @is_stably_sorted(sorted)
   for i in 0..order.size {
-    invariant order.size == sorted.size and 0 <= kept <= i
-    invariant every j in i..order.size { order[j] == sorted[j] }
     invariant @are_last_of_runs(order[..kept], sorted, i)
 
-    spec before = order[..kept]
-    proof @keeps_last(before, sorted, i)
     order[kept] = order[i]
-    prove order[..kept] == before and order[..kept + 1] == before + [sorted[i]]
     kept += Int(i + 1 == order.size or @is_before(order[i], order[i + 1]))
   }
 
@@ -634,14 +615,9 @@ pub simd fn Listing.add(edit self, sheet: Sheet) {
   edit out = @bytes[..]
   for place, row in current {
     invariant at == @size + current[..place].sum(done => done.line_size())
-    invariant at + current[place..].sum(left => left.line_size()) + lines.padding <= out.size
-    invariant out[..at] == old @lines() + sheet.listed(current[..place])
 
-    spec before = out[..at]
-    prove current[place..] == [row] + current[place + 1..]
     prove current[place + 1..].sum(left => left.line_size()) >= 0
     print(row, sheet.text, edit out[at..], proof_only(sheet.size))
-    prove out[..at + row.line_size()] == before + meaning.listed(row.fact(sheet.text[..sheet.size]))
     at += row.line_size()
   }
 
@@ -669,14 +645,8 @@ inline fn print(row: Row, text: [u8], edit out: [u8], size: ProofOnly<Size>) {
     out[castle_size..date_at - 1].copy_from(text[holder_at..holder_at + holder_size])
   }
 
-  prove out[..castle_size] == row.castle.of(text[..size]) + "\t"
-  prove out[castle_size..date_at - 1] == row.target.of(text[..size])
   out[date_at - 1] = '\t'
-  spec names = out[..date_at]
-  prove names == row.castle.of(text[..size]) + "\t" + row.target.of(text[..size]) + "\t"
   day.print(row.day, edit out[date_at..date_at + day.line_size + 1])
-  prove out[date_at..date_at + day.line_size] == time.date_text(day.date_of(row.day)) + "\n"
-  prove out[..row.line_size()] == names + out[date_at..date_at + day.line_size]
 }
 
 pub fn Listing.into_bytes(take self) -> List<u8> {

@@ -72,6 +72,7 @@ fn is_uncarved(file: io.File, position: Size, size: Size) -> Bool {
 
   var bytes = [marks.blank; 8192]
   for done in 0..size by bytes.size {
+    // The pieces so far were blank, and left no gap.
     invariant every contents: List<u8> {
       if io.holds(file.name, contents) {
         has_no_marks(contents, position, position + min(done, size))
@@ -79,11 +80,6 @@ fn is_uncarved(file: io.File, position: Size, size: Size) -> Bool {
     }
 
     count = file.read_at(position + done, edit bytes[..min(size - done, bytes.size)])
-    prove every contents: List<u8> {
-      if io.holds(file.name, contents) {
-        count == min(size - done, bytes.size) or position + done + count >= contents.size
-      }
-    }
 
     prove every contents: List<u8> {
       if io.holds(file.name, contents) {

@@ -59,50 +59,6 @@ proof fn slot_reads_back(hash: u32, mask: u32, entry: u32) {
   claim slot != 0 and (slot ^ hash) & ~mask == 0 and slot & mask == entry by bits
 }
 
-proof fn key_matches(name: [u8; short_name], key: Key) {
-  claim if name.load_le64(0) == key.first
-      and name.load_le64(8) == key.second
-      and u64(name.load_le32(16)) == key.third {
-    name == key.bytes()[..short_name]
-  }
-
-  if name.load_le64(0) == key.first
-      and name.load_le64(8) == key.second
-      and u64(name.load_le32(16)) == key.third {
-    word_bytes(name, 0)
-    word_bytes(name, 8)
-    prove key.third.le_bytes()[..4] == name[16..]
-  }
-}
-
-proof fn word_bytes(text: [u8], at: Size) {
-  require at + 8 <= text.size
-  claim text.load_le64(at).le_bytes() == text[at..at + 8]
-}
-
-proof fn key_of_words(name: [u8], key: Key) {
-  require key.first == lines.eight_of(name, 0).load_le64(0),
-    key.second == lines.eight_of(name, 8).load_le64(0)
-  require key.third == lines.eight_of(name, 16).load_le64(0)
-  claim name.size > 24 or key.bytes()[..name.size] == name
-
-  word_bytes(lines.eight_of(name, 0), 0)
-  word_bytes(lines.eight_of(name, 8), 0)
-  word_bytes(lines.eight_of(name, 16), 0)
-  prove key.bytes() == lines.eight_of(name, 0) + lines.eight_of(name, 8) + lines.eight_of(name, 16)
-  prove every at in 0..24 { key.bytes()[at] == lines.byte_or_zero(name, at) } by { cases at }
-}
-
-proof fn prefix_of_cell(start: [u8; short_name], name: [u8]) {
-  require every at in 0..short_name { start[at] == lines.byte_or_zero(name, at) }
-  claim Prefix { high: start.load_be64(0), low: start.load_be64(8) }.is_of(name)
-
-  prove start[..8] == lines.eight_of(name, 0) and start[8..16] == lines.eight_of(name, 8)
-
-  loads_64(start, 0)
-  loads_64(start, 8)
-}
-
 spec fn Castles.is_pair(self, pair: (Prefix, CastleId)) -> Bool {
   pair.1 < @facts.size and pair.0.is_of(@name_of(pair.1))
 }
@@ -145,16 +101,11 @@ proof fn Castles.moves_old(
   spec next = ids.with_item_at(kept + left - 1, ids[kept - 1])
   claim @is_merging(next, given, sorted, kept - 1, added, left)
 
-  prove ids[kept - 1] == given[kept - 1]
   prove next[kept + left - 1..] == [given[kept - 1]] + ids[kept + left..]
-  prove given[..kept] == given[..kept - 1] + [given[kept - 1]]
   prove is_permutation(
     given[..kept - 1] + added[..left] + next[kept + left - 1..],
     given[..kept] + added[..left] + ids[kept + left..],
   )
-  prove kept == 1
-    or not @is_in_order(given[..sorted])
-    or not @name_of(given[kept - 1]).less(@name_of(given[kept - 2]))
 }
 
 proof fn Castles.moves_new(
@@ -172,11 +123,8 @@ proof fn Castles.moves_new(
   spec next = ids.with_item_at(kept + left - 1, added[left - 1])
   claim @is_merging(next, given, sorted, kept, added, left - 1)
 
-  prove kept == 0 or ids[kept - 1] == given[kept - 1]
-  prove next[kept + left - 1..] == [added[left - 1]] + ids[kept + left..]
   prove given[..kept] + added[..left - 1] + next[kept + left - 1..]
     == given[..kept] + added[..left] + ids[kept + left..]
-  prove left == 1 or not @name_of(added[left - 1]).less(@name_of(added[left - 2]))
 }
 
 proof fn Castles.merge_ends(
@@ -190,12 +138,4 @@ proof fn Castles.merge_ends(
   require @is_merging(ids, given, sorted, kept, added, 0)
   claim is_permutation(ids, given)
   claim if @is_in_order(given[..sorted]) { @is_in_order(ids) }
-
-  prove ids == given[..kept] + added[..0] + ids[kept..]
-
-  if @is_in_order(given[..sorted]) {
-    prove every i in 0..kept {
-      ids[i] == given[i] and not @name_of(given[kept - 1]).less(@name_of(given[i]))
-    }
-  }
 }

@@ -43,18 +43,6 @@ spec fn Sheet.are_last_of_runs(self, kept: [Row], sorted: [Row], done: Int) -> B
     }
 }
 
-proof fn Sheet.keeps_last(self, kept: [Row], sorted: [Row], done: Int) {
-  require @is_stably_sorted(sorted), @are_last_of_runs(kept, sorted, done), done < sorted.size
-  claim @are_last_of_runs(
-    if @ends_run(sorted, done) { kept + [sorted[done]] } else { kept },
-    sorted,
-    done + 1,
-  )
-
-  prove @ends_run(sorted, done) or @name(sorted[done]) == @name(sorted[done + 1])
-  prove (kept + [sorted[done]])[kept.size] == sorted[done]
-}
-
 spec fn Sheet.are_latest(self, later: [Row], first: Int) -> Bool {
   0 <= first
     and @is_in_order(later)
@@ -76,27 +64,10 @@ proof fn Sheet.facts_match(self) {
   }
 }
 
-proof fn Sheet.last_of_run_stands(self, sorted: [Row], first: Int, at: Int) {
-  require @is_stably_sorted(sorted), @are_all_from(sorted, first, @rows.size), @ends_run(sorted, at)
-  claim meaning.stands(@facts(), sorted[at].number)
-
-  @facts_match()
-  prove every j in at + 1..sorted.size { @name(sorted[at]).less(@name(sorted[j])) }
-  prove every row in sorted {
-    @name(row) != @name(sorted[at]) or row.number <= sorted[at].number
-  }
-}
-
 proof fn Sheet.last_of_runs_are_latest(self, kept: [Row], sorted: [Row], first: Int) {
   require @is_stably_sorted(sorted), @are_all_from(sorted, first, @rows.size)
   require @are_last_of_runs(kept, sorted, sorted.size)
   claim @are_latest(kept, first)
-
-  prove every at in 0..sorted.size {
-    if @ends_run(sorted, at) { meaning.stands(@facts(), sorted[at].number) }
-  } by {
-    @last_of_run_stands(sorted, first, at)
-  }
 }
 
 // The copied rows before `next`, and the later ones before `place`, have been merged.
@@ -132,9 +103,6 @@ proof fn Sheet.merges_copy(self, current: [Row], copied: Int, next: Int, later: 
   claim @is_merged(with_held(current, @rows[next]), copied, next + 1, later, place)
 
   @facts_match()
-  prove every at in 0..later.size { @name(later[at]) != @name(@rows[next]) }
-  prove meaning.stands(@facts(), next)
-  prove @is_held(next) == (@rows[next].target.size() > 0)
 }
 
 proof fn Sheet.merges_added(
@@ -158,25 +126,4 @@ proof fn Sheet.merges_added(
     later,
     place + 1,
   )
-
-  @facts_match()
-  prove @is_held(later[place].number) == (later[place].target.size() > 0)
-  prove not is_superseded or @name(later[place]) == @name(@rows[next])
-  prove not is_superseded or not @is_held(next)
-}
-
-proof fn Sheet.merge_ends(self, current: [Row], copied: Int, later: [Row]) {
-  require @are_latest(later, copied), @is_merged(current, copied, copied, later, later.size)
-  claim every number in 0..@rows.size {
-    if @is_held(number) { current.has(@rows[number]) }
-  }
-
-  @facts_match()
-  prove every number in copied..@rows.size {
-    if @is_held(number) { current.has(@rows[number]) }
-  } by {
-    if later.find_where(row => @name(row) == @name(@rows[number])) is some(at) {
-      prove later[at].number == number
-    }
-  }
 }

@@ -10,12 +10,6 @@ proof fn has_a_date(day: Day) {
   claim number_of(day) <= 3_652_424
   claim marks.days_until(time.date_of_epoch_day(number_of(day) - 719_528)) == number_of(day)
   claim of(time.date_of_epoch_day(number_of(day) - 719_528)) == day
-
-  numbers_keep_order(last, day)
-  time.date_round_trip_from_day(number_of(day) - 719_528)
-  spec again = of(time.date_of_epoch_day(number_of(day) - 719_528))
-  numbers_keep_order(again, day)
-  numbers_keep_order(day, again)
 }
 
 spec fn days_since_march(month: Int, day: Int) -> Int {
@@ -79,12 +73,10 @@ proof fn tables_are_right(date: Date) {
   claim digit_pairs[date.year % 100] == pair(date.year % 100)
   claim months_and_days[days_since_march(date.month, date.day)] == ending(date.month, date.day)
 
-  prove every n in 0..100 { digit_pairs[n] == pair(n) } by { cases n }
+  prove every n in 0..100 { digit_pairs[n] == pair(n) }
   prove every month in 1..13 {
     every day in 1..time.month_length(2004, month) + 1 {
       months_and_days[days_since_march(month, day)] == ending(month, day)
     }
-  } by {
-    cases month
   }
 }

@@ -3,21 +3,6 @@ part of meaning
 pub proof fn one_more_line(text: [u8], line: [u8]) {
   require text.size == 0 or text[text.size - 1] == '\n', not line.has('\n')
   claim lines_of(text + line + "\n") == lines_of(text) + [line]
-
-  spec whole = text + line + "\n"
-  prove whole[..whole.size - 1] == text + line
-  prove (text + line).find_last('\n') == if text.size == 0 { none } else { some(text.size - 1) }
-  prove whole[..text.size] == text and whole[text.size..whole.size - 1] == line
-}
-
-proof fn one_more_naming(entries: [Noted]) {
-  require entries.size > 0
-
-  spec (earlier, last) = (entries[..entries.size - 1], entries[entries.size - 1])
-  claim namings(entries)
-    == if last.refers_to is none { namings(earlier) + [last] } else { namings(earlier) }
-
-  prove entries == earlier + [last]
 }
 
 proof fn leaf_search_keeps_up(entries: [Noted], castle: [u8], until: Int) {
@@ -36,7 +21,6 @@ proof fn leaf_search_keeps_up(entries: [Noted], castle: [u8], until: Int) {
 
   if entries.size > 0 {
     leaf_search_keeps_up(entries[..entries.size - 1], castle, until)
-    one_more_naming(entries)
   }
 }
 
@@ -57,15 +41,12 @@ proof fn facts_keep_up(entries: [Noted], castle: [u8], until: Int) {
   if entries.size > 0 {
     facts_keep_up(entries[..entries.size - 1], castle, until)
     leaf_search_keeps_up(entries[..entries.size - 1], castle, until)
-    one_more_naming(entries)
   }
 }
 
 proof fn day_reads_back(carved: u32, rest: [u8]) {
   require day.is_day(carved)
   claim (day_marks(carved) + rest).load_le32(0) == carved and not day_marks(carved).has('\n')
-
-  prove every at in 0..4 { day_marks(carved)[at] >= 128 } by { cases at }
 }
 
 pub proof fn replaces_its_castle(facts: [Fact], at: Int, fact: Fact) {

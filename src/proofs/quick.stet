@@ -4,19 +4,10 @@ spec fn is_dated(text: [u8], today: Day) -> Bool {
   text.size == date_size and day.is_day(today) and text == time.date_text(day.date_of(today))
 }
 
-proof fn is_its_date(date: Date) {
-  claim day.date_of(day.of(date)) == date
-
-  time.epoch_day_round_trip(date)
-}
-
 proof fn same_date(line: [u8], date: [u8]) {
   require line.size >= date_size, date.size == date_size
   require line.load_le64(0) == date.load_le64(0), line.load_le16(8) == date.load_le16(8)
   claim line[..date_size] == date
-
-  loads_same(line, 0, date, 0)
-  prove line[8] == date[8] and line[9] == date[9]
 }
 
 // `line` is at `start` in its text.
@@ -45,41 +36,6 @@ proof fn moves_into_text(parsed: Line, text: [u8], ends: [u16], index: Int, size
   claim parsed.castle_size == 0
     or newline > text.size
     or parsed.is_right_for(line_at(text, ends, index), text)
-
-  if parsed.castle_size > 0 {
-    prove line_at(text, ends, index) == text[start..start + lines.padding][..size]
-    prove parsed.fact(text).target
-      == text[start..start + lines.padding][size - parsed.holder_size..size]
-  }
-}
-
-proof fn verbs(line: [u8]) {
-  require line.size == lines.padding
-  claim if line.load_le64(date_size) <<% 8 == grant <<% 8 { line[10..17] == "\tgrant\t" }
-  claim if line[date_size] == '\t' and line.load_le64(date_size + 1) == forfeit {
-    line[10..19] == "\tforfeit\t"
-  }
-
-  prove if line.load_le64(date_size) <<% 8 == grant <<% 8 {
-    line[10] == '\t'
-      and line[11] == 'g'
-      and line[12] == 'r'
-      and line[13] == 'a'
-      and line[14] == 'n'
-      and line[15] == 't'
-      and line[16] == '\t'
-  }
-
-  prove if line.load_le64(date_size + 1) == forfeit {
-    line[11] == 'f'
-      and line[12] == 'o'
-      and line[13] == 'r'
-      and line[14] == 'f'
-      and line[15] == 'e'
-      and line[16] == 'i'
-      and line[17] == 't'
-      and line[18] == '\t'
-  }
 }
 
 spec fn inside_of(size: Int) -> u64 {
@@ -121,16 +77,11 @@ proof fn checks_names(
 
   prove is_grant == (tabs.trailing_zeros() < 64)
   prove is_grant == (tab < size)
-  prove every k in 0..size { has_bit(controls, k) == has_bit(tabs, k) }
   prove not has_bit(spaces, 0)
     and not has_bit(tabs, 0)
     and not has_bit(spaces, size - 1)
     and not has_bit(tabs, size - 1)
-  prove not is_grant or (not has_bit(spaces, tab - 1) and not has_bit(spaces, tab + 1))
-  if high & inside_of(size) == 0 {
-    prove every k in 0..size { not has_bit(high, k) }
-    utf8_ascii(names[..size])
-  }
+  if high & inside_of(size) == 0 { utf8_ascii(names[..size]) }
 
   if is_grant {
     prove names[tab] == '\t'

@@ -21,8 +21,6 @@ spec fn are_rows(rows: [Row], text: [u8]) -> Bool {
 proof fn rows_stay(rows: [Row], text: [u8], more: [u8]) {
   require are_rows(rows, text)
   claim are_rows(rows, text + more) and facts_of(rows, text + more) == facts_of(rows, text)
-
-  prove every row in rows { row.fact(text + more) == row.fact(text) }
 }
 
 // From `start` on, the text has these lines, which end at `ends`.
@@ -49,12 +47,6 @@ proof fn splits(before: [u8], entries: [u8], ends: [u16]) {
   claim lines.high_bytes_in(entries) == high_bytes_of(meaning.lines_of(entries))
 
   splits_up_to(entries, before.size, ends, ends.size)
-  prove lines.line_start(ends, ends.size, before.size) == before.size + entries.size
-  prove entries[..entries.size] == entries
-  prove every line in 0..ends.size {
-    (before + entries)[lines.line_start(ends, line, before.size)..ends[line]]
-      == entries[lines.line_start(ends, line, before.size) - before.size..ends[line] - before.size]
-  }
 }
 
 proof fn splits_up_to(entries: [u8], origin: Int, ends: [u16], count: Int) {
@@ -74,28 +66,8 @@ proof fn splits_up_to(entries: [u8], origin: Int, ends: [u16], count: Int) {
     splits_up_to(entries, origin, ends, count - 1)
     spec start = lines.line_start(ends, count - 1, origin) - origin
     spec last = entries[start..ends[count - 1] - origin]
-    meaning.one_more_line(entries[..start], last)
     prove done == entries[..start] + last + "\n"
   }
-}
-
-// What the masks that are applied to eight bytes say about each of them.
-proof fn head_bytes(text: [u8], at: Size) {
-  require at + 8 <= text.size
-
-  spec head = text.load_le64(at)
-  claim u32.wrap(head) == text.load_le32(at)
-  claim (u32.wrap(head) & 0x8080_8080 == 0x8080_8080)
-    == (text[at] >= 128 and text[at + 1] >= 128 and text[at + 2] >= 128 and text[at + 3] >= 128)
-  claim (head & 0x80_8080_8080 == 0x80_8080_8080)
-    == (u32.wrap(head) & 0x8080_8080 == 0x8080_8080 and text[at + 4] >= 128)
-  claim (head & reference_mask == reference_bits)
-    == (u32.wrap(head) & 0x8080_8080 == 0x8080_8080
-      and text[at + 4] == '\t'
-      and text[at + 5] >= 128
-      and text[at + 6] >= 128)
-  claim ((head >> 40) & 0x7f) | ((head >> 41) & 0x3f80)
-    == text[at + 5] % 128 + 128 * (text[at + 6] % 128)
 }
 
 // The entry is what the end of the text says, from `at` on.
@@ -119,46 +91,6 @@ spec fn is_read_as(entry: Carving, text: [u8], at: Int, is_leaf: Bool, named: In
         refers_to: Int(reference.number),
       }
   }
-}
-
-proof fn reads_reference(text: [u8], at: Size, end: Size) {
-  require at + 7 <= end <= text.size, text[at + 4] == '\t', text[at + 5] >= 128, text[at + 6] >= 128
-  claim meaning.entry_in(text[at..end], true) == Noted {
-    day: text.load_le32(at),
-    castle: [],
-    target: text[at + 7..end],
-    refers_to: text[at + 5] % 128 + 128 * (text[at + 6] % 128),
-  }
-
-  claim if day.is_day(text.load_le32(at)) { is_well_formed(text[at..end], true) }
-
-  prove marks.value_of(text[at + 5..at + 7]) == text[at + 5] % 128 + 128 * (text[at + 6] % 128) by {
-    unfold marks.value_of(text[at + 5..at + 7]) 3
-  }
-
-  prove text[at..end][4..][1..3] == text[at + 5..at + 7]
-}
-
-proof fn reads_naming(text: [u8], at: Size, tab: Size, end: Size, is_leaf: Bool) {
-  require at + 4 <= tab < end <= text.size,
-    text[tab] == '\t',
-    every k in at + 4..tab { text[k] != '\t' }
-  require if is_leaf {
-    tab > at + 4
-  } else {
-    tab + 6 <= end and every k in tab + 1..tab + 6 { text[k] >= 128 }
-  }
-
-  claim meaning.entry_in(text[at..end], is_leaf) == Noted {
-    day: text.load_le32(at),
-    castle: text[at + 4..tab],
-    target: text[tab + 1..end],
-    refers_to: none,
-  }
-
-  claim if day.is_day(text.load_le32(at)) { is_well_formed(text[at..end], is_leaf) }
-
-  prove text[at..end][4..].find_or_end('\t') == tab - at - 4
 }
 
 spec fn namings_in(texts: [List<u8>], is_leaf: Bool) -> Int {
@@ -185,7 +117,6 @@ proof fn only_digits_are_high(texts: [List<u8>], is_leaf: Bool) {
   if texts.last() is some(last) {
     only_digits_are_high(texts[..texts.size - 1], is_leaf)
     only_digits_are_high_in(last, is_leaf)
-    prove texts == texts[..texts.size - 1] + [last]
   }
 }
 
@@ -198,22 +129,17 @@ proof fn only_digits_are_high_in(line: [u8], is_leaf: Bool) {
   claim lines.high_bytes_in(line) >= digits
   claim if lines.high_bytes_in(line) == digits { has_names_in_utf8(entry, is_leaf) }
 
-  prove line[0] >= 128 and line[1] >= 128 and line[2] >= 128 and line[3] >= 128
   prove lines.high_bytes_in(line[..4]) == 4
   if entry.refers_to is none {
-    prove line == line[..4] + entry.castle + "\t" + entry.target
     prove is_leaf or lines.high_bytes_in(entry.target[..5]) == 5
     prove is_leaf or lines.high_bytes_in(entry.target) >= 5
     prove lines.high_bytes_in(line)
       == 4 + lines.high_bytes_in(entry.castle) + lines.high_bytes_in(entry.target)
   } else {
     prove line == line[..4] + "\t" + line[5..7] + entry.target
-    prove lines.high_bytes_in(line[5..7]) == 2
-    prove lines.high_bytes_in(line) == 6 + lines.high_bytes_in(entry.target)
   }
 
   if lines.high_bytes_in(entry.castle) == 0 { utf8_ascii(entry.castle) }
-  if lines.high_bytes_in(entry.target) == 0 { utf8_ascii(entry.target) }
 }
 
 spec fn stands_for(entry: Carving, text: [u8], noted: Noted) -> Bool {
