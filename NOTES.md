@@ -12,6 +12,10 @@
   so even one event takes 128 KB, and a faint wastes 64 KB for each node that it touched. The next
   sitting has to copy those nodes, so a mason who always faints before finishing that gets nowhere,
   and wastes more stone each time.
+- **Do faints count as history?** Rules 5 and 6 only hold if they do. A hundred grants that each faint
+  on their leaf take 6.7 MB. A mason who faints within 53 bytes a hundred times in a row, while a fresh
+  tablet is needed, makes a lookup read a hundred more tablets until a sitting is opened. Avoiding
+  either would take a new layout on the stone.
 
 ## Rules that must always hold
 1. Nothing that's carved is ever carved over.

@@ -63,33 +63,72 @@ be used, 3 for a faint, and 4 for damaged stone.
   tablet called a register. Every tablet names the register in use when it was cut, so the latest
   root is found by reading the last tablet and that register (src/register.stet).
 - **After a faint,** readers ignore the unsealed inscriptions. The next sitting retires the nodes that
-  have them, just as if they were full, which hides them for good (`Scribe.mend`).
+  have them, just as if they were full, which hides them for good (`Scribe.mend`). So a grant that
+  faints on its leaf wastes that tablet, and a hundred of those take 6.7 MB.
 
 src/main.counts tells the compiler which branches are usual, and saves about 3%. After rewriting
 the busiest code, take it again with `stet build --profile` on some loads, lookups and listings.
 
 ## What's proved
-- The program only ever grows the file, or writes where it has just looked for marks and found none.
-  So the rule that nothing is carved over is checked on every write.
+The proofs are about one node, or one writer's memory, at a time. src/meaning.stet says plainly what
+a node's entries mean, and the longer lemmas are in src/proofs/.
+
+**Carving**
+- The program only ever grows the file, or writes where it has just read the file and found no marks.
+  So the rule that nothing is carved over is checked on every write, and that check is proved to
+  cover every byte. It relies on nothing else writing in between, which the file's lock sees to.
 - Whichever of an inscription's bytes were carved, it reads back as exactly its text if they all
-  were, and as unfinished otherwise. Decoding an inscription can't crash on any bytes.
+  were, and as unfinished otherwise.
 - A sitting carves its nodes between its two seals. The file is synced after the opening seal, before
   the closing one and after it, and only then are the events acknowledged.
+- Numbers, dates, headings, seals and stamps read back as they were written. So do entries, if their
+  names have no tab or newline, and references, if their number fits its two digits.
+- Dates as they're carved are in the calendar's order, and each prints as the right date.
+
+**Questions**
+- Reading a node for a listing or a writer can't crash, whatever its tablet holds. Nor can searching
+  its entries, or listing them. Entries are only accepted if they have a real date and names in UTF-8.
+- The search of a leaf finds the castle's last entry up to the date, as a plain replay of that node
+  does. The search of a branch finds that entry for the nearest castle at or before it.
+- A node's listing has just the castles that this replay leaves held, once each and in order, and each
+  line has the right castle, holder and date.
+- Those two take it as given that a leaf's reference is to its castle's latest naming, and isn't dated
+  before it. That the writer keeps to this is only tested.
+- A lookup never gives a holder from after its date, and no later entry is read into a listing.
+
+**Recording**
+- Any line that the vector parser accepts, the plain parser accepts with the same fields. The plain
+  parser accepts just the lines that are described above.
+- The table of castles finds a castle just if it's there, and keeps its name, holder and date.
+- Recording an event, or a run of a load's lines, changes who holds what as a plain replay does. Each
+  event that fits adds one entry to one leaf. A run never takes an event that's out of order, or the
+  forfeit of a castle that nobody holds.
+- When a leaf is retired, each castle that's held there is in one of the copies, with its holder and
+  date. That rests on every such castle being a member of its leaf, which each method of `Leaves` keeps
+  true. That the rest of the writer leaves this alone is only tested.
 - In the branches that a writer keeps, applying an entry puts it in force and changes no other
   castle's, and a search finds the right entry.
 - The shares that a full node's entries are divided into lose none, keep their order, and are within
-  the limit if they have two or more entries. Copying them to fresh stone is only tested.
+  the limit if they have two or more entries.
 
 ## What's only tested
-- That the tree as a whole gives the same answers as a plain replay. It's compared with one on
-  generated histories, and on three million events.
-- That the fast code for leaves, questions and loads does what the plain code does. On small
-  tablets, the stone is compared byte for byte with that of the plain writer in src/plain.tests.
-- That reading a node's entries can't crash, whatever they hold.
+- That the tree as a whole gives the same answers as a plain replay. That includes sending each event
+  and question to the right leaf, the pointers that a split makes, copying a branch, carving a draft,
+  and which of a tablet's inscriptions count. It's compared with a replay on generated histories, and
+  on three million events. On small tablets, the stone is also compared byte for byte with that of the
+  plain writer in src/plain.tests.
+- That a sound node isn't refused as damaged, that the vector parser accepts the usual lines, and that
+  a load hands every line to one parser or the other.
+- That finding the root and walking down from it can't crash on forged stone, and that a writer can't
+  crash or loop forever. Only a few such cases are tried.
 - That acknowledged events survive, and interrupted ones are wholly present or absent. The tests faint
   at every byte of an event that splits every level of small tablets, at bytes all through one that
   splits a large tablet, and again while mending. They also try kills, torn power cuts, failed syncs
   and commands that run at the same time.
 - That a lookup reads few tablets, and that stone grows in proportion to the history.
+- What a faint costs (src/waste.tests). One in the opening seal wastes no tablet, unless the sitting
+  needed a fresh register. A later one takes no more stone than finishing would have, and mending cuts
+  at most two tablets for each node that was spoiled, and a few more for the branches above. A lookup
+  reads at most one more tablet for each faint in a row, until a sitting is opened again.
 - That a byte that's changed to another mark is reported, and never gives a wrong answer. Damage that
   turns marks back into blank stone can look like a faint, and isn't always noticed.
