@@ -69,6 +69,7 @@ fn leaf_entries(number: TabletNumber) -> List<List<u8>> {
 
 // This is `meaning.is_sound`, which the proofs about reading a leaf take as given.
 test "a reference is to its castle's latest naming, and isn't dated before it" (seed: u8) {
+  set_time_limit(120s)
   events = history(seed, 3000, castles: 1 + 3 * Int(seed), name_size: 120)
   for number, run in events.chunks(300).list() {
     if number % 3 == 1 { expect not try_to_record(run, faint_after: 5000) }

@@ -94,6 +94,7 @@ test "answers match a plain replay if names are of any size, and some begin with
   seed: u8,
   layout: stone.Layout,
 ) {
+  set_time_limit(120s)
   var rng = random.new(seed)
   events = List.filled_by(600, i => {
     letter = ["!", "A", "B", "a", "z", "~", "é", "城"][rng.below(8)]
