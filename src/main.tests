@@ -1,7 +1,7 @@
 // These tests run the real main on a simulated machine.
 import sim
 import server/scenarios {
-  CommandResult, check_all_or_nothing, check_concurrent, read_file, run_command,
+  CommandResult, check_all_or_nothing, check_concurrent, read_file, run_command, write_file,
 }
 
 fn with_tool(scene: fn()) {
@@ -64,6 +64,19 @@ test "each failure has its message and exit code" with scenarios {
     )
     expect read_file("diary") == "Dear diary,\n"
     expect run_command("grant stone").exit_code == 2
+  })
+}
+
+test "a short file that resembles a faint isn't carved on" with scenarios {
+  contents = each("é", "\0\0\0 hello")
+  with_tool(() => {
+    write_file("other", contents)
+    expect_error(
+      "grant other 1067-03-01 York Alan",
+      4,
+      "tablet 0 is damaged, or this isn't a chronicle",
+    )
+    expect read_file("other") == contents
   })
 }
 
