@@ -97,3 +97,43 @@ test "some other file isn't taken for blank stone" {
   Fs.files["stone"] = concat([each("a\n", "Dear diary,\n", "\0\0\0\0" + "x".repeat(100))])
   expect reopen() fails Damaged { tablet: 0 }
 }
+
+// Each bit of `kept` says whether one of the bytes was carved. After a faint and a power cut, the
+// file may end anywhere.
+test "a file with no seal is stone just if each mark is one that the first sitting would carve" (
+  kept: u64,
+  size: u8,
+  place: u8,
+  mark: u8,
+  layout: Layout,
+) {
+  first_size = heading_end + seal_size
+  expect hold_sittings(1, faint_after: first_size, layout: layout) fails Fainted {}
+  whole = copy Fs.files["stone"]
+  var left = copy whole[..each(1 + Int(size), whole.size)]
+  for at in 0..min(first_size, left.size) {
+    if (kept >> at) & 1 == 0 or at == first_size - 1 { left[at] = marks.blank }
+  }
+
+  Fs.files["stone"] = left
+  hold_sittings(1)
+  expect reopen().summary.events == 1
+
+  stray = Int(place) % left.size
+  if mark == marks.blank or mark == whole[stray] { return }
+  left[stray] = mark
+  Fs.files["stone"] = left
+  expect reopen() fails Damaged { tablet: 0 }
+}
+
+test "the first sitting may faint more than once, and then lose the file's end in a power cut" {
+  (layout, strength) = (each(Layout.all), each(1..heading_end + seal_size))
+  for _ in 0..3 {
+    expect hold_sittings(1, faint_after: strength, layout: layout) fails Fainted {}
+  }
+
+  size = 2 * layout.tablet_size + each(strength, layout.tablet_size)
+  Fs.files["stone"].truncate(size)
+  hold_sittings(1)
+  expect reopen().summary.events == 1
+}
