@@ -38,7 +38,7 @@
 - A load from a pipe reads all of it into memory before it records anything. A file is read as the
   load goes, so if reading it fails partway, the batches that were acknowledged stay.
 - `grant`, `forfeit` and `load` create the stone's file if it's missing, even if they then record
-  nothing. They refuse a file that isn't a chronicle.
+  nothing. They refuse a file that isn't a chronicle. One that holds only zeros is blank stone.
 - Stone that was begun with tablets of 4 KB keeps them, and loads more slowly. Versions that only
   knew those tablets report newer stone as damaged.
 - A command waits while another is carving the same stone.

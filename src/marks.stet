@@ -27,6 +27,15 @@ pub fn end_of_marks(bytes: [u8]) -> Size {
   end
 }
 
+// Whether a mason who fainted while carving `whole` could have left these bytes.
+pub fn is_part_of(bytes: [u8], whole: [u8]) -> Bool {
+  for at, byte in bytes {
+    if byte != blank and whole.get(at) != byte { return false }
+  }
+
+  true
+}
+
 pub fn digit(value: Size) -> u8 {
   claim result == 128 + value % 128
 

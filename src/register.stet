@@ -10,7 +10,7 @@ import io
 import time { Date }
 import ./inscription
 import ./marks
-import ./stone { Damaged, Stone, TabletNumber }
+import ./stone { Damaged, Layout, Stone, TabletNumber }
 import ./tablet { Heading, Space, Tablet, heading_end, number_width }
 
 pub const count_width = 6
@@ -82,13 +82,13 @@ pub fn find(edit stone: Stone) -> Register {
   stone.layout = tablet.layout_of(stone) else stone.layout
   layout = stone.layout
   count = TabletNumber(stone.tablet_count())
-  var has_more_than_a_seal = false
+  var has_other_marks = false
 
   // This stops at the last tablet, unless the mason fainted before finishing its first inscription.
   for number in reverse 0..count {
     var register = tablet.read(edit stone, number)
     heading = register.heading else {
-      has_more_than_a_seal = has_more_than_a_seal or has_marks_after_one_seal(edit register, stone)
+      has_other_marks = has_other_marks or not is_first_attempt(edit register, stone)
       continue
     }
 
@@ -98,7 +98,7 @@ pub fn find(edit stone: Stone) -> Register {
     seal = latest_seal(edit register, stone, marks_end) else {
       // No node is carved until its register has a seal.
       if named != number { fail Damaged { tablet: named } }
-      has_more_than_a_seal = has_more_than_a_seal or has_marks_after_one_seal(edit register, stone)
+      has_other_marks = has_other_marks or not is_first_attempt(edit register, stone)
       continue
     }
 
@@ -122,7 +122,7 @@ pub fn find(edit stone: Stone) -> Register {
   }
 
   // With no seal anywhere, there can only have been attempts at the first one.
-  if has_more_than_a_seal { fail Damaged { tablet: 0 } }
+  if has_other_marks { fail Damaged { tablet: 0 } }
   Register {
     summary: Summary {},
     is_interrupted: false,
@@ -131,8 +131,22 @@ pub fn find(edit stone: Stone) -> Register {
   }
 }
 
-fn has_marks_after_one_seal(edit found: Tablet, stone: Stone) -> Bool {
-  not found.is_blank_from(stone, heading_end + seal_size)
+// Whether the tablet has nothing but some of the marks that open a chronicle's first sitting.
+// Until a heading is finished the layout is only a guess, so they may be those of either.
+fn is_first_attempt(edit found: Tablet, stone: Stone) -> Bool {
+  position = found.number * found.size
+  var start = [marks.blank; heading_end + seal_size]
+  stone.read(position, edit start)
+  found.is_blank_from(stone, start.size) and Layout.all.any(layout => {
+    marks.is_part_of(start, first_marks(Space { layout, tablet: position / layout.tablet_size }))
+  })
+}
+
+fn first_marks(space: Space) -> List<u8> {
+  var due = List<u8>()
+  seal = Seal { summary: Summary {}, is_opening: true }
+  space.compose(edit due, register_heading(space.tablet), seal.encode())
+  due
 }
 
 // Returns the last finished seal. It looks backward, since there may be gaps before that seal,

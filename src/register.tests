@@ -98,6 +98,12 @@ test "some other file isn't taken for blank stone" {
   expect reopen() fails Damaged { tablet: 0 }
 }
 
+fn just_opened(layout: Layout) -> List<u8> {
+  Fs.files["stone"] = []
+  expect hold_sittings(1, faint_after: heading_end + seal_size, layout: layout) fails Fainted {}
+  Fs.files["stone"]
+}
+
 // Each bit of `kept` says whether one of the bytes was carved. After a faint and a power cut, the
 // file may end anywhere.
 test "a file with no seal is stone just if each mark is one that the first sitting would carve" (
@@ -108,8 +114,7 @@ test "a file with no seal is stone just if each mark is one that the first sitti
   layout: Layout,
 ) {
   first_size = heading_end + seal_size
-  expect hold_sittings(1, faint_after: first_size, layout: layout) fails Fainted {}
-  whole = copy Fs.files["stone"]
+  whole = just_opened(layout)
   var left = copy whole[..each(1 + Int(size), whole.size)]
   for at in 0..min(first_size, left.size) {
     if (kept >> at) & 1 == 0 or at == first_size - 1 { left[at] = marks.blank }
@@ -120,10 +125,18 @@ test "a file with no seal is stone just if each mark is one that the first sitti
   expect reopen().summary.events == 1
 
   stray = Int(place) % left.size
-  if mark == marks.blank or mark == whole[stray] { return }
   left[stray] = mark
+  other = just_opened(if layout is :small { :large } else { :small })
   Fs.files["stone"] = left
-  expect reopen() fails Damaged { tablet: 0 }
+  is_other_layout = every at in 0..left.size {
+    left[at] == marks.blank or other.get(at) == left[at]
+  }
+
+  if mark == marks.blank or mark == whole[stray] or is_other_layout {
+    expect reopen().summary.events == 0
+  } else {
+    expect reopen() fails Damaged { tablet: 0 }
+  }
 }
 
 test "the first sitting may faint more than once, and then lose the file's end in a power cut" {
