@@ -102,8 +102,9 @@ pub fn find(edit stone: Stone) -> Register {
       continue
     }
 
-    // The file has been cut short.
-    if seal.summary.tablets > count { fail Damaged { tablet: count } }
+    // If the file has been cut short, what's missing would read as blank stone.
+    whole_count = TabletNumber(stone.size() / layout.tablet_size)
+    if seal.summary.tablets > whole_count { fail Damaged { tablet: whole_count } }
 
     // The next seal goes after any that was left unfinished.
     used = heading_end + (marks_end - heading_end).round_up(seal_size)
