@@ -1,9 +1,11 @@
 // Stone that something other than a mason has changed is reported, and isn't answered from.
+import io
 import random
 import system { FakeDisk }
 import ./event { Event }
 import ./marks
 import ./replay { day, expect_replay_of, history, record, reopen, try_to_record }
+import ./scribe
 import ./stone { Damaged, Layout }
 
 with Fs, Disk, FileInfo, FileControl = FakeDisk.new()
@@ -57,4 +59,13 @@ test "wherever the file is cut, what's missing isn't taken for blank stone" (
       ) catch Damaged { .. } {}
     }
   }
+}
+
+test "a load doesn't go on acknowledging events once its file has been emptied" {
+  var writer = scribe.open(stone.open_to_carve("stone"))
+  writer.draft(dover(0, "Odo"))
+  writer.commit()
+  Fs.files["stone"].truncate(0)
+  writer.draft(dover(1, "Hugh"))
+  expect writer.commit() fails io.Error { reason: :changed, .. }
 }
