@@ -42,6 +42,8 @@
 - Stone that was begun with tablets of 4 KB keeps them, and loads more slowly. Versions that only
   knew those tablets report newer stone as damaged.
 - A command waits while another is carving the same stone.
+- A file that has lost any part of a tablet that its latest seal counts is damaged. A command that
+  finds its stone shrinking while it runs stops with exit code 2.
 - Each faint wastes the nodes that its sitting had carved on, and the register too if the sitting had
   cut a tablet. The next write reads every node that's in use, once, to find them.
 - Until a later sitting has carved its opening seal, a lookup also reads any unfinished tablets at the

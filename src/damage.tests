@@ -79,14 +79,15 @@ test "wherever an open file is cut, nothing more is acknowledged and no answer i
   events = history(seed, 90, castles: 30, name_size: 255)
   record(events[..60], per_sitting: 5, layout: layout)
   expect not try_to_record(events[60..], faint_after: each(0, 33))
-  size = Fs.files["stone"].size - 1 - rng.below(each(layout.tablet_size, 2 * layout.tablet_size))
+  whole_size = Fs.files["stone"].size
+  size = whole_size - 1 - rng.below(each(layout.tablet_size, 2 * layout.tablet_size))
 
   if each(false, true) {
     var writer = scribe.open(stone.open_to_carve("stone"))
     for happened in events[60..61 + rng.below(30)] { writer.draft(happened) }
     Fs.files["stone"].truncate(size)
     expect writer.commit() fails io.Error { reason: :changed, .. }
-    expect Fs.files["stone"].size == size  // Growing it again would hide the loss.
+    expect Fs.files["stone"].size < whole_size  // Growing it back would hide the loss.
   } else {
     var reader = reopen()
     expected = reader.realm(day(999))

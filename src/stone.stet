@@ -34,22 +34,28 @@ pub type Stone {
 pub fn open_to_read(path: Path) -> Stone {
   file = io.open(path)
   file.lock(shared: true)
-  Stone { file }
+  Stone { known_size: file.size(), file }
 }
 
 // Waits for all other readers and writers to finish.
 pub fn open_to_carve(path: Path, faint_after: Size? = none, if_fresh: Layout = :large) -> Stone {
   file = io.open_to_write(path)
   file.lock()
-  Stone { file, layout: if_fresh, stamina: faint_after }
+  Stone { known_size: file.size(), file, layout: if_fresh, stamina: faint_after }
 }
 
-pub fn Stone.size(self) -> Size { @file.size() }
+// It fails if a program that ignores the lock has cut the file short, and so does `read`.
+pub fn Stone.size(self) -> Size {
+  size = @file.size()
+  if size < @known_size { fail @file.error(:changed) }
+  size
+}
 
 pub fn Stone.tablet_count(self) -> Size { @size().ceil_div(@layout.tablet_size) }
 
 pub fn Stone.read(self, position: Size, edit bytes: [u8]) {
   count = @file.read_at(position, edit bytes)
+  if count < bytes.size and position + count < @known_size { fail @file.error(:changed) }
   bytes[count..].fill(marks.blank)
 }
 
@@ -123,8 +129,8 @@ pub fn Stone.carve(edit self, position: Size, bytes: [u8]) {
   // The file grows by whole tablets. A failed sync can ruin the space that a file has just gained,
   // and this keeps that from including the blank part of a tablet that's in use.
   end = (position + bytes.size).round_up(@layout.tablet_size)
-  if end > @known_size {
-    if end > @file.size() { @file.resize(end) }
+  if end >= @known_size {  // Only such a write could hide that the file has shrunk.
+    if end > @size() { @file.resize(end) }
     @known_size = end
   }
 
@@ -143,4 +149,7 @@ pub fn Stone.carve(edit self, position: Size, bytes: [u8]) {
 }
 
 // Returns once everything that has been carved would survive a power cut.
-pub fn Stone.settle(self) { @file.sync() }
+pub fn Stone.settle(self) {
+  @file.sync()
+  _ = @size()  // What was synced has to be there still.
+}
