@@ -1,0 +1,63 @@
+// Stone with good checksums that no mason carved. It can give any answer, but it mustn't crash a
+// command or keep one busy.
+import system { FakeDisk }
+import ./entry { Entry }
+import ./node
+import ./register { Summary }
+import ./replay { day, history, record, reopen }
+import ./stone { Damaged }
+import ./tablet { Level }
+
+with Fs, Disk, FileInfo, FileControl = FakeDisk.new()
+
+data Forged { level: Level, entries: List<Entry> }
+
+// The nodes go on the tablets from 1 on, and the last is the root.
+fn forge(nodes: [Forged], events: Size = 1, is_interrupted: Bool = false) {
+  var stone = stone.open_to_carve("stone", if_fresh: :small)
+  var forger = register.find(edit stone)
+  forger.open_sitting(edit stone)
+  for forged in nodes {
+    var space = forger.cut_tablet(), entries = List<u8>()
+    for added in forged.entries { added.encode_onto(edit entries) }
+    space.inscribe(edit stone, forger.heading(forged.level), node.text(1, entries))
+  }
+
+  forger.close_sitting(edit stone, Summary { events, root: nodes.size, last_date: day(0) })
+  if is_interrupted { forger.open_sitting(edit stone) }
+}
+
+// One node at each level, in which each of these castles points to the node below.
+fn tower(height: Level, castles: [Text]) -> List<Forged> {
+  List.filled_by(height, below => {
+    pointers = castles.map(castle => Entry { date: day(0), castle, target: :child(below) })
+    Forged { level: below + 1, entries: if below == 0 { [] } else { pointers } }
+  })
+}
+
+fn record_some() {
+  record(history(1, 60, castles: 40, name_size: 255), per_sitting: 20)
+}
+
+test "a node that two pointers lead to is damaged" {
+  forge(tower(10, ["", "m"]), is_interrupted: true)
+  expect record_some() fails Damaged { tablet: 1 }
+
+  var reader = reopen()
+  expect reader.realm(day(0)) fails Damaged { tablet: 1 }
+}
+
+test "so is a seal that counts more events than its tablets could hold" {
+  forge(tower(1, []), events: (1 << 42) - 1)
+  expect record_some() fails Damaged { tablet: 0 }
+}
+
+test "so is a root that's too high to be given a parent" {
+  forge(tower(127, List.filled_by(16, i => if i == 0 { "" } else { "z{i}".pad_end(255, '.') })))
+  expect record_some() fails Damaged { tablet: 127 }
+}
+
+test "so is a branch with a name that's too long" {
+  forge(tower(2, ["", "z".repeat(4030)]))
+  expect record_some() fails Damaged { tablet: 2 }
+}
