@@ -1,5 +1,6 @@
 // Stone with good checksums that no mason carved. It can give any answer, but it mustn't crash a
 // command or keep one busy.
+import random
 import system { FakeDisk }
 import ./entry { Entry }
 import ./node
@@ -60,4 +61,34 @@ test "so is a root that's too high to be given a parent" {
 test "so is a branch with a name that's too long" {
   forge(tower(2, ["", "z".repeat(4030)]))
   expect record_some() fails Damaged { tablet: 2 }
+}
+
+test "whatever the tree's shape, a listing reads no node twice, and a writer doesn't crash" (
+  seed: u16,
+  is_interrupted: Bool,
+) {
+  set_time_limit(120s)
+  var rng = random.new(seed)
+  height = [2, 3, 4, 6][rng.below(4)]
+  var nodes = tower(height, [""])
+  for below, edit forged in nodes {
+    if below == 0 { continue }
+    if rng.below(2) == 0 {
+      castle = ["c", "c2", "z"][rng.below(3)].pad_end([1, 255, 2000, 4030][rng.below(4)], '.')
+      child = if rng.below(2) == 0 { below } else { rng.below(height + 3) }
+      forged.entries.push(Entry { date: day(rng.below(2)), castle, target: :child(child) })
+    }
+
+    if rng.below(10) == 0 { forged.level = rng.below(128) }
+  }
+
+  forge(nodes, events: (1 << [1, 1, 12, 42][rng.below(4)]) - 1, is_interrupted)
+  {
+    var reader = reopen()
+    _ = reader.realm(day(1)) catch Damaged { .. } { [] }
+    expect reader.stone.tablets_read <= 2 + height + 1  // The last may be one that isn't a node.
+    _ = reader.holding("c2", day(1))
+  } catch Damaged { .. } {}
+
+  record_some() catch failure { expect failure is Damaged(_) | stone.NotBlank(_) }
 }
