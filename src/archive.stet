@@ -1,7 +1,7 @@
 // Answers questions about any date, by walking down from the latest root.
 import time { Date }
 import ./day
-import ./node { Link, leaf_level }
+import ./node { Link, Walk, leaf_level }
 import ./register { Register }
 import ./sheet { Listing, Search, Sheet }
 import ./stone { Damaged, Stone }
@@ -43,15 +43,23 @@ pub fn Archive.holding(edit self, castle: Str, date: Date) -> Holding? {
 // A line for every castle that's held at the end of that day, in order, with its holder and since
 // when. It only reads the nodes that were in use then.
 pub fn Archive.realm(edit self, date: Date) -> List<u8> {
-  var listing = Listing(), sheet = Sheet()
+  var listing = Listing(), sheet = Sheet(), walk = Walk()
   if @register.summary.root is some(root) {
-    @list(Link { tablet: root }, date, edit sheet, edit listing)
+    @list(Link { tablet: root }, date, edit walk, edit sheet, edit listing)
   }
 
   listing.into_bytes()
 }
 
-fn Archive.list(edit self, link: Link, date: Date, edit sheet: Sheet, edit listing: Listing) {
+fn Archive.list(
+  edit self,
+  link: Link,
+  date: Date,
+  edit walk: Walk,
+  edit sheet: Sheet,
+  edit listing: Listing,
+) {
+  walk.reach(link)
   level = node.spread(edit @stone, @register, link, date, edit sheet).level
   if level == leaf_level { return listing.add(sheet) }
 
@@ -61,6 +69,6 @@ fn Archive.list(edit self, link: Link, date: Date, edit sheet: Sheet, edit listi
   }
 
   for child in children {
-    @list(Link { tablet: child, parent_level: level }, date, edit sheet, edit listing)
+    @list(Link { tablet: child, parent_level: level }, date, edit walk, edit sheet, edit listing)
   }
 }

@@ -27,6 +27,16 @@ pub fn Link.may_lead_to(self, level: Level) -> Bool {
   level >= leaf_level and not (@parent_level is some(above) and level != above - 1)
 }
 
+// The nodes that a walk of the whole tree has reached. On any one date, just one pointer leads to
+// each. A forged file with more could double the walk at every level.
+pub type Walk { reached: Set<TabletNumber> = Set() }
+
+pub fn Walk.new() -> Walk { Walk {} }
+
+pub fn Walk.reach(edit self, link: Link) {
+  if not @reached.add(link.tablet) { fail Damaged { tablet: link.tablet } }
+}
+
 pub data Outline {
   level: Level,
   space: Space,

@@ -106,6 +106,11 @@ pub fn find(edit stone: Stone) -> Register {
     whole_count = TabletNumber(stone.size() / layout.tablet_size)
     if seal.summary.tablets > whole_count { fail Damaged { tablet: whole_count } }
 
+    // Each event takes some stone, and a forged count could outgrow its digits.
+    if seal.summary.events > seal.summary.tablets * layout.tablet_size {
+      fail Damaged { tablet: named }
+    }
+
     // The next seal goes after any that was left unfinished.
     used = heading_end + (marks_end - heading_end).round_up(seal_size)
     var found = Register {

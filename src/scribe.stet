@@ -11,10 +11,10 @@ import ./castles { LeafId }
 import ./day as days { Day }
 import ./draft { Draft }
 import ./entry { Current, Entry }
-import ./event { Event }
+import ./event { Event, max_name_bytes }
 import ./leaves { Leaves }
 import ./marks
-import ./node { Link, Outline, leaf_level }
+import ./node { Link, Outline, Walk, leaf_level }
 import ./quick
 import ./register { Register, Summary }
 import ./sheet { Malformed, Sheet }
@@ -158,7 +158,11 @@ fn Scribe.read(edit self, link: Link) -> Outline {
     @leaves.load(blank, @sheet) catch Malformed {} { fail Damaged { tablet: link.tablet } }
   } else {
     var current = Current()
-    for row in @sheet.current() { current.apply(node.pointer(@sheet, row)) }
+    for row in @sheet.current() {
+      if row.castle.size() > max_name_bytes { fail Damaged { tablet: link.tablet } }
+      current.apply(node.pointer(@sheet, row))
+    }
+
     @branches[link.tablet] = Branch { draft: blank, current }
   }
 
@@ -178,7 +182,8 @@ fn Scribe.mend(edit self) {
   // Retiring the root would make the tree taller at each faint, so it's copied whole.
   if @read(Link { tablet: root }).is_spoiled { root = @copy_whole(root) }
 
-  @grow(root, @retire_spoiled(Link { tablet: root }, "", today), today)
+  var walk = Walk()
+  @grow(root, @retire_spoiled(Link { tablet: root }, "", today, edit walk), today)
   @summary.mended_on = today
 }
 
@@ -199,7 +204,14 @@ fn Scribe.copy_whole(edit self, number: TabletNumber) -> TabletNumber {
 }
 
 // Like `add`, it returns the pointers to this node's copies if it was retired.
-fn Scribe.retire_spoiled(edit self, link: Link, low: Str, today: Date) -> List<Entry> {
+fn Scribe.retire_spoiled(
+  edit self,
+  link: Link,
+  low: Str,
+  today: Date,
+  edit walk: Walk,
+) -> List<Entry> {
+  walk.reach(link)
   if @load(link) is some(leaf) {
     return if @leaves.open[leaf].draft.is_spoiled { @retire_leaf(leaf, low, today) } else { [] }
   }
@@ -208,7 +220,7 @@ fn Scribe.retire_spoiled(edit self, link: Link, low: Str, today: Date) -> List<E
   (level, is_spoiled) = (here.draft.level, here.draft.is_spoiled)
   var copies = List<Entry>()
   for pointer in copy here.current.entries {
-    copies.append(@retire_spoiled(node.child(pointer, level), pointer.castle, today))
+    copies.append(@retire_spoiled(node.child(pointer, level), pointer.castle, today, edit walk))
   }
 
   if is_spoiled or not copies.is_empty() { @add(link.tablet, low, copies, today) } else { [] }
@@ -300,7 +312,8 @@ fn Scribe.grow(edit self, root: TabletNumber, take copies: List<Entry>, today: D
   var top = root
   while not copies.is_empty() {
     past = Entry { date: marks.first_date, castle: "", target: :child(top) }
-    top = @cut_branch(@level_of(top) + 1, [past])
+    level = Level.of(@level_of(top) + 1) else fail Damaged { tablet: root }  // It was forged.
+    top = @cut_branch(level, [past])
     copies = @add(top, "", copies, today)
   }
 
