@@ -23,7 +23,8 @@ which means its last day. `--faint-after BYTES` makes the mason faint after carv
 
 `load` reads events from a file or standard input, one to a line, with tabs between the fields:
 `DATE grant CASTLE HOLDER` or `DATE forfeit CASTLE`. It acknowledges them 10,000 at a time
-(`--batch`). After a faint, `status` says how many events there are, and `--skip N` resumes the load.
+(`--batch`). After a faint, `--skip N` resumes the load by leaving out the input's first N events.
+For N, take the count that `status` gives now, less the events that were there before the load began.
 
     $ chronicle invent 300000 > events.tsv
     $ chronicle load big.stone events.tsv | tail -n 1

@@ -36,7 +36,7 @@ data Mason {
 
 data Load {
   batch: Positive = 10_000,  // carve and acknowledge this many events at a time
-  skip: Size = 0,            // leave out this many events, to resume a load that was interrupted
+  skip: Size = 0,            // leave out this many of the input's events, to resume a load
   faint_after: Size?,        // make the mason faint after carving this many bytes
 }
 

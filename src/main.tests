@@ -140,6 +140,17 @@ test "an interrupted load can be resumed" with scenarios {
   })
 }
 
+test "--skip counts the input's events, and not those that were there before" with scenarios {
+  with_tool(() => {
+    grant_dover()
+    expect run_command("load stone --batch 1 --faint-after 130", three_events).stdout
+      == "recorded through event 2\n"
+
+    expect_output("load stone --skip 1", "recorded through event 4\n", three_events)
+    expect_output("who stone 1070 York", "Alan, since 1068-01-01\n")
+  })
+}
+
 test "an invented history loads" with scenarios {
   with_tool(() => {
     expect_output(
