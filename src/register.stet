@@ -200,6 +200,8 @@ fn Register.carve_seal(edit self, edit stone: Stone, seal: Seal) {
 
 // Until this returns, nothing else may be carved, or a faint could go unnoticed.
 pub fn Register.open_sitting(edit self, edit stone: Stone) {
+  // The seal warns of leavings, and makes nothing new count.
+  claim before Register.carve_seal(_, _, seal) { seal.is_opening and seal.summary == old @summary }
   claim if succeeds { Register.carve_seal returned _ }
   claim if succeeds {
     after Register.carve_seal(_, _, _) returned _ { io.File.sync returned _ }
@@ -212,6 +214,11 @@ pub fn Register.open_sitting(edit self, edit stone: Stone) {
 
 // Makes everything that was carved in this sitting count, all at once.
 pub fn Register.close_sitting(edit self, edit stone: Stone, draft: Summary) {
+  // The seal has the sitting's events and dates, and the root that leads to them.
+  claim before Register.carve_seal(_, _, seal) {
+    not seal.is_opening and seal.summary == Summary { ..draft, tablets: old @next_tablet }
+  }
+
   claim before Register.carve_seal(_, _, _) { io.File.sync returned _ }
   claim if succeeds { Register.carve_seal returned _ }
   claim if succeeds {

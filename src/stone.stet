@@ -105,6 +105,8 @@ fn is_uncarved(file: io.File, position: Size, size: Size) -> Bool {
 // This is the only code that writes to the file. What it carves isn't durable until `settle`.
 // The bytes may end in blanks, which take none of the mason's strength.
 pub fn Stone.carve(edit self, position: Size, bytes: [u8]) {
+  claim never uses files except [files.read, io.File.write_at, io.File.resize]
+
   // It writes at most once, and only where the file had no marks.
   claim io.File.write_at.calls.size <= 1
   claim before io.File.write_at(file, at, data) {
