@@ -16,6 +16,18 @@
   on their leaf take 6.7 MB. A mason who faints within 53 bytes a hundred times in a row, while a fresh
   tablet is needed, makes a lookup read a hundred more tablets until a sitting is opened. Avoiding
   either would take a new layout on the stone.
+- **Must lost marks always be noticed?** Here they pass for a faint wherever one could have been, and
+  the answers then leave out acknowledged events with no warning. That's so of a zeroed byte in the
+  latest seal, in any node while the last sitting stands interrupted, or in any node for dates before
+  the latest mending. It's so too of a file that's cut off just before a fresh register or within its
+  first two seals. Noticing them all would take a new layout, and a count that's kept outside the file.
+- **Should a load's last line have to end in a newline?** Here it needn't. So if the input is cut off
+  partway through a name, the shortened name is carved for good.
+- **Should a load work out where to resume?** Here the user does, and `--skip` isn't checked against
+  the stone. Too large a number silently leaves out events, even all of them.
+- **May a load keep the lock between batches?** Here it does. So a script that asks a question for
+  each acknowledgment waits until the load ends, and both wait for good once the pipe between them is
+  full, which takes a few thousand batches. Letting go would let another writer in mid-load.
 
 ## Rules that must always hold
 1. Nothing that's carved is ever carved over.
@@ -35,6 +47,7 @@
   Names are compared and sorted by their bytes, so "dover" isn't "Dover".
 - A batch of a load is wholly present or wholly absent. A load stops at its first bad line, after
   recording the events before it. Empty lines are ignored, and don't count toward `--skip`.
+- A load refuses a byte-order mark, as a bad date on line 1.
 - A load from a pipe reads all of it into memory before it records anything. A file is read as the
   load goes, so if reading it fails partway, the batches that were acknowledged stay.
 - `grant`, `forfeit` and `load` create the stone's file if it's missing, even if they then record

@@ -81,7 +81,8 @@ a node's entries mean, and the longer lemmas are in src/proofs/.
 - Whichever of an inscription's bytes were carved, it reads back as exactly its text if they all
   were, and as unfinished otherwise.
 - A sitting carves its nodes between its two seals. The file is synced after the opening seal, before
-  the closing one and after it, and only then are the events acknowledged.
+  the closing one and after it, and only then are the events acknowledged. The opening seal makes
+  nothing new count, and the closing one has the sitting's count of events and its root.
 - Numbers, dates, headings, seals and stamps read back as they were written. So do entries, if their
   names have no tab or newline, and references, if their number fits its two digits.
 - Dates as they're carved are in the calendar's order, and each prints as the right date.
@@ -103,7 +104,8 @@ a node's entries mean, and the longer lemmas are in src/proofs/.
 - The table of castles finds a castle just if it's there, and keeps its name, holder and date.
 - Recording an event, or a run of a load's lines, changes who holds what as a plain replay does. Each
   event that fits adds one entry to one leaf. A run never takes an event that's out of order, or the
-  forfeit of a castle that nobody holds.
+  forfeit of a castle that nobody holds. That `grant`, `forfeit` and a load's other lines refuse those
+  too is only tested.
 - When a leaf is retired, each castle that's held there is in one of the copies, with its holder and
   date. That rests on every such castle being a member of its leaf, which each method of `Leaves` keeps
   true. That the rest of the writer leaves this alone is only tested.
@@ -121,7 +123,9 @@ a node's entries mean, and the longer lemmas are in src/proofs/.
 - That a sound node isn't refused as damaged, that the vector parser accepts the usual lines, and that
   a load hands every line to one parser or the other.
 - That finding the root and walking down from it can't crash on forged stone, and that a writer can't
-  crash or loop forever. Only a few such cases are tried.
+  crash or loop forever. Trees of odd shapes are generated for that (src/forgery.tests).
+- That a file that's cut short is reported, even while it's open, and that some other file isn't taken
+  for stone.
 - That acknowledged events survive, and interrupted ones are wholly present or absent. The tests faint
   at every byte of an event that splits every level of small tablets, at bytes all through one that
   splits a large tablet, and again while mending. They also try kills, torn power cuts, failed syncs
@@ -132,4 +136,5 @@ a node's entries mean, and the longer lemmas are in src/proofs/.
   at most two tablets for each node that was spoiled, and a few more for the branches above. A lookup
   reads at most one more tablet for each faint in a row, until a sitting is opened again.
 - That a byte that's changed to another mark is reported, and never gives a wrong answer. Damage that
-  turns marks back into blank stone can look like a faint, and isn't always noticed.
+  turns marks back into blank stone can look like a faint, and so can a cut at a fresh register. Those
+  can give wrong answers with no warning (see NOTES.md).
