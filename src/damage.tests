@@ -90,9 +90,9 @@ test "wherever an open file is cut, nothing more is acknowledged and no answer i
     expect Fs.files["stone"].size < whole_size  // Growing it back would hide the loss.
   } else {
     var reader = reopen()
-    expected = reader.realm(day(999))
     Fs.files["stone"].truncate(size)
-    found = reader.realm(day(999)) catch io.Error { reason: :changed, .. } { return }
-    expect found == expected
+
+    // The last tablet is a node that's in use, so the listing comes to the cut.
+    expect reader.realm(day(999)) fails io.Error { reason: :changed, .. }
   }
 }
