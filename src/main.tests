@@ -1,7 +1,8 @@
 // These tests run the real main on a simulated machine.
 import sim
 import server/scenarios {
-  CommandResult, check_all_or_nothing, check_concurrent, read_file, run_command, write_file,
+  CommandResult, check_all_or_nothing, check_concurrent, read_file, read_file_bytes, run_command,
+  write_file,
 }
 
 fn with_tool(scene: fn()) {
@@ -90,6 +91,22 @@ test "a faint isn't acknowledged, and the next event carries on" with scenarios 
     )
     expect_output("grant stone 1070-01-01 York Alan", "recorded through event 2\n")
     expect_output("who stone 1090 Dover", "Odo of Bayeux, since 1067-03-01\n")
+  })
+}
+
+test "a mark that's lost after a faint was mended is reported" with scenarios {
+  with_tool(() => {
+    expect_output("grant stone 1067-03-01 Dover Odo", "recorded through event 1\n")
+    expect_output("grant stone 1070-01-01 Dover Hugh", "recorded through event 2\n")
+    expect_output("grant stone 1080-01-01 Dover Ralph", "recorded through event 3\n")
+    expect_error("grant stone 1090-01-01 Dover William --faint-after 45", 3, "the mason fainted")
+    expect_output("grant stone 1090-01-01 Dover William", "recorded through event 4\n")
+    expect_output("who stone 1075 Dover", "Hugh, since 1070-01-01\n")
+
+    carved = read_file_bytes("stone") else panic("there's a stone")
+    write_file("stone", carved.replace("Hugh", "\0ugh"))
+    expect_error("who stone 1075 Dover", 4, "tablet 2 is damaged, or this isn't a chronicle")
+    expect_error("realm stone 1075", 4, "tablet 2 is damaged, or this isn't a chronicle")
   })
 }
 
