@@ -2,9 +2,10 @@
 import io
 import random
 import system { FakeDisk }
+import time { Date }
 import ./event { Event }
 import ./marks
-import ./replay { day, expect_replay_of, history, record, reopen, try_to_record }
+import ./replay { day, expect_replay_of, history, listing, record, reopen, replay, try_to_record }
 import ./scribe
 import ./stone { Damaged, Layout }
 
@@ -94,5 +95,85 @@ test "wherever an open file is cut, nothing more is acknowledged and no answer i
 
     // The last tablet is a node that's in use, so the listing comes to the cut.
     expect reader.realm(day(999)) fails io.Error { reason: :changed, .. }
+  }
+}
+
+// Records the events in runs. Before each, the mason may faint a few times at any point in it, and
+// so while mending too. The last sitting is closed.
+fn record_with_faints(events: [Event], runs: Size, layout: Layout, edit rng: random.Rng) {
+  for run in events.chunks(events.size.ceil_div(runs)) {
+    for _ in 0..rng.below(4) {
+      before = copy Fs.files.get("stone") else []
+      strength = rng.below(1 << (6 + rng.below(11)))
+      if try_to_record(run, strength, layout: layout) { Fs.files["stone"] = before }
+    }
+
+    record(run, per_sitting: 1 + rng.below(run.size), layout: layout)
+  }
+}
+
+// What a plain replay says on one date, of the realm and of one castle.
+data Answer { date: Date, realm: List<u8>, castle: Text, holder: Text? }
+
+fn answers_to(events: [Event], count: Size) -> List<Answer> {
+  events.chunks(events.size.ceil_div(count)).map(run => {
+    (date, castle) = (run[run.size - 1].date, run[run.size - 1].castle)
+    held = replay(events, date)
+    holder = held.first_where(one => one.castle == castle)?.holder
+    Answer { date, realm: listing(held), castle, holder }
+  })
+}
+
+// Returns how many of the questions were refused for damage. The others have to be answered
+// rightly.
+fn refusals(answers: [Answer]) -> Size {
+  var reader = reopen() catch Damaged { .. } { return 2 * answers.size }
+  var refused = 0
+  for answer in answers {
+    {
+      holding = reader.holding(answer.castle, answer.date)
+      expect holding?.holder == answer.holder
+    } catch Damaged { .. } {
+      refused += 1
+    }
+
+    {
+      realm = reader.realm(answer.date)
+      expect realm == answer.realm
+    } catch Damaged { .. } {
+      refused += 1
+    }
+  }
+
+  refused
+}
+
+fn is_register(tablet: [u8]) -> Bool { tablet[9] == marks.digit(0) }  // That's its heading's level.
+
+// The tablet's last mark stays, since a node's last inscriptions can be lost whole without a trace.
+test "however many faints were mended, marks that a node loses never change an answer" (
+  seed: u16,
+  layout: Layout,
+) {
+  set_time_limit(120s)
+  var rng = random.new(seed)
+  count = if layout is :small { 150 } else { 450 }
+  events = history(u8.wrap(seed), count, castles: 1 + rng.below(count), name_size: 255)
+  record_with_faints(events, runs: 6, layout, edit rng)
+  answers = answers_to(events, 8)
+  expect refusals(answers) == 0
+
+  size = layout.tablet_size
+  for _ in 0..12 {
+    start = size * rng.below(Fs.files["stone"].size / size)
+    whole = copy Fs.files["stone"][start..start + size]
+    last_mark = marks.end_of_marks(whole) - 1
+    if last_mark < 1 or is_register(whole) { continue }
+
+    from = rng.below(last_mark)
+    to = min(from + [1, 40, 4096][rng.below(3)], last_mark)
+    Fs.files["stone"][start + from..start + to].fill(marks.blank)
+    _ = refusals(answers)
+    Fs.files["stone"][start..start + size].copy_from(whole)
   }
 }

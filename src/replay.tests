@@ -22,7 +22,7 @@ pub fn replay(events: [Event], date: Date) -> List<Holding> {
   held.values().sorted_by(holding => holding.castle[..])
 }
 
-fn listing(holdings: [Holding]) -> List<u8> {
+pub fn listing(holdings: [Holding]) -> List<u8> {
   holdings.map(held => "{held.castle}\t{held.holder}\t{held.since}\n").join("").into_bytes()
 }
 
