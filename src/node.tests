@@ -1,7 +1,9 @@
 import crc
 import system { FakeDisk }
 import ./event
-import ./replay { day, history, record, reopen, try_to_record }
+import ./replay {
+  begin_as_earlier_version, day, expect_replay_of, history, record, reopen, try_to_record,
+}
 import ./stone { Layout, open_to_carve }
 
 with Fs, Disk, FileInfo, FileControl = FakeDisk.new()
@@ -52,6 +54,26 @@ test "the layout on stone doesn't change by accident" {
 test "nor does the layout with large tablets" {
   record(history(1, 3000, castles: 700, name_size: 100), per_sitting: 300, layout: :large)
   expect crc.crc32(0, Fs.files["stone"]) == 2251672177
+}
+
+// Faints partway through each of several runs, and then records it. Returns the stone's checksum.
+fn record_with_faints(layout: Layout) -> u32 {
+  count = if layout is :small { 400 } else { 3000 }
+  events = history(1, count, castles: count / 4, name_size: 100)
+  for run in events.chunks(count / 10) {
+    expect not try_to_record(run, faint_after: 50 * run.size, layout: layout)
+    record(run, per_sitting: 70)
+  }
+
+  expect_replay_of(events, stride: count / 20)
+  crc.crc32(0, Fs.files["stone"])
+}
+
+// The checksums are those of that version's own stone.
+test "stone that an earlier version began is read, carved and mended as it was then" {
+  (layout, checksum) = each((Layout.small, 651879444), (Layout.large, 1173598929))
+  begin_as_earlier_version("stone", layout)
+  expect record_with_faints(layout) == checksum
 }
 
 // The entries that were carved on a tablet, whether they count or not, if it's a leaf.

@@ -4,8 +4,10 @@ import random
 import time { Date }
 import ./archive { Holding }
 import ./event { Event }
+import ./marks
 import ./scribe
 import ./stone { Layout }
+import ./tablet { Heading, Space }
 
 // This shares no code with the tree.
 pub fn replay(events: [Event], date: Date) -> List<Holding> {
@@ -69,6 +71,13 @@ pub fn try_to_record(
 ) -> Bool {
   record(events, per_sitting, faint_after, layout) catch stone.Fainted {} { return false }
   true
+}
+
+// Carves the first seal of an earlier version, in which every number is 0.
+pub fn begin_as_earlier_version(path: Path, layout: Layout) {
+  var begun = stone.open_to_carve(path, if_fresh: layout), space = Space { layout, tablet: 0 }
+  seal = concat(["(", List.filled(24, marks.digit(0))])
+  space.inscribe(edit begun, Heading { level: 0, register: 0 }, seal)
 }
 
 pub fn reopen() -> archive.Archive { archive.open(stone.open_to_read("stone")) }
