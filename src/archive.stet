@@ -1,10 +1,11 @@
 // Answers questions about any date, by walking down from the latest root.
 import time { Date }
 import ./day
-import ./node { Link, Walk, leaf_level }
+import ./ledger
+import ./node { Link, Outline, Walk, leaf_level }
 import ./register { Register }
 import ./sheet { Listing, Search, Sheet }
-import ./stone { Damaged, Stone }
+import ./stone { Damaged, Stone, TabletNumber }
 
 pub data Holding { castle: Text, holder: Text, since: Date }
 
@@ -15,19 +16,27 @@ pub fn open(take stone: Stone) -> Archive {
   Archive { stone, register: found }
 }
 
-// Who holds the castle at the end of that day. It reads one tablet at each level of the tree.
+// Who holds the castle at the end of that day. It reads one tablet at each level of the tree, and
+// searches the ledger for any of those that's spoiled.
 pub fn Archive.holding(edit self, castle: Str, date: Date) -> Holding? {
   // Nothing that happened after that day is in the answer.
   claim if succeeds and result is some(held) { held.castle == castle and held.since <= date }
 
-  var link = Link { tablet: try @register.summary.root }, sheet = Sheet()
+  @search(try @register.summary.root, castle, date)
+}
+
+fn Archive.search(edit self, root: TabletNumber, castle: Str, date: Date) -> Holding? {
+  claim if succeeds and result is some(held) { held.castle == castle and held.since <= date }
+
+  var link = Link { tablet: root }, sheet = Sheet()
   loop {
     var search = Search(castle, day.of(date))
-    level = node.scan(edit @stone, @register, link, date, edit sheet, (edit open, entries) => {
+    found = node.scan(edit @stone, @register, link, date, edit sheet, (edit open, entries) => {
       open.search(entries, edit search)
-    }).level
+    })
 
-    if level == leaf_level {
+    @check_leavings(found, date)
+    if found.level == leaf_level {
       latest = try search.best
       if latest.target.is_empty() { return none }
       holder = latest.target.utf8() else panic("a sheet checks its names")
@@ -36,8 +45,19 @@ pub fn Archive.holding(edit self, castle: Str, date: Date) -> Holding? {
     }
 
     nearest = search.best else fail Damaged { tablet: link.tablet }
-    link = Link { tablet: node.pointed_to(nearest.target), parent_level: level }
+    link = Link { tablet: node.pointed_to(nearest.target), parent_level: found.level }
   }
+}
+
+// Fails if the ledger shows that what a node's reader took for a faint's leavings is damage.
+fn Archive.check_leavings(edit self, found: Outline, date: Date) {
+  if not found.is_spoiled or @register.is_interrupted { return }
+  :in_ledger(some(root)) = @register.summary.mending else return
+
+  damaged = Damaged { tablet: found.space.tablet }
+  castle = ledger.castle_for(found.space.tablet)
+  listed = @search(root, castle, @register.summary.last_date) else fail damaged
+  if not ledger.explains(listed.holder, listed.since, found.space, date) { fail damaged }
 }
 
 // A line for every castle that's held at the end of that day, in order, with its holder and since
@@ -60,7 +80,9 @@ fn Archive.list(
   edit listing: Listing,
 ) {
   walk.reach(link)
-  level = node.spread(edit @stone, @register, link, date, edit sheet).level
+  found = node.spread(edit @stone, @register, link, date, edit sheet)
+  @check_leavings(found, date)
+  level = found.level
   if level == leaf_level { return listing.add(sheet) }
 
   children = sheet.current().map(row => node.pointed_to(sheet.bytes(row.target)))

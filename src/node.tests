@@ -45,15 +45,16 @@ fn ask() -> Size {
   reader.realm(day(9)).size
 }
 
-// Old stone can't be recarved, so a new layout needs a new heading, and must still read this one.
+// Old stone can't be recarved, so a new layout needs a new heading or seal, and must still read
+// this one.
 test "the layout on stone doesn't change by accident" {
   record(history(1, 100, castles: 40, name_size: 100), per_sitting: 10)
-  expect crc.crc32(0, Fs.files["stone"]) == 2010836876
+  expect crc.crc32(0, Fs.files["stone"]) == 1605194862
 }
 
 test "nor does the layout with large tablets" {
   record(history(1, 3000, castles: 700, name_size: 100), per_sitting: 300, layout: :large)
-  expect crc.crc32(0, Fs.files["stone"]) == 2251672177
+  expect crc.crc32(0, Fs.files["stone"]) == 3606078435
 }
 
 // Faints partway through each of several runs, and then records it. Returns the stone's checksum.
@@ -67,6 +68,11 @@ fn record_with_faints(layout: Layout) -> u32 {
 
   expect_replay_of(events, stride: count / 20)
   crc.crc32(0, Fs.files["stone"])
+}
+
+test "nor does the ledger's" {
+  (layout, checksum) = each((Layout.small, 2638968704), (Layout.large, 2779270359))
+  expect record_with_faints(layout) == checksum
 }
 
 // The checksums are those of that version's own stone.

@@ -7,7 +7,7 @@ import ./event { Event }
 import ./inscription
 import ./marks
 import ./node { Link, leaf_level }
-import ./register { Register, Summary, count_width }
+import ./register { LedgerRoot, Register, Summary, count_width }
 import ./scribe { Refusal }
 import ./stone { Damaged, Stone, TabletNumber }
 import ./tablet { Level, Space }
@@ -117,7 +117,7 @@ pub fn Scribe.draft(edit self, event: Event) {
     Entry { date: event.date, castle: event.castle, target },
     event.date,
   )
-  @grow(root, copies, event.date)
+  @summary.root = @grow(root, copies, event.date)
   @summary.events += 1
   @summary.last_date = event.date
 }
@@ -152,26 +152,56 @@ fn Scribe.load(edit self, link: Link) {
 }
 
 fn Scribe.mend(edit self) {
-  var root = @summary.root else return
+  root = @summary.root else return
   today = @summary.last_date
+  var spoiled = List<Space>(), unlisted = List<Space>()
+  @summary.root = @mend_tree(root, today, edit spoiled)
+  :in_ledger(had) = @register.summary.mending else {
+    @summary.mending = :latest_on(today)
+    return
+  }
 
+  var ledger: TabletNumber? = none
+  if had is some(top) { ledger = @mend_tree(top, today, edit unlisted) }
+  for space in spoiled {
+    top = ledger else @cut_node(leaf_level, [])
+    listed = Entry { date: today, castle: " {space.tablet}", target: :holder("{space.used}") }
+    ledger = @grow(top, @insert(Link { tablet: top }, "", listed, today), today)
+  }
+
+  if ledger is some(top) { @summary.mending = :in_ledger(LedgerRoot(top)) }
+}
+
+fn Scribe.mend_tree(
+  edit self,
+  root: TabletNumber,
+  today: Date,
+  edit spoiled: List<Space>,
+) -> TabletNumber {
   // Retiring the root would make the tree taller at each faint, so it's copied whole.
   found = read_node(edit @stone, @register, Link { tablet: root })
-  if found.is_spoiled { root = @cut_node(found.level, found.history) }
-
-  @grow(root, @retire_spoiled(Link { tablet: root }, "", today), today)
-  @summary.mended_on = today
+  top = if found.is_spoiled { @cut_node(found.level, found.history) } else { root }
+  @grow(top, @retire_spoiled(Link { tablet: top }, "", today, edit spoiled), today)
 }
 
 // Like `add`, it returns the pointers to this node's copies if it was retired.
-fn Scribe.retire_spoiled(edit self, link: Link, low: Str, today: Date) -> List<Entry> {
+fn Scribe.retire_spoiled(
+  edit self,
+  link: Link,
+  low: Str,
+  today: Date,
+  edit spoiled: List<Space>,
+) -> List<Entry> {
   @load(link)
   here = @loaded(link.tablet)
   (level, is_spoiled) = (here.level, here.is_spoiled)
+  if is_spoiled { spoiled.push(here.space) }
   var copies = List<Entry>()
   if level > leaf_level {
     for pointer in copy here.current.entries {
-      copies.append(@retire_spoiled(node.child(pointer, level), pointer.castle, today))
+      copies.append(
+        @retire_spoiled(node.child(pointer, level), pointer.castle, today, edit spoiled)
+      )
     }
   }
 
@@ -230,7 +260,12 @@ fn Scribe.add(
 }
 
 // Puts new roots above this one, until one of them has room for the pointers that it's given.
-fn Scribe.grow(edit self, root: TabletNumber, take copies: List<Entry>, today: Date) {
+fn Scribe.grow(
+  edit self,
+  root: TabletNumber,
+  take copies: List<Entry>,
+  today: Date,
+) -> TabletNumber {
   var top = root
   while not copies.is_empty() {
     past = Entry { date: marks.first_date, castle: "", target: :child(top) }
@@ -238,7 +273,7 @@ fn Scribe.grow(edit self, root: TabletNumber, take copies: List<Entry>, today: D
     copies = @add(top, "", copies, today)
   }
 
-  @summary.root = top
+  top
 }
 
 fn Scribe.cut_node(edit self, level: Level, take entries: List<Entry>) -> TabletNumber {

@@ -20,8 +20,16 @@ pub data Summary {
   tablets: TabletNumber = 0,
   root: TabletNumber? = none,
   last_date: Date = marks.first_date,  // the date of the last event
-  mended_on: Date = marks.first_date,  // what `last_date` was when a faint was last mended
+  mending: Mending = :in_ledger(none),
 }
+
+// What's kept of the faints that were mended. A chronicle stays with the case that it was begun in.
+pub type Mending =
+  | in_ledger(LedgerRoot?)  // each node that they spoiled (see ledger.stet)
+  | latest_on(Date)         // an earlier version only kept what `last_date` was at the latest
+
+// It takes the place of that date in a seal, and so has four digits.
+pub type LedgerRoot = Int where 0 < it < 1 << 28
 
 data Seal { summary: Summary, is_opening: Bool }
 
@@ -33,20 +41,25 @@ fn Seal.encode(self) -> List<u8> {
   claim result.size == seal_text_size
   claim @summary.root == 0 or parse_seal(result) == self
 
+  (brackets, mended) = match @summary.mending {
+    :in_ledger(root) => ("[]", marks.number(root else 0, marks.date_width))
+    :latest_on(date) => ("()", marks.date(date))
+  }
+
   text = concat([
-    if @is_opening { "(" } else { ")" },
+    if @is_opening { brackets[..1] } else { brackets[1..] },
     marks.number(@summary.tablets, number_width),
     marks.number(@summary.root else 0, number_width),  // Tablet 0 is always a register.
     marks.number(@summary.events, count_width),
     marks.date(@summary.last_date),
-    marks.date(@summary.mended_on),
+    mended,
   ])
 
   prove marks.is_number(text[1..6], @summary.tablets)
   prove marks.is_number(text[6..11], @summary.root else 0)
   prove marks.is_number(text[11..17], @summary.events)
   prove marks.read_date(text, 17) == @summary.last_date
-    and marks.read_date(text, 21) == @summary.mended_on
+  prove parse_mending(text) == @summary.mending
   prove tablet.read_tablet_number(text, 1) == @summary.tablets
   prove tablet.read_tablet_number(text, 6) == (@summary.root else 0)
   prove marks.read_number(text, 11, count_width) == @summary.events
@@ -54,20 +67,25 @@ fn Seal.encode(self) -> List<u8> {
 }
 
 fn parse_seal(text: [u8]) -> Seal? {
-  if text.size != seal_text_size or text[0] is not '(' | ')' { return none }
+  if text.size != seal_text_size or text[0] is not '[' | ']' | '(' | ')' { return none }
   root = try tablet.read_tablet_number(text, 1 + number_width)
   count_at = 1 + 2 * number_width
-  dates_at = count_at + count_width
   Seal {
-    is_opening: text[0] == '(',
+    is_opening: text[0] is '[' | '(',
     summary: Summary {
       tablets: try tablet.read_tablet_number(text, 1),
       root: if root == 0 { none } else { root },
       events: try marks.read_number(text, count_at, count_width),
-      last_date: try marks.read_date(text, dates_at),
-      mended_on: try marks.read_date(text, dates_at + marks.date_width),
+      last_date: try marks.read_date(text, count_at + count_width),
+      mending: try parse_mending(text),
     },
   }
+}
+
+fn parse_mending(seal: [u8]) -> Mending? {
+  at = seal_text_size - marks.date_width
+  if seal[0] is '(' | ')' { return :latest_on(try marks.read_date(seal, at)) }
+  :in_ledger(LedgerRoot.of(try marks.read_number(seal, at, marks.date_width)))
 }
 
 pub type Register {
@@ -138,19 +156,22 @@ pub fn find(edit stone: Stone) -> Register {
 }
 
 // Whether the tablet has nothing but some of the marks that open a chronicle's first sitting.
-// Until a heading is finished the layout is only a guess, so they may be those of either.
+// Until a heading is finished the layout is only a guess, so they may be those of either, and an
+// earlier version may have carved them.
 fn is_first_attempt(edit found: Tablet, stone: Stone) -> Bool {
   position = found.number * found.size
   var start = [marks.blank; heading_end + seal_size]
   stone.read(position, edit start)
   found.is_blank_from(stone, start.size) and Layout.all.any(layout => {
-    marks.is_part_of(start, first_marks(Space { layout, tablet: position / layout.tablet_size }))
+    space = Space { layout, tablet: position / layout.tablet_size }
+    marks.is_part_of(start, first_marks(space, :in_ledger(none)))
+      or marks.is_part_of(start, first_marks(space, :latest_on(marks.first_date)))
   })
 }
 
-fn first_marks(space: Space) -> List<u8> {
+fn first_marks(space: Space, mending: Mending) -> List<u8> {
   var due = List<u8>()
-  seal = Seal { summary: Summary {}, is_opening: true }
+  seal = Seal { summary: Summary { mending }, is_opening: true }
   space.compose(edit due, register_heading(space.tablet), seal.encode())
   due
 }
@@ -175,8 +196,12 @@ fn latest_seal(edit register: Tablet, stone: Stone, marks_end: Size) -> Seal? {
 fn register_heading(number: TabletNumber) -> Heading { Heading { level: 0, register: number } }
 
 // Mending retires every spoiled node, so afterward only a search for an earlier date can reach one.
+// If there's a ledger, that search still has to find the node in it.
 pub fn Register.may_meet_spoiled_nodes(self, date: Date) -> Bool {
-  @is_interrupted or date < @summary.mended_on
+  @is_interrupted or match @summary.mending {
+    :in_ledger(root) => root is not none and date < @summary.last_date
+    :latest_on(mended_on) => date < mended_on
+  }
 }
 
 fn Register.has_room(self) -> Bool { @space.room() >= 2 * seal_size }

@@ -1,4 +1,5 @@
 import system { FakeDisk }
+import ./replay { begin_as_earlier_version }
 import ./stone { Fainted, Layout, open_to_carve, open_to_read }
 
 with Fs, Disk, FileInfo, FileControl = FakeDisk.new()
@@ -31,7 +32,7 @@ test "a seal reads back" (
   events: u32,
   root: TabletNumber,
   last_date: Date,
-  mended_on: Date,
+  mending: Mending,
   is_opening: Bool,
 ) {
   summary = Summary {
@@ -39,7 +40,7 @@ test "a seal reads back" (
     tablets: root / 2,
     root: if root == 0 { none } else { root },
     last_date,
-    mended_on,
+    mending,
   }
 
   seal = Seal { summary, is_opening }
@@ -98,9 +99,14 @@ test "some other file isn't taken for blank stone" {
   expect reopen() fails Damaged { tablet: 0 }
 }
 
-fn just_opened(layout: Layout) -> List<u8> {
+fn just_opened(layout: Layout, is_earlier_version: Bool) -> List<u8> {
   Fs.files["stone"] = []
-  expect hold_sittings(1, faint_after: heading_end + seal_size, layout: layout) fails Fainted {}
+  if is_earlier_version {
+    begin_as_earlier_version("stone", layout)
+  } else {
+    expect hold_sittings(1, faint_after: heading_end + seal_size, layout: layout) fails Fainted {}
+  }
+
   Fs.files["stone"]
 }
 
@@ -112,9 +118,10 @@ test "a file with no seal is stone just if each mark is one that the first sitti
   place: u8,
   mark: u8,
   layout: Layout,
+  is_earlier_version: Bool,
 ) {
   first_size = heading_end + seal_size
-  whole = just_opened(layout)
+  whole = just_opened(layout, is_earlier_version)
   var left = copy whole[..each(1 + Int(size), whole.size)]
   for at in 0..min(first_size, left.size) {
     if (kept >> at) & 1 == 0 or at == first_size - 1 { left[at] = marks.blank }
@@ -122,17 +129,17 @@ test "a file with no seal is stone just if each mark is one that the first sitti
 
   Fs.files["stone"] = left
   hold_sittings(1)
-  expect reopen().summary.events == 1
+  expect reopen().summary.events == 1 and reopen().summary.mending is :in_ledger(_)
 
   stray = Int(place) % left.size
   left[stray] = mark
-  other = just_opened(if layout is :small { :large } else { :small })
+  openings = Layout.all.flat_map(other => [just_opened(other, false), just_opened(other, true)])
   Fs.files["stone"] = left
-  is_other_layout = every at in 0..left.size {
+  is_some_opening = openings.any(other => every at in 0..left.size {
     left[at] == marks.blank or other.get(at) == left[at]
-  }
+  })
 
-  if mark == marks.blank or mark == whole[stray] or is_other_layout {
+  if mark == marks.blank or mark == whole[stray] or is_some_opening {
     expect reopen().summary.events == 0
   } else {
     expect reopen() fails Damaged { tablet: 0 }

@@ -13,13 +13,14 @@ import ./draft { Draft }
 import ./entry { Current, Entry }
 import ./event { Event, max_name_bytes }
 import ./leaves { Leaves }
+import ./ledger
 import ./marks
 import ./node { Link, Outline, Walk, leaf_level }
 import ./quick
-import ./register { Register, Summary }
+import ./register { LedgerRoot, Register, Summary }
 import ./sheet { Malformed, Sheet }
 import ./stone { Damaged, Stone, TabletNumber }
-import ./tablet { Level }
+import ./tablet { Level, Space }
 
 pub type Refusal = out_of_order(last_date: Date) | not_held
 
@@ -65,12 +66,22 @@ pub fn Scribe.draft(edit self, event: Event) {
   if event.holder is none and not @leaves.is_held(event.castle) { fail Refusal.not_held }
 
   holder: Str = if event.holder is some(name) { name } else { "" }
-  if not @leaves.record(leaf, event.castle, holder, days.of(event.date)) {
-    @grow(root, @retire_leaf_for(Link { tablet: root }, "", event.castle, event.date), event.date)
-  }
-
+  @summary.root = @record(root, leaf, event.castle, holder, event.date)
   @summary.events += 1
   @summary.last_date = event.date
+}
+
+// Adds an entry to the castle's leaf, and returns the tree's root, which may be a new one.
+fn Scribe.record(
+  edit self,
+  root: TabletNumber,
+  leaf: LeafId,
+  castle: Str,
+  holder: Str,
+  today: Date,
+) -> TabletNumber {
+  if @leaves.record(leaf, castle, holder, days.of(today)) { return root }
+  @grow(root, @retire_leaf_for(Link { tablet: root }, "", castle, today), today)
 }
 
 // Readies parsed lines for `draft_run`.
@@ -176,15 +187,48 @@ fn Scribe.read(edit self, link: Link) -> Outline {
 //
 // Like any draft, this is carved by the next commit. If that's interrupted too, it's done again.
 fn Scribe.mend(edit self) {
-  var root = @summary.root else return
+  root = @summary.root else return
   today = @summary.last_date
+  var mender = Mender { today }
+  @summary.root = @mend_tree(root, edit mender)
+  @summary.mending = match @register.summary.mending {
+    :in_ledger(ledger_root) => :in_ledger(@add_to_ledger(ledger_root, mender))
+    :latest_on(_) => :latest_on(today)
+  }
+}
+
+type Mender {
+  today: Date,
+  walk: Walk = Walk(),
+  retired: List<Space> = [],  // the spoiled nodes, each up to the end of what counts on it
+}
+
+// Returns the tree's root, which may be a new one.
+fn Scribe.mend_tree(edit self, root: TabletNumber, edit mender: Mender) -> TabletNumber {
+  var top = root
 
   // Retiring the root would make the tree taller at each faint, so it's copied whole.
-  if @read(Link { tablet: root }).is_spoiled { root = @copy_whole(root) }
+  if @read(Link { tablet: root }).is_spoiled {
+    mender.walk.reach(Link { tablet: root })
+    top = @copy_whole(root)
+  }
 
-  var walk = Walk()
-  @grow(root, @retire_spoiled(Link { tablet: root }, "", today, edit walk), today)
-  @summary.mended_on = today
+  @grow(top, @retire_spoiled(Link { tablet: top }, "", edit mender), mender.today)
+}
+
+// Returns the ledger's root, if it has one by now.
+fn Scribe.add_to_ledger(edit self, root: LedgerRoot?, take mender: Mender) -> LedgerRoot? {
+  spoiled = mender.retired.take()
+  if root is none and spoiled.is_empty() { return none }
+
+  // A faint while mending can spoil the ledger too.
+  var top = if root is some(number) { @mend_tree(number, edit mender) } else { @cut_first_leaf() }
+  for counted in spoiled {
+    castle = ledger.castle_for(counted.tablet)
+    top = @record(top, @leaf_for(top, castle), castle, ledger.holder_for(counted), mender.today)
+  }
+
+  LedgerRoot(top)
 }
 
 // Moves the node that was read last to fresh stone, with all of its entries.
@@ -204,23 +248,22 @@ fn Scribe.copy_whole(edit self, number: TabletNumber) -> TabletNumber {
 }
 
 // Like `add`, it returns the pointers to this node's copies if it was retired.
-fn Scribe.retire_spoiled(
-  edit self,
-  link: Link,
-  low: Str,
-  today: Date,
-  edit walk: Walk,
-) -> List<Entry> {
-  walk.reach(link)
+fn Scribe.retire_spoiled(edit self, link: Link, low: Str, edit mender: Mender) -> List<Entry> {
+  mender.walk.reach(link)
+  today = mender.today
   if @load(link) is some(leaf) {
-    return if @leaves.open[leaf].draft.is_spoiled { @retire_leaf(leaf, low, today) } else { [] }
+    if not @leaves.open[leaf].draft.is_spoiled { return [] }
+    mender.retired.push(@leaves.open[leaf].draft.space)
+    return @retire_leaf(leaf, low, today)
   }
 
   here = @branch(link.tablet)
   (level, is_spoiled) = (here.draft.level, here.draft.is_spoiled)
+  if is_spoiled { mender.retired.push(here.draft.space) }
+
   var copies = List<Entry>()
   for pointer in copy here.current.entries {
-    copies.append(@retire_spoiled(node.child(pointer, level), pointer.castle, today, edit walk))
+    copies.append(@retire_spoiled(node.child(pointer, level), pointer.castle, edit mender))
   }
 
   if is_spoiled or not copies.is_empty() { @add(link.tablet, low, copies, today) } else { [] }
@@ -229,7 +272,6 @@ fn Scribe.retire_spoiled(
 fn Scribe.cut_first_leaf(edit self) -> TabletNumber {
   space = @register.cut_tablet()
   @leaves.add(Draft(leaf_level, space))
-  @summary.root = space.tablet
   space.tablet
 }
 
@@ -308,7 +350,13 @@ fn Scribe.level_of(self, number: TabletNumber) -> Level {
 }
 
 // Puts new roots above this one, until one of them has room for the pointers that it's given.
-fn Scribe.grow(edit self, root: TabletNumber, take copies: List<Entry>, today: Date) {
+// Returns that one.
+fn Scribe.grow(
+  edit self,
+  root: TabletNumber,
+  take copies: List<Entry>,
+  today: Date,
+) -> TabletNumber {
   var top = root
   while not copies.is_empty() {
     past = Entry { date: marks.first_date, castle: "", target: :child(top) }
@@ -317,7 +365,7 @@ fn Scribe.grow(edit self, root: TabletNumber, take copies: List<Entry>, today: D
     copies = @add(top, "", copies, today)
   }
 
-  @summary.root = top
+  top
 }
 
 fn Scribe.cut_branch(edit self, level: Level, take entries: List<Entry>) -> TabletNumber {

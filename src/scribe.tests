@@ -1,7 +1,9 @@
 import random
 import system { FakeDisk }
 import ./plain
-import ./replay { day, expect_replay_of, history, record, reopen, try_to_record }
+import ./replay {
+  begin_as_earlier_version, day, expect_replay_of, history, record, reopen, try_to_record,
+}
 
 with Fs, Disk, FileInfo, FileControl = FakeDisk.new()
 
@@ -64,7 +66,13 @@ test "the stone is byte for byte the plain writer's" (
   castles: FewOrMany,
   per_sitting: FewOrMany,
   name_size: u8,
+  is_earlier_version: Bool,
 ) {
+  if is_earlier_version {
+    begin_as_earlier_version("stone", :small)
+    begin_as_earlier_version("plain", :small)
+  }
+
   expect_same_stone(history(seed, count, castles, name_size), per_sitting, seed)
 }
 
