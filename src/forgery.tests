@@ -4,7 +4,7 @@ import random
 import system { FakeDisk }
 import ./entry { Entry }
 import ./node
-import ./register { Summary }
+import ./register { LedgerRoot, Summary }
 import ./replay { day, history, record, reopen }
 import ./stone { Damaged }
 import ./tablet { Level }
@@ -14,7 +14,12 @@ with Fs, Disk, FileInfo, FileControl = FakeDisk.new()
 data Forged { level: Level, entries: List<Entry> }
 
 // The nodes go on the tablets from 1 on, and the last is the root.
-fn forge(nodes: [Forged], events: Size = 1, is_interrupted: Bool = false) {
+fn forge(
+  nodes: [Forged],
+  events: Size = 1,
+  is_interrupted: Bool = false,
+  ledger: LedgerRoot? = none,
+) {
   var stone = stone.open_to_carve("stone", if_fresh: :small)
   var forger = register.find(edit stone)
   forger.open_sitting(edit stone)
@@ -24,7 +29,8 @@ fn forge(nodes: [Forged], events: Size = 1, is_interrupted: Bool = false) {
     space.inscribe(edit stone, forger.heading(forged.level), node.text(1, entries))
   }
 
-  forger.close_sitting(edit stone, Summary { events, root: nodes.size, last_date: day(0) })
+  summary = Summary { events, root: nodes.size, last_date: day(0), mending: :in_ledger(ledger) }
+  forger.close_sitting(edit stone, summary)
   if is_interrupted { forger.open_sitting(edit stone) }
 }
 
@@ -63,6 +69,13 @@ test "so is a branch with a name that's too long" {
   expect record_some() fails Damaged { tablet: 2 }
 }
 
+test "so is a ledger that shares a node with the tree" {
+  ledger = each(1, 2, 3)
+  forge(tower(3, [""]), is_interrupted: true, ledger: ledger)
+  if each(false, true) { Fs.files["stone"][ledger * 4096 + 4000] = 'm' }  // It's spoiled too.
+  expect record_some() fails Damaged { .. }
+}
+
 test "whatever the tree's shape, a listing reads no node twice, and a writer doesn't crash" (
   seed: u16,
   is_interrupted: Bool,
@@ -82,7 +95,8 @@ test "whatever the tree's shape, a listing reads no node twice, and a writer doe
     if rng.below(10) == 0 { forged.level = rng.below(128) }
   }
 
-  forge(nodes, events: (1 << [1, 1, 12, 42][rng.below(4)]) - 1, is_interrupted)
+  events = (1 << [1, 1, 12, 42][rng.below(4)]) - 1
+  forge(nodes, events, is_interrupted, ledger: LedgerRoot.of(rng.below(2) * rng.below(height + 3)))
   {
     var reader = reopen()
     _ = reader.realm(day(1)) catch Damaged { .. } { [] }
