@@ -177,3 +177,14 @@ test "however many faints were mended, marks that a node loses never change an a
     Fs.files["stone"][start..start + size].copy_from(whole)
   }
 }
+
+test "a mark that's lost from the heading of a faint's fresh register doesn't undo its sittings" {
+  long = dover(0, "x".repeat(255))
+  record(List.filled(15, long))
+  expect not try_to_record([long], faint_after: 60)  // The leaf is full, so it's in a fresh one.
+  record([dover(1, "Hugh")])
+  expect holder_of_dover() == "Hugh" and reopen().stone.tablet_count() == 4
+
+  Fs.files["stone"][3 * Layout.small.tablet_size + 5] = marks.blank
+  expect holder_of_dover() fails Damaged { tablet: 3 }
+}
