@@ -188,3 +188,38 @@ test "a mark that's lost from the heading of a faint's fresh register doesn't un
   Fs.files["stone"][3 * Layout.small.tablet_size + 5] = marks.blank
   expect holder_of_dover() fails Damaged { tablet: 3 }
 }
+
+// Short events follow the faints, so a fresh register often stays at the file's end. There are
+// enough of them to fill a small one too.
+test "whichever tablets lose their first marks, no sitting is undone while its seal stands" (
+  seed: u16,
+  layout: Layout,
+) {
+  set_time_limit(120s)
+  var rng = random.new(seed)
+  size = layout.tablet_size
+  faint_odds = [3, 1000][rng.below(2)]
+  batch = List.filled(size / 200, dover(0, "x".repeat(255)))
+  for count in 1..=if layout is :small { 70 } else { 10 } {
+    if rng.below(faint_odds) == 0 {
+      expect not try_to_record(batch, faint_after: rng.below(size + size / 8), layout: layout)
+    }
+
+    record([dover(0, "Odo")], layout: layout)
+    if rng.below(3) == 0 {
+      expect not try_to_record(batch, faint_after: rng.below(33))  // It opens no sitting.
+    }
+
+    // Any of the tablets may lose marks from its heading, and from a register's first seal.
+    whole = copy Fs.files["stone"]
+    for start in 0..whole.size by size {
+      if rng.below(2) == 0 { continue }
+      from = start + rng.below(20)
+      Fs.files["stone"][from..from + 1 + rng.below(34)].fill(marks.blank)
+    }
+
+    found = reopen().register.summary.events catch Damaged { .. } { count }
+    expect found == count
+    Fs.files["stone"] = whole
+  }
+}
