@@ -106,6 +106,7 @@ pub fn find(edit stone: Stone) -> Register {
   for number in reverse 0..count {
     var register = tablet.read(edit stone, number)
     heading = register.heading else {
+      if was_sealed(edit register, stone, count) { fail Damaged { tablet: number } }
       has_other_marks = has_other_marks or not is_first_attempt(edit register, stone)
       continue
     }
@@ -153,6 +154,21 @@ pub fn find(edit stone: Stone) -> Register {
     space: Space { layout, tablet: count },
     next_tablet: count + 1,
   }
+}
+
+// Whether the tablet has a seal that counts the tablet itself. Its heading was finished before any
+// such seal was begun, so if it seems unfinished now, it has lost marks.
+fn was_sealed(edit found: Tablet, stone: Stone, tablet_count: Size) -> Bool {
+  for start in heading_end..found.blank_from(stone, heading_end) by seal_size {
+    // On an unfinished node, this may be the middle of a name. That can't mimic a seal, since the
+    // digits of a count below a million aren't UTF-8.
+    text = found.text_at(stone, start) catch Damaged { .. } { continue } else continue
+    if parse_seal(text) is some(seal) and found.number < seal.summary.tablets <= tablet_count {
+      return true
+    }
+  }
+
+  false
 }
 
 // Whether the tablet has nothing but some of the marks that open a chronicle's first sitting.
