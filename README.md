@@ -49,6 +49,20 @@ Most of a lookup's time goes in starting the program.
 The exit code is 1 for a refused event, date or name, 2 for a wrong command line or a file that can't
 be used, 3 for a faint, and 4 for damaged stone.
 
+## Lost marks
+A command that needs marks that have turned back into blank stone exits with 4. Once a sitting has
+closed after a faint, that's so for every date, however many faints there were. These losses go
+unnoticed, and can give wrong answers:
+- **Marks lost from the latest seal.** They look like a faint, so its sitting no longer counts.
+- **Marks lost while the last sitting stands interrupted,** or lost earlier from a node that's still
+  in use then. They look like its leavings, and the next sitting mends them as such, for good.
+- **A cut at a fresh register:** one within its first two seals, just before it, or among the
+  unsealed tablets that a faint left before it. What's left is what a faint could have left.
+- **A node's last inscriptions, lost whole.** That goes unnoticed even without a faint.
+
+Stone that an earlier version began has one more: once a faint has been mended there, marks that any
+node loses can go unnoticed for dates before the latest mending.
+
 ## How it works
 - **Tablets** are 65,536 bytes. A chronicle that an earlier version began has tablets of 4,096, and
   keeps them. Blank stone is zero and no carved byte is, so an unfinished inscription always has a
@@ -66,6 +80,9 @@ be used, 3 for a faint, and 4 for damaged stone.
 - **After a faint,** readers ignore the unsealed inscriptions. The next sitting retires the nodes that
   have them, just as if they were full, which hides them for good (`Scribe.mend`). So a grant that
   faints on its leaf wastes that tablet, and a hundred of those take 6.7 MB.
+- **The ledger** is a second tree, which says where the inscriptions that count end on each node that
+  mending retired. A question that meets an unfinished inscription looks its node up there, to tell a
+  faint's leavings from lost marks (src/ledger.stet).
 
 src/main.counts tells the compiler which branches are usual, and saves about 3%. After rewriting
 the busiest code, take it again with `stet build --profile` on some loads, lookups and listings.
@@ -133,8 +150,10 @@ a node's entries mean, and the longer lemmas are in src/proofs/.
 - That a lookup reads few tablets, and that stone grows in proportion to the history.
 - What a faint costs (src/waste.tests). One in the opening seal wastes no tablet, unless the sitting
   needed a fresh register. A later one takes no more stone than finishing would have, and mending cuts
-  at most two tablets for each node that was spoiled, and a few more for the branches above. A lookup
-  reads at most one more tablet for each faint in a row, until a sitting is opened again.
-- That a byte that's changed to another mark is reported, and never gives a wrong answer. Damage that
-  turns marks back into blank stone can look like a faint, and so can a cut at a fresh register. Those
-  can give wrong answers with no warning (see NOTES.md).
+  at most two tablets for each node that was spoiled, and a few more for the branches above and the
+  ledger. A lookup reads at most one more tablet for each faint in a row, until a sitting is opened
+  again.
+- That a byte that's changed to another mark is reported, and never gives a wrong answer.
+- That lost marks never change an answer, apart from the losses that are listed above. Marks are
+  zeroed in generated histories with many faints (src/damage.tests), and in the ledger itself.
+- That stone that an earlier version began is still read and carved byte for byte as it was.
