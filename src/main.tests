@@ -144,6 +144,36 @@ test "a load stops at a bad line, and keeps the events before it" with scenarios
   })
 }
 
+const dover_line = "1067-03-01\tgrant\tDover\tOdo of Bayeux\n"
+const richmond_line = "1070-01-01\tgrant\tRichmond\tAlan of Blackmere\n"
+const no_newline = "it has no newline, so the input may have been cut off"
+
+// Loads the input from a file, or through a pipe.
+fn run_load(input: [u8], is_piped: Bool, options: Str = "") -> CommandResult {
+  if is_piped { return run_command("load stone {options}", input) }
+  write_file("events", input)
+  run_command("load stone events {options}")
+}
+
+test "a last line with no newline isn't recorded" with scenarios {
+  (is_piped, holder) = (each(false, true), each("Alan of Bla", "Alan of Blackmere\r"))
+  with_tool(() => {
+    input = "{dover_line}1070-01-01\tgrant\tRichmond\t{holder}"
+    stderr = "chronicle: line 2: {no_newline}\n"
+    expect run_load(input, is_piped)
+      == CommandResult { exit_code: 1, stdout: "recorded through event 1\n", stderr }
+    expect run_load(input, is_piped, "--skip 1") == CommandResult { exit_code: 1, stderr }
+    expect_output("who stone 1100 Richmond", "nobody\n")
+
+    expect run_load(dover_line + richmond_line, is_piped, "--skip 1")
+      == CommandResult { stdout: "recorded through event 2\n" }
+    expect_output(
+      "realm stone 1100",
+      "Dover\tOdo of Bayeux\t1067-03-01\nRichmond\tAlan of Blackmere\t1070-01-01\n",
+    )
+  })
+}
+
 test "an interrupted load can be resumed" with scenarios {
   with_tool(() => {
     expect run_command("load stone --batch 1 --faint-after 200", three_events) == CommandResult {
