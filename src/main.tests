@@ -1,9 +1,11 @@
 // These tests run the real main on a simulated machine.
+import random
 import sim
 import server/scenarios {
   CommandResult, check_all_or_nothing, check_concurrent, read_file, read_file_bytes, run_command,
   write_file,
 }
+import ./replay { day, history, listing, replay }
 
 fn with_tool(scene: fn()) {
   scenarios.run(main, autostart: false, files: [("diary", "Dear diary,\n")], scene)
@@ -171,6 +173,47 @@ test "a last line with no newline isn't recorded" with scenarios {
       "realm stone 1100",
       "Dover\tOdo of Bayeux\t1067-03-01\nRichmond\tAlan of Blackmere\t1070-01-01\n",
     )
+  })
+}
+
+// It may be long enough to be read in several parts. Some lines end in CR LF, and some are empty.
+fn drawn_input(seed: u8) -> (List<Event>, List<u8>) {
+  var rng = random.new(seed), input = List<u8>()
+  events = history(seed, [1, 4, 40, 1500][rng.below(4)], castles: 9, name_size: rng.below(40))
+  for happened in events {
+    input.extend(happened.line().replace("\n", ["\n", "\n", "\r\n", "\n\r\n"][rng.below(4)]))
+  }
+
+  (events, input)
+}
+
+// Counts the lines that aren't empty, among those that end.
+fn whole_events_in(input: [u8]) -> Size {
+  pieces = input.split('\n').list()
+  pieces[..pieces.size - 1].count(line => not line.is_empty() and line != "\r".bytes)
+}
+
+fn expect_recorded(events: [Event]) {
+  expect run_command("status stone").stdout.starts_with("events: {events.size}\n")
+  expect run_command("realm stone 9999").stdout.bytes == listing(replay(events, day(100_000)))
+}
+
+test "wherever its input is cut off, a load records just the lines that end" (
+  seed: u8,
+  cut: u16,
+  is_piped: Bool,
+) with scenarios {
+  (events, whole) = drawn_input(seed)
+  input = whole[..whole.size - Int(cut) % (whole.size + 1)]
+  with_tool(() => {
+    loaded = run_load(input, is_piped)
+    expect_recorded(events[..whole_events_in(input)])
+    if input.is_empty() or input.ends_with("\n") {
+      expect loaded.exit_code == 0 and loaded.stderr == ""
+    } else {
+      number = input.count(byte => byte == '\n') + 1
+      expect loaded.exit_code == 1 and loaded.stderr == "chronicle: line {number}: {no_newline}\n"
+    }
   })
 }
 
