@@ -1,8 +1,6 @@
 # Notes
 
 ## Open questions about the spec
-- **Should a load's last line have to end in a newline?** Here it needn't. So if the input is cut off
-  partway through a name, the shortened name is carved for good.
 - **Should a load work out where to resume?** Here the user does, and `--skip` isn't checked against
   the stone. Too large a number silently leaves out events, even all of them.
 
@@ -15,6 +13,7 @@
 6. The stone that's used grows in proportion to the history.
 7. A mended faint never makes later damage harder to notice, unless an earlier version began the
    stone. README.md gives the limits. What a faint or a power cut leaves is never damage.
+8. A load never records an event from a line whose end it hasn't seen.
 
 Faints count as history in rules 5 and 6.
 

@@ -22,9 +22,14 @@ An event is acknowledged by the line "recorded through event N". A question take
 which means its last day. `--faint-after BYTES` makes the mason faint after carving that many bytes.
 
 `load` reads events from a file or standard input, one to a line, with tabs between the fields:
-`DATE grant CASTLE HOLDER` or `DATE forfeit CASTLE`. It acknowledges them 10,000 at a time
-(`--batch`). After a faint, `--skip N` resumes the load by leaving out the input's first N events.
+`DATE grant CASTLE HOLDER` or `DATE forfeit CASTLE`. Every line has to end in LF or CR LF, even the
+last, so that input that was cut off is refused. It acknowledges events 10,000 at a time (`--batch`).
+
+After a faint, `--skip N` resumes the load by leaving out the input's first N events.
 For N, take the count that `status` gives now, less the events that were there before the load began.
+
+A load keeps the stone locked until it ends, so don't ask questions from a script that reads its
+acknowledgments. The question waits for the load, and once the pipe is full both wait for good.
 
     $ chronicle invent 300000 > events.tsv
     $ chronicle load big.stone events.tsv | tail -n 1

@@ -38,7 +38,13 @@ pub fn Loader.add_file<E>(edit self, edit input: io.Reader, commit: fn(edit Scri
 
 // Adds all of the input that's left.
 pub fn Loader.add_last<E>(edit self, text: [u8], commit: fn(edit Scribe) fails E) {
-  for line in text[@add_most(text, commit)..].lines() { @add_line(line, commit) }
+  var rest = text[@add_most(text, commit)..]
+  while not rest.is_empty() {
+    size = if rest.find('\n') is some(end) { end + 1 } else { rest.size }
+    @add_line(rest[..size], commit)
+    rest = rest[size..]
+  }
+
   commit(edit @writer)
 }
 
@@ -55,7 +61,7 @@ fn Loader.add_most<E>(edit self, text: [u8], commit: fn(edit Scribe) fails E) ->
     } else {
       end = rest.find('\n') else break
       used += end + 1
-      @add_line(without_ending(rest[..end]), commit)
+      @add_line(rest[..end + 1], commit)
     }
   }
 
@@ -81,17 +87,21 @@ fn Loader.add_piece<E>(edit self, text: [u8], commit: fn(edit Scribe) fails E) {
     }
 
     start = if next == 0 { 0 } else { Int(@ends.all()[next - 1]) + 1 }
-    @add_line(without_ending(text[start..@ends.all()[next]]), commit)
+    @add_line(text[start..Int(@ends.all()[next]) + 1], commit)
     next += 1
   }
 }
 
-fn without_ending(line: [u8]) -> [u8] { line.strip_suffix("\r") else line }
+// Takes off the LF or CR LF, or returns none if the line has neither.
+fn without_ending(line: [u8]) -> [u8]? {
+  text = try line.strip_suffix("\n")
+  text.strip_suffix("\r") else text
+}
 
-// The plain way, which copes with any line.
+// The plain way, which copes with any line. It comes with its ending, if it has one.
 fn Loader.add_line<E>(edit self, line: [u8], commit: fn(edit Scribe) fails E) {
   @lines_done += 1
-  if line.is_empty() { return }
+  if without_ending(line) is some([]) { return }
   if @to_skip > 0 {
     @to_skip -= 1
     return
@@ -107,7 +117,10 @@ fn Loader.add_line<E>(edit self, line: [u8], commit: fn(edit Scribe) fails E) {
 
 // Returns what's wrong with the line, if it's refused.
 fn draft_line(edit writer: Scribe, line: [u8]) -> Text? {
-  happened = event.parse_line(line) catch mistake { return mistake.message }
+  claim before Scribe.draft(_, _) { line.last() == '\n' }
+
+  text = without_ending(line) else return "it has no newline, so the input may have been cut off"
+  happened = event.parse_line(text) catch mistake { return mistake.message }
   writer.draft(happened) catch scribe.Refusal(refusal) { return refusal.message() }
   none
 }

@@ -20,7 +20,10 @@ fn outcome(text: [u8], batch: Int, skip: Size, layout: Layout, is_plain: Bool) -
   var input = io.reader("events"), acknowledged = List<Size>(), stopped_at: BadLine? = none
   {
     if is_plain {
-      for line in text.lines() {
+      pieces = text.split('\n').list()
+      for number, piece in pieces {
+        line = concat([piece, if number + 1 < pieces.size { "\n" } else { "" }])
+        if line.is_empty() { continue }
         loader.add_line(line, (edit writer) => commit(edit writer, edit acknowledged))
       }
 
@@ -79,8 +82,11 @@ test "a bad line among good ones stops it at the same place" {
   expect expect_same_load(text, 400).stopped_at?.number == 1500 + bad.count("\n")
 }
 
-test "a skipped line may be anything, and the last line needn't end" {
+test "a skipped line may be anything, but the last line has to end" {
   text = "{"x".repeat(each(1, 20_000, 100_000))}\r\n1066-01-01\tgrant\tDover\tOdo"
-  expect expect_same_load(text, 10, skip: 1).acknowledged == [1]
-  expect expect_same_load(text + "\r", 10, skip: 1).stopped_at?.number == 2
+  expect expect_same_load(text + "\n", 10, skip: 1).acknowledged == [1]
+
+  cut_off = text + each("", "\r")
+  expect expect_same_load(cut_off, 10, skip: 1).stopped_at?.number == 2
+  expect expect_same_load(cut_off, 10, skip: 2).stopped_at is none
 }

@@ -113,7 +113,7 @@ test "a mark that's lost after a faint was mended is reported" with scenarios {
 }
 
 const three_events =
-  "1067-03-01\tgrant\tDover\tOdo\r\n\n1068-01-01\tgrant\tYork\tAlan\n1082-06-01\tforfeit\tDover"
+  "1067-03-01\tgrant\tDover\tOdo\r\n\n1068-01-01\tgrant\tYork\tAlan\n1082-06-01\tforfeit\tDover\n"
 
 test "a load is acknowledged a batch at a time" with scenarios {
   with_tool(() => {
@@ -135,7 +135,7 @@ test "a load stops at a bad line, and keeps the events before it" with scenarios
   )
 
   with_tool(() => {
-    expect run_command("load stone -", "{three_events}\n{line}\n1091-01-01\tforfeit\tYork\n")
+    expect run_command("load stone -", "{three_events}{line}\n1091-01-01\tforfeit\tYork\n")
       == CommandResult {
         exit_code: 1,
         stdout: "recorded through event 3\n",
