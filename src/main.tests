@@ -241,6 +241,27 @@ test "--skip counts the input's events, and not those that were there before" wi
   })
 }
 
+fn past_the_end(skip: Size, events: Str) -> CommandResult {
+  stderr = "chronicle: --skip {skip} is past the end of the input, which has {events}\n"
+  CommandResult { exit_code: 1, stderr }
+}
+
+test "--skip may leave out all of the input's events, but no more" with scenarios {
+  is_piped = each(false, true)
+  with_tool(() => {
+    input = "{dover_line}\n{richmond_line}\n"
+    expect run_load(input, is_piped, "--skip 5") == past_the_end(5, "2 events")
+    expect run_load(input, is_piped, "--skip 3") == past_the_end(3, "2 events")
+    expect run_load(input, is_piped, "--skip 2") == CommandResult {}
+    expect run_load(dover_line, is_piped, "--skip 2") == past_the_end(2, "1 event")
+    expect run_load("", is_piped, "--skip 1") == past_the_end(1, "0 events")
+
+    // A line that's left out isn't examined.
+    expect run_load("nonsense\nwith no newline", is_piped, "--skip 2") == CommandResult {}
+    expect_recorded([])
+  })
+}
+
 test "an invented history loads" with scenarios {
   with_tool(() => {
     expect_output(
