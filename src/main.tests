@@ -262,6 +262,30 @@ test "--skip may leave out all of the input's events, but no more" with scenario
   })
 }
 
+test "a load succeeds just if each event that it's asked to skip or record is there" (
+  seed: u8,
+  from_the_end: i8,
+  is_piped: Bool,
+) with scenarios {
+  (events, input) = drawn_input(seed)
+  skip = max(events.size + from_the_end, 0)
+  with_tool(() => {
+    skipped = events.first_items(skip)
+    expect run_load(skipped.map(happened => happened.line()).join(""), is_piped).exit_code == 0
+
+    loaded = run_load(input, is_piped, "--skip {skip}")
+    expect_recorded(events)
+    expect loaded
+      == if skip > events.size {
+        past_the_end(skip, events.size.with_noun("event", "events"))
+      } else if skip == events.size {
+        CommandResult {}
+      } else {
+        CommandResult { stdout: "recorded through event {events.size}\n" }
+      }
+  })
+}
+
 test "an invented history loads" with scenarios {
   with_tool(() => {
     expect_output(
