@@ -1,8 +1,7 @@
 # Notes
 
 ## Open questions about the spec
-- **Should a load work out where to resume?** Here the user does, and `--skip` isn't checked against
-  the stone. Too large a number silently leaves out events, even all of them.
+None.
 
 ## Rules that must always hold
 1. Nothing that's carved is ever carved over.
@@ -28,6 +27,8 @@ Faints count as history in rules 5 and 6.
   Names are compared and sorted by their bytes, so "dover" isn't "Dover".
 - A batch of a load is wholly present or wholly absent. A load stops at its first bad line, after
   recording the events before it. Empty lines are ignored, and don't count toward `--skip`.
+- A line that `--skip` leaves out isn't examined, so it counts as an event even with no newline. The
+  number isn't checked against the stone, since it also serves to step over a bad line.
 - A load refuses a byte-order mark, as a bad date on line 1.
 - A load from a pipe reads all of it into memory before it records anything. A file is read as the
   load goes, so if reading it fails partway, the batches that were acknowledged stay.

@@ -27,6 +27,7 @@ last, so that input that was cut off is refused. It acknowledges events 10,000 a
 
 After a faint, `--skip N` resumes the load by leaving out the input's first N events.
 For N, take the count that `status` gives now, less the events that were there before the load began.
+An N that's more than the input's events is refused.
 
 A load keeps the stone locked until it ends, so don't ask questions from a script that reads its
 acknowledgments. The question waits for the load, and once the pipe is full both wait for good.
@@ -51,8 +52,8 @@ That load takes about 30 ms, and turns 13 MB of text into 13 MB of stone. Three 
 
 Most of a lookup's time goes in starting the program.
 
-The exit code is 1 for a refused event, date or name, 2 for a wrong command line or a file that can't
-be used, 3 for a faint, and 4 for damaged stone.
+The exit code is 1 for a refused event, date, name or `--skip`, 2 for a wrong command line or a file
+that can't be used, 3 for a faint, and 4 for damaged stone.
 
 ## Lost marks
 A command that needs marks that have turned back into blank stone exits with 4. Once a sitting has

@@ -7,6 +7,9 @@ import ./scribe { Scribe }
 
 pub data BadLine { number: Int, message: Text }
 
+// The input ended after this many events, with more still to be skipped.
+pub data SkipPastEnd { skip: Size, events: Size }
+
 // How much is read at once, and how much of that is parsed at once. Both stay in the cache.
 const read_size = 32 * 1024
 const piece_size = 16 * 1024
@@ -14,7 +17,8 @@ const piece_size = 16 * 1024
 pub type Loader {
   writer: Scribe,
   batch: Int,
-  to_skip: Size,
+  skip: Size,
+  skipped: Size = 0,
   lines_done: Size = 0,
   ends: Ends = Ends(),
   parsed: List<quick.Line> = [],
@@ -23,7 +27,7 @@ pub type Loader {
 pub fn Loader.new(take writer: Scribe, batch: Int, skip: Size) -> Loader {
   require batch >= 1
 
-  Loader { writer, batch, to_skip: skip }
+  Loader { writer, batch, skip }
 }
 
 pub fn Loader.add_file<E>(edit self, edit input: io.Reader, commit: fn(edit Scribe) fails E) {
@@ -45,6 +49,7 @@ pub fn Loader.add_last<E>(edit self, text: [u8], commit: fn(edit Scribe) fails E
     rest = rest[size..]
   }
 
+  if @skipped < @skip { fail SkipPastEnd { skip: @skip, events: @skipped } }
   commit(edit @writer)
 }
 
@@ -77,7 +82,7 @@ fn Loader.add_piece<E>(edit self, text: [u8], commit: fn(edit Scribe) fails E) {
 
   var next = 0
   while next < count {
-    if @to_skip == 0 {
+    if @skipped == @skip {
       wanted = min(count - next, @batch - @writer.events_drafted())
       drafted = @writer.draft_run(text, @parsed[next..next + wanted])
       next += drafted
@@ -102,8 +107,8 @@ fn without_ending(line: [u8]) -> [u8]? {
 fn Loader.add_line<E>(edit self, line: [u8], commit: fn(edit Scribe) fails E) {
   @lines_done += 1
   if without_ending(line) is some([]) { return }
-  if @to_skip > 0 {
-    @to_skip -= 1
+  if @skipped < @skip {
+    @skipped += 1
     return
   }
 

@@ -6,7 +6,12 @@ import ./stone { Layout }
 
 with Fs, Disk, FileInfo, FileControl = FakeDisk.new()
 
-data Outcome { acknowledged: List<Size>, stopped_at: BadLine?, stone: List<u8> }
+data Outcome {
+  acknowledged: List<Size>,
+  stopped_at: BadLine?,
+  skipped_past: SkipPastEnd?,
+  stone: List<u8>,
+}
 
 fn commit(edit writer: Scribe, edit acknowledged: List<Size>) {
   if writer.events_drafted() == 0 { return }
@@ -14,28 +19,32 @@ fn commit(edit writer: Scribe, edit acknowledged: List<Size>) {
   acknowledged.push(writer.events_committed())
 }
 
+fn Loader.add_plainly<E>(edit self, text: [u8], commit: fn(edit Scribe) fails E) {
+  pieces = text.split('\n').list()
+  for line in pieces[..pieces.size - 1] { @add_line(concat([line, "\n"]), commit) }
+  @add_last(pieces[pieces.size - 1], commit)
+}
+
 fn outcome(text: [u8], batch: Int, skip: Size, layout: Layout, is_plain: Bool) -> Outcome {
   (Fs.files["stone"], Fs.files["events"]) = ([], text)
   var loader = Loader(scribe.open(stone.open_to_carve("stone", if_fresh: layout)), batch, skip)
   var input = io.reader("events"), acknowledged = List<Size>(), stopped_at: BadLine? = none
+  var skipped_past: SkipPastEnd? = none
   {
-    if is_plain {
-      pieces = text.split('\n').list()
-      for number, piece in pieces {
-        line = concat([piece, if number + 1 < pieces.size { "\n" } else { "" }])
-        if line.is_empty() { continue }
-        loader.add_line(line, (edit writer) => commit(edit writer, edit acknowledged))
+    {
+      if is_plain {
+        loader.add_plainly(text, (edit writer) => commit(edit writer, edit acknowledged))
+      } else {
+        loader.add_file(edit input, (edit writer) => commit(edit writer, edit acknowledged))
       }
-
-      commit(edit loader.writer, edit acknowledged)
-    } else {
-      loader.add_file(edit input, (edit writer) => commit(edit writer, edit acknowledged))
+    } catch BadLine(line) {
+      stopped_at = line
     }
-  } catch BadLine(line) {
-    stopped_at = line
+  } catch SkipPastEnd(past) {
+    skipped_past = past
   }
 
-  Outcome { acknowledged, stopped_at, stone: Fs.files["stone"] }
+  Outcome { acknowledged, stopped_at, skipped_past, stone: Fs.files["stone"] }
 }
 
 fn expect_same_load(text: [u8], batch: Int, skip: Size = 0) -> ignorable Outcome {
@@ -88,5 +97,6 @@ test "a skipped line may be anything, but the last line has to end" {
 
   cut_off = text + each("", "\r")
   expect expect_same_load(cut_off, 10, skip: 1).stopped_at?.number == 2
-  expect expect_same_load(cut_off, 10, skip: 2).stopped_at is none
+  skipped = expect_same_load(cut_off, 10, skip: 2)
+  expect skipped.stopped_at is none and skipped.skipped_past is none
 }

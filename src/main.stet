@@ -5,7 +5,7 @@ import system
 import ./archive { Archive }
 import ./event { Event }
 import ./invent
-import ./load { BadLine, Loader }
+import ./load { BadLine, Loader, SkipPastEnd }
 import ./scribe { Scribe }
 import ./stone
 
@@ -177,6 +177,10 @@ fn main() -> u8 {
       event.Mistake(mistake) => report(:refused, mistake.message)
       scribe.Refusal(refusal) => report(:refused, refusal.message())
       BadLine(line) => report(:refused, "line {line.number}: {line.message}")
+      SkipPastEnd(past) => {
+        events = past.events.with_noun("event", "events")
+        report(:refused, "--skip {past.skip} is past the end of the input, which has {events}")
+      }
       io.Error(error) => report(:unusable, "{error}")
       stone.Fainted(_) => report(:fainted, "the mason fainted")
       stone.Damaged(at) =>
