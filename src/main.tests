@@ -286,6 +286,39 @@ test "a load succeeds just if each event that it's asked to skip or record is th
   })
 }
 
+const byte_order_mark = "\u{feff}"
+
+test "a byte-order mark is ignored at the very start of a load, and nowhere else" with scenarios {
+  is_piped = each(false, true)
+  bad_date = "expected a real date, such as 1066-10-14"
+  with_tool(() => {
+    expect run_load(byte_order_mark, is_piped) == CommandResult {}
+    expect run_load(byte_order_mark.repeat(2) + dover_line, is_piped)
+      == CommandResult { exit_code: 1, stderr: "chronicle: line 1: {bad_date}\n" }
+    expect run_load("{byte_order_mark}{dover_line}{byte_order_mark}{richmond_line}", is_piped)
+      == CommandResult {
+        exit_code: 1,
+        stdout: "recorded through event 1\n",
+        stderr: "chronicle: line 2: {bad_date}\n",
+      }
+
+    expect run_load("{byte_order_mark}\n{dover_line}{richmond_line}", is_piped, "--skip 1")
+      == CommandResult { stdout: "recorded through event 2\n" }
+  })
+}
+
+test "a file that a spreadsheet saved loads as far as its last newline" with scenarios {
+  saved = (dover_line + richmond_line).replace("\n", "\r\n")
+  with_tool(() => {
+    expect run_load("{byte_order_mark}{saved}1082-06-01\tforfeit\tDover", is_piped: false)
+      == CommandResult {
+        exit_code: 1,
+        stdout: "recorded through event 2\n",
+        stderr: "chronicle: line 3: {no_newline}\n",
+      }
+  })
+}
+
 test "an invented history loads" with scenarios {
   with_tool(() => {
     expect_output(
