@@ -319,6 +319,22 @@ test "a file that a spreadsheet saved loads as far as its last newline" with sce
   })
 }
 
+test "any input loads after a byte-order mark just as it does without one" (
+  seed: u8,
+  size: u16?,
+  is_piped: Bool,
+) with scenarios {
+  (first_line, skip) = (["", "\r\n", "nonsense\n"][seed % 3], seed / 3 % 3)
+  whole = concat([first_line, drawn_input(seed).1])
+  input = whole.first_items(size else whole.size)
+  with_tool(() => {
+    unmarked = (run_load(input, is_piped, "--skip {skip}"), read_file_bytes("stone"))
+    write_file("stone", "")
+    marked = run_load(concat([byte_order_mark, input]), is_piped, "--skip {skip}")
+    expect (marked, read_file_bytes("stone")) == unmarked
+  })
+}
+
 test "an invented history loads" with scenarios {
   with_tool(() => {
     expect_output(
