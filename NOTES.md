@@ -29,7 +29,8 @@ Faints count as history in rules 5 and 6.
   recording the events before it. Empty lines are ignored, and don't count toward `--skip`.
 - A line that `--skip` leaves out isn't examined, so it counts as an event even with no newline. The
   number isn't checked against the stone, since it also serves to step over a bad line.
-- A load refuses a byte-order mark, as a bad date on line 1.
+- A load ignores one byte-order mark at the very start of its input. Anywhere else it's just a
+  character, so it's refused before a date, and kept in a name.
 - A load from a pipe reads all of it into memory before it records anything. A file is read as the
   load goes, so if reading it fails partway, the batches that were acknowledged stay.
 - `grant`, `forfeit` and `load` create the stone's file if it's missing, even if they then record

@@ -14,6 +14,13 @@ pub data SkipPastEnd { skip: Size, events: Size }
 const read_size = 32 * 1024
 const piece_size = 16 * 1024
 
+// A spreadsheet may save one at the start of its file.
+pub fn skip_byte_order_mark(edit input: io.Reader) {
+  mark = "\u{feff}"
+  _ = input.fill(mark.size)
+  if input.buffered().starts_with(mark) { input.skip(mark.size) }
+}
+
 pub type Loader {
   writer: Scribe,
   batch: Int,

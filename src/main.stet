@@ -67,13 +67,13 @@ fn record(path: Path, happened: Event, mason: Mason) {
 
 fn load_events(path: Path, events: Path?, options: Load) {
   var input = io.reader_or_stdin(events)
+  load.skip_byte_order_mark(edit input)  // This reads, so if the file can't be, no stone is made.
   if input.size() is none {
     // A pipe is read before the stone is locked, so that a slow one doesn't keep readers waiting.
     text = input.read_all()
     var loader = start_load(path, options)
     loader.add_last(text, commit_and_acknowledge)
   } else {
-    _ = input.fill(1)  // If the file can't be read, no stone is made.
     var loader = start_load(path, options)
     loader.add_file(edit input, commit_and_acknowledge)
   }

@@ -17,3 +17,13 @@ test "$("$PROGRAM" who stone 1081 Dover)" = 'Odo of Bayeux, since 1067-03-01'
 code=0
 "$PROGRAM" grant stone 1090-01-01 "$(printf 'Ch\342teau')" Hugh || code=$?
 test "$code" = 1
+
+# A byte-order mark is ignored even if it comes down a pipe in pieces, and a cut-off line is refused.
+code=0
+{
+  printf '\357'
+  sleep 0.1
+  printf '\273\2771090-01-01\tgrant\tYork\tAlan\n1091-01-01\tgrant\tYork\tHu'
+} | "$PROGRAM" load stone || code=$?
+test "$code" = 1
+test "$("$PROGRAM" who stone 1100 York)" = 'Alan, since 1090-01-01'
