@@ -80,3 +80,27 @@ for castle in $(seq 100); do
   "$PROGRAM" grant stone 1067-01-01 "$castle" Hugh > acknowledged
 done
 test "$(wc -c < stone)" = $((102 * 65536)) || fail 'a hundred faints: too much stone'
+
+# After a faint late in a load, each tablet that a listing needs is reported if it loses a block.
+"$PROGRAM" invent 300000 > events
+rm stone
+"$PROGRAM" load stone events --faint-after 12000000 > acknowledged 2> fainted || test $? = 3
+count=$("$PROGRAM" status stone | sed -n 's/^events: //p')
+test "$count" -lt 300000
+"$PROGRAM" load stone events --skip "$count" > acknowledged
+replay events 1300-12-31 > expected
+"$PROGRAM" realm stone 1300 --count-reads 2> reads | cmp - expected
+refused=0
+for tablet in $(seq 0 $(($(wc -c < stone) / 65536 - 1))); do
+  block=$((tablet * 16 + 1))
+  dd if=stone of=kept bs=4096 skip=$block count=1 status=none
+  dd if=/dev/zero of=stone bs=4096 seek=$block count=1 conv=notrunc status=none
+  if "$PROGRAM" realm stone 1300 > answer 2> damaged; then
+    cmp answer expected
+  else
+    test $? = 4
+    refused=$((refused + 1))
+  fi
+  dd if=kept of=stone bs=4096 seek=$block conv=notrunc status=none
+done
+test "$refused" -gt 0 || fail 'no lost block was reported'
