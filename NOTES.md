@@ -37,8 +37,8 @@ Faints count as history in rules 5 and 6.
   nothing. They refuse a file that isn't a chronicle. One that holds only zeros is blank stone.
 - Fresh stone has tablets of 64 KB, so even one event takes 128 KB. Stone that was begun with tablets
   of 4 KB keeps them, and loads more slowly.
-- Stone that was begun with no ledger never gets one. Earlier versions can still use it, and report
-  newer stone as damaged.
+- Stone that an earlier version began never gets a ledger, so that version can still use it. Earlier
+  versions report newer stone as damaged.
 - A command waits while another is carving the same stone. A load keeps the lock between batches.
 - A faint, a kill or a power cut leaves each byte either carved or still blank, in any combination.
   A byte that's carved wrongly is damage, which is reported and not repaired.

@@ -25,9 +25,9 @@ which means its last day. `--faint-after BYTES` makes the mason faint after carv
 `DATE grant CASTLE HOLDER` or `DATE forfeit CASTLE`. Every line has to end in LF or CR LF, even the
 last, so that input that was cut off is refused. It acknowledges events 10,000 at a time (`--batch`).
 
-After a faint, `--skip N` resumes the load by leaving out the input's first N events.
-For N, take the count that `status` gives now, less the events that were there before the load began.
-An N that's more than the input's events is refused.
+After a faint, `--skip N` resumes the load by leaving out the input's first N events. For N, take the
+count that `status` gives now, less the events that were there before the load began. It's refused
+if the input has fewer.
 
 A load keeps the stone locked until it ends, so don't ask questions from a script that reads its
 acknowledgments. The question waits for the load, and once the pipe is full both wait for good.
@@ -86,9 +86,9 @@ node loses can go unnoticed for dates before the latest mending.
 - **After a faint,** readers ignore the unsealed inscriptions. The next sitting retires the nodes that
   have them, just as if they were full, which hides them for good (`Scribe.mend`). So a grant that
   faints on its leaf wastes that tablet, and a hundred of those take 6.7 MB.
-- **The ledger** is a second tree, which says where the inscriptions that count end on each node that
-  mending retired. A question that meets an unfinished inscription looks its node up there, to tell a
-  faint's leavings from lost marks (src/ledger.stet).
+- **The ledger** is a second tree, which says where the inscriptions that count end on each spoiled
+  node that was retired. A question that meets an unfinished inscription looks its node up there, to
+  tell a faint's leavings from lost marks (src/ledger.stet).
 
 src/main.counts tells the compiler which branches are usual, and saves about 3%. After rewriting
 the busiest code, take it again with `stet build --profile` on some loads, lookups and listings.
@@ -124,6 +124,7 @@ a node's entries mean, and the longer lemmas are in src/proofs/.
 **Recording**
 - Any line that the vector parser accepts, the plain parser accepts with the same fields. The plain
   parser accepts just the lines that are described above.
+- A line that goes the plain way is never recorded unless it ends in a newline.
 - The table of castles finds a castle just if it's there, and keeps its name, holder and date.
 - Recording an event, or a run of a load's lines, changes who holds what as a plain replay does. Each
   event that fits adds one entry to one leaf. A run never takes an event that's out of order, or the
@@ -144,7 +145,8 @@ a node's entries mean, and the longer lemmas are in src/proofs/.
   on three million events. On small tablets, the stone is also compared byte for byte with that of the
   plain writer in src/plain.tests.
 - That a sound node isn't refused as damaged, that the vector parser accepts the usual lines, and that
-  a load hands every line to one parser or the other.
+  a load hands every line to one parser or the other, and only whole lines to the vector parser.
+- What `--skip` leaves out or refuses, and that a byte-order mark at the start changes nothing.
 - That finding the root and walking down from it can't crash on forged stone, and that a writer can't
   crash or loop forever. Trees of odd shapes are generated for that (src/forgery.tests).
 - That a file that's cut short is reported, even while it's open, and that some other file isn't taken

@@ -1,10 +1,10 @@
 // The ledger lists the nodes that faints have spoiled, since a node can't speak for itself: an
 // inscription that has lost a mark looks just like one that was never finished.
 //
-// It's a second tree, built like the first, and the seal names its root. For each node that mending
-// retired it has a grant, dated that day, whose castle is the node's tablet and whose holder is
+// It's a second tree, built like the first, and the seal names its root. For each spoiled node that
+// was retired it has a grant, dated that day, whose castle is the node's tablet and whose holder is
 // where the inscriptions that count there end. It's only ever searched for the latest date, so its
-// own spoiled nodes are never reached, and needn't be listed.
+// own spoiled nodes are never reached, and needn't be listed. Nor is a root that was copied whole.
 import time { Date }
 import ./stone { TabletNumber }
 import ./tablet { Space }
