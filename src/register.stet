@@ -55,6 +55,7 @@ fn Seal.encode(self) -> List<u8> {
     mended,
   ])
 
+  // Each field is in its place, and is read from there.
   prove marks.is_number(text[1..6], @summary.tablets)
   prove marks.is_number(text[6..11], @summary.root else 0)
   prove marks.is_number(text[11..17], @summary.events)
