@@ -13,11 +13,20 @@ None.
 7. A mended faint never makes later damage harder to notice, unless an earlier version began the
    stone. README.md gives the limits. What a faint or a power cut leaves is never damage.
 8. A load never records an event from a line whose end it hasn't seen.
+9. Unless an earlier version began the stone, its history has every acknowledged event exactly once,
+   and none that doesn't count, whatever splits and faints there were.
+10. Loading any stone's whole history onto fresh stone gives the same `who` and `realm` answers for
+    every date, and the same history.
+11. A narrower history has just the matching lines of the whole one, in the same order. The tablets
+    that it reads follow its span and its castle.
+12. A history that's refused or meets damage prints no events. It's that of one moment, it carves
+    nothing, and a slow reader of it doesn't keep a writer waiting.
 
 Faints count as history in rules 5 and 6.
 
 ## Other rules
-- A year by itself means its last day, and a day means its end, after all of that day's events.
+- A year by itself means its last day, and a day means its end, after all of that day's events. In
+  `--from` they mean the start instead.
 - Events on the same day take effect in the order they were recorded.
 - Granting a castle that's held passes it to the new holder. Granting it to its present holder is
   recorded too, and restarts the "since" date.
@@ -37,8 +46,14 @@ Faints count as history in rules 5 and 6.
   nothing. They refuse a file that isn't a chronicle. One that holds only zeros is blank stone.
 - Fresh stone has tablets of 64 KB, so even one event takes 128 KB. Stone that was begun with tablets
   of 4 KB keeps them, and loads more slowly.
-- Stone that an earlier version began never gets a ledger, so that version can still use it. Earlier
+- Stone that an earlier version began is carved as that version would, so it can still use it. Such
+  stone never keeps every event distinct, and never gets a ledger if that version had none. Earlier
   versions report newer stone as damaged.
+- A version has begun a stone once its first opening seal is finished. From then on `history` says
+  that only each day's outcome is given, if that was an earlier version, even when no line matches.
+- `history` keeps its answer in memory. A writer waits while it's read from the stone, but not while
+  it's printed.
+- A span of all the dates there are, as in `--from 0 --to 9999`, is no span, so the count is checked.
 - A command waits while another is carving the same stone. A load keeps the lock between batches.
 - A faint, a kill or a power cut leaves each byte either carved or still blank, in any combination.
   A byte that's carved wrongly is damage, which is reported and not repaired.
@@ -51,6 +66,8 @@ Faints count as history in rules 5 and 6.
   in the file's first 2^28 tablets, which is 16 TiB.
 - A question about a date before a mending also searches the ledger for each spoiled node that it
   meets. That's one tablet each time, or two once a few thousand nodes have been spoiled.
+- On stone that keeps every event, `history` looks up each node that it reads in the ledger, so a
+  damaged ledger can stop it whatever its span. It reads none of the ledger's tablets twice.
 - Until a later sitting has carved its opening seal, a lookup also reads any unfinished tablets at the
   file's end. A faint adds at most one, and a power cut at most those that its sitting had cut.
 - Nodes are never merged, so listing a realm that has shrunk reads as many tablets as it did before.
