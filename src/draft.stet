@@ -10,7 +10,8 @@ pub type Draft {
   pub readonly space: Space,
   pub entries: List<u8> = [],
   pub readonly is_spoiled: Bool,
-  room: Int,  // how many bytes of entries the tablet can take in this sitting
+  room: Int,         // how many bytes of entries the tablet can take in this sitting
+  copied: Size = 0,  // how many of the first bytes of entries are to be stamped as copies
 }
 
 // Nothing more fits on a node that's spoiled.
@@ -35,23 +36,31 @@ fn room_in(space: Space) -> Int {
 
 pub inline fn Draft.has_room_for(self, size: Int) -> Bool { @entries.size + size <= @room }
 
+// Sets the entries so far apart from any that follow, which takes at most one more inscription.
+pub fn Draft.mark_as_copies(edit self) {
+  @copied = @entries.size
+  @room -= node.overhead
+}
+
 pub fn Draft.carve(edit self, edit stone: Stone, register: Register, stamp: Size) {
   // A fresh node needs its heading even if it has no entries.
   if @entries.is_empty() and @space.used > 0 { return }
 
-  var due = List<u8>(), rest = @entries[..]
+  var due = List<u8>(), done: Size = 0
   due.reserve(if @space.used == 0 { @space.layout.tablet_size } else { 2 * @entries.size })
   loop {
+    (end, mark) = if done < @copied { (@copied, node.copy_stamp) } else { (@entries.size, stamp) }
+    rest = @entries[done..end]
     size = if rest.size <= most_in_one { rest.size } else { end_of_last_entry(rest[..most_in_one]) }
-    @space.compose(edit due, register.heading(@level), node.text(stamp, rest[..size]))
-    rest = rest[size..]
-    if rest.is_empty() { break }
+    @space.compose(edit due, register.heading(@level), node.text(mark, rest[..size]))
+    done += size
+    if done == @entries.size { break }
   }
 
   // A fresh node's first draft is usually far longer than its later ones, so that memory is freed.
   if @space.used == 0 { @entries = [] } else { @entries.clear() }
   @space.carve(edit stone, due)
-  @room = room_in(@space)
+  (@room, @copied) = (room_in(@space), 0)
 }
 
 fn end_of_last_entry(entries: [u8]) -> Size {

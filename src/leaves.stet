@@ -5,6 +5,7 @@ import ./day { Day }
 import ./draft { Draft }
 import ./entry { Carved }
 import ./event
+import ./marks
 import ./meaning { Fact }
 import ./node { leaf_level }
 import ./quick
@@ -154,6 +155,20 @@ pub fn Leaves.is_held(self, castle: [u8]) -> Bool {
   claim result == meaning.is_held(@facts(), castle)
 
   @castles.find(castle) is some(id) and @castles.cells[id].is_held()
+}
+
+// Whether the leaf has room for the castle's next entry.
+pub fn Leaves.has_room_for(self, leaf: LeafId, castle: [u8], holder: [u8]) -> Bool {
+  draft = @open[leaf].draft
+  if draft.has_room_for(entry.longest_size) { return true }  // This usually saves the search.
+
+  draft.has_room_for(
+    if @castles.find(castle) is some(id) {
+      @castles.cells[id].entry_size(holder.size)
+    } else {
+      marks.date_width + castle.size + 1 + holder.size + 1
+    }
+  )
 }
 
 pub spec fn Leaves.drafts(self) -> [List<u8>] { @open.map(leaf => leaf.draft.entries[..]) }

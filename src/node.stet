@@ -3,7 +3,9 @@
 //
 //     stamp (6 digits) | entries
 //
-// The stamp is the number of events that the chronicle has once that sitting is closed.
+// The stamp is the number of events that the chronicle has once that sitting is closed. On stone
+// that keeps every event, the entries that were copied to a leaf have inscriptions of their own,
+// with a stamp of 0. Each of a leaf's other entries is an event.
 import time { Date }
 import ./day as days
 import ./entry { Entry }
@@ -15,6 +17,9 @@ import ./stone { Damaged, Stone, TabletNumber }
 import ./tablet { Level, Space }
 
 pub const leaf_level = 1
+
+// Copies needn't say when they count, since nothing leads to their leaf until they do.
+pub const copy_stamp = 0
 
 // What an inscription takes, apart from its entries.
 pub const overhead = inscription.overhead + count_width

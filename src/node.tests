@@ -2,7 +2,8 @@ import crc
 import system { FakeDisk }
 import ./event
 import ./replay {
-  begin_as_earlier_version, day, expect_replay_of, history, record, reopen, try_to_record,
+  EarlierVersion, begin_as_earlier_version, day, expect_replay_of, history, record, reopen,
+  try_to_record,
 }
 import ./stone { Layout, open_to_carve }
 
@@ -48,13 +49,17 @@ fn ask() -> Size {
 // Old stone can't be recarved, so a new layout needs a new heading or seal, and must still read
 // this one.
 test "the layout on stone doesn't change by accident" {
+  (is_earlier, checksum) = each((true, 1257472438), (false, 553078487))
+  if is_earlier { begin_as_earlier_version("stone", :small, :with_ledger) }
   record(history(1, 100, castles: 40, name_size: 100), per_sitting: 10)
-  expect crc.crc32(0, Fs.files["stone"]) == 1605194862
+  expect crc.crc32(0, Fs.files["stone"]) == checksum
 }
 
 test "nor does the layout with large tablets" {
+  (is_earlier, checksum) = each((true, 1780226279), (false, 337617566))
+  if is_earlier { begin_as_earlier_version("stone", :large, :with_ledger) }
   record(history(1, 3000, castles: 700, name_size: 100), per_sitting: 300, layout: :large)
-  expect crc.crc32(0, Fs.files["stone"]) == 3606078435
+  expect crc.crc32(0, Fs.files["stone"]) == checksum
 }
 
 // Faints partway through each of several runs, and then records it. Returns the stone's checksum.
@@ -71,14 +76,20 @@ fn record_with_faints(layout: Layout) -> u32 {
 }
 
 test "nor does the ledger's" {
-  (layout, checksum) = each((Layout.small, 2638968704), (Layout.large, 2779270359))
+  (layout, checksum) = each((Layout.small, 1613264798), (Layout.large, 228486286))
   expect record_with_faints(layout) == checksum
 }
 
 // The checksums are those of that version's own stone.
 test "stone that an earlier version began is read, carved and mended as it was then" {
-  (layout, checksum) = each((Layout.small, 651879444), (Layout.large, 1173598929))
-  begin_as_earlier_version("stone", layout)
+  (version, layout, checksum) = each(
+    (EarlierVersion.before_ledger, Layout.small, 651879444),
+    (EarlierVersion.before_ledger, Layout.large, 1173598929),
+    (EarlierVersion.with_ledger, Layout.small, 3647847152),
+    (EarlierVersion.with_ledger, Layout.large, 214848901),
+  )
+
+  begin_as_earlier_version("stone", layout, version)
   expect record_with_faints(layout) == checksum
 }
 

@@ -67,16 +67,22 @@ type OpenNode {
   level: Level,
   space: Space,
   current: Current = Current(),
-  draft: List<u8> = [],  // entries that are waiting to be carved
+  copies: List<u8>? = none,  // entries that are waiting to be carved with a stamp of 0
+  draft: List<u8> = [],      // the other entries that are waiting to be carved
   is_spoiled: Bool = false,
   is_retired: Bool = false,
 }
 
 fn OpenNode.has_room_for(self, entries: [Entry]) -> Bool {
-  not @is_spoiled and node.overhead + @draft.size + entry.total_size(entries) <= @space.room()
+  waiting = @draft.size + if @copies is some(copies) { node.overhead + copies.size } else { 0 }
+  not @is_spoiled and node.overhead + waiting + entry.total_size(entries) <= @space.room()
 }
 
 fn OpenNode.carve_draft(edit self, edit stone: Stone, register: Register, stamp: Size) {
+  if @copies.take() is some(copies) and not copies.is_empty() {
+    @space.inscribe(edit stone, register.heading(@level), node.text(0, copies))
+  }
+
   // A fresh node needs its heading even if it has no entries.
   if @draft.is_empty() and @space.used > 0 { return }
   @space.inscribe(edit stone, register.heading(@level), node.text(stamp, @draft))
@@ -111,15 +117,19 @@ pub fn Scribe.draft(edit self, event: Event) {
 
   root = @summary.root else @cut_node(leaf_level, [])
   target: entry.Target = if event.holder is some(name) { :holder(name) } else { :nobody }
-  copies = @insert(
-    Link { tablet: root },
-    "",
-    Entry { date: event.date, castle: event.castle, target },
-    event.date,
-  )
-  @summary.root = @grow(root, copies, event.date)
+  @summary.root = @record(root, Entry { date: event.date, castle: event.castle, target })
   @summary.events += 1
   @summary.last_date = event.date
+}
+
+// Returns the tree's root, which may be a new one.
+fn Scribe.record(edit self, root: TabletNumber, fresh: Entry) -> TabletNumber {
+  var top = root, is_recorded = false
+  while not is_recorded {
+    top = @grow(top, @insert(Link { tablet: top }, "", fresh, edit is_recorded), fresh.date)
+  }
+
+  top
 }
 
 // Once this returns, the drafted events survive any faint. Until then, they all count or none does.
@@ -166,7 +176,7 @@ fn Scribe.mend(edit self) {
   for space in spoiled {
     top = ledger else @cut_node(leaf_level, [])
     listed = Entry { date: today, castle: " {space.tablet}", target: :holder("{space.used}") }
-    ledger = @grow(top, @insert(Link { tablet: top }, "", listed, today), today)
+    ledger = @record(top, listed)
   }
 
   if ledger is some(top) { @summary.mending = :in_ledger(LedgerRoot(top)) }
@@ -210,12 +220,21 @@ fn Scribe.retire_spoiled(
 
 // Adds a leaf's entry below a node whose castles start at `low`. Like `add`, it returns the
 // pointers to the node's copies if the node was retired.
-fn Scribe.insert(edit self, link: Link, low: Str, take fresh: Entry, today: Date) -> List<Entry> {
+fn Scribe.insert(
+  edit self,
+  link: Link,
+  low: Str,
+  take fresh: Entry,
+  edit is_recorded: Bool,
+) -> List<Entry> {
+  today = fresh.date
   @load(link)
   here = @loaded(link.tablet)
   nearest = here.current.at_or_before(fresh.castle)
   if here.level == leaf_level {
     if fresh.target is :nobody and nearest?.castle != fresh.castle { fail Refusal.not_held }
+    is_recorded = here.has_room_for([fresh]) or not @summary.keeps_every_event
+    if not is_recorded { return @retire(link.tablet, low, today) }
     return @add(link.tablet, low, [fresh], today)
   }
 
@@ -223,7 +242,7 @@ fn Scribe.insert(edit self, link: Link, low: Str, take fresh: Entry, today: Date
   pointer = nearest else fail Damaged { tablet: link.tablet }
   below = node.child(pointer, here.level)
   child_low: Text = copy pointer.castle
-  copies = @insert(below, child_low, fresh, today)
+  copies = @insert(below, child_low, fresh, edit is_recorded)
   if copies.is_empty() { [] } else { @add(link.tablet, low, copies, today) }
 }
 
@@ -244,8 +263,12 @@ fn Scribe.add(
     here.current.apply(added)
   }
 
-  if fits { return [] }
+  if fits { [] } else { @retire(number, low, today) }
+}
 
+fn Scribe.retire(edit self, number: TabletNumber, low: Str, today: Date) -> List<Entry> {
+  @changed.add(number)
+  edit here = @loaded(number)
   here.is_retired = true
   level = here.level
   shares = entry.divide(replace(edit here.current, Current()).entries, copy_limit)
@@ -253,7 +276,13 @@ fn Scribe.add(
   for share in take shares {
     // The first copy has to cover the node's whole range, down to castles that it hasn't met yet.
     castle: Text = if pointers.is_empty() { low } else { share[0].castle }
-    pointers.push(Entry { date: today, castle, target: :child(@cut_node(level, share)) })
+    child = @cut_node(level, share)
+    if level == leaf_level and @summary.keeps_every_event {
+      edit fresh = @loaded(child)
+      fresh.copies = fresh.draft.take()
+    }
+
+    pointers.push(Entry { date: today, castle, target: :child(child) })
   }
 
   pointers

@@ -21,7 +21,9 @@ pub data Summary {
   root: TabletNumber? = none,
   last_date: Date = marks.first_date,  // the date of the last event
   mending: Mending = :in_ledger(none),
-}
+  // Each event has an entry of its own, and copies are marked. Earlier versions did neither.
+  keeps_every_event: Bool = true,
+} where not keeps_every_event or mending is :in_ledger(_)
 
 // What's kept of the faints that were mended. A chronicle stays with the case that it was begun in.
 pub type Mending =
@@ -42,7 +44,10 @@ fn Seal.encode(self) -> List<u8> {
   claim @summary.root == 0 or parse_seal(result) == self
 
   (brackets, mended) = match @summary.mending {
-    :in_ledger(root) => ("[]", marks.number(root else 0, marks.date_width))
+    :in_ledger(root) => (
+      if @summary.keeps_every_event { "<>" } else { "[]" },
+      marks.number(root else 0, marks.date_width),
+    )
     :latest_on(date) => ("()", marks.date(date))
   }
 
@@ -68,17 +73,18 @@ fn Seal.encode(self) -> List<u8> {
 }
 
 fn parse_seal(text: [u8]) -> Seal? {
-  if text.size != seal_text_size or text[0] is not '[' | ']' | '(' | ')' { return none }
+  if text.size != seal_text_size or text[0] is not '<' | '>' | '[' | ']' | '(' | ')' { return none }
   root = try tablet.read_tablet_number(text, 1 + number_width)
   count_at = 1 + 2 * number_width
   Seal {
-    is_opening: text[0] is '[' | '(',
+    is_opening: text[0] is '<' | '[' | '(',
     summary: Summary {
       tablets: try tablet.read_tablet_number(text, 1),
       root: if root == 0 { none } else { root },
       events: try marks.read_number(text, count_at, count_width),
       last_date: try marks.read_date(text, count_at + count_width),
       mending: try parse_mending(text),
+      keeps_every_event: text[0] is '<' | '>',
     },
   }
 }
@@ -181,14 +187,20 @@ fn is_first_attempt(edit found: Tablet, stone: Stone) -> Bool {
   stone.read(position, edit start)
   found.is_blank_from(stone, start.size) and Layout.all.any(layout => {
     space = Space { layout, tablet: position / layout.tablet_size }
-    marks.is_part_of(start, first_marks(space, :in_ledger(none)))
-      or marks.is_part_of(start, first_marks(space, :latest_on(marks.first_date)))
+    first_summaries.any(summary => marks.is_part_of(start, first_marks(space, summary)))
   })
 }
 
-fn first_marks(space: Space, mending: Mending) -> List<u8> {
+// What the first seal says in this version, and in each earlier one.
+const first_summaries = [
+  Summary {},
+  Summary { keeps_every_event: false },
+  Summary { keeps_every_event: false, mending: :latest_on(marks.first_date) },
+]
+
+fn first_marks(space: Space, summary: Summary) -> List<u8> {
   var due = List<u8>()
-  seal = Seal { summary: Summary { mending }, is_opening: true }
+  seal = Seal { summary, is_opening: true }
   space.compose(edit due, register_heading(space.tablet), seal.encode())
   due
 }

@@ -1,5 +1,5 @@
 import system { FakeDisk }
-import ./replay { begin_as_earlier_version }
+import ./replay { EarlierVersion, begin_as_earlier_version }
 import ./stone { Fainted, Layout, open_to_carve, open_to_read }
 
 with Fs, Disk, FileInfo, FileControl = FakeDisk.new()
@@ -33,6 +33,7 @@ test "a seal reads back" (
   root: TabletNumber,
   last_date: Date,
   mending: Mending,
+  keeps_every_event: Bool,
   is_opening: Bool,
 ) {
   summary = Summary {
@@ -41,6 +42,7 @@ test "a seal reads back" (
     root: if root == 0 { none } else { root },
     last_date,
     mending,
+    keeps_every_event: keeps_every_event and mending is :in_ledger(_),
   }
 
   seal = Seal { summary, is_opening }
@@ -99,10 +101,10 @@ test "some other file isn't taken for blank stone" {
   expect reopen() fails Damaged { tablet: 0 }
 }
 
-fn just_opened(layout: Layout, is_earlier_version: Bool) -> List<u8> {
+fn just_opened(layout: Layout, earlier: EarlierVersion?) -> List<u8> {
   Fs.files["stone"] = []
-  if is_earlier_version {
-    begin_as_earlier_version("stone", layout)
+  if earlier is some(version) {
+    begin_as_earlier_version("stone", layout, version)
   } else {
     expect hold_sittings(1, faint_after: heading_end + seal_size, layout: layout) fails Fainted {}
   }
@@ -118,10 +120,10 @@ test "a file with no seal is stone just if each mark is one that the first sitti
   place: u8,
   mark: u8,
   layout: Layout,
-  is_earlier_version: Bool,
+  earlier: EarlierVersion?,
 ) {
   first_size = heading_end + seal_size
-  whole = just_opened(layout, is_earlier_version)
+  whole = just_opened(layout, earlier)
   var left = copy whole[..each(1 + Int(size), whole.size)]
   for at in 0..min(first_size, left.size) {
     if (kept >> at) & 1 == 0 or at == first_size - 1 { left[at] = marks.blank }
@@ -133,7 +135,10 @@ test "a file with no seal is stone just if each mark is one that the first sitti
 
   stray = Int(place) % left.size
   left[stray] = mark
-  openings = Layout.all.flat_map(other => [just_opened(other, false), just_opened(other, true)])
+  openings = Layout.all.flat_map(other => {
+    [just_opened(other, none), just_opened(other, :before_ledger), just_opened(other, :with_ledger)]
+  })
+
   Fs.files["stone"] = left
   is_some_opening = openings.any(other => every at in 0..left.size {
     left[at] == marks.blank or other.get(at) == left[at]

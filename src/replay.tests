@@ -73,10 +73,15 @@ pub fn try_to_record(
   true
 }
 
+pub table EarlierVersion | opening: Str {
+  before_ledger          | "("
+  with_ledger            | "["
+}
+
 // Carves the first seal of an earlier version, in which every number is 0.
-pub fn begin_as_earlier_version(path: Path, layout: Layout) {
+pub fn begin_as_earlier_version(path: Path, layout: Layout, version: EarlierVersion) {
   var begun = stone.open_to_carve(path, if_fresh: layout), space = Space { layout, tablet: 0 }
-  seal = concat(["(", List.filled(24, marks.digit(0))])
+  seal = concat([version.opening, List.filled(24, marks.digit(0))])
   space.inscribe(edit begun, Heading { level: 0, register: 0 }, seal)
 }
 

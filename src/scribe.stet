@@ -80,7 +80,24 @@ fn Scribe.record(
   holder: Str,
   today: Date,
 ) -> TabletNumber {
-  if @leaves.record(leaf, castle, holder, days.of(today)) { return root }
+  // The copies have room to spare, so the entry goes after them.
+  if @summary.keeps_every_event and not @leaves.has_room_for(leaf, castle, holder) {
+    top = @split(root, castle, today)
+    fits = @leaves.record(@leaf_for(top, castle), castle, holder, days.of(today))
+    if not fits { fail Damaged { tablet: root } }  // A forged branch has led to another leaf.
+    return top
+  }
+
+  // On earlier stone, an entry that doesn't fit only shows in what's copied.
+  if @leaves.record(leaf, castle, holder, days.of(today)) {
+    root
+  } else {
+    @split(root, castle, today)
+  }
+}
+
+// Retires the castle's leaf, and returns the tree's root, which may be a new one.
+fn Scribe.split(edit self, root: TabletNumber, castle: Str, today: Date) -> TabletNumber {
   @grow(root, @retire_leaf_for(Link { tablet: root }, "", castle, today), today)
 }
 
@@ -307,7 +324,15 @@ fn Scribe.retire_leaf_for(
 }
 
 fn Scribe.retire_leaf(edit self, leaf: LeafId, low: Str, today: Date) -> List<Entry> {
-  @leaves.retire(leaf, edit @register).map(fresh => {
+  successors = @leaves.retire(leaf, edit @register)
+  if @summary.keeps_every_event {
+    for fresh in successors {
+      id = @leaves.on_tablet(fresh.tablet) else panic("a fresh leaf is open")
+      @leaves.open[id].draft.mark_as_copies()
+    }
+  }
+
+  successors.map(fresh => {
     Entry { date: today, castle: fresh.low else low, target: :child(fresh.tablet) }
   })
 }

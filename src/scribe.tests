@@ -2,7 +2,8 @@ import random
 import system { FakeDisk }
 import ./plain
 import ./replay {
-  begin_as_earlier_version, day, expect_replay_of, history, record, reopen, try_to_record,
+  EarlierVersion, begin_as_earlier_version, day, expect_replay_of, history, record, reopen,
+  try_to_record,
 }
 
 with Fs, Disk, FileInfo, FileControl = FakeDisk.new()
@@ -66,11 +67,11 @@ test "the stone is byte for byte the plain writer's" (
   castles: FewOrMany,
   per_sitting: FewOrMany,
   name_size: u8,
-  is_earlier_version: Bool,
+  earlier: EarlierVersion?,
 ) {
-  if is_earlier_version {
-    begin_as_earlier_version("stone", :small)
-    begin_as_earlier_version("plain", :small)
+  if earlier is some(version) {
+    begin_as_earlier_version("stone", :small, version)
+    begin_as_earlier_version("plain", :small, version)
   }
 
   expect_same_stone(history(seed, count, castles, name_size), per_sitting, seed)
