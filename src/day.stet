@@ -8,6 +8,7 @@ part proofs/day
 pub type Day = u32
 
 const digit_bits: u32 = 0x8080_8080
+pub const first = of(marks.first_date)
 pub const last = of(Date { year: 9999, month: 12, day: 31 })
 
 pub fn of(date: Date) -> Day {

@@ -23,6 +23,7 @@ pub table Mistake  | message: Str {
   bad_line         | "expected DATE, grant, CASTLE and HOLDER, or DATE, forfeit and CASTLE, with tabs between them"
   bad_date         | "expected a real date, such as 1066-10-14"
   bad_year_or_date | "expected a year or a real date, such as 1066 or 1066-10-14"
+  backward_span    | "--from is after --to"
   bad_name         | "a name must be 1 to 255 bytes of UTF-8, with no control characters and no space at either end"
 }
 
@@ -47,6 +48,17 @@ pub fn parse_year_or_date(bytes: [u8]) -> Date {
   }
 
   date else fail Mistake.bad_year_or_date
+}
+
+// At the start of a span, a year stands for its first day.
+pub fn parse_start(bytes: [u8]) -> Date {
+  claim if succeeds {
+    bytes == time.date_text(result)
+      or (bytes.parse_digits(10) == result.year and result.month == 1 and result.day == 1)
+  }
+
+  date = parse_year_or_date(bytes)
+  if bytes.parse_digits(10) is none { date } else { Date { year: date.year, month: 1, day: 1 } }
 }
 
 pub spec fn is_a_name(bytes: [u8]) -> Bool {

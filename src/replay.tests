@@ -2,6 +2,7 @@
 // "stone".
 import random
 import time { Date }
+import ./annals { Annals, Filter }
 import ./archive { Holding }
 import ./event { Event }
 import ./marks
@@ -26,6 +27,41 @@ pub fn replay(events: [Event], date: Date) -> List<Holding> {
 
 pub fn listing(holdings: [Holding]) -> List<u8> {
   holdings.map(held => "{held.castle}\t{held.holder}\t{held.since}\n").join("").into_bytes()
+}
+
+// The options of a history.
+pub data Asked {
+  from: Date? = none,
+  to: Date? = none,
+  castle: event.Name? = none,
+  holder: event.Name? = none,
+}
+
+pub fn Asked.filter(self) -> Filter { Filter(@from, @to, @castle, @holder) }
+
+// The lines that a history of these events should have. This shares no code with the tree either.
+pub fn plain_history(events: [Event], asked: Asked = Asked {}) -> List<Event> {
+  var holders = Map<Text, event.Name?>(), kept = List<Event>()
+  for happened in events {
+    held_by = replace(edit holders.get_or_insert(happened.castle, none), happened.holder)
+    if asked.from is some(from) and happened.date < from { continue }
+    if asked.to is some(to) and happened.date > to { continue }
+    if asked.castle is some(castle) and happened.castle != castle { continue }
+    if asked.holder is some(holder) and happened.holder != holder and held_by != holder { continue }
+    kept.push(happened)
+  }
+
+  kept.sorted_by(happened => (happened.date, happened.castle[..]))
+}
+
+// Reads what a history prints, as a load would.
+pub fn read_back(take found: Annals) -> List<Event> {
+  var events = List<Event>()
+  found.each_line(line => {
+    events.push(event.parse_line(line.strip_suffix("\n") else panic("each line ends")))
+  })
+
+  events
 }
 
 pub fn day(number: Int) -> Date {
