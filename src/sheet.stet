@@ -577,6 +577,35 @@ fn Sheet.latest_from(self, first: Size) -> List<Row> {
   order
 }
 
+// Every entry that was added, whatever its date, in the order they were carved. A reference is
+// given its castle.
+pub simd fn Sheet.all(self) -> List<Row> {
+  var all = List<Row>(), at: Size = 0, named: Size = 0
+  while @text[at..@size].find('\n') is some(size) {
+    entry = entry_at(@text, at, u16(at + size), @is_leaf, named) catch Malformed {} {
+      panic("entries are checked when they're added")
+    }
+
+    match entry {
+      :names(row) => {
+        all.push(row)
+        named += 1
+      }
+      :refers(to) => all.push(Row { ..@rows[to.number], day: to.day, target: to.target })
+    }
+
+    at += size + 1
+  }
+
+  all
+}
+
+// Passes `handle` the rows of one castle at a time, in the order that they had.
+pub fn Sheet.each_castle<E>(self, take rows: List<Row>, handle: fn([Row]) fails E) {
+  rows.sort_with((one, other) => @is_before(one, other))
+  for run in rows.chunks_by(row => @bytes(row.castle)) { handle(run) }
+}
+
 // A line for each castle that's held: the castle, its holder and since when.
 pub type Listing {
   bytes: List<u8> = [],  // the lines, and then room for more

@@ -57,18 +57,13 @@ fn entry_of(carved: Day, castle: [u8], target: [u8], is_leaf: Bool) -> Entry? {
 
 // Returns none if the sheet refuses the entries.
 fn current_on(date: Date, inscriptions: [List<u8>], is_leaf: Bool) -> List<Entry>? {
-  var sheet = Sheet(), current = List<Entry>()
+  var sheet = Sheet()
   sheet.start_node(is_leaf)
   for entries in inscriptions {
     sheet.add(entries, day.of(date)) catch Malformed {} { return none }
   }
 
-  for row in sheet.current() {
-    found = entry_of(row.day, sheet.bytes(row.castle), sheet.bytes(row.target), is_leaf)
-    current.push(found else panic("a row is an entry"))
-  }
-
-  current
+  entries_of(sheet, sheet.current())
 }
 
 // Puts the castles' names back in place of a leaf's references.
@@ -88,14 +83,42 @@ fn spelled_out(entries: [u8], edit named: List<List<u8>>) -> List<u8>? {
   text
 }
 
-fn plain_current_on(date: Date, inscriptions: [List<u8>], is_leaf: Bool) -> entry.Current? {
+fn plain_entries(inscriptions: [List<u8>], is_leaf: Bool) -> List<Entry>? {
   var history = List<Entry>(), named = List<List<u8>>()
   for entries in inscriptions {
     text = if is_leaf { try spelled_out(entries, edit named) } else { entries }
     history.append(try plain.decode_all(text, is_leaf))
   }
 
-  plain.current_on(date, history)
+  history
+}
+
+fn plain_current_on(date: Date, inscriptions: [List<u8>], is_leaf: Bool) -> entry.Current? {
+  plain.current_on(date, try plain_entries(inscriptions, is_leaf))
+}
+
+fn entries_of(sheet: Sheet, rows: [Row]) -> List<Entry> {
+  rows.map(row => {
+    found = entry_of(row.day, sheet.bytes(row.castle), sheet.bytes(row.target), sheet.is_leaf)
+    found else panic("a row is an entry")
+  })
+}
+
+test "the same entries were carved" (steps: List<Step>, days: u8, is_leaf: Bool) {
+  inscriptions = inscriptions_of(steps, is_leaf)
+  expected = plain_entries(inscriptions, is_leaf) else panic("the entries are well formed")
+  var sheet = Sheet()
+  sheet.start_node(is_leaf)
+  for entries in inscriptions { sheet.add(entries, day.of(date_after(days))) }
+
+  expect entries_of(sheet, sheet.all()) == expected
+
+  var runs = List<List<Entry>>()
+  sheet.each_castle(sheet.all(), run => runs.push(entries_of(sheet, run)))
+  expect runs
+    == castles.sorted()
+      .map(castle => expected.filter(carved => carved.castle == castle))
+      .filter(run => not run.is_empty())
 }
 
 test "the same entries are in force" (steps: List<Step>, days: u8, is_leaf: Bool) {
@@ -141,6 +164,7 @@ test "no text can crash a search or a listing" (parts: List<u8>, is_leaf: Bool) 
     sheet.start_node(is_leaf)
     sheet.add(entries, day.last) catch Malformed {} { continue }
     listing.add(sheet)
+    _ = sheet.all()
   }
 }
 
