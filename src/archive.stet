@@ -1,15 +1,20 @@
 // Answers questions about any date, by walking down from the latest root.
 import time { Date }
-import ./day
+import ./day { Day }
 import ./ledger
 import ./node { Link, Outline, Walk, leaf_level }
 import ./register { Register }
 import ./sheet { Listing, Search, Sheet }
 import ./stone { Damaged, Stone, TabletNumber }
+import ./tablet { Level }
 
 pub data Holding { castle: Text, holder: Text, since: Date }
 
-pub type Archive { pub readonly stone: Stone, pub readonly register: Register }
+pub type Archive {
+  pub readonly stone: Stone,
+  pub readonly register: Register,
+  ledger: ledger.Reader = ledger.Reader(),
+}
 
 pub fn open(take stone: Stone) -> Archive {
   found = register.find(edit stone)
@@ -93,4 +98,34 @@ fn Archive.list(
   for child in children {
     @list(Link { tablet: child, parent_level: level }, date, edit walk, edit sheet, edit listing)
   }
+}
+
+// Puts all of a node's entries that count on the sheet, if the stone keeps every event. Returns its
+// level, and how many of the sheet's first bytes are copies. Its parents say that it was in use
+// until `used_until` at least, and may show that it has been retired.
+pub fn Archive.spread_all(
+  edit self,
+  link: Link,
+  used_until: Day,
+  is_retired: Bool,
+  edit sheet: Sheet,
+) -> (Level, Size) {
+  // Leavings that were finished look like any other inscription, and may have the same date as
+  // those that count. So only the ledger can say whether a node has any.
+  listed = @ledger.find(edit @stone, @register, link.tablet)
+  end = listed?.counted
+  var copied: Size = 0
+  found = node.scan_to(edit @stone, @register, link, end, edit sheet, (edit open, stamp, text) => {
+    open.add(text, day.last)
+    if stamp == node.copy_stamp { copied = open.entries().size }
+  })
+
+  is_sound = if listed is some(spoiled) {
+    found.space.used == end and used_until <= day.of(spoiled.retired_on)
+  } else {
+    not found.is_spoiled or (@register.is_interrupted and not is_retired)
+  }
+
+  if not is_sound { fail Damaged { tablet: link.tablet } }
+  (found.level, copied)
 }

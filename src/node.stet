@@ -87,6 +87,27 @@ pub fn scan(
   edit sheet: Sheet,
   handle: fn(edit Sheet, [u8]) fails Malformed,
 ) -> Outline {
+  found = scan_to(edit stone, register, link, none, edit sheet, (edit open, _, entries) => {
+    handle(edit open, entries)
+  })
+
+  if found.is_spoiled and not register.may_meet_spoiled_nodes(date) {
+    fail Damaged { tablet: link.tablet }
+  }
+
+  found
+}
+
+// Passes `handle` the stamp and entries of each inscription that seems to count, as far as `end` if
+// there is one. It's for the caller to say whether the node may be spoiled.
+pub fn scan_to(
+  edit stone: Stone,
+  register: Register,
+  link: Link,
+  end: Int?,
+  edit sheet: Sheet,
+  handle: fn(edit Sheet, Size, [u8]) fails Malformed,
+) -> Outline {
   damaged = Damaged { tablet: link.tablet }
   var found = tablet.read(edit stone, link.tablet)
   level = found.heading?.level else fail damaged
@@ -94,18 +115,17 @@ pub fn scan(
 
   sheet.start_node(is_leaf: level == leaf_level)
   var used = tablet.heading_end
-  while found.text_at(stone, used) is some(carved) {
+  while used != end and found.text_at(stone, used) is some(carved) {
     invariant used <= stone.layout.tablet_size == found.size
 
     stamp = marks.read_number(carved, 0, count_width) else fail damaged
     if stamp > register.summary.events { break }
-    handle(edit sheet, carved[count_width..]) catch Malformed {} { fail damaged }
+    handle(edit sheet, stamp, carved[count_width..]) catch Malformed {} { fail damaged }
 
     used += carved.size + inscription.overhead
   }
 
   is_spoiled = not found.is_blank_from(stone, used)
-  if is_spoiled and not register.may_meet_spoiled_nodes(date) { fail damaged }
   Outline { level, space: Space { layout: stone.layout, tablet: link.tablet, used }, is_spoiled }
 }
 
@@ -114,11 +134,17 @@ pub fn pointed_to(target: [u8]) -> TabletNumber {
   tablet.read_tablet_number(target, 0) else panic("a sheet checks a branch's pointers")
 }
 
-pub fn pointer(sheet: Sheet, row: Row) -> Entry {
+// The row is one that's in force, so it isn't a forfeit.
+pub fn entry_for(sheet: Sheet, row: Row) -> Entry {
+  target = sheet.bytes(row.target)
   Entry {
     date: days.to_date(row.day),
     castle: sheet.bytes(row.castle).utf8() else panic("a sheet checks its names"),
-    target: :child(pointed_to(sheet.bytes(row.target))),
+    target: if sheet.is_leaf {
+      :holder(target.utf8() else panic("a sheet checks its names"))
+    } else {
+      :child(pointed_to(target))
+    },
   }
 }
 

@@ -8,6 +8,7 @@ import ./event { Event }
 import ./marks
 import ./scribe
 import ./stone { Layout }
+import ./survey
 import ./tablet { Heading, Space }
 
 // This shares no code with the tree.
@@ -122,6 +123,11 @@ pub fn begin_as_earlier_version(path: Path, layout: Layout, version: EarlierVers
 }
 
 pub fn reopen() -> archive.Archive { archive.open(stone.open_to_read("stone")) }
+
+pub fn ask_history(asked: Asked = Asked {}) -> List<Event> {
+  var reader = reopen()
+  read_back(survey.history(edit reader, asked.filter()))
+}
 
 // Asks about the realm, and about each event's castle, on that event's day and the day before.
 // With a `stride`, it only does so for some of the events, and for the far future.

@@ -188,7 +188,7 @@ fn Scribe.read(edit self, link: Link) -> Outline {
     var current = Current()
     for row in @sheet.current() {
       if row.castle.size() > max_name_bytes { fail Damaged { tablet: link.tablet } }
-      current.apply(node.pointer(@sheet, row))
+      current.apply(node.entry_for(@sheet, row))
     }
 
     @branches[link.tablet] = Branch { draft: blank, current }

@@ -1,0 +1,122 @@
+// Gathers a history from the nodes that were in use during its span.
+//
+// When a branch is retired its pointers are copied, and over a span several branches may lead to
+// one node. So this goes a level at a time, and reads each node once.
+import ./annals { Annals, Change, Filter }
+import ./archive { Archive }
+import ./day { Day }
+import ./node { Link, leaf_level }
+import ./sheet { Row, Sheet }
+import ./stone { TabletNumber }
+import ./tablet { Level }
+
+// The whole history doesn't have as many events as the latest seal counts.
+pub data Miscount { found: Size, sealed: Size }
+
+// The day that a node or an entry came into use, and the day that it was superseded. Beyond the
+// history's span, it may have served for longer.
+data Service { start: Day, end: Day }
+
+const still_in_use: Day = u32.max_value()
+
+// The part of a node's service that falls to one of these rows, each of which superseded the last.
+fn Service.of_row(self, rows: [Row], at: Size) -> Service {
+  Service { start: max(@start, rows[at].day), end: min(@end, rows.get(at + 1)?.day else @end) }
+}
+
+// The nodes that are wanted at one level.
+type Tier { nodes: Map<TabletNumber, Service> = Map(), parent_level: Level? = none }
+
+pub fn history(edit opened: Archive, filter: Filter) -> Annals {
+  summary = opened.register.summary
+  var found = Annals(filter), sheet = Sheet(), tier = Tier {}
+  if summary.root is some(root) {
+    tier.nodes[root] = Service { start: day.first, end: still_in_use }
+  }
+
+  while not tier.nodes.is_empty() {
+    var below = Tier {}
+
+    // Tablets are cut in order, so this takes each castle's leaves in the order they were used.
+    for number in tier.nodes.keys().sorted() {
+      link = Link { tablet: number, parent_level: tier.parent_level }
+      service = tier.nodes[number]
+      (level, copied) = opened.spread_all(link, service.end, service.end <= filter.to, edit sheet)
+      if level == leaf_level {
+        offer_events(sheet, copied, edit found)
+      } else {
+        below.parent_level = level
+        below.add_children(sheet, sheet.all(), service, filter)
+      }
+    }
+
+    tier = below
+  }
+
+  // Nothing else shows that a node has lost its last inscriptions whole.
+  if filter == Filter {} and found.count() != summary.events {
+    fail Miscount { found: found.count(), sealed: summary.events }
+  }
+
+  found
+}
+
+// Adds those of a branch's children that the history needs.
+fn Tier.add_children(
+  edit self,
+  sheet: Sheet,
+  take pointers: List<Row>,
+  parent: Service,
+  filter: Filter,
+) {
+  if filter.castle is some(castle) {
+    @add_succession(sheet, pointers_for(castle, sheet, pointers), parent, filter)
+  } else {
+    sheet.each_castle(pointers, run => @add_succession(sheet, run, parent, filter))
+  }
+}
+
+fn Tier.add_succession(edit self, sheet: Sheet, pointers: [Row], parent: Service, filter: Filter) {
+  for at, pointer in pointers {
+    here = parent.of_row(pointers, at)
+    if here.end < filter.from or here.start > filter.to { continue }
+    edit known = @nodes.get_or_insert(node.pointed_to(sheet.bytes(pointer.target)), here)
+    known = Service { start: min(known.start, here.start), end: max(known.end, here.end) }
+  }
+}
+
+// The pointers that have covered the castle, one after another.
+fn pointers_for(castle: [u8], sheet: Sheet, pointers: [Row]) -> List<Row> {
+  var covering = List<Row>()
+  for pointer in pointers {
+    low = sheet.bytes(pointer.castle)
+    if castle.less(low) { continue }
+    if covering.last() is some(latest) {
+      if low.less(sheet.bytes(latest.castle)) { continue }
+
+      // A child's range never changes, so if this one is nearer, that one never had the castle.
+      if low != sheet.bytes(latest.castle) { _ = covering.pop() }
+    }
+
+    covering.push(pointer)
+  }
+
+  covering
+}
+
+// The leaf's copies aren't events, but they say who held each castle before its first one there.
+fn offer_events(sheet: Sheet, copied: Size, edit found: Annals) {
+  rows = sheet.all().filter(row => found.filter.keeps_castle(sheet.bytes(row.castle)))
+  sheet.each_castle(
+    rows,
+    run => for at, row in run {
+      if row.target.end < copied { continue }
+      found.offer(Change {
+        day: row.day,
+        castle: sheet.bytes(row.castle),
+        holder: sheet.bytes(row.target),
+        held_by: if at == 0 { "" } else { sheet.bytes(run[at - 1].target) },
+      })
+    },
+  )
+}

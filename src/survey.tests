@@ -1,0 +1,101 @@
+import random
+import system { FakeDisk }
+import ./event { Event }
+import ./replay { Asked, ask_history, plain_history, record, reopen, try_to_record }
+import ./stone { Layout }
+
+with Fs, Disk, FileInfo, FileControl = FakeDisk.new()
+
+// Holders recur, and in some histories one day's events fill leaf after leaf.
+fn drawn_events(layout: Layout, edit rng: random.Rng) -> List<Event> {
+  count = 1 + rng.below(if layout is :small { 400 } else { 700 })
+  (castles, per_day) = ([1, 5, 60, 300][rng.below(4)], [1, 4, 50, 1000][rng.below(4)])
+  var events = replay.history(u8(rng.below(256)), count, castles, [20, 255, 255][rng.below(3)])
+  for at, edit happened in events {
+    happened.date = replay.day(at / per_day)
+    if happened.holder is not none { happened.holder = "h".repeat([1, 2, 30, 255][rng.below(4)]) }
+  }
+
+  events
+}
+
+// Only the closing seal is left unfinished, so the leavings on the nodes are all whole.
+fn faint_at_last_mark(events: [Event]) {
+  before = copy Fs.files["stone"]
+  record(events)
+  needed = Fs.files["stone"].count(byte => byte != 0) - before.count(byte => byte != 0)
+  Fs.files["stone"] = before
+  expect not try_to_record(events, faint_after: needed - 1)
+}
+
+// After each run, the mason may faint over grants that are never tried again.
+fn record_with_faints(events: [Event], layout: Layout, edit rng: random.Rng) {
+  for run in events.chunks(events.size.ceil_div(5)) {
+    record(run, per_sitting: 1 + rng.below(run.size), layout: layout)
+    for _ in 0..rng.below(3) {
+      var date = run[run.size - 1].date
+      lost = List.filled_by(1 + rng.below(30), _ => {
+        date = date.plus_days(Int(rng.below(8) == 0)) else date
+        Event { date, castle: events[rng.below(events.size)].castle, holder: "lost" }
+      })
+
+      if rng.below(2) == 0 {
+        faint_at_last_mark(lost)
+      } else {
+        before = copy Fs.files["stone"]
+        if try_to_record(lost, rng.below(1 << (6 + rng.below(9)))) { Fs.files["stone"] = before }
+      }
+    }
+  }
+}
+
+fn drawn_options(events: [Event], edit rng: random.Rng) -> Asked {
+  some_events = List.filled_by(3, _ => events[rng.below(events.size)])
+  dates = some_events[..2].map(happened => happened.date).sorted()
+  Asked {
+    from: if rng.below(2) == 0 { dates[rng.below(2)] } else { none },
+    to: if rng.below(2) == 0 { dates[1] } else { none },
+    castle: if rng.below(2) == 0 { some_events[2].castle } else { none },
+    holder: if rng.below(2) == 0 { some_events[2].holder } else { none },
+  }
+}
+
+fn expect_history_of(events: [Event], asking_about: [Event], edit rng: random.Rng) {
+  expect ask_history() == plain_history(events)
+  for _ in 0..12 {
+    asked = drawn_options(asking_about, edit rng)
+    expect ask_history(asked) == plain_history(events, asked)
+  }
+}
+
+test "a history has just the events that count and match, whatever splits and faints there were" (
+  seed: u16,
+  layout: Layout,
+) {
+  set_time_limit(120s)
+  var rng = random.new(seed)
+  events = drawn_events(layout, edit rng)
+  record_with_faints(events, layout, edit rng)
+  expect_history_of(events, events, edit rng)
+}
+
+test "a quiet day's history reads what a lookup or a listing does, and no node is read twice" {
+  var events = replay.history(1, 1500, castles: 200, name_size: 255)
+  for at, edit happened in events { happened.date = replay.day(2 * at) }
+  record(events, per_sitting: 50)
+  for at in 0..events.size by 37 {
+    (date, castle) = (replay.day(2 * at + 1), events[at].castle)
+    var plain = reopen(), surveyed = reopen()
+    _ = plain.holding(castle, date)
+    _ = history(edit surveyed, Filter(date, date, castle, none))
+    expect surveyed.stone.tablets_read == plain.stone.tablets_read
+
+    _ = plain.realm(date)
+    _ = history(edit surveyed, Filter(date, date, none, none))
+    expect surveyed.stone.tablets_read == plain.stone.tablets_read
+  }
+
+  var reader = reopen()
+  _ = history(edit reader, Filter {})
+  expect reader.stone.tablets_read <= reader.stone.tablet_count() + 1
+}
