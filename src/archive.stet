@@ -85,9 +85,7 @@ fn Archive.list(
   edit listing: Listing,
 ) {
   walk.reach(link)
-  found = node.spread(edit @stone, @register, link, date, edit sheet)
-  @check_leavings(found, date)
-  level = found.level
+  level = @spread(link, date, edit sheet)
   if level == leaf_level { return listing.add(sheet) }
 
   children = sheet.current().map(row => node.pointed_to(sheet.bytes(row.target)))
@@ -98,6 +96,13 @@ fn Archive.list(
   for child in children {
     @list(Link { tablet: child, parent_level: level }, date, edit walk, edit sheet, edit listing)
   }
+}
+
+// Puts a node that was in use at the end of that day on the sheet, and returns its level.
+pub fn Archive.spread(edit self, link: Link, date: Date, edit sheet: Sheet) -> Level {
+  found = node.spread(edit @stone, @register, link, date, edit sheet)
+  @check_leavings(found, date)
+  found.level
 }
 
 // Puts all of a node's entries that count on the sheet, if the stone keeps every event. Returns its

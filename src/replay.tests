@@ -55,6 +55,23 @@ pub fn plain_history(events: [Event], asked: Asked = Asked {}) -> List<Event> {
   kept.sorted_by(happened => (happened.date, happened.castle[..]))
 }
 
+// Each castle's last event of each day, unless it's the forfeit of one that wasn't held the night
+// before.
+pub fn days_outcomes(events: [Event]) -> List<Event> {
+  var held = Set<Text>(), kept = List<Event>()
+  for one_day in events.chunks_by(happened => happened.date) {
+    var latest = Map<Text, Event>()
+    for happened in one_day { latest[happened.castle] = happened }
+    for castle, happened in latest {
+      was_held = held.swap_remove(castle)
+      if happened.holder is not none { held.add(castle) }
+      if happened.holder is not none or was_held { kept.push(happened) }
+    }
+  }
+
+  kept
+}
+
 // Reads what a history prints, as a load would.
 pub fn read_back(take found: Annals) -> List<Event> {
   var events = List<Event>()

@@ -6,6 +6,7 @@ import ./annals { Annals, Change, Filter }
 import ./archive { Archive }
 import ./day { Day }
 import ./node { Link, leaf_level }
+import ./outcomes { Outcomes, Tenure }
 import ./sheet { Row, Sheet }
 import ./stone { TabletNumber }
 import ./tablet { Level }
@@ -19,6 +20,9 @@ data Service { start: Day, end: Day }
 
 const still_in_use: Day = u32.max_value()
 
+// It wasn't in use at the end of any day.
+fn Service.is_empty(self) -> Bool { @end <= @start }
+
 // The part of a node's service that falls to one of these rows, each of which superseded the last.
 fn Service.of_row(self, rows: [Row], at: Size) -> Service {
   Service { start: max(@start, rows[at].day), end: min(@end, rows.get(at + 1)?.day else @end) }
@@ -27,38 +31,91 @@ fn Service.of_row(self, rows: [Row], at: Size) -> Service {
 // The nodes that are wanted at one level.
 type Tier { nodes: Map<TabletNumber, Service> = Map(), parent_level: Level? = none }
 
+type Survey {
+  found: Annals,
+  outcomes: Outcomes = Outcomes(),
+  sheet: Sheet = Sheet(),
+  below: Tier = Tier {},
+}
+
 pub fn history(edit opened: Archive, filter: Filter) -> Annals {
   summary = opened.register.summary
-  var found = Annals(filter), sheet = Sheet(), tier = Tier {}
+  var survey = Survey { found: Annals(filter) }
   if summary.root is some(root) {
-    tier.nodes[root] = Service { start: day.first, end: still_in_use }
+    survey.below.nodes[root] = Service { start: day.first, end: still_in_use }
   }
 
-  while not tier.nodes.is_empty() {
-    var below = Tier {}
+  while not survey.below.nodes.is_empty() {
+    tier = replace(edit survey.below, Tier {})
 
     // Tablets are cut in order, so this takes each castle's leaves in the order they were used.
     for number in tier.nodes.keys().sorted() {
       link = Link { tablet: number, parent_level: tier.parent_level }
-      service = tier.nodes[number]
-      (level, copied) = opened.spread_all(link, service.end, service.end <= filter.to, edit sheet)
-      if level == leaf_level {
-        offer_events(sheet, copied, edit found)
+      if summary.keeps_every_event {
+        survey.read_events(edit opened, link, tier.nodes[number])
       } else {
-        below.parent_level = level
-        below.add_children(sheet, sheet.all(), service, filter)
+        survey.read_outcomes(edit opened, link, tier.nodes[number])
       }
     }
-
-    tier = below
   }
+
+  survey.outcomes.finish(edit survey.found)
 
   // Nothing else shows that a node has lost its last inscriptions whole.
-  if filter == Filter {} and found.count() != summary.events {
-    fail Miscount { found: found.count(), sealed: summary.events }
+  found = survey.found.count()
+  if summary.keeps_every_event and filter == Filter {} and found != summary.events {
+    fail Miscount { found, sealed: summary.events }
   }
 
-  found
+  survey.found
+}
+
+fn Survey.read_events(edit self, edit opened: Archive, link: Link, service: Service) {
+  is_retired = service.end <= @found.filter.to
+  (level, copied) = opened.spread_all(link, service.end, is_retired, edit @sheet)
+  if level > leaf_level {
+    return @below.add_children(@sheet, @sheet.all(), level, service, @found.filter)
+  }
+
+  // The copies aren't events, but they say who held each castle before its first one here.
+  rows = @sheet.all().filter(row => @found.filter.keeps_castle(@sheet.bytes(row.castle)))
+  @sheet.each_castle(
+    rows,
+    run => for at, row in run {
+      if row.target.end < copied { continue }
+      (castle, holder) = (@sheet.bytes(row.castle), @sheet.bytes(row.target))
+      held_by: [u8] = if at == 0 { "" } else { @sheet.bytes(run[at - 1].target) }
+      @found.offer(Change { day: row.day, castle, holder, held_by })
+    },
+  )
+}
+
+// Like a lookup, this only uses a node for the days at whose end it was in use. That's what hides
+// a faint's leavings, since such stone may have no ledger.
+fn Survey.read_outcomes(edit self, edit opened: Archive, link: Link, service: Service) {
+  if service.is_empty() { return }
+  last_date = if service.end > @found.filter.to {
+    day.to_date(@found.filter.to)
+  } else {
+    day.to_date(service.end).plus_days(-1) else panic("the service starts before it ends")
+  }
+
+  level = opened.spread(link, last_date, edit @sheet)
+  var rows = @sheet.all().filter(row => row.day < service.end)
+  if level > leaf_level {
+    return @below.add_children(@sheet, rows, level, service, @found.filter)
+  }
+
+  rows.retain(row => @found.filter.keeps_castle(@sheet.bytes(row.castle)))
+  @sheet.each_castle(
+    rows,
+    run => for at, row in run {
+      (holder, stood) = (@sheet.bytes(row.target), service.of_row(run, at))
+      if holder.is_empty() or stood.is_empty() { continue }
+      tenure = Tenure { holder, since: row.day, start: stood.start, end: stood.end }
+      @outcomes.add(@sheet.bytes(row.castle), tenure, edit @found)
+    },
+  )
 }
 
 // Adds those of a branch's children that the history needs.
@@ -66,9 +123,11 @@ fn Tier.add_children(
   edit self,
   sheet: Sheet,
   take pointers: List<Row>,
+  level: Level,
   parent: Service,
   filter: Filter,
 ) {
+  @parent_level = level
   if filter.castle is some(castle) {
     @add_succession(sheet, pointers_for(castle, sheet, pointers), parent, filter)
   } else {
@@ -102,21 +161,4 @@ fn pointers_for(castle: [u8], sheet: Sheet, pointers: [Row]) -> List<Row> {
   }
 
   covering
-}
-
-// The leaf's copies aren't events, but they say who held each castle before its first one there.
-fn offer_events(sheet: Sheet, copied: Size, edit found: Annals) {
-  rows = sheet.all().filter(row => found.filter.keeps_castle(sheet.bytes(row.castle)))
-  sheet.each_castle(
-    rows,
-    run => for at, row in run {
-      if row.target.end < copied { continue }
-      found.offer(Change {
-        day: row.day,
-        castle: sheet.bytes(row.castle),
-        holder: sheet.bytes(row.target),
-        held_by: if at == 0 { "" } else { sheet.bytes(run[at - 1].target) },
-      })
-    },
-  )
 }

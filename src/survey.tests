@@ -1,7 +1,10 @@
 import random
 import system { FakeDisk }
 import ./event { Event }
-import ./replay { Asked, ask_history, plain_history, record, reopen, try_to_record }
+import ./replay {
+  Asked, EarlierVersion, ask_history, begin_as_earlier_version, days_outcomes, plain_history,
+  record, reopen, try_to_record,
+}
 import ./stone { Layout }
 
 with Fs, Disk, FileInfo, FileControl = FakeDisk.new()
@@ -79,7 +82,57 @@ test "a history has just the events that count and match, whatever splits and fa
   expect_history_of(events, events, edit rng)
 }
 
+test "stone that an earlier version began gives each day's outcome" (
+  seed: u16,
+  layout: Layout,
+  version: EarlierVersion,
+) {
+  set_time_limit(120s)
+  var rng = random.new(seed)
+  events = drawn_events(layout, edit rng)
+  begin_as_earlier_version("stone", layout, version)
+  record_with_faints(events, layout, edit rng)
+  expect_history_of(days_outcomes(events), events, edit rng)
+}
+
+test "any stone's history, loaded onto fresh stone, gives the same answers and the same history" (
+  seed: u16,
+  layout: Layout,
+  earlier: EarlierVersion?,
+) {
+  set_time_limit(120s)
+  var rng = random.new(seed)
+  events = drawn_events(layout, edit rng)
+  if earlier is some(version) { begin_as_earlier_version("stone", layout, version) }
+  record_with_faints(events, layout, edit rng)
+  copied = ask_history()
+  Fs.files["original"] = Fs.files["stone"].take()
+  record(copied, layout: :large)
+  expect ask_history() == copied
+
+  var original = archive.open(stone.open_to_read("original")), fresh = reopen()
+  for one_day in events.chunks_by(happened => happened.date) {
+    Event { date, castle, .. } = one_day[0]
+    expected = (original.realm(date), original.holding(castle, date))
+    found = (fresh.realm(date), fresh.holding(castle, date))
+    expect found == expected
+  }
+}
+
+test "leaves may be retired on the first and last dates" {
+  earlier: EarlierVersion? = each(none, :before_ledger, :with_ledger)
+  if earlier is some(version) { begin_as_earlier_version("stone", :small, version) }
+  var events = replay.history(1, 200, castles: 20, name_size: 255), rng = random.new(1)
+  for at, edit happened in events {
+    happened.date = day.to_date(if at < 100 { day.first } else { day.last })
+  }
+
+  record_with_faints(events, :small, edit rng)
+  expect_history_of(if earlier is none { events } else { days_outcomes(events) }, events, edit rng)
+}
+
 test "a quiet day's history reads what a lookup or a listing does, and no node is read twice" {
+  if each(false, true) { begin_as_earlier_version("stone", :small, :with_ledger) }
   var events = replay.history(1, 1500, castles: 200, name_size: 255)
   for at, edit happened in events { happened.date = replay.day(2 * at) }
   record(events, per_sitting: 50)
