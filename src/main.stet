@@ -2,12 +2,14 @@
 import cli
 import io
 import system
+import ./annals { Filter }
 import ./archive { Archive }
 import ./event { Event }
 import ./invent
 import ./load { BadLine, Loader, SkipPastEnd }
 import ./scribe { Scribe }
 import ./stone
+import ./survey
 
 // Nothing but `carve` changes the stone, so its claims cover the whole program.
 claim never uses files except [
@@ -27,6 +29,7 @@ type Command =
   // say who held a castle on a date, or at a year's end
   | who(stone: cli.File, date: Text, castle: Text, Reader)
   | realm(stone: cli.File, date: Text, Reader)  // list every castle that was held then
+  | history(stone: cli.File, History)           // print the events, ready to load
   | status(stone: cli.File)                     // count the events and the tablets
   | invent(count: Size, Invention)              // print made-up events, ready to load
 
@@ -44,6 +47,14 @@ data Reader {
   count_reads: Bool,  // say how many tablets were read
 }
 
+data History {
+  from: Text?,        // start on this date, or at a year's start
+  to: Text?,          // stop after this date, or at a year's end
+  castle: Text?,      // keep this castle's events
+  holder: Text?,      // keep the events by which this holder gained or lost a castle
+  count_reads: Bool,  // say how many tablets were read
+}
+
 data Invention {
   castles: Positive = 2000,  // how many castles there are
   seed: u32 = 1,             // another seed gives another history
@@ -55,6 +66,11 @@ Command is cli.Cli
 Mason is cli.Cli { faint_after as "--faint-after BYTES" }
 Load is cli.Cli { faint_after as "--faint-after BYTES" }
 Reader is cli.Cli
+
+History is cli.Cli {
+  from as "--from DATE", to as "--to DATE", castle as "--castle NAME", holder as "--holder NAME"
+}
+
 Invention is cli.Cli
 
 fn argument_name(argument: Str) -> event.Name { event.parse_name(system.raw_name_bytes(argument)) }
@@ -119,6 +135,29 @@ fn realm(path: Path, date: Str, reader: Reader) -> List<u8> {
   ask(path, reader, (edit opened) => opened.realm(day))
 }
 
+fn print_history(path: Path, options: History) {
+  filter = Filter(
+    options.from.map(date => event.parse_start(date)),
+    options.to.map(date => event.parse_year_or_date(date)),
+    options.castle.map(name => argument_name(name)),
+    options.holder.map(name => argument_name(name)),
+  )
+
+  (found, has_every_event) = ask(
+    path,
+    Reader { count_reads: options.count_reads },
+    (edit opened) => {
+      (survey.history(edit opened, filter), opened.register.summary.keeps_every_event)
+    },
+  )
+
+  if not has_every_event {
+    io.print_error("an earlier version began this stone, so only each day's outcome is given")
+  }
+
+  io.with_stdout(print => found.each_line(print))
+}
+
 fn status(path: Path) -> Text {
   opened = archive.open(stone.open_to_read(path))
   summary = opened.register.summary
@@ -152,6 +191,7 @@ fn run(command: Command) {
     }
     :who(file, date, castle, reader) => io.write_stdout(who(file.path(), date, castle, reader))
     :realm(file, date, reader) => io.write_stdout(realm(file.path(), date, reader))
+    :history(file, options) => print_history(file.path(), options)
     :status(file) => io.write_stdout(status(file.path()))
     :invent(count, options) => io.with_stdout(print => {
       invent.each_event(count, options.castles, options.seed, happened => print(happened.line()))
@@ -185,6 +225,13 @@ fn main() -> u8 {
       stone.Fainted(_) => report(:fainted, "the mason fainted")
       stone.Damaged(at) =>
         report(:damaged, "tablet {at.tablet} is damaged, or this isn't a chronicle")
+      survey.Miscount(count) => {
+        events = count.found.with_noun("event", "events")
+        report(
+          :damaged,
+          "the stone is damaged: it has {events}, but its seal counts {count.sealed}",
+        )
+      }
       stone.NotBlank(at) => report(:damaged, "something else has carved near byte {at.position}")
     }
   }

@@ -5,7 +5,7 @@ import server/scenarios {
   CommandResult, check_all_or_nothing, check_concurrent, read_file, read_file_bytes, run_command,
   write_file,
 }
-import ./replay { day, history, listing, replay }
+import ./replay { EarlierVersion, day, first_tablet_of, history, listing, replay }
 
 fn with_tool(scene: fn()) {
   scenarios.run(main, autostart: false, files: [("diary", "Dear diary,\n")], scene)
@@ -346,10 +346,90 @@ test "an invented history loads" with scenarios {
   })
 }
 
+const odos_fall: List<Text> = [
+  "1067-03-01\tgrant\tRochester\tOdo\n",
+  "1067-03-01\tgrant\tDover\tOdo\n",
+  "1071-01-01\tgrant\tRichmond\tAlan\n",
+  "1071-01-01\tgrant\tRichmond\tAlan\n",
+  "1082-01-01\tforfeit\tDover\n",
+  "1082-01-01\tgrant\tÉvreux\tOdo\n",
+  "1082-01-01\tgrant\tDover\tHugh\n",
+  "1082-01-01\tforfeit\tÉvreux\n",
+  "1082-01-01\tgrant\tYork\tOdo the Younger\n",
+  "1088-12-31\tgrant\tRochester\tGundulf\n",
+  "1088-12-31\tgrant\tDover\tAlan\n",
+  "1089-01-01\tforfeit\tRochester\n",
+  "1089-01-01\tforfeit\tDover\n",
+]
+
+test "a history is narrowed by span, castle or holder" with scenarios {
+  with_tool(() => {
+    expect_output(
+      "load stone --batch 6",
+      "recorded through event 6\nrecorded through event 12\nrecorded through event 13\n",
+      odos_fall.join(""),
+    )
+
+    carved = read_file_bytes("stone")
+    expect_lines("", [1, 0, 2, 3, 4, 6, 8, 5, 7, 10, 9, 12, 11])
+    expect_lines("--castle Dover --from 1082 --to 1088", [4, 6, 10])
+    expect_lines("--holder Odo --from 1070", [4, 5, 7, 9])
+    expect_lines("--holder Hugh --castle Dover --from 1088-12-31 --to 1088-12-31", [10])
+    expect_lines("--to 1071-01-01", [1, 0, 2, 3])
+    expect_lines("--castle dover", [])
+    expect_error("history stone --from 1089 --to 1088-12-31", 1, "--from is after --to")
+    expect run_command("history stone --count-reads").stderr == "read 3 tablets\n"
+    expect read_file_bytes("stone") == carved
+  })
+}
+
+fn expect_lines(options: Str, numbers: [Int]) {
+  expect_output("history stone {options}", numbers.map(number => odos_fall[number]).join(""))
+}
+
+test "a history of blank stone is empty, and one that fails prints no events" with scenarios {
+  with_tool(() => {
+    expect_error("history stone", 2, "\"stone\": no such file or folder")
+    expect_error("history diary", 4, "tablet 0 is damaged, or this isn't a chronicle")
+    write_file("stone", "")
+    expect_output("history stone", "")
+
+    grant_dover()
+    expect_error("history stone --from soon", 1, event.Mistake.bad_year_or_date.message)
+    expect_error("history stone --to 1067-02-29", 1, event.Mistake.bad_year_or_date.message)
+    expect_error("history stone --castle ' Dover'", 1, event.Mistake.bad_name.message)
+    expect_error("history stone --holder ''", 1, event.Mistake.bad_name.message)
+
+    before = read_file_bytes("stone") else panic("there's a stone")
+    expect_output("grant stone 1070-01-01 Dover Hugh", "recorded through event 2\n")
+    after = read_file_bytes("stone") else panic("there's a stone")
+    write_file("stone", after.replace("Hugh", "\0ugh"))
+    expect_error("history stone", 4, "tablet 1 is damaged, or this isn't a chronicle")
+
+    // The leaf loses its last inscription whole.
+    leaf_at = stone.Layout.large.tablet_size
+    write_file("stone", concat([after[..leaf_at], before[leaf_at..]]))
+    expect_error("history stone", 4, "the stone is damaged: it has 1 event, but its seal counts 2")
+  })
+}
+
+test "on stone that an earlier version began, a history says what it leaves out" with scenarios {
+  (layout, version) = (each(stone.Layout.all), each(EarlierVersion.all))
+  with_tool(() => {
+    write_file("stone", first_tablet_of(version, layout))
+    expect_output("load stone", "recorded through event 13\n", odos_fall.join(""))
+    expect run_command("history stone --from 1071 --to 1082") == CommandResult {
+      stdout: odos_fall[3] + odos_fall[6] + odos_fall[8],
+      stderr: "an earlier version began this stone, so only each day's outcome is given\n",
+    }
+  })
+}
+
 table Concurrent | arguments: Str {
   grant          | "grant stone 1070-01-01 Dover Hugh"
   forfeit        | "forfeit stone 1070-01-01 Dover"
   realm          | "realm stone 1070"
+  history        | "history stone"
 }
 
 test "two commands at once act as if one ran after the other" with scenarios {
@@ -367,7 +447,9 @@ fn check_faults(command: Str, input: Str = "") {
   left_out: sim.FaultKind = each(:error, :power_loss)
   with_tool(() => {
     grant_dover()
-    reads: List<Text> = ["realm stone 1069", "realm stone 1070", "realm stone 1090"]
+    reads: List<Text> = [
+      "realm stone 1069", "realm stone 1070", "realm stone 1090", "history stone",
+    ]
     check_all_or_nothing(command, input, reads, except: [left_out], ignored_files: ["stone"])
   })
 }

@@ -132,11 +132,18 @@ pub table EarlierVersion | opening: Str {
   with_ledger            | "["
 }
 
-// Carves the first seal of an earlier version, in which every number is 0.
-pub fn begin_as_earlier_version(path: Path, layout: Layout, version: EarlierVersion) {
-  var begun = stone.open_to_carve(path, if_fresh: layout), space = Space { layout, tablet: 0 }
+// It has that version's first seal, in which every number is 0.
+pub fn first_tablet_of(version: EarlierVersion, layout: Layout) -> List<u8> {
+  var carved = List<u8>()
   seal = concat([version.opening, List.filled(24, marks.digit(0))])
-  space.inscribe(edit begun, Heading { level: 0, register: 0 }, seal)
+  Space { layout, tablet: 0 }.compose(edit carved, Heading { level: 0, register: 0 }, seal)
+  carved.grow_to(layout.tablet_size, marks.blank)
+  carved
+}
+
+pub fn begin_as_earlier_version(path: Path, layout: Layout, version: EarlierVersion) {
+  var begun = stone.open_to_carve(path, if_fresh: layout)
+  begun.carve(0, first_tablet_of(version, layout))
 }
 
 pub fn reopen() -> archive.Archive { archive.open(stone.open_to_read("stone")) }
