@@ -5,8 +5,9 @@ import system { FakeDisk }
 import ./entry { Entry }
 import ./node
 import ./register { LedgerRoot, Summary }
-import ./replay { day, history, record, reopen }
+import ./replay { Asked, ask_history, day, history, record, reopen }
 import ./stone { Damaged }
+import ./survey
 import ./tablet { Level }
 
 with Fs, Disk, FileInfo, FileControl = FakeDisk.new()
@@ -19,6 +20,7 @@ fn forge(
   events: Size = 1,
   is_interrupted: Bool = false,
   ledger: LedgerRoot? = none,
+  keeps_every_event: Bool = true,
 ) {
   var stone = stone.open_to_carve("stone", if_fresh: :small)
   var forger = register.find(edit stone)
@@ -29,7 +31,14 @@ fn forge(
     space.inscribe(edit stone, forger.heading(forged.level), node.text(1, entries))
   }
 
-  summary = Summary { events, root: nodes.size, last_date: day(0), mending: :in_ledger(ledger) }
+  summary = Summary {
+    events,
+    root: nodes.size,
+    last_date: day(0),
+    mending: :in_ledger(ledger),
+    keeps_every_event,
+  }
+
   forger.close_sitting(edit stone, summary)
   if is_interrupted { forger.open_sitting(edit stone) }
 }
@@ -76,8 +85,9 @@ test "so is a ledger that shares a node with the tree" {
   expect record_some() fails Damaged { .. }
 }
 
-test "whatever the tree's shape, a listing reads no node twice, and a writer doesn't crash" (
+test "whatever the tree's shape, a listing reads no node twice, and nothing crashes" (
   seed: u16,
+  keeps_every_event: Bool,
   is_interrupted: Bool,
 ) {
   set_time_limit(120s)
@@ -96,13 +106,18 @@ test "whatever the tree's shape, a listing reads no node twice, and a writer doe
   }
 
   events = (1 << [1, 1, 12, 42][rng.below(4)]) - 1
-  forge(nodes, events, is_interrupted, ledger: LedgerRoot.of(rng.below(2) * rng.below(height + 3)))
+  ledger = LedgerRoot.of(rng.below(2) * rng.below(height + 3))
+  forge(nodes, events, is_interrupted, ledger, keeps_every_event)
   {
     var reader = reopen()
     _ = reader.realm(day(1)) catch Damaged { .. } { [] }
     expect reader.stone.tablets_read <= 2 + height + 1  // The last may be one that isn't a node.
     _ = reader.holding("c2", day(1))
   } catch Damaged { .. } {}
+
+  for asked in [Asked {}, Asked { castle: "c2", from: day(1) }] {
+    { _ = ask_history(asked) } catch failure { expect failure is Damaged(_) | survey.Miscount(_) }
+  }
 
   record_some() catch failure { expect failure is Damaged(_) | stone.NotBlank(_) }
 }

@@ -1,8 +1,10 @@
 import system { FakeDisk }
+import ./annals { Filter }
 import ./event { Event }
 import ./marks
 import ./replay { day, expect_replay_of, record, reopen, try_to_record }
 import ./stone { Damaged, Layout }
+import ./survey
 
 with Fs, Disk, FileInfo, FileControl = FakeDisk.new()
 
@@ -55,6 +57,11 @@ test "a ledger outgrows its tablet, and a lookup reads one more for each of its 
     _ = reader.holding("Dover", day(number))
     expect reader.stone.tablets_read == 2 + height + if number < 299 { 2 } else { 0 }
   }
+
+  // A history looks up every node, but reads each of the ledger's tablets once.
+  var surveyed = reopen()
+  _ = survey.history(edit surveyed, Filter {})
+  expect surveyed.stone.tablets_read <= surveyed.stone.tablet_count()
 }
 
 test "the mason faints all through a mending that adds to the ledger" {

@@ -154,7 +154,8 @@ pub fn ask_history(asked: Asked = Asked {}) -> List<Event> {
 }
 
 // Asks about the realm, and about each event's castle, on that event's day and the day before.
-// With a `stride`, it only does so for some of the events, and for the far future.
+// With a `stride`, it only does so for some of the events, and for the far future. It asks for the
+// whole history too.
 pub fn expect_replay_of(events: [Event], stride: Size = 1) {
   var reader = reopen()
   expect reader.register.summary.events == events.size
@@ -170,4 +171,7 @@ pub fn expect_replay_of(events: [Event], stride: Size = 1) {
       expect holding == expected.first_where(held => held.castle == asked.castle)
     }
   }
+
+  kept = if reader.register.summary.keeps_every_event { copy events } else { days_outcomes(events) }
+  expect ask_history() == plain_history(kept)
 }

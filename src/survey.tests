@@ -1,11 +1,13 @@
 import random
 import system { FakeDisk }
 import ./event { Event }
+import ./inscription
+import ./marks
 import ./replay {
   Asked, EarlierVersion, ask_history, begin_as_earlier_version, days_outcomes, plain_history,
   record, reopen, try_to_record,
 }
-import ./stone { Layout }
+import ./stone { Damaged, Layout }
 
 with Fs, Disk, FileInfo, FileControl = FakeDisk.new()
 
@@ -151,4 +153,79 @@ test "a quiet day's history reads what a lookup or a listing does, and no node i
   var reader = reopen()
   _ = history(edit reader, Filter {})
   expect reader.stone.tablets_read <= reader.stone.tablet_count() + 1
+}
+
+// Returns none if it's refused for damage.
+fn history_if_sound(asked: Asked = Asked {}) -> List<Event>? {
+  ask_history(asked) catch failure {
+    expect failure is Damaged(_) | Miscount(_)
+    return none
+  }
+}
+
+// Where each of a node's inscriptions starts in the file, after its heading. A register has none.
+fn inscriptions_on(number: Size, size: Size) -> List<Size> {
+  var starts = List<Size>(), at = number * size
+  bytes = Fs.files["stone"][..at + size]
+  if bytes[at + 9] == marks.digit(0) { return [] }  // That's its heading's level.
+  while inscription.decode(bytes[at..], at) is :whole(text) {
+    if at > number * size { starts.push(at) }
+    at += text.size + inscription.overhead
+  }
+
+  starts
+}
+
+test "a lost mark never changes a history, and lost inscriptions never change the whole one" (
+  seed: u16,
+  layout: Layout,
+  is_earlier: Bool,
+) {
+  set_time_limit(120s)
+  var rng = random.new(seed), events = drawn_events(layout, edit rng)
+  if is_earlier { begin_as_earlier_version("stone", layout, :with_ledger) }
+  record_with_faints(events, layout, edit rng)
+  events.push(Event { date: replay.day(1000), castle: "mends", holder: "h" })
+  record(events.last_items(1))
+  kept = if is_earlier { days_outcomes(events) } else { events }
+
+  (whole, size) = (copy Fs.files["stone"], layout.tablet_size)
+  for _ in 0..12 {
+    number = rng.below(whole.size / size)
+    start = rng.choice(inscriptions_on(number, size)) else continue
+    Fs.files["stone"][start + rng.below(node.overhead)] = marks.blank
+    asked = drawn_options(events, edit rng)
+    if history_if_sound(asked) is some(found) { expect found == plain_history(kept, asked) }
+
+    Fs.files["stone"][start..(number + 1) * size].fill(marks.blank)
+    if not is_earlier and history_if_sound() is some(found) { expect found == plain_history(kept) }
+    Fs.files["stone"] = whole
+  }
+}
+
+test "leavings don't make up the count if a branch loses its pointer to their leaf's copy" {
+  record(replay.history(1, 30, castles: 30, name_size: 255))
+  size = Layout.small.tablet_size
+  root = reopen().register.summary.root else panic("there are events")
+  lost = Event { date: replay.day(30), castle: "Dover", holder: "lost" }
+  faint_at_last_mark([lost])
+  record([Event { ..lost, holder: "Odo" }])
+
+  start = inscriptions_on(root, size).last() else panic("the root has pointers")
+  Fs.files["stone"][start..(root + 1) * size].fill(marks.blank)
+  expect ask_history() fails Damaged { .. }
+}
+
+test "a retired leaf's lost mark stops just the histories that need it, even after a faint" {
+  events = replay.history(1, 200, castles: 30, name_size: 255)
+  record(events)
+  if each(false, true) {
+    faint_at_last_mark([Event { ..events[199], holder: "lost" }])
+  }
+
+  Fs.files["stone"][Layout.small.tablet_size + 40] = marks.blank
+  expect ask_history(Asked { castle: events[0].castle }) fails Damaged { tablet: 1 }
+
+  later = Asked { from: events[100].date }
+  expect ask_history(later) == plain_history(events, later)
 }
