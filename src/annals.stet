@@ -12,6 +12,17 @@ pub data Filter {
 }
 
 pub fn Filter.new(from: Date?, to: Date?, take castle: Name?, take holder: Name?) -> Filter {
+  claim fails == (from is some(start) and to is some(end) and start > end)
+  claim if succeeds { result.castle == old castle and result.holder == old holder }
+  claim every date: Date {
+    if succeeds {
+      (result.from <= day.of(date) <= result.to) == ((from else date) <= date <= (to else date))
+    }
+  } by {
+    day.keeps_dates(date, from else date)
+    day.keeps_dates(to else date, date)
+  }
+
   if from is some(start) and to is some(end) and start > end { fail Mistake.backward_span }
   Filter {
     from: from.map(date => day.of(date)) else day.first,
@@ -37,11 +48,14 @@ fn Filter.keeps(self, change: Change) -> Bool {
 // There may be millions, so their names share one list. The holder's follows the castle's.
 data Kept { day: Day, castle_size: u16, holder_size: u16, at: Size }
 
+spec fn Kept.is_in(self, names: [u8]) -> Bool { @at + @castle_size + @holder_size <= names.size }
+
 fn Kept.castle(self, names: [u8]) -> [u8] { names[@at..@at + @castle_size] }
 
 fn Kept.holder(self, names: [u8]) -> [u8] { names[@at + @castle_size..][..@holder_size] }
 
 pub type Annals { pub readonly filter: Filter, names: List<u8> = [], events: List<Kept> = [] }
+  claim every kept in @events { kept.is_in(@names) }
 
 pub fn Annals.new(take filter: Filter) -> Annals { Annals { filter } }
 
@@ -49,6 +63,22 @@ pub fn Annals.count(self) -> Size { @events.size }
 
 // The events of one castle on one day have to be offered in the order that they were recorded.
 pub fn Annals.offer(edit self, change: Change) {
+  spec is_wanted = (old @filter).from <= change.day <= (old @filter).to
+    and (if (old @filter).castle is some(name) { change.castle == name.bytes })
+    and (if (old @filter).holder is some(name) {
+      change.holder == name.bytes or change.held_by == name.bytes
+    })
+
+  // It keeps the event just if every option allows it, and leaves the others alone.
+  claim @filter == old @filter and @events.size == old @events.size + Int(is_wanted)
+  claim (old @events).is_prefix_of(@events) and (old @names).is_prefix_of(@names)
+  claim if is_wanted {
+    @events.last() is some(kept)
+      and kept.day == change.day
+      and kept.castle(@names) == change.castle
+      and kept.holder(@names) == change.holder
+  }
+
   if not @filter.keeps(change) { return }
   (castle_size, holder_size) = (u16(change.castle.size), u16(change.holder.size))
   @events.push(Kept { day: change.day, castle_size, holder_size, at: @names.size })
@@ -65,6 +95,19 @@ pub fn Annals.each_line<E>(take self, print: fn([u8]) fails E) {
 }
 
 fn sort(edit events: [Kept], names: [u8]) {
+  proved require every kept in events { kept.is_in(names) }
+  claim is_permutation(events, old events)
+  claim every j in 0..events.size {
+    every i in 0..j {
+      events[i].day <= events[j].day
+        and if events[i].day == events[j].day {
+          not events[j].castle(names).less(events[i].castle(names))
+        }
+    }
+  }
+
+  claim keeps_ties(events, old events, (one, other) => one.is_before(other, names))
+
   events.sort_with((one, other) => one.is_before(other, names))
 }
 
@@ -73,6 +116,11 @@ fn Kept.is_before(self, other: Kept, names: [u8]) -> Bool {
 }
 
 fn line(date: Date, castle: [u8], holder: [u8]) -> List<u8> {
+  // A load takes it for the same event (see `event.is_parsed`).
+  claim if event.is_a_name(castle) and (holder.is_empty() or event.is_a_name(holder)) {
+    result.last() == '\n' and event.says(result[..result.size - 1], date, castle, holder)
+  }
+
   if holder.is_empty() {
     concat(["{date}", "\tforfeit\t", castle, "\n"])
   } else {

@@ -136,6 +136,10 @@ fn realm(path: Path, date: Str, reader: Reader) -> List<u8> {
 }
 
 fn print_history(path: Path, options: History) {
+  // It carves nothing, and prints no event until it has them all.
+  claim stone.Stone.carve never called and io.open_to_write never called
+  claim before io.with_stdout(_) { survey.history returned _ }
+
   filter = Filter(
     options.from.map(date => event.parse_start(date)),
     options.to.map(date => event.parse_year_or_date(date)),

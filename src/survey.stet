@@ -39,6 +39,10 @@ type Survey {
 }
 
 pub fn history(edit opened: Archive, filter: Filter) -> Annals {
+  claim if succeeds and filter == Filter {} and old opened.register.summary.keeps_every_event {
+    result.count() == old opened.register.summary.events
+  }
+
   summary = opened.register.summary
   var survey = Survey { found: Annals(filter) }
   if summary.root is some(root) {
