@@ -52,8 +52,43 @@ That load takes about 30 ms, and turns 13 MB of text into 13 MB of stone. Three 
 
 Most of a lookup's time goes in starting the program.
 
-The exit code is 1 for a refused event, date, name or `--skip`, 2 for a wrong command line or a file
-that can't be used, 3 for a faint, and 4 for damaged stone.
+The exit code is 1 for a refused event, date, span, name or `--skip`, 2 for a wrong command line or a
+file that can't be used, 3 for a faint, and 4 for damaged stone.
+
+## Getting the events back
+`history` prints each event once, as the line that `load` takes. Lines go by date, then by the
+castle's bytes, then in the order recorded. An event has to satisfy all of the options that are given:
+- `--from DATE` and `--to DATE` both include their day. A year is its first day in `--from`, and its
+  last in `--to`.
+- `--castle NAME` keeps that castle's events.
+- `--holder NAME` keeps each grant to that holder, and each event that took a castle from him.
+
+If it fails, it prints no events. With no span, castle or holder, it's damage unless the lines number
+what `status` counts. The stone is unlocked before any is printed, so a slow reader holds up nobody.
+
+On three million events and 100,000 castles, one castle's history reads 24 tablets, and the year 1300
+reads 134. The whole history takes about 2 s, and 300 MB of memory.
+
+**To correct a mistake,** edit the history and load it onto fresh stone. Here 1702 was typed for 1072,
+so every later event would be refused:
+
+    $ chronicle grant realm.stone 1702-05-01 York Alan
+    recorded through event 3
+    $ chronicle history realm.stone > history.tsv
+    $ sed 's/^1702-/1072-/' history.tsv | sort -s -k 1,1 > corrected.tsv
+    $ chronicle load corrected.stone corrected.tsv
+    recorded through event 3
+    $ chronicle history corrected.stone --from 1072
+    1072-05-01	grant	York	Alan
+    1082-06-01	forfeit	Dover
+
+`sort` puts the lines back in date order, and `-s` keeps the order of each day's events.
+
+**Stone that an earlier version began** doesn't keep every event distinct, even those added since. There
+`history` gives only each day's outcome, and says so on standard error. That's a castle's last event of
+the day, left out if it's a forfeit and nobody held the castle at the end of the day before. The options
+apply to that shorter list, and the count isn't checked. Loaded onto fresh stone, it still gives the same
+`who` and `realm` answers.
 
 ## Lost marks
 A command that needs marks that have turned back into blank stone exits with 4. Once a sitting has
@@ -64,13 +99,15 @@ unnoticed, and can give wrong answers:
   in use then. They look like its leavings, and the next sitting mends them as such, for good.
 - **A cut at a fresh register:** one within its first two seals, just before it, or among the
   unsealed tablets that a faint left before it. What's left is what a faint could have left.
-- **A node's last inscriptions, lost whole.** That goes unnoticed even without a faint.
+- **A node's last inscriptions, lost whole.** That goes unnoticed even without a faint, except by a
+  whole `history` that checks its count. If the node is the ledger's, a narrower history can show events
+  that a faint left.
 
-Stone that an earlier version began has one more: once a faint has been mended there, marks that any
-node loses can go unnoticed for dates before the latest mending.
+Stone that was begun before there were ledgers has one more: once a faint has been mended there, marks
+that any node loses can go unnoticed for dates before the latest mending.
 
 ## How it works
-- **Tablets** are 65,536 bytes. A chronicle that an earlier version began has tablets of 4,096, and
+- **Tablets** are 65,536 bytes. A chronicle that the first version began has tablets of 4,096, and
   keeps them. Blank stone is zero and no carved byte is, so an unfinished inscription always has a
   blank in it. Each one has a CRC-32C too, to catch damage (src/inscription.stet).
 - **The index** is a time-split B-tree with a node on each tablet. A full node's current entries are
@@ -89,6 +126,9 @@ node loses can go unnoticed for dates before the latest mending.
 - **The ledger** is a second tree, which says where the inscriptions that count end on each spoiled
   node that was retired. A question that meets an unfinished inscription looks its node up there, to
   tell a faint's leavings from lost marks (src/ledger.stet).
+- **A history** reads each node that was in use during its span, once (src/survey.stet). A leaf's copies
+  have a stamp of their own, so its other entries are the events, as far as the ledger says they count.
+  On earlier stone it compares who held each castle from one day to the next (src/outcomes.stet).
 
 src/main.counts tells the compiler which branches are usual, and saves about 3%. After rewriting
 the busiest code, take it again with `stet build --profile` on some loads, lookups and listings.
@@ -121,6 +161,15 @@ a node's entries mean, and the longer lemmas are in src/proofs/.
   before it. That the writer keeps to this is only tested.
 - A lookup never gives a holder from after its date, and no later entry is read into a listing.
 
+**History**
+- It never carves, and prints no event until it has gathered them all.
+- Of the events that the walk finds, just those that satisfy every option are kept. A span has just the
+  dates from `--from` to `--to`, and is refused just if they're the wrong way round. Finding the events,
+  and who held the castle before each, is only tested.
+- Sorting loses none, orders them by date and castle, and otherwise keeps the order they were found in.
+- The line that's made for an event with proper names is one that the plain parser reads as that event.
+- On stone that keeps every event, a whole history's count is checked against the seal's on every call.
+
 **Recording**
 - Any line that the vector parser accepts, the plain parser accepts with the same fields. The plain
   parser accepts just the lines that are described above.
@@ -144,6 +193,11 @@ a node's entries mean, and the longer lemmas are in src/proofs/.
   and which of a tablet's inscriptions count. It's compared with a replay on generated histories, and
   on three million events. On small tablets, the stone is also compared byte for byte with that of the
   plain writer in src/plain.tests.
+- That a history has each acknowledged event once and no other, or on earlier stone each day's outcome;
+  that a narrower one has just the matching lines; and that loading one gives the same answers and
+  history. It's compared with a replay on generated histories with faints (src/survey.tests), after
+  each of the faults below, and on three million events (test/history.sh). That script also checks the
+  tablets read, and that a slow reader doesn't hold up a writer.
 - That a sound node isn't refused as damaged, that the vector parser accepts the usual lines, and that
   a load hands every line to one parser or the other, and only whole lines to the vector parser.
 - What `--skip` leaves out or refuses, and that a byte-order mark at the start changes nothing.
