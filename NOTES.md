@@ -46,7 +46,7 @@ Faints count as history in rules 5 and 6.
   nothing. They refuse a file that isn't a chronicle. One that holds only zeros is blank stone.
 - Fresh stone has tablets of 64 KB, so even one event takes 128 KB. Stone that was begun with tablets
   of 4 KB keeps them, and loads more slowly.
-- Stone that an earlier version began is carved as that version would, so it can still use it. Such
+- Stone that an earlier version began keeps its layout, so that version can still use it. Such
   stone never keeps every event distinct, and never gets a ledger if that version had none. Earlier
   versions report newer stone as damaged.
 - A version has begun a stone once its first opening seal is finished. From then on `history` says

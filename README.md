@@ -218,4 +218,4 @@ a node's entries mean, and the longer lemmas are in src/proofs/.
 - That a byte that's changed to another mark is reported, and never gives a wrong answer.
 - That lost marks never change an answer, apart from the losses that are listed above. Marks are
   zeroed in generated histories with many faints (src/damage.tests), and in the ledger itself.
-- That stone that an earlier version began is still read and carved byte for byte as it was.
+- That stone that an earlier version began is still read, and carved byte for byte as the last one did.
