@@ -1,7 +1,9 @@
 # Notes
 
 ## Open questions about the spec
-None.
+- Is a count that grows with the logarithm of the history still "a few tablets" (rule 5)? It's taken
+  to be. Existing stone doesn't say where a tenure ends, so if one outlasts its leaf, `who` halves the
+  castle's later leaves to find "until". A fixed count would need a new index, which that stone lacks.
 
 ## Rules that must always hold
 1. Nothing that's carved is ever carved over.
@@ -21,6 +23,9 @@ None.
     that it reads follow its span and its castle.
 12. A history that's refused or meets damage prints no events. It's that of one moment, it carves
     nothing, and a slow reader of it doesn't keep a writer waiting.
+13. `who` gives the same line for every day from "since" to the day before "until". On the "until" day
+    it gives "nobody", or a tenure that began that day.
+14. "until" is left out only if nobody held the castle, or the tenure still stands after the last event.
 
 Faints count as history in rules 5 and 6.
 
@@ -30,6 +35,8 @@ Faints count as history in rules 5 and 6.
 - Events on the same day take effect in the order they were recorded.
 - Granting a castle that's held passes it to the new holder. Granting it to its present holder is
   recorded too, and restarts the "since" date.
+- `who` relies on the stone as far as "until", or to its end if the tenure still stands. So damage to
+  later history can give exit 4, unless the answer is "nobody".
 - Forfeiting a castle that nobody holds is refused, since it's most likely a misspelling.
 - Dates are Gregorian, even before 1582, in the years 0 to 9999.
 - A name is 1 to 255 bytes of UTF-8. It has no ASCII control characters, and no space at either end.
