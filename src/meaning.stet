@@ -108,8 +108,9 @@ pub spec fn is_sound(entries: [Noted]) -> Bool {
     and every later in number + 1..named.size { named[later].castle != named[number].castle }
 }
 
-// How far a search of a node has got. `number` is that of the naming behind `best`.
-pub spec data Progress { named: Int = 0, best: Fact? = none, number: Int = 0 }
+// How far a search of a node has got. `number` is that of the naming behind `best`, and `next`
+// is the day of the entry that supersedes it.
+pub spec data Progress { named: Int = 0, best: Fact? = none, number: Int = 0, next: Int? = none }
 
 pub spec fn search_step(
   so_far: Progress,
@@ -118,13 +119,20 @@ pub spec fn search_step(
   until: Int,
   is_leaf: Bool,
 ) -> Progress {
+  superseded = Progress { ..so_far, next: so_far.next else entry.day }
   if entry.refers_to is some(number) {
     best = so_far.best else return so_far
-    if number != so_far.number or entry.day > until { return so_far }
+    if number != so_far.number { return so_far }
+    if entry.day > until { return superseded }
     return Progress {
       ..so_far,
       best: Fact { day: entry.day, castle: best.castle, target: entry.target },
+      next: none,
     }
+  }
+
+  if entry.day > until and so_far.best?.castle == entry.castle {
+    return Progress { ..superseded, named: so_far.named + 1 }
   }
 
   is_better = if is_leaf {

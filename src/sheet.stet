@@ -196,20 +196,22 @@ pub type Search {
   pub readonly until: Day,
   named: Size = 0,  // how many of the node's entries so far have named their castle
   pub readonly best: Found? = none,
+  pub readonly next: Day? = none,  // the day of the entry that supersedes `best`
 }
   claim @castle.size == @size + lines.padding and @named <= longest_text
   claim if @best is some(found) { found.prefix.is_of(found.castle) }
-  // It never finds anything that's dated after the day that's asked about.
+  // What it finds is never dated after the day that's asked about. What supersedes it always is.
   claim if @best is some(found) { day.is_day(found.day) and found.day <= @until }
+  claim if @next is some(later) { day.is_day(later) and later > @until }
 
 pub data Found { prefix: Prefix, day: Day, castle: List<u8>, target: List<u8>, number: u16 }
 
 pub spec fn Search.wanted(self) -> [u8] { @castle[..@size] }
 
 pub spec fn Search.progress(self) -> Progress {
-  found = @best else return Progress { named: @named }
+  found = @best else return Progress { named: @named, next: @next }
   best = Fact { day: found.day, castle: found.castle, target: found.target }
-  Progress { named: @named, best, number: found.number }
+  Progress { named: @named, best, number: found.number, next: @next }
 }
 
 pub fn Search.new(castle: [u8], until: Day) -> Search {
@@ -278,6 +280,7 @@ inline fn Sheet.search_lines(
   var low = if is_leaf { wanted } else { search.best?.prefix else Prefix { high: 0, low: 0 } }
   var best: Row? = none
   var latest: Reference? = none
+  var next = search.next
   var number = search.best?.number else u16.max_value()
   var at: Size = 0, named = search.named
   for line, newline in @ends.all() {
@@ -296,6 +299,7 @@ inline fn Sheet.search_lines(
         and (best is not none or search.best is not none)
     }
 
+    invariant if next is some(later) { day.is_day(later) and later > until }
     invariant number
       == if best is some(row) { row.number } else { search.best?.number else u16.max_value() }
     invariant low
@@ -307,10 +311,10 @@ inline fn Sheet.search_lines(
         search.best?.prefix else Prefix { high: 0, low: 0 }
       }
 
-    invariant progress_of(search.progress(), best, latest, named, @text[..@size])
+    invariant progress_of(search.progress(), best, latest, next, named, @text[..@size])
       == meaning.searched(search.progress(), all[..line], castle, until, is_leaf)
 
-    spec before = progress_of(search.progress(), best, latest, named, @text[..@size])
+    spec before = progress_of(search.progress(), best, latest, next, named, @text[..@size])
     prove all[..line + 1][..line] == all[..line]
     prove meaning.searched(search.progress(), all[..line + 1], castle, until, is_leaf)
       == meaning.search_step(before, all[line], castle, until, is_leaf)
@@ -320,8 +324,12 @@ inline fn Sheet.search_lines(
     prove stands_for(entry, @text[..@size], all[line])
     at = Int(newline) + 1
     match entry {
-      :refers(reference) => if (reference.number == number) & (reference.day <= until) {
-        latest = reference
+      :refers(reference) => if reference.number == number {
+        if reference.day <= until {
+          (latest, next) = (reference, none)
+        } else if next is none {
+          next = reference.day
+        }
       }
       :names(row) => {
         named += 1
@@ -330,9 +338,21 @@ inline fn Sheet.search_lines(
           lines.prefixes_sort(row.prefix, all[line].castle, low, so_far.castle)
         }
 
-        if wanted.is_before(row.prefix) | row.prefix.is_before(low) | (row.day > until) { continue }
+        is_too_late = (row.day > until) & (next is not none)
+        if wanted.is_before(row.prefix) | row.prefix.is_before(low) | is_too_late { continue }
 
         name = @bytes(row.castle)
+        if row.day > until {
+          supersedes = if best is some(so_far) {
+            name == @bytes(so_far.castle)
+          } else {
+            search.best is some(earlier) and name == earlier.castle
+          }
+
+          if supersedes { next = row.day }
+          continue
+        }
+
         is_better = if is_leaf {
           name == castle
         } else if best is some(so_far) {
@@ -342,14 +362,14 @@ inline fn Sheet.search_lines(
         }
 
         if is_better {
-          (best, low, number, latest) = (row, row.prefix, row.number, none)
+          (best, low, number, latest, next) = (row, row.prefix, row.number, none, none)
         }
       }
     }
   }
 
   @check_names(0, named - search.named, texts)
-  search.named = named
+  (search.named, search.next) = (named, next)
   if best is some(row) {
     search.best = Found {
       prefix: row.prefix,

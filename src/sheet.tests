@@ -143,6 +143,27 @@ test "a search finds the same entry" (steps: List<Step>, days: u8, is_leaf: Bool
   }
 }
 
+test "a search finds the day that its entry is superseded" (
+  steps: List<Step>,
+  days: u8,
+  is_leaf: Bool,
+) {
+  (inscriptions, date) = (inscriptions_of(steps, is_leaf), date_after(days))
+  all = plain_entries(inscriptions, is_leaf) else panic("the entries are well formed")
+  for castle in castles {
+    var sheet = Sheet(), search = Search(castle, day.of(date))
+    sheet.start_node(is_leaf)
+    for entries in inscriptions { sheet.search(entries, edit search) }
+
+    own = all.filter(carved => search.best is some(best) and carved.castle.bytes == best.castle)
+    if own.find_last_where(carved => carved.date <= date) is some(at) {
+      expect search.next == own.get(at + 1).map(carved => day.of(carved.date))
+    } else {
+      expect search.next is none
+    }
+  }
+}
+
 test "no text can crash a search or a listing" (parts: List<u8>, is_leaf: Bool) {
   first = marks.date(marks.first_date)
   var text = List<u8>()

@@ -172,13 +172,14 @@ spec fn progress_of(
   start: Progress,
   best: Row?,
   latest: Reference?,
+  next: Day?,
   named: Int,
   text: [u8],
 ) -> Progress {
   so_far = if best is some(row) {
-    Progress { named, best: row.fact(text), number: row.number }
+    Progress { named, best: row.fact(text), number: row.number, next }
   } else {
-    Progress { ..start, named }
+    Progress { ..start, named, next }
   }
 
   if latest is some(reference) and so_far.best is some(found) {
