@@ -8,7 +8,17 @@ import ./sheet { Listing, Search, Sheet }
 import ./stone { Damaged, Stone, TabletNumber }
 import ./tablet { Level }
 
-pub data Holding { castle: Text, holder: Text, since: Date }
+pub data Holding { castle: Text, holder: Text, since: Date, outlook: Outlook }
+
+// What one leaf can say about the end of a tenure.
+pub type Outlook =
+  | ends_on(Date)   // that's the day of the castle's next event
+  | moves_on(Date)  // it has no event before that day, which takes another lookup
+  | stands          // it has no later event
+
+pub spec fn Outlook.is_after(self, date: Date) -> Bool {
+  if self is :ends_on(later) | :moves_on(later) { later > date } else { true }
+}
 
 pub type Archive {
   pub readonly stone: Stone,
@@ -24,34 +34,79 @@ pub fn open(take stone: Stone) -> Archive {
 // Who holds the castle at the end of that day. It reads one tablet at each level of the tree, and
 // searches the ledger for any of those that's spoiled.
 pub fn Archive.holding(edit self, castle: Str, date: Date) -> Holding? {
-  // Nothing that happened after that day is in the answer.
-  claim if succeeds and result is some(held) { held.castle == castle and held.since <= date }
+  // The grant isn't from after that day, and the outlook is.
+  claim if succeeds and result is some(held) {
+    held.castle == castle and held.since <= date and held.outlook.is_after(date)
+  }
 
-  @search(try @register.summary.root, castle, date)
+  (held, spoiled) = @search(try @register.summary.root, castle, date)
+  relied_on_for = match held?.outlook {
+    none => date
+    some(:ends_on(end)) => end
+    some(:moves_on(move)) => move.plus_days(-1) else panic("it's after the date")
+    some(:stands) => @register.summary.last_date
+  }
+
+  for found in spoiled { @check_still_in_use(found, relied_on_for) }
+  held
 }
 
-fn Archive.search(edit self, root: TabletNumber, castle: Str, date: Date) -> Holding? {
-  claim if succeeds and result is some(held) { held.castle == castle and held.since <= date }
+// It also returns the spoiled nodes that it met, for the caller to check.
+fn Archive.search(
+  edit self,
+  root: TabletNumber,
+  castle: Str,
+  date: Date,
+) -> (Holding?, List<Outline>) {
+  claim if succeeds and result.0 is some(held) {
+    held.castle == castle and held.since <= date and held.outlook.is_after(date)
+  }
 
-  var link = Link { tablet: root }, sheet = Sheet()
+  var link = Link { tablet: root }, sheet = Sheet(), spoiled = List<Outline>()
+  var retired_on: Day? = none
   loop {
     var search = Search(castle, day.of(date))
     found = node.scan(edit @stone, @register, link, date, edit sheet, (edit open, entries) => {
       open.search(entries, edit search)
     })
 
-    @check_leavings(found, date)
+    if found.is_spoiled { spoiled.push(found) }
     if found.level == leaf_level {
-      latest = try search.best
-      if latest.target.is_empty() { return none }
+      latest = search.best else return (none, spoiled)
+      if latest.target.is_empty() { return (none, spoiled) }
       holder = latest.target.utf8() else panic("a sheet checks its names")
       proof day.keeps_dates(date, day.to_date(latest.day))
-      return Holding { castle, holder, since: day.to_date(latest.day) }
+      outlook = outlook_of(search.next, retired_on)
+      return (Holding { castle, holder, since: day.to_date(latest.day), outlook }, spoiled)
     }
 
     nearest = search.best else fail Damaged { tablet: link.tablet }
+    if search.next is some(next) { retired_on = min(next, retired_on else next) }
     link = Link { tablet: node.pointed_to(nearest.target), parent_level: found.level }
   }
+}
+
+// `next` is the day of the castle's next entry in its leaf. From the day that the leaf or a branch
+// above it was retired, an entry may be a faint's leavings, and an event may have no entry there.
+fn outlook_of(next: Day?, retired_on: Day?) -> Outlook {
+  if retired_on is some(retired) and retired <= (next else retired) {
+    :moves_on(day.to_date(retired))
+  } else if next is some(end) {
+    :ends_on(day.to_date(end))
+  } else {
+    :stands
+  }
+}
+
+// Fails unless a spoiled node can have been in use as late as that day. One question may make
+// several lookups, so this reads none of the ledger's tablets twice.
+fn Archive.check_still_in_use(edit self, spoiled: Outline, date: Date) {
+  damaged = Damaged { tablet: spoiled.space.tablet }
+  if not @register.may_meet_spoiled_nodes(date) { fail damaged }
+  if @register.is_interrupted or @register.summary.mending is :latest_on(_) { return }
+
+  listed = @ledger.find(edit @stone, @register, spoiled.space.tablet) else fail damaged
+  if not listed.explains(spoiled.space, date) { fail damaged }
 }
 
 // Fails if the ledger shows that what a node's reader took for a faint's leavings is damage.
@@ -61,8 +116,15 @@ fn Archive.check_leavings(edit self, found: Outline, date: Date) {
 
   damaged = Damaged { tablet: found.space.tablet }
   castle = ledger.castle_for(found.space.tablet)
-  listed = @search(root, castle, @register.summary.last_date) else fail damaged
-  if not ledger.explains(listed.holder, listed.since, found.space, date) { fail damaged }
+
+  // A search for the last date fails by itself if it meets a spoiled node.
+  grant = @search(root, castle, @register.summary.last_date).0 else fail damaged
+  listed = ledger.Listed {
+    retired_on: grant.since,
+    counted: grant.holder.to_int() else fail damaged,
+  }
+
+  if not listed.explains(found.space, date) { fail damaged }
 }
 
 // A line for every castle that's held at the end of that day, in order, with its holder and since

@@ -103,6 +103,19 @@ test "a spoiled leaf doesn't answer for its copy if their parent loses its last 
   expect holder_of_dover(each(1, 2, 3)) fails Damaged { .. }
 }
 
+test "nor does it say then that an earlier tenure still stands" {
+  record(many_castles() + [grant(1, "Dover"), grant(2, "Deal")])
+  root = reopen().register.summary.root else panic("there are events")
+  start = root * tablet_size
+  end = start + marks.end_of_marks(Fs.files["stone"][start..start + tablet_size])
+  expect not try_to_record([grant(3, "Dover")], faint_after: spoiling)
+  record([grant(4, "Dover")])
+
+  Fs.files["stone"][end..start + tablet_size].fill(marks.blank)
+  expect holder_of_dover(0) is none
+  expect holder_of_dover(1) fails Damaged { .. }
+}
+
 test "a castle isn't confused with a tablet that has its number for a name" {
   events = many_castles() + List.filled_by(40, i => grant(1 + i, "{i % 20}"))
   record(events[..50])

@@ -3,13 +3,15 @@
 import random
 import time { Date }
 import ./annals { Annals, Filter }
-import ./archive { Holding }
+import ./archive
 import ./event { Event }
 import ./marks
 import ./scribe
 import ./stone { Layout }
 import ./survey
 import ./tablet { Heading, Space }
+
+pub data Holding { castle: Text, holder: Text, since: Date }
 
 // This shares no code with the tree.
 pub fn replay(events: [Event], date: Date) -> List<Holding> {
@@ -24,6 +26,11 @@ pub fn replay(events: [Event], date: Date) -> List<Holding> {
   }
 
   held.values().sorted_by(holding => holding.castle[..])
+}
+
+// The date of the castle's first event after that day.
+pub fn next_event(events: [Event], castle: Str, date: Date) -> Date? {
+  events.first_where(happened => happened.date > date and happened.castle == castle)?.date
 }
 
 pub fn listing(holdings: [Holding]) -> List<u8> {
@@ -168,7 +175,18 @@ pub fn expect_replay_of(events: [Event], stride: Size = 1) {
       expected = replay(events, date)
       (realm, holding) = (reader.realm(date), reader.holding(asked.castle, date))
       expect realm == listing(expected)
-      expect holding == expected.first_where(held => held.castle == asked.castle)
+      expect holding.map(held => Holding {
+        castle: held.castle,
+        holder: held.holder,
+        since: held.since,
+      }) == expected.first_where(held => held.castle == asked.castle)
+
+      next = next_event(events, asked.castle, date)
+      match holding?.outlook else continue {
+        :ends_on(end) => expect next == end
+        :moves_on(move) => expect date < move <= (next else move)
+        :stands => expect next is none
+      }
     }
   }
 

@@ -115,8 +115,9 @@ test "any stone's history, loaded onto fresh stone, gives the same answers and t
   var original = archive.open(stone.open_to_read("original")), fresh = reopen()
   for one_day in events.chunks_by(happened => happened.date) {
     Event { date, castle, .. } = one_day[0]
-    expected = (original.realm(date), original.holding(castle, date))
-    found = (fresh.realm(date), fresh.holding(castle, date))
+    expected =
+      (original.realm(date), original.holding(castle, date).map(held => (held.holder, held.since)))
+    found = (fresh.realm(date), fresh.holding(castle, date).map(held => (held.holder, held.since)))
     expect found == expected
   }
 }
