@@ -4,6 +4,7 @@ import io
 import system
 import ./annals { Filter }
 import ./archive { Archive }
+import ./citation
 import ./event { Event }
 import ./invent
 import ./load { BadLine, Loader, SkipPastEnd }
@@ -121,13 +122,7 @@ fn ask<T: Owned, E>(path: Path, reader: Reader, question: fn(edit Archive) -> T 
 
 fn who(path: Path, date: Str, castle: Str, reader: Reader) -> Text {
   (day, name) = (event.parse_year_or_date(date), argument_name(castle))
-  ask(path, reader, (edit opened) => {
-    if opened.holding(name, day) is some(held) {
-      "{held.holder}, since {held.since}\n"
-    } else {
-      "nobody\n"
-    }
-  })
+  ask(path, reader, (edit opened) => citation.line(citation.find(edit opened, name, day)))
 }
 
 fn realm(path: Path, date: Str, reader: Reader) -> List<u8> {

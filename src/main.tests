@@ -30,7 +30,10 @@ test "grants and forfeits are looked up by year or by date" with scenarios {
     expect_output("forfeit stone 1082-06-01 Dover", "recorded through event 3\n")
 
     expect_output("who stone 1066 Dover", "nobody\n")
-    expect_output("who stone 1082-05-31 Dover", "Odo of Bayeux, since 1067-03-01\n")
+    expect_output(
+      "who stone 1082-05-31 Dover",
+      "Odo of Bayeux, since 1067-03-01, until 1082-06-01\n",
+    )
     expect_output("who stone 1082-06-01 Dover", "nobody\n")
     expect_output("who stone 1070 Camelot", "nobody\n")
     expect_output("realm stone 1066", "")
@@ -40,6 +43,36 @@ test "grants and forfeits are looked up by year or by date" with scenarios {
     )
     expect_output("status stone", "events: 3\nlast date: 1082-06-01\ntablets: 2\n")
     expect run_command("who stone 1066 Dover --count-reads").stderr == "read 3 tablets\n"
+  })
+}
+
+const tenures: List<Text> = [
+  "1067-03-01\tgrant\tDover\tOdo of Bayeux\n",
+  "1071-01-01\tgrant\tRichmond\tAlan\n",
+  "1075-04-02\tgrant\tDover Priory\tHugh\n",
+  "1080-01-01\tgrant\tRichmond\tAlan\n",
+  "1082-06-01\tforfeit\tDover\n",
+  "1084-02-29\tgrant\tDover\tHugh\n",
+  "1086-09-09\tforfeit\tRichmond\n",
+  "1086-09-09\tgrant\tRichmond\tAlan\n",
+  "1088-12-31\tgrant\tDover\tGundulf\n",
+  "1088-12-31\tgrant\tDover\tWilliam\n",
+  "1090-05-05\tforfeit\tDover Priory\n",
+]
+
+test "who says when a tenure ended, whichever version began the stone" with scenarios {
+  earlier: EarlierVersion? = each(none, :before_ledger, :with_ledger)
+  layout = each(stone.Layout.all)
+  with_tool(() => {
+    if earlier is some(version) { write_file("stone", first_tablet_of(version, layout)) }
+    expect_output("load stone", "recorded through event 11\n", tenures.join(""))
+    expect_output("who stone 1070 Dover", "Odo of Bayeux, since 1067-03-01, until 1082-06-01\n")
+    expect_output("who stone 1082-06-01 Dover", "nobody\n")
+    expect_output("who stone 1088-12-30 Dover", "Hugh, since 1084-02-29, until 1088-12-31\n")
+    expect_output("who stone 1088 Dover", "William, since 1088-12-31\n")
+    expect_output("who stone 1079 Richmond", "Alan, since 1071-01-01, until 1080-01-01\n")
+    expect_output("who stone 1080-01-01 Richmond", "Alan, since 1080-01-01, until 1086-09-09\n")
+    expect_output("who stone 1086-09-09 Richmond", "Alan, since 1086-09-09\n")
   })
 }
 
@@ -103,7 +136,7 @@ test "a mark that's lost after a faint was mended is reported" with scenarios {
     expect_output("grant stone 1080-01-01 Dover Ralph", "recorded through event 3\n")
     expect_error("grant stone 1090-01-01 Dover William --faint-after 45", 3, "the mason fainted")
     expect_output("grant stone 1090-01-01 Dover William", "recorded through event 4\n")
-    expect_output("who stone 1075 Dover", "Hugh, since 1070-01-01\n")
+    expect_output("who stone 1075 Dover", "Hugh, since 1070-01-01, until 1080-01-01\n")
 
     carved = read_file_bytes("stone") else panic("there's a stone")
     write_file("stone", carved.replace("Hugh", "\0ugh"))

@@ -4,6 +4,7 @@ import random
 import time { Date }
 import ./annals { Annals, Filter }
 import ./archive
+import ./citation { Citation }
 import ./event { Event }
 import ./marks
 import ./scribe
@@ -28,9 +29,11 @@ pub fn replay(events: [Event], date: Date) -> List<Holding> {
   held.values().sorted_by(holding => holding.castle[..])
 }
 
-// The date of the castle's first event after that day.
-pub fn next_event(events: [Event], castle: Str, date: Date) -> Date? {
-  events.first_where(happened => happened.date > date and happened.castle == castle)?.date
+// What `who` should say: the castle's last event up to that day, and the date of its first after.
+pub fn plain_citation(events: [Event], castle: Str, date: Date) -> Citation? {
+  latest = try events.last_where(happened => happened.date <= date and happened.castle == castle)
+  next = events.first_where(happened => happened.date > date and happened.castle == castle)
+  Citation { holder: try latest.holder, since: latest.date, until: next?.date }
 }
 
 pub fn listing(holdings: [Holding]) -> List<u8> {
@@ -155,6 +158,11 @@ pub fn begin_as_earlier_version(path: Path, layout: Layout, version: EarlierVers
 
 pub fn reopen() -> archive.Archive { archive.open(stone.open_to_read("stone")) }
 
+pub fn ask_who(castle: Str, date: Date) -> Citation? {
+  var reader = reopen()
+  citation.find(edit reader, castle, date)
+}
+
 pub fn ask_history(asked: Asked = Asked {}) -> List<Event> {
   var reader = reopen()
   read_back(survey.history(edit reader, asked.filter()))
@@ -172,21 +180,9 @@ pub fn expect_replay_of(events: [Event], stride: Size = 1) {
   for back in 0..events.size by stride {
     asked = events[events.size - 1 - back]
     for date in [asked.date, asked.date.plus_days(-1) else asked.date] {
-      expected = replay(events, date)
-      (realm, holding) = (reader.realm(date), reader.holding(asked.castle, date))
-      expect realm == listing(expected)
-      expect holding.map(held => Holding {
-        castle: held.castle,
-        holder: held.holder,
-        since: held.since,
-      }) == expected.first_where(held => held.castle == asked.castle)
-
-      next = next_event(events, asked.castle, date)
-      match holding?.outlook else continue {
-        :ends_on(end) => expect next == end
-        :moves_on(move) => expect date < move <= (next else move)
-        :stands => expect next is none
-      }
+      (realm, cited) = (reader.realm(date), citation.find(edit reader, asked.castle, date))
+      expect realm == listing(replay(events, date))
+      expect cited == plain_citation(events, asked.castle, date)
     }
   }
 

@@ -1,11 +1,12 @@
 import random
 import system { FakeDisk }
+import ./citation
 import ./event { Event }
 import ./inscription
 import ./marks
 import ./replay {
-  Asked, EarlierVersion, ask_history, begin_as_earlier_version, days_outcomes, plain_history,
-  record, reopen, try_to_record,
+  Asked, EarlierVersion, ask_history, ask_who, begin_as_earlier_version, days_outcomes,
+  plain_citation, plain_history, record, reopen, try_to_record,
 }
 import ./stone { Damaged, Layout }
 
@@ -115,11 +116,42 @@ test "any stone's history, loaded onto fresh stone, gives the same answers and t
   var original = archive.open(stone.open_to_read("original")), fresh = reopen()
   for one_day in events.chunks_by(happened => happened.date) {
     Event { date, castle, .. } = one_day[0]
-    expected =
-      (original.realm(date), original.holding(castle, date).map(held => (held.holder, held.since)))
-    found = (fresh.realm(date), fresh.holding(castle, date).map(held => (held.holder, held.since)))
+    expected = (original.realm(date), citation.find(edit original, castle, date))
+    found = (fresh.realm(date), citation.find(edit fresh, castle, date))
     expect found == expected
   }
+}
+
+// Asks about some events' castles, on the event's day and on another's.
+fn expect_citations_of(events: [Event], edit rng: random.Rng) {
+  for _ in 0..20 {
+    Event { date: own_date, castle, .. } = events[rng.below(events.size)]
+    for date in [own_date, events[rng.below(events.size)].date] {
+      cited = ask_who(castle, date)
+      expect cited == plain_citation(events, castle, date)
+
+      // These rules don't depend on the replay.
+      tenure = cited else continue
+      last_day = tenure.until?.plus_days(-1) else day.to_date(day.last)
+      expect ask_who(castle, tenure.since) == cited and ask_who(castle, last_day) == cited
+      if tenure.until is some(end) and ask_who(castle, end) is some(next) {
+        expect next.since == end
+      }
+    }
+  }
+}
+
+test "on any stone, a tenure lasts until its castle's next event, and never until a lost one" (
+  seed: u16,
+  layout: Layout,
+  earlier: EarlierVersion?,
+) {
+  set_time_limit(120s)
+  var rng = random.new(seed)
+  events = drawn_events(layout, edit rng)
+  if earlier is some(version) { begin_as_earlier_version("stone", layout, version) }
+  record_with_faints(events, layout, edit rng)
+  expect_citations_of(events, edit rng)
 }
 
 test "leaves may be retired on the first and last dates" {
@@ -132,6 +164,7 @@ test "leaves may be retired on the first and last dates" {
 
   record_with_faints(events, :small, edit rng)
   expect_history_of(if earlier is none { events } else { days_outcomes(events) }, events, edit rng)
+  expect_citations_of(events, edit rng)
 }
 
 test "a quiet day's history reads what a lookup or a listing does, and no node is read twice" {

@@ -28,7 +28,9 @@ for castles in 1 2000 300000; do
 
     for castle in Alderborough 'Wolfworth 5' Camelot; do
       wanted=$(awk -F '\t' -v castle="$castle" '$1 == castle { print $2 ", since " $3 }' expected)
-      test "$("$PROGRAM" who stone $date "$castle" --count-reads 2> reads)" = "${wanted:-nobody}"
+      ending=$(test -z "$wanted" || awk -F '\t' -v date=$date -v castle="$castle" '
+        $1 > date && $3 == castle { print ", until " $1; exit }' events)
+      test "$("$PROGRAM" who stone $date "$castle" --count-reads 2> reads)" = "${wanted:-nobody}$ending"
       test "$(cut -d ' ' -f 2 reads)" -le 5 || fail "$castles castles: $(cat reads)"
     done
   done

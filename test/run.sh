@@ -11,7 +11,7 @@ test "$("$PROGRAM" who stone 1090 Dover)" = 'Odo of Bayeux, since 1067-03-01'
 
 "$PROGRAM" forfeit stone 1082-06-01 Dover
 test "$("$PROGRAM" who stone 1090 Dover)" = nobody
-test "$("$PROGRAM" who stone 1081 Dover)" = 'Odo of Bayeux, since 1067-03-01'
+test "$("$PROGRAM" who stone 1081 Dover)" = 'Odo of Bayeux, since 1067-03-01, until 1082-06-01'
 
 # A name that isn't UTF-8 is refused.
 code=0
