@@ -4,7 +4,7 @@ import ./day { Day }
 import ./ledger
 import ./node { Link, Outline, Walk, leaf_level }
 import ./register { Register }
-import ./sheet { Listing, Search, Sheet }
+import ./sheet { Listing, Malformed, Search, Sheet }
 import ./stone { Damaged, Stone, TabletNumber }
 import ./tablet { Level }
 
@@ -24,15 +24,19 @@ pub type Archive {
   pub readonly stone: Stone,
   pub readonly register: Register,
   ledger: ledger.Reader = ledger.Reader(),
+  // The tree's branches that lookups have read, each after the parent that led to it.
+  pub readonly branches: Map<TabletNumber, Branch> = Map(),
 }
+
+pub data Branch { outline: Outline, entries: List<u8> }
 
 pub fn open(take stone: Stone) -> Archive {
   found = register.find(edit stone)
   Archive { stone, register: found }
 }
 
-// Who holds the castle at the end of that day. It reads one tablet at each level of the tree, and
-// searches the ledger for any of those that's spoiled.
+// Who holds the castle at the end of that day. It reads at most one tablet at each level of the
+// tree, and searches the ledger for any of those that's spoiled.
 pub fn Archive.holding(edit self, castle: Str, date: Date) -> Holding? {
   // The grant isn't from after that day, and the outlook is.
   claim if succeeds and result is some(held) {
@@ -66,10 +70,7 @@ fn Archive.search(
   var retired_on: Day? = none
   loop {
     var search = Search(castle, day.of(date))
-    found = node.scan(edit @stone, @register, link, date, edit sheet, (edit open, entries) => {
-      open.search(entries, edit search)
-    })
-
+    found = @search_node(link, date, root == @register.summary.root, edit sheet, edit search)
     if found.is_spoiled { spoiled.push(found) }
     if found.level == leaf_level {
       latest = search.best else return (none, spoiled)
@@ -84,6 +85,36 @@ fn Archive.search(
     if search.next is some(next) { retired_on = min(next, retired_on else next) }
     link = Link { tablet: node.pointed_to(nearest.target), parent_level: found.level }
   }
+}
+
+fn Archive.search_node(
+  edit self,
+  link: Link,
+  date: Date,
+  keeps_branch: Bool,
+  edit sheet: Sheet,
+  edit search: Search,
+) -> Outline {
+  if @branches.get(link.tablet) is some(branch) and link.may_lead_to(branch.outline.level) {
+    sheet.start_node(is_leaf: false)
+    sheet.search(branch.entries, edit search) catch Malformed {} {
+      panic("a branch is checked before it's kept")
+    }
+
+    return branch.outline
+  }
+
+  var kept = List<u8>()
+  found = node.scan(edit @stone, @register, link, date, edit sheet, (edit open, entries) => {
+    open.search(entries, edit search)
+    if keeps_branch and not open.is_leaf { kept.extend(entries) }
+  })
+
+  if not kept.is_empty() {
+    @branches[link.tablet] = Branch { outline: found, entries: kept }
+  }
+
+  found
 }
 
 // `next` is the day of the castle's next entry in its leaf. From the day that the leaf or a branch

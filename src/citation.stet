@@ -1,6 +1,10 @@
 // The answer to `who`: a tenure, with both of its dates.
 import time { Date }
-import ./archive { Archive }
+import ./archive { Archive, Branch }
+import ./day
+import ./sheet { Malformed, Sheet }
+import ./stone { TabletNumber }
+import ./survey
 
 // `until` is none if the tenure still stands.
 pub data Citation { holder: Text, since: Date, until: Date? }
@@ -17,18 +21,63 @@ pub fn find(edit opened: Archive, castle: Str, date: Date) -> Citation? {
   Citation { holder: held.holder, since: held.since, until }
 }
 
-// The tenure hadn't ended before `start`.
+// The tenure hadn't ended before `start`. A quiet castle may be copied to any number of later
+// leaves, but a lookup on any day shows whether the tenure has ended by then. So this halves them.
 fn find_end(edit opened: Archive, castle: Str, since: Date, start: Date) -> Date? {
-  var tried = start
-  while opened.holding(castle, tried) is some(held) and held.since == since {
-    match held.outlook {
-      :ends_on(end) => return end
-      :moves_on(move) => tried = move
-      :stands => return none
+  var moves = Moves {}, earliest = start, ended_by: Date? = none
+  while not (ended_by is some(latest) and latest <= earliest) {
+    days = moves.between(opened, castle, earliest, ended_by)
+
+    // Most tenures still stand in the last leaf, or end in the first, so those are tried first.
+    tried = if days.is_empty() {
+      earliest
+    } else if ended_by is none {
+      days[days.size - 1]
+    } else if earliest == start {
+      earliest
+    } else {
+      days[(days.size - 1) / 2]
+    }
+
+    if opened.holding(castle, tried) is some(held) and held.since == since {
+      match held.outlook {
+        :ends_on(end) => return end
+        :moves_on(move) => earliest = move
+        :stands => return none
+      }
+    } else {
+      ended_by = tried
     }
   }
 
-  tried
+  ended_by
+}
+
+// For each branch that has been read, the days on which the castle moved to another of its
+// children. They only choose which days are tried, so they can't change an answer.
+type Moves { by_branch: Map<TabletNumber, List<Date>> = Map() }
+
+// The moves strictly between two dates, from the first branch that has any. Parents come before
+// their children, so these divide that time as coarsely as the tree does.
+fn Moves.between(edit self, opened: Archive, castle: Str, from: Date, to: Date?) -> List<Date> {
+  for number, branch in opened.branches {
+    days = @by_branch
+      .get_or_insert_by(number, () => moves_in(branch, castle))
+      .filter(move => from < move and not (to is some(end) and move >= end))
+    if not days.is_empty() { return days }
+  }
+
+  []
+}
+
+fn moves_in(branch: Branch, castle: Str) -> List<Date> {
+  var sheet = Sheet()
+  sheet.start_node(is_leaf: false)
+  sheet.add(branch.entries, day.last) catch Malformed {} {
+    panic("a branch is checked before it's kept")
+  }
+
+  survey.pointers_for(castle, sheet, sheet.all()).map(pointer => day.to_date(pointer.day))
 }
 
 pub fn line(answer: Citation?) -> Text {

@@ -149,7 +149,7 @@ fn Tier.add_succession(edit self, sheet: Sheet, pointers: [Row], parent: Service
 }
 
 // The pointers that have covered the castle, one after another.
-fn pointers_for(castle: [u8], sheet: Sheet, pointers: [Row]) -> List<Row> {
+pub fn pointers_for(castle: [u8], sheet: Sheet, pointers: [Row]) -> List<Row> {
   var covering = List<Row>()
   for pointer in pointers {
     low = sheet.bytes(pointer.castle)

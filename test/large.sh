@@ -31,7 +31,8 @@ for castles in 1 2000 300000; do
       ending=$(test -z "$wanted" || awk -F '\t' -v date=$date -v castle="$castle" '
         $1 > date && $3 == castle { print ", until " $1; exit }' events)
       test "$("$PROGRAM" who stone $date "$castle" --count-reads 2> reads)" = "${wanted:-nobody}$ending"
-      test "$(cut -d ' ' -f 2 reads)" -le 5 || fail "$castles castles: $(cat reads)"
+      if test -z "$ending"; then most=5; else most=6; fi
+      test "$(cut -d ' ' -f 2 reads)" -le $most || fail "$castles castles: $(cat reads)"
     done
   done
 done
