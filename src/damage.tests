@@ -3,9 +3,13 @@ import io
 import random
 import system { FakeDisk }
 import time { Date }
+import ./citation { Citation }
 import ./event { Event }
 import ./marks
-import ./replay { day, expect_replay_of, history, listing, record, reopen, replay, try_to_record }
+import ./replay {
+  EarlierVersion, ask_who, begin_as_earlier_version, day, expect_replay_of, history, listing,
+  plain_citation, record, reopen, replay, try_to_record,
+}
 import ./scribe
 import ./stone { Damaged, Layout }
 
@@ -113,14 +117,13 @@ fn record_with_faints(events: [Event], runs: Size, layout: Layout, edit rng: ran
 }
 
 // What a plain replay says on one date, of the realm and of one castle.
-data Answer { date: Date, realm: List<u8>, castle: Text, holder: Text? }
+data Answer { date: Date, realm: List<u8>, castle: Text, cited: Citation? }
 
 fn answers_to(events: [Event], count: Size) -> List<Answer> {
   events.chunks(events.size.ceil_div(count)).map(run => {
     (date, castle) = (run[run.size - 1].date, run[run.size - 1].castle)
-    held = replay(events, date)
-    holder = held.first_where(one => one.castle == castle)?.holder
-    Answer { date, realm: listing(held), castle, holder }
+    cited = plain_citation(events, castle, date)
+    Answer { date, realm: listing(replay(events, date)), castle, cited }
   })
 }
 
@@ -131,8 +134,8 @@ fn refusals(answers: [Answer]) -> Size {
   var refused = 0
   for answer in answers {
     {
-      holding = reader.holding(answer.castle, answer.date)
-      expect holding?.holder == answer.holder
+      cited = citation.find(edit reader, answer.castle, answer.date)
+      expect cited == answer.cited
     } catch Damaged { .. } {
       refused += 1
     }
@@ -176,6 +179,32 @@ test "however many faints were mended, marks that a node loses never change an a
     _ = refusals(answers)
     Fs.files["stone"][start..start + size].copy_from(whole)
   }
+}
+
+test "a mark that a later leaf loses isn't taken for the end of a tenure, or for its standing" {
+  earlier: EarlierVersion? = each(none, :before_ledger, :with_ledger)
+  if earlier is some(version) { begin_as_earlier_version("stone", :small, version) }
+  record([dover(0, "Odo")] + history(1, 100, castles: 1, name_size: 255))
+  if each(false, true) { record([dover(200, "Odo")]) }
+
+  // That's in the fresh grant, or else in the last copy of the first.
+  at = Fs.files["stone"].find_last_bytes("Dover\tOdo") else panic("it was carved")
+  Fs.files["stone"][at] = marks.blank
+  expect ask_who("Dover", day(0)) fails Damaged { tablet: at / Layout.small.tablet_size }
+  expect ask_who("Dover", day(-1)) is none
+}
+
+test "nor is one that's lost after a mending, when the question is about a day before it" {
+  earlier: EarlierVersion? = each(none, :before_ledger, :with_ledger)
+  if earlier is some(version) { begin_as_earlier_version("stone", :small, version) }
+  record([dover(0, "Odo"), Event { date: day(5), castle: "York", holder: "Alan" }])
+  expect not try_to_record([dover(9, "lost")], faint_after: 40)
+  record([Event { date: day(6), castle: "York", holder: "Fulk" }])
+  record([dover(9, "Hugh")])
+  expect ask_who("Dover", day(0))?.until == day(9)
+
+  Fs.files["stone"] = Fs.files["stone"].replace("Hugh", "\0ugh")
+  expect ask_who("Dover", day(0)) fails Damaged { .. }
 }
 
 test "a mark that's lost from the heading of a faint's fresh register doesn't undo its sittings" {

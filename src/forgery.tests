@@ -5,7 +5,7 @@ import system { FakeDisk }
 import ./entry { Entry }
 import ./node
 import ./register { LedgerRoot, Summary }
-import ./replay { Asked, ask_history, day, history, record, reopen }
+import ./replay { Asked, ask_history, ask_who, day, history, record, reopen }
 import ./stone { Damaged }
 import ./survey
 import ./tablet { Level }
@@ -89,11 +89,16 @@ test "whatever the tree's shape, a listing reads no node twice, and nothing cras
   seed: u16,
   keeps_every_event: Bool,
   is_interrupted: Bool,
+  is_held: Bool,
 ) {
   set_time_limit(120s)
   var rng = random.new(seed)
   height = [2, 3, 4, 6][rng.below(4)]
   var nodes = tower(height, [""])
+  if is_held {
+    nodes[0].entries.push(Entry { date: day(0), castle: "c2", target: :holder("Odo") })
+  }
+
   for below, edit forged in nodes {
     if below == 0 { continue }
     if rng.below(2) == 0 {
@@ -113,6 +118,11 @@ test "whatever the tree's shape, a listing reads no node twice, and nothing cras
     _ = reader.realm(day(1)) catch Damaged { .. } { [] }
     expect reader.stone.tablets_read <= 2 + height + 1  // The last may be one that isn't a node.
     _ = reader.holding("c2", day(1))
+  } catch Damaged { .. } {}
+
+  {
+    cited = ask_who("c2", day(0))
+    if cited?.until is some(end) { expect end > day(0) }
   } catch Damaged { .. } {}
 
   for asked in [Asked {}, Asked { castle: "c2", from: day(1) }] {

@@ -461,6 +461,7 @@ test "on stone that an earlier version began, a history says what it leaves out"
 table Concurrent | arguments: Str {
   grant          | "grant stone 1070-01-01 Dover Hugh"
   forfeit        | "forfeit stone 1070-01-01 Dover"
+  who            | "who stone 1069 Dover"
   realm          | "realm stone 1070"
   history        | "history stone"
 }
@@ -481,7 +482,11 @@ fn check_faults(command: Str, input: Str = "") {
   with_tool(() => {
     grant_dover()
     reads: List<Text> = [
-      "realm stone 1069", "realm stone 1070", "realm stone 1090", "history stone",
+      "realm stone 1069",
+      "realm stone 1070",
+      "realm stone 1090",
+      "history stone",
+      "who stone 1069 Dover",
     ]
     check_all_or_nothing(command, input, reads, except: [left_out], ignored_files: ["stone"])
   })
