@@ -69,6 +69,8 @@ fn Archive.search(
   var link = Link { tablet: root }, sheet = Sheet(), spoiled = List<Outline>()
   var retired_on: Day? = none
   loop {
+    invariant if retired_on is some(retired) { day.is_day(retired) and retired > day.of(date) }
+
     var search = Search(castle, day.of(date))
     found = @search_node(link, date, root == @register.summary.root, edit sheet, edit search)
     if found.is_spoiled { spoiled.push(found) }
@@ -78,6 +80,8 @@ fn Archive.search(
       holder = latest.target.utf8() else panic("a sheet checks its names")
       proof day.keeps_dates(date, day.to_date(latest.day))
       outlook = outlook_of(search.next, retired_on)
+      proof if search.next is some(next) { day.keeps_dates(date, day.to_date(next)) }
+      proof if retired_on is some(retired) { day.keeps_dates(date, day.to_date(retired)) }
       return (Holding { castle, holder, since: day.to_date(latest.day), outlook }, spoiled)
     }
 
@@ -95,6 +99,8 @@ fn Archive.search_node(
   edit sheet: Sheet,
   edit search: Search,
 ) -> Outline {
+  claim search.until == old search.until
+
   if @branches.get(link.tablet) is some(branch) and link.may_lead_to(branch.outline.level) {
     sheet.start_node(is_leaf: false)
     sheet.search(branch.entries, edit search) catch Malformed {} {

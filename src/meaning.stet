@@ -131,15 +131,15 @@ pub spec fn search_step(
     }
   }
 
-  if entry.day > until and so_far.best?.castle == entry.castle {
-    return Progress { ..superseded, named: so_far.named + 1 }
-  }
-
   is_better = if is_leaf {
     entry.castle == castle
   } else {
     not castle.less(entry.castle)
       and not (so_far.best is some(best) and entry.castle.less(best.castle))
+  }
+
+  if entry.day > until and is_better and so_far.best?.castle == entry.castle {
+    return Progress { ..superseded, named: so_far.named + 1 }
   }
 
   if entry.day > until or not is_better { return Progress { ..so_far, named: so_far.named + 1 } }

@@ -342,17 +342,6 @@ inline fn Sheet.search_lines(
         if wanted.is_before(row.prefix) | row.prefix.is_before(low) | is_too_late { continue }
 
         name = @bytes(row.castle)
-        if row.day > until {
-          supersedes = if best is some(so_far) {
-            name == @bytes(so_far.castle)
-          } else {
-            search.best is some(earlier) and name == earlier.castle
-          }
-
-          if supersedes { next = row.day }
-          continue
-        }
-
         is_better = if is_leaf {
           name == castle
         } else if best is some(so_far) {
@@ -361,8 +350,13 @@ inline fn Sheet.search_lines(
           not castle.less(name) and not (search.best is some(earlier) and name.less(earlier.castle))
         }
 
-        if is_better {
+        if not is_better { continue }
+        if row.day <= until {
           (best, low, number, latest, next) = (row, row.prefix, row.number, none, none)
+        } else if best is some(so_far) {
+          if name == @bytes(so_far.castle) { next = row.day }
+        } else if search.best is some(earlier) and name == earlier.castle {
+          next = row.day
         }
       }
     }
