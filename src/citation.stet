@@ -11,6 +11,11 @@ pub data Citation { holder: Text, since: Date, until: Date? }
 
 // The tenure that stands at the end of that day.
 pub fn find(edit opened: Archive, castle: Str, date: Date) -> Citation? {
+  // It began by that day, and ended after it.
+  claim if succeeds and result is some(cited) {
+    cited.since <= date and not (cited.until is some(end) and end <= date)
+  }
+
   held = try opened.holding(castle, date)
   until: Date? = match held.outlook {
     :ends_on(end) => end
@@ -24,8 +29,12 @@ pub fn find(edit opened: Archive, castle: Str, date: Date) -> Citation? {
 // The tenure hadn't ended before `start`. A quiet castle may be copied to any number of later
 // leaves, but a lookup on any day shows whether the tenure has ended by then. So this halves them.
 fn find_end(edit opened: Archive, castle: Str, since: Date, start: Date) -> Date? {
+  claim if succeeds and result is some(end) { end >= start }
+
   var moves = Moves {}, earliest = start, ended_by: Date? = none
   while not (ended_by is some(latest) and latest <= earliest) {
+    invariant earliest >= start and not (ended_by is some(end) and end < start)
+
     days = moves.between(opened, castle, earliest, ended_by)
 
     // Most tenures still stand in the last leaf, or end in the first, so those are tried first.
@@ -60,6 +69,8 @@ type Moves { by_branch: Map<TabletNumber, List<Date>> = Map() }
 // The moves strictly between two dates, from the first branch that has any. Parents come before
 // their children, so these divide that time as coarsely as the tree does.
 fn Moves.between(edit self, opened: Archive, castle: Str, from: Date, to: Date?) -> List<Date> {
+  claim every move in result { from < move }
+
   for number, branch in opened.branches {
     days = @by_branch
       .get_or_insert_by(number, () => moves_in(branch, castle))

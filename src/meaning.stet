@@ -96,6 +96,15 @@ pub spec fn in_force(entries: [Noted], castle: [u8], until: Int) -> Fact? {
   }
 }
 
+// The day of the castle's first entry after the one that's in force.
+pub spec fn superseded_on(entries: [Noted], castle: [u8], until: Int) -> Int? {
+  last = entries.last() else return none
+  earlier = entries[..entries.size - 1]
+  if castle_of(last, earlier) != castle { return superseded_on(earlier, castle, until) }
+  if last.day <= until or in_force(earlier, castle, until) is none { return none }
+  superseded_on(earlier, castle, until) else last.day
+}
+
 // What a writer promises: a reference is to its castle's latest naming, and isn't dated before it.
 pub spec fn is_sound(entries: [Noted]) -> Bool {
   last = entries.last() else return true
@@ -185,12 +194,15 @@ pub proof fn search_goes_on(
 pub proof fn leaf_search_is_a_replay(entries: [Noted], castle: [u8], until: Int) {
   require is_sound(entries)
   claim searched(Progress {}, entries, castle, until, true).best == in_force(entries, castle, until)
+  claim searched(Progress {}, entries, castle, until, true).next
+    == superseded_on(entries, castle, until)
 
   leaf_search_keeps_up(entries, castle, until)
+  leaf_search_looks_ahead(entries, castle, until)
 }
 
 // The search of a branch finds the pointer that's in force for the nearest castle at or before the
-// one that's wanted.
+// one that's wanted, and the day that it's superseded.
 pub proof fn branch_search_is_a_replay(entries: [Noted], castle: [u8], until: Int, other: [u8]) {
   require every entry in entries { entry.refers_to is none }
 
@@ -203,8 +215,27 @@ pub proof fn branch_search_is_a_replay(entries: [Noted], castle: [u8], until: In
     found is some(best) and not best.castle.less(other)
   }
 
+  claim searched(Progress {}, entries, castle, until, false).next
+    == if found is some(best) { superseded_on(entries, best.castle, until) } else { none }
+
   if entries.size > 0 {
     branch_search_is_a_replay(entries[..entries.size - 1], castle, until, other)
+  }
+}
+
+// Within a node, no ending is missed or made up. What's never superseded is in force on every later
+// day, and otherwise something newer is in force on the day that's given.
+pub proof fn ends_just_if_superseded(entries: [Noted], castle: [u8], until: Int, later: Int) {
+  require until <= later
+
+  spec (fact, end) = (in_force(entries, castle, until), superseded_on(entries, castle, until))
+  claim if fact is not none and end is none { in_force(entries, castle, later) == fact }
+  claim if end is some(ended) {
+    in_force(entries, castle, ended) is some(newer) and newer.day > until
+  }
+
+  if entries.size > 0 {
+    ends_just_if_superseded(entries[..entries.size - 1], castle, until, later)
   }
 }
 

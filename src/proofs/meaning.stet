@@ -24,6 +24,27 @@ proof fn leaf_search_keeps_up(entries: [Noted], castle: [u8], until: Int) {
   }
 }
 
+proof fn leaf_search_looks_ahead(entries: [Noted], castle: [u8], until: Int) {
+  require is_sound(entries)
+  decreases entries.size
+
+  spec (found, named) = (searched(Progress {}, entries, castle, until, true), namings(entries))
+  claim found.next == superseded_on(entries, castle, until)
+  claim if found.best is none { found.next is none }
+
+  // So the search needn't follow the references to a later naming.
+  claim every later in 0..named.size {
+    if found.best is not none and later > found.number and named[later].castle == castle {
+      found.next is not none
+    }
+  }
+
+  if entries.size > 0 {
+    leaf_search_looks_ahead(entries[..entries.size - 1], castle, until)
+    leaf_search_keeps_up(entries[..entries.size - 1], castle, until)
+  }
+}
+
 proof fn facts_keep_up(entries: [Noted], castle: [u8], until: Int) {
   require is_sound(entries), every entry in entries { entry.day != not_yet }
   decreases entries.size
