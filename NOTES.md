@@ -72,7 +72,8 @@ Faints count as history in rules 5 and 6.
 - The ledger takes a tablet once a faint has spoiled a node other than the root. Its root has to lie
   in the file's first 2^28 tablets, which is 16 TiB.
 - A question about a date before a mending also searches the ledger for each spoiled node that it
-  meets. That's one tablet each time, or two once a few thousand nodes have been spoiled.
+  meets. That's one tablet each time, or two once a few thousand nodes have been spoiled. `who` reads
+  none of the ledger's tablets twice.
 - On stone that keeps every event, `history` looks up each node that it reads in the ledger, so a
   damaged ledger can stop it whatever its span. It reads none of the ledger's tablets twice.
 - Until a later sitting has carved its opening seal, a lookup also reads any unfinished tablets at the

@@ -15,11 +15,16 @@ Build it with `stet build -o tmp/chronicle`, and put tmp/ on your PATH.
     recorded through event 2
     $ chronicle who realm.stone 1090 Dover
     nobody
+    $ chronicle who realm.stone 1070 Dover
+    Odo of Bayeux, since 1067-03-01, until 1082-06-01
     $ chronicle realm realm.stone 1082-05-31
     Dover	Odo of Bayeux	1067-03-01
 
 An event is acknowledged by the line "recorded through event N". A question takes a date, or a year,
 which means its last day. `--faint-after BYTES` makes the mason faint after carving that many bytes.
+
+If the tenure has ended, `who` adds "until", with the date of the castle's first event after the day
+that's asked about. That may be a forfeit or any grant, even one to the same holder.
 
 `load` reads events from a file or standard input, one to a line, with tabs between the fields:
 `DATE grant CASTLE HOLDER` or `DATE forfeit CASTLE`. Every line has to end in LF or CR LF, even the
@@ -36,8 +41,8 @@ acknowledgments. The question waits for the load, and once the pipe is full both
     $ chronicle load big.stone events.tsv | tail -n 1
     recorded through event 300000
     $ chronicle who big.stone 1300 Alderborough --count-reads
-    read 4 tablets
-    Geoffrey of Holmcaster, since 1300-09-27
+    read 6 tablets
+    Geoffrey of Holmcaster, since 1300-09-27, until 1302-02-12
     $ chronicle status big.stone
     events: 300000
     last date: 1485-08-21
@@ -50,7 +55,9 @@ That load takes about 30 ms, and turns 13 MB of text into 13 MB of stone. Three 
 | 2,000 | 0.23 s | 2 MB | 0.4 ms | 0.6 ms |
 | 100,000 | 0.6 s | 14 MB | 0.4 ms | 5.5 ms |
 
-Most of a lookup's time goes in starting the program.
+Most of a lookup's time goes in starting the program. It reads 4 tablets there, unless the tenure
+outlasts its leaf. Then it usually reads 6, and up to about 16 for a tenure of centuries, which takes
+a little longer. On the first version's small tablets that's up to about 27.
 
 The exit code is 1 for a refused event, date, span, name or `--skip`, 2 for a wrong command line or a
 file that can't be used, 3 for a faint, and 4 for damaged stone.
@@ -115,6 +122,9 @@ that any node loses can go unnoticed for dates before the latest mending.
   node goes on serving earlier dates, and the latest root leads to them all (src/scribe.stet).
 - **A leaf** on a large tablet names each castle once, and after that refers to it by number. A
   question reads the entries where they lie (src/sheet.stet).
+- **The end of a tenure** is its castle's next entry in the same leaf, if that comes before the leaf
+  was retired. Otherwise `who` looks the castle up on later days, halving the leaves that it has been
+  copied to, until it finds where "since" changes. No stone has to hold anything new (src/citation.stet).
 - **A load** parses its usual lines with vector code (src/quick.stet), and finds each castle in a
   hash table rather than by walking the tree (src/castles.stet). Any other line goes the plain way.
 - **A sitting** records one event or one batch. It counts once its closing seal is finished, in a
@@ -154,12 +164,15 @@ a node's entries mean, and the longer lemmas are in src/proofs/.
 - Reading a node for a listing or a writer can't crash, whatever its tablet holds. Nor can searching
   its entries, or listing them. Entries are only accepted if they have a real date and names in UTF-8.
 - The search of a leaf finds the castle's last entry up to the date, as a plain replay of that node
-  does. The search of a branch finds that entry for the nearest castle at or before it.
+  does. The search of a branch finds that entry for the nearest castle at or before it. Each also finds
+  the day of that castle's next entry in the node, and finds none only if there is none.
 - A node's listing has just the castles that this replay leaves held, once each and in order, and each
   line has the right castle, holder and date.
 - Those two take it as given that a leaf's reference is to its castle's latest naming, and isn't dated
   before it. That the writer keeps to this is only tested.
 - A lookup never gives a holder from after its date, and no later entry is read into a listing.
+- The "until" that a lookup finds is always later than the day that's asked about. That it's the right
+  day, that it isn't left out, and how it's printed are only tested.
 
 **History**
 - It never carves, and prints no event until it has gathered them all.
@@ -193,6 +206,11 @@ a node's entries mean, and the longer lemmas are in src/proofs/.
   and which of a tablet's inscriptions count. It's compared with a replay on generated histories, and
   on three million events. On small tablets, the stone is also compared byte for byte with that of the
   plain writer in src/plain.tests.
+- That "until" is the date of the castle's next event, and never that of one that a faint lost; that
+  `who` gives the same line on a tenure's first and last days; and that on the "until" day it gives
+  "nobody" or a tenure that began then. That's tried on generated histories with faints, on each
+  version's stone (src/survey.tests), and on tenures that outlast a thousand leaves, whose tablets read
+  are counted too (src/citation.tests, test/until.sh).
 - That a history has each acknowledged event once and no other, or on earlier stone each day's outcome;
   that a narrower one has just the matching lines; and that loading one gives the same answers and
   history. It's compared with a replay on generated histories with faints (src/survey.tests), after
