@@ -164,8 +164,8 @@ a node's entries mean, and the longer lemmas are in src/proofs/.
 - Reading a node for a listing or a writer can't crash, whatever its tablet holds. Nor can searching
   its entries, or listing them. Entries are only accepted if they have a real date and names in UTF-8.
 - The search of a leaf finds the castle's last entry up to the date, as a plain replay of that node
-  does. The search of a branch finds that entry for the nearest castle at or before it. Each also finds
-  the day of that castle's next entry in the node, and finds none only if there is none.
+  does. The search of a branch finds that entry for the nearest castle at or before it. With the entry,
+  each finds the day of the next one for the same castle, just if the node has one.
 - A node's listing has just the castles that this replay leaves held, once each and in order, and each
   line has the right castle, holder and date.
 - Those two take it as given that a leaf's reference is to its castle's latest naming, and isn't dated
