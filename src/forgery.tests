@@ -120,14 +120,35 @@ test "whatever the tree's shape, a listing reads no node twice, and nothing cras
     _ = reader.holding("c2", day(1))
   } catch Damaged { .. } {}
 
-  {
-    cited = ask_who("c2", day(0))
-    if cited?.until is some(end) { expect end > day(0) }
-  } catch Damaged { .. } {}
+  { _ = ask_who("c2", day(0)) } catch Damaged { .. } {}
 
   for asked in [Asked {}, Asked { castle: "c2", from: day(1) }] {
     { _ = ask_history(asked) } catch failure { expect failure is Damaged(_) | survey.Miscount(_) }
   }
 
   record_some() catch failure { expect failure is Damaged(_) | stone.NotBlank(_) }
+}
+
+test "however entries contradict each other, the search for a tenure's end finishes" (seed: u16) {
+  var rng = random.new(seed), nodes = List<Forged>()
+
+  // Each level has three nodes, and any of their entries may be for any day and any child.
+  for level in 1..=3 {
+    for _ in 0..3 {
+      entries = List.filled_by(1 + rng.below(4), at => Entry {
+        date: day(if at == 0 { rng.below(2) } else { rng.below(9) }),
+        castle: if level == 1 { "Dover" } else { "" },
+        target: if level == 1 {
+          :holder("Odo")
+        } else {
+          :child(3 * (level - 2) + 1 + rng.below(3))
+        },
+      })
+
+      nodes.push(Forged { level, entries })
+    }
+  }
+
+  forge(nodes)
+  if ask_who("Dover", day(1))?.until is some(end) { expect end > day(1) }
 }
