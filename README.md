@@ -144,8 +144,10 @@ src/main.counts tells the compiler which branches are usual, and saves about 3%.
 the busiest code, take it again with `stet build --profile` on some loads, lookups and listings.
 
 ## What's proved
-The proofs are about one node, or one writer's memory, at a time. src/meaning.stet says plainly what
-a node's entries mean, and the longer lemmas are in src/proofs/.
+Each proof is about one step, such as searching one node or changing what a writer has in memory. That
+a command passes the right values from step to step, and prints what they found, is only tested. So no
+command's whole answer is proved. src/meaning.stet says plainly what a node's entries mean, and the
+longer lemmas are in src/proofs/.
 
 **Carving**
 - The program only ever grows the file, or writes where it has just read the file and found no marks.
@@ -153,52 +155,57 @@ a node's entries mean, and the longer lemmas are in src/proofs/.
   cover every byte. It relies on nothing else writing in between, which the file's lock sees to.
 - Whichever of an inscription's bytes were carved, it reads back as exactly its text if they all
   were, and as unfinished otherwise.
-- A sitting carves its nodes between its two seals. The file is synced after the opening seal, before
-  the closing one and after it, and only then are the events acknowledged. The opening seal makes
-  nothing new count, and the closing one has the sitting's count of events and its root.
+- A sitting carves nodes only between its two seals. The file is synced after the opening seal, before
+  the closing one and after it, and only then are the events acknowledged.
+- The opening seal makes nothing new count, and the closing one has the sitting's count of events. That
+  it names the right root, and that every changed node was carved before it, are only tested.
 - Numbers, dates, headings, seals and stamps read back as they were written. So do entries, if their
   names have no tab or newline, and references, if their number fits its two digits.
 - Dates as they're carved are in the calendar's order, and each prints as the right date.
 
 **Questions**
-- Reading a node for a listing or a writer can't crash, whatever its tablet holds. Nor can searching
-  its entries, or listing them. Entries are only accepted if they have a real date and names in UTF-8.
-- The search of a leaf finds the castle's last entry up to the date, as a plain replay of that node
-  does. The search of a branch finds that entry for the nearest castle at or before it. With the entry,
-  each finds the day of the next one for the same castle, just if the node has one.
-- A node's listing has just the castles that this replay leaves held, once each and in order, and each
-  line has the right castle, holder and date.
-- Those two take it as given that a leaf's reference is to its castle's latest naming, and isn't dated
-  before it. That the writer keeps to this is only tested.
-- A lookup never gives a holder from after its date, and no later entry is read into a listing.
-- The "until" that a lookup finds is always later than the day that's asked about. That it's the right
-  day, that it isn't left out, and how it's printed are only tested.
+- Whatever a tablet holds, these steps can't crash: reading its node for `realm` or a writer, searching
+  its entries for `who`, and making its lines for `realm`. That the rest of a command can't crash, and
+  `history` in particular, is only tested.
+- An entry is only accepted if it has a real date, and names in UTF-8.
+- The search of a leaf finds the castle's last entry up to the date, as a plain replay of that leaf
+  does. The search of a branch does the same for the nearest castle at or before the one that's wanted.
+  Each also finds the day of that castle's next entry, if the node has one, and never makes one up.
+- A leaf's lines for `realm` have just the castles that its replay leaves held on that date, once each
+  and in order, with the right holder and "since".
+- Those two rules assume a well-made leaf: where an entry gives a number for its castle, that's the
+  number of the latest entry to name the castle, and that entry's date is no later. That the writer
+  makes leaves so is only tested.
+- The "since" that `who` finds is never after the day that's asked about, and the "until" is always after
+  it. That they and the holder are the right ones, and that "until" isn't left out, is only tested.
 
 **History**
 - It never carves, and prints no event until it has gathered them all.
 - Of the events that the walk finds, just those that satisfy every option are kept. A span has just the
   dates from `--from` to `--to`, and is refused just if they're the wrong way round. Finding the events,
   and who held the castle before each, is only tested.
-- Sorting loses none, orders them by date and castle, and otherwise keeps the order they were found in.
-- The line that's made for an event with proper names is one that the plain parser reads as that event.
+- Sorting loses no event. It orders them by date and castle, and otherwise as they were found.
+- The line that's made for an event is one that `load` parses as that event, if its names are allowed.
 - On stone that keeps every event, a whole history's count is checked against the seal's on every call.
 
 **Recording**
-- Any line that the vector parser accepts, the plain parser accepts with the same fields. The plain
-  parser accepts just the lines that are described above.
-- A line that goes the plain way is never recorded unless it ends in a newline.
+- A load has a plain parser, and a fast vector parser for its usual lines. The plain one accepts just the
+  grants and forfeits that are described above. If the vector one accepts a line, the plain one would
+  too, with the same fields.
+- A line that goes to the plain parser is never recorded unless it ends in a newline.
 - The table of castles finds a castle just if it's there, and keeps its name, holder and date.
-- Recording an event, or a run of a load's lines, changes who holds what as a plain replay does. Each
-  event that fits adds one entry to one leaf. A run never takes an event that's out of order, or the
-  forfeit of a castle that nobody holds. That `grant`, `forfeit` and a load's other lines refuse those
-  too is only tested.
+- In the writer's memory, recording an event changes who holds what as a plain replay does. If the event
+  fits in its leaf, it adds one entry there and none elsewhere.
+- An event that's out of date order is refused, and so is the forfeit of a castle that nobody holds.
+  That's proved within each run of lines that the vector parser has read. It's only tested for the date
+  that's carried from one run to the next, for a load's other lines, and for `grant` and `forfeit`.
 - When a leaf is retired, each castle that's held there is in one of the copies, with its holder and
-  date. That rests on every such castle being a member of its leaf, which each method of `Leaves` keeps
-  true. That the rest of the writer leaves this alone is only tested.
+  date. That assumes that each leaf's list of its castles is complete. src/leaves.stet is proved to keep
+  it so, but that the rest of the writer doesn't disturb it is only tested.
 - In the branches that a writer keeps, applying an entry puts it in force and changes no other
   castle's, and a search finds the right entry.
-- The shares that a full node's entries are divided into lose none, keep their order, and are within
-  the limit if they have two or more entries.
+- Dividing a full node's entries loses none, and keeps their order. Each share is within the size limit,
+  unless it's a single entry.
 
 ## What's only tested
 - That the tree as a whole gives the same answers as a plain replay. That includes sending each event
