@@ -501,3 +501,29 @@ test "they leave a batch that splits the root wholly present or absent too" with
   lines = List.filled_by(20, i => "1070-01-01\tgrant\t{i.zero_pad(250)}\tAlan\n")
   check_faults("load stone", lines.join(""))
 }
+
+// Dover goes to H1001 on the first day of 1001, and so on yearly.
+fn yearly_grants(last_year: Int) -> Text {
+  List.filled_by(last_year - 1000, at => "{1001 + at}-01-01\tgrant\tDover\tH{1001 + at}\n").join("")
+}
+
+fn lose_marks(from: Size, to: Size) {
+  var carved = read_file_bytes("stone") else panic("there's a stone")
+  carved[from..to].fill(0)
+  write_file("stone", carved)
+}
+
+test "a faint doesn't hide a mark that a retired leaf has lost" with scenarios {
+  with_tool(() => {
+    expect_output("load stone", "recorded through event 8000\n", yearly_grants(9000))
+    lose_marks(75_536, 75_537)
+    damaged = "tablet 1 is damaged, or this isn't a chronicle"
+    expect_error("who stone 3000 Dover", 4, damaged)
+
+    expect_error("grant stone 9001-01-01 York Alan --faint-after 33", 3, "the mason fainted")
+    expect_error("who stone 3000 Dover", 4, damaged)
+    expect_error("realm stone 3000", 4, damaged)
+    expect_error("history stone --from 3000 --to 3999", 4, damaged)
+    expect_output("who stone 9001 Dover", "H9000, since 9000-01-01\n")
+  })
+}
