@@ -7,8 +7,9 @@ import ./citation { Citation }
 import ./event { Event }
 import ./marks
 import ./replay {
-  EarlierVersion, ask_who, begin_as_earlier_version, day, expect_replay_of, history, listing,
-  plain_citation, record, reopen, replay, try_to_record,
+  Asked, EarlierVersion, ask_history, ask_who, begin_as_earlier_version, day, days_outcomes,
+  expect_replay_of, history, listing, plain_citation, plain_history, record, reopen, replay,
+  try_to_record,
 }
 import ./scribe
 import ./stone { Damaged, Layout }
@@ -178,6 +179,63 @@ test "however many faints were mended, marks that a node loses never change an a
     Fs.files["stone"][start + from..start + to].fill(marks.blank)
     _ = refusals(answers)
     Fs.files["stone"][start..start + size].copy_from(whole)
+  }
+}
+
+// Whether it's a leaf whose first entry's castle starts with a space.
+fn is_ledger(tablet: [u8]) -> Bool { tablet[33] == ' ' }
+
+fn can_list_realm_today() -> Bool {
+  var reader = reopen() catch Damaged { .. } { return false }
+  _ = reader.realm(day(9999)) catch Damaged { .. } { return false }
+  true
+}
+
+test "while a sitting stands interrupted, marks that a retired node loses never change an answer" (
+  seed: u16,
+  layout: Layout,
+  earlier: EarlierVersion?,
+) {
+  set_time_limit(120s)
+  var rng = random.new(seed)
+  count = if layout is :small { 200 } else { 450 }
+  all_events = history(u8.wrap(seed), count + 20, castles: 1 + rng.below(count), name_size: 255)
+  events = all_events[..count]
+  if earlier is some(version) { begin_as_earlier_version("stone", layout, version) }
+  if earlier == :before_ledger {
+    record(events, per_sitting: 30)  // On such stone, a mending hides lost marks.
+  } else {
+    record_with_faints(events, runs: 4, layout, edit rng)
+  }
+
+  closed = copy Fs.files["stone"]
+  expect not try_to_record(all_events[count..], faint_after: 53 + rng.below(3000))
+  interrupted = copy Fs.files["stone"]
+  answers = answers_to(events, 8)
+  expect refusals(answers) == 0
+
+  kept = if earlier is none { copy events } else { days_outcomes(events) }
+  size = layout.tablet_size
+  for _ in 0..12 {
+    start = size * rng.below(closed.size / size)
+    whole = closed[start..start + size]
+    last_mark = marks.end_of_marks(whole) - 1
+    if last_mark < 1 or is_register(whole) or is_ledger(whole) { continue }
+
+    // A node is in use if the realm can't be listed without it.
+    at = start + rng.below(last_mark)
+    Fs.files["stone"] = closed
+    Fs.files["stone"][at] = marks.blank
+    if not can_list_realm_today() { continue }
+
+    Fs.files["stone"] = interrupted
+    Fs.files["stone"][at] = marks.blank
+    _ = refusals(answers)
+    for answer in answers {
+      asked = Asked { to: answer.date }
+      found = ask_history(asked) catch Damaged { .. } { continue }
+      expect found == plain_history(kept, asked)
+    }
   }
 }
 
