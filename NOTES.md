@@ -13,7 +13,8 @@
 5. A lookup reads only a few tablets, however long the history is.
 6. The stone that's used grows in proportion to the history.
 7. A mended faint never makes later damage harder to notice, unless an earlier version began the
-   stone. README.md gives the limits. What a faint or a power cut leaves is never damage.
+   stone. Until it's mended, only a node that's still in use can pass as holding its leavings.
+   README.md gives the limits. What a faint or a power cut leaves is never damage.
 8. A load never records an event from a line whose end it hasn't seen.
 9. Unless an earlier version began the stone, its history has every acknowledged event exactly once,
    and none that doesn't count, whatever splits and faints there were.
@@ -72,8 +73,9 @@ Faints count as history in rules 5 and 6.
 - The ledger takes a tablet once a faint has spoiled a node other than the root. Its root has to lie
   in the file's first 2^28 tablets, which is 16 TiB.
 - A question about a date before a mending also searches the ledger for each spoiled node that it
-  meets. That's one tablet each time, or two once a few thousand nodes have been spoiled. `who` reads
-  none of the ledger's tablets twice.
+  meets. That's one tablet, or two once a few thousand nodes have been spoiled, and none is read twice.
+- While a sitting stands interrupted, a question about an earlier date that meets a spoiled node also
+  reads the branches that are now above its castles, once each, to see whether it's still in use.
 - On stone that keeps every event, `history` looks up each node that it reads in the ledger, so a
   damaged ledger can stop it whatever its span. It reads none of the ledger's tablets twice.
 - Until a later sitting has carved its opening seal, a lookup also reads any unfinished tablets at the

@@ -102,8 +102,8 @@ A command that needs marks that have turned back into blank stone exits with 4. 
 closed after a faint, that's so for every date, however many faints there were. These losses go
 unnoticed, and can give wrong answers:
 - **Marks lost from the latest seal.** They look like a faint, so its sitting no longer counts.
-- **Marks lost while the last sitting stands interrupted,** or lost earlier from a node that's still
-  in use then. They look like its leavings, and the next sitting mends them as such, for good.
+- **Marks lost from a node that's still in use while the last sitting stands interrupted,** even if
+  they were lost earlier. They look like its leavings, and the next sitting mends them as such, for good.
 - **A cut at a fresh register:** one within its first two seals, just before it, or among the
   unsealed tablets that a faint left before it. What's left is what a faint could have left.
 - **A node's last inscriptions, lost whole.** That goes unnoticed even without a faint, except by a

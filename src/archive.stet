@@ -51,7 +51,7 @@ pub fn Archive.holding(edit self, castle: Str, date: Date) -> Holding? {
     some(:stands) => @register.summary.last_date
   }
 
-  for found in spoiled { @check_still_in_use(found, relied_on_for) }
+  for found in spoiled { @check_leavings(found, castle, relied_on_for) }
   held
 }
 
@@ -72,7 +72,7 @@ fn Archive.search(
     invariant if retired_on is some(retired) { day.is_day(retired) and retired > day.of(date) }
 
     var search = Search(castle, day.of(date))
-    found = @search_node(link, date, root == @register.summary.root, edit sheet, edit search)
+    found = @search_node(link, date, edit sheet, edit search)
     if found.is_spoiled { spoiled.push(found) }
     if found.level == leaf_level {
       latest = search.best else return (none, spoiled)
@@ -95,7 +95,6 @@ fn Archive.search_node(
   edit self,
   link: Link,
   date: Date,
-  keeps_branch: Bool,
   edit sheet: Sheet,
   edit search: Search,
 ) -> Outline {
@@ -113,7 +112,7 @@ fn Archive.search_node(
   var kept = List<u8>()
   found = node.scan(edit @stone, @register, link, date, edit sheet, (edit open, entries) => {
     open.search(entries, edit search)
-    if keeps_branch and not open.is_leaf { kept.extend(entries) }
+    if not open.is_leaf { kept.extend(entries) }
   })
 
   if not kept.is_empty() {
@@ -135,33 +134,42 @@ fn outlook_of(next: Day?, retired_on: Day?) -> Outlook {
   }
 }
 
-// Fails unless a spoiled node can have been in use as late as that day. One question may make
-// several lookups, so this reads none of the ledger's tablets twice.
-fn Archive.check_still_in_use(edit self, spoiled: Outline, date: Date) {
-  damaged = Damaged { tablet: spoiled.space.tablet }
-  if not @register.may_meet_spoiled_nodes(date) { fail damaged }
-  if @register.is_interrupted or @register.summary.mending is :latest_on(_) { return }
+// Fails unless a faint explains a spoiled node that's relied on as far as that day. The castle is
+// any in its range. One question may meet many, so this reads no branch or ledger tablet twice.
+fn Archive.check_leavings(edit self, spoiled: Outline, castle: [u8], date: Date) {
+  if @awaits_mending(spoiled, castle, date >= @register.summary.last_date) { return }
 
-  listed = @ledger.find(edit @stone, @register, spoiled.space.tablet) else fail damaged
-  if not listed.explains(spoiled.space, date) { fail damaged }
-}
-
-// Fails if the ledger shows that what a node's reader took for a faint's leavings is damage.
-fn Archive.check_leavings(edit self, found: Outline, date: Date) {
-  if not found.is_spoiled or @register.is_interrupted { return }
-  :in_ledger(some(root)) = @register.summary.mending else return
-
-  damaged = Damaged { tablet: found.space.tablet }
-  castle = ledger.castle_for(found.space.tablet)
-
-  // A search for the last date fails by itself if it meets a spoiled node.
-  grant = @search(root, castle, @register.summary.last_date).0 else fail damaged
-  listed = ledger.Listed {
-    retired_on: grant.since,
-    counted: grant.holder.to_int() else fail damaged,
+  is_mended = match @register.summary.mending {
+    :in_ledger(_) => @ledger.find(edit @stone, @register, spoiled.space.tablet) is some(listed)
+      and listed.explains(spoiled.space, date)
+    :latest_on(mended_on) => date < mended_on
   }
 
-  if not listed.explains(found.space, date) { fail damaged }
+  if not is_mended { fail Damaged { tablet: spoiled.space.tablet } }
+}
+
+// Whether an interrupted sitting can have spoiled the node. It only carved on those that are in
+// use, and the caller may know already that this one is.
+fn Archive.awaits_mending(edit self, spoiled: Outline, castle: [u8], serves_today: Bool) -> Bool {
+  @register.is_interrupted and (serves_today or @is_in_use(spoiled, castle))
+}
+
+// Whether a search for the castle on the last date leads to the node. Its parents on an earlier
+// date can't say, since a branch's copies keep its children.
+fn Archive.is_in_use(edit self, sought: Outline, castle: [u8]) -> Bool {
+  today = @register.summary.last_date
+  var link = Link { tablet: @register.summary.root else return false }, sheet = Sheet()
+  while link.tablet != sought.space.tablet {
+    if link.parent_level == sought.level + 1 { return false }
+
+    var search = Search(castle, day.of(today))
+    found = @search_node(link, today, edit sheet, edit search)
+    if found.level <= sought.level { return false }
+    nearest = search.best else fail Damaged { tablet: link.tablet }
+    link = Link { tablet: node.pointed_to(nearest.target), parent_level: found.level }
+  }
+
+  true
 }
 
 // A line for every castle that's held at the end of that day, in order, with its holder and since
@@ -169,7 +177,7 @@ fn Archive.check_leavings(edit self, found: Outline, date: Date) {
 pub fn Archive.realm(edit self, date: Date) -> List<u8> {
   var listing = Listing(), sheet = Sheet(), walk = Walk()
   if @register.summary.root is some(root) {
-    @list(Link { tablet: root }, date, edit walk, edit sheet, edit listing)
+    @list(Link { tablet: root }, "", date, edit walk, edit sheet, edit listing)
   }
 
   listing.into_bytes()
@@ -178,40 +186,44 @@ pub fn Archive.realm(edit self, date: Date) -> List<u8> {
 fn Archive.list(
   edit self,
   link: Link,
+  low: [u8],
   date: Date,
   edit walk: Walk,
   edit sheet: Sheet,
   edit listing: Listing,
 ) {
   walk.reach(link)
-  level = @spread(link, date, edit sheet)
+  level = @spread(link, low, date, edit sheet)
   if level == leaf_level { return listing.add(sheet) }
 
-  children = sheet.current().map(row => node.pointed_to(sheet.bytes(row.target)))
+  children = sheet.current()
+    .map(row => (copy sheet.bytes(row.castle), node.pointed_to(sheet.bytes(row.target))))
   if level == leaf_level + 1 {
     listing.expect_more(children.size * @stone.layout.tablet_size)
   }
 
-  for child in children {
-    @list(Link { tablet: child, parent_level: level }, date, edit walk, edit sheet, edit listing)
+  for (castle, child) in children {
+    below = Link { tablet: child, parent_level: level }
+    @list(below, castle, date, edit walk, edit sheet, edit listing)
   }
 }
 
-// Puts a node that was in use at the end of that day on the sheet, and returns its level.
-pub fn Archive.spread(edit self, link: Link, date: Date, edit sheet: Sheet) -> Level {
+// Puts a node that was in use at the end of that day on the sheet, and returns its level. Its
+// castles start at `low`.
+pub fn Archive.spread(edit self, link: Link, low: [u8], date: Date, edit sheet: Sheet) -> Level {
   found = node.spread(edit @stone, @register, link, date, edit sheet)
-  @check_leavings(found, date)
+  if found.is_spoiled { @check_leavings(found, low, date) }
   found.level
 }
 
 // Puts all of a node's entries that count on the sheet, if the stone keeps every event. Returns its
 // level, and how many of the sheet's first bytes are copies. Its parents say that it was in use
-// until `used_until` at least, and may show that it has been retired.
+// until `used_until` at least.
 pub fn Archive.spread_all(
   edit self,
   link: Link,
+  low: [u8],
   used_until: Day,
-  is_retired: Bool,
   edit sheet: Sheet,
 ) -> (Level, Size) {
   // Leavings that were finished look like any other inscription, and may have the same date as
@@ -227,7 +239,7 @@ pub fn Archive.spread_all(
   is_sound = if listed is some(spoiled) {
     found.space.used == end and used_until <= day.of(spoiled.retired_on)
   } else {
-    not found.is_spoiled or (@register.is_interrupted and not is_retired)
+    not found.is_spoiled or @awaits_mending(found, low, serves_today: used_until > day.last)
   }
 
   if not is_sound { fail Damaged { tablet: link.tablet } }

@@ -28,8 +28,11 @@ fn Service.of_row(self, rows: [Row], at: Size) -> Service {
   Service { start: max(@start, rows[at].day), end: min(@end, rows.get(at + 1)?.day else @end) }
 }
 
+// `low` is where the node's castles start.
+data Wanted { low: List<u8>, service: Service }
+
 // The nodes that are wanted at one level.
-type Tier { nodes: Map<TabletNumber, Service> = Map(), parent_level: Level? = none }
+type Tier { nodes: Map<TabletNumber, Wanted> = Map(), parent_level: Level? = none }
 
 type Survey {
   found: Annals,
@@ -46,7 +49,10 @@ pub fn history(edit opened: Archive, filter: Filter) -> Annals {
   summary = opened.register.summary
   var survey = Survey { found: Annals(filter) }
   if summary.root is some(root) {
-    survey.below.nodes[root] = Service { start: day.first, end: still_in_use }
+    survey.below.nodes[root] = Wanted {
+      low: [],
+      service: Service { start: day.first, end: still_in_use },
+    }
   }
 
   while not survey.below.nodes.is_empty() {
@@ -55,10 +61,11 @@ pub fn history(edit opened: Archive, filter: Filter) -> Annals {
     // Tablets are cut in order, so this takes each castle's leaves in the order they were used.
     for number in tier.nodes.keys().sorted() {
       link = Link { tablet: number, parent_level: tier.parent_level }
+      wanted = tier.nodes[number]
       if summary.keeps_every_event {
-        survey.read_events(edit opened, link, tier.nodes[number])
+        survey.read_events(edit opened, link, wanted.low, wanted.service)
       } else {
-        survey.read_outcomes(edit opened, link, tier.nodes[number])
+        survey.read_outcomes(edit opened, link, wanted.low, wanted.service)
       }
     }
   }
@@ -74,9 +81,8 @@ pub fn history(edit opened: Archive, filter: Filter) -> Annals {
   survey.found
 }
 
-fn Survey.read_events(edit self, edit opened: Archive, link: Link, service: Service) {
-  is_retired = service.end <= @found.filter.to
-  (level, copied) = opened.spread_all(link, service.end, is_retired, edit @sheet)
+fn Survey.read_events(edit self, edit opened: Archive, link: Link, low: [u8], service: Service) {
+  (level, copied) = opened.spread_all(link, low, service.end, edit @sheet)
   if level > leaf_level {
     return @below.add_children(@sheet, @sheet.all(), level, service, @found.filter)
   }
@@ -96,7 +102,7 @@ fn Survey.read_events(edit self, edit opened: Archive, link: Link, service: Serv
 
 // Like a lookup, this only uses a node for the days at whose end it was in use. That's what hides
 // a faint's leavings, since such stone may have no ledger.
-fn Survey.read_outcomes(edit self, edit opened: Archive, link: Link, service: Service) {
+fn Survey.read_outcomes(edit self, edit opened: Archive, link: Link, low: [u8], service: Service) {
   if service.is_empty() { return }
   last_date = if service.end > @found.filter.to {
     day.to_date(@found.filter.to)
@@ -104,7 +110,7 @@ fn Survey.read_outcomes(edit self, edit opened: Archive, link: Link, service: Se
     day.to_date(service.end).plus_days(-1) else panic("the service starts before it ends")
   }
 
-  level = opened.spread(link, last_date, edit @sheet)
+  level = opened.spread(link, low, last_date, edit @sheet)
   var rows = @sheet.all().filter(row => row.day < service.end)
   if level > leaf_level {
     return @below.add_children(@sheet, rows, level, service, @found.filter)
@@ -143,7 +149,8 @@ fn Tier.add_succession(edit self, sheet: Sheet, pointers: [Row], parent: Service
   for at, pointer in pointers {
     here = parent.of_row(pointers, at)
     if here.end < filter.from or here.start > filter.to { continue }
-    edit known = @nodes.get_or_insert(node.pointed_to(sheet.bytes(pointer.target)), here)
+    wanted = Wanted { low: sheet.bytes(pointer.castle), service: here }
+    edit known = @nodes.get_or_insert(node.pointed_to(sheet.bytes(pointer.target)), wanted).service
     known = Service { start: min(known.start, here.start), end: max(known.end, here.end) }
   }
 }
