@@ -527,3 +527,38 @@ test "a faint doesn't hide a mark that a retired leaf has lost" with scenarios {
     expect_output("who stone 9001 Dover", "H9000, since 9000-01-01\n")
   })
 }
+
+fn expect_damage(command: Str) {
+  before = read_file_bytes("stone")
+  found = run_command(command)
+  expect found.exit_code == 4 and found.stdout == "" and read_file_bytes("stone") == before
+}
+
+fn grant_yearly(last_year: Int) {
+  expect run_command("load stone --batch 1", yearly_grants(last_year)).exit_code == 0
+}
+
+test "a register that loses many seals doesn't pass for a faint" with scenarios {
+  from = each(4096, 4608, 5120, 5632, 6144)
+  with_tool(() => {
+    grant_yearly(1100)
+    lose_marks(from, 8192)
+    expect_damage("who stone 1100 Dover")
+    expect_damage("realm stone 1100")
+    expect_damage("history stone")
+    expect_damage("status stone")
+    expect_damage("grant stone 1101-01-01 York Alan")
+  })
+}
+
+test "nor does a later register that's lost whole lower the count" with scenarios {
+  with_tool(() => {
+    write_file("stone", first_tablet_of(:with_ledger, :small))
+    grant_yearly(1070)
+    expect_output("status stone", "events: 70\nlast date: 1070-01-01\ntablets: 4\n")
+    lose_marks(3 * 4096, 4 * 4096)
+    expect_damage("status stone")
+    expect_damage("who stone 1100 Dover")
+    expect_damage("grant stone 1101-01-01 York Alan")
+  })
+}
