@@ -310,3 +310,87 @@ test "whichever tablets lose their first marks, no sitting is undone while its s
     Fs.files["stone"] = whole
   }
 }
+
+// Takes the registers back to how they were then, and leaves the nodes as they are.
+fn lose_seals_since(earlier: [u8], layout: Layout) {
+  size = layout.tablet_size
+  for start in 0..Fs.files["stone"].size by size {
+    edit carved = Fs.files["stone"][start..start + size]
+    if not is_register(carved) { continue }
+    if earlier.slice(start, start + size) is some(was) {
+      carved.copy_from(was)
+    } else {
+      carved.fill(marks.blank)
+    }
+  }
+}
+
+fn expect_writer_refused() {
+  before = copy Fs.files["stone"]
+  expect record([dover(9999, "Odo")]) fails Damaged { .. }
+  expect Fs.files["stone"] == before
+}
+
+test "wherever the registers lose their seals, more sittings never pass for fewer faints" (
+  seed: u16,
+  layout: Layout,
+  earlier: EarlierVersion?,
+) {
+  set_time_limit(120s)
+  var rng = random.new(seed)
+  if earlier is some(version) { begin_as_earlier_version("stone", layout, version) }
+  events = history(u8.wrap(seed), 600, castles: [1, 30, 500][rng.below(3)], name_size: 255)
+  var count = 1 + rng.below(if layout is :small { 150 } else { 400 })
+  record_with_faints(events[..count], runs: 3, layout, edit rng)
+
+  for _ in 0..6 {
+    // The seals stop partway through one sitting, which may come after some real faints.
+    (faints, per_sitting) = (rng.below(2) * rng.below(3), [1, 1, 5][rng.below(3)])
+    lost = events[count..][..per_sitting * (faints + 2 + rng.below(2))]
+    for _ in 0..faints {
+      before = copy Fs.files["stone"]
+      if try_to_record(lost, rng.below(1 << (6 + rng.below(9)))) { Fs.files["stone"] = before }
+    }
+
+    before = copy Fs.files["stone"]
+    if try_to_record(lost[..per_sitting], rng.below(1 << (5 + rng.below(7)))) {
+      Fs.files["stone"] = before
+    }
+
+    cut = replace(edit Fs.files["stone"], before)
+    record(lost, per_sitting)
+    count += lost.size
+    whole = copy Fs.files["stone"]
+
+    lose_seals_since(cut, layout)
+    expect_writer_refused()
+    expect ask_history() fails Damaged { .. }
+    expect not can_list_realm_today()
+    Fs.files["stone"] = whole
+  }
+}
+
+// A lookup only sees the sittings that carved on the few tablets that it reads.
+test "a lookup notices lost seals if its castle was granted in several of their sittings" (
+  seed: u16,
+  layout: Layout,
+) {
+  set_time_limit(120s)
+  var rng = random.new(seed)
+  record(history(u8.wrap(seed), rng.below(4), castles: 2, name_size: 255), layout: layout)
+  grant = dover(9, "x".repeat(255))
+
+  // One of the sittings fills the leaf.
+  if layout is :large { record(List.filled(232, grant), layout: layout) }
+  for _ in 0..16 {
+    before = copy Fs.files["stone"]
+    expect not try_to_record([grant], rng.below(300), layout: layout)
+    cut = replace(edit Fs.files["stone"], before)
+    record(List.filled(2 + rng.below(3), grant), per_sitting: 1, layout: layout)
+
+    lose_seals_since(cut, layout)
+    expect ask_who("Dover", day(9)) fails Damaged { .. }
+    Fs.files["stone"] = before
+    record([grant], layout: layout)
+  }
+}
