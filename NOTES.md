@@ -27,6 +27,8 @@
 13. `who` gives the same line for every day from "since" to the day before "until". On the "until" day
     it gives "nobody", or a tenure that began that day.
 14. "until" is left out only if nobody held the castle, or the tenure still stands after the last event.
+15. Apart from the limits that README.md lists, lost marks never give a wrong answer or count with exit
+    code 0. A writer that's refused for them carves nothing.
 
 Faints count as history in rules 5 and 6.
 
@@ -68,8 +70,14 @@ Faints count as history in rules 5 and 6.
 - A file that has lost any part of a tablet that its latest seal counts is damaged. A command that
   finds its stone shrinking while it runs stops with exit code 2.
 - Each faint wastes the nodes that its sitting had carved on, and the register too if the sitting had
-  cut a tablet. The next write reads every node that's in use, once, to find them. It has to copy
-  them too, so a mason who always faints before finishing that gets nowhere, and wastes more stone.
+  cut a tablet. The next write has to copy those nodes, so a mason who always faints before finishing
+  that gets nowhere, and wastes more stone.
+- `status` and every writer first read each node that's in use, and any tablet that the latest seal
+  doesn't count, to look for sittings whose seals are lost. Damage to a branch that's in use stops them,
+  and so does damage to such a leaf's heading or last inscription. Other damage to a leaf that isn't the
+  root only stops the writers that need it, which after a faint is all of them.
+- `realm`, and `history` without `--castle`, also read the tablets that the latest seal doesn't count, if
+  they ask about the last event's date or later.
 - The ledger takes a tablet once a faint has spoiled a node other than the root. Its root has to lie
   in the file's first 2^28 tablets, which is 16 TiB.
 - A question about a date before a mending also searches the ledger for each spoiled node that it
@@ -79,5 +87,6 @@ Faints count as history in rules 5 and 6.
 - On stone that keeps every event, `history` looks up each node that it reads in the ledger, so a
   damaged ledger can stop it whatever its span. It reads none of the ledger's tablets twice.
 - Until a later sitting has carved its opening seal, a lookup also reads any unfinished tablets at the
-  file's end. A faint adds at most one, and a power cut at most those that its sitting had cut.
+  file's end. A faint adds at most one, and a power cut at most those that its sitting had cut. If there
+  are none, but an interrupted sitting has cut several tablets, it reads the first of those instead.
 - Nodes are never merged, so listing a realm that has shrunk reads as many tablets as it did before.

@@ -101,13 +101,19 @@ apply to that shorter list, and the count isn't checked. Loaded onto fresh stone
 A command that needs marks that have turned back into blank stone exits with 4. Once a sitting has
 closed after a faint, that's so for every date, however many faints there were. These losses go
 unnoticed, and can give wrong answers:
-- **Marks lost from the latest seal.** They look like a faint, so its sitting no longer counts.
-- **Marks lost from a node that's still in use while the last sitting stands interrupted,** even if
-  they were lost earlier. They look like its leavings, and the next sitting mends them as such, for good.
+- **The latest seals, if what's left could be an interrupted sitting's work.** That costs one sitting,
+  which may be a whole batch, or one more for each faint that came in a row just before it. `status`,
+  the writers, `realm` and a `history` of every castle notice any more. `who` and `history --castle` read
+  too few tablets to be sure. They miss any number of lost sittings if those tablets show no more than
+  that one's work, as when each of the others was on another leaf. If a register has lost all of its
+  closing seals, they only notice two sittings' work on the same tablet.
+- **Marks lost from the last inscription of a node that's still in use while a sitting stands
+  interrupted,** even if they were lost earlier. They look like its leavings, and so does any damaged
+  inscription with no whole one after it. The next sitting mends them as such, for good.
 - **A cut at a fresh register:** one within its first two seals, just before it, or among the
   unsealed tablets that a faint left before it. What's left is what a faint could have left.
 - **A node's last inscriptions, lost whole.** That goes unnoticed even without a faint, except by a
-  whole `history` that checks its count. If the node is the ledger's, a narrower history can show events
+  whole `history` that checks its count, and not even by that if their seals are lost too. If the node is the ledger's, a narrower history can show events
   that a faint left.
 
 Stone that was begun before there were ledgers has one more: once a faint has been mended there, marks
@@ -133,6 +139,9 @@ that any node loses can go unnoticed for dates before the latest mending.
 - **After a faint,** readers ignore the unsealed inscriptions. The next sitting retires the nodes that
   have them, just as if they were full, which hides them for good (`Scribe.mend`). So a grant that
   faints on its leaf wastes that tablet, and a hundred of those take 6.7 MB.
+- **Lost seals** leave inscriptions that look like a faint's. But a sitting has just one stamp, and carves
+  nothing before its opening seal, so more stamps than open sittings mean damage (src/leavings.stet).
+  `status` and the writers look for them on every node that's in use (src/audit.stet).
 - **The ledger** is a second tree, which says where the inscriptions that count end on each spoiled
   node that was retired. A question that meets an unfinished inscription looks its node up there, to
   tell a faint's leavings from lost marks (src/ledger.stet).
@@ -242,5 +251,7 @@ longer lemmas are in src/proofs/.
   again.
 - That a byte that's changed to another mark is reported, and never gives a wrong answer.
 - That lost marks never change an answer, apart from the losses that are listed above. Marks are
-  zeroed in generated histories with many faints (src/damage.tests), and in the ledger itself.
+  zeroed in generated histories with many faints (src/damage.tests): on nodes, also while a sitting stands
+  interrupted, in the registers from any seal on, and in the ledger itself.
+- That no run of faints and power cuts is taken for lost seals (src/audit.tests).
 - That stone that an earlier version began is still read, and carved byte for byte as the last one did.

@@ -4,6 +4,7 @@ import io
 import system
 import ./annals { Filter }
 import ./archive { Archive }
+import ./audit
 import ./citation
 import ./event { Event }
 import ./invent
@@ -158,12 +159,13 @@ fn print_history(path: Path, options: History) {
 }
 
 fn status(path: Path) -> Text {
-  opened = archive.open(stone.open_to_read(path))
-  summary = opened.register.summary
+  var opened = stone.open_to_read(path)
+  register = audit.open(edit opened)
+  summary = register.summary
   var report = "events: {summary.events}\n"
   if summary.events > 0 { report.add("last date: {summary.last_date}\n") }
-  report.add("tablets: {opened.stone.tablet_count()}\n")
-  if opened.register.is_interrupted {
+  report.add("tablets: {opened.tablet_count()}\n")
+  if register.is_interrupted {
     report.add("the last sitting was interrupted, and doesn't count\n")
   }
 

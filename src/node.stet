@@ -10,6 +10,7 @@ import time { Date }
 import ./day as days
 import ./entry { Entry }
 import ./inscription
+import ./leavings
 import ./marks
 import ./register { Register, count_width }
 import ./sheet { Malformed, Row, Sheet }
@@ -46,6 +47,7 @@ pub data Outline {
   level: Level,
   space: Space,
   is_spoiled: Bool,  // an interrupted sitting has carved on it, after the entries that count
+  later_stamps: List<Size>,  // those of any whole inscriptions there
 }
 
 pub fn text(stamp: Size, entries: [u8]) -> List<u8> {
@@ -126,7 +128,12 @@ pub fn scan_to(
   }
 
   is_spoiled = not found.is_blank_from(stone, used)
-  Outline { level, space: Space { layout: stone.layout, tablet: link.tablet, used }, is_spoiled }
+  Outline {
+    level,
+    space: Space { layout: stone.layout, tablet: link.tablet, used },
+    is_spoiled,
+    later_stamps: if is_spoiled { leavings.stamps_on(edit found, stone, used).found } else { [] },
+  }
 }
 
 // The tablet that's the target of an entry on a branch's sheet.

@@ -9,6 +9,7 @@
 import io
 import time { Date }
 import ./inscription
+import ./leavings { Tally }
 import ./marks
 import ./stone { Damaged, Layout, Stone, TabletNumber }
 import ./tablet { Heading, Space, Tablet, heading_end, number_width }
@@ -37,6 +38,7 @@ data Seal { summary: Summary, is_opening: Bool }
 
 const seal_text_size = 1 + count_width + 2 * number_width + 2 * marks.date_width
 const seal_size = seal_text_size + inscription.overhead
+const count_at = 1 + 2 * number_width
 
 fn Seal.encode(self) -> List<u8> {
   // It reads back as it was carved.
@@ -75,7 +77,6 @@ fn Seal.encode(self) -> List<u8> {
 fn parse_seal(text: [u8]) -> Seal? {
   if text.size != seal_text_size or text[0] is not '<' | '>' | '[' | ']' | '(' | ')' { return none }
   root = try tablet.read_tablet_number(text, 1 + number_width)
-  count_at = 1 + 2 * number_width
   Seal {
     is_opening: text[0] is '<' | '[' | '(',
     summary: Summary {
@@ -99,6 +100,7 @@ pub type Register {
   pub readonly summary: Summary,
   // A sitting was opened and never closed, so the tree's tablets may have its leavings on them.
   pub readonly is_interrupted: Bool,
+  pub leavings: Tally = Tally {},
   space: Space,  // where the next sitting's seals go
   next_tablet: TabletNumber,
 }
@@ -119,9 +121,13 @@ pub fn find(edit stone: Stone) -> Register {
     }
 
     named = heading.register
-    if named != number { register.turn_to(edit stone, named) }
+    var last_node: Tablet? = none
+    if named != number {
+      last_node = replace(edit register, tablet.read(edit stone, named))
+    }
+
     marks_end = register.blank_from(stone, heading_end)
-    seal = latest_seal(edit register, stone, marks_end) else {
+    (seal, slot) = latest_seal(edit register, stone, marks_end) else {
       // No node is carved until its register has a seal.
       if named != number { fail Damaged { tablet: named } }
       has_other_marks = has_other_marks or not is_first_attempt(edit register, stone)
@@ -142,8 +148,22 @@ pub fn find(edit stone: Stone) -> Register {
     var found = Register {
       summary: seal.summary,
       is_interrupted: seal.is_opening,
+      leavings: start_tally(edit register, stone, seal, slot),
       space: Space { layout, tablet: named, used },
       next_tablet: count,
+    }
+
+    if number >= seal.summary.tablets and edit last_node is some(last) {
+      if not seal.is_opening { fail Damaged { tablet: named } }  // Its sitting's seals are lost.
+
+      // A lookup can only spare one more tablet. If several sittings cut some, the first and the
+      // last have different stamps.
+      found.leavings.add_unsealed(edit last, stone)
+      first = max(seal.summary.tablets, named + 1)
+      if first < number and number == count - 1 {
+        last.turn_to(edit stone, first)
+        found.leavings.add_unsealed(edit last, stone)
+      }
     }
 
     // A tablet that no closed sitting vouches for may have been ruined by a failed sync. If there's
@@ -205,21 +225,83 @@ fn first_marks(space: Space, summary: Summary) -> List<u8> {
   due
 }
 
-// Returns the last finished seal. It looks backward, since there may be gaps before that seal,
-// where the mason fainted or a power cut took an earlier one whose sync had failed.
-fn latest_seal(edit register: Tablet, stone: Stone, marks_end: Size) -> Seal? {
+// Returns the last finished seal, and its slot. It looks backward, since there may be gaps before
+// that seal, where the mason fainted or a power cut took an earlier one whose sync had failed.
+fn latest_seal(edit register: Tablet, stone: Stone, marks_end: Size) -> (Seal, Size)? {
   damaged = Damaged { tablet: register.number }
   if register.heading != register_heading(register.number) { fail damaged }
 
-  slots =
-    min((marks_end - heading_end).ceil_div(seal_size), tablet.capacity(stone.layout) / seal_size)
-  for slot in reverse 0..slots {
-    start = heading_end + slot * seal_size
-    text = register.text_at(stone, start) else continue
-    return parse_seal(text) else fail damaged
+  for slot in reverse 0..slots_used(stone.layout, marks_end) {
+    text = register.text_at(stone, slot_start(slot)) else continue
+    return (parse_seal(text) else fail damaged, slot)
   }
 
   none
+}
+
+fn slot_start(slot: Size) -> Size { heading_end + slot * seal_size }
+
+fn slots_used(layout: Layout, marks_end: Size) -> Size {
+  min((marks_end - heading_end).ceil_div(seal_size), tablet.capacity(layout) / seal_size)
+}
+
+fn start_tally(edit register: Tablet, stone: Stone, latest: Seal, slot: Size) -> Tally {
+  var tally = Tally { register: register.number, events: latest.summary.events }
+  if not latest.is_opening { return tally }
+
+  (sittings, are_all) = openings(edit register, stone, slot + 1, tally.events)
+  tally.sittings = if are_all { sittings } else { none }
+
+  var next = [marks.blank; seal_text_size]
+  if slot_start(slot + 2) <= register.size {
+    position = register.number * register.size + slot_start(slot + 1)
+    stone.read(position + inscription.head_size, edit next)
+  }
+
+  if next[0] is '>' | ']' | ')' { tally.last_stamp = next[count_at..count_at + count_width] }
+  tally
+}
+
+// How many sittings were opened in these first slots since the count of events reached `events`,
+// and whether that shows that none was opened in an earlier register.
+fn openings(edit register: Tablet, stone: Stone, slots: Size, events: Size) -> (Size, Bool) {
+  var count: Size = 0
+  for slot in reverse 0..slots {
+    text = register.text_at(stone, slot_start(slot)) catch Damaged { .. } { continue } else continue
+    seal = parse_seal(text) else continue
+    if not seal.is_opening or seal.summary.events != events { return (count, true) }
+    count += 1
+  }
+
+  (count, register.number == 0)
+}
+
+// Adds every tablet that the latest seal doesn't count to the tally, and finds how many sittings
+// were opened if `find` couldn't.
+pub fn Register.tally_unsealed(edit self, edit stone: Stone) {
+  var registers = Set<TabletNumber>()
+  for number in @summary.tablets..TabletNumber(stone.tablet_count()) {
+    var unsealed = tablet.read(edit stone, number)
+    @leavings.add_unsealed(edit unsealed, stone)
+    if unsealed.heading is some(heading) { registers.add(heading.register) }
+  }
+
+  if @leavings.sittings is not none { return }
+
+  // The last tablet that's counted names the register in which a sitting was last closed.
+  if @summary.tablets > 0
+      and tablet.read(edit stone, @summary.tablets - 1).heading is some(heading) {
+    registers.add(heading.register)
+  }
+
+  var sittings: Size = 0
+  for number in registers {
+    var register = tablet.read(edit stone, number)
+    slots = slots_used(stone.layout, register.blank_from(stone, heading_end))
+    sittings += openings(edit register, stone, slots, @summary.events).0
+  }
+
+  @leavings.allow(sittings)
 }
 
 fn register_heading(number: TabletNumber) -> Heading { Heading { level: 0, register: number } }

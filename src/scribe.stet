@@ -7,6 +7,7 @@
 //
 // This module keeps the branches, and leaves.stet keeps the leaves.
 import time { Date }
+import ./audit
 import ./castles { LeafId }
 import ./day as days { Day }
 import ./draft { Draft }
@@ -45,7 +46,7 @@ pub type Scribe {
 }
 
 pub fn open(take stone: Stone) -> Scribe {
-  found = register.find(edit stone)
+  found = audit.open(edit stone)
   var scribe = Scribe { stone, summary: found.summary, register: found, leaves: Leaves() }
   if scribe.register.is_interrupted { scribe.mend() }
   scribe
