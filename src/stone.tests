@@ -1,4 +1,6 @@
+import random
 import system { FakeDisk }
+import tasks
 
 with Fs, Disk, FileInfo, FileControl = FakeDisk.new()
 
@@ -39,4 +41,57 @@ test "the mason faints partway through an inscription" {
   stone.carve(0, "abc")
   expect stone.carve(3, "defg") fails Fainted {}
   expect Fs.files["stone"] == concat(["abcde", List.filled(tablet_size - 5, u8(0))])
+}
+
+// An earlier version's writer takes the file's lock, and no other.
+type Visitor = reader | writer | earlier_writer
+
+// The times are counted from the start of the test.
+data Visit { visitor: Visitor, arrived: Duration, entered: Duration, left: Duration }
+
+fn visit(visitor: Visitor, delay: Duration, stay: Duration) -> Visit {
+  start = Clock.monotonic()
+  _ = tasks.sleep(delay)
+  arrived = Clock.monotonic() - start
+  _held = match visitor {
+    :reader => open_to_read("stone")
+    :writer => open_to_carve("stone")
+    :earlier_writer => {
+      file = io.open_to_write("stone")
+      file.lock()
+      Stone { file }
+    }
+  }
+
+  entered = Clock.monotonic() - start
+  _ = tasks.sleep(stay)
+  Visit { visitor, arrived, entered, left: Clock.monotonic() - start }
+}
+
+test "however commands arrive, a writer is alone, and no later question gets ahead of it" (
+  seed: u16,
+) {
+  var rng = random.new(seed)
+  Fs.files["stone"] = []
+  plans = List.filled_by(20, at => {
+    visitor: Visitor =
+      [Visitor.reader, :reader, :reader, :reader, :writer, :earlier_writer][rng.below(6)]
+    (visitor, 10ms * at, 1ms * rng.below(50))
+  })
+
+  visits = tasks.map(plans, ((visitor, delay, stay)) => visit(visitor, delay, stay))
+  for at, one in visits {
+    for later in visits[at + 1..] {
+      if one.visitor is not :reader or later.visitor is not :reader {
+        expect one.left <= later.entered or later.left <= one.entered
+      }
+
+      if one.visitor is :writer and later.visitor is :reader { expect one.left <= later.entered }
+    }
+
+    // A question that finds no writer there goes straight in, whoever else is reading.
+    finds_writer =
+      visits[..at].any(other => other.visitor is not :reader and other.left >= one.arrived)
+    if one.visitor is :reader and not finds_writer { expect one.entered == one.arrived }
+  }
 }
