@@ -29,6 +29,8 @@
 14. "until" is left out only if nobody held the castle, or the tenure still stands after the last event.
 15. Apart from the limits that README.md lists, lost marks never give a wrong answer or count with exit
     code 0. A writer that's refused for them carves nothing.
+16. A writer waits only for the commands that were under way when it arrived, and for other writers.
+    Questions run side by side, and need only permission to read. No two versions carve at once.
 
 Faints count as history in rules 5 and 6.
 
@@ -65,6 +67,10 @@ Faints count as history in rules 5 and 6.
   it's printed.
 - A span of all the dates there are, as in `--from 0 --to 9999`, is no span, so the count is checked.
 - A command waits while another is carving the same stone. A load keeps the lock between batches.
+- A question also waits for the writers that were waiting when it arrived, even one that's been
+  stopped. Who came first goes by the machine's clock, so setting it back can let a question ahead.
+- An earlier version doesn't queue, so its questions can still keep a writer waiting. Nor does any
+  command where the file's lock is one on its bytes, as on NFS or a Mac, or bytes can't be locked.
 - A faint, a kill or a power cut leaves each byte either carved or still blank, in any combination.
   A byte that's carved wrongly is damage, which is reported and not repaired.
 - A file that has lost any part of a tablet that its latest seal counts is damaged. A command that

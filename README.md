@@ -34,7 +34,8 @@ After a faint, `--skip N` resumes the load by leaving out the input's first N ev
 count that `status` gives now, less the events that were there before the load began. It's refused
 if the input has fewer.
 
-A load keeps the stone locked until it ends, so don't ask questions from a script that reads its
+Questions run side by side. A writer waits for those that are under way, and later ones wait for it
+(src/turns.stet). A load keeps the stone locked until it ends, so don't ask questions from a script that reads its
 acknowledgments. The question waits for the load, and once the pipe is full both wait for good.
 
     $ chronicle invent 300000 > events.tsv
@@ -243,6 +244,8 @@ longer lemmas are in src/proofs/.
   at every byte of an event that splits every level of small tablets, at bytes all through one that
   splits a large tablet, and again while mending. They also try kills, torn power cuts, failed syncs
   and commands that run at the same time.
+- That a writer is alone, and that no question that arrives after it gets ahead of it (src/stone.tests,
+  test/turns.sh).
 - That a lookup reads few tablets, and that stone grows in proportion to the history.
 - What a faint costs (src/waste.tests). One in the opening seal wastes no tablet, unless the sitting
   needed a fresh register. A later one takes no more stone than finishing would have, and mending cuts

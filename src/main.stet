@@ -18,6 +18,7 @@ claim never uses files except [
   files.read,
   io.open_to_write,
   io.File.lock,
+  system.Disk.lock,
   io.File.sync,
   stone.Stone.carve,
 ]

@@ -2,6 +2,7 @@
 // Everything past the end of the file is blank.
 import io
 import ./marks
+import ./turns
 
 // A chronicle keeps the layout that it was begun in. Fresh stone gets large tablets, because a
 // batch costs a write for each tablet that it adds to, and those take most of a load's time.
@@ -30,17 +31,17 @@ pub type Stone {
   pub readonly tablets_read: Size = 0,
 }
 
-// Waits for any writer to finish.
+// No writer carves while it's open.
 pub fn open_to_read(path: Path) -> Stone {
   file = io.open(path)
-  file.lock(shared: true)
+  turns.wait_to_read(file)
   Stone { known_size: file.size(), file }
 }
 
-// Waits for all other readers and writers to finish.
+// No other command reads or carves while it's open.
 pub fn open_to_carve(path: Path, faint_after: Size? = none, if_fresh: Layout = :large) -> Stone {
   file = io.open_to_write(path)
-  file.lock()
+  turns.wait_to_carve(file)
   Stone { known_size: file.size(), file, layout: if_fresh, stamina: faint_after }
 }
 
