@@ -562,3 +562,34 @@ test "nor does a later register that's lost whole lower the count" with scenario
     expect_damage("grant stone 1101-01-01 York Alan")
   })
 }
+
+// Loads the file, and rewrites it just before one of the load's file operations. Returns none if
+// the load ended before that.
+fn load_while_rewriting(options: Str, operation: Int, rewritten: [u8]) -> CommandResult? {
+  (loaded, rewrite) = sim.pause_at_file_operation(
+    operation,
+    1m,
+    () => run_command("load stone events {options}"),
+    _ => write_file("events", rewritten),
+  )
+
+  if rewrite is none { none } else { loaded }
+}
+
+const input_changed = "chronicle: the input changed during the load\n"
+
+test "a load stops if its input is rewritten, and records no line that it never held"
+    with scenarios {
+  lines = List.filled_by(8000, at => "{1001 + at}-01-01\tgrant\tDover\tWilliam\n").join("")
+  with_tool(() => {
+    write_file("events", lines)
+    rewritten = lines.replace("William\n1002", "Williams\n1002")
+    loaded = load_while_rewriting("--batch 1", 60, rewritten) else panic("it has more operations")
+    expect_output("history stone --castle Doverr", "")
+    expect loaded.exit_code == 2 and loaded.stderr == input_changed
+
+    acknowledged = loaded.stdout.count("\n")
+    expect acknowledged > 0
+    expect_output("history stone", lines.lines()[..acknowledged].join("\n") + "\n")
+  })
+}

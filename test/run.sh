@@ -27,3 +27,21 @@ code=0
 } | "$PROGRAM" load stone || code=$?
 test "$code" = 1
 test "$("$PROGRAM" who stone 1100 York)" = 'Alan, since 1090-01-01'
+
+# A file that's rewritten under a load stops it, even as standard input. The acknowledgments don't
+# all fit in a pipe, so the load can't end before the rewriting.
+seq 1001 9000 | sed 's/$/-01-01\tgrant\tDover\tWilliam/' > original
+for operand in events -; do
+  cp original events
+  rm stone
+  { "$PROGRAM" load stone $operand --batch 1 < events 2> complaint || echo $? > code; } | {
+    read -r first
+    sed '1s/$/s/' original 1<> events
+    cat > acknowledged
+  }
+  test "$(cat code)" = 2
+  test "$(cat complaint)" = 'chronicle: the input changed during the load'
+  "$PROGRAM" history stone > recorded
+  head -n $(($(wc -l < acknowledged) + 1)) original | cmp - recorded
+  rm code
+done
