@@ -5,7 +5,7 @@ import server/scenarios {
   CommandResult, check_all_or_nothing, check_concurrent, read_file, read_file_bytes, run_command,
   write_file,
 }
-import ./replay { EarlierVersion, day, first_tablet_of, history, listing, replay }
+import ./replay { EarlierVersion, day, first_tablet_of, history, listing, plain_history, replay }
 
 fn with_tool(scene: fn()) {
   scenarios.run(main, autostart: false, files: [("diary", "Dear diary,\n")], scene)
@@ -591,5 +591,46 @@ test "a load stops if its input is rewritten, and records no line that it never 
     acknowledged = loaded.stdout.count("\n")
     expect acknowledged > 0
     expect_output("history stone", lines.lines()[..acknowledged].join("\n") + "\n")
+  })
+}
+
+test "however and whenever its file changes, a load records only what the file held at the start" (
+  seed: u16,
+) with scenarios {
+  set_time_limit(120s)
+  var rng = random.new(seed)
+  events = history(u8.wrap(seed), [20, 700][rng.below(2)], castles: 9, name_size: 120)
+  original = events.map(happened => happened.line()).join("").into_bytes()
+  (at, skip) = (rng.below(original.size), rng.below(2) * rng.below(events.size))
+  rewritten = match rng.below(4) {
+    0 => concat([original[..at], "x", original[at..]])
+    1 => original.replace(".", ",")
+    2 => copy original[..at]
+    else => concat([original, events[events.size - 1].line()])
+  }
+
+  options = "--skip {skip} --batch {(events.size / (1 + rng.below(5))).clamp(1, 1000)}"
+  operation = 1 + rng.below(60)
+  with_tool(() => {
+    _ = run_load(events[..skip].map(happened => happened.line()).join(""), is_piped: true)
+    start = read_file_bytes("stone") else panic("a load makes its stone")
+
+    // A change that comes before the load has looked at the file is no change.
+    write_file("events", rewritten)
+    unchanged = (run_command("load stone events {options}"), read_file_bytes("stone"))
+
+    write_file("stone", start)
+    write_file("events", original)
+    loaded = load_while_rewriting(options, operation, rewritten) else return
+    if operation <= 3 and (loaded, read_file_bytes("stone")) == unchanged { return }
+
+    // If the last batch was being carved by then, the load may finish.
+    count = loaded.stdout.lines().last()?.cut_last(' ').1?.to_int() else skip
+    if count < events.size or loaded.exit_code != 0 {
+      expect loaded.exit_code == 2 and loaded.stderr == input_changed
+    }
+
+    expected = plain_history(events[..count]).map(happened => happened.line()).join("")
+    expect_output("history stone", expected)
   })
 }
