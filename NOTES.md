@@ -15,7 +15,8 @@
 7. A mended faint never makes later damage harder to notice, unless an earlier version began the
    stone. Until it's mended, only a node that's still in use can pass as holding its leavings.
    README.md gives the limits. What a faint or a power cut leaves is never damage.
-8. A load never records an event from a line whose end it hasn't seen.
+8. A load never records an event from a line whose end it hasn't seen, or that it read after its input
+   file changed. README.md gives the limit.
 9. Unless an earlier version began the stone, its history has every acknowledged event exactly once,
    and none that doesn't count, whatever splits and faints there were.
 10. Loading any stone's whole history onto fresh stone gives the same `who` and `realm` answers for
@@ -54,6 +55,8 @@ Faints count as history in rules 5 and 6.
   character, so it's refused before a date, and kept in a name.
 - A load from a pipe reads all of it into memory before it records anything. A file is read as the
   load goes, so if reading it fails partway, the batches that were acknowledged stay.
+- Adding to a load's file is a change too, and the batch that's under way is dropped whole. Renaming
+  another file over it isn't, and the load goes on with the one that it opened.
 - `grant`, `forfeit` and `load` create the stone's file if it's missing, even if they then record
   nothing. They refuse a file that isn't a chronicle. One that holds only zeros is blank stone.
 - Fresh stone has tablets of 64 KB, so even one event takes 128 KB. Stone that was begun with tablets

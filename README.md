@@ -30,6 +30,12 @@ that's asked about. That may be a forfeit or any grant, even one to the same hol
 `DATE grant CASTLE HOLDER` or `DATE forfeit CASTLE`. Every line has to end in LF or CR LF, even the
 last, so that input that was cut off is refused. It acknowledges events 10,000 at a time (`--batch`).
 
+If its file changes, a load stops with exit code 2 before the next batch, and those that it has
+acknowledged stay. It goes by the file's size and modification time. So it misses a change that keeps
+both: one within a tick of the disk's clock after the change before it, one that puts the time back, or
+one made through a memory mapping. Standard input is checked too if it's a file, unless that's partly
+read already or open for writing. Then it's treated as a pipe, and read whole before any is recorded.
+
 After a faint, `--skip N` resumes the load by leaving out the input's first N events. For N, take the
 count that `status` gives now, less the events that were there before the load began. It's refused
 if the input has fewer.
@@ -235,6 +241,7 @@ longer lemmas are in src/proofs/.
   tablets read, and that a slow reader doesn't hold up a writer.
 - That a sound node isn't refused as damaged, that the vector parser accepts the usual lines, and that
   a load hands every line to one parser or the other, and only whole lines to the vector parser.
+- That a load stops when its file changes, and records nothing that it read afterward.
 - What `--skip` leaves out or refuses, and that a byte-order mark at the start changes nothing.
 - That finding the root and walking down from it can't crash on forged stone, and that a writer can't
   crash or loop forever. Trees of odd shapes are generated for that (src/forgery.tests).

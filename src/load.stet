@@ -1,6 +1,6 @@
 // Drafts the lines of a load as they're read, and has them committed a batch at a time.
-import io
 import ./event
+import ./feed { Input }
 import ./lines { Ends }
 import ./quick
 import ./scribe { Scribe }
@@ -15,7 +15,7 @@ const read_size = 32 * 1024
 const piece_size = 16 * 1024
 
 // A spreadsheet may save one at the start of its file.
-pub fn skip_byte_order_mark(edit input: io.Reader) {
+pub fn skip_byte_order_mark(edit input: Input) {
   mark = "\u{feff}"
   _ = input.fill(mark.size)
   if input.buffered().starts_with(mark) { input.skip(mark.size) }
@@ -37,14 +37,22 @@ pub fn Loader.new(take writer: Scribe, batch: Int, skip: Size) -> Loader {
   Loader { writer, batch, skip }
 }
 
-pub fn Loader.add_file<E>(edit self, edit input: io.Reader, commit: fn(edit Scribe) fails E) {
+// The file is checked before each batch too, since many may come from one read.
+pub fn Loader.add_file<E>(edit self, edit input: Input, commit: fn(edit Scribe) fails E) {
   var wanted = read_size
   while input.fill(wanted) >= wanted {
-    input.skip(@add_most(input.buffered(), commit))
+    used =
+      @add_most(input.buffered(), (edit writer) => commit_if_unchanged(edit writer, input, commit))
+    input.skip(used)
     wanted = max(read_size, 2 * input.buffered().size)  // It's more only for a very long line.
   }
 
-  @add_last(input.buffered(), commit)
+  @add_last(input.buffered(), (edit writer) => commit_if_unchanged(edit writer, input, commit))
+}
+
+fn commit_if_unchanged<E>(edit writer: Scribe, input: Input, commit: fn(edit Scribe) fails E) {
+  input.check_unchanged()
+  commit(edit writer)
 }
 
 // Adds all of the input that's left.

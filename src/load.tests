@@ -1,6 +1,7 @@
 // A load is compared with one that takes every line the plain way.
 import random
 import system { FakeDisk }
+import ./feed
 import ./replay { history }
 import ./stone { Layout }
 
@@ -28,7 +29,7 @@ fn Loader.add_plainly<E>(edit self, text: [u8], commit: fn(edit Scribe) fails E)
 fn outcome(text: [u8], batch: Int, skip: Size, layout: Layout, is_plain: Bool) -> Outcome {
   (Fs.files["stone"], Fs.files["events"]) = ([], text)
   var loader = Loader(scribe.open(stone.open_to_carve("stone", if_fresh: layout)), batch, skip)
-  var input = io.reader("events"), acknowledged = List<Size>(), stopped_at: BadLine? = none
+  var input = feed.open("events"), acknowledged = List<Size>(), stopped_at: BadLine? = none
   var skipped_past: SkipPastEnd? = none
   {
     {

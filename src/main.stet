@@ -7,6 +7,7 @@ import ./archive { Archive }
 import ./audit
 import ./citation
 import ./event { Event }
+import ./feed
 import ./invent
 import ./load { BadLine, Loader, SkipPastEnd }
 import ./scribe { Scribe }
@@ -85,9 +86,9 @@ fn record(path: Path, happened: Event, mason: Mason) {
 }
 
 fn load_events(path: Path, events: Path?, options: Load) {
-  var input = io.reader_or_stdin(events)
+  var input = feed.open(events)
   load.skip_byte_order_mark(edit input)  // This reads, so if the file can't be, no stone is made.
-  if input.size() is none {
+  if input.is_stream() {
     // A pipe is read before the stone is locked, so that a slow one doesn't keep readers waiting.
     text = input.read_all()
     var loader = start_load(path, options)
@@ -223,6 +224,7 @@ fn main() -> u8 {
         events = past.events.with_noun("event", "events")
         report(:refused, "--skip {past.skip} is past the end of the input, which has {events}")
       }
+      feed.InputChanged(_) => report(:unusable, "the input changed during the load")
       io.Error(error) => report(:unusable, "{error}")
       stone.Fainted(_) => report(:fainted, "the mason fainted")
       stone.Damaged(at) =>
