@@ -634,3 +634,13 @@ test "however and whenever its file changes, a load records only what the file h
     expect_output("history stone", expected)
   })
 }
+
+test "a faint on a file of zeros leaves it blank stone" with scenarios {
+  size = each(16, 61_440, 126_976)
+  with_tool(() => {
+    write_file("stone", List.filled(size, u8(0)))
+    expect_error("grant stone 1066-01-01 Dover Odo --faint-after 5", 3, "the mason fainted")
+    expect_output("who stone 1066 Dover", "nobody\n")
+    expect_output("grant stone 1066-01-01 Dover Odo", "recorded through event 1\n")
+  })
+}

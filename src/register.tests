@@ -162,3 +162,14 @@ test "the first sitting may faint more than once, and then lose the file's end i
   hold_sittings(1)
   expect reopen().summary.events == 1
 }
+
+test "the first version may have fainted in its first heading any number of times" {
+  for _ in 0..each(15, 16, 17, 32) {
+    var stone = open_to_carve("stone", faint_after: 5, if_fresh: :small)
+    space = Space { layout: :small, tablet: stone.tablet_count() }
+    expect stone.carve(space.tablet * 4096, first_marks(space, first_summaries[2])) fails Fainted {}
+  }
+
+  hold_sittings(1)
+  expect reopen().summary.events == 1
+}
