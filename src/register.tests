@@ -1,5 +1,8 @@
+import random
 import system { FakeDisk }
-import ./replay { EarlierVersion, begin_as_earlier_version }
+import ./replay {
+  EarlierVersion, begin_as_earlier_version, expect_replay_of, history, record, try_to_record,
+}
 import ./stone { Fainted, Layout, open_to_carve, open_to_read }
 
 with Fs, Disk, FileInfo, FileControl = FakeDisk.new()
@@ -172,4 +175,47 @@ test "the first version may have fainted in its first heading any number of time
 
   hold_sittings(1)
   expect reopen().summary.events == 1
+}
+
+// Carves some of a first sitting's opening marks, as any version might on the stone as it stands.
+// The very first version only knew small tablets.
+fn attempt_first_seal(edit rng: random.Rng) {
+  var stone = open_to_carve("stone")
+  stone.layout = tablet.layout_of(stone) else Layout.all[rng.below(2)]
+  space = Space { layout: stone.layout, tablet: stone.tablet_count() }
+  var left = first_marks(space, first_summaries[rng.below(3)])
+  left.truncate(rng.below([heading_end, heading_end, left.size][rng.below(3)]))
+  if rng.below(4) == 0 and not left.is_empty() { left[rng.below(left.size)] = marks.blank }
+
+  position = space.tablet * stone.layout.tablet_size
+  stone.carve(position, left)
+  if rng.below(4) == 0 {
+    Fs.files["stone"].truncate(position + left.size)  // The power was cut.
+  }
+}
+
+test "however long a blank file was, and whoever has fainted on it, it's still blank stone" (
+  seed: u16,
+) {
+  set_time_limit(120s)
+  var rng = random.new(seed)
+  size = 4096 * [0, 12, 14, 15, 16, 30, 31][rng.below(7)] + rng.below(2) * rng.below(4096)
+  Fs.files["stone"] = List.filled(size, marks.blank)
+  for _ in 0..1 + rng.below(6) {
+    attempt_first_seal(edit rng)
+    expect reopen().summary == Summary {}
+  }
+
+  // A mark that no first sitting carves still shows that it's some other file.
+  blank = copy Fs.files["stone"]
+  if not blank.is_empty() {
+    Fs.files["stone"][rng.below(blank.size.ceil_div(4096)) * 4096] = 'x'
+    expect reopen() fails Damaged { .. }
+    Fs.files["stone"] = blank
+  }
+
+  events = history(1, 3, castles: 3, name_size: 5)
+  expect not try_to_record(events[..1], faint_after: rng.below(100), layout: :large)
+  record(events, layout: :large)
+  expect_replay_of(events)
 }
