@@ -60,7 +60,8 @@ Faints count as history in rules 5 and 6.
 - `grant`, `forfeit` and `load` create the stone's file if it's missing, even if they then record
   nothing. They refuse a file that isn't a chronicle. One that holds only zeros is blank stone.
 - Fresh stone has tablets of 64 KB, so even one event takes 128 KB. Stone that was begun with tablets
-  of 4 KB keeps them, and loads more slowly.
+  of 4 KB keeps them, and loads more slowly. A blank file whose size isn't a multiple of 64 KB gets
+  those too, as one of 1,000,000 zeros does.
 - Stone that an earlier version began keeps its layout, so that version can still use it. Such
   stone never keeps every event distinct, and never gets a ledger if that version had none. Earlier
   versions report newer stone as damaged.

@@ -116,7 +116,7 @@ pub fn find(edit stone: Stone) -> Register {
     var register = tablet.read(edit stone, number)
     heading = register.heading else {
       if was_sealed(edit register, stone, count) { fail Damaged { tablet: number } }
-      has_other_marks = has_other_marks or not is_first_attempt(edit register, stone)
+      has_other_marks = has_other_marks or not is_first_attempt(register, stone)
       continue
     }
 
@@ -130,7 +130,7 @@ pub fn find(edit stone: Stone) -> Register {
     (seal, slot) = latest_seal(edit register, stone, marks_end) else {
       // No node is carved until its register has a seal.
       if named != number { fail Damaged { tablet: named } }
-      has_other_marks = has_other_marks or not is_first_attempt(edit register, stone)
+      has_other_marks = has_other_marks or not is_first_attempt(register, stone)
       continue
     }
 
@@ -199,15 +199,23 @@ fn was_sealed(edit found: Tablet, stone: Stone, tablet_count: Size) -> Bool {
 }
 
 // Whether the tablet has nothing but some of the marks that open a chronicle's first sitting.
-// Until a heading is finished the layout is only a guess, so they may be those of either, and an
-// earlier version may have carved them.
-fn is_first_attempt(edit found: Tablet, stone: Stone) -> Bool {
-  position = found.number * found.size
-  var start = [marks.blank; heading_end + seal_size]
-  stone.read(position, edit start)
-  found.is_blank_from(stone, start.size) and Layout.all.any(layout => {
+// Until a heading is finished the layout is only a guess, so they may be those of either, wherever
+// a small tablet would start. An earlier version may have carved them.
+fn is_first_attempt(found: Tablet, stone: Stone) -> Bool {
+  var piece = List.filled(Layout.small.tablet_size, marks.blank)
+  for offset in 0..found.size by piece.size {
+    position = found.number * found.size + offset
+    stone.read(position, edit piece)
+    if not marks.is_blank(piece) and not could_open_chronicle(piece, position) { return false }
+  }
+
+  true
+}
+
+fn could_open_chronicle(piece: [u8], position: Size) -> Bool {
+  Layout.all.any(layout => {
     space = Space { layout, tablet: position / layout.tablet_size }
-    first_summaries.any(summary => marks.is_part_of(start, first_marks(space, summary)))
+    first_summaries.any(summary => marks.is_part_of(piece, first_marks(space, summary)))
   })
 }
 
