@@ -1,16 +1,15 @@
 # Notes
 
 ## Open questions about the spec
-- Is a count that grows with the logarithm of the history still "a few tablets" (rule 5)? It's taken
-  to be. Existing stone doesn't say where a tenure ends, so if one outlasts its leaf, `who` halves the
-  castle's later leaves to find "until". A fixed count would need a new index, which that stone lacks.
+None.
 
 ## Rules that must always hold
 1. Nothing that's carved is ever carved over.
 2. An event that was acknowledged is never lost, wherever the mason faints afterward.
 3. An interrupted event is wholly present or wholly absent. One that's absent never comes back.
 4. Every answer, for any castle and date, is the one that a plain replay of the events gives.
-5. A lookup reads only a few tablets, however long the history is.
+5. A lookup reads only a few tablets, however long the history is. When `who` seeks "until", a count
+   that grows with the logarithm of the history is a few.
 6. The stone that's used grows in proportion to the history.
 7. A mended faint never makes later damage harder to notice, unless an earlier version began the
    stone. Until it's mended, only a node that's still in use can pass as holding its leavings.

@@ -64,7 +64,8 @@ That load takes about 30 ms, and turns 13 MB of text into 13 MB of stone. Three 
 
 Most of a lookup's time goes in starting the program. It reads 4 tablets there, unless the tenure
 outlasts its leaf. Then it usually reads 6, and up to about 16 for a tenure of centuries, which takes
-a little longer. On the first version's small tablets that's up to about 27.
+a little longer. On the first version's small tablets that's up to about 27, and it has reached 38
+after many faints.
 
 The exit code is 1 for a refused event, date, span, name or `--skip`, 2 for a wrong command line or a
 file that can't be used, 3 for a faint, and 4 for damaged stone.

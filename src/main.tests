@@ -644,3 +644,26 @@ test "a faint on a file of zeros leaves it blank stone" with scenarios {
     expect_output("grant stone 1066-01-01 Dover Odo", "recorded through event 1\n")
   })
 }
+
+test "two faints in a row are still just faints" with scenarios {
+  with_tool(() => {
+    write_file("events", tenures[..3].join(""))
+    expect_output(
+      "load stone events --batch 2",
+      "recorded through event 2\nrecorded through event 3\n",
+    )
+    lost =
+      "1082-06-01\tforfeit\tDover\n1084-02-29\tgrant\tDover\tHugh\n1086-09-09\tforfeit\tRichmond\n"
+    expect run_command("load stone --faint-after 100", lost)
+      == CommandResult { exit_code: 3, stderr: "chronicle: the mason fainted\n" }
+    expect_output(
+      "status stone",
+      "events: 3\nlast date: 1075-04-02\ntablets: 2\nthe last sitting was interrupted, and doesn't count\n",
+    )
+
+    grant = "grant stone 1080-01-01 Richmond Stephen"
+    expect_error("{grant} --faint-after 60", 3, "the mason fainted")
+    expect_output("who stone 1083 Dover", "Odo of Bayeux, since 1067-03-01\n")
+    expect_output(grant, "recorded through event 4\n")
+  })
+}
