@@ -91,6 +91,8 @@ pub fn Tablet.is_blank_from(edit self, stone: Stone, offset: Size) -> Bool {
 
 // Where the blank stone at the tablet's end begins, or `offset` if that's later.
 pub fn Tablet.blank_from(edit self, stone: Stone, offset: Size) -> Size {
+  claim @size == old @size and if succeeds { result <= max(offset, @size) }
+
   var end = offset
   for at in offset..@size by longest_inscription {
     part = @bytes_at(stone, at)
