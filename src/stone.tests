@@ -1,3 +1,4 @@
+import file_details
 import random
 import system { FakeDisk }
 import tasks
@@ -94,4 +95,11 @@ test "however commands arrive, a writer is alone, and no later question gets ahe
       visits[..at].any(other => other.visitor is not :reader and other.left >= one.arrived)
     if one.visitor is :reader and not finds_writer { expect one.entered == one.arrived }
   }
+}
+
+test "a question needs only permission to read" {
+  Fs.files["stone"] = []
+  file_details.chmod("stone", 0x124)  // That's r--r--r--.
+  expect open_to_carve("stone") fails io.Error { reason: :denied, .. }
+  expect open_to_read("stone").tablet_count() == 0
 }
