@@ -1,7 +1,9 @@
 # Notes
 
 ## Open questions about the spec
-None.
+- May `who` and `history --castle` miss lost seals whose sittings were all on tablets that they don't read?
+  They're taken to. To them that looks just like one interrupted batch, and telling the two apart takes
+  every node that's in use, which rules 5 and 11 forbid. `status` and the writers do notice.
 
 ## Rules that must always hold
 1. Nothing that's carved is ever carved over.

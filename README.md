@@ -41,8 +41,8 @@ count that `status` gives now, less the events that were there before the load b
 if the input has fewer.
 
 Questions run side by side. A writer waits for those that are under way, and later ones wait for it
-(src/turns.stet). A load keeps the stone locked until it ends, so don't ask questions from a script that reads its
-acknowledgments. The question waits for the load, and once the pipe is full both wait for good.
+(src/turns.stet). A load keeps the stone locked until it ends, so don't ask questions from a script that
+reads its acknowledgments. The question waits for the load, and once the pipe is full both wait for good.
 
     $ chronicle invent 300000 > events.tsv
     $ chronicle load big.stone events.tsv | tail -n 1
@@ -65,7 +65,8 @@ That load takes about 30 ms, and turns 13 MB of text into 13 MB of stone. Three 
 Most of a lookup's time goes in starting the program. It reads 4 tablets there, unless the tenure
 outlasts its leaf. Then it usually reads 6, and up to about 16 for a tenure of centuries, which takes
 a little longer. On the first version's small tablets that's up to about 27, and it has reached 38
-after many faints.
+after many faints. `status` and the writers read every node that's in use, to look for lost seals. That
+adds about 2 ms with 100,000 castles, and 35 ms with three million.
 
 The exit code is 1 for a refused event, date, span, name or `--skip`, 2 for a wrong command line or a
 file that can't be used, 3 for a faint, and 4 for damaged stone.
@@ -110,19 +111,20 @@ A command that needs marks that have turned back into blank stone exits with 4. 
 closed after a faint, that's so for every date, however many faints there were. These losses go
 unnoticed, and can give wrong answers:
 - **The latest seals, if what's left could be an interrupted sitting's work.** That costs one sitting,
-  which may be a whole batch, or one more for each faint that came in a row just before it. `status`,
-  the writers, `realm` and a `history` of every castle notice any more. `who` and `history --castle` read
-  too few tablets to be sure. They miss any number of lost sittings if those tablets show no more than
-  that one's work, as when each of the others was on another leaf. If a register has lost all of its
-  closing seals, they only notice two sittings' work on the same tablet.
-- **Marks lost from the last inscription of a node that's still in use while a sitting stands
-  interrupted,** even if they were lost earlier. They look like its leavings, and so does any damaged
-  inscription with no whole one after it. The next sitting mends them as such, for good.
+  which may be a whole batch. If the mason had fainted several times in a row just before it, each of
+  those faints can cover for one more lost sitting, on other nodes.
+- **More seals than that, to `who` and `history --castle`,** which judge by the few tablets that they
+  read. If those hold only what could be the interrupted sittings' work, they miss any others, as when
+  each was on another leaf. If no closing seal is left in the register, they only notice two sittings'
+  work on one tablet. Every other command exits with 4, unless its answer doesn't depend on the loss.
+- **Marks lost from a node that's still in use while a sitting stands interrupted,** even if they were
+  lost earlier. They look like its leavings, and the next sitting mends them as such, for good. Outside
+  the ledger they're noticed if a whole inscription that counts comes after them.
 - **A cut at a fresh register:** one within its first two seals, just before it, or among the
   unsealed tablets that a faint left before it. What's left is what a faint could have left.
 - **A node's last inscriptions, lost whole.** That goes unnoticed even without a faint, except by a
-  whole `history` that checks its count, and not even by that if their seals are lost too. If the node is the ledger's, a narrower history can show events
-  that a faint left.
+  whole `history` that checks its count, and even by that if their seals are lost too. If the node is the
+  ledger's, a narrower history can show events that a faint left.
 
 Stone that was begun before there were ledgers has one more: once a faint has been mended there, marks
 that any node loses can go unnoticed for dates before the latest mending.
@@ -181,9 +183,9 @@ longer lemmas are in src/proofs/.
 - Dates as they're carved are in the calendar's order, and each prints as the right date.
 
 **Questions**
-- Whatever a tablet holds, these steps can't crash: reading its node for `realm` or a writer, searching
-  its entries for `who`, and making its lines for `realm`. That the rest of a command can't crash, and
-  `history` in particular, is only tested.
+- Whatever a tablet holds, these steps can't crash: reading its node for `realm` or to add to it,
+  searching its entries for `who`, and making its lines for `realm`. That the rest of a command can't
+  crash, and `history` and the search for lost seals in particular, is only tested.
 - An entry is only accepted if it has a real date, and names in UTF-8.
 - The search of a leaf finds the castle's last entry up to the date, as a plain replay of that leaf
   does. The search of a branch does the same for the nearest castle at or before the one that's wanted.
@@ -264,5 +266,6 @@ longer lemmas are in src/proofs/.
 - That lost marks never change an answer, apart from the losses that are listed above. Marks are
   zeroed in generated histories with many faints (src/damage.tests): on nodes, also while a sitting stands
   interrupted, in the registers from any seal on, and in the ledger itself.
-- That no run of faints and power cuts is taken for lost seals (src/audit.tests).
+- That no run of faints and power cuts is taken for lost seals (src/audit.tests), and that a blank file
+  of any length stays blank stone, whichever versions faint in its first seal (src/register.tests).
 - That stone that an earlier version began is still read, and carved byte for byte as the last one did.
