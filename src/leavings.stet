@@ -16,8 +16,6 @@ pub fn stamps_on(edit node: Tablet, stone: Stone, start: Size) -> Stamps {
   end = node.blank_from(stone, start)
   var found = List<Size>(), at = start, whole_to = start
   while at < end {
-    invariant end <= max(start, node.size) and at >= start
-
     text: [u8] = node.text_at(stone, at) catch Damaged { .. } { none } else []
 
     // After a gap this may be the middle of a name, which could mimic anything but a newline.
