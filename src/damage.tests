@@ -209,7 +209,8 @@ test "while a sitting stands interrupted, marks that a retired node loses never 
   }
 
   closed = copy Fs.files["stone"]
-  expect not try_to_record(all_events[count..], faint_after: 53 + rng.below(3000))
+  too_long = all_events[count..] + List.filled(12, dover(999, "x".repeat(255)))
+  expect not try_to_record(too_long, faint_after: 53 + rng.below(3000))
   interrupted = copy Fs.files["stone"]
   answers = answers_to(events, 8)
   expect refusals(answers) == 0
