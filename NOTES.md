@@ -1,40 +1,34 @@
 # Notes
 
-## Open questions about the spec
-- May `who` and `history --castle` miss lost seals whose sittings were all on tablets that they don't read?
-  They're taken to. To them that looks just like one interrupted batch, and telling the two apart takes
-  every node that's in use, which rules 5 and 11 forbid. `status` and the writers do notice.
-
 ## Rules that must always hold
 1. Nothing that's carved is ever carved over.
 2. An event that was acknowledged is never lost, wherever the mason faints afterward.
 3. An interrupted event is wholly present or wholly absent. One that's absent never comes back.
-4. Every answer, for any castle and date, is the one that a plain replay of the events gives.
+4. Every answer, for any castle and date, is the one that a plain replay of the events gives. So `who`
+   gives the same line for every day from "since" to the day before "until", and on the "until" day it
+   gives "nobody", or a tenure that began that day. It leaves "until" out only if nobody held the
+   castle, or the tenure still stands after the last event.
 5. A lookup reads only a few tablets, however long the history is. When `who` seeks "until", a count
-   that grows with the logarithm of the history is a few.
+   that grows with the logarithm of the history is a few. The tablets that a narrower `history` reads
+   follow its span and its castle. Faints count as history, here and in the next rule.
 6. The stone that's used grows in proportion to the history.
-7. A mended faint never makes later damage harder to notice, unless an earlier version began the
-   stone. Until it's mended, only a node that's still in use can pass as holding its leavings.
-   README.md gives the limits. What a faint or a power cut leaves is never damage.
+7. What a faint or a power cut leaves is never damage. Apart from the limits that README.md lists, lost
+   marks never give a wrong answer or count with exit code 0, and a writer that's refused for them
+   carves nothing. Until a faint is mended, only a node that's still in use can pass as holding its
+   leavings. Once it's mended, it never makes damage harder to notice, unless an earlier version began
+   the stone.
 8. A load never records an event from a line whose end it hasn't seen, or that it read after its input
    file changed. README.md gives the limit.
 9. Unless an earlier version began the stone, its history has every acknowledged event exactly once,
-   and none that doesn't count, whatever splits and faints there were.
+   and none that doesn't count, whatever splits and faints there were. On any stone, a narrower history
+   has just the matching lines of the whole one, in the same order.
 10. Loading any stone's whole history onto fresh stone gives the same `who` and `realm` answers for
     every date, and the same history.
-11. A narrower history has just the matching lines of the whole one, in the same order. The tablets
-    that it reads follow its span and its castle.
-12. A history that's refused or meets damage prints no events. It's that of one moment, it carves
-    nothing, and a slow reader of it doesn't keep a writer waiting.
-13. `who` gives the same line for every day from "since" to the day before "until". On the "until" day
-    it gives "nobody", or a tenure that began that day.
-14. "until" is left out only if nobody held the castle, or the tenure still stands after the last event.
-15. Apart from the limits that README.md lists, lost marks never give a wrong answer or count with exit
-    code 0. A writer that's refused for them carves nothing.
-16. A writer waits only for the commands that were under way when it arrived, and for other writers.
-    Questions run side by side, and need only permission to read. No two versions carve at once.
-
-Faints count as history in rules 5 and 6.
+11. A history that's refused or meets damage prints no events. It's that of one moment, and it carves
+    nothing.
+12. A writer waits only for the commands that were under way when it arrived, and for other writers. A
+    slow reader of a history doesn't keep it waiting. Questions run side by side, and need only
+    permission to read. No two versions carve at once.
 
 ## Other rules
 - A year by itself means its last day, and a day means its end, after all of that day's events. In
