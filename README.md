@@ -71,6 +71,9 @@ adds about 2 ms with 100,000 castles, and 35 ms with three million.
 The exit code is 1 for a refused event, date, span, name or `--skip`, 2 for a wrong command line or a
 file that can't be used, 3 for a faint, and 4 for damaged stone.
 
+A stone that's created through a symbolic link into another folder doesn't have that folder synced. On
+some file systems, a power cut could then lose the whole file.
+
 ## Getting the events back
 `history` prints each event once, as the line that `load` takes. Lines go by date, then by the
 castle's bytes, then in the order recorded. An event has to satisfy all of the options that are given:
