@@ -667,3 +667,36 @@ test "two faints in a row are still just faints" with scenarios {
     expect_output(grant, "recorded through event 4\n")
   })
 }
+
+test "a chronicle may run from the first date to the last, and go on after refusals"
+    with scenarios {
+  with_tool(() => {
+    expect_output("grant stone 0000-01-01 Dover Odo", "recorded through event 1\n")
+    expect_error("grant stone 1066-01-01 'York ' Alan", 1, event.Mistake.bad_name.message)
+    expect_error(
+      "forfeit stone 9999-12-31 dover",
+      1,
+      "nobody holds that castle, so it can't be forfeited",
+    )
+    expect_output("forfeit stone 9999-12-31 Dover", "recorded through event 2\n")
+
+    input = "9999-12-31\tgrant\tDover\tHugh\n\n9999-12-30\tgrant\tYork\tAlan\n9999-12-31\tgrant\tYork\tAlan\n"
+    expect run_command("load stone", input) == CommandResult {
+      exit_code: 1,
+      stdout: "recorded through event 3\n",
+      stderr: "chronicle: line 3: events go in date order, and the last one was on 9999-12-31\n",
+    }
+
+    expect run_command("who stone 0 Dover --count-reads") == CommandResult {
+      stdout: "Odo, since 0000-01-01, until 9999-12-31\n",
+      stderr: "read 3 tablets\n",
+    }
+  })
+}
+
+test "a question about a missing stone doesn't create it" with scenarios {
+  with_tool(() => {
+    expect_error("realm missing.stone 1066", 2, "\"missing.stone\": no such file or folder")
+    expect read_file("missing.stone") is none
+  })
+}
