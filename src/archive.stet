@@ -139,10 +139,11 @@ fn outlook_of(next: Day?, retired_on: Day?) -> Outlook {
 fn Archive.check_leavings(edit self, spoiled: Outline, castle: [u8], date: Date) {
   if @awaits_mending(spoiled, castle, date >= @register.summary.last_date) { return }
 
-  is_mended = match @register.summary.mending {
-    :in_ledger(_) => @ledger.find(edit @stone, @register, spoiled.space.tablet) is some(listed)
+  is_mended = if @register.summary.version is :before_ledger(mended_on) {
+    date < mended_on
+  } else {
+    @ledger.find(edit @stone, @register, spoiled.space.tablet) is some(listed)
       and listed.explains(spoiled.space, date)
-    :latest_on(mended_on) => date < mended_on
   }
 
   if not is_mended { fail Damaged { tablet: spoiled.space.tablet } }

@@ -4,11 +4,12 @@ import random
 import system { FakeDisk }
 import ./entry { Entry }
 import ./node
-import ./register { LedgerRoot, Summary }
+import ./register { Summary }
 import ./replay { Asked, ask_history, ask_who, day, history, record, reopen }
 import ./stone { Damaged }
 import ./survey
 import ./tablet { Level }
+import ./version { LedgerRoot }
 
 with Fs, Disk, FileInfo, FileControl = FakeDisk.new()
 
@@ -35,8 +36,7 @@ fn forge(
     events,
     root: nodes.size,
     last_date: day(0),
-    mending: :in_ledger(ledger),
-    keeps_every_event,
+    version: if keeps_every_event { :with_every_event(ledger) } else { :with_ledger(ledger) },
   }
 
   forger.close_sitting(edit stone, summary)

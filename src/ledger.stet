@@ -39,7 +39,7 @@ pub fn Reader.find(
   register: Register,
   number: TabletNumber,
 ) -> Listed? {
-  :in_ledger(some(root)) = register.summary.mending else return none
+  root = try register.summary.version.ledger()
   castle = castle_for(number)
   var link = Link { tablet: root }
   loop {

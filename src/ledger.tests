@@ -34,7 +34,7 @@ fn faint_daily(days: Size) -> List<Event> {
 }
 
 fn ledger_root() -> Size {
-  :in_ledger(some(root)) = reopen().register.summary.mending else panic("a node was spoiled")
+  :with_every_event(some(root)) = reopen().register.summary.version else panic("a node was spoiled")
   root
 }
 

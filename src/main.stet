@@ -149,7 +149,7 @@ fn print_history(path: Path, options: History) {
     path,
     Reader { count_reads: options.count_reads },
     (edit opened) => {
-      (survey.history(edit opened, filter), opened.register.summary.keeps_every_event)
+      (survey.history(edit opened, filter), opened.register.summary.version.keeps_every_event())
     },
   )
 

@@ -7,10 +7,11 @@ import ./event { Event }
 import ./inscription
 import ./marks
 import ./node { Link, leaf_level }
-import ./register { LedgerRoot, Register, Summary, count_width }
+import ./register { Register, Summary, count_width }
 import ./scribe { Refusal }
 import ./stone { Damaged, Stone, TabletNumber }
 import ./tablet { Level, Space }
+import ./version { LedgerRoot }
 
 // Returns none unless `text` is a whole number of entries.
 pub fn decode_all(text: [u8], is_leaf: Bool) -> List<Entry>? {
@@ -166,9 +167,12 @@ fn Scribe.mend(edit self) {
   today = @summary.last_date
   var spoiled = List<Space>(), unlisted = List<Space>()
   @summary.root = @mend_tree(root, today, edit spoiled)
-  :in_ledger(had) = @register.summary.mending else {
-    @summary.mending = :latest_on(today)
-    return
+  had = match @register.summary.version {
+    :with_ledger(top) | :with_every_event(top) => top
+    :before_ledger(_) => {
+      @summary.version = :before_ledger(today)
+      return
+    }
   }
 
   var ledger: TabletNumber? = none
@@ -179,7 +183,12 @@ fn Scribe.mend(edit self) {
     ledger = @record(top, listed)
   }
 
-  if ledger is some(top) { @summary.mending = :in_ledger(LedgerRoot(top)) }
+  listed_in = LedgerRoot(ledger else return)
+  @summary.version = if @summary.version is :with_ledger(_) {
+    :with_ledger(listed_in)
+  } else {
+    :with_every_event(listed_in)
+  }
 }
 
 fn Scribe.mend_tree(
@@ -233,7 +242,7 @@ fn Scribe.insert(
   nearest = here.current.at_or_before(fresh.castle)
   if here.level == leaf_level {
     if fresh.target is :nobody and nearest?.castle != fresh.castle { fail Refusal.not_held }
-    is_recorded = here.has_room_for([fresh]) or not @summary.keeps_every_event
+    is_recorded = here.has_room_for([fresh]) or @summary.version is not :with_every_event(_)
     if not is_recorded { return @retire(link.tablet, low, today) }
     return @add(link.tablet, low, [fresh], today)
   }
@@ -277,7 +286,7 @@ fn Scribe.retire(edit self, number: TabletNumber, low: Str, today: Date) -> List
     // The first copy has to cover the node's whole range, down to castles that it hasn't met yet.
     castle: Text = if pointers.is_empty() { low } else { share[0].castle }
     child = @cut_node(level, share)
-    if level == leaf_level and @summary.keeps_every_event {
+    if level == leaf_level and @summary.version is :with_every_event(_) {
       edit fresh = @loaded(child)
       fresh.copies = fresh.draft.take()
     }

@@ -13,6 +13,7 @@ import ./leavings { Tally }
 import ./marks
 import ./stone { Damaged, Layout, Stone, TabletNumber }
 import ./tablet { Heading, Space, Tablet, heading_end, number_width }
+import ./version { Version }
 
 pub const count_width = 6
 
@@ -21,45 +22,29 @@ pub data Summary {
   tablets: TabletNumber = 0,
   root: TabletNumber? = none,
   last_date: Date = marks.first_date,  // the date of the last event
-  mending: Mending = :in_ledger(none),
-  // Each event has an entry of its own, and copies are marked. Earlier versions did neither.
-  keeps_every_event: Bool = true,
-} where not keeps_every_event or mending is :in_ledger(_)
-
-// What's kept of the faints that were mended. A chronicle stays with the case that it was begun in.
-pub type Mending =
-  | in_ledger(LedgerRoot?)  // each node that they spoiled (see ledger.stet)
-  | latest_on(Date)         // an earlier version only kept what `last_date` was at the latest
-
-// It takes the place of that date in a seal, and so has four digits.
-pub type LedgerRoot = Int where 0 < it < 1 << 28
+  version: Version = version.newest,
+}
 
 data Seal { summary: Summary, is_opening: Bool }
 
-const seal_text_size = 1 + count_width + 2 * number_width + 2 * marks.date_width
+const seal_text_size = 1 + count_width + 2 * number_width + marks.date_width + version.mending_width
 const seal_size = seal_text_size + inscription.overhead
 const count_at = 1 + 2 * number_width
+const mending_at = seal_text_size - version.mending_width
 
 fn Seal.encode(self) -> List<u8> {
   // It reads back as it was carved.
   claim result.size == seal_text_size
   claim @summary.root == 0 or parse_seal(result) == self
 
-  (brackets, mended) = match @summary.mending {
-    :in_ledger(root) => (
-      if @summary.keeps_every_event { "<>" } else { "[]" },
-      marks.number(root else 0, marks.date_width),
-    )
-    :latest_on(date) => ("()", marks.date(date))
-  }
-
+  (opening, closing) = version.brackets(@summary.version)
   text = concat([
-    if @is_opening { brackets[..1] } else { brackets[1..] },
+    [if @is_opening { opening } else { closing }],
     marks.number(@summary.tablets, number_width),
     marks.number(@summary.root else 0, number_width),  // Tablet 0 is always a register.
     marks.number(@summary.events, count_width),
     marks.date(@summary.last_date),
-    mended,
+    @summary.version.encode_mending(),
   ])
 
   // Each field is in its place, and is read from there.
@@ -67,7 +52,7 @@ fn Seal.encode(self) -> List<u8> {
   prove marks.is_number(text[6..11], @summary.root else 0)
   prove marks.is_number(text[11..17], @summary.events)
   prove marks.read_date(text, 17) == @summary.last_date
-  prove parse_mending(text) == @summary.mending
+  prove version.of_bracket(text[0])?.parse_mending(text, mending_at) == @summary.version
   prove tablet.read_tablet_number(text, 1) == @summary.tablets
   prove tablet.read_tablet_number(text, 6) == (@summary.root else 0)
   prove marks.read_number(text, 11, count_width) == @summary.events
@@ -75,25 +60,19 @@ fn Seal.encode(self) -> List<u8> {
 }
 
 fn parse_seal(text: [u8]) -> Seal? {
-  if text.size != seal_text_size or text[0] is not '<' | '>' | '[' | ']' | '(' | ')' { return none }
+  if text.size != seal_text_size { return none }
+  begun_in = try version.of_bracket(text[0])
   root = try tablet.read_tablet_number(text, 1 + number_width)
   Seal {
-    is_opening: text[0] is '<' | '[' | '(',
+    is_opening: text[0] == version.brackets(begun_in).0,
     summary: Summary {
       tablets: try tablet.read_tablet_number(text, 1),
       root: if root == 0 { none } else { root },
       events: try marks.read_number(text, count_at, count_width),
       last_date: try marks.read_date(text, count_at + count_width),
-      mending: try parse_mending(text),
-      keeps_every_event: text[0] is '<' | '>',
+      version: try begun_in.parse_mending(text, mending_at),
     },
   }
-}
-
-fn parse_mending(seal: [u8]) -> Mending? {
-  at = seal_text_size - marks.date_width
-  if seal[0] is '(' | ')' { return :latest_on(try marks.read_date(seal, at)) }
-  :in_ledger(LedgerRoot.of(try marks.read_number(seal, at, marks.date_width)))
 }
 
 pub type Register {
@@ -215,20 +194,13 @@ fn is_first_attempt(found: Tablet, stone: Stone) -> Bool {
 fn could_open_chronicle(piece: [u8], position: Size) -> Bool {
   Layout.all.any(layout => {
     space = Space { layout, tablet: position / layout.tablet_size }
-    first_summaries.any(summary => marks.is_part_of(piece, first_marks(space, summary)))
+    version.unmended.any(begun_in => marks.is_part_of(piece, first_marks(space, begun_in)))
   })
 }
 
-// What the first seal says in this version, and in each earlier one.
-const first_summaries = [
-  Summary {},
-  Summary { keeps_every_event: false },
-  Summary { keeps_every_event: false, mending: :latest_on(marks.first_date) },
-]
-
-fn first_marks(space: Space, summary: Summary) -> List<u8> {
+fn first_marks(space: Space, begun_in: Version) -> List<u8> {
   var due = List<u8>()
-  seal = Seal { summary, is_opening: true }
+  seal = Seal { summary: Summary { version: begun_in }, is_opening: true }
   space.compose(edit due, register_heading(space.tablet), seal.encode())
   due
 }
@@ -266,7 +238,10 @@ fn start_tally(edit register: Tablet, stone: Stone, latest: Seal, slot: Size) ->
     stone.read(position + inscription.head_size, edit next)
   }
 
-  if next[0] is '>' | ']' | ')' { tally.last_stamp = next[count_at..count_at + count_width] }
+  if version.of_bracket(next[0]) is some(begun_in) and next[0] == version.brackets(begun_in).1 {
+    tally.last_stamp = next[count_at..count_at + count_width]
+  }
+
   tally
 }
 
@@ -317,9 +292,9 @@ fn register_heading(number: TabletNumber) -> Heading { Heading { level: 0, regis
 // Mending retires every spoiled node, so afterward only a search for an earlier date can reach one.
 // If there's a ledger, that search still has to find the node in it.
 pub fn Register.may_meet_spoiled_nodes(self, date: Date) -> Bool {
-  @is_interrupted or match @summary.mending {
-    :in_ledger(root) => root is not none and date < @summary.last_date
-    :latest_on(mended_on) => date < mended_on
+  @is_interrupted or match @summary.version {
+    :before_ledger(mended_on) => date < mended_on
+    :with_ledger(root) | :with_every_event(root) => root is not none and date < @summary.last_date
   }
 }
 

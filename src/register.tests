@@ -35,8 +35,7 @@ test "a seal reads back" (
   events: u32,
   root: TabletNumber,
   last_date: Date,
-  mending: Mending,
-  keeps_every_event: Bool,
+  begun_in: Version,
   is_opening: Bool,
 ) {
   summary = Summary {
@@ -44,8 +43,7 @@ test "a seal reads back" (
     tablets: root / 2,
     root: if root == 0 { none } else { root },
     last_date,
-    mending,
-    keeps_every_event: keeps_every_event and mending is :in_ledger(_),
+    version: begun_in,
   }
 
   seal = Seal { summary, is_opening }
@@ -134,7 +132,7 @@ test "a file with no seal is stone just if each mark is one that the first sitti
 
   Fs.files["stone"] = left
   hold_sittings(1)
-  expect reopen().summary.events == 1 and reopen().summary.mending is :in_ledger(_)
+  expect reopen().summary.events == 1 and reopen().summary.version is :with_every_event(_)
 
   stray = Int(place) % left.size
   left[stray] = mark
@@ -170,7 +168,8 @@ test "the first version may have fainted in its first heading any number of time
   for _ in 0..each(15, 16, 17, 32) {
     var stone = open_to_carve("stone", faint_after: 5, if_fresh: :small)
     space = Space { layout: :small, tablet: stone.tablet_count() }
-    expect stone.carve(space.tablet * 4096, first_marks(space, first_summaries[2])) fails Fainted {}
+    due = first_marks(space, :before_ledger(marks.first_date))
+    expect stone.carve(space.tablet * 4096, due) fails Fainted {}
   }
 
   hold_sittings(1)
@@ -183,7 +182,7 @@ fn attempt_first_seal(edit rng: random.Rng) {
   var stone = open_to_carve("stone")
   stone.layout = tablet.layout_of(stone) else Layout.all[rng.below(2)]
   space = Space { layout: stone.layout, tablet: stone.tablet_count() }
-  var left = first_marks(space, first_summaries[rng.below(3)])
+  var left = first_marks(space, version.unmended[rng.below(3)])
   left.truncate(rng.below([heading_end, heading_end, left.size][rng.below(3)]))
   if rng.below(4) == 0 and not left.is_empty() { left[rng.below(left.size)] = marks.blank }
 

@@ -186,6 +186,7 @@ pub fn expect_replay_of(events: [Event], stride: Size = 1) {
     }
   }
 
-  kept = if reader.register.summary.keeps_every_event { copy events } else { days_outcomes(events) }
+  has_every_event = reader.register.summary.version is :with_every_event(_)
+  kept = if has_every_event { copy events } else { days_outcomes(events) }
   expect ask_history() == plain_history(kept)
 }

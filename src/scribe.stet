@@ -18,10 +18,11 @@ import ./ledger
 import ./marks
 import ./node { Link, Outline, Walk, leaf_level }
 import ./quick
-import ./register { LedgerRoot, Register, Summary }
+import ./register { Register, Summary }
 import ./sheet { Malformed, Sheet }
 import ./stone { Damaged, Stone, TabletNumber }
 import ./tablet { Level, Space }
+import ./version { LedgerRoot }
 
 pub type Refusal = out_of_order(last_date: Date) | not_held
 
@@ -82,7 +83,7 @@ fn Scribe.record(
   today: Date,
 ) -> TabletNumber {
   // The copies have room to spare, so the entry goes after them.
-  if @summary.keeps_every_event and not @leaves.has_room_for(leaf, castle, holder) {
+  if @summary.version.keeps_every_event() and not @leaves.has_room_for(leaf, castle, holder) {
     top = @split(root, castle, today)
     fits = @leaves.record(@leaf_for(top, castle), castle, holder, days.of(today))
     if not fits { fail Damaged { tablet: root } }  // A forged branch has led to another leaf.
@@ -209,9 +210,10 @@ fn Scribe.mend(edit self) {
   today = @summary.last_date
   var mender = Mender { today }
   @summary.root = @mend_tree(root, edit mender)
-  @summary.mending = match @register.summary.mending {
-    :in_ledger(ledger_root) => :in_ledger(@add_to_ledger(ledger_root, mender))
-    :latest_on(_) => :latest_on(today)
+  @summary.version = match @register.summary.version {
+    :before_ledger(_) => :before_ledger(today)
+    :with_ledger(ledger_root) => :with_ledger(@add_to_ledger(ledger_root, mender))
+    :with_every_event(ledger_root) => :with_every_event(@add_to_ledger(ledger_root, mender))
   }
 }
 
@@ -326,7 +328,7 @@ fn Scribe.retire_leaf_for(
 
 fn Scribe.retire_leaf(edit self, leaf: LeafId, low: Str, today: Date) -> List<Entry> {
   successors = @leaves.retire(leaf, edit @register)
-  if @summary.keeps_every_event {
+  if @summary.version.keeps_every_event() {
     for fresh in successors {
       id = @leaves.on_tablet(fresh.tablet) else panic("a fresh leaf is open")
       @leaves.open[id].draft.mark_as_copies()

@@ -42,7 +42,9 @@ type Survey {
 }
 
 pub fn history(edit opened: Archive, filter: Filter) -> Annals {
-  claim if succeeds and filter == Filter {} and old opened.register.summary.keeps_every_event {
+  claim if succeeds
+      and filter == Filter {}
+      and old opened.register.summary.version is :with_every_event(_) {
     result.count() == old opened.register.summary.events
   }
 
@@ -63,7 +65,7 @@ pub fn history(edit opened: Archive, filter: Filter) -> Annals {
     for number in tier.nodes.keys().sorted() {
       link = Link { tablet: number, parent_level: tier.parent_level }
       wanted = tier.nodes[number]
-      if summary.keeps_every_event {
+      if summary.version.keeps_every_event() {
         survey.read_events(edit opened, link, wanted.low, wanted.service)
       } else {
         survey.read_outcomes(edit opened, link, wanted.low, wanted.service)
@@ -75,7 +77,7 @@ pub fn history(edit opened: Archive, filter: Filter) -> Annals {
 
   // Nothing else shows that a node has lost its last inscriptions whole.
   found = survey.found.count()
-  if summary.keeps_every_event and filter == Filter {} and found != summary.events {
+  if summary.version.keeps_every_event() and filter == Filter {} and found != summary.events {
     fail Miscount { found, sealed: summary.events }
   }
 
