@@ -4,8 +4,9 @@ import random
 import system { FakeDisk }
 import ./entry { Entry }
 import ./node
-import ./register { Summary }
+import ./register
 import ./replay { Asked, ask_history, ask_who, day, history, record, reopen }
+import ./seal { Summary }
 import ./stone { Damaged }
 import ./survey
 import ./tablet { Level }

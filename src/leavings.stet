@@ -4,7 +4,7 @@
 // node until its opening seal is finished, and never carves on a node that another has spoiled.
 import ./inscription
 import ./marks
-import ./register { count_width }
+import ./seal { count_width }
 import ./stone { Damaged, Stone, TabletNumber }
 import ./tablet { Tablet }
 

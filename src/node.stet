@@ -12,7 +12,8 @@ import ./entry { Entry }
 import ./inscription
 import ./leavings
 import ./marks
-import ./register { Register, count_width }
+import ./register { Register }
+import ./seal { count_width }
 import ./sheet { Malformed, Row, Sheet }
 import ./stone { Damaged, Stone, TabletNumber }
 import ./tablet { Level, Space }

@@ -17,7 +17,7 @@ test "a forged root that points to itself is damaged" {
     Entry { date: day(0), castle: "", target: :child(space.tablet) }.encode_onto(edit entries)
     forger.open_sitting(edit stone)
     space.inscribe(edit stone, forger.heading(2), text(1, entries))
-    forger.close_sitting(edit stone, register.Summary { events: 1, root: space.tablet })
+    forger.close_sitting(edit stone, seal.Summary { events: 1, root: space.tablet })
   }
 
   expect record(history(1, 1, castles: 1, name_size: 5)) fails Damaged { tablet: 1 }

@@ -7,8 +7,9 @@ import ./event { Event }
 import ./inscription
 import ./marks
 import ./node { Link, leaf_level }
-import ./register { Register, Summary, count_width }
+import ./register { Register }
 import ./scribe { Refusal }
+import ./seal { Summary, count_width }
 import ./stone { Damaged, Stone, TabletNumber }
 import ./tablet { Level, Space }
 import ./version { LedgerRoot }

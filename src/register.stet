@@ -8,72 +8,13 @@
 // cut at the end of the file, so the last tablet never names an old one.
 import io
 import time { Date }
-import ./inscription
+import ./blank
 import ./leavings { Tally }
-import ./marks
-import ./stone { Damaged, Layout, Stone, TabletNumber }
-import ./tablet { Heading, Space, Tablet, heading_end, number_width }
-import ./version { Version }
-
-pub const count_width = 6
-
-pub data Summary {
-  events: Size = 0,
-  tablets: TabletNumber = 0,
-  root: TabletNumber? = none,
-  last_date: Date = marks.first_date,  // the date of the last event
-  version: Version = version.newest,
+import ./seal {
+  Seal, Summary, parse_seal, register_heading, seal_size, slot_start, slots_used, unfinished_count,
 }
-
-data Seal { summary: Summary, is_opening: Bool }
-
-const seal_text_size = 1 + count_width + 2 * number_width + marks.date_width + version.mending_width
-const seal_size = seal_text_size + inscription.overhead
-const count_at = 1 + 2 * number_width
-const mending_at = seal_text_size - version.mending_width
-
-fn Seal.encode(self) -> List<u8> {
-  // It reads back as it was carved.
-  claim result.size == seal_text_size
-  claim @summary.root == 0 or parse_seal(result) == self
-
-  (opening, closing) = version.brackets(@summary.version)
-  text = concat([
-    [if @is_opening { opening } else { closing }],
-    marks.number(@summary.tablets, number_width),
-    marks.number(@summary.root else 0, number_width),  // Tablet 0 is always a register.
-    marks.number(@summary.events, count_width),
-    marks.date(@summary.last_date),
-    @summary.version.encode_mending(),
-  ])
-
-  // Each field is in its place, and is read from there.
-  prove marks.is_number(text[1..6], @summary.tablets)
-  prove marks.is_number(text[6..11], @summary.root else 0)
-  prove marks.is_number(text[11..17], @summary.events)
-  prove marks.read_date(text, 17) == @summary.last_date
-  prove version.of_bracket(text[0])?.parse_mending(text, mending_at) == @summary.version
-  prove tablet.read_tablet_number(text, 1) == @summary.tablets
-  prove tablet.read_tablet_number(text, 6) == (@summary.root else 0)
-  prove marks.read_number(text, 11, count_width) == @summary.events
-  text
-}
-
-fn parse_seal(text: [u8]) -> Seal? {
-  if text.size != seal_text_size { return none }
-  begun_in = try version.of_bracket(text[0])
-  root = try tablet.read_tablet_number(text, 1 + number_width)
-  Seal {
-    is_opening: text[0] == version.brackets(begun_in).0,
-    summary: Summary {
-      tablets: try tablet.read_tablet_number(text, 1),
-      root: if root == 0 { none } else { root },
-      events: try marks.read_number(text, count_at, count_width),
-      last_date: try marks.read_date(text, count_at + count_width),
-      version: try begun_in.parse_mending(text, mending_at),
-    },
-  }
-}
+import ./stone { Damaged, Stone, TabletNumber }
+import ./tablet { Heading, Space, Tablet, heading_end }
 
 pub type Register {
   pub readonly summary: Summary,
@@ -95,7 +36,7 @@ pub fn find(edit stone: Stone) -> Register {
     var register = tablet.read(edit stone, number)
     heading = register.heading else {
       if was_sealed(edit register, stone, count) { fail Damaged { tablet: number } }
-      has_other_marks = has_other_marks or not is_first_attempt(register, stone)
+      has_other_marks = has_other_marks or not blank.is_first_attempt(register, stone)
       continue
     }
 
@@ -109,7 +50,7 @@ pub fn find(edit stone: Stone) -> Register {
     (seal, slot) = latest_seal(edit register, stone, marks_end) else {
       // No node is carved until its register has a seal.
       if named != number { fail Damaged { tablet: named } }
-      has_other_marks = has_other_marks or not is_first_attempt(register, stone)
+      has_other_marks = has_other_marks or not blank.is_first_attempt(register, stone)
       continue
     }
 
@@ -177,34 +118,6 @@ fn was_sealed(edit found: Tablet, stone: Stone, tablet_count: Size) -> Bool {
   false
 }
 
-// Whether the tablet has nothing but some of the marks that open a chronicle's first sitting.
-// Until a heading is finished the layout is only a guess, so they may be those of either, wherever
-// a small tablet would start. An earlier version may have carved them.
-fn is_first_attempt(found: Tablet, stone: Stone) -> Bool {
-  var piece = List.filled(Layout.small.tablet_size, marks.blank)
-  for offset in 0..found.size by piece.size {
-    position = found.number * found.size + offset
-    stone.read(position, edit piece)
-    if not marks.is_blank(piece) and not could_open_chronicle(piece, position) { return false }
-  }
-
-  true
-}
-
-fn could_open_chronicle(piece: [u8], position: Size) -> Bool {
-  Layout.all.any(layout => {
-    space = Space { layout, tablet: position / layout.tablet_size }
-    version.unmended.any(begun_in => marks.is_part_of(piece, first_marks(space, begun_in)))
-  })
-}
-
-fn first_marks(space: Space, begun_in: Version) -> List<u8> {
-  var due = List<u8>()
-  seal = Seal { summary: Summary { version: begun_in }, is_opening: true }
-  space.compose(edit due, register_heading(space.tablet), seal.encode())
-  due
-}
-
 // Returns the last finished seal, and its slot. It looks backward, since there may be gaps before
 // that seal, where the mason fainted or a power cut took an earlier one whose sync had failed.
 fn latest_seal(edit register: Tablet, stone: Stone, marks_end: Size) -> (Seal, Size)? {
@@ -219,12 +132,6 @@ fn latest_seal(edit register: Tablet, stone: Stone, marks_end: Size) -> (Seal, S
   none
 }
 
-fn slot_start(slot: Size) -> Size { heading_end + slot * seal_size }
-
-fn slots_used(layout: Layout, marks_end: Size) -> Size {
-  min((marks_end - heading_end).ceil_div(seal_size), tablet.capacity(layout) / seal_size)
-}
-
 fn start_tally(edit register: Tablet, stone: Stone, latest: Seal, slot: Size) -> Tally {
   var tally = Tally { register: register.number, events: latest.summary.events }
   if not latest.is_opening { return tally }
@@ -232,16 +139,7 @@ fn start_tally(edit register: Tablet, stone: Stone, latest: Seal, slot: Size) ->
   (sittings, are_all) = openings(edit register, stone, slot + 1, tally.events)
   tally.sittings = if are_all { sittings } else { none }
 
-  var next = [marks.blank; seal_text_size]
-  if slot_start(slot + 2) <= register.size {
-    position = register.number * register.size + slot_start(slot + 1)
-    stone.read(position + inscription.head_size, edit next)
-  }
-
-  if version.of_bracket(next[0]) is some(begun_in) and next[0] == version.brackets(begun_in).1 {
-    tally.last_stamp = next[count_at..count_at + count_width]
-  }
-
+  tally.last_stamp = unfinished_count(register, stone, slot + 1)
   tally
 }
 
@@ -286,8 +184,6 @@ pub fn Register.tally_unsealed(edit self, edit stone: Stone) {
 
   @leavings.allow(sittings)
 }
-
-fn register_heading(number: TabletNumber) -> Heading { Heading { level: 0, register: number } }
 
 // Mending retires every spoiled node, so afterward only a search for an earlier date can reach one.
 // If there's a ledger, that search still has to find the node in it.

@@ -1,9 +1,11 @@
 import random
 import system { FakeDisk }
+import ./marks
 import ./replay {
   EarlierVersion, begin_as_earlier_version, expect_replay_of, history, record, try_to_record,
 }
 import ./stone { Fainted, Layout, open_to_carve, open_to_read }
+import ./version
 
 with Fs, Disk, FileInfo, FileControl = FakeDisk.new()
 
@@ -29,25 +31,6 @@ fn hold_sittings(count: Size, faint_after: Size? = none, layout: Layout = :large
 fn reopen() -> Register {
   var stone = open_to_read("stone")
   find(edit stone)
-}
-
-test "a seal reads back" (
-  events: u32,
-  root: TabletNumber,
-  last_date: Date,
-  begun_in: Version,
-  is_opening: Bool,
-) {
-  summary = Summary {
-    events,
-    tablets: root / 2,
-    root: if root == 0 { none } else { root },
-    last_date,
-    version: begun_in,
-  }
-
-  seal = Seal { summary, is_opening }
-  expect parse_seal(seal.encode()) == seal
 }
 
 test "the latest seal is found by reading two tablets, however many registers there are" {
@@ -168,7 +151,7 @@ test "the first version may have fainted in its first heading any number of time
   for _ in 0..each(15, 16, 17, 32) {
     var stone = open_to_carve("stone", faint_after: 5, if_fresh: :small)
     space = Space { layout: :small, tablet: stone.tablet_count() }
-    due = first_marks(space, :before_ledger(marks.first_date))
+    due = blank.first_marks(space, :before_ledger(marks.first_date))
     expect stone.carve(space.tablet * 4096, due) fails Fainted {}
   }
 
@@ -182,7 +165,7 @@ fn attempt_first_seal(edit rng: random.Rng) {
   var stone = open_to_carve("stone")
   stone.layout = tablet.layout_of(stone) else Layout.all[rng.below(2)]
   space = Space { layout: stone.layout, tablet: stone.tablet_count() }
-  var left = first_marks(space, version.unmended[rng.below(3)])
+  var left = blank.first_marks(space, version.unmended[rng.below(3)])
   left.truncate(rng.below([heading_end, heading_end, left.size][rng.below(3)]))
   if rng.below(4) == 0 and not left.is_empty() { left[rng.below(left.size)] = marks.blank }
 
@@ -206,11 +189,11 @@ test "however long a blank file was, and whoever has fainted on it, it's still b
   }
 
   // A mark that no first sitting carves still shows that it's some other file.
-  blank = copy Fs.files["stone"]
-  if not blank.is_empty() {
-    Fs.files["stone"][rng.below(blank.size.ceil_div(4096)) * 4096] = 'x'
+  attempted = copy Fs.files["stone"]
+  if not attempted.is_empty() {
+    Fs.files["stone"][rng.below(attempted.size.ceil_div(4096)) * 4096] = 'x'
     expect reopen() fails Damaged { .. }
-    Fs.files["stone"] = blank
+    Fs.files["stone"] = attempted
   }
 
   events = history(1, 3, castles: 3, name_size: 5)

@@ -18,7 +18,8 @@ import ./ledger
 import ./marks
 import ./node { Link, Outline, Walk, leaf_level }
 import ./quick
-import ./register { Register, Summary }
+import ./register { Register }
+import ./seal { Summary }
 import ./sheet { Malformed, Sheet }
 import ./stone { Damaged, Stone, TabletNumber }
 import ./tablet { Level, Space }
