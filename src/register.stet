@@ -3,17 +3,14 @@
 // The mason works in sittings, each of which records one or more events. A sitting starts with an
 // opening seal in the register and ends with a closing one, and counts only once that's finished.
 // Every seal repeats the whole summary, so the latest is the only one that's needed.
-//
-// To find it, read the last tablet in the file, whose heading names the register. A new register is
-// cut at the end of the file, so the last tablet never names an old one.
 import io
 import time { Date }
-import ./blank
+import ./latest { Latest }
 import ./leavings { Tally }
 import ./seal {
   Seal, Summary, parse_seal, register_heading, seal_size, slot_start, slots_used, unfinished_count,
 }
-import ./stone { Damaged, Stone, TabletNumber }
+import ./stone { Damaged, Layout, Stone, TabletNumber }
 import ./tablet { Heading, Space, Tablet, heading_end }
 
 pub type Register {
@@ -25,121 +22,59 @@ pub type Register {
   next_tablet: TabletNumber,
 }
 
+// Finds the register as the last sitting left it, and sets the stone's layout.
 pub fn find(edit stone: Stone) -> Register {
   stone.layout = tablet.layout_of(stone) else stone.layout
-  layout = stone.layout
   count = TabletNumber(stone.tablet_count())
-  var has_other_marks = false
-
-  // This stops at the last tablet, unless the mason fainted before finishing its first inscription.
-  for number in reverse 0..count {
-    var register = tablet.read(edit stone, number)
-    heading = register.heading else {
-      if was_sealed(edit register, stone, count) { fail Damaged { tablet: number } }
-      has_other_marks = has_other_marks or not blank.is_first_attempt(register, stone)
-      continue
-    }
-
-    named = heading.register
-    var last_node: Tablet? = none
-    if named != number {
-      last_node = replace(edit register, tablet.read(edit stone, named))
-    }
-
-    marks_end = register.blank_from(stone, heading_end)
-    (seal, slot) = latest_seal(edit register, stone, marks_end) else {
-      // No node is carved until its register has a seal.
-      if named != number { fail Damaged { tablet: named } }
-      has_other_marks = has_other_marks or not blank.is_first_attempt(register, stone)
-      continue
-    }
-
-    // If the file has been cut short, what's missing would read as blank stone.
-    whole_count = TabletNumber(stone.size() / layout.tablet_size)
-    if seal.summary.tablets > whole_count { fail Damaged { tablet: whole_count } }
-
-    // Each event takes some stone, and a forged count could outgrow its digits.
-    if seal.summary.events > seal.summary.tablets * layout.tablet_size {
-      fail Damaged { tablet: named }
-    }
-
-    // The next seal goes after any that was left unfinished.
-    used = heading_end + (marks_end - heading_end).round_up(seal_size)
-    var found = Register {
-      summary: seal.summary,
-      is_interrupted: seal.is_opening,
-      leavings: start_tally(edit register, stone, seal, slot),
-      space: Space { layout, tablet: named, used },
-      next_tablet: count,
-    }
-
-    if number >= seal.summary.tablets and edit last_node is some(last) {
-      if not seal.is_opening { fail Damaged { tablet: named } }  // Its sitting's seals are lost.
-
-      // A lookup can only spare one more tablet. If several sittings cut some, the first and the
-      // last have different stamps.
-      found.leavings.add_unsealed(edit last, stone)
-      first = max(seal.summary.tablets, named + 1)
-      if first < number and number == count - 1 {
-        last.turn_to(edit stone, first)
-        found.leavings.add_unsealed(edit last, stone)
-      }
-    }
-
-    // A tablet that no closed sitting vouches for may have been ruined by a failed sync. If there's
-    // one, it mustn't be the register, or stay at the end of the file.
-    is_settled = number == count - 1 and seal.summary.tablets == count
-    if not is_settled or not found.has_room() { found.move_to_fresh_stone() }
-    return found
+  var last = latest.find(edit stone, count) else return on_blank_stone(stone.layout, count)
+  var found = Register {
+    summary: last.seal.summary,
+    is_interrupted: last.seal.is_opening,
+    leavings: start_tally(edit stone, edit last, count),
+    space: Space { layout: stone.layout, tablet: last.register.number, used: last.slots_end },
+    next_tablet: count,
   }
 
-  // With no seal anywhere, there can only have been attempts at the first one.
-  if has_other_marks { fail Damaged { tablet: 0 } }
+  // A tablet that no closed sitting vouches for may have been ruined by a failed sync. If there's
+  // one, it mustn't be the register, or stay at the end of the file.
+  is_settled = last.led_from == count - 1 and found.summary.tablets == count
+  if not is_settled or not found.has_room() { found.move_to_fresh_stone() }
+  found
+}
+
+// The first register goes after any attempts at it.
+fn on_blank_stone(layout: Layout, tablet_count: TabletNumber) -> Register {
   Register {
     summary: Summary {},
     is_interrupted: false,
-    space: Space { layout, tablet: count },
-    next_tablet: count + 1,
+    space: Space { layout, tablet: tablet_count },
+    next_tablet: tablet_count + 1,
   }
 }
 
-// Whether the tablet has a seal that counts the tablet itself. Its heading was finished before any
-// such seal was begun, so if it seems unfinished now, it has lost marks.
-fn was_sealed(edit found: Tablet, stone: Stone, tablet_count: Size) -> Bool {
-  for start in heading_end..found.blank_from(stone, heading_end) by seal_size {
-    // On an unfinished node, this may be the middle of a name. That can't mimic a seal, since the
-    // digits of a count below a million aren't UTF-8.
-    text = found.text_at(stone, start) catch Damaged { .. } { continue } else continue
-    if parse_seal(text) is some(seal) and found.number < seal.summary.tablets <= tablet_count {
-      return true
+fn start_tally(edit stone: Stone, edit last: Latest, tablet_count: TabletNumber) -> Tally {
+  (sealed, register) = (last.seal.summary, last.register.number)
+  var tally = Tally { register, events: sealed.events }
+  if last.seal.is_opening {
+    (sittings, are_all) = openings(edit last.register, stone, last.slot + 1, sealed.events)
+    tally.sittings = if are_all { sittings } else { none }
+    tally.last_stamp = unfinished_count(last.register, stone, last.slot + 1)
+  }
+
+  if last.led_from >= sealed.tablets and edit last.node is some(unsealed) {
+    // Its sitting's seals are lost.
+    if not last.seal.is_opening { fail Damaged { tablet: register } }
+
+    // A lookup can only spare one more tablet. If several sittings cut some, the first and the
+    // last have different stamps.
+    tally.add_unsealed(edit unsealed, stone)
+    first = max(sealed.tablets, register + 1)
+    if first < last.led_from and last.led_from == tablet_count - 1 {
+      unsealed.turn_to(edit stone, first)
+      tally.add_unsealed(edit unsealed, stone)
     }
   }
 
-  false
-}
-
-// Returns the last finished seal, and its slot. It looks backward, since there may be gaps before
-// that seal, where the mason fainted or a power cut took an earlier one whose sync had failed.
-fn latest_seal(edit register: Tablet, stone: Stone, marks_end: Size) -> (Seal, Size)? {
-  damaged = Damaged { tablet: register.number }
-  if register.heading != register_heading(register.number) { fail damaged }
-
-  for slot in reverse 0..slots_used(stone.layout, marks_end) {
-    text = register.text_at(stone, slot_start(slot)) else continue
-    return (parse_seal(text) else fail damaged, slot)
-  }
-
-  none
-}
-
-fn start_tally(edit register: Tablet, stone: Stone, latest: Seal, slot: Size) -> Tally {
-  var tally = Tally { register: register.number, events: latest.summary.events }
-  if not latest.is_opening { return tally }
-
-  (sittings, are_all) = openings(edit register, stone, slot + 1, tally.events)
-  tally.sittings = if are_all { sittings } else { none }
-
-  tally.last_stamp = unfinished_count(register, stone, slot + 1)
   tally
 }
 

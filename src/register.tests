@@ -1,5 +1,6 @@
 import random
 import system { FakeDisk }
+import ./blank
 import ./marks
 import ./replay {
   EarlierVersion, begin_as_earlier_version, expect_replay_of, history, record, try_to_record,
