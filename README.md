@@ -153,8 +153,8 @@ that any node loses can go unnoticed for dates before the latest mending.
   have them, just as if they were full, which hides them for good (`Scribe.mend`). So a grant that
   faints on its leaf wastes that tablet, and a hundred of those take 6.7 MB.
 - **Lost seals** leave inscriptions that look like a faint's. But a sitting has just one stamp, and carves
-  nothing before its opening seal, so more stamps than open sittings mean damage (src/leavings.stet).
-  `status` and the writers look for them on every node that's in use (src/audit.stet).
+  nothing before its opening seal, so more stamps than open sittings mean damage (src/audit.stet).
+  `status` and the writers look for them on every node that's in use.
 - **The ledger** is a second tree, which says where the inscriptions that count end on each spoiled
   node that was retired. A question that meets an unfinished inscription looks its node up there, to
   tell a faint's leavings from lost marks (src/ledger.stet).

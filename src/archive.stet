@@ -155,15 +155,15 @@ fn Archive.check_leavings(edit self, spoiled: Outline, castle: [u8], date: Date)
 fn Archive.awaits_mending(edit self, spoiled: Outline, castle: [u8], serves_today: Bool) -> Bool {
   if not @register.is_interrupted { return false }
   if not serves_today and not @is_in_use(spoiled, castle) { return false }
-  @register.leavings.add_spoiled(spoiled.space.tablet, spoiled.later_stamps)
+  @register.tally.add_spoiled(spoiled.space.tablet, spoiled.later_stamps)
   true
 }
 
 // A question about every castle calls this first. If it reaches the last date, it will meet every
 // node that's in use, and with the unsealed tablets that's all that a lost sitting could have
 // carved.
-pub fn Archive.tally_unsealed(edit self, until: Day) {
-  if until >= day.of(@register.summary.last_date) { @register.tally_unsealed(edit @stone) }
+pub fn Archive.look_for_lost_seals(edit self, until: Day) {
+  if until >= day.of(@register.summary.last_date) { @register.tally.add_all_unsealed(edit @stone) }
 }
 
 // Whether a search for the castle on the last date leads to the node. Its parents on an earlier
@@ -187,7 +187,7 @@ fn Archive.is_in_use(edit self, sought: Outline, castle: [u8]) -> Bool {
 // A line for every castle that's held at the end of that day, in order, with its holder and since
 // when. It only reads the nodes that were in use then.
 pub fn Archive.realm(edit self, date: Date) -> List<u8> {
-  @tally_unsealed(day.of(date))
+  @look_for_lost_seals(day.of(date))
   var listing = Listing(), sheet = Sheet(), walk = Walk()
   if @register.summary.root is some(root) {
     @list(Link { tablet: root }, "", date, edit walk, edit sheet, edit listing)

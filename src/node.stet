@@ -10,13 +10,12 @@ import time { Date }
 import ./day as days
 import ./entry { Entry }
 import ./inscription
-import ./leavings
 import ./marks
 import ./register { Register }
 import ./seal { count_width }
 import ./sheet { Malformed, Row, Sheet }
 import ./stone { Damaged, Stone, TabletNumber }
-import ./tablet { Level, Space }
+import ./tablet { Level, Space, Tablet }
 
 pub const leaf_level = 1
 
@@ -133,8 +132,32 @@ pub fn scan_to(
     level,
     space: Space { layout: stone.layout, tablet: link.tablet, used },
     is_spoiled,
-    later_stamps: if is_spoiled { leavings.stamps_on(edit found, stone, used).found } else { [] },
+    later_stamps: if is_spoiled { stamps_on(edit found, stone, used).found } else { [] },
   }
+}
+
+// The stamps of a run of whole inscriptions, without repeats, and whether no mark follows the last.
+pub data Stamps { found: List<Size> = [], ends_whole: Bool = true }
+
+// Reads a node from `start` on, and steps over whatever isn't a whole inscription.
+pub fn stamps_on(edit node: Tablet, stone: Stone, start: Size) -> Stamps {
+  end = node.blank_from(stone, start)
+  var found = List<Size>(), at = start, whole_to = start
+  while at < end {
+    text: [u8] = node.text_at(stone, at) catch Damaged { .. } { none } else []
+
+    // After a gap this may be the middle of a name, which could mimic anything but a newline.
+    if (at == whole_to or text.ends_with("\n"))
+        and marks.read_number(text, 0, count_width) is some(stamp) {
+      if found.last() != stamp { found.push(stamp) }
+      at += text.size + inscription.overhead
+      whole_to = at
+    } else {
+      at += 1
+    }
+  }
+
+  Stamps { found, ends_whole: whole_to >= end }
 }
 
 // The tablet that's the target of an entry on a branch's sheet.

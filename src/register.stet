@@ -5,19 +5,17 @@
 // Every seal repeats the whole summary, so the latest is the only one that's needed.
 import io
 import time { Date }
-import ./latest { Latest }
-import ./leavings { Tally }
-import ./seal {
-  Seal, Summary, parse_seal, register_heading, seal_size, slot_start, slots_used, unfinished_count,
-}
-import ./stone { Damaged, Layout, Stone, TabletNumber }
-import ./tablet { Heading, Space, Tablet, heading_end }
+import ./audit { Tally }
+import ./latest
+import ./seal { Seal, Summary, register_heading, seal_size }
+import ./stone { Layout, Stone, TabletNumber }
+import ./tablet { Heading, Space }
 
 pub type Register {
   pub readonly summary: Summary,
   // A sitting was opened and never closed, so the tree's tablets may have its leavings on them.
   pub readonly is_interrupted: Bool,
-  pub leavings: Tally = Tally {},
+  pub tally: Tally = Tally(),
   space: Space,  // where the next sitting's seals go
   next_tablet: TabletNumber,
 }
@@ -30,7 +28,7 @@ pub fn find(edit stone: Stone) -> Register {
   var found = Register {
     summary: last.seal.summary,
     is_interrupted: last.seal.is_opening,
-    leavings: start_tally(edit stone, edit last, count),
+    tally: audit.start_tally(edit stone, edit last, count),
     space: Space { layout: stone.layout, tablet: last.register.number, used: last.slots_end },
     next_tablet: count,
   }
@@ -50,74 +48,6 @@ fn on_blank_stone(layout: Layout, tablet_count: TabletNumber) -> Register {
     space: Space { layout, tablet: tablet_count },
     next_tablet: tablet_count + 1,
   }
-}
-
-fn start_tally(edit stone: Stone, edit last: Latest, tablet_count: TabletNumber) -> Tally {
-  (sealed, register) = (last.seal.summary, last.register.number)
-  var tally = Tally { register, events: sealed.events }
-  if last.seal.is_opening {
-    (sittings, are_all) = openings(edit last.register, stone, last.slot + 1, sealed.events)
-    tally.sittings = if are_all { sittings } else { none }
-    tally.last_stamp = unfinished_count(last.register, stone, last.slot + 1)
-  }
-
-  if last.led_from >= sealed.tablets and edit last.node is some(unsealed) {
-    // Its sitting's seals are lost.
-    if not last.seal.is_opening { fail Damaged { tablet: register } }
-
-    // A lookup can only spare one more tablet. If several sittings cut some, the first and the
-    // last have different stamps.
-    tally.add_unsealed(edit unsealed, stone)
-    first = max(sealed.tablets, register + 1)
-    if first < last.led_from and last.led_from == tablet_count - 1 {
-      unsealed.turn_to(edit stone, first)
-      tally.add_unsealed(edit unsealed, stone)
-    }
-  }
-
-  tally
-}
-
-// How many sittings were opened in these first slots since the count of events reached `events`,
-// and whether that shows that none was opened in an earlier register.
-fn openings(edit register: Tablet, stone: Stone, slots: Size, events: Size) -> (Size, Bool) {
-  var count: Size = 0
-  for slot in reverse 0..slots {
-    text = register.text_at(stone, slot_start(slot)) catch Damaged { .. } { continue } else continue
-    seal = parse_seal(text) else continue
-    if not seal.is_opening or seal.summary.events != events { return (count, true) }
-    count += 1
-  }
-
-  (count, register.number == 0)
-}
-
-// Adds every tablet that the latest seal doesn't count to the tally, and finds how many sittings
-// were opened if `find` couldn't.
-pub fn Register.tally_unsealed(edit self, edit stone: Stone) {
-  var registers = Set<TabletNumber>()
-  for number in @summary.tablets..TabletNumber(stone.tablet_count()) {
-    var unsealed = tablet.read(edit stone, number)
-    @leavings.add_unsealed(edit unsealed, stone)
-    if unsealed.heading is some(heading) { registers.add(heading.register) }
-  }
-
-  if @leavings.sittings is not none { return }
-
-  // The last tablet that's counted names the register in which a sitting was last closed.
-  if @summary.tablets > 0
-      and tablet.read(edit stone, @summary.tablets - 1).heading is some(heading) {
-    registers.add(heading.register)
-  }
-
-  var sittings: Size = 0
-  for number in registers {
-    var register = tablet.read(edit stone, number)
-    slots = slots_used(stone.layout, register.blank_from(stone, heading_end))
-    sittings += openings(edit register, stone, slots, @summary.events).0
-  }
-
-  @leavings.allow(sittings)
 }
 
 // Mending retires every spoiled node, so afterward only a search for an earlier date can reach one.

@@ -5,7 +5,9 @@ import ./marks
 import ./replay {
   EarlierVersion, begin_as_earlier_version, expect_replay_of, history, record, try_to_record,
 }
-import ./stone { Fainted, Layout, open_to_carve, open_to_read }
+import ./seal { Summary, seal_size }
+import ./stone { Damaged, Fainted, Layout, open_to_carve, open_to_read }
+import ./tablet { heading_end }
 import ./version
 
 with Fs, Disk, FileInfo, FileControl = FakeDisk.new()

@@ -49,7 +49,7 @@ pub fn history(edit opened: Archive, filter: Filter) -> Annals {
   }
 
   summary = opened.register.summary
-  if filter.castle is none { opened.tally_unsealed(filter.to) }
+  if filter.castle is none { opened.look_for_lost_seals(filter.to) }
   var survey = Survey { found: Annals(filter) }
   if summary.root is some(root) {
     survey.below.nodes[root] = Wanted {
