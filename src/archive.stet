@@ -1,7 +1,8 @@
 // Answers questions about any date, by walking down from the latest root.
 import time { Date }
 import ./day { Day }
-import ./ledger
+import ./leavings
+import ./ledger { Listed }
 import ./node { Link, Outline, Walk, leaf_level }
 import ./register { Register }
 import ./sheet { Listing, Malformed, Search, Sheet }
@@ -51,7 +52,7 @@ pub fn Archive.holding(edit self, castle: Str, date: Date) -> Holding? {
     some(:stands) => @register.summary.last_date
   }
 
-  for found in spoiled { @check_leavings(found, castle, relied_on_for) }
+  for found in spoiled { leavings.check(edit self, found, castle, relied_on_for) }
   held
 }
 
@@ -134,29 +135,13 @@ fn outlook_of(next: Day?, retired_on: Day?) -> Outlook {
   }
 }
 
-// Fails unless a faint explains a spoiled node that's relied on as far as that day. The castle is
-// any in its range. One question may meet many, so this reads no branch or ledger tablet twice.
-fn Archive.check_leavings(edit self, spoiled: Outline, castle: [u8], date: Date) {
-  if @awaits_mending(spoiled, castle, date >= @register.summary.last_date) { return }
-
-  is_mended = if @register.summary.version is :before_ledger(mended_on) {
-    date < mended_on
-  } else {
-    @ledger.find(edit @stone, @register, spoiled.space.tablet) is some(listed)
-      and listed.explains(spoiled.space, date)
-  }
-
-  if not is_mended { fail Damaged { tablet: spoiled.space.tablet } }
+pub fn Archive.find_in_ledger(edit self, number: TabletNumber) -> Listed? {
+  @ledger.find(edit @stone, @register, number)
 }
 
-// Whether an interrupted sitting can have spoiled the node. It only carved on those that are in
-// use, and the caller may know already that this one is. It fails if the stamps there show
-// otherwise.
-fn Archive.awaits_mending(edit self, spoiled: Outline, castle: [u8], serves_today: Bool) -> Bool {
-  if not @register.is_interrupted { return false }
-  if not serves_today and not @is_in_use(spoiled, castle) { return false }
+// The node is still in use. This fails if its stamps can't be those of interrupted sittings.
+pub fn Archive.add_to_tally(edit self, spoiled: Outline) {
   @register.tally.add_spoiled(spoiled.space.tablet, spoiled.later_stamps)
-  true
 }
 
 // A question about every castle calls this first. If it reaches the last date, it will meet every
@@ -168,7 +153,7 @@ pub fn Archive.look_for_lost_seals(edit self, until: Day) {
 
 // Whether a search for the castle on the last date leads to the node. Its parents on an earlier
 // date can't say, since a branch's copies keep its children.
-fn Archive.is_in_use(edit self, sought: Outline, castle: [u8]) -> Bool {
+pub fn Archive.is_in_use(edit self, sought: Outline, castle: [u8]) -> Bool {
   today = @register.summary.last_date
   var link = Link { tablet: @register.summary.root else return false }, sheet = Sheet()
   while link.tablet != sought.space.tablet {
@@ -225,7 +210,7 @@ fn Archive.list(
 // castles start at `low`.
 pub fn Archive.spread(edit self, link: Link, low: [u8], date: Date, edit sheet: Sheet) -> Level {
   found = node.spread(edit @stone, @register, link, date, edit sheet)
-  if found.is_spoiled { @check_leavings(found, low, date) }
+  if found.is_spoiled { leavings.check(edit self, found, low, date) }
   found.level
 }
 
@@ -241,7 +226,7 @@ pub fn Archive.spread_all(
 ) -> (Level, Size) {
   // Leavings that were finished look like any other inscription, and may have the same date as
   // those that count. So only the ledger can say whether a node has any.
-  listed = @ledger.find(edit @stone, @register, link.tablet)
+  listed = @find_in_ledger(link.tablet)
   end = listed?.counted
   var copied: Size = 0
   found = node.scan_to(edit @stone, @register, link, end, edit sheet, (edit open, stamp, text) => {
@@ -249,12 +234,6 @@ pub fn Archive.spread_all(
     if stamp == node.copy_stamp { copied = open.entries().size }
   })
 
-  is_sound = if listed is some(spoiled) {
-    found.space.used == end and used_until <= day.of(spoiled.retired_on)
-  } else {
-    not found.is_spoiled or @awaits_mending(found, low, serves_today: used_until > day.last)
-  }
-
-  if not is_sound { fail Damaged { tablet: link.tablet } }
+  leavings.check_for_history(edit self, found, listed, low, used_until)
   (found.level, copied)
 }

@@ -21,12 +21,6 @@ pub fn holder_for(counted: Space) -> Text { "{counted.used}" }
 // When a spoiled node was retired, and where the inscriptions that count there end.
 pub data Listed { retired_on: Date, counted: Int }
 
-// Whether a node's grant explains the marks after `readable`, which a search for `date` came upon.
-// The reader may have got further than the mender did, through leavings that were finished.
-pub fn Listed.explains(self, readable: Space, date: Date) -> Bool {
-  date < @retired_on and @counted <= readable.used
-}
-
 // A history looks up every node that it reads, so this keeps the ledger's own nodes once it has
 // read them.
 pub type Reader { nodes: Map<TabletNumber, (Level, Current)> = Map() }

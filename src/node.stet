@@ -10,6 +10,7 @@ import time { Date }
 import ./day as days
 import ./entry { Entry }
 import ./inscription
+import ./leavings
 import ./marks
 import ./register { Register }
 import ./seal { count_width }
@@ -93,10 +94,7 @@ pub fn scan(
     handle(edit open, entries)
   })
 
-  if found.is_spoiled and not register.may_meet_spoiled_nodes(date) {
-    fail Damaged { tablet: link.tablet }
-  }
-
+  leavings.screen(register, found, date)
   found
 }
 

@@ -4,7 +4,6 @@
 // opening seal in the register and ends with a closing one, and counts only once that's finished.
 // Every seal repeats the whole summary, so the latest is the only one that's needed.
 import io
-import time { Date }
 import ./audit { Tally }
 import ./latest
 import ./seal { Seal, Summary, register_heading, seal_size }
@@ -47,15 +46,6 @@ fn on_blank_stone(layout: Layout, tablet_count: TabletNumber) -> Register {
     is_interrupted: false,
     space: Space { layout, tablet: tablet_count },
     next_tablet: tablet_count + 1,
-  }
-}
-
-// Mending retires every spoiled node, so afterward only a search for an earlier date can reach one.
-// If there's a ledger, that search still has to find the node in it.
-pub fn Register.may_meet_spoiled_nodes(self, date: Date) -> Bool {
-  @is_interrupted or match @summary.version {
-    :before_ledger(mended_on) => date < mended_on
-    :with_ledger(root) | :with_every_event(root) => root is not none and date < @summary.last_date
   }
 }
 
