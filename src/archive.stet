@@ -67,23 +67,61 @@ fn Archive.search(
     held.castle == castle and held.since <= date and held.outlook.is_after(date)
   }
 
+  Descent { search, spoiled, retired_on, .. } = @descend(root, castle, date)
+  latest = search.best else return (none, spoiled)
+  if latest.target.is_empty() { return (none, spoiled) }
+  holder = latest.target.utf8() else panic("a sheet checks its names")
+  proof day.keeps_dates(date, day.to_date(latest.day))
+  outlook = outlook_of(search.next, retired_on)
+  proof if search.next is some(next) { day.keeps_dates(date, day.to_date(next)) }
+  proof if retired_on is some(retired) { day.keeps_dates(date, day.to_date(retired)) }
+  (Holding { castle, holder, since: day.to_date(latest.day), outlook }, spoiled)
+}
+
+// Whether a search for the castle on the last date leads to the node. Its parents on an earlier
+// date can't say, since a branch's copies keep its children.
+pub fn Archive.is_in_use(edit self, sought: Outline, castle: [u8]) -> Bool {
+  root = @register.summary.root else return false
+  @descend(root, castle, @register.summary.last_date, sought).reached == sought.space.tablet
+}
+
+// Where a walk down the tree stopped, and what it met on the way.
+data Descent {
+  reached: TabletNumber,
+  search: Search,          // of that node, which finds nothing if the node wasn't read
+  spoiled: List<Outline>,  // the spoiled nodes that were read
+  retired_on: Day?,        // the first day on which a pointer that was followed is superseded
+}
+
+// Walks down to the castle's leaf on that date. If a node is sought, it stops as soon as it can
+// tell whether it leads there.
+fn Archive.descend(
+  edit self,
+  root: TabletNumber,
+  castle: [u8],
+  date: Date,
+  sought: Outline? = none,
+) -> Descent {
+  claim if succeeds { result.search.until == day.of(date) }
+  claim if succeeds and result.retired_on is some(retired) {
+    day.is_day(retired) and retired > day.of(date)
+  }
+
   var link = Link { tablet: root }, sheet = Sheet(), spoiled = List<Outline>()
   var retired_on: Day? = none
   loop {
     invariant if retired_on is some(retired) { day.is_day(retired) and retired > day.of(date) }
 
     var search = Search(castle, day.of(date))
+    if sought is some(goal)
+        and (link.tablet == goal.space.tablet or link.parent_level == goal.level + 1) {
+      return Descent { reached: link.tablet, search, spoiled, retired_on }
+    }
+
     found = @search_node(link, date, edit sheet, edit search)
     if found.is_spoiled { spoiled.push(found) }
-    if found.level == leaf_level {
-      latest = search.best else return (none, spoiled)
-      if latest.target.is_empty() { return (none, spoiled) }
-      holder = latest.target.utf8() else panic("a sheet checks its names")
-      proof day.keeps_dates(date, day.to_date(latest.day))
-      outlook = outlook_of(search.next, retired_on)
-      proof if search.next is some(next) { day.keeps_dates(date, day.to_date(next)) }
-      proof if retired_on is some(retired) { day.keeps_dates(date, day.to_date(retired)) }
-      return (Holding { castle, holder, since: day.to_date(latest.day), outlook }, spoiled)
+    if found.level <= (sought?.level else leaf_level) {
+      return Descent { reached: link.tablet, search, spoiled, retired_on }
     }
 
     nearest = search.best else fail Damaged { tablet: link.tablet }
@@ -149,24 +187,6 @@ pub fn Archive.add_to_tally(edit self, spoiled: Outline) {
 // carved.
 pub fn Archive.look_for_lost_seals(edit self, until: Day) {
   if until >= day.of(@register.summary.last_date) { @register.tally.add_all_unsealed(edit @stone) }
-}
-
-// Whether a search for the castle on the last date leads to the node. Its parents on an earlier
-// date can't say, since a branch's copies keep its children.
-pub fn Archive.is_in_use(edit self, sought: Outline, castle: [u8]) -> Bool {
-  today = @register.summary.last_date
-  var link = Link { tablet: @register.summary.root else return false }, sheet = Sheet()
-  while link.tablet != sought.space.tablet {
-    if link.parent_level == sought.level + 1 { return false }
-
-    var search = Search(castle, day.of(today))
-    found = @search_node(link, today, edit sheet, edit search)
-    if found.level <= sought.level { return false }
-    nearest = search.best else fail Damaged { tablet: link.tablet }
-    link = Link { tablet: node.pointed_to(nearest.target), parent_level: found.level }
-  }
-
-  true
 }
 
 // A line for every castle that's held at the end of that day, in order, with its holder and since
