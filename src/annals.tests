@@ -30,11 +30,11 @@ test "the options keep what a plain replay does, in its order" (
     return
   }
 
-  var found = Annals(asked.filter()), events = List<Event>(), today = 0
+  var found = Annals(asked.filter()), events = List<Event>(), day_number = 0
   for step in steps {
-    today += Int(step.days % 3 == 0)
+    day_number += Int(step.days % 3 == 0)
     happened = Event {
-      date: replay.day(today),
+      date: replay.day(day_number),
       castle: step.castle.text,
       holder: step.holder?.text,
     }

@@ -149,13 +149,13 @@ pub fn open(edit stone: Stone) -> Register {
   var found = register.find(edit stone)
   found.tally.add_all_unsealed(edit stone)
 
-  today = found.summary.last_date
+  last_date = found.summary.last_date
   var due = List<Link>(), seen = Set<TabletNumber>(), sheet = Sheet()
   if found.summary.root is some(root) { due.push(Link { tablet: root }) }
   while due.pop() is some(link) {
     if not seen.add(link.tablet) { continue }  // Only forged stone leads to a node twice.
-    outline = node.scan(edit stone, found, link, today, edit sheet, (edit open, entries) => {
-      if not open.is_leaf { open.add(entries, day.of(today)) }
+    outline = node.scan(edit stone, found, link, last_date, edit sheet, (edit open, entries) => {
+      if not open.is_leaf { open.add(entries, day.of(last_date)) }
     }) catch Damaged(damage) {
       // A damaged leaf needn't stop the recording of other leaves' castles.
       if is_leaf_that_ends_as_sealed(edit stone, found, link) { continue }

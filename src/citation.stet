@@ -2,9 +2,9 @@
 import time { Date }
 import ./archive { Archive, Branch }
 import ./day
+import ./node
 import ./sheet { Malformed, Sheet }
 import ./stone { TabletNumber }
-import ./survey
 
 // `until` is none if the tenure still stands.
 pub data Citation { holder: Text, since: Date, until: Date? }
@@ -88,7 +88,7 @@ fn moves_in(branch: Branch, castle: Str) -> List<Date> {
     panic("a branch is checked before it's kept")
   }
 
-  survey.pointers_for(castle, sheet, sheet.all()).map(pointer => day.to_date(pointer.day))
+  node.pointers_for(castle, sheet, sheet.all()).map(pointer => day.to_date(pointer.day))
 }
 
 pub fn line(answer: Citation?) -> Text {

@@ -185,7 +185,7 @@ test "however many faints were mended, marks that a node loses never change an a
 // Whether it's a leaf whose first entry's castle starts with a space.
 fn is_ledger(tablet: [u8]) -> Bool { tablet[33] == ' ' }
 
-fn can_list_realm_today() -> Bool {
+fn can_list_latest_realm() -> Bool {
   var reader = reopen() catch Damaged { .. } { return false }
   _ = reader.realm(day(9999)) catch Damaged { .. } { return false }
   true
@@ -227,7 +227,7 @@ test "while a sitting stands interrupted, marks that a retired node loses never 
     at = start + rng.below(last_mark)
     Fs.files["stone"] = closed
     Fs.files["stone"][at] = marks.blank
-    if not can_list_realm_today() { continue }
+    if not can_list_latest_realm() { continue }
 
     Fs.files["stone"] = interrupted
     Fs.files["stone"][at] = marks.blank
@@ -366,7 +366,7 @@ test "wherever the registers lose their seals, more sittings never pass for fewe
     lose_seals_since(cut, layout)
     expect_writer_refused()
     expect ask_history() fails Damaged { .. }
-    expect not can_list_realm_today()
+    expect not can_list_latest_realm()
     Fs.files["stone"] = whole
   }
 }

@@ -99,10 +99,10 @@ test "the mason faints again and again, even while mending" (
   castles = if is_crowded { 150 } else { 4 }
   for attempt in 0..40 {
     // What's interrupted is never tried again, so it would show if it came back.
-    var today = kept.last()?.date else day(0)
+    var date = kept.last()?.date else day(0)
     sitting = List.filled_by(1 + rng.below(20), index => {
-      today = today.plus_days(rng.below(2)) else today
-      Event { date: today, castle: rng.below(castles).zero_pad(200), holder: "h{attempt}.{index}" }
+      date = date.plus_days(rng.below(2)) else date
+      Event { date: date, castle: rng.below(castles).zero_pad(200), holder: "h{attempt}.{index}" }
     })
 
     before = file()

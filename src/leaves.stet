@@ -91,7 +91,7 @@ fn note(edit known: Castles, castle: [u8], holder: [u8], since: Day) -> CastleId
 pub fn Leaves.on_tablet(self, number: TabletNumber) -> LeafId? { @ids.get(number) }
 
 // Opens a leaf whose entries are on the sheet.
-pub fn Leaves.load(edit self, take draft: Draft, sheet: Sheet) {
+pub fn Leaves.add_from_sheet(edit self, take draft: Draft, sheet: Sheet) {
   claim if succeeds {
     @facts() == meaning.with_facts(old @facts(), sheet.facts_in(sheet.current()))
   }
@@ -119,8 +119,8 @@ pub fn Leaves.load(edit self, take draft: Draft, sheet: Sheet) {
     members.push(id)
   }
 
-  edit loaded = @open[leaf]
-  (loaded.named, loaded.sorted, loaded.members) = (sheet.named(), members.size, members)
+  edit added = @open[leaf]
+  (added.named, added.sorted, added.members) = (sheet.named(), members.size, members)
 }
 
 // Opens a leaf with no castles. Its draft may be empty, and is carved all the same.
@@ -187,8 +187,8 @@ pub spec fn has_drafted(before: [List<u8>], after: [List<u8>], leaf: Int, fact: 
 
 // Records a grant, or with no holder a forfeit. Returns false if its entry doesn't fit, and then
 // the leaf has to be retired.
-pub fn Leaves.record(edit self, leaf: LeafId, castle: [u8], holder: [u8], today: Day) -> Bool {
-  spec fact = Fact { day: today, castle, target: holder }
+pub fn Leaves.record(edit self, leaf: LeafId, castle: [u8], holder: [u8], event_day: Day) -> Bool {
+  spec fact = Fact { day: event_day, castle, target: holder }
   claim @facts() == meaning.with_fact(old @facts(), fact)
   claim if result {
     has_drafted(old @drafts(), @drafts(), leaf, fact)
@@ -198,7 +198,7 @@ pub fn Leaves.record(edit self, leaf: LeafId, castle: [u8], holder: [u8], today:
 
   claim if old @are_all_placed() { @are_all_placed() }
 
-  id = note(edit @castles, castle, holder, today)
+  id = note(edit @castles, castle, holder, event_day)
   edit here = @open[leaf]
   if @castles.cells[id].leaf != leaf { here.members.push(id) }
   @castles.set_leaf(id, leaf)
@@ -231,10 +231,10 @@ pub simd fn Leaves.record_run(edit self, text: [u8], lines: [quick.Line], last_d
 
   claim if old @are_all_placed() { @are_all_placed() }
 
-  var today = last_day, likely_ids = [no_castle; lead]
+  var latest_day = last_day, likely_ids = [no_castle; lead]
   for index, line in lines.first_items(lead) { likely_ids[index] = @castles.guess(line.hash) }
   for index, line in lines {
-    invariant today == if index == 0 { last_day } else { lines[index - 1].day }
+    invariant latest_day == if index == 0 { last_day } else { lines[index - 1].day }
     invariant @facts() == meaning.with_facts(old @facts(), events[..index])
     invariant every done in 0..index {
       lines[done].castle_size > 0 and is_allowed(old @facts(), last_day, events, done)
@@ -248,8 +248,8 @@ pub simd fn Leaves.record_run(edit self, text: [u8], lines: [quick.Line], last_d
     }
 
     prove events[..index + 1][..index] == events[..index] and events[index] == line.fact(text)
-    if not @record_line(text, line, id, today) { return index }
-    today = line.day
+    if not @record_line(text, line, id, latest_day) { return index }
+    latest_day = line.day
   }
 
   lines.size
@@ -268,14 +268,14 @@ inline fn Leaves.record_line(
   text: [u8],
   line: quick.Line,
   id: CastleId,
-  today: Day,
+  last_day: Day,
 ) -> Bool {
   spec fact = line.fact(text)
   claim if result {
     @facts() == meaning.with_fact(old @facts(), fact)
       and has_drafted(old @drafts(), @drafts(), @castles.cells[id].leaf, fact)
       and line.castle_size > 0
-      and fact.day >= today
+      and fact.day >= last_day
       and (fact.target.size > 0 or meaning.is_held(old @facts(), fact.castle))
   } else {
     identical(self, old self)
@@ -284,7 +284,7 @@ inline fn Leaves.record_line(
   claim if old @are_all_placed() { @are_all_placed() }
 
   cell = @castles.cells.get(id) else return false
-  may_happen = (line.day >= today) & ((line.holder_size | cell.holder_size) != 0)
+  may_happen = (line.day >= last_day) & ((line.holder_size | cell.holder_size) != 0)
   if line.castle_size == 0 or not cell.is_named(line.castle, line.castle_size) { return false }
   if not may_happen or cell.leaf == no_leaf { return false }
 

@@ -79,13 +79,13 @@ test "a long load is the same" {
 
 test "a bad line among good ones stops it at the same place" {
   lines = history(1, 2000, castles: 5, name_size: 0).map(happened => happened.line())
-  today = lines[1500].first_bytes(10)
+  date = lines[1500].first_bytes(10)
   bad = each(
     "1066-01-01\tgrant\tc1\tearly\n",
-    "{today}\tforfeit\tc9\n",
-    "{today}\tgrant\tc1\th\n{today}\tforfeit\tc1\n{today}\tforfeit\tc1\n",
-    "{today}\tgrant\tc1\t{"h".repeat(100_000)}\n",
-    "{today}\tgrant\tc1\n",
+    "{date}\tforfeit\tc9\n",
+    "{date}\tgrant\tc1\th\n{date}\tforfeit\tc1\n{date}\tforfeit\tc1\n",
+    "{date}\tgrant\tc1\t{"h".repeat(100_000)}\n",
+    "{date}\tgrant\tc1\n",
   )
 
   text = lines[..1500].join("") + bad + lines[1500..].join("")

@@ -163,6 +163,25 @@ pub fn pointed_to(target: [u8]) -> TabletNumber {
   tablet.read_tablet_number(target, 0) else panic("a sheet checks a branch's pointers")
 }
 
+// Those of a branch's pointers that have covered the castle, one after another.
+pub fn pointers_for(castle: [u8], sheet: Sheet, pointers: [Row]) -> List<Row> {
+  var covering = List<Row>()
+  for pointer in pointers {
+    low = sheet.bytes(pointer.castle)
+    if castle.less(low) { continue }
+    if covering.last() is some(latest) {
+      if low.less(sheet.bytes(latest.castle)) { continue }
+
+      // A child's range never changes, so if this one is nearer, that one never had the castle.
+      if low != sheet.bytes(latest.castle) { _ = covering.pop() }
+    }
+
+    covering.push(pointer)
+  }
+
+  covering
+}
+
 // The row is one that's in force, so it isn't a forfeit.
 pub fn entry_for(sheet: Sheet, row: Row) -> Entry {
   target = sheet.bytes(row.target)

@@ -123,7 +123,9 @@ test "a reference is to its castle's latest naming, and isn't dated before it" (
       if castle.is_empty() {
         naming = marks.read_number(line, marks.date_width + 1, 2) else panic("it has a number")
         expect latest[namings[naming].0] == naming
-        expect date is some(today) and namings[naming].1 is some(named_on) and named_on <= today
+        expect date is some(referred_on)
+          and namings[naming].1 is some(named_on)
+          and named_on <= referred_on
         references += 1
       } else {
         latest[castle] = namings.size

@@ -152,35 +152,40 @@ pub fn Scribe.commit(edit self) {
   @changed.clear()
 }
 
-fn Scribe.loaded(self, number: TabletNumber) -> edit OpenNode {
-  @nodes.get(number) else panic("a node is loaded before it's used")
+fn Scribe.in_memory(self, number: TabletNumber) -> edit OpenNode {
+  @nodes.get(number) else panic("a node is read before it's used")
 }
 
-fn Scribe.load(edit self, link: Link) {
+fn Scribe.read_once(edit self, link: Link) {
   if @nodes.has(link.tablet) { return }
-  today = @summary.last_date
+  last_date = @summary.last_date
   Node { level, history, space, is_spoiled } = read_node(edit @stone, @register, link)
-  @nodes[link.tablet] = OpenNode { level, space, is_spoiled, current: current_on(today, history) }
+  @nodes[link.tablet] = OpenNode {
+    level,
+    space,
+    is_spoiled,
+    current: current_on(last_date, history),
+  }
 }
 
 fn Scribe.mend(edit self) {
   root = @summary.root else return
-  today = @summary.last_date
+  last_date = @summary.last_date
   var spoiled = List<Space>(), unlisted = List<Space>()
-  @summary.root = @mend_tree(root, today, edit spoiled)
+  @summary.root = @mend_tree(root, last_date, edit spoiled)
   had = match @register.summary.version {
     :with_ledger(top) | :with_every_event(top) => top
     :before_ledger(_) => {
-      @summary.version = :before_ledger(today)
+      @summary.version = :before_ledger(last_date)
       return
     }
   }
 
   var ledger: TabletNumber? = none
-  if had is some(top) { ledger = @mend_tree(top, today, edit unlisted) }
+  if had is some(top) { ledger = @mend_tree(top, last_date, edit unlisted) }
   for space in spoiled {
     top = ledger else @cut_node(leaf_level, [])
-    listed = Entry { date: today, castle: " {space.tablet}", target: :holder("{space.used}") }
+    listed = Entry { date: last_date, castle: " {space.tablet}", target: :holder("{space.used}") }
     ledger = @record(top, listed)
   }
 
@@ -195,40 +200,44 @@ fn Scribe.mend(edit self) {
 fn Scribe.mend_tree(
   edit self,
   root: TabletNumber,
-  today: Date,
+  last_date: Date,
   edit spoiled: List<Space>,
 ) -> TabletNumber {
   // Retiring the root would make the tree taller at each faint, so it's copied whole.
   found = read_node(edit @stone, @register, Link { tablet: root })
   top = if found.is_spoiled { @cut_node(found.level, found.history) } else { root }
-  @grow(top, @retire_spoiled(Link { tablet: top }, "", today, edit spoiled), today)
+  @grow(top, @retire_spoiled(Link { tablet: top }, "", last_date, edit spoiled), last_date)
 }
 
-// Like `add`, it returns the pointers to this node's copies if it was retired.
+// Returns the pointers to this node's copies if it was retired.
 fn Scribe.retire_spoiled(
   edit self,
   link: Link,
   low: Str,
-  today: Date,
+  last_date: Date,
   edit spoiled: List<Space>,
 ) -> List<Entry> {
-  @load(link)
-  here = @loaded(link.tablet)
+  @read_once(link)
+  here = @in_memory(link.tablet)
   (level, is_spoiled) = (here.level, here.is_spoiled)
   if is_spoiled { spoiled.push(here.space) }
   var copies = List<Entry>()
   if level > leaf_level {
     for pointer in copy here.current.entries {
       copies.append(
-        @retire_spoiled(node.child(pointer, level), pointer.castle, today, edit spoiled)
+        @retire_spoiled(node.child(pointer, level), pointer.castle, last_date, edit spoiled)
       )
     }
   }
 
-  if is_spoiled or not copies.is_empty() { @add(link.tablet, low, copies, today) } else { [] }
+  if is_spoiled or not copies.is_empty() {
+    @add_or_retire(link.tablet, low, copies, last_date)
+  } else {
+    []
+  }
 }
 
-// Adds a leaf's entry below a node whose castles start at `low`. Like `add`, it returns the
+// Adds a leaf's entry below a node whose castles start at `low`. Returns the
 // pointers to the node's copies if the node was retired.
 fn Scribe.insert(
   edit self,
@@ -237,15 +246,15 @@ fn Scribe.insert(
   take fresh: Entry,
   edit is_recorded: Bool,
 ) -> List<Entry> {
-  today = fresh.date
-  @load(link)
-  here = @loaded(link.tablet)
+  split_on = fresh.date
+  @read_once(link)
+  here = @in_memory(link.tablet)
   nearest = here.current.at_or_before(fresh.castle)
   if here.level == leaf_level {
     if fresh.target is :nobody and nearest?.castle != fresh.castle { fail Refusal.not_held }
     is_recorded = here.has_room_for([fresh]) or @summary.version is not :with_every_event(_)
-    if not is_recorded { return @retire(link.tablet, low, today) }
-    return @add(link.tablet, low, [fresh], today)
+    if not is_recorded { return @retire(link.tablet, low, split_on) }
+    return @add_or_retire(link.tablet, low, [fresh], split_on)
   }
 
   // Take just these, since using `here` during the call would copy the whole node.
@@ -253,32 +262,32 @@ fn Scribe.insert(
   below = node.child(pointer, here.level)
   child_low: Text = copy pointer.castle
   copies = @insert(below, child_low, fresh, edit is_recorded)
-  if copies.is_empty() { [] } else { @add(link.tablet, low, copies, today) }
+  if copies.is_empty() { [] } else { @add_or_retire(link.tablet, low, copies, split_on) }
 }
 
 // Returns nothing if the entries fit. Otherwise it retires the node, and returns the pointers to
 // its copies, which its parent has to be given.
-fn Scribe.add(
+fn Scribe.add_or_retire(
   edit self,
   number: TabletNumber,
   low: Str,
   take entries: List<Entry>,
-  today: Date,
+  split_on: Date,
 ) -> List<Entry> {
   @changed.add(number)
-  edit here = @loaded(number)
+  edit here = @in_memory(number)
   fits = here.has_room_for(entries)
   for added in take entries {
     if fits { added.encode_onto(edit here.draft) }
     here.current.apply(added)
   }
 
-  if fits { [] } else { @retire(number, low, today) }
+  if fits { [] } else { @retire(number, low, split_on) }
 }
 
-fn Scribe.retire(edit self, number: TabletNumber, low: Str, today: Date) -> List<Entry> {
+fn Scribe.retire(edit self, number: TabletNumber, low: Str, split_on: Date) -> List<Entry> {
   @changed.add(number)
-  edit here = @loaded(number)
+  edit here = @in_memory(number)
   here.is_retired = true
   level = here.level
   shares = entry.divide(replace(edit here.current, Current()).entries, copy_limit)
@@ -288,11 +297,11 @@ fn Scribe.retire(edit self, number: TabletNumber, low: Str, today: Date) -> List
     castle: Text = if pointers.is_empty() { low } else { share[0].castle }
     child = @cut_node(level, share)
     if level == leaf_level and @summary.version is :with_every_event(_) {
-      edit fresh = @loaded(child)
+      edit fresh = @in_memory(child)
       fresh.copies = fresh.draft.take()
     }
 
-    pointers.push(Entry { date: today, castle, target: :child(child) })
+    pointers.push(Entry { date: split_on, castle, target: :child(child) })
   }
 
   pointers
@@ -303,13 +312,13 @@ fn Scribe.grow(
   edit self,
   root: TabletNumber,
   take copies: List<Entry>,
-  today: Date,
+  split_on: Date,
 ) -> TabletNumber {
   var top = root
   while not copies.is_empty() {
     past = Entry { date: marks.first_date, castle: "", target: :child(top) }
-    top = @cut_node(@loaded(top).level + 1, [past])
-    copies = @add(top, "", copies, today)
+    top = @cut_node(@in_memory(top).level + 1, [past])
+    copies = @add_or_retire(top, "", copies, split_on)
   }
 
   top

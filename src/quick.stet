@@ -55,44 +55,44 @@ pub simd fn parse(text: [u8], ends: [u16], edit parsed: [Line]) {
   claim every index in 0..ends.size { parsed[index].is_right_for(line_at(text, ends, index), text) }
 
   // Most lines have the date of the one before, so it's remembered. Day 0 stands for a bad one.
-  var start: Size = 0, year_and_month: u64 = 0, day_of_month: u16 = 0, today: Day = 0
+  var start: Size = 0, year_and_month: u64 = 0, day_of_month: u16 = 0, line_day: Day = 0
   spec var day_text = text[..0]
   for index, newline in ends {
     invariant start == lines.line_start(ends, index, 0)
     invariant every done in 0..index { parsed[done].is_right_for(line_at(text, ends, done), text) }
-    invariant today == 0
-      or (is_dated(day_text, today)
+    invariant line_day == 0
+      or (is_dated(day_text, line_day)
         and day_text.load_le64(0) == year_and_month
         and day_text.load_le16(8) == day_of_month)
 
     line = text[start..start + lines.padding]
     if (line.load_le64(0) != year_and_month) | (line.load_le16(8) != day_of_month) {
       (year_and_month, day_of_month) = (line.load_le64(0), line.load_le16(8))
-      today = if Date.parse(line[..date_size]) is some(date) { day.of(date) } else { 0 }
+      line_day = if Date.parse(line[..date_size]) is some(date) { day.of(date) } else { 0 }
       spec day_text = line[..date_size]
     }
 
-    proof if today != 0 { same_date(line, day_text) }
+    proof if line_day != 0 { same_date(line, day_text) }
 
     var size = newline - start
     if size > 0 and text[newline - 1] == '\r' { size -= 1 }
-    parsed[index] = parse_fields(line, size, start, today)
+    parsed[index] = parse_fields(line, size, start, line_day)
     proof moves_into_text(parsed[index], text, ends, index, size)
     start = Int(newline) + 1
   }
 }
 
 // `line` runs on past its `size`. Nobody can predict a forfeit, so this doesn't branch on the verb.
-inline fn parse_fields(line: [u8], size: Int, start: Size, today: Day) -> Line {
+inline fn parse_fields(line: [u8], size: Int, start: Size, line_day: Day) -> Line {
   require line.size == lines.padding
-  proved require today == 0 or is_dated(line[..date_size], today)
+  proved require line_day == 0 or is_dated(line[..date_size], line_day)
   claim result.castle_size == 0 or is_parsed_from(result, line, size, start)
 
   is_grant = line.load_le64(date_size) <<% 8 == grant <<% 8
   is_forfeit = (line[date_size] == '\t') & (line.load_le64(date_size + 1) == forfeit)
   names_at = date_size + "\tforfeit\t".size - 2 * Int(is_grant)
   names_size = size - names_at
-  if not (is_grant | is_forfeit) or today == 0 or not 1 <= names_size < 64 { return Line {} }
+  if not (is_grant | is_forfeit) or line_day == 0 or not 1 <= names_size < 64 { return Line {} }
 
   names = line[names_at..names_at + 64]
   last = u64(1) << (names_size - 1)
@@ -115,13 +115,13 @@ inline fn parse_fields(line: [u8], size: Int, start: Size, today: Day) -> Line {
 
   prove event.says(
     line[..size],
-    day.date_of(today),
+    day.date_of(line_day),
     names[..castle_size],
     line[size - holder_size..size],
   )
   Line {
     castle: castles.key(names, 0, castle_size),
-    day: today,
+    day: line_day,
     holder_at: u16(start + size - holder_size),
     castle_size: u8(castle_size),
     holder_size: u8(holder_size),

@@ -99,16 +99,20 @@ pub fn day(number: Int) -> Date {
 // Names are padded to `name_size`. With the longest, a node holds so few entries that a few hundred
 // events make a deep tree. About half of the events share their day with the one before.
 pub fn history(seed: u8, count: Size, castles: Size, name_size: Size) -> List<Event> {
-  var rng = random.new(seed), held = Set<Text>(), today = 0
+  var rng = random.new(seed), held = Set<Text>(), day_number = 0
   List.filled_by(count, index => {
-    today += rng.below(2)
+    day_number += rng.below(2)
     castle = "c{rng.below(castles)}".pad_end(name_size, '.')
     if rng.below(3) == 0 and held.swap_remove(castle) {
-      return Event { date: day(today), castle, holder: none }
+      return Event { date: day(day_number), castle, holder: none }
     }
 
     held.add(castle)
-    Event { date: day(today), castle, holder: "h{index}".pad_end(rng.below(name_size + 1), '.') }
+    Event {
+      date: day(day_number),
+      castle,
+      holder: "h{index}".pad_end(rng.below(name_size + 1), '.'),
+    }
   })
 }
 

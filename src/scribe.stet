@@ -81,27 +81,27 @@ fn Scribe.record(
   leaf: LeafId,
   castle: Str,
   holder: Str,
-  today: Date,
+  date: Date,
 ) -> TabletNumber {
   // The copies have room to spare, so the entry goes after them.
   if @summary.version.keeps_every_event() and not @leaves.has_room_for(leaf, castle, holder) {
-    top = @split(root, castle, today)
-    fits = @leaves.record(@leaf_for(top, castle), castle, holder, days.of(today))
+    top = @split(root, castle, date)
+    fits = @leaves.record(@leaf_for(top, castle), castle, holder, days.of(date))
     if not fits { fail Damaged { tablet: root } }  // A forged branch has led to another leaf.
     return top
   }
 
   // On earlier stone, an entry that doesn't fit only shows in what's copied.
-  if @leaves.record(leaf, castle, holder, days.of(today)) {
+  if @leaves.record(leaf, castle, holder, days.of(date)) {
     root
   } else {
-    @split(root, castle, today)
+    @split(root, castle, date)
   }
 }
 
 // Retires the castle's leaf, and returns the tree's root, which may be a new one.
-fn Scribe.split(edit self, root: TabletNumber, castle: Str, today: Date) -> TabletNumber {
-  @grow(root, @retire_leaf_for(Link { tablet: root }, "", castle, today), today)
+fn Scribe.split(edit self, root: TabletNumber, castle: Str, split_on: Date) -> TabletNumber {
+  @grow(root, @retire_leaf_for(Link { tablet: root }, "", castle, split_on), split_on)
 }
 
 // Readies parsed lines for `draft_run`.
@@ -167,11 +167,11 @@ fn Scribe.waiting_drafts(self) -> List<(TabletNumber, Waiting)> {
 }
 
 fn Scribe.branch(self, number: TabletNumber) -> edit Branch {
-  @branches.get(number) else panic("a branch is loaded before it's used")
+  @branches.get(number) else panic("a branch is read before it's used")
 }
 
 // Reads a node, unless it's in memory. Returns its id if it's a leaf.
-fn Scribe.load(edit self, link: Link) -> LeafId? {
+fn Scribe.read_once(edit self, link: Link) -> LeafId? {
   if @branches.get(link.tablet) is some(branch) {
     if not link.may_lead_to(branch.draft.level) { fail Damaged { tablet: link.tablet } }
     return none
@@ -186,7 +186,9 @@ fn Scribe.read(edit self, link: Link) -> Outline {
   found = node.spread(edit @stone, @register, link, @register.summary.last_date, edit @sheet)
   blank = Draft(found.level, found.space, found.is_spoiled)
   if found.level == leaf_level {
-    @leaves.load(blank, @sheet) catch Malformed {} { fail Damaged { tablet: link.tablet } }
+    @leaves.add_from_sheet(blank, @sheet) catch Malformed {} {
+      fail Damaged { tablet: link.tablet }
+    }
   } else {
     var current = Current()
     for row in @sheet.current() {
@@ -208,18 +210,18 @@ fn Scribe.read(edit self, link: Link) -> Outline {
 // Like any draft, this is carved by the next commit. If that's interrupted too, it's done again.
 fn Scribe.mend(edit self) {
   root = @summary.root else return
-  today = @summary.last_date
-  var mender = Mender { today }
+  last_date = @summary.last_date
+  var mender = Mender { last_date }
   @summary.root = @mend_tree(root, edit mender)
   @summary.version = match @register.summary.version {
-    :before_ledger(_) => :before_ledger(today)
+    :before_ledger(_) => :before_ledger(last_date)
     :with_ledger(ledger_root) => :with_ledger(@add_to_ledger(ledger_root, mender))
     :with_every_event(ledger_root) => :with_every_event(@add_to_ledger(ledger_root, mender))
   }
 }
 
 type Mender {
-  today: Date,
+  last_date: Date,  // that of the last recorded event, as of which nodes are retired
   walk: Walk = Walk(),
   retired: List<Space> = [],  // the spoiled nodes, each up to the end of what counts on it
 }
@@ -234,7 +236,7 @@ fn Scribe.mend_tree(edit self, root: TabletNumber, edit mender: Mender) -> Table
     top = @copy_whole(root)
   }
 
-  @grow(top, @retire_spoiled(Link { tablet: top }, "", edit mender), mender.today)
+  @grow(top, @retire_spoiled(Link { tablet: top }, "", edit mender), mender.last_date)
 }
 
 // Returns the ledger's root, if it has one by now.
@@ -246,7 +248,7 @@ fn Scribe.add_to_ledger(edit self, root: LedgerRoot?, take mender: Mender) -> Le
   var top = if root is some(number) { @mend_tree(number, edit mender) } else { @cut_first_leaf() }
   for counted in spoiled {
     castle = ledger.castle_for(counted.tablet)
-    top = @record(top, @leaf_for(top, castle), castle, ledger.holder_for(counted), mender.today)
+    top = @record(top, @leaf_for(top, castle), castle, ledger.holder_for(counted), mender.last_date)
   }
 
   LedgerRoot(top)
@@ -268,14 +270,15 @@ fn Scribe.copy_whole(edit self, number: TabletNumber) -> TabletNumber {
   space.tablet
 }
 
-// Like `add`, it returns the pointers to this node's copies if it was retired.
+// Retires each spoiled node from this one down. Returns the pointers to this one's copies, if it
+// was retired.
 fn Scribe.retire_spoiled(edit self, link: Link, low: Str, edit mender: Mender) -> List<Entry> {
   mender.walk.reach(link)
-  today = mender.today
-  if @load(link) is some(leaf) {
+  last_date = mender.last_date
+  if @read_once(link) is some(leaf) {
     if not @leaves.open[leaf].draft.is_spoiled { return [] }
     mender.retired.push(@leaves.open[leaf].draft.space)
-    return @retire_leaf(leaf, low, today)
+    return @retire_leaf(leaf, low, last_date)
   }
 
   here = @branch(link.tablet)
@@ -287,7 +290,11 @@ fn Scribe.retire_spoiled(edit self, link: Link, low: Str, edit mender: Mender) -
     copies.append(@retire_spoiled(node.child(pointer, level), pointer.castle, edit mender))
   }
 
-  if is_spoiled or not copies.is_empty() { @add(link.tablet, low, copies, today) } else { [] }
+  if is_spoiled or not copies.is_empty() {
+    @add_pointers_or_retire(link.tablet, low, copies, last_date)
+  } else {
+    []
+  }
 }
 
 fn Scribe.cut_first_leaf(edit self) -> TabletNumber {
@@ -305,29 +312,29 @@ fn Scribe.pointer_for(self, number: TabletNumber, castle: Str) -> read Entry {
 fn Scribe.leaf_for(edit self, root: TabletNumber, castle: Str) -> LeafId {
   var link = Link { tablet: root }
   loop {
-    if @load(link) is some(leaf) { return leaf }
+    if @read_once(link) is some(leaf) { return leaf }
     link = node.child(@pointer_for(link.tablet, castle), @level_of(link.tablet))
   }
 }
 
-// Retires the castle's leaf, below a node whose castles start at `low`. Like `add`, it returns the
-// pointers to that node's copies if it was retired.
+// Retires the castle's leaf, below a node whose castles start at `low`. Returns the pointers to
+// that node's copies, if it was retired too.
 fn Scribe.retire_leaf_for(
   edit self,
   link: Link,
   low: Str,
   castle: Str,
-  today: Date,
+  split_on: Date,
 ) -> List<Entry> {
-  if @load(link) is some(leaf) { return @retire_leaf(leaf, low, today) }
+  if @read_once(link) is some(leaf) { return @retire_leaf(leaf, low, split_on) }
 
   pointer = copy @pointer_for(link.tablet, castle)
   below = node.child(pointer, @level_of(link.tablet))
-  copies = @retire_leaf_for(below, pointer.castle, castle, today)
-  if copies.is_empty() { [] } else { @add(link.tablet, low, copies, today) }
+  copies = @retire_leaf_for(below, pointer.castle, castle, split_on)
+  if copies.is_empty() { [] } else { @add_pointers_or_retire(link.tablet, low, copies, split_on) }
 }
 
-fn Scribe.retire_leaf(edit self, leaf: LeafId, low: Str, today: Date) -> List<Entry> {
+fn Scribe.retire_leaf(edit self, leaf: LeafId, low: Str, split_on: Date) -> List<Entry> {
   successors = @leaves.retire(leaf, edit @register)
   if @summary.version.keeps_every_event() {
     for fresh in successors {
@@ -337,18 +344,18 @@ fn Scribe.retire_leaf(edit self, leaf: LeafId, low: Str, today: Date) -> List<En
   }
 
   successors.map(fresh => {
-    Entry { date: today, castle: fresh.low else low, target: :child(fresh.tablet) }
+    Entry { date: split_on, castle: fresh.low else low, target: :child(fresh.tablet) }
   })
 }
 
 // Returns nothing if the pointers fit in the branch. Otherwise it retires the branch, and returns
-// the pointers to its copies, which its parent has to be given.
-fn Scribe.add(
+// the pointers to its copies, which its parent has to be given. They're dated `split_on`.
+fn Scribe.add_pointers_or_retire(
   edit self,
   number: TabletNumber,
   low: Str,
   take entries: List<Entry>,
-  today: Date,
+  split_on: Date,
 ) -> List<Entry> {
   @changed_branches.add(number)
   edit here = @branch(number)
@@ -367,7 +374,7 @@ fn Scribe.add(
   for share in take shares {
     // The first copy has to cover the node's whole range, down to castles that it hasn't met yet.
     castle: Text = if pointers.is_empty() { low } else { share[0].castle }
-    pointers.push(Entry { date: today, castle, target: :child(@cut_branch(level, share)) })
+    pointers.push(Entry { date: split_on, castle, target: :child(@cut_branch(level, share)) })
   }
 
   pointers
@@ -384,14 +391,14 @@ fn Scribe.grow(
   edit self,
   root: TabletNumber,
   take copies: List<Entry>,
-  today: Date,
+  split_on: Date,
 ) -> TabletNumber {
   var top = root
   while not copies.is_empty() {
     past = Entry { date: marks.first_date, castle: "", target: :child(top) }
     level = Level.of(@level_of(top) + 1) else fail Damaged { tablet: root }  // It was forged.
     top = @cut_branch(level, [past])
-    copies = @add(top, "", copies, today)
+    copies = @add_pointers_or_retire(top, "", copies, split_on)
   }
 
   top

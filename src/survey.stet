@@ -142,7 +142,7 @@ fn Tier.add_children(
 ) {
   @parent_level = level
   if filter.castle is some(castle) {
-    @add_succession(sheet, pointers_for(castle, sheet, pointers), parent, filter)
+    @add_succession(sheet, node.pointers_for(castle, sheet, pointers), parent, filter)
   } else {
     sheet.each_castle(pointers, run => @add_succession(sheet, run, parent, filter))
   }
@@ -156,23 +156,4 @@ fn Tier.add_succession(edit self, sheet: Sheet, pointers: [Row], parent: Service
     edit known = @nodes.get_or_insert(node.pointed_to(sheet.bytes(pointer.target)), wanted).service
     known = Service { start: min(known.start, here.start), end: max(known.end, here.end) }
   }
-}
-
-// The pointers that have covered the castle, one after another.
-pub fn pointers_for(castle: [u8], sheet: Sheet, pointers: [Row]) -> List<Row> {
-  var covering = List<Row>()
-  for pointer in pointers {
-    low = sheet.bytes(pointer.castle)
-    if castle.less(low) { continue }
-    if covering.last() is some(latest) {
-      if low.less(sheet.bytes(latest.castle)) { continue }
-
-      // A child's range never changes, so if this one is nearer, that one never had the castle.
-      if low != sheet.bytes(latest.castle) { _ = covering.pop() }
-    }
-
-    covering.push(pointer)
-  }
-
-  covering
 }

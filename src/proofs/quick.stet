@@ -1,7 +1,7 @@
 part of quick
 
-spec fn is_dated(text: [u8], today: Day) -> Bool {
-  text.size == date_size and day.is_day(today) and text == time.date_text(day.date_of(today))
+spec fn is_dated(text: [u8], line_day: Day) -> Bool {
+  text.size == date_size and day.is_day(line_day) and text == time.date_text(day.date_of(line_day))
 }
 
 proof fn same_date(line: [u8], date: [u8]) {
