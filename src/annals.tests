@@ -1,5 +1,7 @@
 import ./event { Event }
-import ./replay { Asked, plain_history, read_back }
+import ./harness { filter_for, read_back }
+import ./replay { Asked, plain_history }
+import ./samples
 
 // Some begin with others, and some differ only in case.
 table Person | text: Name {
@@ -19,22 +21,22 @@ test "the options keep what a plain replay does, in its order" (
   holder: Person?,
 ) {
   asked = Asked {
-    from: from.map(number => replay.day(number % 8)),
-    to: to.map(number => replay.day(number % 8)),
+    from: from.map(number => samples.day(number % 8)),
+    to: to.map(number => samples.day(number % 8)),
     castle: castle?.text,
     holder: holder?.text,
   }
 
   if from is some(start) and to is some(end) and start % 8 > end % 8 {
-    expect asked.filter() fails :backward_span
+    expect filter_for(asked) fails :backward_span
     return
   }
 
-  var found = Annals(asked.filter()), events = List<Event>(), day_number = 0
+  var found = Annals(filter_for(asked)), events = List<Event>(), day_number = 0
   for step in steps {
     day_number += Int(step.days % 3 == 0)
     happened = Event {
-      date: replay.day(day_number),
+      date: samples.day(day_number),
       castle: step.castle.text,
       holder: step.holder?.text,
     }

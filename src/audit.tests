@@ -3,9 +3,10 @@ import io
 import random
 import system { FakeDisk }
 import ./event { Event }
+import ./harness { ask_who, expect_replay_of, record, try_to_record }
 import ./inscription
 import ./marks
-import ./replay { ask_who, expect_replay_of, record, try_to_record }
+import ./samples
 import ./stone { Layout }
 
 with Fs, Disk, FileInfo, FileControl = FakeDisk.new()
@@ -14,7 +15,7 @@ const tablet_size = Layout.small.tablet_size
 const seal_size = 33
 
 fn grant(castle: Str, holder: Str = "Odo") -> Event {
-  Event { date: replay.day(0), castle, holder }
+  Event { date: samples.day(0), castle, holder }
 }
 
 // They fill several leaves, and "a", "m" and "z" belong in different ones.
@@ -42,9 +43,9 @@ test "a lookup goes by as much of a closing seal as is left" {
   lose_marks(tablet.heading_end + 3 * seal_size + kept, tablet_size)
   expect counted() fails Damaged { tablet: 0 }
   if kept < 15 {
-    expect ask_who("z", replay.day(0)) is none  // README.md gives this limit.
+    expect ask_who("z", samples.day(0)) is none  // README.md gives this limit.
   } else {
-    expect ask_who("z", replay.day(0)) fails Damaged { tablet: 0 }
+    expect ask_who("z", samples.day(0)) fails Damaged { tablet: 0 }
   }
 }
 
@@ -94,7 +95,7 @@ test "a lost mark doesn't pass for leavings if an inscription that counts comes 
   expect not try_to_record([grant("York")], faint_after: each(33, 40, 70))
   at = place_of("Alan")
   lose_marks(at, at + 1)
-  expect ask_who("Dover", replay.day(0)) fails Damaged { tablet: 1 }
+  expect ask_who("Dover", samples.day(0)) fails Damaged { tablet: 1 }
   expect record([grant("York")]) fails Damaged { tablet: 1 }
 }
 

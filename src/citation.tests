@@ -1,16 +1,17 @@
 // Tenures that outlast many leaves. survey.tests compares generated histories with a replay.
 import system { FakeDisk }
 import ./event { Event, Name }
-import ./replay {
-  EarlierVersion, begin_as_earlier_version, plain_citation, record, reopen, try_to_record,
-}
+import ./format { EarlierVersion }
+import ./harness { begin_as_earlier_version, record, reopen, try_to_record }
+import ./replay { plain_citation }
+import ./samples
 
 with Fs, Disk, FileInfo, FileControl = FakeDisk.new()
 
 // Dover is granted on the first day, and then Deal fills their leaf every few days.
 fn quiet_dover(days: Size) -> List<Event> {
   List.filled_by(days, number => Event {
-    date: replay.day(number),
+    date: samples.day(number),
     castle: if number == 0 { "Dover" } else { "Deal".pad_end(255, '.') },
     holder: if number == 0 { "Odo" } else { "h".repeat(255) },
   })
@@ -19,9 +20,9 @@ fn quiet_dover(days: Size) -> List<Event> {
 // Checks the answer about the first day. Returns how many tablets it takes beyond one lookup's.
 fn extra_reads(events: [Event], castle: Str) -> Int {
   var plain = reopen(), citing = reopen()
-  _ = plain.holding(castle, replay.day(0))
-  cited = find(edit citing, castle, replay.day(0))
-  expect cited is not none and cited == plain_citation(events, castle, replay.day(0))
+  _ = plain.holding(castle, samples.day(0))
+  cited = find(edit citing, castle, samples.day(0))
+  expect cited is not none and cited == plain_citation(events, castle, samples.day(0))
   citing.stone.tablets_read - plain.stone.tablets_read
 }
 
@@ -34,7 +35,7 @@ test "a tenure may end on any day, even one on which its leaf is retired" {
     var events = quiet_dover(40)
     castle = "Dover".pad_end(255, '.')  // Its own event is often the one that doesn't fit.
     events[0].castle = castle
-    ended = ending.map(holder => Event { date: replay.day(at), castle, holder })
+    ended = ending.map(holder => Event { date: samples.day(at), castle, holder })
     events = events[..at] + ended + events[at + 1..]
     record(events)
     expect extra_reads(events, castle) <= if at < 7 { 0 } else { 5 }
@@ -47,10 +48,10 @@ test "a tenure that outlasts a thousand leaves takes a few more tablets" {
   var events = quiet_dover(7000)
   ends = [30, 500, 1499, 2000, 3333, 3500, 5000, 6500, 6990, 6999]
   for end in ends {
-    events[end] = Event { date: replay.day(end), castle: "{end}", holder: none }
+    events[end] = Event { date: samples.day(end), castle: "{end}", holder: none }
   }
 
-  events = ends.map(end => Event { date: replay.day(0), castle: "{end}", holder: "Odo" }) + events
+  events = ends.map(end => Event { date: samples.day(0), castle: "{end}", holder: "Odo" }) + events
   record(events)
   expect reopen().stone.tablet_count() > 1000
 
@@ -62,7 +63,7 @@ test "so does one whose leaf was spoiled every day" {
   set_time_limit(120s)
   var events = quiet_dover(140)
   end = each(20, 77, 138, 139)
-  events[end] = Event { date: replay.day(end), castle: "Dover", holder: none }
+  events[end] = Event { date: samples.day(end), castle: "Dover", holder: none }
   record(events[..12])
   for happened in events[12..] {
     // This finishes its inscription on the leaf, but not its closing seal.

@@ -5,12 +5,13 @@ import system { FakeDisk }
 import time { Date }
 import ./citation { Citation }
 import ./event { Event }
-import ./marks
-import ./replay {
-  Asked, EarlierVersion, ask_history, ask_who, begin_as_earlier_version, day, days_outcomes,
-  expect_replay_of, history, listing, plain_citation, plain_history, record, reopen, replay,
-  try_to_record,
+import ./format { EarlierVersion }
+import ./harness {
+  ask_history, ask_who, begin_as_earlier_version, expect_replay_of, record, reopen, try_to_record,
 }
+import ./marks
+import ./replay { Asked, days_outcomes, listing, plain_citation, plain_history, replay }
+import ./samples { day, drawn_events }
 import ./scribe
 import ./stone { Damaged, Layout }
 
@@ -41,7 +42,7 @@ test "wherever the file is cut, what's missing isn't taken for blank stone" (
 ) {
   set_time_limit(120s)
   var rng = random.new(seed)
-  events = history(seed, 90, castles: 30, name_size: 255)
+  events = drawn_events(seed, 90, castles: 30, name_size: 255)
   record(events[..30], per_sitting: 5, layout: layout)
   expect not try_to_record(events[30..], faint_after: rng.below(8000))
   record(events[30..60], per_sitting: 5)
@@ -82,7 +83,7 @@ test "wherever an open file is cut, nothing more is acknowledged and no answer i
 ) {
   set_time_limit(120s)
   var rng = random.new(seed)
-  events = history(seed, 90, castles: 30, name_size: 255)
+  events = drawn_events(seed, 90, castles: 30, name_size: 255)
   record(events[..60], per_sitting: 5, layout: layout)
   expect not try_to_record(events[60..], faint_after: each(0, 33))
   whole_size = Fs.files["stone"].size
@@ -162,7 +163,7 @@ test "however many faints were mended, marks that a node loses never change an a
   set_time_limit(120s)
   var rng = random.new(seed)
   count = if layout is :small { 150 } else { 450 }
-  events = history(u8.wrap(seed), count, castles: 1 + rng.below(count), name_size: 255)
+  events = drawn_events(u8.wrap(seed), count, castles: 1 + rng.below(count), name_size: 255)
   record_with_faints(events, runs: 6, layout, edit rng)
   answers = answers_to(events, 8)
   expect refusals(answers) == 0
@@ -199,7 +200,8 @@ test "while a sitting stands interrupted, marks that a retired node loses never 
   set_time_limit(120s)
   var rng = random.new(seed)
   count = if layout is :small { 200 } else { 450 }
-  all_events = history(u8.wrap(seed), count + 20, castles: 1 + rng.below(count), name_size: 255)
+  all_events =
+    drawn_events(u8.wrap(seed), count + 20, castles: 1 + rng.below(count), name_size: 255)
   events = all_events[..count]
   if earlier is some(version) { begin_as_earlier_version("stone", layout, version) }
   if earlier == :before_ledger {
@@ -243,7 +245,7 @@ test "while a sitting stands interrupted, marks that a retired node loses never 
 test "a mark that a later leaf loses isn't taken for the end of a tenure, or for its standing" {
   earlier: EarlierVersion? = each(none, :before_ledger, :with_ledger)
   if earlier is some(version) { begin_as_earlier_version("stone", :small, version) }
-  record([dover(0, "Odo")] + history(1, 100, castles: 1, name_size: 255))
+  record([dover(0, "Odo")] + drawn_events(1, 100, castles: 1, name_size: 255))
   if each(false, true) { record([dover(200, "Odo")]) }
 
   // That's in the fresh grant, or else in the last copy of the first.
@@ -340,7 +342,7 @@ test "wherever the registers lose their seals, more sittings never pass for fewe
   set_time_limit(120s)
   var rng = random.new(seed)
   if earlier is some(version) { begin_as_earlier_version("stone", layout, version) }
-  events = history(u8.wrap(seed), 600, castles: [1, 30, 500][rng.below(3)], name_size: 255)
+  events = drawn_events(u8.wrap(seed), 600, castles: [1, 30, 500][rng.below(3)], name_size: 255)
   var count = 1 + rng.below(if layout is :small { 150 } else { 400 })
   record_with_faints(events[..count], runs: 3, layout, edit rng)
 
@@ -378,7 +380,7 @@ test "a lookup notices lost seals if its castle was granted in several of their 
 ) {
   set_time_limit(120s)
   var rng = random.new(seed)
-  record(history(u8.wrap(seed), rng.below(4), castles: 2, name_size: 255), layout: layout)
+  record(drawn_events(u8.wrap(seed), rng.below(4), castles: 2, name_size: 255), layout: layout)
   grant = dover(9, "x".repeat(255))
 
   // One of the sittings fills the leaf.

@@ -3,8 +3,9 @@ import io
 import random
 import system { FakeDisk }
 import ./event { Event }
+import ./harness { expect_replay_of, record, reopen, try_to_record }
 import ./marks
-import ./replay { day, expect_replay_of, history, record, reopen, try_to_record }
+import ./samples { day, drawn_events }
 import ./stone { Damaged, Layout }
 
 with Fs, Disk, FileInfo, FileControl = FakeDisk.new()
@@ -46,7 +47,7 @@ fn unrelated_to(happened: Event) -> Event {
 
 test "the mason faints at each byte of an event that splits every level" {
   set_time_limit(120s)
-  events = history(3, 400, castles: 300, name_size: 255)
+  events = drawn_events(3, 400, castles: 300, name_size: 255)
   index = record_until_height(events, each(1, 2, 3))
   start = file()
   next = unrelated_to(events[index])
@@ -68,7 +69,7 @@ test "the mason faints at each byte of an event that splits every level" {
 
 test "the mason faints all through an event that splits a large tablet" {
   set_time_limit(120s)
-  events = history(3, 400, castles: 300, name_size: 255)
+  events = drawn_events(3, 400, castles: 300, name_size: 255)
   index = record_until_height(events, each(1, 2), :large)
   start = file()
   next = unrelated_to(events[index])
@@ -118,7 +119,7 @@ test "the mason faints again and again, even while mending" (
 }
 
 test "the power fails at each write, and keeps any of the pieces that weren't synced" {
-  events = history(5, 200, castles: 100, name_size: 255)
+  events = drawn_events(5, 200, castles: 100, name_size: 255)
   (layout, partway) = each((Layout.small, 20_000), (Layout.large, 5000))
   record(events[..100], layout: layout)
   if each(false, true) {
@@ -144,7 +145,7 @@ test "the power fails at each write, and keeps any of the pieces that weren't sy
 // A power cut can keep any of a sitting's writes without the others, even high up in the tree.
 test "the leavings on just one node of a tall tree never come to count" {
   set_time_limit(120s)
-  events = history(7, 1500, castles: 1200, name_size: 255)
+  events = drawn_events(7, 1500, castles: 1200, name_size: 255)
   record(events[..1100])
   expect height() >= 4
   before = file()
@@ -170,7 +171,7 @@ test "the leavings on just one node of a tall tree never come to count" {
 }
 
 test "leavings that come after a long gap on a large tablet are mended too" {
-  events = history(1, 400, castles: 20, name_size: 200)
+  events = drawn_events(1, 400, castles: 20, name_size: 200)
   record(events[..3], layout: :large)
   expect not try_to_record(events[3..], faint_after: 20_000)
   start = Layout.large.tablet_size
@@ -187,7 +188,7 @@ test "leavings that come after a long gap on a large tablet are mended too" {
 
 // Bytes whose sync failed still read back, so later sittings see them, but a power cut takes them.
 test "later sittings don't depend on bytes whose sync failed" {
-  events = history(5, 150, castles: each(1, 100), name_size: each(5, 255))
+  events = drawn_events(5, 150, castles: each(1, 100), name_size: each(5, 255))
   before = each(0, 1, 60, 61, 62)  // A small register has room for 61 sittings.
   layout = each(Layout.all)
   record(events[..before], per_sitting: 1, layout: layout)
@@ -206,7 +207,7 @@ test "later sittings don't depend on bytes whose sync failed" {
 }
 
 test "nor do they when a sync fails after a faint, in a register that's used again" {
-  events = history(5, 60, castles: 20, name_size: 255)
+  events = drawn_events(5, 60, castles: 20, name_size: 255)
   layout = each(Layout.all)
   record(events[..10], layout: layout)
   expect not try_to_record(events[10..11], faint_after: each(5, 33, 40))
@@ -240,7 +241,7 @@ test "a changed byte is reported, and never gives a wrong answer" (
   mark: u8,
   layout: Layout,
 ) {
-  events = history(seed, 60, castles: 20, name_size: 255)
+  events = drawn_events(seed, 60, castles: 20, name_size: 255)
   record(events, per_sitting: 6, layout: layout)
   at = Int(place) % file().size
   Fs.files["stone"][at] = max(mark, 1)
@@ -249,7 +250,7 @@ test "a changed byte is reported, and never gives a wrong answer" (
 
 test "a blanked byte in a node isn't taken for a faint, if there hasn't been one" {
   layout = each(Layout.all)
-  record(history(1, 3, castles: 3, name_size: 5), layout: layout)
+  record(drawn_events(1, 3, castles: 3, name_size: 5), layout: layout)
   Fs.files["stone"][layout.tablet_size + 40] = 0
   var reader = reopen()
   expect reader.realm(day(9)) fails Damaged { tablet: 1 }

@@ -3,9 +3,11 @@
 import random
 import system { FakeDisk }
 import ./entry { Entry }
+import ./harness { ask_history, ask_who, record, reopen }
 import ./node
 import ./register
-import ./replay { Asked, ask_history, ask_who, day, history, record, reopen }
+import ./replay { Asked }
+import ./samples { day, drawn_events }
 import ./seal { Summary }
 import ./stone { Damaged }
 import ./survey
@@ -53,7 +55,7 @@ fn tower(height: Level, castles: [Text]) -> List<Forged> {
 }
 
 fn record_some() {
-  record(history(1, 60, castles: 40, name_size: 255), per_sitting: 20)
+  record(drawn_events(1, 60, castles: 40, name_size: 255), per_sitting: 20)
 }
 
 test "a node that two pointers lead to is damaged" {

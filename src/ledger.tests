@@ -1,8 +1,9 @@
 import system { FakeDisk }
 import ./annals { Filter }
 import ./event { Event }
+import ./harness { expect_replay_of, record, reopen, try_to_record }
 import ./marks
-import ./replay { day, expect_replay_of, record, reopen, try_to_record }
+import ./samples { day }
 import ./stone { Damaged, Layout }
 import ./survey
 

@@ -2,7 +2,7 @@
 import random
 import system { FakeDisk }
 import ./feed
-import ./replay { history }
+import ./samples { drawn_events }
 import ./stone { Layout }
 
 with Fs, Disk, FileInfo, FileControl = FakeDisk.new()
@@ -68,17 +68,17 @@ fn text_of(events: [event.Event], seed: u8) -> Text {
 }
 
 test "a short load is the same" (seed: u8, count: u8, castles: u8, batch: u8, skip: u8?) {
-  events = history(seed, count, castles: 1 + Int(castles % 30), name_size: seed % 40)
+  events = drawn_events(seed, count, castles: 1 + Int(castles % 30), name_size: seed % 40)
   expect_same_load(text_of(events, seed), 1 + Int(batch), skip else 0)
 }
 
 test "a long load is the same" {
-  events = history(1, 6000, castles: each(5, 1500), name_size: each(0, 20, 36))
+  events = drawn_events(1, 6000, castles: each(5, 1500), name_size: each(0, 20, 36))
   expect expect_same_load(text_of(events, 1), each(700, 10_000)).acknowledged.last() == 6000
 }
 
 test "a bad line among good ones stops it at the same place" {
-  lines = history(1, 2000, castles: 5, name_size: 0).map(happened => happened.line())
+  lines = drawn_events(1, 2000, castles: 5, name_size: 0).map(happened => happened.line())
   date = lines[1500].first_bytes(10)
   bad = each(
     "1066-01-01\tgrant\tc1\tearly\n",

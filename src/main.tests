@@ -5,7 +5,9 @@ import server/scenarios {
   CommandResult, check_all_or_nothing, check_concurrent, read_file, read_file_bytes, run_command,
   write_file,
 }
-import ./replay { EarlierVersion, day, first_tablet_of, history, listing, plain_history, replay }
+import ./format { EarlierVersion, first_tablet_of }
+import ./replay { listing, plain_history, replay }
+import ./samples { day, drawn_events }
 
 fn with_tool(scene: fn()) {
   scenarios.run(main, autostart: false, files: [("diary", "Dear diary,\n")], scene)
@@ -212,7 +214,7 @@ test "a last line with no newline isn't recorded" with scenarios {
 // It may be long enough to be read in several parts. Some lines end in CR LF, and some are empty.
 fn drawn_input(seed: u8) -> (List<Event>, List<u8>) {
   var rng = random.new(seed), input = List<u8>()
-  events = history(seed, [1, 4, 40, 1500][rng.below(4)], castles: 9, name_size: rng.below(40))
+  events = drawn_events(seed, [1, 4, 40, 1500][rng.below(4)], castles: 9, name_size: rng.below(40))
   for happened in events {
     input.extend(happened.line().replace("\n", ["\n", "\n", "\r\n", "\n\r\n"][rng.below(4)]))
   }
@@ -599,7 +601,7 @@ test "however and whenever its file changes, a load records only what the file h
 ) with scenarios {
   set_time_limit(120s)
   var rng = random.new(seed)
-  events = history(u8.wrap(seed), [20, 700][rng.below(2)], castles: 9, name_size: 120)
+  events = drawn_events(u8.wrap(seed), [20, 700][rng.below(2)], castles: 9, name_size: 120)
   original = events.map(happened => happened.line()).join("").into_bytes()
   (at, skip) = (rng.below(original.size), rng.below(2) * rng.below(events.size))
   rewritten = match rng.below(4) {

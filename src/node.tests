@@ -1,10 +1,9 @@
 import crc
 import system { FakeDisk }
 import ./event
-import ./replay {
-  EarlierVersion, begin_as_earlier_version, day, expect_replay_of, history, record, reopen,
-  try_to_record,
-}
+import ./format { EarlierVersion }
+import ./harness { begin_as_earlier_version, expect_replay_of, record, reopen, try_to_record }
+import ./samples { day, drawn_events }
 import ./stone { Layout, open_to_carve }
 
 with Fs, Disk, FileInfo, FileControl = FakeDisk.new()
@@ -20,7 +19,7 @@ test "a forged root that points to itself is damaged" {
     forger.close_sitting(edit stone, seal.Summary { events: 1, root: space.tablet })
   }
 
-  expect record(history(1, 1, castles: 1, name_size: 5)) fails Damaged { tablet: 1 }
+  expect record(drawn_events(1, 1, castles: 1, name_size: 5)) fails Damaged { tablet: 1 }
 
   var reader = reopen()
   expect reader.holding("Dover", day(0)) fails Damaged { tablet: 1 }
@@ -30,9 +29,9 @@ test "a forged root that points to itself is damaged" {
 test "a tablet that has been wiped is damaged, and isn't taken for an empty one" {
   layout = each(Layout.all)
   tablet_size = layout.tablet_size
-  record(history(1, 3, castles: 3, name_size: 5), layout: layout)
-  expect not try_to_record(history(1, 9, castles: 3, name_size: 5)[3..], faint_after: 40)
-  record(history(1, 9, castles: 3, name_size: 5)[3..])
+  record(drawn_events(1, 3, castles: 3, name_size: 5), layout: layout)
+  expect not try_to_record(drawn_events(1, 9, castles: 3, name_size: 5)[3..], faint_after: 40)
+  record(drawn_events(1, 9, castles: 3, name_size: 5)[3..])
   root = reopen().register.summary.root else panic("there are events")
 
   // Wipe the root, or the register that the root names.
@@ -51,21 +50,21 @@ fn ask() -> Size {
 test "the layout on stone doesn't change by accident" {
   (is_earlier, checksum) = each((true, 1257472438), (false, 553078487))
   if is_earlier { begin_as_earlier_version("stone", :small, :with_ledger) }
-  record(history(1, 100, castles: 40, name_size: 100), per_sitting: 10)
+  record(drawn_events(1, 100, castles: 40, name_size: 100), per_sitting: 10)
   expect crc.crc32(0, Fs.files["stone"]) == checksum
 }
 
 test "nor does the layout with large tablets" {
   (is_earlier, checksum) = each((true, 1780226279), (false, 337617566))
   if is_earlier { begin_as_earlier_version("stone", :large, :with_ledger) }
-  record(history(1, 3000, castles: 700, name_size: 100), per_sitting: 300, layout: :large)
+  record(drawn_events(1, 3000, castles: 700, name_size: 100), per_sitting: 300, layout: :large)
   expect crc.crc32(0, Fs.files["stone"]) == checksum
 }
 
 // Faints partway through each of several runs, and then records it. Returns the stone's checksum.
 fn record_with_faints(layout: Layout) -> u32 {
   count = if layout is :small { 400 } else { 3000 }
-  events = history(1, count, castles: count / 4, name_size: 100)
+  events = drawn_events(1, count, castles: count / 4, name_size: 100)
   for run in events.chunks(count / 10) {
     expect not try_to_record(run, faint_after: 50 * run.size, layout: layout)
     record(run, per_sitting: 70)
@@ -109,7 +108,7 @@ fn leaf_entries(number: TabletNumber) -> List<List<u8>> {
 // This is `meaning.is_sound`, which the proofs about reading a leaf take as given.
 test "a reference is to its castle's latest naming, and isn't dated before it" (seed: u8) {
   set_time_limit(120s)
-  events = history(seed, 3000, castles: 1 + 3 * Int(seed), name_size: 120)
+  events = drawn_events(seed, 3000, castles: 1 + 3 * Int(seed), name_size: 120)
   for number, run in events.chunks(300).list() {
     if number % 3 == 1 { expect not try_to_record(run, faint_after: 5000) }
     record(run, per_sitting: 70, layout: :large)

@@ -1,10 +1,10 @@
 import random
 import system { FakeDisk }
 import ./blank
+import ./format { EarlierVersion }
+import ./harness { begin_as_earlier_version, expect_replay_of, record, try_to_record }
 import ./marks
-import ./replay {
-  EarlierVersion, begin_as_earlier_version, expect_replay_of, history, record, try_to_record,
-}
+import ./samples { drawn_events }
 import ./seal { Summary, seal_size }
 import ./stone { Damaged, Fainted, Layout, open_to_carve, open_to_read }
 import ./tablet { heading_end }
@@ -199,7 +199,7 @@ test "however long a blank file was, and whoever has fainted on it, it's still b
     Fs.files["stone"] = attempted
   }
 
-  events = history(1, 3, castles: 3, name_size: 5)
+  events = drawn_events(1, 3, castles: 3, name_size: 5)
   expect not try_to_record(events[..1], faint_after: rng.below(100), layout: :large)
   record(events, layout: :large)
   expect_replay_of(events)

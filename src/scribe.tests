@@ -1,10 +1,9 @@
 import random
 import system { FakeDisk }
+import ./format { EarlierVersion }
+import ./harness { begin_as_earlier_version, expect_replay_of, record, reopen, try_to_record }
 import ./plain
-import ./replay {
-  EarlierVersion, begin_as_earlier_version, day, expect_replay_of, history, record, reopen,
-  try_to_record,
-}
+import ./samples { day, drawn_events }
 
 with Fs, Disk, FileInfo, FileControl = FakeDisk.new()
 
@@ -33,7 +32,7 @@ test "answers match a plain replay" (
   name_size: u8,
   layout: stone.Layout,
 ) {
-  events = history(seed, count, castles, name_size)
+  events = drawn_events(seed, count, castles, name_size)
   record(events[..count / 2], per_sitting, layout: layout)
   record(events[count / 2..], per_sitting, layout: if layout is :small { :large } else { :small })
   expect_replay_of(events, stride: 7)
@@ -74,11 +73,11 @@ test "the stone is byte for byte the plain writer's" (
     begin_as_earlier_version("plain", :small, version)
   }
 
-  expect_same_stone(history(seed, count, castles, name_size), per_sitting, seed)
+  expect_same_stone(drawn_events(seed, count, castles, name_size), per_sitting, seed)
 }
 
 test "it's the plain writer's in a long history too" {
-  events = history(4, 2000, castles: each(3, 300, 3000), name_size: each(0, 21, 255))
+  events = drawn_events(4, 2000, castles: each(3, 300, 3000), name_size: each(0, 21, 255))
   expect_same_stone(events, per_sitting: 150, seed: each(1, 2))
 }
 
@@ -93,7 +92,7 @@ test "and when most castles are forfeited, and some are granted again" {
 }
 
 test "answers match a plain replay in a deep tree" {
-  events = history(1, 900, castles: each(30, 200), name_size: 255)
+  events = drawn_events(1, 900, castles: each(30, 200), name_size: 255)
   record(events, per_sitting: each(1, 37))
   expect height() >= 3
   expect_replay_of(events, stride: 11)
@@ -117,7 +116,7 @@ test "answers match a plain replay if names are of any size, and some begin with
 }
 
 test "answers match a plain replay on large tablets, over several runs" {
-  events = history(1, 6000, castles: each(3, 400, 5000), name_size: each(12, 255))
+  events = drawn_events(1, 6000, castles: each(3, 400, 5000), name_size: each(12, 255))
   for run in events.chunks(2100) { record(run, per_sitting: 500, layout: :large) }
   expect height() == 2 and reopen().stone.layout == :large
   expect_replay_of(events, stride: 1201)
@@ -131,7 +130,7 @@ test "answers match a plain replay in a deep tree of large tablets" {
 }
 
 test "a few castles with a long history outgrow a root that was only ever split by time" {
-  events = history(1, 5000, castles: 3, name_size: 255)
+  events = drawn_events(1, 5000, castles: 3, name_size: 255)
   record(events, per_sitting: 20)
   expect height() == 3
   expect_replay_of(events, stride: 101)
@@ -181,7 +180,7 @@ test "a refused event changes nothing" {
 }
 
 test "stone grows in proportion to the history, and a lookup reads one tablet a level" {
-  events = history(2, 3000, castles: each(1, 50, 5000), name_size: each(12, 255))
+  events = drawn_events(2, 3000, castles: each(1, 50, 5000), name_size: each(12, 255))
   per_sitting = each(1, 100)
   for end in 1000..=3000 by 1000 {
     record(events[end - 1000..end], per_sitting)

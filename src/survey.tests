@@ -2,23 +2,23 @@ import random
 import system { FakeDisk }
 import ./citation
 import ./event { Event }
+import ./format { EarlierVersion }
+import ./harness { ask_history, ask_who, begin_as_earlier_version, record, reopen, try_to_record }
 import ./inscription
 import ./marks
-import ./replay {
-  Asked, EarlierVersion, ask_history, ask_who, begin_as_earlier_version, days_outcomes,
-  plain_citation, plain_history, record, reopen, try_to_record,
-}
+import ./replay { Asked, days_outcomes, plain_citation, plain_history }
+import ./samples { drawn_events }
 import ./stone { Damaged, Layout }
 
 with Fs, Disk, FileInfo, FileControl = FakeDisk.new()
 
 // Holders recur, and in some histories one day's events fill leaf after leaf.
-fn drawn_events(layout: Layout, edit rng: random.Rng) -> List<Event> {
+fn varied_events(layout: Layout, edit rng: random.Rng) -> List<Event> {
   count = 1 + rng.below(if layout is :small { 400 } else { 700 })
   (castles, per_day) = ([1, 5, 60, 300][rng.below(4)], [1, 4, 50, 1000][rng.below(4)])
-  var events = replay.history(u8(rng.below(256)), count, castles, [20, 255, 255][rng.below(3)])
+  var events = drawn_events(u8(rng.below(256)), count, castles, [20, 255, 255][rng.below(3)])
   for at, edit happened in events {
-    happened.date = replay.day(at / per_day)
+    happened.date = samples.day(at / per_day)
     if happened.holder is not none { happened.holder = "h".repeat([1, 2, 30, 255][rng.below(4)]) }
   }
 
@@ -80,7 +80,7 @@ test "a history has just the events that count and match, whatever splits and fa
 ) {
   set_time_limit(120s)
   var rng = random.new(seed)
-  events = drawn_events(layout, edit rng)
+  events = varied_events(layout, edit rng)
   record_with_faints(events, layout, edit rng)
   expect_history_of(events, events, edit rng)
 }
@@ -92,7 +92,7 @@ test "stone that an earlier version began gives each day's outcome" (
 ) {
   set_time_limit(120s)
   var rng = random.new(seed)
-  events = drawn_events(layout, edit rng)
+  events = varied_events(layout, edit rng)
   begin_as_earlier_version("stone", layout, version)
   record_with_faints(events, layout, edit rng)
   expect_history_of(days_outcomes(events), events, edit rng)
@@ -105,7 +105,7 @@ test "any stone's history, loaded onto fresh stone, gives the same answers and t
 ) {
   set_time_limit(120s)
   var rng = random.new(seed)
-  events = drawn_events(layout, edit rng)
+  events = varied_events(layout, edit rng)
   if earlier is some(version) { begin_as_earlier_version("stone", layout, version) }
   record_with_faints(events, layout, edit rng)
   copied = ask_history()
@@ -148,7 +148,7 @@ test "on any stone, a tenure lasts until its castle's next event, and never unti
 ) {
   set_time_limit(120s)
   var rng = random.new(seed)
-  events = drawn_events(layout, edit rng)
+  events = varied_events(layout, edit rng)
   if earlier is some(version) { begin_as_earlier_version("stone", layout, version) }
   record_with_faints(events, layout, edit rng)
   expect_citations_of(events, edit rng)
@@ -157,7 +157,7 @@ test "on any stone, a tenure lasts until its castle's next event, and never unti
 test "leaves may be retired on the first and last dates" {
   earlier: EarlierVersion? = each(none, :before_ledger, :with_ledger)
   if earlier is some(version) { begin_as_earlier_version("stone", :small, version) }
-  var events = replay.history(1, 200, castles: 20, name_size: 255), rng = random.new(1)
+  var events = drawn_events(1, 200, castles: 20, name_size: 255), rng = random.new(1)
   for at, edit happened in events {
     happened.date = day.to_date(if at < 100 { day.first } else { day.last })
   }
@@ -169,11 +169,11 @@ test "leaves may be retired on the first and last dates" {
 
 test "a quiet day's history reads what a lookup or a listing does, and no node is read twice" {
   if each(false, true) { begin_as_earlier_version("stone", :small, :with_ledger) }
-  var events = replay.history(1, 1500, castles: 200, name_size: 255)
-  for at, edit happened in events { happened.date = replay.day(2 * at) }
+  var events = drawn_events(1, 1500, castles: 200, name_size: 255)
+  for at, edit happened in events { happened.date = samples.day(2 * at) }
   record(events, per_sitting: 50)
   for at in 0..events.size by 37 {
-    (date, castle) = (replay.day(2 * at + 1), events[at].castle)
+    (date, castle) = (samples.day(2 * at + 1), events[at].castle)
     var plain = reopen(), surveyed = reopen()
     _ = plain.holding(castle, date)
     _ = history(edit surveyed, Filter(date, date, castle, none))
@@ -216,10 +216,10 @@ test "a lost mark never changes a history, and lost inscriptions never change th
   is_earlier: Bool,
 ) {
   set_time_limit(120s)
-  var rng = random.new(seed), events = drawn_events(layout, edit rng)
+  var rng = random.new(seed), events = varied_events(layout, edit rng)
   if is_earlier { begin_as_earlier_version("stone", layout, :with_ledger) }
   record_with_faints(events, layout, edit rng)
-  events.push(Event { date: replay.day(1000), castle: "mends", holder: "h" })
+  events.push(Event { date: samples.day(1000), castle: "mends", holder: "h" })
   record(events.last_items(1))
   kept = if is_earlier { days_outcomes(events) } else { events }
 
@@ -238,10 +238,10 @@ test "a lost mark never changes a history, and lost inscriptions never change th
 }
 
 test "leavings don't make up the count if a branch loses its pointer to their leaf's copy" {
-  record(replay.history(1, 30, castles: 30, name_size: 255))
+  record(drawn_events(1, 30, castles: 30, name_size: 255))
   size = Layout.small.tablet_size
   root = reopen().register.summary.root else panic("there are events")
-  lost = Event { date: replay.day(30), castle: "Dover", holder: "lost" }
+  lost = Event { date: samples.day(30), castle: "Dover", holder: "lost" }
   faint_at_last_mark([lost])
   record([Event { ..lost, holder: "Odo" }])
 
@@ -251,7 +251,7 @@ test "leavings don't make up the count if a branch loses its pointer to their le
 }
 
 test "a retired leaf's lost mark stops just the histories that need it, even after a faint" {
-  events = replay.history(1, 200, castles: 30, name_size: 255)
+  events = drawn_events(1, 200, castles: 30, name_size: 255)
   record(events)
   if each(false, true) {
     faint_at_last_mark([Event { ..events[199], holder: "lost" }])

@@ -3,7 +3,8 @@ import io
 import random
 import system { FakeDisk }
 import ./event { Event }
-import ./replay { day, expect_replay_of, history, record, reopen, try_to_record }
+import ./harness { expect_replay_of, record, reopen, try_to_record }
+import ./samples { day, drawn_events }
 import ./stone { Layout }
 import ./tablet
 
@@ -96,7 +97,7 @@ test "a faint in a batch wastes what it had reached, and mending copies only the
   set_time_limit(120s)
   var rng = random.new(seed)
   (count, batch) = if layout is :small { (300, 30) } else { (1500, 150) }
-  events = history(seed, count + batch, castles: 1 + rng.below(count), name_size: 200)
+  events = drawn_events(seed, count + batch, castles: 1 + rng.below(count), name_size: 200)
   record(events[..count], per_sitting: 100, layout: layout)
   (before, height) = (copy Fs.files["stone"], reads().1)
 
@@ -119,7 +120,7 @@ test "a faint in a batch wastes what it had reached, and mending copies only the
 }
 
 test "after a power cut, a lookup reads no more than the tablets that the sitting had cut" {
-  events = history(5, 200, castles: 100, name_size: 255)
+  events = drawn_events(5, 200, castles: 100, name_size: 255)
   record(events[..100])
   before = tablets()
   Disk.power_loss_after = each(0..60)
