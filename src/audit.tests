@@ -2,33 +2,21 @@
 import io
 import random
 import system { FakeDisk }
-import ./event { Event }
+import ./format { seal_size }
 import ./harness { ask_who, expect_replay_of, record, try_to_record }
 import ./inscription
 import ./marks
-import ./samples
+import ./samples { day, grant, many_castles }
 import ./stone { Layout }
 
 with Fs, Disk, FileInfo, FileControl = FakeDisk.new()
 
 const tablet_size = Layout.small.tablet_size
-const seal_size = 33
-
-fn grant(castle: Str, holder: Str = "Odo") -> Event {
-  Event { date: samples.day(0), castle, holder }
-}
-
-// They fill several leaves, and "a", "m" and "z" belong in different ones.
-fn many_castles() -> List<Event> {
-  List.filled_by(30, i => grant("{if i < 15 { "g" } else { "t" }}{i}".pad_end(255, '.')))
-}
 
 fn counted() -> Size {
   var opened = stone.open_to_read("stone")
   open(edit opened).summary.events
 }
-
-fn lose_marks(from: Size, to: Size) { Fs.files["stone"][from..to].fill(marks.blank) }
 
 fn place_of(text: Str) -> Size {
   Fs.files["stone"].find_last_bytes(text) else panic("it was carved")
@@ -36,16 +24,16 @@ fn place_of(text: Str) -> Size {
 
 test "a lookup goes by as much of a closing seal as is left" {
   record(many_castles())
-  record([grant("a"), grant("z")], per_sitting: 1)
+  record([grant(0, "a"), grant(0, "z")], per_sitting: 1)
 
   // The first digit of the count is the seal's fifteenth byte.
   kept = each(0..seal_size)
-  lose_marks(tablet.heading_end + 3 * seal_size + kept, tablet_size)
+  Fs.files["stone"][tablet.heading_end + 3 * seal_size + kept..tablet_size].fill(marks.blank)
   expect counted() fails Damaged { tablet: 0 }
   if kept < 15 {
-    expect ask_who("z", samples.day(0)) is none  // README.md gives this limit.
+    expect ask_who("z", day(0)) is none  // README.md gives this limit.
   } else {
-    expect ask_who("z", samples.day(0)) fails Damaged { tablet: 0 }
+    expect ask_who("z", day(0)) fails Damaged { tablet: 0 }
   }
 }
 
@@ -53,12 +41,17 @@ test "sittings that were left open are counted across registers" {
   faints = each(0..=2)
   var events = many_castles()
   record(events)
-  events.append(List.filled(each(58, 59, 60), grant("g")))  // A small register holds 61 sittings.
+
+  // A small register holds 61 sittings.
+  events.append(List.filled(each(58, 59, 60), grant(0, "g")))
   record(events[30..], per_sitting: 1)
 
   // Each has a stamp of its own, and spoils a leaf before it gets to a fresh tablet.
   for number in 1..=faints {
-    expect not try_to_record(List.filled(number, grant(["a", "m"][number - 1])), 33 + 50 * number)
+    expect not try_to_record(
+      List.filled(number, grant(0, ["a", "m"][number - 1])),
+      seal_size + 50 * number,
+    )
     expect counted() == events.size
   }
 
@@ -67,21 +60,21 @@ test "sittings that were left open are counted across registers" {
 
 test "two sittings don't pass for one that was opened in a fresh register" {
   record(many_castles())
-  record(List.filled(60, grant("g")), per_sitting: 1)
+  record(List.filled(60, grant(0, "g")), per_sitting: 1)
   start = Fs.files["stone"].size
-  record([grant("a"), grant("z")], per_sitting: 1)
-  lose_marks(start + tablet.heading_end + seal_size, start + tablet_size)
+  record([grant(0, "a"), grant(0, "z")], per_sitting: 1)
+  Fs.files["stone"][start + tablet.heading_end + seal_size..start + tablet_size].fill(marks.blank)
   expect counted() fails Damaged { tablet: start / tablet_size }
 }
 
 test "a damaged leaf stops other leaves' grants only if it could hide a later sitting" {
   record(many_castles())
-  record([grant("z", "Alan"), grant("z", "Hugh")], per_sitting: 1)
+  record([grant(0, "z", "Alan"), grant(0, "z", "Hugh")], per_sitting: 1)
   (mark, start) = (each(marks.blank, '?'), copy Fs.files["stone"])
 
   at = place_of("Alan") - each(0..15)  // That goes back to the inscription's first byte.
   Fs.files["stone"][at] = mark
-  record([grant("a")])
+  record([grant(0, "a")])
   expect counted() == 33
 
   Fs.files["stone"] = start
@@ -91,12 +84,12 @@ test "a damaged leaf stops other leaves' grants only if it could hide a later si
 }
 
 test "a lost mark doesn't pass for leavings if an inscription that counts comes after it" {
-  record([grant("Dover", "Alan"), grant("Dover", "Hugh")], per_sitting: 1)
-  expect not try_to_record([grant("York")], faint_after: each(33, 40, 70))
+  record([grant(0, "Dover", "Alan"), grant(0, "Dover", "Hugh")], per_sitting: 1)
+  expect not try_to_record([grant(0, "York")], faint_after: each(seal_size, 40, 70))
   at = place_of("Alan")
-  lose_marks(at, at + 1)
-  expect ask_who("Dover", samples.day(0)) fails Damaged { tablet: 1 }
-  expect record([grant("York")]) fails Damaged { tablet: 1 }
+  Fs.files["stone"][at..at + 1].fill(marks.blank)
+  expect ask_who("Dover", day(0)) fails Damaged { tablet: 1 }
+  expect record([grant(0, "York")]) fails Damaged { tablet: 1 }
 }
 
 // A holder whose name is a whole inscription, if it's carved at this position. The letter is part
@@ -114,25 +107,25 @@ fn mimic(position: Size, letter: Str) -> Text {
 }
 
 test "names that mimic inscriptions don't make a faint pass for damage" {
-  record([grant("Dover")])
+  record([grant(0, "Dover")])
   at = marks.end_of_marks(Fs.files["stone"]) + inscription.head_size + 6 + 4 + "York\t".size
   first = mimic(at, "é")
   second = mimic(at + first.size + 1 + 4 + "York\t".size, "è")
-  lost = [grant("York", first), grant("York", second), grant("York")]
+  lost = [grant(0, "York", first), grant(0, "York", second), grant(0, "York")]
   expect not try_to_record(lost, faint_after: seal_size + 30 + first.size + second.size)
   expect counted() == 1
-  expect_replay_of([grant("Dover")])
+  expect_replay_of([grant(0, "Dover")])
 }
 
 test "no run of faints and power cuts is taken for lost seals" (seed: u16, layout: Layout) {
   set_time_limit(120s)
   var rng = random.new(seed), kept = many_castles()
   record(kept, layout: layout)
-  record(List.filled(55, grant("g")), per_sitting: 1)  // A small register soon fills.
-  kept.append(List.filled(55, grant("g")))
+  record(List.filled(55, grant(0, "g")), per_sitting: 1)  // A small register soon fills.
+  kept.append(List.filled(55, grant(0, "g")))
   for attempt in 0..20 {
     sitting =
-      List.filled_by(1 + rng.below(12), _ => grant(kept[rng.below(30)].castle, "h{attempt}"))
+      List.filled_by(1 + rng.below(12), _ => grant(0, kept[rng.below(30)].castle, "h{attempt}"))
     if rng.below(2) == 0 {
       _ = try_to_record(sitting, faint_after: rng.below(1 << (6 + rng.below(8))))
     } else {

@@ -5,35 +5,29 @@ import system { FakeDisk }
 import time { Date }
 import ./citation { Citation }
 import ./event { Event }
-import ./format { EarlierVersion }
+import ./format { EarlierVersion, heading_size, is_ledger, is_register, seal_size }
 import ./harness {
-  ask_history, ask_who, begin_as_earlier_version, expect_replay_of, record, reopen, try_to_record,
+  ask_history, ask_who, begin_as_earlier_version, expect_replay_of, holder_of_dover, record, reopen,
+  try_to_record,
 }
 import ./marks
 import ./replay { Asked, days_outcomes, listing, plain_citation, plain_history, replay }
-import ./samples { day, drawn_events }
+import ./samples { day, drawn_events, grant }
 import ./scribe
 import ./stone { Damaged, Layout }
 
 with Fs, Disk, FileInfo, FileControl = FakeDisk.new()
 
 // A register's heading and its first two seals.
-const first_sitting_size = 20 + 2 * 33
-
-fn dover(number: Int, holder: Str) -> Event { Event { date: day(number), castle: "Dover", holder } }
-
-fn holder_of_dover() -> Text? {
-  var reader = reopen()
-  reader.holding("Dover", day(9))?.holder
-}
+const first_sitting_size = heading_size + 2 * seal_size
 
 test "a file that's cut short between two grants doesn't forget the second" {
-  record([dover(0, "Odo")], layout: :large)
+  record([grant(0, "Dover", "Odo")], layout: :large)
   end = marks.end_of_marks(Fs.files["stone"])
-  record([dover(1, "Hugh")])
+  record([grant(1, "Dover", "Hugh")])
   Fs.files["stone"].truncate(end)
-  expect holder_of_dover() fails Damaged { tablet: 1 }
-  expect record([dover(2, "Alan")]) fails Damaged { tablet: 1 }
+  expect holder_of_dover(9) fails Damaged { tablet: 1 }
+  expect record([grant(2, "Dover", "Alan")]) fails Damaged { tablet: 1 }
 }
 
 test "wherever the file is cut, what's missing isn't taken for blank stone" (
@@ -70,10 +64,10 @@ test "wherever the file is cut, what's missing isn't taken for blank stone" (
 
 test "a load doesn't go on acknowledging events once its file has been emptied" {
   var writer = scribe.open(stone.open_to_carve("stone"))
-  writer.draft(dover(0, "Odo"))
+  writer.draft(grant(0, "Dover", "Odo"))
   writer.commit()
   Fs.files["stone"].truncate(0)
-  writer.draft(dover(1, "Hugh"))
+  writer.draft(grant(1, "Dover", "Hugh"))
   expect writer.commit() fails io.Error { reason: :changed, .. }
 }
 
@@ -85,7 +79,7 @@ test "wherever an open file is cut, nothing more is acknowledged and no answer i
   var rng = random.new(seed)
   events = drawn_events(seed, 90, castles: 30, name_size: 255)
   record(events[..60], per_sitting: 5, layout: layout)
-  expect not try_to_record(events[60..], faint_after: each(0, 33))
+  expect not try_to_record(events[60..], faint_after: each(0, seal_size))
   whole_size = Fs.files["stone"].size
   size = whole_size - 1 - rng.below(each(layout.tablet_size, 2 * layout.tablet_size))
 
@@ -106,7 +100,7 @@ test "wherever an open file is cut, nothing more is acknowledged and no answer i
 
 // Records the events in runs. Before each, the mason may faint a few times at any point in it, and
 // so while mending too. The last sitting is closed.
-fn record_with_faints(events: [Event], runs: Size, layout: Layout, edit rng: random.Rng) {
+fn record_fainting_before_runs(events: [Event], runs: Size, layout: Layout, edit rng: random.Rng) {
   for run in events.chunks(events.size.ceil_div(runs)) {
     for _ in 0..rng.below(4) {
       before = copy Fs.files.get("stone") else []
@@ -153,8 +147,6 @@ fn refusals(answers: [Answer]) -> Size {
   refused
 }
 
-fn is_register(tablet: [u8]) -> Bool { tablet[9] == marks.digit(0) }  // That's its heading's level.
-
 // The tablet's last mark stays, since a node's last inscriptions can be lost whole without a trace.
 test "however many faints were mended, marks that a node loses never change an answer" (
   seed: u16,
@@ -164,7 +156,7 @@ test "however many faints were mended, marks that a node loses never change an a
   var rng = random.new(seed)
   count = if layout is :small { 150 } else { 450 }
   events = drawn_events(u8.wrap(seed), count, castles: 1 + rng.below(count), name_size: 255)
-  record_with_faints(events, runs: 6, layout, edit rng)
+  record_fainting_before_runs(events, runs: 6, layout, edit rng)
   answers = answers_to(events, 8)
   expect refusals(answers) == 0
 
@@ -182,9 +174,6 @@ test "however many faints were mended, marks that a node loses never change an a
     Fs.files["stone"][start..start + size].copy_from(whole)
   }
 }
-
-// Whether it's a leaf whose first entry's castle starts with a space.
-fn is_ledger(tablet: [u8]) -> Bool { tablet[33] == ' ' }
 
 fn can_list_latest_realm() -> Bool {
   var reader = reopen() catch Damaged { .. } { return false }
@@ -207,12 +196,12 @@ test "while a sitting stands interrupted, marks that a retired node loses never 
   if earlier == :before_ledger {
     record(events, per_sitting: 30)  // On such stone, a mending hides lost marks.
   } else {
-    record_with_faints(events, runs: 4, layout, edit rng)
+    record_fainting_before_runs(events, runs: 4, layout, edit rng)
   }
 
   closed = copy Fs.files["stone"]
-  too_long = all_events[count..] + List.filled(12, dover(999, "x".repeat(255)))
-  expect not try_to_record(too_long, faint_after: 53 + rng.below(3000))
+  too_long = all_events[count..] + List.filled(12, grant(999, "Dover", "x".repeat(255)))
+  expect not try_to_record(too_long, faint_after: heading_size + seal_size + rng.below(3000))
   interrupted = copy Fs.files["stone"]
   answers = answers_to(events, 8)
   expect refusals(answers) == 0
@@ -245,8 +234,8 @@ test "while a sitting stands interrupted, marks that a retired node loses never 
 test "a mark that a later leaf loses isn't taken for the end of a tenure, or for its standing" {
   earlier: EarlierVersion? = each(none, :before_ledger, :with_ledger)
   if earlier is some(version) { begin_as_earlier_version("stone", :small, version) }
-  record([dover(0, "Odo")] + drawn_events(1, 100, castles: 1, name_size: 255))
-  if each(false, true) { record([dover(200, "Odo")]) }
+  record([grant(0, "Dover", "Odo")] + drawn_events(1, 100, castles: 1, name_size: 255))
+  if each(false, true) { record([grant(200, "Dover", "Odo")]) }
 
   // That's in the fresh grant, or else in the last copy of the first.
   at = Fs.files["stone"].find_last_bytes("Dover\tOdo") else panic("it was carved")
@@ -258,10 +247,10 @@ test "a mark that a later leaf loses isn't taken for the end of a tenure, or for
 test "nor is one that's lost after a mending, when the question is about a day before it" {
   earlier: EarlierVersion? = each(none, :before_ledger, :with_ledger)
   if earlier is some(version) { begin_as_earlier_version("stone", :small, version) }
-  record([dover(0, "Odo"), Event { date: day(5), castle: "York", holder: "Alan" }])
-  expect not try_to_record([dover(9, "lost")], faint_after: 40)
-  record([Event { date: day(6), castle: "York", holder: "Fulk" }])
-  record([dover(9, "Hugh")])
+  record([grant(0, "Dover", "Odo"), grant(5, "York", "Alan")])
+  expect not try_to_record([grant(9, "Dover", "lost")], faint_after: 40)
+  record([grant(6, "York", "Fulk")])
+  record([grant(9, "Dover", "Hugh")])
   expect ask_who("Dover", day(0))?.until == day(9)
 
   Fs.files["stone"] = Fs.files["stone"].replace("Hugh", "\0ugh")
@@ -269,14 +258,14 @@ test "nor is one that's lost after a mending, when the question is about a day b
 }
 
 test "a mark that's lost from the heading of a faint's fresh register doesn't undo its sittings" {
-  long = dover(0, "x".repeat(255))
+  long = grant(0, "Dover", "x".repeat(255))
   record(List.filled(15, long))
   expect not try_to_record([long], faint_after: 60)  // The leaf is full, so it's in a fresh one.
-  record([dover(1, "Hugh")])
-  expect holder_of_dover() == "Hugh" and reopen().stone.tablet_count() == 4
+  record([grant(1, "Dover", "Hugh")])
+  expect holder_of_dover(9) == "Hugh" and reopen().stone.tablet_count() == 4
 
   Fs.files["stone"][3 * Layout.small.tablet_size + 5] = marks.blank
-  expect holder_of_dover() fails Damaged { tablet: 3 }
+  expect holder_of_dover(9) fails Damaged { tablet: 3 }
 }
 
 // Short events follow the faints, so a fresh register often stays at the file's end. There are
@@ -289,15 +278,15 @@ test "whichever tablets lose their first marks, no sitting is undone while its s
   var rng = random.new(seed)
   size = layout.tablet_size
   faint_odds = [3, 1000][rng.below(2)]
-  batch = List.filled(size / 200, dover(0, "x".repeat(255)))
+  batch = List.filled(size / 200, grant(0, "Dover", "x".repeat(255)))
   for count in 1..=if layout is :small { 70 } else { 10 } {
     if rng.below(faint_odds) == 0 {
       expect not try_to_record(batch, faint_after: rng.below(size + size / 8), layout: layout)
     }
 
-    record([dover(0, "Odo")], layout: layout)
+    record([grant(0, "Dover", "Odo")], layout: layout)
     if rng.below(3) == 0 {
-      expect not try_to_record(batch, faint_after: rng.below(33))  // It opens no sitting.
+      expect not try_to_record(batch, faint_after: rng.below(seal_size))  // It opens no sitting.
     }
 
     // Any of the tablets may lose marks from its heading, and from a register's first seal.
@@ -330,7 +319,7 @@ fn lose_seals_since(earlier: [u8], layout: Layout) {
 
 fn expect_writer_refused() {
   before = copy Fs.files["stone"]
-  expect record([dover(9999, "Odo")]) fails Damaged { .. }
+  expect record([grant(9999, "Dover", "Odo")]) fails Damaged { .. }
   expect Fs.files["stone"] == before
 }
 
@@ -344,7 +333,7 @@ test "wherever the registers lose their seals, more sittings never pass for fewe
   if earlier is some(version) { begin_as_earlier_version("stone", layout, version) }
   events = drawn_events(u8.wrap(seed), 600, castles: [1, 30, 500][rng.below(3)], name_size: 255)
   var count = 1 + rng.below(if layout is :small { 150 } else { 400 })
-  record_with_faints(events[..count], runs: 3, layout, edit rng)
+  record_fainting_before_runs(events[..count], runs: 3, layout, edit rng)
 
   for _ in 0..6 {
     // The seals stop partway through one sitting, which may come after some real faints.
@@ -381,19 +370,19 @@ test "a lookup notices lost seals if its castle was granted in several of their 
   set_time_limit(120s)
   var rng = random.new(seed)
   record(drawn_events(u8.wrap(seed), rng.below(4), castles: 2, name_size: 255), layout: layout)
-  grant = dover(9, "x".repeat(255))
+  long = grant(9, "Dover", "x".repeat(255))
 
   // One of the sittings fills the leaf.
-  if layout is :large { record(List.filled(232, grant), layout: layout) }
+  if layout is :large { record(List.filled(232, long), layout: layout) }
   for _ in 0..16 {
     before = copy Fs.files["stone"]
-    expect not try_to_record([grant], rng.below(300), layout: layout)
+    expect not try_to_record([long], rng.below(300), layout: layout)
     cut = replace(edit Fs.files["stone"], before)
-    record(List.filled(2 + rng.below(3), grant), per_sitting: 1, layout: layout)
+    record(List.filled(2 + rng.below(3), long), per_sitting: 1, layout: layout)
 
     lose_seals_since(cut, layout)
     expect ask_who("Dover", day(9)) fails Damaged { .. }
     Fs.files["stone"] = before
-    record([grant], layout: layout)
+    record([long], layout: layout)
   }
 }

@@ -4,11 +4,11 @@ fn year(number: Int) -> Date {
   Date.of(number, 1, 1) else panic("a test's year is out of range")
 }
 
-fn grant(number: Int, castle: Str, holder: Str) -> Entry {
+fn grant_entry(number: Int, castle: Str, holder: Str) -> Entry {
   Entry { date: year(number), castle, target: :holder(holder) }
 }
 
-fn forfeit(number: Int, castle: Str) -> Entry {
+fn forfeit_entry(number: Int, castle: Str) -> Entry {
   Entry { date: year(number), castle, target: :nobody }
 }
 
@@ -19,7 +19,7 @@ fn encode_all(entries: [Entry]) -> List<u8> {
 }
 
 test "a leaf's entries read back" {
-  entries: List<Entry> = [grant(0, "Château", "Ælfric"), forfeit(9999, "Château")]
+  entries: List<Entry> = [grant_entry(0, "Château", "Ælfric"), forfeit_entry(9999, "Château")]
   expect decode_all(encode_all(entries), is_leaf: true) == entries
   expect decode_all(encode_all(entries)[..20], is_leaf: true) is none
 }
@@ -31,11 +31,11 @@ test "a branch's entries read back" (date: Date, child: TabletNumber) {
 
 test "the latest entry up to the date is in force" {
   history: List<Entry> = [
-    grant(1067, "York", "William"),
-    grant(1067, "Dover", "Odo"),
-    grant(1070, "York", "Hugh"),
-    grant(1070, "York", "Alan"),
-    forfeit(1082, "Dover"),
+    grant_entry(1067, "York", "William"),
+    grant_entry(1067, "Dover", "Odo"),
+    grant_entry(1070, "York", "Hugh"),
+    grant_entry(1070, "York", "Alan"),
+    forfeit_entry(1082, "Dover"),
   ]
 
   expect current_on(year(1066), history).entries.is_empty()
@@ -45,14 +45,14 @@ test "the latest entry up to the date is in force" {
 }
 
 test "a castle falls under the nearest entry at or before it" {
-  current = current_on(year(1), [grant(1, "Dover", "a"), grant(1, "York", "b")])
+  current = current_on(year(1), [grant_entry(1, "Dover", "a"), grant_entry(1, "York", "b")])
   expect current.at_or_before("Arundel") is none
   expect current.at_or_before(each("Dover", "Ludlow"))?.castle == "Dover"
   expect current.at_or_before(each("York", "Zenda"))?.castle == "York"
 }
 
 test "few entries stay together, and many are halved" {
-  entries = List.filled_by(8, i => grant(1, "c{i}", "ab"))  // 10 bytes each
+  entries = List.filled_by(8, i => grant_entry(1, "c{i}", "ab"))  // 10 bytes each
   expect divide(entries[..0], 80).map(share => share.size) == [0]
   expect divide(entries, 80).map(share => share.size) == [8]
   expect divide(entries, 79).map(share => share.size) == [4, 4]
@@ -60,7 +60,7 @@ test "few entries stay together, and many are halved" {
 }
 
 test "dividing loses nothing, and keeps to the limit" (name_sizes: List<u8>) {
-  entries = name_sizes.map(size => grant(1, "x".repeat(size), "ab"))
+  entries = name_sizes.map(size => grant_entry(1, "x".repeat(size), "ab"))
   shares = divide(entries, 300)
   expect shares.flatten() == entries and shares.all(share => total_size(share) <= 300)
 }

@@ -3,9 +3,10 @@ import io
 import random
 import system { FakeDisk }
 import ./event { Event }
-import ./harness { expect_replay_of, record, reopen, try_to_record }
+import ./format { level_of, seal_size }
+import ./harness { expect_replay_of, height, lookup_reads, record, reopen, try_to_record }
 import ./marks
-import ./samples { day, drawn_events }
+import ./samples { day, drawn_events, grant }
 import ./stone { Damaged, Layout }
 
 with Fs, Disk, FileInfo, FileControl = FakeDisk.new()
@@ -16,13 +17,6 @@ fn expect_nothing_carved_over(before: [u8]) {
   after = file()
   expect after.size >= before.size
   expect every at in 0..before.size { before[at] == 0 or before[at] == after[at] }
-}
-
-fn height() -> Int {
-  var reader = reopen()
-  before = reader.stone.tablets_read
-  _ = reader.holding("any", day(0))
-  reader.stone.tablets_read - before
 }
 
 // Records events one at a time, and stops just before the one that would make the tree this tall.
@@ -156,12 +150,12 @@ test "the leavings on just one node of a tall tree never come to count" {
   later = List.filled(401, unrelated_to(events[1499]))  // This passes the leavings' stamp.
   var branches = 0
   for at in size..before.size by size {
-    is_branch = before[at + 9] > 129  // That's the level in its heading.
+    is_branch = level_of(before[at..]) > 1
     if not is_branch or before[at..at + size] == finished[at..at + size] { continue }
     branches += 1
 
     Fs.files["stone"] = before
-    expect not try_to_record(events[1100..], faint_after: 33)  // just the opening seal
+    expect not try_to_record(events[1100..], faint_after: seal_size)  // just the opening seal
     Fs.files["stone"][at..at + size].copy_from(finished[at..at + size])
     record(later)
     expect_replay_of(events[..1100] + later, stride: 750)
@@ -176,7 +170,7 @@ test "leavings that come after a long gap on a large tablet are mended too" {
   expect not try_to_record(events[3..], faint_after: 20_000)
   start = Layout.large.tablet_size
     + marks.end_of_marks(file()[Layout.large.tablet_size..])
-    - (20_000 - 33)
+    - (20_000 - seal_size)
   gap = each(4096, 8192, 19_000)
   Fs.files["stone"][start..start + gap].fill(marks.blank)
 
@@ -210,7 +204,7 @@ test "nor do they when a sync fails after a faint, in a register that's used aga
   events = drawn_events(5, 60, castles: 20, name_size: 255)
   layout = each(Layout.all)
   record(events[..10], layout: layout)
-  expect not try_to_record(events[10..11], faint_after: each(5, 33, 40))
+  expect not try_to_record(events[10..11], faint_after: each(5, seal_size, 40))
 
   Disk.syncs_before_failure = each(0..4)
   expect record(events[10..10 + each(1, 30)]) fails io.Error { .. }
@@ -225,14 +219,14 @@ test "nor do they when a sync fails after a faint, in a register that's used aga
 }
 
 test "fainting over the root doesn't make the tree taller" {
-  happened = Event { date: day(0), castle: "Dover", holder: "Odo" }
+  happened = grant(0, "Dover")
   layout = each(Layout.all)
   for _ in 0..20 {
     record([happened], layout: layout)
     expect not try_to_record([happened], faint_after: 45)
   }
 
-  expect height() == 1
+  expect height() == 1 and lookup_reads().1 == 1
 }
 
 test "a changed byte is reported, and never gives a wrong answer" (
@@ -257,7 +251,7 @@ test "a blanked byte in a node isn't taken for a faint, if there hasn't been one
 }
 
 test "nor is one on the day that a faint was mended" {
-  happened = Event { date: day(0), castle: "Dover", holder: "Odo" }
+  happened = grant(0, "Dover")
   record([happened])
   expect not try_to_record([happened], faint_after: 40)
   record([happened])

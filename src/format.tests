@@ -4,6 +4,18 @@ import ./marks
 import ./stone { Layout }
 import ./tablet { Heading, Space }
 
+pub const heading_size = 20
+pub const seal_size = 33
+
+// The level in the heading of a tablet that starts with these bytes. A leaf's is 1.
+pub fn level_of(tablet: [u8]) -> Int { Int(tablet[9]) - 128 }
+
+pub fn is_register(tablet: [u8]) -> Bool { level_of(tablet) == 0 }
+
+// Whether it's a leaf whose first entry's castle starts with a space. That comes after the heading,
+// an inscription's head, a stamp and a date.
+pub fn is_ledger(tablet: [u8]) -> Bool { tablet[heading_size + 3 + 6 + 4] == ' ' }
+
 pub table EarlierVersion | opening: Str {
   before_ledger          | "("
   with_ledger            | "["

@@ -5,9 +5,12 @@ import ./archive
 import ./citation { Citation }
 import ./event { Event }
 import ./format { EarlierVersion, first_tablet_of }
+import ./node { Link }
+import ./register
 import ./replay { Asked, days_outcomes, listing, plain_citation, plain_history, replay }
 import ./samples { day }
 import ./scribe
+import ./sheet { Sheet }
 import ./stone { Layout }
 import ./survey
 
@@ -42,6 +45,28 @@ pub fn begin_as_earlier_version(path: Path, layout: Layout, version: EarlierVers
 }
 
 pub fn reopen() -> archive.Archive { archive.open(stone.open_to_read("stone")) }
+
+// The root's level, or 0 if there are no events.
+pub fn height() -> Int {
+  var stone = stone.open_to_read("stone")
+  found = register.find(edit stone)
+  var sheet = Sheet()
+  root = Link { tablet: found.summary.root else return 0 }
+  node.spread(edit stone, found, root, found.summary.last_date, edit sheet).level
+}
+
+// The tablets that are read to find the root, and then those on the way down from it.
+pub fn lookup_reads() -> (Int, Int) {
+  var reader = reopen()
+  to_open = reader.stone.tablets_read
+  _ = reader.holding("any", day(0))
+  (to_open, reader.stone.tablets_read - to_open)
+}
+
+pub fn holder_of_dover(day_number: Int) -> Text? {
+  var reader = reopen()
+  reader.holding("Dover", day(day_number))?.holder
+}
 
 pub fn ask_who(castle: Str, date: Date) -> Citation? {
   var reader = reopen()

@@ -1,9 +1,10 @@
 import system { FakeDisk }
 import ./annals { Filter }
 import ./event { Event }
-import ./harness { expect_replay_of, record, reopen, try_to_record }
+import ./format { level_of }
+import ./harness { expect_replay_of, height, holder_of_dover, record, reopen, try_to_record }
 import ./marks
-import ./samples { day }
+import ./samples { day, grant, many_castles }
 import ./stone { Damaged, Layout }
 import ./survey
 
@@ -14,21 +15,17 @@ const tablet_size = Layout.small.tablet_size
 // Enough to finish the opening seal and begin on a node.
 const spoiling = 40
 
-fn grant(number: Int, castle: Str) -> Event {
-  Event { date: day(number), castle, holder: "h{number}" }
-}
-
-// These fill several leaves, so the next leaf to be spoiled isn't the root.
-fn many_castles() -> List<Event> { List.filled_by(30, i => grant(0, "c{i}".pad_end(255, '.'))) }
+// The holder is named after the day.
+fn dated_grant(number: Int, castle: Str) -> Event { grant(number, castle, "h{number}") }
 
 // Grants Dover on each of these days, and spoils its leaf first.
 fn faint_daily(days: Size) -> List<Event> {
   var events = many_castles()
   record(events)
   for number in 1..=days {
-    expect not try_to_record([grant(number, "Dover")], faint_after: spoiling)
-    record([grant(number, "Dover")])
-    events.push(grant(number, "Dover"))
+    expect not try_to_record([dated_grant(number, "Dover")], faint_after: spoiling)
+    record([dated_grant(number, "Dover")])
+    events.push(dated_grant(number, "Dover"))
   }
 
   events
@@ -39,24 +36,17 @@ fn ledger_root() -> Size {
   root
 }
 
-fn level_of(number: Size) -> Int { Int(Fs.files["stone"][number * tablet_size + 9]) - 128 }
-
-fn holder_of_dover(number: Int) -> Text? {
-  var reader = reopen()
-  reader.holding("Dover", day(number))?.holder
-}
-
 test "a ledger outgrows its tablet, and a lookup reads one more for each of its levels" {
   set_time_limit(120s)
   events = faint_daily(300)
-  expect level_of(ledger_root()) == 2
+  expect level_of(Fs.files["stone"][ledger_root() * tablet_size..]) == 2
   expect_replay_of(events)
 
-  height = level_of(reopen().register.summary.root else panic("there are events"))
+  levels = height()
   for number in 1..=300 {
     var reader = reopen()
     _ = reader.holding("Dover", day(number))
-    expect reader.stone.tablets_read == 2 + height + if number < 299 { 2 } else { 0 }
+    expect reader.stone.tablets_read == 2 + levels + if number < 299 { 2 } else { 0 }
   }
 
   // A history looks up every node, but reads each of the ledger's tablets once.
@@ -67,12 +57,12 @@ test "a ledger outgrows its tablet, and a lookup reads one more for each of its 
 
 test "the mason faints all through a mending that adds to the ledger" {
   set_time_limit(120s)
-  events = faint_daily(3) + [grant(6, "Dover")]
-  expect not try_to_record([grant(6, "York")], faint_after: spoiling)
+  events = faint_daily(3) + [dated_grant(6, "Dover")]
+  expect not try_to_record([dated_grant(6, "York")], faint_after: spoiling)
   start = copy Fs.files["stone"]
   var strength = 0
-  while not try_to_record([grant(6, "York")], faint_after: strength) {
-    record([grant(6, "Dover")])
+  while not try_to_record([dated_grant(6, "York")], faint_after: strength) {
+    record([dated_grant(6, "Dover")])
     expect_replay_of(events, stride: 2)
     Fs.files["stone"] = start
     strength += if strength < 200 { 1 } else { 101 }
@@ -93,24 +83,24 @@ test "marks that the ledger loses are damage to the questions that need it, and 
 }
 
 test "a spoiled leaf doesn't answer for its copy if their parent loses its last inscription" {
-  record(many_castles() + [grant(1, "Dover")])
+  record(many_castles() + [dated_grant(1, "Dover")])
   root = reopen().register.summary.root else panic("there are events")
   start = root * tablet_size
   end = start + marks.end_of_marks(Fs.files["stone"][start..start + tablet_size])
-  expect not try_to_record([grant(2, "Dover")], faint_after: spoiling)
-  record([grant(2, "Dover"), grant(3, "Dover")])
+  expect not try_to_record([dated_grant(2, "Dover")], faint_after: spoiling)
+  record([dated_grant(2, "Dover"), dated_grant(3, "Dover")])
 
   Fs.files["stone"][end..start + tablet_size].fill(marks.blank)
   expect holder_of_dover(each(1, 2, 3)) fails Damaged { .. }
 }
 
 test "nor does it say then that an earlier tenure still stands" {
-  record(many_castles() + [grant(1, "Dover"), grant(2, "Deal")])
+  record(many_castles() + [dated_grant(1, "Dover"), dated_grant(2, "Deal")])
   root = reopen().register.summary.root else panic("there are events")
   start = root * tablet_size
   end = start + marks.end_of_marks(Fs.files["stone"][start..start + tablet_size])
-  expect not try_to_record([grant(3, "Dover")], faint_after: spoiling)
-  record([grant(4, "Dover")])
+  expect not try_to_record([dated_grant(3, "Dover")], faint_after: spoiling)
+  record([dated_grant(4, "Dover")])
 
   Fs.files["stone"][end..start + tablet_size].fill(marks.blank)
   expect holder_of_dover(0) is none
@@ -118,7 +108,7 @@ test "nor does it say then that an earlier tenure still stands" {
 }
 
 test "a castle isn't confused with a tablet that has its number for a name" {
-  events = many_castles() + List.filled_by(40, i => grant(1 + i, "{i % 20}"))
+  events = many_castles() + List.filled_by(40, i => dated_grant(1 + i, "{i % 20}"))
   record(events[..50])
   for happened in events[50..] {
     expect not try_to_record([happened], faint_after: spoiling)

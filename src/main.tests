@@ -5,7 +5,7 @@ import server/scenarios {
   CommandResult, check_all_or_nothing, check_concurrent, read_file, read_file_bytes, run_command,
   write_file,
 }
-import ./format { EarlierVersion, first_tablet_of }
+import ./format { EarlierVersion, first_tablet_of, seal_size }
 import ./replay { listing, plain_history, replay }
 import ./samples { day, drawn_events }
 
@@ -522,7 +522,11 @@ test "a faint doesn't hide a mark that a retired leaf has lost" with scenarios {
     damaged = "tablet 1 is damaged, or this isn't a chronicle"
     expect_error("who stone 3000 Dover", 4, damaged)
 
-    expect_error("grant stone 9001-01-01 York Alan --faint-after 33", 3, "the mason fainted")
+    expect_error(
+      "grant stone 9001-01-01 York Alan --faint-after {seal_size}",
+      3,
+      "the mason fainted",
+    )
     expect_error("who stone 3000 Dover", 4, damaged)
     expect_error("realm stone 3000", 4, damaged)
     expect_error("history stone --from 3000 --to 3999", 4, damaged)
@@ -663,10 +667,10 @@ test "two faints in a row are still just faints" with scenarios {
       "events: 3\nlast date: 1075-04-02\ntablets: 2\nthe last sitting was interrupted, and doesn't count\n",
     )
 
-    grant = "grant stone 1080-01-01 Richmond Stephen"
-    expect_error("{grant} --faint-after 60", 3, "the mason fainted")
+    command = "grant stone 1080-01-01 Richmond Stephen"
+    expect_error("{command} --faint-after 60", 3, "the mason fainted")
     expect_output("who stone 1083 Dover", "Odo of Bayeux, since 1067-03-01\n")
-    expect_output(grant, "recorded through event 4\n")
+    expect_output(command, "recorded through event 4\n")
   })
 }
 

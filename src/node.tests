@@ -1,9 +1,8 @@
 import crc
 import system { FakeDisk }
-import ./event
 import ./format { EarlierVersion }
 import ./harness { begin_as_earlier_version, expect_replay_of, record, reopen, try_to_record }
-import ./samples { day, drawn_events }
+import ./samples { day, drawn_events, grant }
 import ./stone { Layout, open_to_carve }
 
 with Fs, Disk, FileInfo, FileControl = FakeDisk.new()
@@ -62,7 +61,7 @@ test "nor does the layout with large tablets" {
 }
 
 // Faints partway through each of several runs, and then records it. Returns the stone's checksum.
-fn record_with_faints(layout: Layout) -> u32 {
+fn checksum_after_faints(layout: Layout) -> u32 {
   count = if layout is :small { 400 } else { 3000 }
   events = drawn_events(1, count, castles: count / 4, name_size: 100)
   for run in events.chunks(count / 10) {
@@ -76,7 +75,7 @@ fn record_with_faints(layout: Layout) -> u32 {
 
 test "nor does the ledger's" {
   (layout, checksum) = each((Layout.small, 1613264798), (Layout.large, 228486286))
-  expect record_with_faints(layout) == checksum
+  expect checksum_after_faints(layout) == checksum
 }
 
 // The checksums are those of that version's own stone.
@@ -89,7 +88,7 @@ test "stone that an earlier version began is read, carved and mended as it was t
   )
 
   begin_as_earlier_version("stone", layout, version)
-  expect record_with_faints(layout) == checksum
+  expect checksum_after_faints(layout) == checksum
 }
 
 // The entries that were carved on a tablet, whether they count or not, if it's a leaf.
@@ -137,9 +136,7 @@ test "a reference is to its castle's latest naming, and isn't dated before it" (
 }
 
 test "a castle that's held is only named once on its leaf, even by a later run" {
-  for number in 0..3 {
-    record([event.Event { date: day(number), castle: "Dover", holder: "Odo" }], layout: :large)
-  }
+  for number in 0..3 { record([grant(number, "Dover")], layout: :large) }
 
   expect leaf_entries(1).map(line => line.contains("Dover")) == [true, false, false]
 }

@@ -5,7 +5,6 @@ import ./format { EarlierVersion }
 import ./harness { begin_as_earlier_version, expect_replay_of, record, try_to_record }
 import ./marks
 import ./samples { drawn_events }
-import ./seal { Summary, seal_size }
 import ./stone { Damaged, Fainted, Layout, open_to_carve, open_to_read }
 import ./tablet { heading_end }
 import ./version
@@ -31,7 +30,7 @@ fn hold_sittings(count: Size, faint_after: Size? = none, layout: Layout = :large
   }
 }
 
-fn reopen() -> Register {
+fn found_register() -> Register {
   var stone = open_to_read("stone")
   find(edit stone)
 }
@@ -57,9 +56,9 @@ test "a sitting that's interrupted at any byte doesn't count, and the next one d
     hold_sittings(1, faint_after: strength, layout: layout) catch Fainted {} { has_fainted = true }
     if not has_fainted { break }
 
-    expect reopen().summary.events == before
+    expect found_register().summary.events == before
     hold_sittings(1)
-    expect reopen().summary.events == before + 1 and not reopen().is_interrupted
+    expect found_register().summary.events == before + 1 and not found_register().is_interrupted
   }
 }
 
@@ -67,25 +66,25 @@ test "a sitting shows as interrupted once its opening seal is finished" {
   hold_sittings(1)
   strength = each(seal_size - 1, seal_size, 2 * seal_size - 1)
   expect hold_sittings(1, faint_after: strength) fails Fainted {}
-  expect reopen().is_interrupted == (strength >= seal_size)
+  expect found_register().is_interrupted == (strength >= seal_size)
 }
 
 test "a file that has lost its last tablet is damaged" {
   layout = each(Layout.all)
   hold_sittings(10, layout: layout)
   Fs.files["stone"].truncate(layout.tablet_size)
-  expect reopen() fails Damaged { tablet: 1 }
+  expect found_register() fails Damaged { tablet: 1 }
 }
 
 test "a gap in a register doesn't hide the seals after it" {
   hold_sittings(5)
   Fs.files["stone"][100] = marks.blank
-  expect reopen().summary.events == 5
+  expect found_register().summary.events == 5
 }
 
 test "some other file isn't taken for blank stone" {
   Fs.files["stone"] = concat([each("a\n", "Dear diary,\n", "\0\0\0\0" + "x".repeat(100))])
-  expect reopen() fails Damaged { tablet: 0 }
+  expect found_register() fails Damaged { tablet: 0 }
 }
 
 fn just_opened(layout: Layout, earlier: EarlierVersion?) -> List<u8> {
@@ -118,7 +117,8 @@ test "a file with no seal is stone just if each mark is one that the first sitti
 
   Fs.files["stone"] = left
   hold_sittings(1)
-  expect reopen().summary.events == 1 and reopen().summary.version is :with_every_event(_)
+  expect found_register().summary.events == 1
+    and found_register().summary.version is :with_every_event(_)
 
   stray = Int(place) % left.size
   left[stray] = mark
@@ -132,9 +132,9 @@ test "a file with no seal is stone just if each mark is one that the first sitti
   })
 
   if mark == marks.blank or mark == whole[stray] or is_some_opening {
-    expect reopen().summary.events == 0
+    expect found_register().summary.events == 0
   } else {
-    expect reopen() fails Damaged { tablet: 0 }
+    expect found_register() fails Damaged { tablet: 0 }
   }
 }
 
@@ -147,7 +147,7 @@ test "the first sitting may faint more than once, and then lose the file's end i
   size = 2 * layout.tablet_size + each(strength, layout.tablet_size)
   Fs.files["stone"].truncate(size)
   hold_sittings(1)
-  expect reopen().summary.events == 1
+  expect found_register().summary.events == 1
 }
 
 test "the first version may have fainted in its first heading any number of times" {
@@ -159,7 +159,7 @@ test "the first version may have fainted in its first heading any number of time
   }
 
   hold_sittings(1)
-  expect reopen().summary.events == 1
+  expect found_register().summary.events == 1
 }
 
 // Carves some of a first sitting's opening marks, as any version might on the stone as it stands.
@@ -188,14 +188,14 @@ test "however long a blank file was, and whoever has fainted on it, it's still b
   Fs.files["stone"] = List.filled(size, marks.blank)
   for _ in 0..1 + rng.below(6) {
     attempt_first_seal(edit rng)
-    expect reopen().summary == Summary {}
+    expect found_register().summary == Summary {}
   }
 
   // A mark that no first sitting carves still shows that it's some other file.
   attempted = copy Fs.files["stone"]
   if not attempted.is_empty() {
     Fs.files["stone"][rng.below(attempted.size.ceil_div(4096)) * 4096] = 'x'
-    expect reopen() fails Damaged { .. }
+    expect found_register() fails Damaged { .. }
     Fs.files["stone"] = attempted
   }
 

@@ -1,25 +1,13 @@
 import random
 import system { FakeDisk }
-import ./format { EarlierVersion }
-import ./harness { begin_as_earlier_version, expect_replay_of, record, reopen, try_to_record }
+import ./format { EarlierVersion, seal_size }
+import ./harness {
+  begin_as_earlier_version, expect_replay_of, height, record, reopen, try_to_record,
+}
 import ./plain
-import ./samples { day, drawn_events }
+import ./samples { day, drawn_events, forfeit, grant }
 
 with Fs, Disk, FileInfo, FileControl = FakeDisk.new()
-
-fn grant(number: Int, castle: Str, holder: Str) -> Event {
-  Event { date: day(number), castle, holder }
-}
-
-fn forfeit(number: Int, castle: Str) -> Event { Event { date: day(number), castle, holder: none } }
-
-fn height() -> Int {
-  var stone = stone.open_to_read("stone")
-  found = register.find(edit stone)
-  var sheet = Sheet()
-  root = Link { tablet: found.summary.root else return 0 }
-  node.spread(edit stone, found, root, found.summary.last_date, edit sheet).level
-}
 
 type Count = Int where 0 <= it <= 120
 type FewOrMany = Int where 1 <= it <= 60
@@ -185,8 +173,8 @@ test "stone grows in proportion to the history, and a lookup reads one tablet a 
   for end in 1000..=3000 by 1000 {
     record(events[end - 1000..end], per_sitting)
 
-    // Compare with the events as text, and two seals of 33 bytes for each sitting.
-    needed = events[..end].sum(happened => happened.line().size) + end / per_sitting * 66
+    // Compare with the events as text, and two seals for each sitting.
+    needed = events[..end].sum(happened => happened.line().size) + end / per_sitting * 2 * seal_size
     expect Fs.files["stone"].size <= 4 * needed
 
     var reader = reopen()

@@ -2,7 +2,7 @@ import random
 import system { FakeDisk }
 import ./citation
 import ./event { Event }
-import ./format { EarlierVersion }
+import ./format { EarlierVersion, is_register }
 import ./harness { ask_history, ask_who, begin_as_earlier_version, record, reopen, try_to_record }
 import ./inscription
 import ./marks
@@ -35,7 +35,7 @@ fn faint_at_last_mark(events: [Event]) {
 }
 
 // After each run, the mason may faint over grants that are never tried again.
-fn record_with_faints(events: [Event], layout: Layout, edit rng: random.Rng) {
+fn record_fainting_after_runs(events: [Event], layout: Layout, edit rng: random.Rng) {
   for run in events.chunks(events.size.ceil_div(5)) {
     record(run, per_sitting: 1 + rng.below(run.size), layout: layout)
     for _ in 0..rng.below(3) {
@@ -81,7 +81,7 @@ test "a history has just the events that count and match, whatever splits and fa
   set_time_limit(120s)
   var rng = random.new(seed)
   events = varied_events(layout, edit rng)
-  record_with_faints(events, layout, edit rng)
+  record_fainting_after_runs(events, layout, edit rng)
   expect_history_of(events, events, edit rng)
 }
 
@@ -94,7 +94,7 @@ test "stone that an earlier version began gives each day's outcome" (
   var rng = random.new(seed)
   events = varied_events(layout, edit rng)
   begin_as_earlier_version("stone", layout, version)
-  record_with_faints(events, layout, edit rng)
+  record_fainting_after_runs(events, layout, edit rng)
   expect_history_of(days_outcomes(events), events, edit rng)
 }
 
@@ -107,7 +107,7 @@ test "any stone's history, loaded onto fresh stone, gives the same answers and t
   var rng = random.new(seed)
   events = varied_events(layout, edit rng)
   if earlier is some(version) { begin_as_earlier_version("stone", layout, version) }
-  record_with_faints(events, layout, edit rng)
+  record_fainting_after_runs(events, layout, edit rng)
   copied = ask_history()
   Fs.files["original"] = Fs.files["stone"].take()
   record(copied, layout: :large)
@@ -150,7 +150,7 @@ test "on any stone, a tenure lasts until its castle's next event, and never unti
   var rng = random.new(seed)
   events = varied_events(layout, edit rng)
   if earlier is some(version) { begin_as_earlier_version("stone", layout, version) }
-  record_with_faints(events, layout, edit rng)
+  record_fainting_after_runs(events, layout, edit rng)
   expect_citations_of(events, edit rng)
 }
 
@@ -162,7 +162,7 @@ test "leaves may be retired on the first and last dates" {
     happened.date = day.to_date(if at < 100 { day.first } else { day.last })
   }
 
-  record_with_faints(events, :small, edit rng)
+  record_fainting_after_runs(events, :small, edit rng)
   expect_history_of(if earlier is none { events } else { days_outcomes(events) }, events, edit rng)
   expect_citations_of(events, edit rng)
 }
@@ -201,7 +201,7 @@ fn history_if_sound(asked: Asked = Asked {}) -> List<Event>? {
 fn inscriptions_on(number: Size, size: Size) -> List<Size> {
   var starts = List<Size>(), at = number * size
   bytes = Fs.files["stone"][..at + size]
-  if bytes[at + 9] == marks.digit(0) { return [] }  // That's its heading's level.
+  if is_register(bytes[at..]) { return [] }
   while inscription.decode(bytes[at..], at) is :whole(text) {
     if at > number * size { starts.push(at) }
     at += text.size + inscription.overhead
@@ -218,7 +218,7 @@ test "a lost mark never changes a history, and lost inscriptions never change th
   set_time_limit(120s)
   var rng = random.new(seed), events = varied_events(layout, edit rng)
   if is_earlier { begin_as_earlier_version("stone", layout, :with_ledger) }
-  record_with_faints(events, layout, edit rng)
+  record_fainting_after_runs(events, layout, edit rng)
   events.push(Event { date: samples.day(1000), castle: "mends", holder: "h" })
   record(events.last_items(1))
   kept = if is_earlier { days_outcomes(events) } else { events }
