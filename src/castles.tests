@@ -20,7 +20,7 @@ test "castles are found by name, and sorted by it" (numbers: List<u16>, sorted: 
   expect ids.map(id => names[id]) == names.sorted()
 }
 
-test "the table grows" {
+test "the table of castles grows, and still finds each one" {
   var castles = Castles()
   for number in 0..5000 { _ = castles.add("{number}") }
   for number in 0..5000 { expect castles.find("{number}") == CastleId(number) }

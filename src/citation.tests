@@ -59,7 +59,7 @@ test "a tenure that outlasts a thousand leaves takes a few more tablets" {
   for end in ends { expect extra_reads(events, "{end}") <= 16 }
 }
 
-test "so does one whose leaf was spoiled every day" {
+test "a tenure whose leaf was spoiled every day takes a few more tablets" {
   set_time_limit(120s)
   var events = quiet_dover(140)
   end = each(20, 77, 138, 139)

@@ -244,7 +244,7 @@ test "a mark that a later leaf loses isn't taken for the end of a tenure, or for
   expect ask_who("Dover", day(-1)) is none
 }
 
-test "nor is one that's lost after a mending, when the question is about a day before it" {
+test "a mark that's lost after a mending is reported if an earlier tenure's end depends on it" {
   earlier: EarlierVersion? = each(none, :before_ledger, :with_ledger)
   if earlier is some(version) { begin_as_earlier_version("stone", :small, version) }
   record([grant(0, "Dover", "Odo"), grant(5, "York", "Alan")])

@@ -16,7 +16,7 @@ test "marks are a day if they read as a date" (carved: u32) {
 
 test "a day prints as its date does" (date: Date) { expect printed(date) == "{date}\n".bytes }
 
-test "so do the days around the end of February and of the year, in every year" {
+test "in every year, the days around the end of February and of the year print as their dates do" {
   for year in 0..10_000 {
     for (month, day) in [(1, 1), (2, 28), (2, 29), (3, 1), (12, 31)] {
       date = Date.of(year, month, day) else continue

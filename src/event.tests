@@ -32,7 +32,7 @@ test "a year stands for its last day" {
   expect parse_year_or_date(each("", "10000", "-5", "1066-10")) fails :bad_year_or_date
 }
 
-test "at the start of a span, it stands for its first" {
+test "at the start of a span, a year stands for its first day" {
   expect "{parse_start("871")}" == "0871-01-01"
   expect "{parse_start("1066-12-31")}" == "1066-12-31"
   expect parse_start(each("", "10000", "-5", "1066-10")) fails :bad_year_or_date

@@ -200,7 +200,7 @@ test "later sittings don't depend on bytes whose sync failed" {
   expect_replay_of(events[..later], stride: 5)
 }
 
-test "nor do they when a sync fails after a faint, in a register that's used again" {
+test "later sittings don't depend on a failed sync in a register that's used again after a faint" {
   events = drawn_events(5, 60, castles: 20, name_size: 255)
   layout = each(Layout.all)
   record(events[..10], layout: layout)
@@ -250,7 +250,7 @@ test "a blanked byte in a node isn't taken for a faint, if there hasn't been one
   expect reader.realm(day(9)) fails Damaged { tablet: 1 }
 }
 
-test "nor is one on the day that a faint was mended" {
+test "a blanked byte in a node isn't taken for a faint on the day that one was mended" {
   happened = grant(0, "Dover")
   record([happened])
   expect not try_to_record([happened], faint_after: 40)

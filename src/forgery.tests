@@ -66,22 +66,22 @@ test "a node that two pointers lead to is damaged" {
   expect reader.realm(day(0)) fails Damaged { tablet: 1 }
 }
 
-test "so is a seal that counts more events than its tablets could hold" {
+test "a seal that counts more events than its tablets could hold is damaged" {
   forge(tower(1, []), events: (1 << 42) - 1)
   expect record_some() fails Damaged { tablet: 0 }
 }
 
-test "so is a root that's too high to be given a parent" {
+test "a root that's too high to be given a parent is damaged" {
   forge(tower(127, List.filled_by(16, i => if i == 0 { "" } else { "z{i}".pad_end(255, '.') })))
   expect record_some() fails Damaged { tablet: 127 }
 }
 
-test "so is a branch with a name that's too long" {
+test "a branch with a name that's too long is damaged" {
   forge(tower(2, ["", "z".repeat(4030)]))
   expect record_some() fails Damaged { tablet: 2 }
 }
 
-test "so is a ledger that shares a node with the tree" {
+test "a ledger that shares a node with the tree is damaged" {
   ledger = each(1, 2, 3)
   forge(tower(3, [""]), is_interrupted: true, ledger: ledger)
   if each(false, true) { Fs.files["stone"][ledger * 4096 + 4000] = 'm' }  // It's spoiled too.

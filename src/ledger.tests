@@ -94,7 +94,7 @@ test "a spoiled leaf doesn't answer for its copy if their parent loses its last 
   expect holder_of_dover(each(1, 2, 3)) fails Damaged { .. }
 }
 
-test "nor does it say then that an earlier tenure still stands" {
+test "a spoiled leaf doesn't say that a tenure still stands if its parent loses its last inscription" {
   record(many_castles() + [dated_grant(1, "Dover"), dated_grant(2, "Deal")])
   root = reopen().register.summary.root else panic("there are events")
   start = root * tablet_size

@@ -67,17 +67,23 @@ fn text_of(events: [event.Event], seed: u8) -> Text {
     .join("")
 }
 
-test "a short load is the same" (seed: u8, count: u8, castles: u8, batch: u8, skip: u8?) {
+test "a short load is the same as one that takes every line the plain way" (
+  seed: u8,
+  count: u8,
+  castles: u8,
+  batch: u8,
+  skip: u8?,
+) {
   events = drawn_events(seed, count, castles: 1 + Int(castles % 30), name_size: seed % 40)
   expect_same_load(text_of(events, seed), 1 + Int(batch), skip else 0)
 }
 
-test "a long load is the same" {
+test "a long load is the same as one that takes every line the plain way" {
   events = drawn_events(1, 6000, castles: each(5, 1500), name_size: each(0, 20, 36))
   expect expect_same_load(text_of(events, 1), each(700, 10_000)).acknowledged.last() == 6000
 }
 
-test "a bad line among good ones stops it at the same place" {
+test "a bad line among good ones stops a load where it stops a plain one" {
   lines = drawn_events(1, 2000, castles: 5, name_size: 0).map(happened => happened.line())
   date = lines[1500].first_bytes(10)
   bad = each(

@@ -499,7 +499,8 @@ test "a kill, a power cut or a failing disk leaves a grant wholly present or abs
   check_faults("grant stone 1070-01-01 York Alan")
 }
 
-test "they leave a batch that splits the root wholly present or absent too" with scenarios {
+test "a kill, a power cut or a failing disk leaves a large batch wholly present or absent"
+    with scenarios {
   lines = List.filled_by(20, i => "1070-01-01\tgrant\t{i.zero_pad(250)}\tAlan\n")
   check_faults("load stone", lines.join(""))
 }
@@ -557,7 +558,7 @@ test "a register that loses many seals doesn't pass for a faint" with scenarios 
   })
 }
 
-test "nor does a later register that's lost whole lower the count" with scenarios {
+test "a later register that's lost whole is reported, and doesn't lower the count" with scenarios {
   with_tool(() => {
     write_file("stone", first_tablet_of(:with_ledger, :small))
     grant_yearly(1070)

@@ -46,14 +46,14 @@ fn ask() -> Size {
 
 // Old stone can't be recarved, so a new layout needs a new heading or seal, and must still read
 // this one.
-test "the layout on stone doesn't change by accident" {
+test "what's carved on small tablets doesn't change by accident" {
   (is_earlier, checksum) = each((true, 1257472438), (false, 553078487))
   if is_earlier { begin_as_earlier_version("stone", :small, :with_ledger) }
   record(drawn_events(1, 100, castles: 40, name_size: 100), per_sitting: 10)
   expect crc.crc32(0, Fs.files["stone"]) == checksum
 }
 
-test "nor does the layout with large tablets" {
+test "what's carved on large tablets doesn't change by accident" {
   (is_earlier, checksum) = each((true, 1780226279), (false, 337617566))
   if is_earlier { begin_as_earlier_version("stone", :large, :with_ledger) }
   record(drawn_events(1, 3000, castles: 700, name_size: 100), per_sitting: 300, layout: :large)
@@ -73,7 +73,7 @@ fn checksum_after_faints(layout: Layout) -> u32 {
   crc.crc32(0, Fs.files["stone"])
 }
 
-test "nor does the ledger's" {
+test "what's carved for a mending and its ledger doesn't change by accident" {
   (layout, checksum) = each((Layout.small, 1613264798), (Layout.large, 228486286))
   expect checksum_after_faints(layout) == checksum
 }

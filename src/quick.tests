@@ -64,7 +64,9 @@ test "names of every size are accepted, up to what fits in a cell" {
   }
 }
 
-test "so it is with lines that are made up of likely parts" (count: u8) {
+test "a line that's made up of likely parts is accepted just if the plain parser accepts it" (
+  count: u8,
+) {
   var text = ""
   for _ in 0..count % 16 {
     text.add(sim.one_of(["1066-10-14", "1066-10-14", "1066-10-15", "1067-02-29", "1066", ""]))

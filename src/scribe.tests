@@ -64,12 +64,12 @@ test "the stone is byte for byte the plain writer's" (
   expect_same_stone(drawn_events(seed, count, castles, name_size), per_sitting, seed)
 }
 
-test "it's the plain writer's in a long history too" {
+test "the stone is the plain writer's in a long history" {
   events = drawn_events(4, 2000, castles: each(3, 300, 3000), name_size: each(0, 21, 255))
   expect_same_stone(events, per_sitting: 150, seed: each(1, 2))
 }
 
-test "and when most castles are forfeited, and some are granted again" {
+test "the stone is the plain writer's when most castles are forfeited, and some are granted again" {
   var events = List<Event>()
   for i in 0..3000 {
     events.push(grant(i, "c{i * 7 % 1000}", "h"))

@@ -104,7 +104,11 @@ fn entries_of(sheet: Sheet, rows: [Row]) -> List<Entry> {
   })
 }
 
-test "the same entries were carved" (steps: List<Step>, days: u8, is_leaf: Bool) {
+test "a sheet has the entries that a plain reading does" (
+  steps: List<Step>,
+  days: u8,
+  is_leaf: Bool,
+) {
   inscriptions = inscriptions_of(steps, is_leaf)
   expected = plain_entries(inscriptions, is_leaf) else panic("the entries are well formed")
   var sheet = Sheet()
@@ -121,13 +125,21 @@ test "the same entries were carved" (steps: List<Step>, days: u8, is_leaf: Bool)
       .filter(run => not run.is_empty())
 }
 
-test "the same entries are in force" (steps: List<Step>, days: u8, is_leaf: Bool) {
+test "a sheet has the same entries in force as a plain reading" (
+  steps: List<Step>,
+  days: u8,
+  is_leaf: Bool,
+) {
   (inscriptions, date) = (inscriptions_of(steps, is_leaf), date_after(days))
   expect current_on(date, inscriptions, is_leaf)
     == plain_current_on(date, inscriptions, is_leaf)?.entries
 }
 
-test "a search finds the same entry" (steps: List<Step>, days: u8, is_leaf: Bool) {
+test "a search finds the same entry as a plain reading" (
+  steps: List<Step>,
+  days: u8,
+  is_leaf: Bool,
+) {
   (inscriptions, date) = (inscriptions_of(steps, is_leaf), date_after(days))
   current = plain_current_on(date, inscriptions, is_leaf) else panic("the entries are well formed")
   for castle in castles {
@@ -189,7 +201,7 @@ test "no text can crash a search or a listing" (parts: List<u8>, is_leaf: Bool) 
   }
 }
 
-test "the same forged entries are refused" (
+test "a sheet refuses the same forged entries as a plain reading" (
   steps: List<Step>,
   place: u16,
   mark: u8,

@@ -29,7 +29,7 @@ test "a mark can't be carved over, even with the same mark" {
   expect stone.tablet(0) == concat([[0, 0], "cd", List.filled(tablet_size - 4, u8(0))])
 }
 
-test "nor can one anywhere in a long stretch, even with a blank" {
+test "a mark can't be carved over anywhere in a long stretch, even with a blank" {
   var stone = open_to_carve("stone")
   stone.carve(each(1, 8191, 8192, 8193, tablet_size - 1), "m")
   expect stone.carve(1, List.filled(tablet_size - 1, each(u8('x'), marks.blank))) fails NotBlank {
