@@ -1,4 +1,5 @@
-// These tests run the real main on a simulated machine.
+// These tests run the real main on a simulated machine. They're grouped by subject, after the
+// helpers and inputs that several groups share.
 import random
 import sim
 import server/scenarios {
@@ -25,6 +26,52 @@ fn grant_dover() {
   expect_output("grant stone 1067-03-01 Dover 'Odo of Bayeux'", "recorded through event 1\n")
 }
 
+const tenures: List<Text> = [
+  "1067-03-01\tgrant\tDover\tOdo of Bayeux\n",
+  "1071-01-01\tgrant\tRichmond\tAlan\n",
+  "1075-04-02\tgrant\tDover Priory\tHugh\n",
+  "1080-01-01\tgrant\tRichmond\tAlan\n",
+  "1082-06-01\tforfeit\tDover\n",
+  "1084-02-29\tgrant\tDover\tHugh\n",
+  "1086-09-09\tforfeit\tRichmond\n",
+  "1086-09-09\tgrant\tRichmond\tAlan\n",
+  "1088-12-31\tgrant\tDover\tGundulf\n",
+  "1088-12-31\tgrant\tDover\tWilliam\n",
+  "1090-05-05\tforfeit\tDover Priory\n",
+]
+
+const three_events =
+  "1067-03-01\tgrant\tDover\tOdo\r\n\n1068-01-01\tgrant\tYork\tAlan\n1082-06-01\tforfeit\tDover\n"
+
+const dover_line = "1067-03-01\tgrant\tDover\tOdo of Bayeux\n"
+const richmond_line = "1070-01-01\tgrant\tRichmond\tAlan of Blackmere\n"
+const no_newline = "it has no newline, so the input may have been cut off"
+
+// Loads the input from a file, or through a pipe.
+fn run_load(input: [u8], is_piped: Bool, options: Str = "") -> CommandResult {
+  if is_piped { return run_command("load stone {options}", input) }
+  write_file("events", input)
+  run_command("load stone events {options}")
+}
+
+// It may be long enough to be read in several parts. Some lines end in CR LF, and some are empty.
+fn drawn_input(seed: u8) -> (List<Event>, List<u8>) {
+  var rng = random.new(seed), input = List<u8>()
+  events = drawn_events(seed, [1, 4, 40, 1500][rng.below(4)], castles: 9, name_size: rng.below(40))
+  for happened in events {
+    input.extend(happened.line().replace("\n", ["\n", "\n", "\r\n", "\n\r\n"][rng.below(4)]))
+  }
+
+  (events, input)
+}
+
+fn expect_recorded(events: [Event]) {
+  expect run_command("status stone").stdout.starts_with("events: {events.size}\n")
+  expect run_command("realm stone 9999").stdout.bytes == listing(replay(events, day(100_000)))
+}
+
+// --- Grants, forfeits and lookups ---
+
 test "grants and forfeits are looked up by year or by date" with scenarios {
   with_tool(() => {
     grant_dover()
@@ -48,20 +95,6 @@ test "grants and forfeits are looked up by year or by date" with scenarios {
   })
 }
 
-const tenures: List<Text> = [
-  "1067-03-01\tgrant\tDover\tOdo of Bayeux\n",
-  "1071-01-01\tgrant\tRichmond\tAlan\n",
-  "1075-04-02\tgrant\tDover Priory\tHugh\n",
-  "1080-01-01\tgrant\tRichmond\tAlan\n",
-  "1082-06-01\tforfeit\tDover\n",
-  "1084-02-29\tgrant\tDover\tHugh\n",
-  "1086-09-09\tforfeit\tRichmond\n",
-  "1086-09-09\tgrant\tRichmond\tAlan\n",
-  "1088-12-31\tgrant\tDover\tGundulf\n",
-  "1088-12-31\tgrant\tDover\tWilliam\n",
-  "1090-05-05\tforfeit\tDover Priory\n",
-]
-
 test "who says when a tenure ended, whichever version began the stone" with scenarios {
   earlier: EarlierVersion? = each(none, :before_ledger, :with_ledger)
   layout = each(stone.Layout.all)
@@ -77,6 +110,34 @@ test "who says when a tenure ended, whichever version began the stone" with scen
     expect_output("who stone 1086-09-09 Richmond", "Alan, since 1086-09-09\n")
   })
 }
+
+test "a chronicle may run from the first date to the last, and go on after refusals"
+    with scenarios {
+  with_tool(() => {
+    expect_output("grant stone 0000-01-01 Dover Odo", "recorded through event 1\n")
+    expect_error("grant stone 1066-01-01 'York ' Alan", 1, event.Mistake.bad_name.message)
+    expect_error(
+      "forfeit stone 9999-12-31 dover",
+      1,
+      "nobody holds that castle, so it can't be forfeited",
+    )
+    expect_output("forfeit stone 9999-12-31 Dover", "recorded through event 2\n")
+
+    input = "9999-12-31\tgrant\tDover\tHugh\n\n9999-12-30\tgrant\tYork\tAlan\n9999-12-31\tgrant\tYork\tAlan\n"
+    expect run_command("load stone", input) == CommandResult {
+      exit_code: 1,
+      stdout: "recorded through event 3\n",
+      stderr: "chronicle: line 3: events go in date order, and the last one was on 9999-12-31\n",
+    }
+
+    expect run_command("who stone 0 Dover --count-reads") == CommandResult {
+      stdout: "Odo, since 0000-01-01, until 9999-12-31\n",
+      stderr: "read 3 tablets\n",
+    }
+  })
+}
+
+// --- Refusals, and files that aren't stone ---
 
 test "each failure has its message and exit code" with scenarios {
   with_tool(() => {
@@ -105,6 +166,13 @@ test "each failure has its message and exit code" with scenarios {
   })
 }
 
+test "a question about a missing stone doesn't create it" with scenarios {
+  with_tool(() => {
+    expect_error("realm missing.stone 1066", 2, "\"missing.stone\": no such file or folder")
+    expect read_file("missing.stone") is none
+  })
+}
+
 test "a short file that resembles a faint isn't carved on" with scenarios {
   contents = each("é", "\0\0\0 hello")
   with_tool(() => {
@@ -118,37 +186,7 @@ test "a short file that resembles a faint isn't carved on" with scenarios {
   })
 }
 
-test "a faint isn't acknowledged, and the next event carries on" with scenarios {
-  with_tool(() => {
-    grant_dover()
-    expect_error("forfeit stone 1082-06-01 Dover --faint-after 70", 3, "the mason fainted")
-    expect_output(
-      "status stone",
-      "events: 1\nlast date: 1067-03-01\ntablets: 2\nthe last sitting was interrupted, and doesn't count\n",
-    )
-    expect_output("grant stone 1070-01-01 York Alan", "recorded through event 2\n")
-    expect_output("who stone 1090 Dover", "Odo of Bayeux, since 1067-03-01\n")
-  })
-}
-
-test "a mark that's lost after a faint was mended is reported" with scenarios {
-  with_tool(() => {
-    expect_output("grant stone 1067-03-01 Dover Odo", "recorded through event 1\n")
-    expect_output("grant stone 1070-01-01 Dover Hugh", "recorded through event 2\n")
-    expect_output("grant stone 1080-01-01 Dover Ralph", "recorded through event 3\n")
-    expect_error("grant stone 1090-01-01 Dover William --faint-after 45", 3, "the mason fainted")
-    expect_output("grant stone 1090-01-01 Dover William", "recorded through event 4\n")
-    expect_output("who stone 1075 Dover", "Hugh, since 1070-01-01, until 1080-01-01\n")
-
-    carved = read_file_bytes("stone") else panic("there's a stone")
-    write_file("stone", carved.replace("Hugh", "\0ugh"))
-    expect_error("who stone 1075 Dover", 4, "tablet 2 is damaged, or this isn't a chronicle")
-    expect_error("realm stone 1075", 4, "tablet 2 is damaged, or this isn't a chronicle")
-  })
-}
-
-const three_events =
-  "1067-03-01\tgrant\tDover\tOdo\r\n\n1068-01-01\tgrant\tYork\tAlan\n1082-06-01\tforfeit\tDover\n"
+// --- A load's lines and batches ---
 
 test "a load is acknowledged a batch at a time" with scenarios {
   with_tool(() => {
@@ -181,15 +219,15 @@ test "a load stops at a bad line, and keeps the events before it" with scenarios
   })
 }
 
-const dover_line = "1067-03-01\tgrant\tDover\tOdo of Bayeux\n"
-const richmond_line = "1070-01-01\tgrant\tRichmond\tAlan of Blackmere\n"
-const no_newline = "it has no newline, so the input may have been cut off"
-
-// Loads the input from a file, or through a pipe.
-fn run_load(input: [u8], is_piped: Bool, options: Str = "") -> CommandResult {
-  if is_piped { return run_command("load stone {options}", input) }
-  write_file("events", input)
-  run_command("load stone events {options}")
+test "an invented history loads" with scenarios {
+  with_tool(() => {
+    expect_output(
+      "load stone",
+      "recorded through event 500\n",
+      run_command("invent 500 --castles 30").stdout,
+    )
+    expect run_command("invent 5 --castles 0").exit_code == 2
+  })
 }
 
 test "a last line with no newline isn't recorded" with scenarios {
@@ -211,26 +249,10 @@ test "a last line with no newline isn't recorded" with scenarios {
   })
 }
 
-// It may be long enough to be read in several parts. Some lines end in CR LF, and some are empty.
-fn drawn_input(seed: u8) -> (List<Event>, List<u8>) {
-  var rng = random.new(seed), input = List<u8>()
-  events = drawn_events(seed, [1, 4, 40, 1500][rng.below(4)], castles: 9, name_size: rng.below(40))
-  for happened in events {
-    input.extend(happened.line().replace("\n", ["\n", "\n", "\r\n", "\n\r\n"][rng.below(4)]))
-  }
-
-  (events, input)
-}
-
 // Counts the lines that aren't empty, among those that end.
 fn whole_events_in(input: [u8]) -> Size {
   pieces = input.split('\n').list()
   pieces[..pieces.size - 1].count(line => not line.is_empty() and line != "\r".bytes)
-}
-
-fn expect_recorded(events: [Event]) {
-  expect run_command("status stone").stdout.starts_with("events: {events.size}\n")
-  expect run_command("realm stone 9999").stdout.bytes == listing(replay(events, day(100_000)))
 }
 
 test "wherever its input is cut off, a load records just the lines that end" (
@@ -251,6 +273,8 @@ test "wherever its input is cut off, a load records just the lines that end" (
     }
   })
 }
+
+// --- Resuming a load with --skip ---
 
 test "an interrupted load can be resumed" with scenarios {
   with_tool(() => {
@@ -321,6 +345,8 @@ test "a load succeeds just if each event that it's asked to skip or record is th
   })
 }
 
+// --- A byte-order mark ---
+
 const byte_order_mark = "\u{feff}"
 
 test "a byte-order mark is ignored at the very start of a load, and nowhere else" with scenarios {
@@ -370,205 +396,7 @@ test "any input loads after a byte-order mark just as it does without one" (
   })
 }
 
-test "an invented history loads" with scenarios {
-  with_tool(() => {
-    expect_output(
-      "load stone",
-      "recorded through event 500\n",
-      run_command("invent 500 --castles 30").stdout,
-    )
-    expect run_command("invent 5 --castles 0").exit_code == 2
-  })
-}
-
-const odos_fall: List<Text> = [
-  "1067-03-01\tgrant\tRochester\tOdo\n",
-  "1067-03-01\tgrant\tDover\tOdo\n",
-  "1071-01-01\tgrant\tRichmond\tAlan\n",
-  "1071-01-01\tgrant\tRichmond\tAlan\n",
-  "1082-01-01\tforfeit\tDover\n",
-  "1082-01-01\tgrant\tÉvreux\tOdo\n",
-  "1082-01-01\tgrant\tDover\tHugh\n",
-  "1082-01-01\tforfeit\tÉvreux\n",
-  "1082-01-01\tgrant\tYork\tOdo the Younger\n",
-  "1088-12-31\tgrant\tRochester\tGundulf\n",
-  "1088-12-31\tgrant\tDover\tAlan\n",
-  "1089-01-01\tforfeit\tRochester\n",
-  "1089-01-01\tforfeit\tDover\n",
-]
-
-test "a history is narrowed by span, castle or holder" with scenarios {
-  with_tool(() => {
-    expect_output(
-      "load stone --batch 6",
-      "recorded through event 6\nrecorded through event 12\nrecorded through event 13\n",
-      odos_fall.join(""),
-    )
-
-    carved = read_file_bytes("stone")
-    expect_lines("", [1, 0, 2, 3, 4, 6, 8, 5, 7, 10, 9, 12, 11])
-    expect_lines("--castle Dover --from 1082 --to 1088", [4, 6, 10])
-    expect_lines("--holder Odo --from 1070", [4, 5, 7, 9])
-    expect_lines("--holder Hugh --castle Dover --from 1088-12-31 --to 1088-12-31", [10])
-    expect_lines("--to 1071-01-01", [1, 0, 2, 3])
-    expect_lines("--castle dover", [])
-    expect_error("history stone --from 1089 --to 1088-12-31", 1, "--from is after --to")
-    expect run_command("history stone --count-reads").stderr == "read 3 tablets\n"
-    expect read_file_bytes("stone") == carved
-  })
-}
-
-fn expect_lines(options: Str, numbers: [Int]) {
-  expect_output("history stone {options}", numbers.map(number => odos_fall[number]).join(""))
-}
-
-test "a history of blank stone is empty, and one that fails prints no events" with scenarios {
-  with_tool(() => {
-    expect_error("history stone", 2, "\"stone\": no such file or folder")
-    expect_error("history diary", 4, "tablet 0 is damaged, or this isn't a chronicle")
-    write_file("stone", "")
-    expect_output("history stone", "")
-
-    grant_dover()
-    expect_error("history stone --from soon", 1, event.Mistake.bad_year_or_date.message)
-    expect_error("history stone --to 1067-02-29", 1, event.Mistake.bad_year_or_date.message)
-    expect_error("history stone --castle ' Dover'", 1, event.Mistake.bad_name.message)
-    expect_error("history stone --holder ''", 1, event.Mistake.bad_name.message)
-
-    before = read_file_bytes("stone") else panic("there's a stone")
-    expect_output("grant stone 1070-01-01 Dover Hugh", "recorded through event 2\n")
-    after = read_file_bytes("stone") else panic("there's a stone")
-    write_file("stone", after.replace("Hugh", "\0ugh"))
-    expect_error("history stone", 4, "tablet 1 is damaged, or this isn't a chronicle")
-
-    // The leaf loses its last inscription whole.
-    leaf_at = stone.Layout.large.tablet_size
-    write_file("stone", concat([after[..leaf_at], before[leaf_at..]]))
-    expect_error("history stone", 4, "the stone is damaged: it has 1 event, but its seal counts 2")
-  })
-}
-
-test "on stone that an earlier version began, a history says what it leaves out" with scenarios {
-  (layout, version) = (each(stone.Layout.all), each(EarlierVersion.all))
-  with_tool(() => {
-    write_file("stone", first_tablet_of(version, layout))
-    expect_output("load stone", "recorded through event 13\n", odos_fall.join(""))
-    expect run_command("history stone --from 1071 --to 1082") == CommandResult {
-      stdout: odos_fall[3] + odos_fall[6] + odos_fall[8],
-      stderr: "an earlier version began this stone, so only each day's outcome is given\n",
-    }
-  })
-}
-
-table Concurrent | arguments: Str {
-  grant          | "grant stone 1070-01-01 Dover Hugh"
-  forfeit        | "forfeit stone 1070-01-01 Dover"
-  who            | "who stone 1069 Dover"
-  realm          | "realm stone 1070"
-  history        | "history stone"
-}
-
-test "two commands at once act as if one ran after the other" with scenarios {
-  (first, second) = (each(Concurrent.all), each(Concurrent.all))
-  with_tool(() => {
-    grant_dover()
-    check_concurrent(first.arguments, second.arguments, reads: ["realm stone 1070", "status stone"])
-  })
-}
-
-// Given a failed sync and a power cut together, `check_all_or_nothing` demands that the unsaved
-// bytes be cut off, which stone doesn't allow. So it gets those faults one at a time, and
-// faints.tests tries them together.
-fn check_faults(command: Str, input: Str = "") {
-  left_out: sim.FaultKind = each(:error, :power_loss)
-  with_tool(() => {
-    grant_dover()
-    reads: List<Text> = [
-      "realm stone 1069",
-      "realm stone 1070",
-      "realm stone 1090",
-      "history stone",
-      "who stone 1069 Dover",
-    ]
-    check_all_or_nothing(command, input, reads, except: [left_out], ignored_files: ["stone"])
-  })
-}
-
-test "a kill, a power cut or a failing disk leaves a grant wholly present or absent"
-    with scenarios {
-  check_faults("grant stone 1070-01-01 York Alan")
-}
-
-test "a kill, a power cut or a failing disk leaves a large batch wholly present or absent"
-    with scenarios {
-  lines = List.filled_by(20, i => "1070-01-01\tgrant\t{i.zero_pad(250)}\tAlan\n")
-  check_faults("load stone", lines.join(""))
-}
-
-// Dover goes to H1001 on the first day of 1001, and so on yearly.
-fn yearly_grants(last_year: Int) -> Text {
-  List.filled_by(last_year - 1000, at => "{1001 + at}-01-01\tgrant\tDover\tH{1001 + at}\n").join("")
-}
-
-fn lose_marks(from: Size, to: Size) {
-  var carved = read_file_bytes("stone") else panic("there's a stone")
-  carved[from..to].fill(0)
-  write_file("stone", carved)
-}
-
-test "a faint doesn't hide a mark that a retired leaf has lost" with scenarios {
-  with_tool(() => {
-    expect_output("load stone", "recorded through event 8000\n", yearly_grants(9000))
-    lose_marks(75_536, 75_537)
-    damaged = "tablet 1 is damaged, or this isn't a chronicle"
-    expect_error("who stone 3000 Dover", 4, damaged)
-
-    expect_error(
-      "grant stone 9001-01-01 York Alan --faint-after {seal_size}",
-      3,
-      "the mason fainted",
-    )
-    expect_error("who stone 3000 Dover", 4, damaged)
-    expect_error("realm stone 3000", 4, damaged)
-    expect_error("history stone --from 3000 --to 3999", 4, damaged)
-    expect_output("who stone 9001 Dover", "H9000, since 9000-01-01\n")
-  })
-}
-
-fn expect_damage(command: Str) {
-  before = read_file_bytes("stone")
-  found = run_command(command)
-  expect found.exit_code == 4 and found.stdout == "" and read_file_bytes("stone") == before
-}
-
-fn grant_yearly(last_year: Int) {
-  expect run_command("load stone --batch 1", yearly_grants(last_year)).exit_code == 0
-}
-
-test "a register that loses many seals doesn't pass for a faint" with scenarios {
-  from = each(4096, 4608, 5120, 5632, 6144)
-  with_tool(() => {
-    grant_yearly(1100)
-    lose_marks(from, 8192)
-    expect_damage("who stone 1100 Dover")
-    expect_damage("realm stone 1100")
-    expect_damage("history stone")
-    expect_damage("status stone")
-    expect_damage("grant stone 1101-01-01 York Alan")
-  })
-}
-
-test "a later register that's lost whole is reported, and doesn't lower the count" with scenarios {
-  with_tool(() => {
-    write_file("stone", first_tablet_of(:with_ledger, :small))
-    grant_yearly(1070)
-    expect_output("status stone", "events: 70\nlast date: 1070-01-01\ntablets: 4\n")
-    lose_marks(3 * 4096, 4 * 4096)
-    expect_damage("status stone")
-    expect_damage("who stone 1100 Dover")
-    expect_damage("grant stone 1101-01-01 York Alan")
-  })
-}
+// --- An input that changes during a load ---
 
 // Loads the file, and rewrites it just before one of the load's file operations. Returns none if
 // the load ended before that.
@@ -642,13 +470,99 @@ test "however and whenever its file changes, a load records only what the file h
   })
 }
 
-test "a faint on a file of zeros leaves it blank stone" with scenarios {
-  size = each(16, 61_440, 126_976)
+// --- Histories ---
+
+const odos_fall: List<Text> = [
+  "1067-03-01\tgrant\tRochester\tOdo\n",
+  "1067-03-01\tgrant\tDover\tOdo\n",
+  "1071-01-01\tgrant\tRichmond\tAlan\n",
+  "1071-01-01\tgrant\tRichmond\tAlan\n",
+  "1082-01-01\tforfeit\tDover\n",
+  "1082-01-01\tgrant\tÉvreux\tOdo\n",
+  "1082-01-01\tgrant\tDover\tHugh\n",
+  "1082-01-01\tforfeit\tÉvreux\n",
+  "1082-01-01\tgrant\tYork\tOdo the Younger\n",
+  "1088-12-31\tgrant\tRochester\tGundulf\n",
+  "1088-12-31\tgrant\tDover\tAlan\n",
+  "1089-01-01\tforfeit\tRochester\n",
+  "1089-01-01\tforfeit\tDover\n",
+]
+
+fn expect_lines(options: Str, numbers: [Int]) {
+  expect_output("history stone {options}", numbers.map(number => odos_fall[number]).join(""))
+}
+
+test "a history is narrowed by span, castle or holder" with scenarios {
   with_tool(() => {
-    write_file("stone", List.filled(size, u8(0)))
-    expect_error("grant stone 1066-01-01 Dover Odo --faint-after 5", 3, "the mason fainted")
-    expect_output("who stone 1066 Dover", "nobody\n")
-    expect_output("grant stone 1066-01-01 Dover Odo", "recorded through event 1\n")
+    expect_output(
+      "load stone --batch 6",
+      "recorded through event 6\nrecorded through event 12\nrecorded through event 13\n",
+      odos_fall.join(""),
+    )
+
+    carved = read_file_bytes("stone")
+    expect_lines("", [1, 0, 2, 3, 4, 6, 8, 5, 7, 10, 9, 12, 11])
+    expect_lines("--castle Dover --from 1082 --to 1088", [4, 6, 10])
+    expect_lines("--holder Odo --from 1070", [4, 5, 7, 9])
+    expect_lines("--holder Hugh --castle Dover --from 1088-12-31 --to 1088-12-31", [10])
+    expect_lines("--to 1071-01-01", [1, 0, 2, 3])
+    expect_lines("--castle dover", [])
+    expect_error("history stone --from 1089 --to 1088-12-31", 1, "--from is after --to")
+    expect run_command("history stone --count-reads").stderr == "read 3 tablets\n"
+    expect read_file_bytes("stone") == carved
+  })
+}
+
+test "a history of blank stone is empty, and one that fails prints no events" with scenarios {
+  with_tool(() => {
+    expect_error("history stone", 2, "\"stone\": no such file or folder")
+    expect_error("history diary", 4, "tablet 0 is damaged, or this isn't a chronicle")
+    write_file("stone", "")
+    expect_output("history stone", "")
+
+    grant_dover()
+    expect_error("history stone --from soon", 1, event.Mistake.bad_year_or_date.message)
+    expect_error("history stone --to 1067-02-29", 1, event.Mistake.bad_year_or_date.message)
+    expect_error("history stone --castle ' Dover'", 1, event.Mistake.bad_name.message)
+    expect_error("history stone --holder ''", 1, event.Mistake.bad_name.message)
+
+    before = read_file_bytes("stone") else panic("there's a stone")
+    expect_output("grant stone 1070-01-01 Dover Hugh", "recorded through event 2\n")
+    after = read_file_bytes("stone") else panic("there's a stone")
+    write_file("stone", after.replace("Hugh", "\0ugh"))
+    expect_error("history stone", 4, "tablet 1 is damaged, or this isn't a chronicle")
+
+    // The leaf loses its last inscription whole.
+    leaf_at = stone.Layout.large.tablet_size
+    write_file("stone", concat([after[..leaf_at], before[leaf_at..]]))
+    expect_error("history stone", 4, "the stone is damaged: it has 1 event, but its seal counts 2")
+  })
+}
+
+test "on stone that an earlier version began, a history says what it leaves out" with scenarios {
+  (layout, version) = (each(stone.Layout.all), each(EarlierVersion.all))
+  with_tool(() => {
+    write_file("stone", first_tablet_of(version, layout))
+    expect_output("load stone", "recorded through event 13\n", odos_fall.join(""))
+    expect run_command("history stone --from 1071 --to 1082") == CommandResult {
+      stdout: odos_fall[3] + odos_fall[6] + odos_fall[8],
+      stderr: "an earlier version began this stone, so only each day's outcome is given\n",
+    }
+  })
+}
+
+// --- Faints ---
+
+test "a faint isn't acknowledged, and the next event carries on" with scenarios {
+  with_tool(() => {
+    grant_dover()
+    expect_error("forfeit stone 1082-06-01 Dover --faint-after 70", 3, "the mason fainted")
+    expect_output(
+      "status stone",
+      "events: 1\nlast date: 1067-03-01\ntablets: 2\nthe last sitting was interrupted, and doesn't count\n",
+    )
+    expect_output("grant stone 1070-01-01 York Alan", "recorded through event 2\n")
+    expect_output("who stone 1090 Dover", "Odo of Bayeux, since 1067-03-01\n")
   })
 }
 
@@ -675,35 +589,142 @@ test "two faints in a row are still just faints" with scenarios {
   })
 }
 
-test "a chronicle may run from the first date to the last, and go on after refusals"
-    with scenarios {
+test "a faint on a file of zeros leaves it blank stone" with scenarios {
+  size = each(16, 61_440, 126_976)
   with_tool(() => {
-    expect_output("grant stone 0000-01-01 Dover Odo", "recorded through event 1\n")
-    expect_error("grant stone 1066-01-01 'York ' Alan", 1, event.Mistake.bad_name.message)
-    expect_error(
-      "forfeit stone 9999-12-31 dover",
-      1,
-      "nobody holds that castle, so it can't be forfeited",
-    )
-    expect_output("forfeit stone 9999-12-31 Dover", "recorded through event 2\n")
-
-    input = "9999-12-31\tgrant\tDover\tHugh\n\n9999-12-30\tgrant\tYork\tAlan\n9999-12-31\tgrant\tYork\tAlan\n"
-    expect run_command("load stone", input) == CommandResult {
-      exit_code: 1,
-      stdout: "recorded through event 3\n",
-      stderr: "chronicle: line 3: events go in date order, and the last one was on 9999-12-31\n",
-    }
-
-    expect run_command("who stone 0 Dover --count-reads") == CommandResult {
-      stdout: "Odo, since 0000-01-01, until 9999-12-31\n",
-      stderr: "read 3 tablets\n",
-    }
+    write_file("stone", List.filled(size, u8(0)))
+    expect_error("grant stone 1066-01-01 Dover Odo --faint-after 5", 3, "the mason fainted")
+    expect_output("who stone 1066 Dover", "nobody\n")
+    expect_output("grant stone 1066-01-01 Dover Odo", "recorded through event 1\n")
   })
 }
 
-test "a question about a missing stone doesn't create it" with scenarios {
+// --- Kills, power cuts and commands at the same time ---
+
+// Given a failed sync and a power cut together, `check_all_or_nothing` demands that the unsaved
+// bytes be cut off, which stone doesn't allow. So it gets those faults one at a time, and
+// faints.tests tries them together.
+fn check_faults(command: Str, input: Str = "") {
+  left_out: sim.FaultKind = each(:error, :power_loss)
   with_tool(() => {
-    expect_error("realm missing.stone 1066", 2, "\"missing.stone\": no such file or folder")
-    expect read_file("missing.stone") is none
+    grant_dover()
+    reads: List<Text> = [
+      "realm stone 1069",
+      "realm stone 1070",
+      "realm stone 1090",
+      "history stone",
+      "who stone 1069 Dover",
+    ]
+    check_all_or_nothing(command, input, reads, except: [left_out], ignored_files: ["stone"])
+  })
+}
+
+test "a kill, a power cut or a failing disk leaves a grant wholly present or absent"
+    with scenarios {
+  check_faults("grant stone 1070-01-01 York Alan")
+}
+
+test "a kill, a power cut or a failing disk leaves a large batch wholly present or absent"
+    with scenarios {
+  lines = List.filled_by(20, i => "1070-01-01\tgrant\t{i.zero_pad(250)}\tAlan\n")
+  check_faults("load stone", lines.join(""))
+}
+
+table Concurrent | arguments: Str {
+  grant          | "grant stone 1070-01-01 Dover Hugh"
+  forfeit        | "forfeit stone 1070-01-01 Dover"
+  who            | "who stone 1069 Dover"
+  realm          | "realm stone 1070"
+  history        | "history stone"
+}
+
+test "two commands at once act as if one ran after the other" with scenarios {
+  (first, second) = (each(Concurrent.all), each(Concurrent.all))
+  with_tool(() => {
+    grant_dover()
+    check_concurrent(first.arguments, second.arguments, reads: ["realm stone 1070", "status stone"])
+  })
+}
+
+// --- Lost marks and lost seals ---
+
+// Dover goes to H1001 on the first day of 1001, and so on yearly.
+fn yearly_grants(last_year: Int) -> Text {
+  List.filled_by(last_year - 1000, at => "{1001 + at}-01-01\tgrant\tDover\tH{1001 + at}\n").join("")
+}
+
+fn grant_yearly(last_year: Int) {
+  expect run_command("load stone --batch 1", yearly_grants(last_year)).exit_code == 0
+}
+
+fn lose_marks(from: Size, to: Size) {
+  var carved = read_file_bytes("stone") else panic("there's a stone")
+  carved[from..to].fill(0)
+  write_file("stone", carved)
+}
+
+fn expect_damage(command: Str) {
+  before = read_file_bytes("stone")
+  found = run_command(command)
+  expect found.exit_code == 4 and found.stdout == "" and read_file_bytes("stone") == before
+}
+
+test "a mark that's lost after a faint was mended is reported" with scenarios {
+  with_tool(() => {
+    expect_output("grant stone 1067-03-01 Dover Odo", "recorded through event 1\n")
+    expect_output("grant stone 1070-01-01 Dover Hugh", "recorded through event 2\n")
+    expect_output("grant stone 1080-01-01 Dover Ralph", "recorded through event 3\n")
+    expect_error("grant stone 1090-01-01 Dover William --faint-after 45", 3, "the mason fainted")
+    expect_output("grant stone 1090-01-01 Dover William", "recorded through event 4\n")
+    expect_output("who stone 1075 Dover", "Hugh, since 1070-01-01, until 1080-01-01\n")
+
+    carved = read_file_bytes("stone") else panic("there's a stone")
+    write_file("stone", carved.replace("Hugh", "\0ugh"))
+    expect_error("who stone 1075 Dover", 4, "tablet 2 is damaged, or this isn't a chronicle")
+    expect_error("realm stone 1075", 4, "tablet 2 is damaged, or this isn't a chronicle")
+  })
+}
+
+test "a faint doesn't hide a mark that a retired leaf has lost" with scenarios {
+  with_tool(() => {
+    expect_output("load stone", "recorded through event 8000\n", yearly_grants(9000))
+    lose_marks(75_536, 75_537)
+    damaged = "tablet 1 is damaged, or this isn't a chronicle"
+    expect_error("who stone 3000 Dover", 4, damaged)
+
+    expect_error(
+      "grant stone 9001-01-01 York Alan --faint-after {seal_size}",
+      3,
+      "the mason fainted",
+    )
+    expect_error("who stone 3000 Dover", 4, damaged)
+    expect_error("realm stone 3000", 4, damaged)
+    expect_error("history stone --from 3000 --to 3999", 4, damaged)
+    expect_output("who stone 9001 Dover", "H9000, since 9000-01-01\n")
+  })
+}
+
+test "a register that loses many seals doesn't pass for a faint" with scenarios {
+  from = each(4096, 4608, 5120, 5632, 6144)
+  with_tool(() => {
+    grant_yearly(1100)
+    lose_marks(from, 8192)
+    expect_damage("who stone 1100 Dover")
+    expect_damage("realm stone 1100")
+    expect_damage("history stone")
+    expect_damage("status stone")
+    expect_damage("grant stone 1101-01-01 York Alan")
+  })
+}
+
+test "a later register that's lost whole is reported, and doesn't lower the count" with scenarios {
+  with_tool(() => {
+    write_file("stone", first_tablet_of(:with_ledger, :small))
+    grant_yearly(1070)
+    expect_output("status stone", "events: 70\nlast date: 1070-01-01\ntablets: 4\n")
+    lose_marks(3 * 4096, 4 * 4096)
+    expect_damage("status stone")
+    expect_damage("who stone 1100 Dover")
+    expect_damage("grant stone 1101-01-01 York Alan")
   })
 }
