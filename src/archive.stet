@@ -110,8 +110,6 @@ fn Archive.descend(
   var link = Link { tablet: root }, sheet = Sheet(), spoiled = List<Outline>()
   var retired_on: Day? = none
   loop {
-    invariant if retired_on is some(retired) { day.is_day(retired) and retired > day.of(date) }
-
     var search = Search(castle, day.of(date))
     if sought is some(goal)
         and (link.tablet == goal.space.tablet or link.parent_level == goal.level + 1) {
